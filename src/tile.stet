@@ -73,7 +73,9 @@ pub inline fn divide_by_transpose(edit target: Tile, lower: Tile) {
     scale(edit target[k], lower[k][k])
     solved = target[k]
     for column in 0..side {
-      if column > k { subtract_scaled(edit target[column], solved, lower[k][column]) }
+      if column > k {
+        subtract_scaled(edit target[column], solved, lower[k][column])
+      }
     }
   }
 }
@@ -85,7 +87,9 @@ pub inline fn divide(edit target: Tile, lower: Tile) {
     scale(edit target[k], lower[k][k])
     solved = target[k]
     for column in 0..side {
-      if column < k { subtract_scaled(edit target[column], solved, lower[column][k]) }
+      if column < k {
+        subtract_scaled(edit target[column], solved, lower[column][k])
+      }
     }
   }
 }
