@@ -1,0 +1,40 @@
+// A chair as its maker described it. The floor is at z = 0, and z points up.
+import ./mechanics { Vec }
+import ./timber { Section, Wood }
+
+pub data Node { name: Text, at: Vec }
+
+// A kind of joint, with what it can take on a member of the size that it's rated for.
+pub data Joint {
+  name: Text,
+  rated_for: Section,
+  moment: F64?,  // Bending in the member's depth. A pin has none, since it turns freely.
+  twist: F64,    // Torque and sideways bending together.
+  pull: F64,
+  shear: F64,
+}
+
+// One piece of wood, which runs through two or more nodes.
+pub data Member {
+  name: Text,
+  wood: Wood,
+  section: Section,
+  nodes: List<Size>,
+  start_joint: Joint?,
+  end_joint: Joint?,
+  depth_direction: Vec,
+}
+
+pub data Design { nodes: List<Node> = [], members: List<Member> = [] }
+
+pub fn Design.drawn_sections(self) -> List<Section> { @members.map(member => member.section) }
+
+// Returns the length through the member's nodes.
+pub fn Design.length_of(self, member: Member) -> F64 {
+  var length = 0.0
+  for i in 1..member.nodes.size {
+    length += (@nodes[member.nodes[i]].at - @nodes[member.nodes[i - 1]].at).length()
+  }
+
+  length
+}

@@ -1,0 +1,179 @@
+// Reads a chair file, which README.md describes. A name has to be declared before it's used.
+import ./design { Design, Joint, Member, Node }
+import ./mechanics { Vec, up, vec }
+import ./timber { Wood }
+import ./words { Line, bad }
+
+// The line number is none if the file as a whole lacks something.
+pub data Mistake { line: Int?, problem: Text }
+
+pub Mistake is Shown {
+  fn text(self) -> Text {
+    if @line is some(line) { "line {line}: {@problem}" } else { @problem }
+  }
+}
+
+type Part = node(Size) | member(Size)
+
+type Reader {
+  design: Design = Design {},
+  woods: Map<Text, Wood> = Map(),
+  joints: Map<Text, Joint> = Map(),
+  parts: Map<Text, Part> = Map(),
+  places: Map<(u64, u64, u64), Text> = Map(),  // The name of the node at each position.
+  hosts: Map<Int, Text> = Map(),               // The member that has no joint at each node.
+}
+
+pub fn read_design(text: Str) -> Design {
+  var reader = Reader {}
+  for index, line in text.trim_prefix("\u{feff}").lines() {
+    reader.read_line(line) catch e { fail Mistake { line: index + 1, problem: e.problem } }
+  }
+
+  reader.check_complete() catch e { fail Mistake { line: none, problem: e.problem } }
+  reader.design
+}
+
+fn Reader.read_line(edit self, text: Str) {
+  var line = Line.parse(text)
+  if line.words.first() is some(keyword) {
+    rest = copy line.words[1..]
+    match keyword {
+      "wood" => @read_wood(rest, edit line)
+      "joint" => @read_joint(rest, edit line, is_pin: false)
+      "pin" => @read_joint(rest, edit line, is_pin: true)
+      "node" => @read_node(rest)
+      "member" => @read_member(rest, edit line)
+      else => fail bad("a line can't begin with {keyword}")
+    }
+  }
+
+  line.finish()
+}
+
+fn Reader.read_wood(edit self, operands: [Text], edit line: Line) {
+  [name] = operands else fail bad("expected: wood NAME, and then its properties as key=value")
+  if @woods.has(name) { fail bad("there's already a wood named {name}") }
+  @woods[name] = Wood {
+    name: words.name(name),
+    elasticity: words.positive(line.required("elasticity")),
+    rigidity: words.positive(line.required("rigidity")),
+    bending: words.positive(line.required("bending")),
+    crushing: words.positive(line.required("crushing")),
+    shear: words.positive(line.required("shear")),
+    density: words.positive(line.required("density")) * 1e-9,
+  }
+}
+
+fn newton_meters(word: Str) -> F64 { words.positive(word) * 1000.0 }
+
+fn Reader.read_joint(edit self, operands: [Text], edit line: Line, is_pin: Bool) {
+  [name] = operands else fail bad("expected one name, and then its ratings as key=value")
+  if @joints.has(name) { fail bad("there's already a joint named {name}") }
+  @joints[name] = Joint {
+    name: words.name(name),
+    rated_for: words.section(line.required("size")),
+    moment: if is_pin { none } else { newton_meters(line.required("moment")) },
+    twist: newton_meters(line.required("twist")),
+    pull: words.positive(line.required("pull")),
+    shear: words.positive(line.required("shear")),
+  }
+}
+
+fn Reader.declare(edit self, name: Str, part: Part) {
+  if @parts.has(name) { fail bad("there's already a node or a member named {name}") }
+  @parts[words.name(name)] = part
+}
+
+fn Reader.node_named(self, name: Str) -> Size {
+  some(:node(node)) = @parts.get(name) else fail bad("no node named {name} is declared above")
+  node
+}
+
+fn Reader.read_node(edit self, operands: [Text]) {
+  [name, x, y, z] = operands else fail bad("expected: node NAME X Y Z")
+  at = vec(words.number(x), words.number(y), words.number(z))
+  if at.z < 0.0 { fail bad("{name} is below the floor, which is at z = 0") }
+  @declare(name, :node(@design.nodes.size))
+
+  // Adding zero turns -0 into 0.
+  place = ((at.x + 0.0).bits(), (at.y + 0.0).bits(), (at.z + 0.0).bits())
+  if @places.get(place) is some(other) { fail bad("{name} is in the same place as {other}") }
+  @places[place] = name
+  @design.nodes.push(Node { name, at })
+}
+
+fn Reader.read_member(edit self, operands: [Text], edit line: Line) {
+  [name, wood_name, size, _, _, ..] =
+    operands else fail bad("expected: member NAME WOOD WIDTHxDEPTH NODE NODE...")
+  @declare(name, :member(@design.members.size))
+  wood = @woods.get(wood_name) else fail bad("no wood named {wood_name} is declared above")
+  section = words.section(size)
+
+  stops = operands[3..]
+  var nodes = List<Size>(), joints = List<Joint?>(), seen = Set<Int>()
+  for i, stop in stops {
+    (node_name, joint_name) = stop.cut(':')
+    node = @node_named(node_name)
+    if seen.has(node) { fail bad("{name} goes through {node_name} twice") }
+    seen.add(node)
+    nodes.push(node)
+    if joint_name is some(kind) {
+      if 0 < i < stops.size - 1 { fail bad("only a member's two ends can have joints") }
+      joints.push(@joints.get(kind) else fail bad("no joint named {kind} is declared above"))
+    } else {
+      @add_host(node, name)
+      joints.push(none)
+    }
+  }
+
+  points = nodes.map(node => @design.nodes[node].at)
+  @design.members.push(Member {
+    name,
+    wood,
+    section,
+    nodes,
+    start_joint: joints[0],
+    end_joint: joints[joints.size - 1],
+    depth_direction: depth_direction(points, line.optional("deep")),
+  })
+}
+
+// If two members could meet with no joint named, that connection would go unchecked.
+fn Reader.add_host(edit self, node: Size, member: Str) {
+  if @hosts.get(node) is some(other) {
+    fail bad("{member} meets {other} at {@design.nodes[node].name}, so one needs a :JOINT there")
+  }
+
+  @hosts[node] = member
+}
+
+// Unless the maker chooses, depth is up and down in a rail, and front to back in an upright.
+fn depth_direction(points: [Vec], chosen: Text?) -> Vec {
+  run = points[points.size - 1] - points[0]
+  is_upright = run.z.abs() > run.xy().length()
+  axis: Text = chosen else if is_upright { "y" } else { "z" }
+  direction = match axis {
+    "x" => vec(1.0, 0.0, 0.0)
+    "y" => vec(0.0, 1.0, 0.0)
+    "z" => up
+    else => fail bad("deep= has to be x, y or z")
+  }
+
+  for i in 1..points.size {
+    along = (points[i] - points[i - 1]).normalize() else fail bad("its length is out of range")
+    if direction.cross(along).length() < 1e-6 {
+      fail bad("it runs along {axis}, so give its depth another axis, by deep=x, deep=y or deep=z")
+    }
+  }
+
+  direction
+}
+
+fn Reader.check_complete(self) {
+  if @design.members.is_empty() { fail bad("there are no members") }
+  used = Set.of(@design.members.flat_map(member => member.nodes))
+  for index, node in @design.nodes {
+    if not used.has(index) { fail bad("no member goes through the node {node.name}") }
+  }
+}

@@ -1,0 +1,79 @@
+import ./timber { Section }
+
+const sample = """
+  # A leg and two rails.
+  wood ash elasticity=12000 rigidity=900 bending=100 crushing=50 shear=13 density=670
+  joint tenon size=22x60 moment=200 twist=60 pull=4000 shear=5000
+  pin bolt size=20x20 twist=10 pull=2000 shear=3000
+  node foot 0 0 0
+  node seat 0 0 450.5  # A comment can end a line.
+  node top 0 60 900
+  node far 400 0 450.5
+  member leg ash 36x40 foot seat top
+  member rail ash 22x60 seat:tenon far
+  member brace ash 20x20 top:bolt far:tenon deep=x
+
+  """
+
+fn problem_with(line: Str) -> Text {
+  _ = read_design(sample + line) catch mistake { return mistake.problem }
+  "accepted"
+}
+
+test "reads the members, in newtons and millimeters" {
+  design = read_design(sample)
+  [leg, rail, brace] = design.members else panic("there are three members")
+  expect design.nodes[1] == Node { name: "seat", at: vec(0.0, 0.0, 450.5) }
+  expect leg.nodes == [0, 1, 2] and leg.section == Section { width: 36, depth: 40 }
+  expect leg.wood.density.is_near(6.7e-7, 1e-20) and leg.wood.crushing == 50.0
+  expect design.length_of(rail) == 400.0 and rail.end_joint is none
+  expect rail.start_joint is some(tenon) and tenon.moment == 200_000.0 and tenon.twist == 60_000.0
+  expect brace.start_joint is some(bolt) and bolt.moment is none and bolt.pull == 2000.0
+  expect leg.depth_direction.y == 1.0 and rail.depth_direction == up
+  expect brace.depth_direction.x == 1.0
+}
+
+test "a file from Windows reads the same" {
+  expect read_design("\u{feff}" + sample.replace("\n", "\r\n")) == read_design(sample)
+}
+
+test "a mistake has its line's number" {
+  expect read_design("\n# note\nnode a") fails Mistake { line: 3, .. }
+  expect read_design("") fails Mistake { line: none, problem: "there are no members" }
+}
+
+test problem_with {
+  "shelf a"                                      => "a line can't begin with shelf"
+  "size=3"                                       => "size= doesn't belong on this line"
+  "node a\u{1b} 1 1 1"                           => "there's a control character"
+  "node a 1 1"                                   => "expected: node NAME X Y Z"
+  "node a 1 1 nan"                               => "expected a number, not nan"
+  "node a 1 1 1e999"                             => "expected a number, not 1e999"
+  "node a 1 1 -1"                                => "a is below the floor, which is at z = 0"
+  "node a -0 0 0"                                => "a is in the same place as foot"
+  "node a:b 1 1 1"                               => "a name can't have a colon, as a:b does"
+  "node leg 1 1 1"                               => "there's already a node or a member named leg"
+  "node a 1 1 1"                                 => "no member goes through the node a"
+  "wood ash"                                     => "there's already a wood named ash"
+  "wood oak elasticity=0"                        => "expected a number above 0, not 0"
+  "wood oak elasticity=1"                        => "rigidity= is missing"
+  "wood oak shear=1 shear=2"                     => "shear= is given twice"
+  "pin tenon"                                    => "there's already a joint named tenon"
+  "pin peg size=9x9 moment=1 twist=1 pull=1 shear=1" => "moment= doesn't belong on this line"
+  "member m ash 9x9 foot"                        => "expected: member NAME WOOD WIDTHxDEPTH NODE NODE..."
+  "member m oak 9x9 foot far"                    => "no wood named oak is declared above"
+  "member m ash 9 foot far"                      => "expected WIDTHxDEPTH, not 9"
+  "member m ash 9.5x9 foot far"                  => "expected whole millimeters, from 1 up, not 9.5"
+  "member m ash 9x0 foot far"                    => "expected whole millimeters, from 1 up, not 0"
+  "member m ash 9x9 leg far"                     => "no node named leg is declared above"
+  "member m ash 9x9 foot:glue far"               => "no joint named glue is declared above"
+  "member m ash 9x9 foot:bolt far"               => "m meets rail at far, so one needs a :JOINT there"
+  "member m ash 9x9 foot:bolt foot:bolt"         => "m goes through foot twice"
+  "member m ash 9x9 foot:bolt far:bolt top:bolt" => "only a member's two ends can have joints"
+  "member m ash 9x9 foot:bolt far:bolt deep=w"   => "deep= has to be x, y or z"
+  "member m ash 9x9 foot:bolt far:bolt"          => "accepted"
+}
+
+test "a member's depth can't be along it" {
+  expect problem_with("member m ash 9x9 foot:bolt seat:bolt deep=z").starts_with("it runs along z")
+}
