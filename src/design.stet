@@ -25,7 +25,14 @@ pub data Member {
   depth_direction: Vec,
 }
 
-pub data Design { nodes: List<Node> = [], members: List<Member> = [] }
+pub type Part = node(Size) | member(Size)
+
+// A force at a node, or spread evenly along a member.
+pub data Load { on: Part, force: Vec }
+
+pub data Case { name: Text, loads: List<Load> = [] }
+
+pub data Design { nodes: List<Node> = [], members: List<Member> = [], cases: List<Case> = [] }
 
 pub fn Design.drawn_sections(self) -> List<Section> { @members.map(member => member.section) }
 

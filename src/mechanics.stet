@@ -8,6 +8,8 @@ pub fn vec(x: F64, y: F64, z: F64) -> Vec { Vec3 { x, y, z } }
 pub const zero = vec(0.0, 0.0, 0.0)
 pub const up = vec(0.0, 0.0, 1.0)
 
+pub const gravity = vec(0.0, 0.0, -9.80665)  // In N/kg.
+
 // A node can shift along three axes, and turn about them.
 pub const freedoms = 6
 

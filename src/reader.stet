@@ -1,6 +1,6 @@
 // Reads a chair file, which README.md describes. A name has to be declared before it's used.
-import ./design { Design, Joint, Member, Node }
-import ./mechanics { Vec, up, vec }
+import ./design { Case, Design, Joint, Load, Member, Node, Part }
+import ./mechanics { Vec, gravity, up, vec }
 import ./timber { Wood }
 import ./words { Line, bad }
 
@@ -12,8 +12,6 @@ pub Mistake is Shown {
     if @line is some(line) { "line {line}: {@problem}" } else { @problem }
   }
 }
-
-type Part = node(Size) | member(Size)
 
 type Reader {
   design: Design = Design {},
@@ -44,6 +42,9 @@ fn Reader.read_line(edit self, text: Str) {
       "pin" => @read_joint(rest, edit line, is_pin: true)
       "node" => @read_node(rest)
       "member" => @read_member(rest, edit line)
+      "case" => @read_case(rest)
+      "weight" => @read_weight(rest)
+      "force" => @read_force(rest)
       else => fail bad("a line can't begin with {keyword}")
     }
   }
@@ -170,10 +171,44 @@ fn depth_direction(points: [Vec], chosen: Text?) -> Vec {
   direction
 }
 
+fn Reader.read_case(edit self, operands: [Text]) {
+  if operands.is_empty() { fail bad("expected: case NAME") }
+  name = operands.join(" ")
+  if @design.cases.any(case => case.name == name) {
+    fail bad("there's already a case named {name}")
+  }
+
+  @design.cases.push(Case { name })
+}
+
+fn Reader.current_case(self) -> edit Case fails words.BadLine {
+  @design.cases.last() else fail bad("this needs a case line above it")
+}
+
+fn Reader.read_weight(edit self, operands: [Text]) {
+  [kilograms, "on", _, ..] = operands else fail bad("expected: weight KG on PART...")
+  @share_load(gravity * words.positive(kilograms), operands[2..])
+}
+
+fn Reader.read_force(edit self, operands: [Text]) {
+  [x, y, z, "on", _, ..] = operands else fail bad("expected: force X Y Z on PART...")
+  @share_load(vec(words.number(x), words.number(y), words.number(z)), operands[4..])
+}
+
+fn Reader.share_load(edit self, force: Vec, names: [Text]) {
+  if not force.length().is_finite() { fail bad("the load is out of range") }
+  for name in names {
+    on = @parts.get(name) else fail bad("no node or member named {name} is declared above")
+    @current_case().loads.push(Load { on, force: force / F64(names.size) })
+  }
+}
+
 fn Reader.check_complete(self) {
   if @design.members.is_empty() { fail bad("there are no members") }
   used = Set.of(@design.members.flat_map(member => member.nodes))
   for index, node in @design.nodes {
     if not used.has(index) { fail bad("no member goes through the node {node.name}") }
   }
+
+  if @design.cases.is_empty() { fail bad("there are no load cases") }
 }

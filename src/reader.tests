@@ -12,6 +12,9 @@ const sample = """
   member leg ash 36x40 foot seat top
   member rail ash 22x60 seat:tenon far
   member brace ash 20x20 top:bolt far:tenon deep=x
+  case sitting down
+    weight 100 on rail seat
+    force 1 -2 3 on top
 
   """
 
@@ -32,6 +35,28 @@ test "reads the members, in newtons and millimeters" {
   expect leg.depth_direction.y == 1.0 and rail.depth_direction == up
   expect brace.depth_direction.x == 1.0
 }
+
+test "a load is shared equally among the parts that it's on" {
+  half = vec(0.0, 0.0, -490.3325)
+  [case] = read_design(sample).cases else panic("there's one case")
+  expect case.name == "sitting down"
+    and case.loads.map(load => load.on) == [Part.member(1), :node(1), :node(2)]
+  expect (case.loads[0].force - half).length() < 1e-9 and case.loads[1].force == case.loads[0].force
+  expect case.loads[2].force == vec(1.0, -2.0, 3.0)
+}
+
+test "loads need a case, and so does a chair" {
+  (frame, _) = sample.cut_text("case")
+  expect read_design(frame) fails Mistake { problem: "there are no load cases", .. }
+  expect read_design(frame + "weight 1 on top") fails Mistake {
+    problem: "this needs a case line above it",
+    ..,
+  }
+}
+
+const dining: Str = embed "../examples/dining.chair"
+
+expect read_design(dining).members.size == 11
 
 test "a file from Windows reads the same" {
   expect read_design("\u{feff}" + sample.replace("\n", "\r\n")) == read_design(sample)
@@ -60,6 +85,13 @@ test problem_with {
   "wood oak shear=1 shear=2"                     => "shear= is given twice"
   "pin tenon"                                    => "there's already a joint named tenon"
   "pin peg size=9x9 moment=1 twist=1 pull=1 shear=1" => "moment= doesn't belong on this line"
+  "case"                                         => "expected: case NAME"
+  "case sitting  down"                           => "there's already a case named sitting down"
+  "weight 5 on"                                  => "expected: weight KG on PART..."
+  "weight -5 on top"                             => "expected a number above 0, not -5"
+  "weight 1e308 on top"                          => "the load is out of range"
+  "force 1 2 on top"                             => "expected: force X Y Z on PART..."
+  "force 1 2 3 on arm"                           => "no node or member named arm is declared above"
   "member m ash 9x9 foot"                        => "expected: member NAME WOOD WIDTHxDEPTH NODE NODE..."
   "member m oak 9x9 foot far"                    => "no wood named oak is declared above"
   "member m ash 9 foot far"                      => "expected WIDTHxDEPTH, not 9"

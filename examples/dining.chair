@@ -1,0 +1,48 @@
+# A dining chair in ash. x runs across it, y toward its back and z up, all in millimeters.
+# The wood and joint figures are only illustrations. Use your own.
+
+wood ash elasticity=12000 rigidity=900 bending=100 crushing=50 shear=13 density=670
+
+joint tenon size=25x70 moment=480 twist=140 pull=7000 shear=9000
+joint stub  size=22x32 moment=130 twist=60  pull=3500 shear=4500
+
+node foot-fl    0   0   0
+node foot-fr  440   0   0
+node foot-bl   20 460   0
+node foot-br  420 460   0
+node low-fl     0   0 180
+node low-fr   440   0 180
+node low-bl    20 440 180
+node low-br   420 440 180
+node seat-fl    0   0 430
+node seat-fr  440   0 430
+node seat-bl   20 410 430
+node seat-br  420 410 430
+node top-l     20 490 860
+node top-r    420 490 860
+
+member leg-l       ash 36x36 foot-fl low-fl seat-fl
+member leg-r       ash 36x36 foot-fr low-fr seat-fr
+member post-l      ash 32x45 foot-bl low-bl seat-bl top-l
+member post-r      ash 32x45 foot-br low-br seat-br top-r
+member side-rail-l ash 25x70 seat-fl:tenon seat-bl:tenon
+member side-rail-r ash 25x70 seat-fr:tenon seat-br:tenon
+member front-rail  ash 25x70 seat-fl:tenon seat-fr:tenon
+member back-rail   ash 25x70 seat-bl:tenon seat-br:tenon
+member stretcher-l ash 22x32 low-fl:stub low-bl:stub
+member stretcher-r ash 22x32 low-fr:stub low-br:stub
+member crest       ash 22x60 top-l:tenon top-r:tenon
+
+case sitting
+  weight 110 on side-rail-l side-rail-r front-rail back-rail
+
+case perched on the front
+  weight 110 on front-rail side-rail-l side-rail-r
+
+case pushing back
+  weight 110 on side-rail-l side-rail-r
+  force 0 250 0 on crest
+
+case shoved sideways
+  weight 110 on side-rail-l side-rail-r
+  force 250 0 0 on side-rail-l
