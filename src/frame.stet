@@ -1,0 +1,160 @@
+// A design as beams between nodes, and its stiffness matrix.
+//
+// The matrix doesn't know about the floor, since the feet that touch it differ from case to case.
+// One node, the anchor, is held still instead. Loads that balance leave nothing on the anchor, so
+// one factoring serves every case.
+import ./beam { Beam, Stiffness }
+import ./design { Design, Joint }
+import ./mechanics { Movement, Wrench, freedoms, zero }
+import ./ordering
+import ./skyline
+
+// The part of a member between two of its nodes.
+pub data Span { member: Size, start: Size, end: Size, beam: Beam }
+
+// Only a design that can't move freely has a Frame.
+pub type Frame {
+  pub readonly spans: List<Span>,  // Each member's are together, and in order.
+  pub readonly size: F64,          // The diagonal of a box around the nodes.
+  first_rows: List<Size?>,         // Where each node's rows begin. The anchor has none.
+  first_columns: List<Int>,
+}
+
+pub type Unstable = apart(Text, Text) | loose(Text)
+
+pub Unstable is Shown {
+  fn text(self) -> Text {
+    match self {
+      :apart(a, b) => "nothing joins {a} to {b}"
+      :loose(node) => "its pins let it fold or turn freely at {node}"
+    }
+  }
+}
+
+pub fn Frame.new(design: Design) -> Frame {
+  nodes = design.nodes
+  spans = spans_of(design)
+  edges = spans.map(span => (span.start, span.end))
+  order = ordering.narrow_order(nodes.size, edges) catch e {
+    fail Unstable.apart(nodes[0].name, nodes[e.node].name)
+  }
+
+  var first_rows = List<Size?>.filled(nodes.size, none)
+  for position, node in order[..order.size - 1] { first_rows[node] = position * freedoms }
+
+  var first_columns = List.filled_by((nodes.size - 1) * freedoms, row => row - row % freedoms)
+  for (start, end) in edges {
+    if first_rows[start] is some(a) and first_rows[end] is some(b) {
+      for row in max(a, b)..max(a, b) + freedoms {
+        first_columns[row] = min(first_columns[row], min(a, b))
+      }
+    }
+  }
+
+  frame = Frame { spans, size: diagonal(design), first_rows, first_columns }
+  if frame.free_row() is some(row) { fail Unstable.loose(nodes[order[row / freedoms]].name) }
+  frame
+}
+
+fn is_pin(joint: Joint?) -> Bool { joint is some(kind) and kind.moment is none }
+
+fn spans_of(design: Design) -> List<Span> {
+  var spans = List<Span>()
+  for index, member in design.members {
+    for i in 1..member.nodes.size {
+      (start, end) = (member.nodes[i - 1], member.nodes[i])
+      plain = Beam.between(design.nodes[start].at, design.nodes[end].at, member.depth_direction)
+        else panic("the reader checks each span's length and direction")
+      start_pinned = i == 1 and is_pin(member.start_joint)
+      end_pinned = i == member.nodes.size - 1 and is_pin(member.end_joint)
+      spans.push(Span {
+        member: index,
+        start,
+        end,
+        beam: Beam { ..plain, start_pinned, end_pinned },
+      })
+    }
+  }
+
+  spans
+}
+
+fn diagonal(design: Design) -> F64 {
+  var low = design.nodes[0].at, high = design.nodes[0].at
+  for node in design.nodes { (low, high) = (low.min(node.at), high.max(node.at)) }
+  (high - low).length()
+}
+
+// Returns a row of the matrix that can move freely, if there is one.
+//
+// That depends only on the shape and the pins. So this shrinks the frame to unit size and gives
+// each span unit stiffness. In the real matrix, rounding in a stout member could hide a loose thin
+// one.
+fn Frame.free_row(self) -> Int? {
+  var matrix = skyline.Matrix.new(@first_columns)
+  for span in @spans {
+    length = span.beam.length / @size
+    unit = Stiffness { stretch: length, twist: length, wide: length, deep: length, shear: length }
+    @add_span(edit matrix, Span { ..span, beam: Beam { ..span.beam, length } }, unit)
+  }
+
+  _ = matrix.factor(min_pivot: 1e-9) catch singular { return singular.row }
+  none
+}
+
+// Each column of a span's matrix holds the end forces for one unit movement of one end.
+fn Frame.add_span(self, edit matrix: skyline.Matrix, span: Span, stiffness: Stiffness) {
+  ends = [@first_rows[span.start], @first_rows[span.end]]
+  for moved, first_row in ends {
+    first_column = first_row else continue
+    for freedom in 0..freedoms {
+      var unit = [0.0; freedoms], movements = [Movement {}; 2]
+      unit[freedom] = 1.0
+      movements[moved] = Movement.of(unit)
+      forces = span.beam.forces(stiffness, movements[0], movements[1], zero)
+      (at_start, at_end) = span.beam.end_wrenches(forces)
+      add_column(edit matrix, ends[0], first_column + freedom, at_start)
+      add_column(edit matrix, ends[1], first_column + freedom, at_end)
+    }
+  }
+}
+
+inline fn add_column(edit matrix: skyline.Matrix, first_row: Size?, column: Size, wrench: Wrench) {
+  first = first_row else return
+  for offset, value in wrench.parts() {
+    if first + offset >= column { matrix.add(first + offset, column, value) }
+  }
+}
+
+// A frame with its sections chosen and its matrix factored, which is ready for any loads.
+pub type Elastic { frame: read Frame, factored: skyline.Factored }
+
+// `stiffnesses` has one item for each member. Returns none if rounding or overflow spoils the
+// matrix.
+pub fn Frame.factor(self, stiffnesses: [Stiffness]) -> Elastic? {
+  var matrix = skyline.Matrix.new(@first_columns)
+  for span in @spans { @add_span(edit matrix, span, stiffnesses[span.member]) }
+  factored = matrix.factor(min_pivot: 0.0) catch _ { return none }
+  Elastic { frame: self, factored }
+}
+
+// Solves all the loadings together. Each has a wrench for every node, and gets a movement for every
+// node, relative to the anchor.
+pub fn Elastic.movements(self, loadings: [List<Wrench>]) -> List<List<Movement>> {
+  first_rows = @frame.first_rows
+  var vectors = skyline.Vectors.new(@frame.first_columns.size, loadings.size)
+  for vector, loading in loadings {
+    for node, wrench in loading {
+      first = first_rows[node] else continue
+      for offset, value in wrench.parts() { vectors.at(vector, first + offset) = value }
+    }
+  }
+
+  @factored.solve(edit vectors)
+  List.filled_by(loadings.size, vector => first_rows.map(first_row => {
+    first = first_row else return Movement {}
+    var parts = [0.0; freedoms]
+    for offset in 0..freedoms { parts[offset] = vectors.at(vector, first + offset) }
+    Movement.of(parts)
+  }))
+}

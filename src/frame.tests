@@ -1,0 +1,71 @@
+import random
+import ./mechanics { vec }
+import ./reader
+import ./samples { dining, materials, stool }
+
+fn stability(text: Str) -> Text {
+  design = reader.read_design(text + "\ncase none")
+  _ = Frame.new(design) catch unstable { return "{unstable}" }
+  "stable"
+}
+
+fn folds(text: Str) -> Bool { stability(text).starts_with("its pins let it fold") }
+
+test "glued frames are stable" { expect stability(each(stool[..], dining)) == "stable" }
+
+test "a piece that's joined to nothing is unstable" {
+  expect stability(stool + "node e 9 9 9\nnode f 99 9 9\nmember m ash 9x9 e f")
+    == "nothing joins a to e"
+}
+
+test "a stool with pins for joints folds" { expect folds(stool.replace(":glue", ":bolt")) }
+
+test "a stool with pinned side rails folds, until a brace makes a triangle" {
+  pinned = stool.replace("B:glue C:glue", "B:bolt C:bolt").replace("D:glue A:glue", "D:bolt A:bolt")
+  expect folds(pinned)
+
+  braces = """
+    member low-left ash 9x9 a:bolt d:bolt
+    member low-right ash 9x9 b:bolt c:bolt
+    member brace-left ash 9x9 a:bolt D:bolt
+    member brace-right ash 9x9 b:bolt C:bolt
+
+    """
+
+  expect folds(pinned + braces)  // The front can still slide sideways past the back.
+  expect stability(pinned + braces + "member diagonal ash 9x9 A:bolt C:bolt") == "stable"
+}
+
+// Rounding depends on the angles and on how much the lengths and sections differ.
+test "an arm on a pin swings and a glued one doesn't, at any angle and size" (seed: u32) {
+  var rng = random.new(seed)
+  reach = 10.0.pow(4.0 * rng.float() - 1.0)
+  tip = "node tip {reach * rng.normal()} {reach * rng.normal()} {500.0 + reach * rng.float()}"
+  arm = "{stool}{tip}\nmember arm ash {1 + rng.below(200)}x{1 + rng.below(200)} A:bolt tip"
+  expect folds(arm)
+  expect stability(arm.replace("A:bolt", "A:glue")) == "stable"
+}
+
+test "a bent cantilever's tip moves as the textbook says" {
+  // With the floor ignored, the loads on the root balance those on the tip.
+  design = reader.read_design(
+    materials + """
+      node root 0 0 0
+      node elbow 300 0 0
+      node tip 300 200 0
+      node x 0 -50 0
+      member bar ash 20x40 x root elbow tip
+      case none
+      """
+  )
+  frame = Frame.new(design)
+  stiffness = Stiffness.of(design.members[0].wood, design.members[0].section)
+  elastic = frame.factor([stiffness]) else panic("the bar is sound")
+  lift = Wrench { force: vec(0.0, 0.0, 100.0) }
+  hold = -Wrench.of_force(lift.force, vec(300.0, 200.0, 0.0))
+  moved = elastic.movements([[hold, Wrench {}, lift, Wrench {}]])[0]
+  rise = moved[2].shift - moved[0].shift - moved[0].turn.cross(vec(300.0, 200.0, 0.0))
+
+  bending = (2.7e7 + 8e6) / (3.0 * stiffness.deep) + 500.0 / stiffness.shear
+  expect rise.z.is_near(100.0 * (bending + 300.0 * 4e4 / stiffness.twist), 1e-9)
+}
