@@ -5,7 +5,8 @@
 // one factoring serves every case.
 import ./beam { Beam, Stiffness }
 import ./design { Design, Joint }
-import ./mechanics { Movement, Wrench, freedoms, zero }
+import ./footprint { Footprint }
+import ./mechanics { Movement, Vec, Wrench, freedoms, zero }
 import ./ordering
 import ./skyline
 
@@ -14,25 +15,29 @@ pub data Span { member: Size, start: Size, end: Size, beam: Beam }
 
 // Only a design that can't move freely has a Frame.
 pub type Frame {
+  pub readonly positions: List<Vec>,
+  pub readonly footprint: Footprint,
   pub readonly spans: List<Span>,  // Each member's are together, and in order.
   pub readonly size: F64,          // The diagonal of a box around the nodes.
   first_rows: List<Size?>,         // Where each node's rows begin. The anchor has none.
   first_columns: List<Int>,
 }
 
-pub type Unstable = apart(Text, Text) | loose(Text)
+pub type Unstable = apart(Text, Text) | loose(Text) | too_few_feet
 
 pub Unstable is Shown {
   fn text(self) -> Text {
     match self {
       :apart(a, b) => "nothing joins {a} to {b}"
       :loose(node) => "its pins let it fold or turn freely at {node}"
+      :too_few_feet => "it needs three feet on the floor (z = 0) that aren't in one line"
     }
   }
 }
 
 pub fn Frame.new(design: Design) -> Frame {
   nodes = design.nodes
+  footprint = Footprint.of(nodes) else fail Unstable.too_few_feet
   spans = spans_of(design)
   edges = spans.map(span => (span.start, span.end))
   order = ordering.narrow_order(nodes.size, edges) catch e {
@@ -51,7 +56,16 @@ pub fn Frame.new(design: Design) -> Frame {
     }
   }
 
-  frame = Frame { spans, size: diagonal(design), first_rows, first_columns }
+  positions = nodes.map(node => node.at)
+  frame = Frame {
+    positions,
+    footprint,
+    spans,
+    size: diagonal(positions),
+    first_rows,
+    first_columns,
+  }
+
   if frame.free_row() is some(row) { fail Unstable.loose(nodes[order[row / freedoms]].name) }
   frame
 }
@@ -79,9 +93,9 @@ fn spans_of(design: Design) -> List<Span> {
   spans
 }
 
-fn diagonal(design: Design) -> F64 {
-  var low = design.nodes[0].at, high = design.nodes[0].at
-  for node in design.nodes { (low, high) = (low.min(node.at), high.max(node.at)) }
+fn diagonal(positions: [Vec]) -> F64 {
+  var low = positions[0], high = positions[0]
+  for at in positions { (low, high) = (low.min(at), high.max(at)) }
   (high - low).length()
 }
 

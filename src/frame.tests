@@ -18,6 +18,10 @@ test "a piece that's joined to nothing is unstable" {
     == "nothing joins a to e"
 }
 
+test "a stool with two feet on the floor is unstable" {
+  expect stability(stool.replace("400 0\n", "400 1\n")).starts_with("it needs three feet")
+}
+
 test "a stool with pins for joints folds" { expect folds(stool.replace(":glue", ":bolt")) }
 
 test "a stool with pinned side rails folds, until a brace makes a triangle" {

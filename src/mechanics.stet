@@ -28,3 +28,6 @@ pub fn Wrench.parts(self) -> [F64; freedoms] {
 
 // Returns a force, with its moment about the origin.
 pub fn Wrench.of_force(force: Vec, at: Vec) -> Wrench { Wrench { force, moment: at.cross(force) } }
+
+// The numbers are so large, or so far apart in size, that floating point can't give a sound answer.
+pub data Unsolvable {}

@@ -95,6 +95,9 @@ fn Reader.read_node(edit self, operands: [Text]) {
   [name, x, y, z] = operands else fail bad("expected: node NAME X Y Z")
   at = vec(words.number(x), words.number(y), words.number(z))
   if at.z < 0.0 { fail bad("{name} is below the floor, which is at z = 0") }
+
+  // The distance between any two nodes has to be a number.
+  if not (at * 4.0).length_squared().is_finite() { fail bad("its position is out of range") }
   @declare(name, :node(@design.nodes.size))
 
   // Adding zero turns -0 into 0.

@@ -75,6 +75,7 @@ test problem_with {
   "node a 1 1 nan"                               => "expected a number, not nan"
   "node a 1 1 1e999"                             => "expected a number, not 1e999"
   "node a 1 1 -1"                                => "a is below the floor, which is at z = 0"
+  "node a 1e200 0 0"                             => "its position is out of range"
   "node a -0 0 0"                                => "a is in the same place as foot"
   "node a:b 1 1 1"                               => "a name can't have a colon, as a:b does"
   "node leg 1 1 1"                               => "there's already a node or a member named leg"
