@@ -1,0 +1,131 @@
+// Solves every load case with one factoring of the stiffness matrix.
+//
+// A first solve finds how the feet give way, under unit forces and under each case's loads. That
+// decides the floor's forces, and a second solve applies them together with the loads.
+import ./balance
+import ./beam { Forces, Stiffness }
+import ./design { Design }
+import ./frame { Elastic, Frame }
+import ./loading { Loading, PointLoad }
+import ./mechanics { Movement, Unsolvable, Vec, Wrench, up, vec }
+import ./stance { Fall, Stance }
+import ./supports { Compliance }
+import ./timber { Section }
+
+// A case in which the chair stands.
+pub type Solution {
+  pub readonly stance: Stance,
+  pub readonly supports: List<PointLoad>,  // One for each of the stance's feet.
+  pub readonly movements: List<Movement>,  // One for each node.
+  pub readonly forces: List<Forces>,       // One for each span.
+  loads: List<PointLoad>,
+  frame_size: F64,
+}
+  // No case is reported with support forces that don't balance its loads.
+  claim balance.holds_up(@loads, @supports, @frame_size)
+
+pub type Response = stands(Solution) | falls(Fall)
+
+// A case on its way to a Solution.
+data Standing {
+  stance: Stance,
+  loading: Loading,
+  loads: List<PointLoad>,
+  wrenches: List<Wrench>,  // The loads on each node, with its part of those on the spans.
+  floor_forces: List<Vec> = [],
+}
+
+// Returns a response for each case. `sections` has an item for each member.
+pub fn solve(design: Design, frame: Frame, sections: [Section]) -> List<Response> {
+  stiffnesses =
+    List.filled_by(sections.size, i => Stiffness.of(design.members[i].wood, sections[i]))
+  var standing = List<Standing>(), falls = List<Fall?>()
+  for case in design.cases {
+    loading = Loading.of(design, sections, case)
+    loads = loading.as_points(frame)
+    match stance.on_all_feet(frame, loads) {
+      :falls(fall) => falls.push(fall)
+      :stands(stance) => {
+        wrenches = node_wrenches(frame, stiffnesses, loading)
+        standing.push(Standing { stance, loading, loads, wrenches })
+        falls.push(none)
+      }
+    }
+  }
+
+  elastic = frame.factor(stiffnesses) else fail Unsolvable {}
+  add_floor_forces(frame, elastic, edit standing)
+  var movements = elastic.movements(standing.map(case => case.wrenches))
+
+  var responses = List<Response>()
+  for fall in reverse falls {
+    if fall is some(how) {
+      responses.push(:falls(how))
+    } else {
+      (some(case), some(moved)) =
+        (standing.pop(), movements.pop()) else panic("every case that doesn't fall was solved")
+      responses.push(:stands(checked_solution(frame, stiffnesses, case, moved)))
+    }
+  }
+
+  responses.reverse()
+  responses
+}
+
+// A span's load reaches its nodes as the opposite of what would hold its ends still.
+fn node_wrenches(frame: Frame, stiffnesses: [Stiffness], loading: Loading) -> List<Wrench> {
+  var wrenches = loading.at_nodes.map(force => Wrench { force })
+  for span in frame.spans {
+    load = loading.along_members[span.member]
+    held = span.beam.forces(stiffnesses[span.member], Movement {}, Movement {}, load)
+    (at_start, at_end) = span.beam.end_wrenches(held)
+    wrenches[span.start] -= at_start
+    wrenches[span.end] -= at_end
+  }
+
+  wrenches
+}
+
+fn add_floor_forces(frame: Frame, elastic: Elastic, edit standing: [Standing]) {
+  feet = frame.footprint.feet
+  var loadings = List<List<Wrench>>()
+  for foot in feet {
+    for force in [vec(1.0, 0.0, 0.0), vec(0.0, 1.0, 0.0), up] {
+      var unit = List.filled(frame.positions.size, Wrench {})
+      unit[foot.node] = Wrench { force }
+      loadings.push(unit)
+    }
+  }
+
+  for case in standing { loadings.push(case.wrenches) }
+  var shifts = elastic.movements(loadings).map(moved => feet.map(foot => moved[foot.node].shift))
+  under_loads = shifts.split_off(3 * feet.size)
+  compliance = Compliance { by_axis: shifts }
+  for i, edit case in standing {
+    case.floor_forces = supports.floor_forces(case.stance, compliance, under_loads[i])
+    for k, foot in case.stance.feet { case.wrenches[foot.node].force += case.floor_forces[k] }
+  }
+}
+
+fn checked_solution(
+  frame: Frame,
+  stiffnesses: [Stiffness],
+  take case: Standing,
+  take movements: List<Movement>,
+) -> Solution {
+  Standing { stance, loading, loads, floor_forces, .. } = take case
+  forces = frame.spans.map(span => {
+    load = loading.along_members[span.member]
+    span.beam.forces(stiffnesses[span.member], movements[span.start], movements[span.end], load)
+  })
+
+  var applied = copy loading.at_nodes, supports = List<PointLoad>()
+  for i, foot in stance.feet {
+    applied[foot.node] += floor_forces[i]
+    supports.push(PointLoad { at: Vec.of(foot.at, 0.0), force: floor_forces[i] })
+  }
+
+  if not balance.nodes_rest(frame, applied, forces, loads) { fail Unsolvable {} }
+  if not balance.holds_up(loads, supports, frame.size) { fail Unsolvable {} }
+  Solution { stance, supports, movements, forces, loads, frame_size: frame.size }
+}

@@ -1,0 +1,99 @@
+import random
+import ./reader
+import ./samples { dining, stool, stool_with }
+
+fn responses(design: Design) -> List<Response> {
+  solve(design, Frame.new(design), design.drawn_sections())
+}
+
+fn solution_of(design: Design) -> Solution {
+  :stands(solution) = responses(design)[0] else panic("it stands")
+  solution
+}
+
+fn is_near(a: Vec, b: Vec) -> Bool { (a - b).length() < 1e-5 }
+
+test "a centered load is shared equally, and the rails act as simple beams" {
+  solution = solution_of(stool_with("force 0 0 -1000 on front right back left"))
+  expect solution.supports.all(support => is_near(support.force, up * 250.0))
+  expect solution.forces[4].deep.peak().is_near(250.0 * 400.0 / 8.0, 1e-4)
+  expect solution.forces[0].tension.start.is_near(-250.0, 1e-6)
+}
+
+test "a sideways load moves weight to the far feet, which then take more of that load" {
+  solution = solution_of(stool_with("force 0 200 -1000 on left right"))
+  for i, weight in [125.0, 125.0, 375.0, 375.0] {
+    expect is_near(solution.supports[i].force, vec(0.0, -0.2, 1.0) * weight)
+  }
+
+  // The top of a back leg has its foot's sideways force times its height.
+  expect solution.forces[2].deep.end.abs().is_near(75.0 * 500.0, 1e-3)
+}
+
+test "the floor resists a twist with equal forces around the middle" {
+  twist = "force 0 0 -1000 on A B C D; force 0 20 0 on right; force -20 0 0 on back;"
+    + "force 0 -20 0 on left; force 20 0 0 on front"
+  solution = solution_of(stool_with(twist))
+  expect is_near(solution.supports[0].force, vec(-10.0, 10.0, 250.0))
+  expect is_near(solution.supports[2].force, vec(10.0, -10.0, 250.0))
+}
+
+test "a foot lifts, and doesn't pull" {
+  // Under a top that's nearly rigid, equal springs would have foot a pull with 150 N.
+  slab = stool.replace("air 20x40", "air 400x400").replace("30x30", "10x10")
+  design = reader.read_design(slab + "case a\nforce 0 0 -100 on A\nforce 0 0 -900 on C")
+  for i, weight in [0.0, 100.0, 800.0, 100.0] {
+    expect is_near(solution_of(design).supports[i].force, up * weight)
+  }
+}
+
+test "cases that fall keep their places among those that stand" {
+  loads = "force 0 0 -4 on A B C D; case b; force 0 0 9 on A; case c; force 0 0 -8 on A B C D"
+  [:stands(first), :falls(:lifts_off), :stands(last)] =
+    responses(stool_with(loads)) else panic("only the second falls")
+  expect is_near(first.supports[0].force, up) and is_near(last.supports[0].force, up * 2.0)
+}
+
+test "the order of the nodes, which chooses the anchor, changes nothing" (seed: u32) {
+  var rng = random.new(seed), nodes = dining.lines().filter(line => line.starts_with("node"))
+  (frame, _) = dining.cut_text("\ncase")
+  rest = frame.lines().filter(line => not line.starts_with("node")).join("\n")
+  push = "{50.0 * rng.normal()} {50.0 * rng.normal()} 0"
+  case = "\ncase any\nweight 100 on side-rail-l side-rail-r back-rail\nforce {push} on seat-fl"
+  before = solution_of(reader.read_design("{nodes.join("\n")}\n{rest}{case}"))
+  rng.shuffle(edit nodes)
+  after = solution_of(reader.read_design("{nodes.join("\n")}\n{rest}{case}"))
+  for i, forces in before.forces {
+    expect (forces.deep - after.forces[i].deep).peak() < 0.01
+    expect (forces.wide - after.forces[i].wide).peak() < 0.01
+  }
+}
+
+test "under weights alone, the feet that carry load stay level with each other" (seed: u32) {
+  var rng = random.new(seed), loads = ""
+  for part in ["A", "B", "C", "D", "front", "right"] {
+    loads.add("weight {1 + rng.below(50)} on {part};")
+  }
+
+  solution = solution_of(stool_with(loads))
+  heights = solution.movements.map(movement => movement.shift.z)
+  if solution.supports.all(support => support.force.z > 0.0) {
+    expect (heights[0] + heights[2]).is_near(heights[1] + heights[3], 1e-8)
+  }
+}
+
+test "forces that don't balance at a node are refused" {
+  design = stool_with("force 0 0 -1000 on left right")
+  solution = solution_of(design)
+  var applied = List.filled(8, mechanics.zero), forces = copy solution.forces
+  for foot in 0..4 { applied[foot] = up * 250.0 }
+  expect balance.nodes_rest(Frame.new(design), applied, forces, solution.loads)
+  forces[5].torque += 1.0
+  expect not balance.nodes_rest(Frame.new(design), applied, forces, solution.loads)
+}
+
+test "stiffnesses that are too far apart give no answer, and not a wrong one" {
+  jelly = "wood jelly elasticity=1e-12 rigidity=1e-12 bending=1 crushing=1 shear=1 density=1\n"
+  text = jelly + stool.replace("air 20x40", "jelly 20x40") + "case a\nweight 50 on front back"
+  expect responses(reader.read_design(text)) fails Unsolvable {}
+}
