@@ -46,3 +46,8 @@ case pushing back
 case shoved sideways
   weight 110 on side-rail-l side-rail-r
   force 250 0 0 on side-rail-l
+
+case leaning on two legs
+  lean foot-bl foot-br
+  weight 85 on side-rail-l side-rail-r
+  weight 25 on crest

@@ -1,8 +1,10 @@
 // A chair as its maker described it. The floor is at z = 0, and z points up.
-import ./mechanics { Vec }
+import ./mechanics { Vec, negligible_length, up }
 import ./timber { Section, Wood }
 
 pub data Node { name: Text, at: Vec }
+
+pub fn Node.is_foot(self) -> Bool { @at.z == 0.0 }
 
 // A kind of joint, with what it can take on a member of the size that it's rated for.
 pub data Joint {
@@ -30,11 +32,25 @@ pub type Part = node(Size) | member(Size)
 // A force at a node, or spread evenly along a member.
 pub data Load { on: Part, force: Vec }
 
-pub data Case { name: Text, loads: List<Load> = [] }
+pub data Case {
+  name: Text,
+  loads: List<Load> = [],
+  lean: (Size, Size)? = none,  // The two feet that the chair is balanced on.
+}
 
 pub data Design { nodes: List<Node> = [], members: List<Member> = [], cases: List<Case> = [] }
 
 pub fn Design.drawn_sections(self) -> List<Section> { @members.map(member => member.section) }
+
+// Returns the level unit vector that points from the line through two feet toward the other feet.
+// Returns none if there are feet on both sides of it.
+pub fn Design.inward_from(self, a: Size, b: Size) -> Vec? {
+  left = try up.cross(@nodes[b].at - @nodes[a].at).normalize()
+  feet = @nodes.filter(node => node.is_foot())
+  distances = feet.map(foot => (foot.at - @nodes[a].at).dot(left))
+  if distances.all(distance => distance > -negligible_length) { return left }
+  if distances.all(distance => distance < negligible_length) { -left } else { none }
+}
 
 // Returns the length through the member's nodes.
 pub fn Design.length_of(self, member: Member) -> F64 {

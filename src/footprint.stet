@@ -11,11 +11,11 @@ pub type Footprint {
   corners: List<Size>,  // Positions in `feet`, counterclockwise.
 }
 
-// Every node on the floor is a foot. Returns none if they're all in one line, or fewer than three.
+// Returns none if the feet are all in one line, or fewer than three.
 pub fn Footprint.of(nodes: [Node]) -> Footprint? {
   var feet = List<Foot>()
   for index, node in nodes {
-    if node.at.z == 0.0 { feet.push(Foot { node: index, at: node.at.xy() }) }
+    if node.is_foot() { feet.push(Foot { node: index, at: node.at.xy() }) }
   }
 
   if feet.size < 3 { return none }

@@ -2,6 +2,7 @@
 import ./design { Case, Design }
 import ./frame { Frame }
 import ./mechanics { Vec, gravity, zero }
+import ./tilt { Tilt }
 import ./timber { Section }
 
 pub data Loading {
@@ -25,6 +26,17 @@ pub fn Loading.of(design: Design, sections: [Section], case: Case) -> Loading {
   }
 
   Loading { at_nodes, along_members }
+}
+
+pub fn Loading.in_chair_axes(self, tilt: Tilt) -> Loading {
+  Loading {
+    at_nodes: @at_nodes.map(force => tilt.force_on_chair(force)),
+    along_members: @along_members.map(force => tilt.force_on_chair(force)),
+  }
+}
+
+pub fn PointLoad.tilted(self, tilt: Tilt) -> PointLoad {
+  PointLoad { at: tilt.point_in_room(@at), force: @force }
 }
 
 // Returns the same loads for a rigid chair, with each span's gathered at its middle.

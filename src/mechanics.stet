@@ -10,6 +10,9 @@ pub const up = vec(0.0, 0.0, 1.0)
 
 pub const gravity = vec(0.0, 0.0, -9.80665)  // In N/kg.
 
+// In millimeters. It's far more than rounding, and far less than anyone can cut.
+pub const negligible_length = 1e-6
+
 // A node can shift along three axes, and turn about them.
 pub const freedoms = 6
 

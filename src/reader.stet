@@ -45,6 +45,7 @@ fn Reader.read_line(edit self, text: Str) {
       "case" => @read_case(rest)
       "weight" => @read_weight(rest)
       "force" => @read_force(rest)
+      "lean" => @read_lean(rest)
       else => fail bad("a line can't begin with {keyword}")
     }
   }
@@ -206,6 +207,18 @@ fn Reader.share_load(edit self, force: Vec, names: [Text]) {
   }
 }
 
+fn Reader.read_lean(edit self, operands: [Text]) {
+  [first, second] = operands else fail bad("expected: lean FOOT FOOT")
+  (a, b) = (@node_named(first), @node_named(second))
+  if a == b or not @design.nodes[a].is_foot() or not @design.nodes[b].is_foot() {
+    fail bad("a chair leans on two different nodes at z = 0")
+  }
+
+  edit case = @current_case()
+  if case.lean is not none { fail bad("this case already leans") }
+  case.lean = (a, b)
+}
+
 fn Reader.check_complete(self) {
   if @design.members.is_empty() { fail bad("there are no members") }
   used = Set.of(@design.members.flat_map(member => member.nodes))
@@ -214,4 +227,9 @@ fn Reader.check_complete(self) {
   }
 
   if @design.cases.is_empty() { fail bad("there are no load cases") }
+  for case in @design.cases {
+    if case.lean is some((a, b)) and @design.inward_from(a, b) is none {
+      fail bad("the case {case.name} can't lean on two feet that have others on both sides")
+    }
+  }
 }

@@ -1,3 +1,4 @@
+import ./samples
 import ./timber { Section }
 
 const sample = """
@@ -54,9 +55,20 @@ test "loads need a case, and so does a chair" {
   }
 }
 
-const dining: Str = embed "../examples/dining.chair"
+test "a case leans on two neighboring feet, once" {
+  expect samples.stool_with("lean c d").cases[0].lean == (2, 3)
+  (lines, problem) = each(
+    ("lean c", "expected: lean FOOT FOOT"),
+    ("lean c c", "a chair leans on two different nodes at z = 0"),
+    ("lean c D", "a chair leans on two different nodes at z = 0"),
+    ("lean c d; lean a b", "this case already leans"),
+    ("lean a c", "the case test can't lean on two feet that have others on both sides"),
+  )
 
-expect read_design(dining).members.size == 11
+  expect samples.stool_with(lines) fails Mistake { problem, .. }
+}
+
+expect read_design(samples.dining).members.size == 11
 
 test "a file from Windows reads the same" {
   expect read_design("\u{feff}" + sample.replace("\n", "\r\n")) == read_design(sample)

@@ -1,9 +1,11 @@
 // Decides whether the chair stays up under a case's loads, and on which feet. The chair counts as
 // rigid here.
+import ./design { Case, Design }
 import ./footprint { Foot, Point }
 import ./frame { Frame }
 import ./loading { PointLoad }
-import ./mechanics { Unsolvable, Vec, Wrench }
+import ./mechanics { Unsolvable, Vec, Wrench, negligible_length }
+import ./tilt { Tilt }
 
 // All the loads as one force through a point on the floor, and a moment about the vertical.
 pub data Resultant { force: Vec, center: Point, yaw: F64 }
@@ -20,19 +22,64 @@ pub data Stance {
   shares: List<F64>,  // One way to share the load that balances it, and has no foot pulling.
   resultant: Resultant,
   tipping: Tipping,
+  tilt: Tilt = Tilt {},
 }
 
-pub type Fall = tips(Tipping) | lifts_off
+pub type Fall =
+  | tips(Tipping)
+  | lifts_off
+  | grounds(Size)  // In a lean, this node meets the floor before the loads balance.
 
 pub type Outcome = stands(Stance) | falls(Fall)
 
-pub fn on_all_feet(frame: Frame, loads: [PointLoad]) -> Outcome {
+pub fn of_case(design: Design, frame: Frame, case: Case, loads: [PointLoad]) -> Outcome {
+  (a, b) = case.lean else return on_all_feet(frame, loads)
+  inward = design.inward_from(a, b) else panic("the reader checks the feet of a lean")
+  on_two_feet(frame, a, b, inward, loads)
+}
+
+fn on_all_feet(frame: Frame, loads: [PointLoad]) -> Outcome {
   resultant = resultant_of(loads) else return :falls(:lifts_off)
   edge = frame.footprint.weakest_edge(resultant.center)
   tipping = Tipping.of([edge.from, edge.to], edge.inside, resultant, loads)
   if tipping.inside <= 0.0 { return :falls(:tips(tipping)) }
   shares = frame.footprint.some_shares(resultant.center)
   :stands(Stance { feet: frame.footprint.feet, shares, resultant, tipping })
+}
+
+// Tilts the chair on the feet a and b until the loads' resultant meets the line between them.
+fn on_two_feet(frame: Frame, a: Size, b: Size, inward: Vec, loads: [PointLoad]) -> Outcome {
+  (start, end) = (frame.positions[a], frame.positions[b])
+  level = resultant_of(loads) else return :falls(:lifts_off)
+  inside = (level.center - start.xy()).dot(inward.xy())
+  if inside < 0.0 {
+    return :falls(:tips(Tipping.of([a, b], inside, level, loads)))
+  }
+
+  // At an angle, the moment that would set the chair back down is
+  // `righting × cos - toppling × sin`.
+  righting = -level.force.z * inside
+  var toppling = 0.0
+  for load in loads {
+    toppling -= load.at.z * load.force.z + (load.at - start).dot(inward) * load.force.dot(inward)
+  }
+
+  angle = righting.atan2(toppling)
+  tilt = Tilt { pivot: start, inward, cos: angle.cos(), sin: angle.sin() }
+  if frame.positions.find_where(at => tilt.point_in_room(at).z < -negligible_length) is some(node) {
+    return :falls(:grounds(node))
+  }
+
+  tilted = loads.map(load => load.tilted(tilt))
+  resultant = resultant_of(tilted) else panic("tilting doesn't change the total force")
+  gap = (end - start).length()
+  from_a = (resultant.center - start.xy()).dot((end - start).xy()) / gap
+  nearer = if from_a < gap / 2.0 { a } else { b }
+  tipping = Tipping.of([nearer], min(from_a, gap - from_a), resultant, tilted)
+  if tipping.inside <= 0.0 { return :falls(:tips(tipping)) }
+
+  feet = [Foot { node: a, at: start.xy() }, Foot { node: b, at: end.xy() }]
+  :stands(Stance { feet, shares: [1.0 - from_a / gap, from_a / gap], resultant, tipping, tilt })
 }
 
 // Returns none if the loads don't press the chair onto the floor.

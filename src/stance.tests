@@ -6,7 +6,7 @@ fn outcome_of(loads: Str) -> Outcome {
   design = stool_with(loads)
   frame = Frame.new(design)
   loading = Loading.of(design, design.drawn_sections(), design.cases[0])
-  on_all_feet(frame, loading.as_points(frame))
+  of_case(design, frame, design.cases[0], loading.as_points(frame))
 }
 
 test "1000 N on a stool, 200 mm from the edge and 500 mm up, takes 400 N to tip" {
@@ -24,6 +24,28 @@ test "a stool tips over the edge that it's pushed toward" {
 
 test "a stool that's pulled up leaves the floor" {
   expect outcome_of("weight 10 on front; force 0 0 99 on back") == :falls(:lifts_off)
+}
+
+test "a lean tilts the stool until the weight is over the two feet" {
+  feet = each("c d", "d c", "a b", "b c")
+  :stands(stance) = outcome_of("weight 100 on A B C D; lean {feet}") else panic("it balances")
+  expect stance.tilt.degrees().is_near((0.4).atan().to_degrees(), 1e-6)
+  expect stance.shares.all(share => share.is_near(0.5, 1e-9))
+  expect stance.tipping.inside.is_near(200.0, 1e-6)
+}
+
+test "a lean can still tip sideways, or be past its balance from the start" {
+  :falls(:tips(sideways)) =
+    outcome_of("force 500 0 -1000 on A B C D; lean c d") else panic("it tips")
+  expect sideways.over == [2]
+
+  :falls(:tips(backward)) =
+    outcome_of("force 0 500 -1000 on A B C D; lean c d") else panic("it tips")
+  expect backward.over == [2, 3] and backward.inside.is_near(-50.0, 1e-6)
+}
+
+test "a lean fails if the chair would have to go through the floor" {
+  expect outcome_of("force 0 -10 -1000 on a b; lean c d") == :falls(:grounds(6))
 }
 
 test "a chair's own weight is a load" {

@@ -29,8 +29,8 @@ pub type Response = stands(Solution) | falls(Fall)
 // A case on its way to a Solution.
 data Standing {
   stance: Stance,
-  loading: Loading,
-  loads: List<PointLoad>,
+  loads: List<PointLoad>,  // In the room's axes, as the floor's forces are.
+  loading: Loading,        // In the chair's axes, as the wrenches are.
   wrenches: List<Wrench>,  // The loads on each node, with its part of those on the spans.
   floor_forces: List<Vec> = [],
 }
@@ -41,11 +41,13 @@ pub fn solve(design: Design, frame: Frame, sections: [Section]) -> List<Response
     List.filled_by(sections.size, i => Stiffness.of(design.members[i].wood, sections[i]))
   var standing = List<Standing>(), falls = List<Fall?>()
   for case in design.cases {
-    loading = Loading.of(design, sections, case)
-    loads = loading.as_points(frame)
-    match stance.on_all_feet(frame, loads) {
+    in_room = Loading.of(design, sections, case)
+    on_level = in_room.as_points(frame)
+    match stance.of_case(design, frame, case, on_level) {
       :falls(fall) => falls.push(fall)
       :stands(stance) => {
+        loads = on_level.map(load => load.tilted(stance.tilt))
+        loading = in_room.in_chair_axes(stance.tilt)
         wrenches = node_wrenches(frame, stiffnesses, loading)
         standing.push(Standing { stance, loading, loads, wrenches })
         falls.push(none)
@@ -103,7 +105,9 @@ fn add_floor_forces(frame: Frame, elastic: Elastic, edit standing: [Standing]) {
   compliance = Compliance { by_axis: shifts }
   for i, edit case in standing {
     case.floor_forces = supports.floor_forces(case.stance, compliance, under_loads[i])
-    for k, foot in case.stance.feet { case.wrenches[foot.node].force += case.floor_forces[k] }
+    for k, foot in case.stance.feet {
+      case.wrenches[foot.node].force += case.stance.tilt.force_on_chair(case.floor_forces[k])
+    }
   }
 }
 
@@ -121,7 +125,7 @@ fn checked_solution(
 
   var applied = copy loading.at_nodes, supports = List<PointLoad>()
   for i, foot in stance.feet {
-    applied[foot.node] += floor_forces[i]
+    applied[foot.node] += stance.tilt.force_on_chair(floor_forces[i])
     supports.push(PointLoad { at: Vec.of(foot.at, 0.0), force: floor_forces[i] })
   }
 

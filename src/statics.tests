@@ -47,6 +47,17 @@ test "a foot lifts, and doesn't pull" {
   }
 }
 
+test "on two legs, each leg's top has half the weight times the sine of the tilt times its height" {
+  solution = solution_of(stool_with("force 0 0 -1000 on left right; lean c d"))
+  expect solution.supports.size == 2
+  expect solution.supports.all(support => is_near(support.force, up * 500.0))
+
+  moment = 500.0 * (0.4).atan().sin() * 500.0
+  expect solution.forces[2].deep.end.abs().is_near(moment, 1e-3)
+  expect solution.forces[5].deep.end.abs().is_near(moment, 1e-3)
+  expect solution.forces[0].deep.peak() < 1e-3
+}
+
 test "cases that fall keep their places among those that stand" {
   loads = "force 0 0 -4 on A B C D; case b; force 0 0 9 on A; case c; force 0 0 -8 on A B C D"
   [:stands(first), :falls(:lifts_off), :stands(last)] =

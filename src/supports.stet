@@ -18,14 +18,15 @@ fn Compliance.shift(self, foot: Size, pushed: Size, force: Vec) -> Vec {
   units[0][foot] * force.x + units[1][foot] * force.y + units[2][foot] * force.z
 }
 
-// Returns a force for each of the stance's feet. `shifts` are the feet's under the loads alone.
+// Returns a force for each of the stance's feet. `shifts` are those of the footprint's feet under
+// the loads alone.
 pub fn floor_forces(stance: Stance, compliance: Compliance, shifts: [Vec]) -> List<Vec> {
   offsets = stance.feet.map(foot => foot.at - stance.resultant.center)
   var shares = copy stance.shares, pushes = whole_pushes(stance, offsets, shares)
 
-  // With three feet, balance leaves no choice. With more, a load that twists the chair makes the
-  // pushes and the shares depend on each other. One round settles that if the feet are on a circle,
-  // as a rectangle's are. Every round ends with forces that balance.
+  // With two or three feet, balance leaves no choice. With more, a load that twists the chair makes
+  // the pushes and the shares depend on each other. One round settles that if the feet are on a
+  // circle, as a rectangle's are. Every round ends with forces that balance.
   rounds = if offsets.size > 3 { 20 } else { 0 }
   for _ in 0..rounds {
     shares = contact.least_energy_shares(energy(pushes, compliance, shifts), offsets, shares)
