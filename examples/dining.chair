@@ -2,6 +2,8 @@
 # The wood and joint figures are only illustrations. Use your own.
 
 wood ash elasticity=12000 rigidity=900 bending=100 crushing=50 shear=13 density=670
+safety 2
+bow-limit 12
 
 joint tenon size=25x70 moment=480 twist=140 pull=7000 shear=9000
 joint stub  size=22x32 moment=130 twist=60  pull=3500 shear=4500

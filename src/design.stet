@@ -24,8 +24,12 @@ pub data Member {
   nodes: List<Size>,
   start_joint: Joint?,
   end_joint: Joint?,
+  is_upright: Bool,  // Its ends are farther apart in height than across the floor.
   depth_direction: Vec,
 }
+
+// Whether one end might move sideways if it buckles, as a leg's or a cantilever's can.
+pub fn Member.can_sway(self) -> Bool { @is_upright or @start_joint is none or @end_joint is none }
 
 pub type Part = node(Size) | member(Size)
 
@@ -38,7 +42,13 @@ pub data Case {
   lean: (Size, Size)? = none,  // The two feet that the chair is balanced on.
 }
 
-pub data Design { nodes: List<Node> = [], members: List<Member> = [], cases: List<Case> = [] }
+pub data Design {
+  nodes: List<Node> = [],
+  members: List<Member> = [],
+  cases: List<Case> = [],
+  safety: F64 = 1.0,  // Forces are multiplied by this before they're set against a strength.
+  bow_limit: F64? = none,
+}
 
 pub fn Design.drawn_sections(self) -> List<Section> { @members.map(member => member.section) }
 

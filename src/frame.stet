@@ -17,9 +17,10 @@ pub data Span { member: Size, start: Size, end: Size, beam: Beam }
 pub type Frame {
   pub readonly positions: List<Vec>,
   pub readonly footprint: Footprint,
-  pub readonly spans: List<Span>,  // Each member's are together, and in order.
-  pub readonly size: F64,          // The diagonal of a box around the nodes.
-  first_rows: List<Size?>,         // Where each node's rows begin. The anchor has none.
+  pub readonly spans: List<Span>,        // Each member's are together, and in order.
+  pub readonly first_spans: List<Size>,  // Where each member's begin, and then the count of spans.
+  pub readonly size: F64,                // The diagonal of a box around the nodes.
+  first_rows: List<Size?>,               // Where each node's rows begin. The anchor has none.
   first_columns: List<Int>,
 }
 
@@ -56,11 +57,15 @@ pub fn Frame.new(design: Design) -> Frame {
     }
   }
 
+  var first_spans: List<Size> = [0]
+  for i, member in design.members { first_spans.push(first_spans[i] + member.nodes.size - 1) }
+
   positions = nodes.map(node => node.at)
   frame = Frame {
     positions,
     footprint,
     spans,
+    first_spans,
     size: diagonal(positions),
     first_rows,
     first_columns,

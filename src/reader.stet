@@ -15,6 +15,7 @@ pub Mistake is Shown {
 
 type Reader {
   design: Design = Design {},
+  has_safety: Bool = false,
   woods: Map<Text, Wood> = Map(),
   joints: Map<Text, Joint> = Map(),
   parts: Map<Text, Part> = Map(),
@@ -46,6 +47,8 @@ fn Reader.read_line(edit self, text: Str) {
       "weight" => @read_weight(rest)
       "force" => @read_force(rest)
       "lean" => @read_lean(rest)
+      "safety" => @read_safety(rest)
+      "bow-limit" => @read_bow_limit(rest)
       else => fail bad("a line can't begin with {keyword}")
     }
   }
@@ -133,6 +136,8 @@ fn Reader.read_member(edit self, operands: [Text], edit line: Line) {
   }
 
   points = nodes.map(node => @design.nodes[node].at)
+  run = points[points.size - 1] - points[0]
+  is_upright = run.z.abs() > run.xy().length()
   @design.members.push(Member {
     name,
     wood,
@@ -140,7 +145,8 @@ fn Reader.read_member(edit self, operands: [Text], edit line: Line) {
     nodes,
     start_joint: joints[0],
     end_joint: joints[joints.size - 1],
-    depth_direction: depth_direction(points, line.optional("deep")),
+    is_upright,
+    depth_direction: depth_direction(points, is_upright, line.optional("deep")),
   })
 }
 
@@ -154,9 +160,7 @@ fn Reader.add_host(edit self, node: Size, member: Str) {
 }
 
 // Unless the maker chooses, depth is up and down in a rail, and front to back in an upright.
-fn depth_direction(points: [Vec], chosen: Text?) -> Vec {
-  run = points[points.size - 1] - points[0]
-  is_upright = run.z.abs() > run.xy().length()
+fn depth_direction(points: [Vec], is_upright: Bool, chosen: Text?) -> Vec {
   axis: Text = chosen else if is_upright { "y" } else { "z" }
   direction = match axis {
     "x" => vec(1.0, 0.0, 0.0)
@@ -219,6 +223,21 @@ fn Reader.read_lean(edit self, operands: [Text]) {
   case.lean = (a, b)
 }
 
+fn Reader.read_safety(edit self, operands: [Text]) {
+  [word] = operands else fail bad("expected: safety FACTOR")
+  factor = words.number(word)
+  if factor < 1.0 { fail bad("the safety factor can't be below 1") }
+  if @has_safety { fail bad("there's already a safety line") }
+  @design.safety = factor
+  @has_safety = true
+}
+
+fn Reader.read_bow_limit(edit self, operands: [Text]) {
+  [word] = operands else fail bad("expected: bow-limit MILLIMETERS")
+  if @design.bow_limit is not none { fail bad("there's already a bow-limit line") }
+  @design.bow_limit = words.positive(word)
+}
+
 fn Reader.check_complete(self) {
   if @design.members.is_empty() { fail bad("there are no members") }
   used = Set.of(@design.members.flat_map(member => member.nodes))
@@ -227,6 +246,7 @@ fn Reader.check_complete(self) {
   }
 
   if @design.cases.is_empty() { fail bad("there are no load cases") }
+  if not @has_safety { fail bad("there's no safety line, such as: safety 2") }
   for case in @design.cases {
     if case.lean is some((a, b)) and @design.inward_from(a, b) is none {
       fail bad("the case {case.name} can't lean on two feet that have others on both sides")

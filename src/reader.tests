@@ -6,6 +6,7 @@ const sample = """
   wood ash elasticity=12000 rigidity=900 bending=100 crushing=50 shear=13 density=670
   joint tenon size=22x60 moment=200 twist=60 pull=4000 shear=5000
   pin bolt size=20x20 twist=10 pull=2000 shear=3000
+  safety 2.5
   node foot 0 0 0
   node seat 0 0 450.5  # A comment can end a line.
   node top 0 60 900
@@ -55,6 +56,14 @@ test "loads need a case, and so does a chair" {
   }
 }
 
+test "there's no default safety factor" {
+  expect read_design(sample).safety == 2.5 and read_design(sample).bow_limit is none
+  expect read_design(sample.replace("safety 2.5", "")) fails Mistake {
+    problem: "there's no safety line, such as: safety 2",
+    ..,
+  }
+}
+
 test "a case leans on two neighboring feet, once" {
   expect samples.stool_with("lean c d").cases[0].lean == (2, 3)
   (lines, problem) = each(
@@ -98,6 +107,9 @@ test problem_with {
   "wood oak shear=1 shear=2"                     => "shear= is given twice"
   "pin tenon"                                    => "there's already a joint named tenon"
   "pin peg size=9x9 moment=1 twist=1 pull=1 shear=1" => "moment= doesn't belong on this line"
+  "safety 0.9"                                   => "the safety factor can't be below 1"
+  "safety 3"                                     => "there's already a safety line"
+  "bow-limit 1\nbow-limit 2"                     => "there's already a bow-limit line"
   "case"                                         => "expected: case NAME"
   "case sitting  down"                           => "there's already a case named sitting down"
   "weight 5 on"                                  => "expected: weight KG on PART..."

@@ -8,6 +8,7 @@ pub const dining: Str = embed "../examples/dining.chair"
 pub const materials = """
   wood ash elasticity=12000 rigidity=900 bending=100 crushing=50 shear=13 density=670
   wood air elasticity=12000 rigidity=900 bending=100 crushing=50 shear=13 density=1e-9
+  safety 2
   joint glue size=20x40 moment=200 twist=50 pull=4000 shear=5000
   pin bolt size=20x40 twist=50 pull=4000 shear=5000
 

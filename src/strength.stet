@@ -1,0 +1,166 @@
+// Sets the forces in a member or a joint against what it can take. A usage of 1 is the limit, with
+// the maker's safety factor counted.
+import math { pi }
+import ./beam { Forces, Stiffness }
+import ./design { Design, Joint }
+import ./frame { Frame }
+import ./mechanics { Vec }
+import ./statics { Solution }
+import ./timber { Section }
+
+pub type Limit = bending | buckling | shear | bow
+
+pub data MemberCheck {
+  moment: F64,  // The largest about either axis.
+  stress: F64,  // The largest along the grain.
+  bow: F64,
+  usage: F64,
+  limit: Limit,  // What the usage comes from.
+}
+
+pub fn check_member(
+  design: Design,
+  frame: Frame,
+  solution: Solution,
+  index: Size,
+  section: Section,
+) -> MemberCheck {
+  member = design.members[index]
+  wood = member.wood
+  var deep_moment = 0.0, wide_moment = 0.0, thrust = 0.0, stress = 0.0, fibers = 0.0, shear = 0.0
+  for span in frame.first_spans[index]..frame.first_spans[index + 1] {
+    forces = solution.forces[span]
+    deep_moment = max(deep_moment, forces.deep.peak())
+    wide_moment = max(wide_moment, forces.wide.peak())
+    thrust = max(thrust, -min(forces.tension.start, forces.tension.end))
+    stress = max(stress, corner_peak(forces, section, 1.0, 1.0))
+    fibers = max(fibers, corner_peak(forces, section, wood.crushing, wood.bending))
+    shear = max(shear, shear_stress(forces, section, frame.spans[span].beam.length))
+  }
+
+  // A member can buckle as a column (Euler), or roll over as a thin beam that's bent on edge.
+  stiffness = Stiffness.of(wood, section)
+  weakest = min(stiffness.wide, stiffness.deep)
+  length = design.length_of(member)
+  free_length = if member.can_sway() { 2.0 * length } else { length }
+  on_edge = if section.depth >= section.width { deep_moment } else { wide_moment }
+  column = design.safety * thrust * (free_length / pi).powi(2) / weakest
+  rolling = design.safety * on_edge * (free_length / pi) / (weakest * stiffness.twist).sqrt()
+
+  // Nearing either kind of buckling magnifies the bending, so their usages add.
+  (bent, buckled) = (design.safety * fibers, column + rolling * rolling)
+  sheared = design.safety * shear / wood.shear
+  bow = bow_of(frame, solution, index, stiffness)
+  bowed = if design.bow_limit is some(allowed) { bow / allowed } else { 0.0 }
+  usage = max(bent + buckled, max(sheared, bowed))
+  limit: Limit = match usage {
+    _ if usage == bent + buckled => if buckled > bent { :buckling } else { :bending }
+    _ if usage == sheared => :shear
+    else => :bow
+  }
+
+  MemberCheck { moment: max(deep_moment, wide_moment), stress, bow, usage, limit }
+}
+
+// Returns the peak, along the span and over its four corners, of the axial stress divided by
+// `axial_unit` plus the bending stresses divided by `bending_unit`.
+fn corner_peak(forces: Forces, section: Section, axial_unit: F64, bending_unit: F64) -> F64 {
+  axial = forces.tension * (1.0 / (section.area() * axial_unit))
+  deep = forces.deep * (1.0 / (section.deep_modulus() * bending_unit))
+  wide = forces.wide * (1.0 / (section.wide_modulus() * bending_unit))
+  max(
+    max((axial + deep + wide).peak(), (axial + deep - wide).peak()),
+    max((axial - deep + wide).peak(), (axial - deep - wide).peak()),
+  )
+}
+
+fn magnitude(a: F64, b: F64) -> F64 { (a * a + b * b).sqrt() }
+
+fn shear_stress(forces: Forces, section: Section, length: F64) -> F64 {
+  (wide, deep) = (forces.wide.slope(length), forces.deep.slope(length))
+  across = max(magnitude(wide.start, deep.start), magnitude(wide.end, deep.end))
+  1.5 * across / section.area() + forces.torque.abs() / section.torsion_modulus()
+}
+
+const bow_samples = 8  // For each span.
+
+// Returns the farthest that a member bends away from where it would be if it only followed its
+// ends.
+fn bow_of(frame: Frame, solution: Solution, member: Size, stiffness: Stiffness) -> F64 {
+  (from, to) = (frame.first_spans[member], frame.first_spans[member + 1])
+  (first, last) = (frame.spans[from].start, frame.spans[to - 1].end)
+  (start, end) = (solution.movements[first], solution.movements[last])
+  chord = frame.positions[last] - frame.positions[first]
+  roll = chord * chord.dot(start.turn + end.turn) / 2.0
+  turn = (chord.cross(end.shift - start.shift) + roll) / chord.length_squared()
+
+  var farthest = 0.0
+  for index in from..to {
+    span = frame.spans[index]
+    var strays = [mechanics.zero; 2]
+    for i, node in [span.start, span.end] {
+      followed = start.shift + turn.cross(frame.positions[node] - frame.positions[first])
+      strays[i] = across(chord, solution.movements[node].shift - followed)
+    }
+
+    for sample in 1..=bow_samples {
+      t = F64(sample) / F64(bow_samples)
+      stray = strays[0].mix(strays[1], t) + span.beam.bow(stiffness, solution.forces[index], t)
+      farthest = max(farthest, stray.length_squared())
+    }
+  }
+
+  farthest.sqrt()
+}
+
+fn across(direction: Vec, v: Vec) -> Vec {
+  v - direction * (v.dot(direction) / direction.length_squared())
+}
+
+pub data JointForces { pull: F64, shear: F64, moment: F64, twist: F64 }
+
+pub data JointCheck { member: Size, node: Size, forces: JointForces, usage: F64 }
+
+// Returns a check for each joint, in the order of the members.
+pub fn check_joints(
+  design: Design,
+  frame: Frame,
+  solution: Solution,
+  sections: [Section],
+) -> List<JointCheck> {
+  var checks = List<JointCheck>()
+  for index, member in design.members {
+    for is_start in [true, false] {
+      joint = (if is_start { member.start_joint } else { member.end_joint }) else continue
+      at = if is_start { frame.first_spans[index] } else { frame.first_spans[index + 1] - 1 }
+      span = frame.spans[at]
+      (node, t) = if is_start { (span.start, 0.0) } else { (span.end, 1.0) }
+      forces = joint_forces(joint, solution.forces[at], span.beam.length, t)
+      usage = design.safety * joint_usage(joint, sections[index], forces)
+      checks.push(JointCheck { member: index, node, forces, usage })
+    }
+  }
+
+  checks
+}
+
+fn joint_forces(joint: Joint, forces: Forces, length: F64, t: F64) -> JointForces {
+  // A push bears on a tenon's shoulder, but a pin has to carry it.
+  tension = forces.tension.at(t)
+  JointForces {
+    pull: if joint.moment is none { tension.abs() } else { max(tension, 0.0) },
+    shear: magnitude(forces.wide.slope(length).at(t), forces.deep.slope(length).at(t)),
+    moment: forces.deep.at(t).abs(),
+    twist: magnitude(forces.wide.at(t), forces.torque),
+  }
+}
+
+// A joint on a member that's smaller than its rated size is weaker, as the member's own section is.
+// The four usages are added, which is the cautious way to combine them.
+fn joint_usage(joint: Joint, section: Section, forces: JointForces) -> F64 {
+  width = min(F64(section.width) / F64(joint.rated_for.width), 1.0)
+  depth = min(F64(section.depth) / F64(joint.rated_for.depth), 1.0)
+  bent = if joint.moment is some(rating) { forces.moment / (rating * depth) } else { 0.0 }
+  twisted = forces.twist / (joint.twist * min(width, depth))
+  (forces.pull / joint.pull + forces.shear / joint.shear + bent + twisted) / (width * depth)
+}

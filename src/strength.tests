@@ -1,0 +1,105 @@
+import ./reader
+import ./samples { stool, stool_with }
+
+data Checks { members: List<MemberCheck>, joints: List<JointCheck> }
+
+fn checks_of(design: Design) -> Checks {
+  (frame, sections) = (Frame.new(design), design.drawn_sections())
+  :stands(solution) = statics.solve(design, frame, sections)[0] else panic("it stands")
+  Checks {
+    members: List.filled_by(
+      sections.size,
+      i => check_member(design, frame, solution, i, sections[i]),
+    ),
+    joints: check_joints(design, frame, solution, sections),
+  }
+}
+
+const all_around = "force 0 0 -4000 on front right back left"
+
+// The front rail is then a simple beam, 400 mm long and 20x40, with 1000 N spread along it.
+const rail_sag = 5.0 * 1000.0 * 6.4e7 / (384.0 * 1.28e9) + 50_000.0 / 600_000.0
+
+test "a rail's bending, bow and shear are the handbook's" {
+  rail = checks_of(stool_with(all_around)).members[4]
+  expect rail.moment.is_near(50_000.0, 1e-3) and rail.stress.is_near(9.375, 1e-6)
+  expect rail.bow.is_near(rail_sag, 1e-6)
+
+  // It would roll over at π/L × √(EI × GJ), which is 1140 N·m.
+  expect rail.limit == :bending and rail.usage.is_near(0.1875 + (100.0 / 1140.0).powi(2), 1e-4)
+
+  brittle =
+    checks_of(reader.read_design(stool.replace("shear=13", "shear=1") + "case a\n{all_around}"))
+  expect brittle.members[4].limit == :shear and brittle.members[4].usage.is_near(1.875, 1e-6)
+}
+
+test "the bow limit isn't scaled by the safety factor" {
+  rail = checks_of(stool_with("{all_around}; bow-limit 0.5")).members[4]
+  expect rail.limit == :bow and rail.usage.is_near(rail_sag / 0.5, 1e-6)
+}
+
+test "nodes along a rail don't change its bow" {
+  split = stool
+    .replace("A:glue B:glue", "A:glue E F B:glue")
+    .replace("node D", "node E 100 0 500\nnode F 300 0 500\nnode D")
+  expect checks_of(reader.read_design("{split}case a\n{all_around}")).members[4].bow
+    .is_near(rail_sag, 1e-6)
+}
+
+test "a thin leg buckles long before it's crushed" {
+  design = reader.read_design(stool.replace("30x30", "10x12") + "case a\n{all_around}")
+  leg = checks_of(design).members[0]
+  euler = pi * pi * 12_000.0 * 1000.0 / 1e6
+  expect leg.limit == :buckling
+    and leg.usage.is_near(2.0 * (1000.0 / euler + 1000.0 / 6000.0), 1e-5)
+}
+
+test "leaning back loads the side rails' back joints" {
+  joints = checks_of(stool_with("force 0 0 -1000 on left right; lean c d")).joints
+  (sin, cos) = ((0.4).atan().sin(), (0.4).atan().cos())
+  expect joints.size == 8 and joints[3].member == 5 and joints[3].node == 6
+  expect joints[3].forces.moment.is_near(250_000.0 * sin, 1e-3)
+  expect joints[3].forces.shear.is_near(500.0 * cos, 1e-6) and joints[3].forces.pull == 0.0
+  expect joints[3].usage.is_near(2.0 * (250.0 * sin / 200.0 + 500.0 * cos / 5000.0), 1e-6)
+  expect joints[2].usage < 1e-6
+}
+
+const tenon = Joint {
+  name: "tenon",
+  rated_for: Section { width: 20, depth: 40 },
+  moment: 100.0,
+  twist: 100.0,
+  pull: 100.0,
+  shear: 100.0,
+}
+
+fn usage_on(width: Int, depth: Int, forces: [F64; 4]) -> F64 {
+  [pull, shear, moment, twist] = forces
+  joint_usage(tenon, Section { width, depth }, JointForces { pull, shear, moment, twist })
+}
+
+test "a joint's ratings shrink with its member, and never grow" {
+  expect usage_on(20, 40, [25.0, 25.0, 25.0, 25.0]) == 1.0
+  expect usage_on(90, 90, [25.0, 25.0, 25.0, 25.0]) == 1.0
+  expect usage_on(10, 20, [25.0, 0.0, 0.0, 0.0]) == 1.0
+  expect usage_on(10, 20, [0.0, 25.0, 0.0, 0.0]) == 1.0
+  expect usage_on(10, 40, [0.0, 0.0, 25.0, 0.0]) == 0.5
+  expect usage_on(20, 20, [0.0, 0.0, 25.0, 0.0]) == 1.0
+  expect usage_on(10, 40, [0.0, 0.0, 0.0, 25.0]) == 1.0
+}
+
+test "a joint is never stronger on a smaller member" (width: u8, depth: u8, forces: [u8; 4]) {
+  loads = [F64(forces[0]), F64(forces[1]), F64(forces[2]), F64(forces[3])]
+  smaller = usage_on(Int(width) + 1, Int(depth) + 1, loads)
+  expect smaller >= usage_on(Int(width) + 2, Int(depth) + 1, loads)
+  expect smaller >= usage_on(Int(width) + 1, Int(depth) + 2, loads)
+}
+
+test "a push loads a pin, and a pull loads any joint" {
+  none_at_all = beam.Diagram { start: 0.0, end: 0.0 }
+  tension = beam.Diagram { start: -30.0, end: 20.0 }
+  forces = Forces { tension, torque: 0.0, wide: none_at_all, deep: none_at_all }
+  expect joint_forces(tenon, forces, 1.0, 0.0).pull == 0.0
+  expect joint_forces(tenon, forces, 1.0, 1.0).pull == 20.0
+  expect joint_forces(Joint { ..tenon, moment: none }, forces, 1.0, 0.0).pull == 30.0
+}
