@@ -5,8 +5,8 @@ wood ash elasticity=12000 rigidity=900 bending=100 crushing=50 shear=13 density=
 safety 2
 bow-limit 12
 
-joint tenon size=25x70 moment=480 twist=140 pull=7000 shear=9000
-joint stub  size=22x32 moment=130 twist=60  pull=3500 shear=4500
+joint tenon size=25x70 moment=300 twist=90 pull=5000 shear=7000
+joint stub  size=22x32 moment=70  twist=35 pull=2500 shear=3000
 
 node foot-fl    0   0   0
 node foot-fr  440   0   0

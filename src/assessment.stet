@@ -1,0 +1,61 @@
+// Judges a chair, with one choice of sections, in every load case.
+import ./design { Design }
+import ./frame { Frame }
+import ./mechanics { Unsolvable }
+import ./stance { Fall }
+import ./statics { Solution }
+import ./strength { JointCheck, MemberCheck }
+import ./timber { Section }
+
+pub data Checks { solution: Solution, members: List<MemberCheck>, joints: List<JointCheck> }
+
+pub type CaseResult = stands(Checks) | falls(Fall)
+
+pub fn assess(design: Design, frame: Frame, sections: [Section]) -> List<CaseResult> {
+  // No case is left out.
+  claim if succeeds { result.size == design.cases.size }
+
+  var results = List<CaseResult>()
+  for response in take statics.solve(design, frame, sections) {
+    results.push(match take response {
+      :falls(fall) => :falls(fall)
+      :stands(solution) => :stands(checks_of(design, frame, sections, solution))
+    })
+  }
+
+  results
+}
+
+fn checks_of(design: Design, frame: Frame, sections: [Section], take solution: Solution) -> Checks {
+  members = List.filled_by(design.members.size, index => {
+    strength.check_member(design, frame, solution, index, sections[index])
+  })
+
+  joints = strength.check_joints(design, frame, solution, sections)
+  if members.any(it => not it.usage.is_finite()) or joints.any(it => not it.usage.is_finite()) {
+    fail Unsolvable {}
+  }
+
+  Checks { solution, members, joints }
+}
+
+pub fn is_overloaded(usage: F64) -> Bool { not usage <= 1.0 }
+
+pub fn CaseResult.passes(self) -> Bool {
+  :stands(checks) = self else return false
+  not checks.members.any(member => is_overloaded(member.usage))
+    and not checks.joints.any(joint => is_overloaded(joint.usage))
+}
+
+pub fn all_pass(results: [CaseResult]) -> Bool {
+  // A chair passes just when it stays up in every case, and nothing in it is past its limit.
+  claim result == every case in results { is_sound(case) }
+
+  results.all(case => case.passes())
+}
+
+pub spec fn is_sound(case: CaseResult) -> Bool {
+  case is :stands(checks)
+    and (every member in checks.members { member.usage <= 1.0 })
+    and (every joint in checks.joints { joint.usage <= 1.0 })
+}

@@ -1,0 +1,194 @@
+// Words the results for the maker, in newtons, newton-meters, MPa and millimeters.
+import unicode { Align }
+import ./assessment { CaseResult, Checks, is_overloaded }
+import ./design { Design }
+import ./stance { Fall, Tipping }
+import ./strength { JointCheck, MemberCheck }
+
+// Adding zero keeps a tiny negative number from printing as -0.
+pub fn fixed(value: F64, places: Int) -> Text { (value.round_to(places) + 0.0).to_fixed(places) }
+
+// It's rounded down, so that a margin is never overstated, and an overload never shows as 0%.
+pub fn margin(usage: F64) -> Text { "{fixed(((1.0 - usage) * 100.0).floor(), 0)}%" }
+
+// Indents a table. `alignments` has an l or an r for each column.
+pub fn columns(rows: [List<Text>], alignments: Str) -> Text {
+  sides = alignments.bytes.map(letter => if letter == 'r' { Align.right } else { Align.left })
+  unicode.format_table(rows, sides).lines().map(line => "  {line.trim_end()}\n").join("")
+}
+
+// The check that a member or a joint comes out worst in, and the name of that case.
+pub data Worst<T> { check: T, case: Text }
+
+pub data Envelope { members: List<Worst<MemberCheck>> = [], joints: List<Worst<JointCheck>> = [] }
+
+// Of cases that differ only by rounding, this keeps the first, unless that would hide an overload.
+fn is_worse(usage: F64, than: F64) -> Bool {
+  usage > than + 1e-9 or (is_overloaded(usage) and not is_overloaded(than))
+}
+
+fn Envelope.add(edit self, checks: Checks, case: Str) {
+  for i, check in checks.members {
+    if i == @members.size {
+      @members.push(Worst { check, case })
+    } else if is_worse(check.usage, @members[i].check.usage) {
+      @members[i] = Worst { check, case }
+    }
+  }
+
+  for i, check in checks.joints {
+    if i == @joints.size {
+      @joints.push(Worst { check, case })
+    } else if is_worse(check.usage, @joints[i].check.usage) {
+      @joints[i] = Worst { check, case }
+    }
+  }
+}
+
+// It's empty if the chair stands in no case.
+pub fn Envelope.of(design: Design, results: [CaseResult]) -> Envelope {
+  var envelope = Envelope {}
+  for i, outcome in results {
+    if outcome is :stands(checks) { envelope.add(checks, design.cases[i].name) }
+  }
+
+  envelope
+}
+
+// Describes each case, and then each member and joint: in its worst case, or else in all of them.
+pub fn analysis(design: Design, results: [CaseResult], every_case: Bool) -> Text {
+  var text = ""
+  for i, outcome in results {
+    name = design.cases[i].name
+    match outcome {
+      :falls(fall) => text.add("Case {name}: {fall_text(design, fall)}\n\n")
+      :stands(checks) => {
+        text.add("Case {name}: {overloads(checks)}\n{footing(design, checks)}\n")
+        if every_case {
+          var alone = Envelope {}
+          alone.add(checks, name)
+          text.add("{member_table(design, alone)}\n{joint_table(design, alone)}")
+        }
+      }
+    }
+  }
+
+  worst = Envelope.of(design, results)
+  if not every_case and not worst.members.is_empty() {
+    text.add("Members and joints as drawn, each in its worst case\n")
+    text.add("{member_table(design, worst)}\n{joint_table(design, worst)}")
+  }
+
+  text
+}
+
+fn overloads(checks: Checks) -> Text {
+  members = checks.members.count(member => is_overloaded(member.usage))
+  joints = checks.joints.count(joint => is_overloaded(joint.usage))
+  if members + joints == 0 { return "passes" }
+  "OVERLOADS {members.with_noun("member", "members")} and {joints.with_noun("joint", "joints")}"
+}
+
+fn names(design: Design, nodes: [Size]) -> Text {
+  nodes.map(node => design.nodes[node].name).join(" and ")
+}
+
+fn fall_text(design: Design, fall: Fall) -> Text {
+  match fall {
+    :lifts_off => "FALLS, since the loads lift it off the floor"
+    :grounds(node) => "FALLS, since {design.nodes[node].name} meets the floor before it balances"
+    :tips(tipping) => {
+      holding = if tipping.push is some(push) {
+        " Holding it up takes {fixed(-push, 0)} N at the top."
+      } else {
+        ""
+      }
+
+      "TIPS over {names(design, tipping.over)}\n"
+        + "  The load lands {fixed(-tipping.inside, 1)} mm outside.{holding}"
+    }
+  }
+}
+
+pub fn tipping_margin(design: Design, tipping: Tipping) -> Text {
+  pushing = if tipping.push is some(push) {
+    " Another {fixed(push.floor(), 0)} N at the top would tip it."
+  } else {
+    ""
+  }
+
+  "The load lands {fixed(tipping.inside, 1)} mm inside {names(design, tipping.over)}.{pushing}"
+}
+
+fn footing(design: Design, checks: Checks) -> Text {
+  stance = checks.solution.stance
+  var text = ""
+  if stance.feet.size == 2 {
+    feet = names(design, stance.feet.map(foot => foot.node))
+    text.add("  It balances on {feet} at a tilt of {fixed(stance.tilt.degrees(), 1)}°.\n")
+  }
+
+  var rows: List<List<Text>> = [["floor on", "x N", "y N", "z N"]]
+  for i, support in checks.solution.supports {
+    force = support.force
+    name = design.nodes[stance.feet[i].node].name
+    note = if force.z == 0.0 { "lifted" } else { "" }
+    rows.push([name, fixed(force.x, 1), fixed(force.y, 1), fixed(force.z, 1), note])
+  }
+
+  "{text}  {tipping_margin(design, stance.tipping)}\n{columns(rows, "lrrrl")}"
+}
+
+fn flag(usage: F64) -> Str {
+  if is_overloaded(usage) { "OVERLOADED" } else { "" }
+}
+
+fn member_table(design: Design, envelope: Envelope) -> Text {
+  var rows: List<List<Text>> = [
+    ["member", "size", "moment Nm", "stress MPa", "bow mm", "margin", "limit", "case"],
+  ]
+
+  for i, worst in envelope.members {
+    check = worst.check
+    rows.push([
+      design.members[i].name,
+      "{design.members[i].section}",
+      fixed(check.moment / 1000.0, 1),
+      fixed(check.stress, 1),
+      fixed(check.bow, 2),
+      margin(check.usage),
+      check.limit.name,
+      worst.case,
+      flag(check.usage),
+    ])
+  }
+
+  columns(rows, "llrrrrlll")
+}
+
+// Ends with a blank line, unless there are no joints.
+fn joint_table(design: Design, envelope: Envelope) -> Text {
+  if envelope.joints.is_empty() { return "" }
+  var rows: List<List<Text>> = [
+    ["joint", "pull N", "shear N", "moment Nm", "twist Nm", "margin", "case"],
+  ]
+
+  for worst in envelope.joints {
+    check = worst.check
+    rows.push([
+      "{design.members[check.member].name} at {design.nodes[check.node].name}",
+      fixed(check.forces.pull, 0),
+      fixed(check.forces.shear, 0),
+      fixed(check.forces.moment / 1000.0, 1),
+      fixed(check.forces.twist / 1000.0, 1),
+      margin(check.usage),
+      worst.case,
+      flag(check.usage),
+    ])
+  }
+
+  "{columns(rows, "lrrrrrll")}\n"
+}
+
+expect margin(0.251) == "74%" and margin(1.0) == "0%" and margin(1.0000001) == "-1%"
+expect fixed(-0.04, 1) == "0.0" and fixed(-0.06, 1) == "-0.1"
