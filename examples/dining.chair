@@ -35,6 +35,13 @@ member stretcher-l ash 22x32 low-fl:stub low-bl:stub
 member stretcher-r ash 22x32 low-fr:stub low-br:stub
 member crest       ash 22x60 top-l:tenon top-r:tenon
 
+stock 16 18 20 22 25 28 32 36 40 45 50 56 63 70
+
+slim side-rail-l side-rail-r
+slim front-rail
+slim back-rail
+slim stretcher-l stretcher-r
+
 case sitting
   weight 110 on side-rail-l side-rail-r front-rail back-rail
 

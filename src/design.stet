@@ -1,6 +1,6 @@
 // A chair as its maker described it. The floor is at z = 0, and z points up.
 import ./mechanics { Vec, negligible_length, up }
-import ./timber { Section, Wood }
+import ./timber { Millimeters, Section, Wood }
 
 pub data Node { name: Text, at: Vec }
 
@@ -48,6 +48,8 @@ pub data Design {
   cases: List<Case> = [],
   safety: F64 = 1.0,  // Forces are multiplied by this before they're set against a strength.
   bow_limit: F64? = none,
+  stock: List<Millimeters> = [],
+  groups: List<List<Size>> = [],  // The members to slim. Those in one group get the same section.
 }
 
 pub fn Design.drawn_sections(self) -> List<Section> { @members.map(member => member.section) }

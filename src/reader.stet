@@ -16,6 +16,7 @@ pub Mistake is Shown {
 type Reader {
   design: Design = Design {},
   has_safety: Bool = false,
+  slimmed: Set<Text> = Set(),
   woods: Map<Text, Wood> = Map(),
   joints: Map<Text, Joint> = Map(),
   parts: Map<Text, Part> = Map(),
@@ -49,6 +50,8 @@ fn Reader.read_line(edit self, text: Str) {
       "lean" => @read_lean(rest)
       "safety" => @read_safety(rest)
       "bow-limit" => @read_bow_limit(rest)
+      "stock" => @read_stock(rest)
+      "slim" => @read_slim(rest)
       else => fail bad("a line can't begin with {keyword}")
     }
   }
@@ -238,6 +241,25 @@ fn Reader.read_bow_limit(edit self, operands: [Text]) {
   @design.bow_limit = words.positive(word)
 }
 
+fn Reader.read_stock(edit self, operands: [Text]) {
+  if operands.is_empty() { fail bad("expected: stock MILLIMETERS...") }
+  for word in operands { @design.stock.push_unique(words.millimeters(word)) }
+}
+
+fn Reader.read_slim(edit self, operands: [Text]) {
+  if operands.is_empty() { fail bad("expected: slim MEMBER...") }
+  var group = List<Size>()
+  for name in operands {
+    some(:member(member)) =
+      @parts.get(name) else fail bad("no member named {name} is declared above")
+    if @slimmed.has(name) { fail bad("{name} is already on a slim line") }
+    @slimmed.add(name)
+    group.push(member)
+  }
+
+  @design.groups.push(group)
+}
+
 fn Reader.check_complete(self) {
   if @design.members.is_empty() { fail bad("there are no members") }
   used = Set.of(@design.members.flat_map(member => member.nodes))
@@ -246,6 +268,7 @@ fn Reader.check_complete(self) {
   }
 
   if @design.cases.is_empty() { fail bad("there are no load cases") }
+  if @design.stock.is_empty() and not @slimmed.is_empty() { fail bad("slim needs a stock line") }
   if not @has_safety { fail bad("there's no safety line, such as: safety 2") }
   for case in @design.cases {
     if case.lean is some((a, b)) and @design.inward_from(a, b) is none {

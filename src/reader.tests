@@ -110,6 +110,10 @@ test problem_with {
   "safety 0.9"                                   => "the safety factor can't be below 1"
   "safety 3"                                     => "there's already a safety line"
   "bow-limit 1\nbow-limit 2"                     => "there's already a bow-limit line"
+  "stock 18 22.5"                                => "expected whole millimeters, from 1 up, not 22.5"
+  "slim seat"                                    => "no member named seat is declared above"
+  "slim rail\nslim leg rail"                     => "rail is already on a slim line"
+  "slim rail"                                    => "slim needs a stock line"
   "case"                                         => "expected: case NAME"
   "case sitting  down"                           => "there's already a case named sitting down"
   "weight 5 on"                                  => "expected: weight KG on PART..."

@@ -37,6 +37,8 @@ data Standing {
 
 // Returns a response for each case. `sections` has an item for each member.
 pub fn solve(design: Design, frame: Frame, sections: [Section]) -> List<Response> {
+  claim if succeeds { result.size == design.cases.size }
+
   stiffnesses =
     List.filled_by(sections.size, i => Stiffness.of(design.members[i].wood, sections[i]))
   var standing = List<Standing>(), falls = List<Fall?>()

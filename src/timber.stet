@@ -21,6 +21,10 @@ pub Section is Shown {
   fn text(self) -> Text { "{@width}x{@depth}" }
 }
 
+pub fn Section.fits_in(self, other: Section) -> Bool {
+  @width <= other.width and @depth <= other.depth
+}
+
 pub fn Section.area(self) -> F64 { F64(@width) * F64(@depth) }
 
 // The second moments of area, for bending that moves the beam along its depth or its width.

@@ -1,0 +1,61 @@
+import random
+import ./reader
+import ./samples { stool, stool_with }
+
+fn slimmed(design: Design) -> List<Text> { slim(design, Frame.new(design)).map(cut => "{cut}") }
+
+// Each rail is a simple beam with 50 N·m in the middle.
+const loaded = "force 0 0 -4000 on front right back left; slim front right back left"
+
+test "rails get the smallest stock section that carries their load" {
+  // With the safety factor, 10x20 would be stressed to 150 MPa and 15x20 to all of the 100
+  // that's allowed. 10x30 has only 67, but would roll over. 10x40 ties with 20x20, and is deeper.
+  cuts = slimmed(stool_with("{loaded}; stock 30 10 15 20 40 50"))
+  expect cuts[..4].all(cut => cut == "30x30") and cuts[4..].all(cut => cut == "10x40")
+}
+
+test "a size that's not on the list is never suggested, however well it would do" {
+  expect slimmed(stool_with("{loaded}; stock 5 41"))[4] == "20x40"
+  expect slimmed(stool_with("{loaded}; stock 19 41"))[4] == "19x19"
+}
+
+test "a rail isn't slimmed if the last case would then fail" {
+  lean = "case leaning; lean c d; force 0 0 -880 on left right"
+  expect slimmed(stool_with("{loaded}; stock 19 20 40; {lean}"))[4] == "20x40"
+}
+
+test "a rail isn't slimmed if the lighter chair would tip" {
+  // The stool weighs 20.2 N, so it tips at 8.1 N. With 10x10 rails it would tip at 5.3 N.
+  heavy = "{stool.replace(" air 2", " ash 2").replace(" air 3", " ash 3")}stock 10\n"
+    + "slim front right back left\ncase nudge\n"
+  expect slimmed(reader.read_design("{heavy}force 0 5 0 on left right"))[4] == "10x10"
+  expect slimmed(reader.read_design("{heavy}force 0 6 0 on left right"))[4] == "20x40"
+}
+
+test "the result passes, and no one group could use less wood" (seed: u32) {
+  set_time_limit(120s)
+  var rng = random.new(seed)
+  stock = List.filled_by(3, _ => rng.between(8, 40))
+  groups = ["front back", "left right", "leg-a leg-b leg-c leg-d"]
+  design = stool_with(
+    "force {rng.below(60)} {rng.below(60)} -{400 + rng.below(600)} on left front C;"
+      + "stock {stock.map(size => "{size}").join(" ")}; slim {groups.join("; slim ")}"
+  )
+
+  frame = Frame.new(design)
+  cuts = slim(design, frame)
+  expect passes(design, frame, cuts)
+  for group in design.groups {
+    expect group.all(member => cuts[member] == cuts[group[0]])
+    (now, drawn) = (cuts[group[0]], design.members[group[0]].section)
+    for width in stock.filter(size => size <= drawn.width) {
+      for depth in stock.filter(
+        size => size <= drawn.depth and width * size < now.width * now.depth
+      ) {
+        var other = copy cuts
+        for member in group { other[member] = Section { width, depth } }
+        expect not passes(design, frame, other)
+      }
+    }
+  }
+}
