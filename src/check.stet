@@ -1,12 +1,22 @@
 // The whole job, from a design to its report.
 import ./assessment
+import ./cutting
 import ./design { Design }
 import ./frame { Frame }
 import ./report
+import ./slimming
 
 pub data Verdict { passes: Bool, text: Text }
 
+spec fn passes_as_drawn(design: Design) -> Bool {
+  frame = Frame.new(design) catch _ { return false }
+  slimming.passes(design, frame, design.drawn_sections())
+}
+
 pub fn run(design: Design, every_case: Bool) -> Verdict {
+  // The verdict is a pass just when the frame is stable, and passes every case as it was drawn.
+  claim if succeeds { result.passes == passes_as_drawn(design) }
+
   frame = Frame.new(design) catch unstable {
     return Verdict { passes: false, text: "UNSTABLE: the frame can move freely, as {unstable}.\n" }
   }
@@ -19,5 +29,9 @@ pub fn run(design: Design, every_case: Bool) -> Verdict {
     return Verdict { passes: false, text: analysis + ending }
   }
 
-  Verdict { passes: true, text: analysis + "PASSES every case.\n" }
+  cutting_list = cutting.list(design, frame, slimming.slim(design, frame))
+  Verdict {
+    passes: true,
+    text: "{analysis}{cutting_list}PASSES every case, as drawn and as cut.\n",
+  }
 }

@@ -5,8 +5,9 @@ import system
 import ./check
 import ./reader
 
-// Checks a wooden chair's frame for overloads and tipping. Exits with 0 if it passes, 1 if it fails
-// or is unstable, 2 if it couldn't be checked, and 3 if the report couldn't be written.
+// Checks a wooden chair's frame for overloads and tipping, and prints a cutting list. Exits with 0
+// if it passes, 1 if it fails or is unstable, 2 if it couldn't be checked, and 3 if the report
+// couldn't be written.
 data Options {
   file: cli.FileOrDash?,
   every_case: Bool,  // list the members and joints in every case, and not just their worst

@@ -1,10 +1,8 @@
 // These tests run the real main on a simulated machine.
 import server/scenarios { CommandResult, run_command }
-import ./samples { dining, stool }
+import ./samples { stool }
 
-fn with_tool(scene: fn()) {
-  scenarios.run(main, autostart: false, files: [("dining.chair", dining)], scene)
-}
+fn with_tool(scene: fn()) { scenarios.run(main, autostart: false, scene) }
 
 // Expects an exit code, and a line of the report whose words are these.
 fn expect_line(outcome: CommandResult, exit_code: Int, line: Str) {
@@ -21,7 +19,28 @@ test "a sound stool passes, with the forces that are worked out by hand" with sc
     expect_line(outcome, 0, "It balances on c and d at a tilt of 21.8°.")
     expect_line(outcome, 0, "c 0.0 0.0 250.0")
     expect_line(outcome, 0, "right at C 0 232 46.4 0.0 44% leaning")
-    expect_line(outcome, 0, "PASSES every case.")
+    expect_line(outcome, 0, "PASSES every case, as drawn and as cut.")
+  })
+}
+
+test "the cutting list has the slimmer sizes, with their own margins" with scenarios {
+  with_tool(() => {
+    loads = "case a\nforce 0 0 -4000 on front right back left\n"
+    outcome = run_command("", input: "{stool}{loads}stock 10 40\nslim front back")
+    expect_line(outcome, 0, "front air 400 10x40 20x40 22% buckling 59%")
+    expect_line(outcome, 0, "left air 400 20x40 same 80% bending 79%")
+    expect_line(
+      outcome,
+      0,
+      "The load lands 200.0 mm inside a and b. Another 1600 N at the top would tip it.",
+    )
+  })
+}
+
+test "a chair that fails gets no cutting list" with scenarios {
+  with_tool(() => {
+    outcome = run_command("", input: leaning + "stock 10 40\nslim front back")
+    expect outcome.exit_code == 1 and not outcome.stdout.contains("Cutting list")
   })
 }
 

@@ -1,0 +1,79 @@
+// The cutting list, with the margins that are left at its sizes.
+import ./assessment { CaseResult }
+import ./design { Design }
+import ./frame { Frame }
+import ./mechanics { negligible_length }
+import ./report { Envelope, fixed, margin }
+import ./slimming
+import ./timber { Section }
+
+pub fn list(design: Design, frame: Frame, sections: [Section]) -> Text {
+  // No list is made unless the chair passes with these very sizes, and the maker has them.
+  proved require slimming.is_confirmed(design, frame, sections)
+  proved require slimming.keeps_to_stock(design, sections)
+
+  results = assessment.assess(design, frame, sections)
+  var text = "Cutting list, with lengths from node to node\n"
+  text.add(pieces(design, sections, Envelope.of(design, results)))
+  text.add("\n  {saving(design, sections)}\n")
+  text.add("  {nearest_to_tipping(design, results)}\n\n")
+  text
+}
+
+fn pieces(design: Design, sections: [Section], worst: Envelope) -> Text {
+  var joint_usages = List<F64?>.filled(sections.size, none)
+  for joint in worst.joints {
+    edit usage = joint_usages[joint.check.member]
+    usage = max(usage else 0.0, joint.check.usage)
+  }
+
+  var rows: List<List<Text>> = [
+    ["member", "wood", "length", "cut", "drawn", "margin", "limit", "joint margin"],
+  ]
+
+  for i, member in design.members {
+    rows.push([
+      member.name,
+      member.wood.name,
+      fixed((design.length_of(member) - negligible_length).ceil(), 0),
+      "{sections[i]}",
+      if sections[i] == member.section { "same" } else { "{member.section}" },
+      margin(worst.members[i].check.usage),
+      worst.members[i].check.limit.name,
+      if joint_usages[i] is some(usage) { margin(usage) } else { "-" },
+    ])
+  }
+
+  report.columns(rows, "llrllrlr")
+}
+
+fn kilograms(design: Design, sections: [Section]) -> Text {
+  var total = 0.0
+  for i, member in design.members {
+    total += member.wood.density * sections[i].area() * design.length_of(member)
+  }
+
+  "{fixed(total, 2)} kg"
+}
+
+fn saving(design: Design, sections: [Section]) -> Text {
+  drawn = design.drawn_sections()
+  weight = "The frame weighs {kilograms(design, sections)}"
+  if design.groups.is_empty() {
+    return "{weight}. Add stock and slim lines to try smaller sizes."
+  }
+
+  if sections == drawn { return "{weight}. No smaller stock size passes." }
+  "{weight}, down from {kilograms(design, drawn)}."
+}
+
+fn nearest_to_tipping(design: Design, results: [CaseResult]) -> Text {
+  tippings = results.map(outcome => {
+    :stands(checks) = outcome else panic("a chair that passes stands in every case")
+    checks.solution.stance.tipping
+  })
+
+  nearest = tippings.find_min_by(tipping => tipping.inside) else panic("there's at least one case")
+  "It's nearest to tipping in the case {design.cases[nearest].name}.\n"
+    + "  {report.tipping_margin(design, tippings[nearest])}"
+}
