@@ -4,14 +4,24 @@
 // Every kernel works on whole columns. They're inlined into the `simd` functions that call them.
 
 pub const side = 8
+const half = side / 2
 
 pub type Column = [F64; side]
 pub type Tile = [Column; side]
 
 pub const zero: Tile = [[0.0; side]; side]
 
+// The busiest loops add up their products and subtract once, which saves negating each factor.
+inline fn add_scaled(edit target: Column, source: Column, factor: F64) {
+  for row in 0..side { target[row] = source[row].mul_add(factor, target[row]) }
+}
+
+inline fn subtract(edit target: Column, source: Column) {
+  for row in 0..side { target[row] -= source[row] }
+}
+
 inline fn subtract_scaled(edit target: Column, source: Column, factor: F64) {
-  for row in 0..side { target[row] = source[row].mul_add(-factor, target[row]) }
+  add_scaled(edit target, source, -factor)
 }
 
 inline fn scale(edit target: Column, factor: F64) {
@@ -24,28 +34,27 @@ inline fn scale(edit target: Column, factor: F64) {
 pub inline fn subtract_products(edit target: Tile, left: [Tile], right: [Tile]) {
   require left.size == right.size
 
-  for half in 0..2 {
-    var sums = [[0.0; side]; side / 2]
-    for column in 0..side / 2 { sums[column] = target[half * side / 2 + column] }
+  for first in 0..side by half {
+    var sums = [[0.0; side]; half]
     for i in 0..left.size {
       for k in 0..side {
         source = left[i][k]
-        for column in 0..side / 2 {
-          subtract_scaled(edit sums[column], source, right[i][k][half * side / 2 + column])
+        for column in 0..half {
+          add_scaled(edit sums[column], source, right[i][k][first + column])
         }
       }
     }
 
-    for column in 0..side / 2 { target[half * side / 2 + column] = sums[column] }
+    for column in 0..half { subtract(edit target[first + column], sums[column]) }
   }
 }
 
 // Subtracts `left × right` from `target`.
 pub inline fn subtract_product(edit target: Tile, left: Tile, right: Tile) {
   for column in 0..side {
-    var sum = target[column]
-    for k in 0..side { subtract_scaled(edit sum, left[k], right[column][k]) }
-    target[column] = sum
+    var sum = [0.0; side]
+    for k in 0..side { add_scaled(edit sum, left[k], right[column][k]) }
+    subtract(edit target[column], sum)
   }
 }
 
