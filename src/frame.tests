@@ -50,6 +50,79 @@ test "an arm on a pin swings and a glued one doesn't, at any angle and size" (se
   expect stability(arm.replace("A:bolt", "A:glue")) == "stable"
 }
 
+const prime = 2_147_483_647
+
+// The rank modulo a large prime, which has no rounding.
+fn exact_rank(take equations: List<List<Int>>, width: Int) -> Int {
+  var rows = take equations, rank = 0
+  for column in 0..width {
+    found = rows.find_where(row => row[column] != 0) else continue
+    pivot = rows.swap_remove(found)
+    rank += 1
+    for edit row in rows {
+      factor = row[column]
+      if factor == 0 { continue }
+      for i, edit x in row { x = (x * pivot[column] - pivot[i] * factor) % prime }
+    }
+  }
+
+  rank
+}
+
+// The conditions for a span to move without strain: it keeps its length, doesn't twist, and stays
+// square to each end that isn't pinned. Node i's shift and turn are the unknowns from 6 × i.
+fn unstrained(run: [Int; 3], a: Int, b: Int, glued_ends: [Int], width: Int) -> List<List<Int>> {
+  var rows = List<List<Int>>()
+  for offset in [0, 3] {
+    var row = List.filled(width, 0)
+    for k in 0..3 {
+      (row[6 * a + offset + k], row[6 * b + offset + k]) = (-run[k], run[k])
+    }
+
+    rows.push(row)
+  }
+
+  for end in glued_ends {
+    for k in 0..3 {
+      var row = List.filled(width, 0)
+      (row[6 * a + k], row[6 * b + k]) = (1, -1)
+      row[6 * end + 3 + (k + 1) % 3] = run[(k + 2) % 3]
+      row[6 * end + 3 + (k + 2) % 3] = -run[(k + 1) % 3]
+      rows.push(row)
+    }
+  }
+
+  rows
+}
+
+test "a frame is unstable just when exact arithmetic finds a way for it to move" (seed: u32) {
+  // A coarse grid makes many members parallel or in one plane, which is when counting them
+  // misleads.
+  var rng = random.new(seed), above = List.filled_by(18, i => [i % 3, i / 3 % 3, 1 + i / 9])
+  rng.shuffle(edit above)
+  points = [[0, 0, 0], [2, 0, 0], [0, 2, 0]].list() + above[..rng.between(1, 4)]
+  width = 6 * points.size
+  var text = "{materials}", equations = List<List<Int>>()
+  for b, end in points {
+    text.add("node n{b} {F64(end[0]) * 210.1} {F64(end[1]) * 190.7} {F64(end[2]) * 333.3}\n")
+    for a, start in points[..b] {
+      if a != b - 1 and rng.chance(0.5) { continue }
+      run = [(end[0] - start[0]) * 2101, (end[1] - start[1]) * 1907, (end[2] - start[2]) * 3333]
+      glued = [a, b].filter(_ => rng.chance(0.45))
+      ends = [a, b].map(n => if glued.has(n) { "n{n}:glue" } else { "n{n}:bolt" })
+      text.add("member m{a}-{b} ash 9x9 {ends.join(" ")}\n")
+      equations.append(unstrained(run, a, b, glued, width))
+    }
+  }
+
+  // Any body can move as a whole in six ways.
+  if exact_rank(equations, width) == width - 6 {
+    expect stability(text) == "stable"
+  } else {
+    expect folds(text)
+  }
+}
+
 test "a bent cantilever's tip moves as the textbook says" {
   // With the floor ignored, the loads on the root balance those on the tip.
   design = reader.read_design(

@@ -1,6 +1,7 @@
 import random
 import ./reader
 import ./samples { dining, stool, stool_with }
+import ./textbook
 
 fn responses(design: Design) -> List<Response> {
   solve(design, Frame.new(design), design.drawn_sections())
@@ -77,6 +78,43 @@ test "the order of the nodes, which chooses the anchor, changes nothing" (seed: 
   for i, forces in before.forces {
     expect (forces.deep - after.forces[i].deep).peak() < 0.01
     expect (forces.wide - after.forces[i].wide).peak() < 0.01
+  }
+}
+
+test "a crooked chair has the textbook solver's forces in every span" (seed: u32) {
+  set_time_limit(120s)
+  var rng = random.new(seed)
+  (frame, _) = dining.cut_text("\ncase")
+  pinned = frame
+    .replace("low-fl:stub", "low-fl:bolt")
+    .replace("top-r:tenon", "top-r:bolt")
+    .replace("low-fr:stub low-br:stub", "low-fr:bolt low-br:bolt")
+  var design = reader.read_design(
+    "pin bolt size=9x9 twist=1 pull=1 shear=1\n{pinned}\ncase any\n"
+      + "weight 90 on side-rail-l side-rail-r front-rail back-rail\n"
+      + "weight {1 + rng.below(20)} on stretcher-l stretcher-r post-l crest seat-fr"
+  )
+
+  for edit node in design.nodes {
+    node.at += vec(rng.normal(), rng.normal(), if node.is_foot() { 0.0 } else { rng.normal() })
+      * 9.0
+  }
+
+  for edit member in design.members {
+    member.section = Section { width: rng.between(15, 45), depth: rng.between(20, 70) }
+  }
+
+  solution = solution_of(design)
+  expect solution.supports.all(support => support.force.z > 0.0)
+  for i, expected in textbook.end_forces(design) {
+    forces = solution.forces[i]
+    expect forces.tension.start.is_near(-expected[0], 1e-5)
+    expect forces.tension.end.is_near(expected[6], 1e-5)
+    expect forces.torque.is_near(expected[9], 1e-2)
+    expect forces.wide.start.is_near(expected[5], 1e-2)
+    expect forces.wide.end.is_near(-expected[11], 1e-2)
+    expect forces.deep.start.is_near(-expected[4], 1e-2)
+    expect forces.deep.end.is_near(expected[10], 1e-2)
   }
 }
 

@@ -1,0 +1,156 @@
+// A plain frame solver to compare with, which calls none of the program's mechanics. It uses the
+// textbook's 12 by 12 matrix for each span, holds the feet on the floor directly, and eliminates
+// one dense matrix. It only takes vertical loads, and assumes that no foot lifts.
+import ./design { Design, Member }
+import ./mechanics { Vec }
+
+type Rows = List<List<F64>>
+
+// A span's matrix, in its own axes. The last column has the forces that hold its ends still.
+data Element { rows: Rows, axes: [Vec; 3], freedoms: List<Int> }
+
+fn add_block(edit rows: Rows, at: [Int], scale: F64, block: [F64]) {
+  for i, row in at {
+    for j, column in at { rows[row][column] += scale * block[i * at.size + j] }
+  }
+}
+
+fn local_matrix(member: Member, length: F64, load: [F64; 3]) -> Rows {
+  (e, g) = (member.wood.elasticity, member.wood.rigidity)
+  (b, h) = (F64(member.section.width), F64(member.section.depth))
+  (long, short) = (max(b, h), min(b, h))
+  torsion =
+    long * short.powi(3) * (1.0 / 3.0 - 0.21 * short / long * (1.0 - (short / long).powi(4) / 12.0))
+  var rows = List.filled(12, List.filled(13, 0.0))
+  add_block(edit rows, [0, 6], e * b * h / length, [1.0, -1.0, -1.0, 1.0])
+  add_block(edit rows, [3, 9], g * torsion / length, [1.0, -1.0, -1.0, 1.0])
+  for (at, inertia, l) in [
+    ([1, 5, 7, 11], h * b.powi(3) / 12.0, length),
+    ([2, 4, 8, 10], b * h.powi(3) / 12.0, -length),
+  ] {
+    phi = 12.0 * e * inertia * 1.2 / (g * b * h * l * l)
+    (near, far, six) = ((4.0 + phi) * l * l, (2.0 - phi) * l * l, 6.0 * l)
+    block = [
+      12.0,
+      six,
+      -12.0,
+      six,
+      six,
+      near,
+      -six,
+      far,
+      -12.0,
+      -six,
+      12.0,
+      -six,
+      six,
+      far,
+      -six,
+      near,
+    ]
+    add_block(edit rows, at, e * inertia / (length.powi(3) * (1.0 + phi)), block)
+    rows[at[1]][12] = -load[at[0]] * length * l / 12.0
+    rows[at[3]][12] = load[at[0]] * length * l / 12.0
+  }
+
+  for axis in 0..3 {
+    rows[axis][12] = -load[axis] * length / 2.0
+    rows[axis + 6][12] = -load[axis] * length / 2.0
+  }
+
+  rows
+}
+
+// Clears column k from every other row.
+fn pivot_on(edit rows: Rows, k: Int) {
+  for row in 0..rows.size {
+    ratio = if row == k { 0.0 } else { rows[row][k] / rows[k][k] }
+    if ratio == 0.0 { continue }
+    for column in 0..rows[k].size { rows[row][column] -= ratio * rows[k][column] }
+  }
+}
+
+fn elements(design: Design) -> List<Element> {
+  var all = List<Element>()
+  for index, member in design.members {
+    var weight = -9.80665 * member.wood.density * F64(member.section.width * member.section.depth)
+    for load in design.cases[0].loads {
+      if load.on == :member(index) { weight += load.force.z / design.length_of(member) }
+    }
+
+    for i in 1..member.nodes.size {
+      (a, b) = (member.nodes[i - 1], member.nodes[i])
+      run = design.nodes[b].at - design.nodes[a].at
+      x = run.normalize_or_zero()
+      z = (member.depth_direction - x * x.dot(member.depth_direction)).normalize_or_zero()
+      y = z.cross(x)
+      var rows = local_matrix(member, run.length(), [weight * x.z, weight * y.z, weight * z.z])
+      for (is_end, joint, released) in [
+        (i == 1, member.start_joint, [4, 5]),
+        (i == member.nodes.size - 1, member.end_joint, [10, 11]),
+      ] {
+        if is_end and joint is some(kind) and kind.moment is none {
+          for k in released {
+            pivot_on(edit rows, k)
+            rows[k].fill(0.0)
+          }
+        }
+      }
+
+      freedoms = List.filled_by(12, k => if k < 6 { 6 * a + k } else { 6 * b + k - 6 })
+      all.push(Element { rows, axes: [x, y, z], freedoms })
+    }
+  }
+
+  all
+}
+
+// Calls `visit` with each freedom of the frame that a local one has a part of, and that part.
+fn Element.each_part(self, local: Int, visit: fn(Int, F64)) {
+  for axis in 0..3 {
+    visit(@freedoms[local - local % 3 + axis], @axes[local % 3].component(axis))
+  }
+}
+
+// Returns each span's twelve end forces in its own axes, for the design's first case. Nodes 0 and 1
+// have to be feet with different x.
+pub fn end_forces(design: Design) -> Rows {
+  size = 6 * design.nodes.size
+  spans = elements(design)
+  var rows = List.filled(size, List.filled(size + 1, 0.0))
+  for span in spans {
+    for i in 0..12 {
+      span.each_part(i, (row, a) => {
+        rows[row][size] -= a * span.rows[i][12]
+        for j in 0..12 {
+          span.each_part(j, (column, b) => { rows[row][column] += a * span.rows[i][j] * b })
+        }
+      })
+    }
+  }
+
+  for load in design.cases[0].loads {
+    if load.on is :node(node) { rows[6 * node + 2][size] += load.force.z }
+  }
+
+  // The feet can slide. Three more holds, which carry nothing, keep the whole chair from drifting.
+  var held: List<Int> = [0, 1, 7]
+  for i, node in design.nodes {
+    if node.at.z == 0.0 { held.push(6 * i + 2) }
+  }
+
+  for k in held {
+    rows[k] = List.filled_by(size + 1, column => if column == k { 1.0 } else { 0.0 })
+  }
+
+  for k in 0..size { pivot_on(edit rows, k) }
+
+  spans.map(span => span.rows.map(row => {
+    var force = row[12]
+    for j in 0..12 {
+      span.each_part(j, (k, part) => { force += row[j] * part * rows[k][size] / rows[k][k] })
+    }
+
+    force
+  }))
+}
