@@ -110,6 +110,9 @@ fn diagonal(positions: [Vec]) -> F64 {
 // each span unit stiffness. In the real matrix, rounding in a stout member could hide a loose thin
 // one.
 fn Frame.free_row(self) -> Int? {
+  // The frame is in one piece by now, so without pins it's rigid.
+  if not @spans.any(span => span.beam.start_pinned or span.beam.end_pinned) { return none }
+
   var matrix = skyline.Matrix.new(@first_columns)
   for span in @spans {
     length = span.beam.length / @size

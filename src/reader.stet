@@ -1,6 +1,6 @@
 // Reads a chair file, which README.md describes. A name has to be declared before it's used.
 import ./design { Case, Design, Joint, Load, Member, Node, Part }
-import ./mechanics { Vec, gravity, up, vec }
+import ./mechanics { Vec, gravity, negligible_length, up, vec }
 import ./timber { Wood }
 import ./words { Line, bad }
 
@@ -173,8 +173,9 @@ fn depth_direction(points: [Vec], is_upright: Bool, chosen: Text?) -> Vec {
   }
 
   for i in 1..points.size {
-    along = (points[i] - points[i - 1]).normalize() else fail bad("its length is out of range")
-    if direction.cross(along).length() < 1e-6 {
+    run = points[i] - points[i - 1]
+    if run.length() < negligible_length { fail bad("two of its nodes are too close to tell apart") }
+    if direction.cross(run).length() < 1e-6 * run.length() {
       fail bad("it runs along {axis}, so give its depth another axis, by deep=x, deep=y or deep=z")
     }
   }

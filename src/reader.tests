@@ -135,6 +135,11 @@ test problem_with {
   "member m ash 9x9 foot:bolt far:bolt"          => "accepted"
 }
 
+test "a span that has almost no length is refused, and isn't taken for a hinge" {
+  expect problem_with("node a 0 0 1e-160\nmember m ash 9x9 foot:tenon a")
+    == "two of its nodes are too close to tell apart"
+}
+
 test "a member's depth can't be along it" {
   expect problem_with("member m ash 9x9 foot:bolt seat:bolt deep=z").starts_with("it runs along z")
 }
