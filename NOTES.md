@@ -19,3 +19,23 @@ SPEC.md is a brief, so these were decided here. The owner may want them otherwis
    together, passes every load case.
 5. Every suggested width and depth is on my stock list, and no larger than I drew it.
 6. A mistake in my file is refused, and never guessed at or skipped.
+
+## Other rules
+- A chair that fails as drawn isn't slimmed, and gets no cutting list.
+- A case in which the chair falls gets no forces. A load exactly over the edge of the feet tips it.
+- Forces are printed for the drawn sizes. The cutting list's margins are for the sizes to cut.
+- Margins are rounded down, and lengths up.
+- A member's margin is its worst of three: stress along the grain plus buckling, shear with torsion,
+  and bow. Tension is set against the crushing strength. Bow has no safety factor.
+- A member buckles over its whole length, or twice that if it's an upright or an end has no joint.
+- A joint's pull, shear, moment and twist each use part of it, and the parts are added. A push
+  doesn't count against a glued joint, but does against a pin.
+- On a member below the rated size, pull and shear ratings shrink with its area, the moment with
+  width × depth², and the twist with its area and whichever side shrank more.
+- A frame has to keep its shape when it's picked up, and have three feet that aren't in line. A node
+  at which every member is pinned can usually spin, which counts as unstable, so leave one member
+  there without a joint.
+- A lean fails if the load is already beyond the two feet, lands outside them sideways, or would only
+  balance with part of the chair in the floor. Its two feet can't have others on both sides.
+- Of two sections with the same area, the deeper is tried first.
+- Two nodes can't be in the same place, every node needs a member, and a file needs a case.
