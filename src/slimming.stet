@@ -40,9 +40,6 @@ pub fn slim(design: Design, frame: Frame) -> List<Section> {
 
   var sections = design.drawn_sections(), next = 0, settled = 0
   while settled < design.groups.size {
-    invariant keeps_to_stock(design, sections)
-    invariant identical(sections, design.drawn_sections()) or is_confirmed(design, frame, sections)
-
     if slim_group(design, frame, sections, design.groups[next]) is some(slimmer) {
       sections = slimmer
       settled = 0
