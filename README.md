@@ -56,9 +56,9 @@ buckling of the frame as a whole, so choose a safety factor that covers those.
 - Each size that's suggested has a width and a depth from your stock list, neither larger than you
   drew, and is for a member on a `slim` line.
 - A cutting list is only made from sizes with which the whole chair, solved again, passes every case.
-- The verdict is a pass just when the frame was found stable, no case was found to fall, and no
+- The chair as drawn passes just when its frame was found stable, no case was found to fall, and no
   margin that was worked out is negative. Working those out is only tested, and so are reading the
-  file and laying out the report.
+  file, and turning the results into the report and the exit code.
 
 **Checked on every solve:** the floor's forces balance the loads, no foot pulls, and the forces at
 each node balance, all to a millionth of the loads. If they don't for the chair as drawn, there's no
