@@ -28,7 +28,7 @@ pub fn Matrix.new(first_columns: [Int]) -> Matrix {
 
   // The rows that pad the last band stand alone, and have a pivot that's never too small.
   var tiles = List.filled(count, tile.zero)
-  for row in size..first.size * side { tiles[count - 1][row % side][row % side] = 1.0 }
+  for row in size..first.size * side { tiles[count - 1][row % side].of[row % side] = 1.0 }
   Matrix { size, first, origin, tiles }
 }
 
@@ -36,7 +36,7 @@ pub fn Matrix.new(first_columns: [Int]) -> Matrix {
 pub inline fn Matrix.add(edit self, row: Size, column: Size, value: F64) {
   require column <= row < @size, column / side >= @first[row / side]
 
-  @tiles[@origin[row / side] + column / side][column % side][row % side] += value
+  @tiles[@origin[row / side] + column / side][column % side].of[row % side] += value
 }
 
 // A matrix's lower triangular factor, in the same layout.
@@ -83,7 +83,7 @@ pub fn Vectors.new(size: Size, count: Size) -> Vectors {
 }
 
 pub inline fn Vectors.at(self, vector: Size, row: Size) -> edit F64 {
-  @tiles[vector / side * @bands + row / side][row % side][vector % side]
+  @tiles[vector / side * @bands + row / side][row % side].of[vector % side]
 }
 
 // Replaces each right-hand side by its solution.
