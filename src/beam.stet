@@ -21,6 +21,8 @@ pub fn Beam.between(start: Vec, end: Vec, depth_direction: Vec) -> Beam? {
   Beam { length: (end - start).length(), along, wide, deep: along.cross(wide) }
 }
 
+pub inline fn Beam.is_pinned(self) -> Bool { @start_pinned or @end_pinned }
+
 // The products EA, GJ, EI and GA, which are all that the beam needs of its wood and section.
 pub data Stiffness { stretch: F64, twist: F64, wide: F64, deep: F64, shear: F64 }
 

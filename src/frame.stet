@@ -19,8 +19,10 @@ pub type Frame {
   pub readonly footprint: Footprint,
   pub readonly spans: List<Span>,        // Each member's are together, and in order.
   pub readonly first_spans: List<Size>,  // Where each member's begin, and then the count of spans.
-  pub readonly size: F64,                // The diagonal of a box around the nodes.
-  first_rows: List<Size?>,               // Where each node's rows begin. The anchor has none.
+  pub readonly lengths: List<F64>,       // One for each member.
+  pub readonly anchor: Size,
+  pub readonly size: F64,   // The diagonal of a box around the nodes.
+  first_rows: List<Size?>,  // Where each node's rows begin. The anchor has none.
   first_columns: List<Int>,
 }
 
@@ -66,6 +68,8 @@ pub fn Frame.new(design: Design) -> Frame {
     footprint,
     spans,
     first_spans,
+    lengths: design.members.map(member => design.length_of(member)),
+    anchor: order[order.size - 1],
     size: diagonal(positions),
     first_rows,
     first_columns,
@@ -111,7 +115,7 @@ fn diagonal(positions: [Vec]) -> F64 {
 // one.
 fn Frame.free_row(self) -> Int? {
   // The frame is in one piece by now, so without pins it's rigid.
-  if not @spans.any(span => span.beam.start_pinned or span.beam.end_pinned) { return none }
+  if not @spans.any(span => span.beam.is_pinned()) { return none }
 
   var matrix = skyline.Matrix.new(@first_columns)
   for span in @spans {

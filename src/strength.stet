@@ -41,7 +41,7 @@ pub fn check_member(
   // A member can buckle as a column (Euler), or roll over as a thin beam that's bent on edge.
   stiffness = Stiffness.of(wood, section)
   weakest = min(stiffness.wide, stiffness.deep)
-  length = design.length_of(member)
+  length = frame.lengths[index]
   free_length = if member.can_sway() { 2.0 * length } else { length }
   on_edge = if section.depth >= section.width { deep_moment } else { wide_moment }
   column = design.safety * thrust * (free_length / pi).powi(2) / weakest
@@ -82,7 +82,7 @@ fn shear_stress(forces: Forces, section: Section, length: F64) -> F64 {
   1.5 * across / section.area() + forces.torque.abs() / section.torsion_modulus()
 }
 
-const bow_samples = 8  // For each span.
+pub const bow_samples = 8  // For each span.
 
 // Returns the farthest that a member bends away from where it would be if it only followed its
 // ends.
