@@ -1,6 +1,9 @@
 // Chairs for the tests of several modules.
+import math
+import random
 import ./design { Design }
 import ./reader
+import ./timber { Section }
 
 pub const dining: Str = embed "../examples/dining.chair"
 
@@ -38,4 +41,63 @@ pub const stool = materials + """
 // Reads the stool with one case. A semicolon in `loads` starts a new line.
 pub fn stool_with(loads: Str) -> Design {
   reader.read_design("{stool}case test\n{loads.replace(";", "\n")}")
+}
+
+fn around(edit rng: random.Rng, middle: F64) -> F64 { middle * (0.5 * rng.normal()).exp() }
+
+fn any_size(edit rng: random.Rng) -> Text { "{rng.between(22, 45)}x{rng.between(22, 60)}" }
+
+// Returns a crooked stool on three to five legs, some of whose stretchers are pinned. Its strengths
+// vary so widely that any of the limits may be the first to be reached.
+pub fn any_chair(edit rng: random.Rng, case_count: Size) -> Design {
+  var text = "wood w elasticity={around(edit rng, 12e3)} rigidity={around(edit rng, 900.0)} "
+    + "bending={around(edit rng, 100.0)} crushing={around(edit rng, 50.0)} "
+    + "shear={around(edit rng, 9.0)} density={around(edit rng, 900.0)}\nsafety 1.5\n"
+    + "joint glue size=25x40 moment={around(edit rng, 500.0)} twist=200 pull=6000 shear=9000\n"
+    + "pin bolt size=20x20 twist=90 pull={around(edit rng, 3000.0)} shear=4000\n"
+  if rng.chance(0.6) { text.add("bow-limit {around(edit rng, 4.0)}\n") }
+
+  legs = rng.between(3, 5)
+  for leg in 0..legs {
+    for (name, z) in [("foot", 0.0), ("knee", 150.0), ("top", 450.0), ("rim", 470.0)] {
+      angle = math.tau * (F64(leg) + (if name == "rim" { 0.5 } else { 0.0 })) / F64(legs)
+      radius = 300.0 + 15.0 * rng.normal()
+      text.add("node {name}{leg} {radius * angle.cos()} {radius * angle.sin()} {z}\n")
+    }
+  }
+
+  var leg_names = "", rails = ""
+  for a in 0..legs {
+    b = (a + 1) % legs
+    ends = [a, b].map(leg => "knee{leg}:{if rng.chance(0.4) { "bolt" } else { "glue" }}")
+    text.add("member leg{a} w {any_size(edit rng)} foot{a} knee{a} top{a}\n")
+    text.add("member rail{a} w {any_size(edit rng)} top{a}:glue rim{a} top{b}:glue\n")
+    if a < 2 {
+      text.add("member tie{a} w {any_size(edit rng)} {ends.join(" ")}\n")
+    }
+
+    leg_names.add(" leg{a}")
+    rails.add(" rail{a}")
+  }
+
+  for case in 0..case_count {
+    kilograms = around(edit rng, if rng.chance(0.3) { 5.0 } else { 50.0 })
+    push = "{2.0 * kilograms * rng.normal()} {2.0 * kilograms * rng.normal()} {rng.normal()}"
+    text.add("case {case}\nweight {kilograms} on{rails} tie{rng.below(2)} top{rng.below(legs)}\n")
+    text.add("force {push} on rim{rng.below(legs)} leg{rng.below(legs)}\n")
+    first = rng.below(legs)
+    if rng.chance(0.3) { text.add("lean foot{first} foot{(first + 1) % legs}\n") }
+  }
+
+  for _ in 0..4 { text.add("stock {rng.between(5, 36)}\n") }
+  reader.read_design("{text}slim tie0 tie1\nslim rail0\nslim{leg_names}\nslim rail1 rail2\n")
+}
+
+// Returns sections that fit in the drawn ones.
+pub fn any_sections(edit rng: random.Rng, design: Design) -> List<Section> {
+  least = rng.between(5, 22)
+  design.members.map(member => Section {
+    width: rng.between(least, member.section.width),
+    depth: rng.between(least, member.section.depth),
+  })
 }

@@ -1,0 +1,263 @@
+// The rules of ../strength.stet, for one member and its joints in eight lanes.
+import math { pi }
+import ../beam { Beam }
+import ../design { Design, Joint }
+import ../frame { Frame, Span }
+import ../lanes { Lanes, Vecs, splat, zeros }
+import ../mechanics { Vec }
+import ../strength { bow_samples }
+import ../timber { Wood }
+import ./modes { Diagram, Forces, Shape, Springs, angular, linear }
+import ./sparse { Block }
+
+// A bow that's plainly below this part of its limit isn't worked out, and doesn't count.
+pub const notable = 0.9
+
+pub data Usage {
+  worst: Lanes = zeros,
+  per_newton: Lanes = zeros,  // About the most that a stray 1 N, anywhere on the chair, adds to it.
+}
+
+pub inline fn Usage.and_also(self, other: Usage) -> Usage {
+  Usage { worst: @worst.max(other.worst), per_newton: @per_newton + other.per_newton }
+}
+
+// A member with its section, and its load in N/mm.
+pub data Piece { member: Size, shape: read Shape, load: read Vecs }
+
+// Only reads the movements of the member's own nodes. Passes each span's forces to `visit`.
+pub inline fn of_piece(
+  design: Design,
+  frame: Frame,
+  piece: Piece,
+  moved: [Block],
+  visit: fn(Span, Block),
+) -> Usage {
+  member = design.members[piece.member]
+  spans = frame.spans[frame.first_spans[piece.member]..frame.first_spans[piece.member + 1]]
+  chord = Chord.between(frame, spans[0].start, spans[spans.size - 1].end, moved)
+  rates = Rates.of(member.wood, piece.shape)
+  var peaks = Peaks {}, joints = Usage {}, bow_squared = zeros, stray = Vecs {}
+  for i, span in spans {
+    forces = Forces.of(span, Springs.of(span.beam, member.wood, piece.shape), piece.load, moved)
+    visit(span, forces.in_modes)
+    peaks.add(forces, piece.shape, rates, span.beam.length)
+    if i == 0 and member.start_joint is some(joint) {
+      joints = joints.and_also(of_joint(joint, piece.shape, forces, 1.0, span.beam, frame.size))
+    }
+
+    if i == spans.size - 1 and member.end_joint is some(joint) {
+      joints = joints.and_also(of_joint(joint, piece.shape, forces, -1.0, span.beam, frame.size))
+    }
+
+    if design.bow_limit is some(limit) {
+      next = if i == spans.size - 1 { Vecs {} } else { chord.stray(frame, span.end, moved) }
+      bow = span_bow(span.beam, member.wood, piece.shape, forces, stray, next, limit)
+      (bow_squared, stray) = (bow_squared.max(bow), next)
+    }
+  }
+
+  strained = peaks.usage(design, frame, piece, rates).and_also(joints)
+  safe = Usage {
+    worst: strained.worst * design.safety,
+    per_newton: strained.per_newton * design.safety,
+  }
+
+  limit = design.bow_limit else return safe
+
+  length = frame.lengths[piece.member]
+  give =
+    weak_give(member.wood, piece.shape) + piece.shape.per_torsion * (1.0 / member.wood.rigidity)
+  safe.and_also(Usage {
+    worst: bow_squared.sqrt() * (1.0 / limit),
+    per_newton: give * (frame.size * length * length / limit),
+  })
+}
+
+// Returns 1 / EI for the weaker axis.
+inline fn weak_give(wood: Wood, shape: Shape) -> Lanes {
+  shape.per_area() * shape.per_width.max(shape.per_depth).squared() * (12.0 / wood.elasticity)
+}
+
+// The part of the wood's strength that a unit of each force uses.
+data Rates { tension: Lanes, wide: Lanes, deep: Lanes, shear: Lanes, torque: Lanes }
+
+inline fn Rates.of(wood: Wood, shape: Shape) -> Rates {
+  bending = shape.per_area() * (6.0 / wood.bending)
+  shear = shape.per_area() * (1.5 / wood.shear)
+  (per_short, per_long) =
+    (shape.per_width.max(shape.per_depth), shape.per_width.min(shape.per_depth))
+  Rates {
+    tension: shape.per_area() * (1.0 / wood.crushing),
+    wide: bending * shape.per_width,
+    deep: bending * shape.per_depth,
+    shear,
+    torque: shear * (per_short * 2.0).plus_scaled(per_long, 1.2),
+  }
+}
+
+// The largest values along a member. The last two are parts of the wood's strength.
+data Peaks {
+  on_edge: Lanes = zeros,
+  thrust: Lanes = zeros,
+  bent: Lanes = zeros,
+  sheared: Lanes = zeros,
+}
+
+inline fn Peaks.add(edit self, forces: Forces, shape: Shape, rates: Rates, length: F64) {
+  Forces { tension, wide, deep, .. } = forces
+  on_edge = Diagram {
+    mean: shape.width.if_above(shape.depth, wide.mean, deep.mean),
+    tilt: shape.width.if_above(shape.depth, wide.tilt, deep.tilt),
+    bulge: shape.width.if_above(shape.depth, wide.bulge, deep.bulge),
+  }
+
+  @on_edge = @on_edge.max(peak(on_edge, on_edge.bulge.inverse()))
+  @thrust = @thrust.max(tension.tilt.abs() - tension.mean)
+  @bent = @bent.max(corners(forces, rates, rates.wide)).max(corners(forces, rates, -rates.wide))
+  across = shear_squared(forces, 1.0).max(shear_squared(forces, -1.0)).sqrt() * (1.0 / length)
+  @sheared = @sheared.max((across * rates.shear).plus_product(forces.torque().abs(), rates.torque))
+}
+
+inline fn peak(diagram: Diagram, per_bulge: Lanes) -> Lanes {
+  Diagram { mean, tilt, bulge } = diagram
+  at_ends = mean.abs() + tilt.abs()
+  between = mean.plus_scaled(bulge, 0.25).plus_product(tilt.squared(), per_bulge).abs()
+  bulge.abs().if_above(tilt.abs() * 2.0, at_ends.max(between), at_ends)
+}
+
+// Returns the peak over two opposite corners. The sign of `wide_rate` says which two.
+inline fn corners(forces: Forces, rates: Rates, wide_rate: Lanes) -> Lanes {
+  Forces { tension, wide, deep, .. } = forces
+  mean = (deep.mean * rates.deep).plus_product(wide.mean, wide_rate)
+  tilt = (deep.tilt * rates.deep).plus_product(wide.tilt, wide_rate)
+  bulge = (deep.bulge * rates.deep).plus_product(wide.bulge, wide_rate)
+  (pull, pull_tilt) = (tension.mean * rates.tension, tension.tilt * rates.tension)
+  per_bulge = bulge.inverse()
+  peak(Diagram { mean: mean + pull, tilt: tilt + pull_tilt, bulge }, per_bulge)
+    .max(peak(Diagram { mean: mean - pull, tilt: tilt - pull_tilt, bulge }, per_bulge))
+}
+
+// Returns the square of the shear force times the length. `side` is 1 at the start, or -1 at the
+// end.
+inline fn shear_squared(forces: Forces, side: F64) -> Lanes {
+  wide = forces.wide.bulge.plus_scaled(forces.wide.tilt, -2.0 * side)
+  deep = forces.deep.bulge.plus_scaled(forces.deep.tilt, -2.0 * side)
+  wide.squared().plus_product(deep, deep)
+}
+
+// The caller has yet to multiply this by the safety factor.
+inline fn Peaks.usage(self, design: Design, frame: Frame, piece: Piece, rates: Rates) -> Usage {
+  member = design.members[piece.member]
+  free_length = frame.lengths[piece.member] * (if member.can_sway() { 2.0 } else { 1.0 })
+  column = weak_give(member.wood, piece.shape) * (free_length * free_length * (1.0 / (pi * pi)))
+  rolling = column * piece.shape.per_torsion * (design.safety / member.wood.rigidity)
+  Usage {
+    worst: @bent
+      .plus_product(@thrust, column)
+      .plus_product(@on_edge.squared(), rolling)
+      .max(@sheared),
+    per_newton: (rates.tension + rates.shear + column).plus_scaled(
+      (rates.wide + rates.deep + rates.torque).plus_product(@on_edge * 2.0, rolling),
+      frame.size,
+    ),
+  }
+}
+
+inline fn of_joint(
+  joint: Joint,
+  shape: Shape,
+  forces: Forces,
+  side: F64,
+  beam: Beam,
+  lever: F64,
+) -> Usage {
+  narrow = (shape.per_width * F64(joint.rated_for.width)).max(splat(1.0))
+  shallow = (shape.per_depth * F64(joint.rated_for.depth)).max(splat(1.0))
+  bent = if joint.moment is some(rating) { shallow * (1.0 / rating) } else { zeros }
+  twisted = narrow.max(shallow) * (1.0 / joint.twist)
+  (pulled, sheared) = (1.0 / joint.pull, 1.0 / joint.shear)
+
+  tension = forces.tension.mean.plus_scaled(forces.tension.tilt, side)
+  pull = if joint.moment is none { tension.abs() } else { tension.max(zeros) }
+  moment = forces.deep.mean.plus_scaled(forces.deep.tilt, side).abs()
+  sideways = forces.wide.mean.plus_scaled(forces.wide.tilt, side)
+  used = (pull * pulled).plus_scaled(shear_squared(forces, side).sqrt(), sheared / beam.length)
+    .plus_product(moment, bent)
+    .plus_product(forces.torque().squared().plus_product(sideways, sideways).sqrt(), twisted)
+  Usage {
+    worst: used * narrow * shallow,
+    per_newton: splat(pulled + sheared).plus_scaled(bent + twisted, lever) * narrow * shallow,
+  }
+}
+
+// How a member would move if it only followed its ends.
+data Chord { first: Size, run: Vec, turn: Vecs }
+
+inline fn Chord.between(frame: Frame, first: Size, last: Size, moved: [Block]) -> Chord {
+  run = frame.positions[last] - frame.positions[first]
+  scaled = run * (1.0 / run.length_squared())
+  roll = (angular(moved[first]) + angular(moved[last])).along(scaled * 0.5)
+  turn = (linear(moved[first]) - linear(moved[last])).cross(scaled).plus_along(run, roll)
+  Chord { first, run, turn }
+}
+
+// Returns how far a node has moved from there, across the chord.
+inline fn Chord.stray(self, frame: Frame, node: Size, moved: [Block]) -> Vecs {
+  followed = linear(moved[@first]) + @turn.cross(frame.positions[node] - frame.positions[@first])
+  off = linear(moved[node]) - followed
+  off.plus_along(@run, off.along(@run) * (-1.0 / @run.length_squared()))
+}
+
+// A span's deflection at t is `arch × (even + odd × (1 - 2t) + crown × arch)`, where arch = t(1 -
+// t).
+data Sag { even: Lanes, odd: Lanes, crown: Lanes }
+
+inline fn Sag.of(moment: Diagram, bending: Lanes, shearing: Lanes) -> Sag {
+  crown = moment.bulge * bending
+  Sag {
+    even: crown.plus_product(moment.mean * 6.0, bending).plus_product(moment.bulge, shearing),
+    odd: moment.tilt * 2.0 * bending,
+    crown,
+  }
+}
+
+inline fn Sag.at(self, t: F64) -> Lanes {
+  arch = t * (1.0 - t)
+  (@even * arch).plus_scaled(@odd, arch * (1.0 - 2.0 * t)).plus_scaled(@crown, arch * arch)
+}
+
+inline fn Sag.at_most(self) -> Lanes {
+  (@even.abs() * 0.25).plus_scaled(@odd.abs(), 0.1).plus_scaled(@crown.abs(), 0.0625)
+}
+
+// Returns the square of the span's bow, given its ends' strays, or zero if that isn't notable.
+inline fn span_bow(
+  beam: Beam,
+  wood: Wood,
+  shape: Shape,
+  forces: Forces,
+  start: Vecs,
+  end: Vecs,
+  limit: F64,
+) -> Lanes {
+  bending = shape.per_area() * (beam.length * beam.length / wood.elasticity)
+  shearing = shape.per_area() * (1.2 / wood.rigidity)
+  wide = Sag.of(forces.wide, bending * shape.per_width.squared(), shearing)
+  deep = Sag.of(forces.deep, bending * shape.per_depth.squared(), shearing)
+
+  // The square of a sum is at most twice the sum of the squares.
+  squares = start.dot(start).max(end.dot(end)) + wide.at_most().squared() + deep.at_most().squared()
+  if squares.above(splat(0.5 * notable * notable * limit * limit)) == 0 { return zeros }
+
+  var farthest = zeros
+  for sample in 1..=bow_samples {
+    t = F64(sample) / F64(bow_samples)
+    stray = (start * (1.0 - t) + end * t)
+      .plus_along(beam.wide, wide.at(t))
+      .plus_along(beam.deep, deep.at(t))
+    farthest = farthest.max(stray.dot(stray))
+  }
+
+  farthest
+}

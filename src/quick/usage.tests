@@ -1,0 +1,31 @@
+import random
+import ../assessment
+import ../loading { Loading }
+import ../samples
+
+test "a member's usage is the worst that the report has for it and its joints" (seed: u32) {
+  var rng = random.new(seed)
+  design = samples.any_chair(edit rng, 1)
+  (frame, sections) = (Frame.new(design), samples.any_sections(edit rng, design))
+  :stands(checks) = assessment.assess(design, frame, sections)[0] else return
+  loading = Loading.of(design, sections, design.cases[0]).in_chair_axes(checks.solution.stance.tilt)
+  moved: List<Block> = checks.solution.movements.map(movement => {
+    (shift, turn) = (Vecs.of(movement.shift, splat(1.0)), Vecs.of(movement.turn, splat(1.0)))
+    [shift.x, shift.y, shift.z, turn.x, turn.y, turn.z]
+  })
+
+  for member, check in checks.members {
+    var expected = check.usage
+    for joint in checks.joints {
+      if joint.member == member { expected = max(expected, joint.usage) }
+    }
+
+    (shape, load) = (Shape.of(sections[member]), Vecs.of(loading.along_members[member], splat(1.0)))
+    found = of_piece(design, frame, Piece { member, shape, load }, moved, (_, _) => {}).worst.of[3]
+    if check.limit == :bow and check.usage == expected and expected < notable {
+      expect found < expected + 1e-8
+    } else {
+      expect found.is_near(expected, 1e-8 * max(expected, 1.0))
+    }
+  }
+}
