@@ -8,7 +8,7 @@ pub data Foot { node: Size, at: Point }
 
 pub type Footprint {
   pub readonly feet: List<Foot>,
-  corners: List<Size>,  // Positions in `feet`, counterclockwise.
+  pub readonly corners: List<Size>,  // Positions in `feet`, counterclockwise.
 }
 
 // Returns none if the feet are all in one line, or fewer than three.

@@ -20,6 +20,7 @@ pub type Frame {
   pub readonly spans: List<Span>,        // Each member's are together, and in order.
   pub readonly first_spans: List<Size>,  // Where each member's begin, and then the count of spans.
   pub readonly lengths: List<F64>,       // One for each member.
+  pub readonly centers: List<Vec>,       // Each member's center of gravity.
   pub readonly anchor: Size,
   pub readonly size: F64,   // The diagonal of a box around the nodes.
   first_rows: List<Size?>,  // Where each node's rows begin. The anchor has none.
@@ -63,12 +64,20 @@ pub fn Frame.new(design: Design) -> Frame {
   for i, member in design.members { first_spans.push(first_spans[i] + member.nodes.size - 1) }
 
   positions = nodes.map(node => node.at)
+  lengths = design.members.map(member => design.length_of(member))
+  var centers = List.filled(lengths.size, zero)
+  for span in spans {
+    share = span.beam.length / lengths[span.member]
+    centers[span.member] += (positions[span.start] + positions[span.end]) * (share / 2.0)
+  }
+
   frame = Frame {
     positions,
     footprint,
     spans,
     first_spans,
-    lengths: design.members.map(member => design.length_of(member)),
+    lengths,
+    centers,
     anchor: order[order.size - 1],
     size: diagonal(positions),
     first_rows,
