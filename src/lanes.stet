@@ -95,6 +95,8 @@ pub inline fn Vecs.dot(self, b: Vecs) -> Lanes {
   (@x * b.x).plus_product(@y, b.y).plus_product(@z, b.z)
 }
 
+pub inline fn Vecs.length_squared(self) -> Lanes { @dot(self) }
+
 pub inline fn Vecs.cross(self, b: Vec) -> Vecs {
   Vecs {
     x: (@y * b.z).plus_scaled(-@z, b.y),

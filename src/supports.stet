@@ -7,6 +7,11 @@ import ./footprint { Point }
 import ./mechanics { Vec, vec }
 import ./stance { Stance }
 
+// A change in a force that's below this part of it is too small to count.
+pub const settled = 1e-9
+
+pub const max_rounds = 20
+
 // How the feet give way, relative to the frame's anchor. The feet are in the footprint's order.
 pub data Compliance {
   // `by_axis[3 * j + axis][i]` is the shift of foot i, for 1 N on foot j along that axis.
@@ -27,11 +32,11 @@ pub fn floor_forces(stance: Stance, compliance: Compliance, shifts: [Vec]) -> Li
   // With two or three feet, balance leaves no choice. With more, a load that twists the chair makes
   // the pushes and the shares depend on each other. One round settles that if the feet are on a
   // circle, as a rectangle's are. Every round ends with forces that balance.
-  rounds = if offsets.size > 3 { 20 } else { 0 }
+  rounds = if offsets.size > 3 { max_rounds } else { 0 }
   for _ in 0..rounds {
     shares = contact.least_energy_shares(energy(pushes, compliance, shifts), offsets, shares)
     earlier = replace(edit pushes, whole_pushes(stance, offsets, shares))
-    if (pushes[0] - earlier[0]).length() <= 1e-9 * pushes[0].length() { break }
+    if (pushes[0] - earlier[0]).length() <= settled * pushes[0].length() { break }
   }
 
   List.filled_by(offsets.size, foot => pushes[foot] * shares[foot])
@@ -48,7 +53,7 @@ fn whole_pushes(stance: Stance, offsets: [Point], shares: [F64]) -> List<Vec> {
 
   // A foot at the center can have all of the load. Then a yaw that's only rounding mustn't count.
   yaw = stance.resultant.yaw
-  swirl = if yaw.abs() <= 1e-9 * force.length() * reach { 0.0 } else { yaw / spread }
+  swirl = if yaw.abs() <= settled * force.length() * reach { 0.0 } else { yaw / spread }
   offsets.map(offset => vec(offset.y, -offset.x, 0.0) * swirl - force)
 }
 

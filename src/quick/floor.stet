@@ -1,0 +1,258 @@
+// The floor's forces of ../supports.stet, in eight lanes.
+//
+// Three corners of the outline, the tripod, can balance any load if they may pull. Each spare foot
+// can then take a share, which the tripod gives up so as to keep the balance. Those shares are the
+// only unknowns, so a chair on four feet has one, and needs no search.
+import ../contact { Energy }
+import ../footprint { Footprint, Point }
+import ../lanes { Lanes, Mask, Vecs, lane_count, splat, zeros }
+import ../supports { Compliance, max_rounds, settled }
+import ./cases { Lean, Stance }
+
+pub type Floor {
+  footprint: read Footprint,
+  pub readonly spares: List<Spare>,
+  swirl: Lanes = zeros,
+  rounds: Int = 0,
+
+  // These have an item for each foot. The forces are in the chair's axes.
+  first_shares: List<Lanes>,  // The shares before any spare foot takes one.
+  shares: List<Lanes>,
+  pushes: List<Vecs>,  // The force for a share of 1.
+  shifts: List<Vecs>,
+
+  // The energy, as a contact.Energy has it, in terms of the spare feet's shares. Only the lower
+  // triangle of `quadratic` is used.
+  pub linear: List<Lanes>,
+  pub quadratic: List<Lanes>,
+}
+
+// The spare foot and then the tripod, and what they gain when it takes a share of 1.
+pub data Spare { feet: [Size; 4], gains: [F64; 4] }
+
+pub fn Floor.new(footprint: Footprint) -> Floor {
+  [a, b, c, ..] = footprint.corners else panic("an outline has at least three corners")
+  var spares = List<Spare>()
+  for index, foot in footprint.feet {
+    if [a, b, c].has(index) { continue }
+    lost = tripod_shares(footprint, Vecs { x: splat(foot.at.x), y: splat(foot.at.y) })
+    gains = [1.0, -lost[0].of[0], -lost[1].of[0], -lost[2].of[0]]
+    spares.push(Spare { feet: [index, a, b, c], gains })
+  }
+
+  count = footprint.feet.size
+  Floor {
+    footprint,
+    first_shares: List.filled(count, zeros),
+    shares: List.filled(count, zeros),
+    pushes: List.filled(count, Vecs {}),
+    shifts: List.filled(count, Vecs {}),
+    linear: List.filled(spares.size, zeros),
+    quadratic: List.filled(spares.size * spares.size, zeros),
+    spares,
+  }
+}
+
+inline fn offset(at: Point, center: Vecs) -> Vecs {
+  Vecs { x: splat(at.x) - center.x, y: splat(at.y) - center.y }
+}
+
+inline fn tripod_shares(footprint: Footprint, center: Vecs) -> [Lanes; 3] {
+  var shares = [zeros; 3]
+  for i in 0..3 {
+    a = footprint.feet[footprint.corners[i]].at
+    b = footprint.feet[footprint.corners[(i + 1) % 3]].at
+    c = footprint.feet[footprint.corners[(i + 2) % 3]].at
+    (edge, to_b) = ((c - b) / (b - a).cross(c - a), offset(b, center))
+    shares[i] = to_b.x * edge.y - to_b.y * edge.x
+  }
+
+  shares
+}
+
+// Starts on new loads. Then, for as long as this or `settle` returns false, call `find_energy` and
+// `settle`.
+pub simd fn Floor.start(edit self, lean: Lean, stance: Stance) -> Bool {
+  feet = @footprint.feet
+  @first_shares.fill(zeros)
+  on_tripod = tripod_shares(@footprint, stance.center)
+  for i in 0..3 { @first_shares[@footprint.corners[i]] = on_tripod[i] }
+
+  leaning = lean.gap.above(zeros)
+  if leaning != 0 {
+    second = (stance.center - lean.pivot).dot(lean.along) / lean.gap
+    for index, edit share in @first_shares {
+      node = splat(F64(feet[index].node))
+      if_second = (node - lean.nodes[1]).abs().if_above(zeros, zeros, second)
+      if_leaning = (node - lean.nodes[0]).abs().if_above(zeros, if_second, 1.0 - second)
+      share = lean.gap.if_above(zeros, if_leaning, share)
+    }
+  }
+
+  @shares.copy_from(@first_shares)
+  open = undecided(lean, stance)
+  if @spares.size == 1 {
+    @give_share(lean, zeros)
+  } else if @spares.size > 1 {
+    @guess_by_lane(open, stance)
+  }
+
+  @rounds = 0
+  @set_swirl(stance, @needed_swirl(stance))
+  @spares.is_empty() or open == 0
+}
+
+// Returns the lanes in which the chair stands on all of its feet.
+inline fn undecided(lean: Lean, stance: Stance) -> Mask {
+  stance.steadiness.above(splat(1.0)) & ~lean.gap.above(zeros)
+}
+
+// Gives the only spare foot the share nearest to `wanted` with which no foot pulls.
+inline fn Floor.give_share(edit self, lean: Lean, wanted: Lanes) {
+  Spare { feet, gains } = @spares[0]
+  var share = wanted
+  for i in 0..4 {
+    at_zero = @first_shares[feet[i]] * (-1.0 / gains[i])
+    if gains[i] > 0.0 { share = share.max(at_zero) }
+    if gains[i] < 0.0 { share = share.min(at_zero) }
+  }
+
+  share = lean.gap.if_above(zeros, zeros, share)
+  for i in 0..4 {
+    @shares[feet[i]] = @first_shares[feet[i]].plus_scaled(share, gains[i])
+  }
+}
+
+fn Floor.guess_by_lane(edit self, open: Mask, stance: Stance) {
+  for lane in 0..lane_count {
+    if (open >> lane) & 1 == 0 { continue }
+    for foot, share in @footprint.some_shares(stance.center.lane(lane).xy()) {
+      @shares[foot].of[lane] = share
+    }
+  }
+}
+
+fn Floor.search_by_lane(edit self, open: Mask, stance: Stance) {
+  nothing = List.filled(@shares.size, 0.0)
+  var energy = Energy { quadratic: List.filled(nothing.size, nothing), linear: nothing }
+  for lane in 0..lane_count {
+    if (open >> lane) & 1 == 0 { continue }
+    for i, spare in @spares {
+      energy.linear[spare.feet[0]] = @linear[i].of[lane]
+      for j, other in @spares {
+        energy.quadratic[spare.feet[0]][other.feet[0]] =
+          @quadratic[max(i, j) * @spares.size + min(i, j)].of[lane]
+      }
+    }
+
+    offsets = @footprint.feet.map(foot => foot.at - stance.center.lane(lane).xy())
+    found = contact.least_energy_shares(
+      energy,
+      offsets,
+      @shares.map(share => share.of[lane]),
+    ) catch _ {
+      List.filled(offsets.size, F64.nan())
+    }
+
+    for foot, share in found { @shares[foot].of[lane] = share }
+  }
+}
+
+inline fn Floor.reach_squared(self, stance: Stance) -> Lanes {
+  var farthest = zeros
+  for foot in @footprint.feet {
+    farthest = farthest.max(offset(foot.at, stance.center).length_squared())
+  }
+
+  farthest
+}
+
+inline fn Floor.needed_swirl(self, stance: Stance) -> Lanes {
+  var spread = zeros
+  for index, foot in @footprint.feet {
+    spread = spread.plus_product(@shares[index], offset(foot.at, stance.center).length_squared())
+  }
+
+  negligible = stance.force.length_squared() * @reach_squared(stance) * (settled * settled)
+  stance.yaw.squared().if_above(negligible, stance.yaw / spread, zeros)
+}
+
+inline fn Floor.set_swirl(edit self, stance: Stance, swirl: Lanes) {
+  @swirl = swirl
+  for index, foot in @footprint.feet {
+    from_center = offset(foot.at, stance.center)
+    in_room = Vecs { x: from_center.y * swirl, y: -from_center.x * swirl } - stance.force
+    @pushes[index] = stance.tilt.force_on_chair(in_room)
+  }
+}
+
+// A foot's force before any spare foot takes a share, and its force in the end.
+pub inline fn Floor.first_force(self, foot: Size) -> Vecs {
+  @pushes[foot].scaled(@first_shares[foot])
+}
+
+pub inline fn Floor.force(self, foot: Size) -> Vecs { @pushes[foot].scaled(@shares[foot]) }
+
+// What `spare.feet[i]` gains when the spare foot takes a share of 1.
+pub inline fn Floor.gain(self, spare: Spare, i: Size) -> Vecs {
+  @pushes[spare.feet[i]] * spare.gains[i]
+}
+
+pub inline fn Floor.share(self, spare: Spare) -> Lanes { @shares[spare.feet[0]] }
+
+// `under_loads` has the feet's shifts under the loads alone.
+pub simd fn Floor.find_energy(edit self, compliance: Compliance, under_loads: [Vecs]) {
+  for index, spare in @spares {
+    var linear = zeros
+    @shifts.fill(Vecs {})
+    for i, foot in spare.feet {
+      force = @gain(spare, i)
+      linear += force.dot(under_loads[foot])
+      units = compliance.by_axis[3 * foot..3 * foot + 3]
+      for other, edit shift in @shifts {
+        shift = shift
+          .plus_along(units[0][other], force.x)
+          .plus_along(units[1][other], force.y)
+          .plus_along(units[2][other], force.z)
+      }
+    }
+
+    for foot, shift in @shifts { linear += shift.dot(@first_force(foot)) }
+    @linear[index] = linear
+    for column, other in @spares[..=index] {
+      var work = zeros
+      for i, foot in other.feet { work += @gain(other, i).dot(@shifts[foot]) }
+      @quadratic[index * @spares.size + column] = work
+    }
+  }
+}
+
+// Takes the shares of least energy, and returns whether the pushes still suit them. Where
+// supports.floor_forces would stop before they do, this leaves NaNs.
+pub simd fn Floor.settle(edit self, lean: Lean, stance: Stance) -> Bool {
+  open = undecided(lean, stance)
+  if @spares.size == 1 {
+    @give_share(lean, -@linear[0] / @quadratic[0])
+  } else {
+    @search_by_lane(open, stance)
+  }
+
+  swirl = @needed_swirl(stance)
+  change = (swirl - @swirl).squared()
+  allowed = stance.force.length_squared() * (settled * settled)
+  at_worst = change * @reach_squared(stance)
+  unsettled = at_worst.above(allowed) & open
+  if unsettled == 0 { return true }
+
+  // That function only watches the first foot, which may be too near the center to show a change.
+  @rounds += 1
+  is_seen =
+    (change * offset(@footprint.feet[0].at, stance.center).length_squared()).above(allowed * 4.0)
+  if @rounds == max_rounds or at_worst.above(allowed * 1e3) & open & ~is_seen != 0 {
+    @shares.fill(splat(F64.nan()))
+    return true
+  }
+
+  @set_swirl(stance, swirl)
+  false
+}

@@ -1,0 +1,46 @@
+import math
+import random
+import ../frame { Frame }
+import ../loading { Loading }
+import ../mechanics { vec }
+import ../samples
+import ../stance as one_case
+import ./cases { Cases, Totals }
+
+// Any positive definite matrix is the compliance of some frame.
+fn any_compliance(edit rng: random.Rng, feet: Size) -> Compliance {
+  rows = List.filled_by(3 * feet, _ => List.filled_by(3 * feet, _ => 0.01 * rng.normal()))
+  Compliance {
+    by_axis: rows.map(row => rows.chunks(3).map(foot => {
+      vec(math.dot(row, foot[0]), math.dot(row, foot[1]), math.dot(row, foot[2]))
+    })),
+  }
+}
+
+test "the feet get the forces that the report gives them" (seed: u32) {
+  var rng = random.new(seed), design = samples.any_chair(edit rng, 1)
+  for edit member in design.members { member.wood.density = 0.0 }
+  frame = Frame.new(design)
+  feet = frame.footprint.feet
+  loads = Loading.of(design, design.drawn_sections(), design.cases[0]).as_points(frame)
+  :stands(plain) = one_case.of_case(design, frame, design.cases[0], loads) else return
+  compliance = any_compliance(edit rng, feet.size)
+  shifts = feet.map(_ => vec(rng.normal(), rng.normal(), rng.normal()) * 0.2)
+
+  loading = Cases.of(design, frame, [0; 8])
+  stance = loading.stance(frame, Totals {})
+  var floor = Floor.new(frame.footprint), is_settled = floor.start(loading.lean, stance)
+  while not is_settled {
+    floor.find_energy(compliance, shifts.map(shift => Vecs.of(shift, splat(1.0))))
+    is_settled = floor.settle(loading.lean, stance)
+  }
+
+  var expected = List.filled(design.nodes.size, mechanics.zero)
+  for i, force in supports.floor_forces(plain, compliance, shifts) {
+    expected[plain.feet[i].node] = plain.tilt.force_on_chair(force)
+  }
+
+  for i, foot in feet {
+    expect (floor.force(i).lane(6) - expected[foot.node]).length() < 1e-5
+  }
+}
