@@ -42,7 +42,7 @@ pub Unstable is Shown {
 pub fn Frame.new(design: Design) -> Frame {
   nodes = design.nodes
   footprint = Footprint.of(nodes) else fail Unstable.too_few_feet
-  spans = spans_of(design)
+  spans = all_spans(design)
   edges = spans.map(span => (span.start, span.end))
   order = ordering.narrow_order(nodes.size, edges) catch e {
     fail Unstable.apart(nodes[0].name, nodes[e.node].name)
@@ -88,9 +88,13 @@ pub fn Frame.new(design: Design) -> Frame {
   frame
 }
 
+pub inline fn Frame.spans_of(self, member: Size) -> [Span] {
+  @spans[@first_spans[member]..@first_spans[member + 1]]
+}
+
 fn is_pin(joint: Joint?) -> Bool { joint is some(kind) and kind.moment is none }
 
-fn spans_of(design: Design) -> List<Span> {
+fn all_spans(design: Design) -> List<Span> {
   var spans = List<Span>()
   for index, member in design.members {
     for i in 1..member.nodes.size {

@@ -3,7 +3,7 @@ import math { pi }
 import ../beam { Beam }
 import ../design { Design, Joint }
 import ../frame { Frame, Span }
-import ../lanes { Lanes, Vecs, splat, zeros }
+import ../lanes { Lanes, Mask, Vecs, splat, zeros }
 import ../mechanics { Vec }
 import ../strength { bow_samples }
 import ../timber { Wood }
@@ -11,7 +11,7 @@ import ./modes { Diagram, Forces, Shape, Springs, angular, linear }
 import ./sparse { Block }
 
 // A bow that's plainly below this part of its limit isn't worked out, and doesn't count.
-pub const notable = 0.9
+const notable = 0.9
 
 pub data Usage {
   worst: Lanes = zeros,
@@ -20,6 +20,18 @@ pub data Usage {
 
 pub inline fn Usage.and_also(self, other: Usage) -> Usage {
   Usage { worst: @worst.max(other.worst), per_newton: @per_newton + other.per_newton }
+}
+
+// These allow for forces that are wrong by `error` newtons. A usage that overflowed says nothing.
+pub inline fn Usage.at_least(self, error: Lanes) -> Lanes {
+  least = @worst.plus_product(-error, @per_newton)
+  splat(F64.infinity()).if_above(least, least, zeros)
+}
+
+pub inline fn Usage.surely_over(self, error: Lanes) -> Mask { @at_least(error).above(splat(1.0)) }
+
+pub inline fn Usage.surely_within(self, error: Lanes) -> Mask {
+  splat(1.0).above(@worst.max(splat(notable)).plus_product(error, @per_newton))
 }
 
 // A member with its section, and its load in N/mm.
@@ -34,7 +46,7 @@ pub inline fn of_piece(
   visit: fn(Span, Block),
 ) -> Usage {
   member = design.members[piece.member]
-  spans = frame.spans[frame.first_spans[piece.member]..frame.first_spans[piece.member + 1]]
+  spans = frame.spans_of(piece.member)
   chord = Chord.between(frame, spans[0].start, spans[spans.size - 1].end, moved)
   rates = Rates.of(member.wood, piece.shape)
   var peaks = Peaks {}, joints = Usage {}, bow_squared = zeros, stray = Vecs {}
@@ -247,7 +259,9 @@ inline fn span_bow(
   deep = Sag.of(forces.deep, bending * shape.per_depth.squared(), shearing)
 
   // The square of a sum is at most twice the sum of the squares.
-  squares = start.dot(start).max(end.dot(end)) + wide.at_most().squared() + deep.at_most().squared()
+  squares = start.length_squared().max(end.length_squared())
+    + wide.at_most().squared()
+    + deep.at_most().squared()
   if squares.above(splat(0.5 * notable * notable * limit * limit)) == 0 { return zeros }
 
   var farthest = zeros
@@ -256,7 +270,7 @@ inline fn span_bow(
     stray = (start * (1.0 - t) + end * t)
       .plus_along(beam.wide, wide.at(t))
       .plus_along(beam.deep, deep.at(t))
-    farthest = farthest.max(stray.dot(stray))
+    farthest = farthest.max(stray.length_squared())
   }
 
   farthest

@@ -1,0 +1,116 @@
+// Judges a chair in every load case, as ../assessment.stet does, in a small part of the time.
+//
+// It rounds differently, so it only gives a verdict that rounding couldn't change.
+import ../lanes { Lanes, Vecs, every_lane, splat, zeros }
+import ./cases { Cases, Stance, Totals }
+import ./floor { Floor }
+import ./model { Chair, Model, case_in }
+import ./modes { angular, linear }
+import ./sparse { Block }
+import ./usage { Piece, Usage }
+
+// Why a chair fails: in this case a member or its joint is overloaded, or with none the chair
+// falls.
+pub data Weakness { case: Size, member: Size? }
+
+pub type Verdict = passes | unsure | has(Weakness)
+
+// To pass, the nodes have to balance to this part of the load. That's a thousandth of what a report
+// needs, which leaves room for the report's solver to round worse.
+const tight_balance = 1e-9
+
+// The forces are taken to be wrong by this many times what's out of balance, and by at least
+// `least_error` of the loads.
+const error_factor = 1e3
+pub const least_error = 1e-9
+
+pub fn judge(model: Model, chair: Chair) -> Verdict {
+  areas = chair.shapes.map(shape => shape.area())
+  own = model.own_weight(areas)
+  findings = List.filled_by(model.panels.size, panel => examine(model, chair, areas, own, panel))
+  (findings.max_by(finding => finding.severity) else panic("there's at least one case")).verdict
+}
+
+// The worst weakness is the likeliest to fail other sections too.
+data Finding { verdict: Verdict, severity: F64 }
+
+simd fn examine(model: Model, chair: Chair, areas: [Lanes], own: Totals, panel: Size) -> Finding {
+  (design, frame, cases) = (model.design, model.frame, model.panels[panel])
+  stance = cases.stance(frame, own)
+  falling = splat(-1.0).above(stance.steadiness)
+  if falling != 0 {
+    weakness = Weakness { case: case_in(design, panel, falling.trailing_zeros()), member: none }
+    return Finding { verdict: :has(weakness), severity: F64.infinity() }
+  }
+
+  var floor = Floor.new(frame.footprint), moved = model.node_loads(chair, areas, cases, stance.tilt)
+  solve(model, chair, cases, stance, edit floor, edit moved)
+
+  var left_over = model.point_loads(cases, stance.tilt), used = Usage {}, weakest = zeros
+  for i, foot in frame.footprint.feet { modes.add_force(edit left_over[foot.node], floor.force(i)) }
+  for member, shape in chair.shapes {
+    load = model.load_along(member, areas[member], cases, stance.tilt)
+    here = usage.of_piece(design, frame, Piece { member, shape, load }, moved, (span, forces) => {
+      modes.bear_on_nodes(span, forces, load, edit left_over)
+    })
+
+    weakest = here.worst.if_above(used.worst, splat(F64(member)), weakest)
+    used = used.and_also(here)
+  }
+
+  imbalance = imbalance_of(left_over, frame.size)
+  error = (stance.heft * least_error).plus_scaled(imbalance, error_factor)
+  if used.surely_over(error) != 0 {
+    least = used.at_least(error)
+    lane = least.of.find_max_by(value => value) else panic("there are eight lanes")
+    weakness = Weakness { case: case_in(design, panel, lane), member: Int(weakest.of[lane]) }
+    return Finding { verdict: :has(weakness), severity: least.of[lane] }
+  }
+
+  is_balanced = (stance.force.length_squared().sqrt() * tight_balance).above(imbalance)
+  if is_balanced & stance.steadiness.above(splat(1.0)) & used.surely_within(error) == every_lane {
+    Finding { verdict: :passes, severity: 0.0 }
+  } else {
+    Finding { verdict: :unsure, severity: 1.0 }
+  }
+}
+
+// Replaces the loads on the nodes by their movements, once the floor has taken up its forces.
+simd fn solve(
+  model: Model,
+  chair: Chair,
+  cases: Cases,
+  stance: Stance,
+  edit floor: Floor,
+  edit panel: [Block],
+) {
+  (pattern, feet) = (model.pattern, model.frame.footprint.feet)
+  pattern.forward(chair.factor, pattern.rest, edit panel)
+  var is_settled = floor.start(cases.lean, stance)
+  if not is_settled {
+    loads = pattern.base.map(node => panel[node])
+    pattern.solve_base(chair.factor, edit panel)
+    shifts = feet.map(foot => linear(panel[foot.node]))
+    for i, node in pattern.base { panel[node] = loads[i] }
+    while not is_settled {
+      floor.find_energy(chair.compliance, shifts)
+      is_settled = floor.settle(cases.lean, stance)
+    }
+  }
+
+  for i, foot in feet { modes.add_force(edit panel[foot.node], floor.force(i)) }
+  pattern.solve_base(chair.factor, edit panel)
+  pattern.backward(chair.factor, pattern.rest, edit panel)
+}
+
+// Any force that the floor fails to take up is left on the anchor, so this counts that too. It's a
+// NaN if any force is.
+inline fn imbalance_of(left_over: [Block], size: F64) -> Lanes {
+  var forces = zeros, moments = zeros
+  for block in left_over {
+    forces += linear(block).length_squared()
+    moments += angular(block).length_squared()
+  }
+
+  forces.plus_scaled(moments, 1.0 / (size * size)).sqrt()
+}

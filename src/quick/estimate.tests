@@ -1,0 +1,54 @@
+import random
+import ../assessment { CaseResult }
+import ../design { Design }
+import ../frame { Frame }
+import ../reader
+import ../samples { stool, stool_with }
+import ../timber { Section }
+
+fn verdict_on(design: Design, sections: [Section]) -> Verdict {
+  frame = Frame.new(design)
+  model = Model.new(design, frame)
+  judge(model, model.chair(sections) else return :unsure)
+}
+
+fn shows(outcome: CaseResult, weakness: Weakness) -> Bool {
+  :stands(checks) = outcome else return weakness.member is none
+  member = weakness.member else return false
+  checks.members[member].usage > 1.0
+    or checks.joints.any(joint => joint.member == member and joint.usage > 1.0)
+}
+
+test "the verdict is the report's, and a weakness is one that the report shows" (seed: u32) {
+  set_time_limit(120s)
+  var rng = random.new(seed)
+  design = samples.any_chair(edit rng, if seed % 8 == 7 { 9 } else { 2 })
+  sections = samples.any_sections(edit rng, design)
+  results = assessment.assess(design, Frame.new(design), sections)
+  match verdict_on(design, sections) {
+    :passes => expect assessment.all_pass(results)
+    :has(weakness) => expect shows(results[weakness.case], weakness)
+    :unsure => {}
+  }
+}
+
+fn as_drawn(design: Design) -> Verdict { verdict_on(design, design.drawn_sections()) }
+
+test "it's only unsure very near a limit" {
+  // That's the sag of a rail with 1000 N on it.
+  sag = 5.0 * 1000.0 * 6.4e7 / (384.0 * 1.28e9) + 50_000.0 / 600_000.0
+  loads = "force 0 0 -4000 on front right back left"
+  expect as_drawn(stool_with("{loads}; bow-limit {sag * 1.001}")) == :passes
+  expect as_drawn(stool_with("{loads}; bow-limit {sag}")) == :unsure
+  expect as_drawn(stool_with("{loads}; bow-limit {sag * 0.999}")) is :has(_)
+  expect as_drawn(reader.read_design(samples.dining)) == :passes
+}
+
+test "a chair that can't be solved accurately doesn't pass" {
+  stone = "wood stone elasticity=1e17 rigidity=1e16 bending=99 crushing=99 shear=99 density=1\n"
+  design = reader.read_design(
+    stone + stool.replace("air 30x30", "stone 30x30") + "case a\nweight 50 on front back"
+  )
+  expect assessment.assess(design, Frame.new(design), design.drawn_sections()) fails _
+  expect as_drawn(design) == :unsure
+}

@@ -1,0 +1,161 @@
+// What the quick checks work out once for a design, and once for each choice of sections.
+import arrays
+import ../design { Design }
+import ../frame { Frame, Span }
+import ../lanes { Lanes, Vecs, by_lane, lane_count, splat, zeros }
+import ../mechanics { freedoms, gravity }
+import ../supports { Compliance }
+import ../timber { Section }
+import ./cases { Cases, Tilt, Totals }
+import ./modes { Shape, Springs }
+import ./sparse { Block, Link, Pattern, zero_block }
+
+pub type Model {
+  pub readonly design: read Design,
+  pub readonly frame: read Frame,
+  pub readonly pattern: Pattern,
+  pub readonly panels: List<Cases>,  // The last case fills any lanes that are left over.
+  links: List<Link?>,                // One for each span.
+}
+
+pub fn Model.new(design: Design, frame: Frame) -> Model {
+  edges = frame.spans.map(span => (span.start, span.end))
+  feet = frame.footprint.feet.map(foot => foot.node)
+  pattern = Pattern.new(frame.positions.size, edges, frame.anchor, feet)
+  links = frame.spans.map(span => pattern.link(span.start, span.end))
+  panels = List.filled_by(design.cases.size.ceil_div(lane_count), panel => {
+    Cases.of(design, frame, arrays.filled_by(lane => case_in(design, panel, lane)))
+  })
+
+  Model { design, frame, pattern, panels, links }
+}
+
+pub fn case_in(design: Design, panel: Size, lane: Size) -> Size {
+  min(panel * lane_count + lane, design.cases.size - 1)
+}
+
+pub fn Model.new_panel(self) -> List<Block> { List.filled(@frame.positions.size, zero_block) }
+
+// A chair with its sections chosen, and its matrix factored.
+pub data Chair { shapes: List<Shape>, factor: List<Block>, compliance: Compliance }
+
+// Returns none if rounding or overflow spoils the matrix.
+pub fn Model.chair(self, sections: [Section]) -> Chair? {
+  shapes = sections.map(Shape.of)
+  var factor = List.filled(@pattern.block_count(), zero_block)
+  @assemble(shapes, edit factor)
+  if not @pattern.factor(edit factor) { return none }
+  compliance = @compliance(factor)
+  Chair { shapes, factor, compliance }
+}
+
+const identity: Block = arrays.filled_by(row => by_lane(lane => F64(Int(lane == row))))
+
+simd fn Model.assemble(self, shapes: [Shape], edit blocks: [Block]) {
+  for i, span in @frame.spans {
+    rates = @springs(span, shapes[span.member]).rates
+
+    // With a unit movement in each lane, these say how each mode depends on one end.
+    start = modes.strains(span.beam, identity, zero_block)
+    end = modes.strains(span.beam, zero_block, identity)
+    add_springs(edit blocks[span.start], rates, start, start)
+    add_springs(edit blocks[span.end], rates, end, end)
+    link = @links[i] else continue
+    if link.is_first_column {
+      add_springs(edit blocks[link.block], rates, end, start)
+    } else {
+      add_springs(edit blocks[link.block], rates, start, end)
+    }
+  }
+}
+
+inline fn add_springs(edit block: Block, rates: Block, rows: Block, columns: Block) {
+  var sum = copy block
+  for mode in 0..freedoms {
+    forces = rows[mode] * rates[mode]
+    for column in 0..freedoms {
+      sum[column] = sum[column].plus_scaled(forces, columns[mode].of[column])
+    }
+  }
+
+  block = sum
+}
+
+pub inline fn Model.springs(self, span: Span, shape: Shape) -> Springs {
+  Springs.of(span.beam, @design.members[span.member].wood, shape)
+}
+
+fn Model.compliance(self, factor: [Block]) -> Compliance {
+  feet = @frame.footprint.feet
+  var compliance = Compliance { by_axis: [] }, panel = @new_panel()
+  for first in 0..3 * feet.size by lane_count {
+    count = min(lane_count, 3 * feet.size - first)
+    for node in @pattern.base { panel[node] = zero_block }
+    for lane in 0..count {
+      panel[feet[(first + lane) / 3].node][(first + lane) % 3].of[lane] = 1.0
+    }
+
+    @pattern.solve_base(factor, edit panel)
+    for lane in 0..count {
+      compliance.by_axis.push(feet.map(foot => modes.linear(panel[foot.node]).lane(lane)))
+    }
+  }
+
+  compliance
+}
+
+// Returns the weight of 1 mm of a member that has this area.
+pub inline fn Model.weight(self, member: Size, area: Lanes) -> Vecs {
+  Vecs { z: area * (gravity.z * @design.members[member].wood.density) }
+}
+
+pub simd fn Model.own_weight(self, areas: [Lanes]) -> Totals {
+  var totals = Totals {}
+  for member, area in areas {
+    totals += Totals.of(@weight(member, area) * @frame.lengths[member], @frame.centers[member])
+  }
+
+  totals
+}
+
+// Returns all that's spread along a member, in the chair's axes.
+pub inline fn Model.load_along(self, member: Size, area: Lanes, cases: Cases, tilt: Tilt) -> Vecs {
+  tilt.force_on_chair(cases.along_members[member] + @weight(member, area))
+}
+
+// Returns the loads that are put straight on the nodes, in the chair's axes.
+pub simd fn Model.point_loads(self, cases: Cases, tilt: Tilt) -> List<Block> {
+  var panel = @new_panel()
+  for node, force in cases.at_nodes {
+    modes.add_force(edit panel[node], tilt.force_on_chair(force))
+  }
+
+  panel
+}
+
+// Returns those, with what the spans put on nodes that are held still. `areas` sets their weight.
+pub simd fn Model.node_loads(
+  self,
+  chair: Chair,
+  areas: [Lanes],
+  cases: Cases,
+  tilt: Tilt,
+) -> List<Block> {
+  var panel = @point_loads(cases, tilt)
+  for member, area in areas {
+    load = @load_along(member, area, cases, tilt)
+    for span in @frame.spans_of(member) {
+      var held = [splat(modes.held_if_fixed); 2]
+      if span.beam.is_pinned() { held = @springs(span, chair.shapes[member]).held }
+      [wide, deep] = modes.bulges(span.beam, load)
+      modes.bear_on_nodes(
+        span,
+        [zeros, zeros, -held[0] * wide, -held[1] * deep, zeros, zeros],
+        load,
+        edit panel,
+      )
+    }
+  }
+
+  panel
+}
