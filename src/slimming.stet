@@ -6,7 +6,8 @@ import parallel
 import ./assessment
 import ./design { Design }
 import ./frame { Frame }
-import ./timber { Section }
+import ./quick/scout { Scout }
+import ./timber { Section, with_section }
 
 // Whether the chair passes every case. One that can't be solved accurately doesn't.
 pub fn passes(design: Design, frame: Frame, sections: [Section]) -> Bool {
@@ -35,13 +36,43 @@ pub spec fn keeps_to_stock(design: Design, sections: [Section]) -> Bool {
 
 // Gives each group in turn the smallest section that passes, until none of them can get smaller.
 pub fn slim(design: Design, frame: Frame) -> List<Section> {
-  claim keeps_to_stock(design, result)
-  claim identical(result, design.drawn_sections()) or is_confirmed(design, frame, result)
+  tested claim keeps_to_stock(design, result)
+  tested claim identical(result, design.drawn_sections()) or is_confirmed(design, frame, result)
+
+  estimated = search(design, frame, is_quick: true)
+  if estimated == design.drawn_sections() or passes(design, frame, estimated) { return estimated }
+  search(design, frame, is_quick: false)
+}
+
+// A quick search goes by estimates wherever they leave no doubt.
+fn search(design: Design, frame: Frame, is_quick: Bool) -> List<Section> {
+  tested claim keeps_to_stock(design, result)
+  tested claim is_quick
+    or identical(result, design.drawn_sections())
+    or is_confirmed(design, frame, result)
+
+  var scout = if is_quick and not design.groups.is_empty() {
+    Scout.new(design, frame)
+  } else {
+    none
+  }
 
   var sections = design.drawn_sections(), next = 0, settled = 0
   while settled < design.groups.size {
-    if slim_group(design, frame, sections, design.groups[next]) is some(slimmer) {
-      sections = slimmer
+    group = design.groups[next]
+    if group.any(i => i >= sections.size) { panic("the reader only puts members in a group") }
+    options = smaller_sections(design, sections, group)
+    found = if edit scout is some(quick) {
+      quick.first_passing(next, options, trial => passes(design, frame, trial))
+    } else {
+      parallel.find_where(
+        options,
+        option => passes(design, frame, with_section(sections, group, option)),
+      )
+    }
+
+    if found is some(index) {
+      sections = with_section(sections, group, options[index])
       settled = 0
     }
 
@@ -52,31 +83,16 @@ pub fn slim(design: Design, frame: Frame) -> List<Section> {
   sections
 }
 
-fn slim_group(design: Design, frame: Frame, sections: [Section], group: [Size]) -> List<Section>? {
-  proved require keeps_to_stock(design, sections), design.groups.has(group)
-
-  claim if result is some(slimmer) { keeps_to_stock(design, slimmer) }
-  claim if result is some(slimmer) { is_confirmed(design, frame, slimmer) }
-
-  if group.any(i => i >= sections.size) { panic("the reader only puts members in a group") }
-  options = smaller_sections(design, sections, group)
-  found = try parallel.find_where(options, option => {
-    passes(design, frame, with_section(sections, group, option))
-  })
-
-  with_section(sections, group, options[found])
-}
-
 // Returns the stock sections that fit inside each drawn one in the group, and use less wood than
 // each has now. The smallest is first, and of equal areas the deepest.
 fn smaller_sections(design: Design, sections: [Section], group: [Size]) -> List<Section> {
   proved require sections.size == design.members.size, every i in group { i < sections.size }
 
-  claim every option in result {
+  tested claim every option in result {
     design.stock.has(option.width) and design.stock.has(option.depth)
   }
 
-  claim every option in result {
+  tested claim every option in result {
     every i in group { option.fits_in(design.members[i].section) }
   }
 
@@ -87,8 +103,4 @@ fn smaller_sections(design: Design, sections: [Section], group: [Size]) -> List<
 
 fn is_option(design: Design, sections: [Section], group: [Size], option: Section) -> Bool {
   group.all(i => option.fits_in(design.members[i].section) and option.area() < sections[i].area())
-}
-
-fn with_section(sections: [Section], group: [Size], section: Section) -> List<Section> {
-  List.filled_by(sections.size, i => if group.has(i) { section } else { sections[i] })
 }

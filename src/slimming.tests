@@ -1,4 +1,5 @@
 import random
+import ./plain_slimming
 import ./reader
 import ./samples { stool, stool_with }
 
@@ -58,4 +59,21 @@ test "the result passes, and no one group could use less wood" (seed: u32) {
       }
     }
   }
+}
+
+test "the quick search chooses what the plain one does, on generated chairs" (seed: u32) {
+  set_time_limit(120s)
+  var rng = random.new(seed)
+  design = samples.any_chair(edit rng, 2)
+  frame = Frame.new(design)
+  if not passes(design, frame, design.drawn_sections()) { return }
+  expect search(design, frame, is_quick: true) == plain_slimming.slim(design, frame)
+}
+
+test "both searches choose what the plain one does, for the dining chair" {
+  set_time_limit(120s)
+  design = reader.read_design(samples.dining)
+  frame = Frame.new(design)
+  expected = plain_slimming.slim(design, frame)
+  for is_quick in [true, false] { expect search(design, frame, is_quick) == expected }
 }

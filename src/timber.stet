@@ -25,6 +25,11 @@ pub fn Section.fits_in(self, other: Section) -> Bool {
   @width <= other.width and @depth <= other.depth
 }
 
+// Returns `sections` with a new one for each member in the group.
+pub fn with_section(sections: [Section], group: [Size], section: Section) -> List<Section> {
+  List.filled_by(sections.size, i => if group.has(i) { section } else { sections[i] })
+}
+
 pub fn Section.area(self) -> F64 { F64(@width) * F64(@depth) }
 
 // The second moments of area, for bending that moves the beam along its depth or its width.
