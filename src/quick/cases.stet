@@ -18,6 +18,15 @@ pub inline fn Totals.of(force: Vecs, at: Vec) -> Totals {
   Totals { force, by_x: force * at.x, by_y: force * at.y, by_z: force * at.z }
 }
 
+pub inline fn Totals.scaled(self, factor: Lanes) -> Totals {
+  Totals {
+    force: @force.scaled(factor),
+    by_x: @by_x.scaled(factor),
+    by_y: @by_y.scaled(factor),
+    by_z: @by_z.scaled(factor),
+  }
+}
+
 fn Totals.add_to_lane(edit self, lane: Size, force: Vec, at: Vec) {
   @force.add_to_lane(lane, force)
   @by_x.add_to_lane(lane, force * at.x)

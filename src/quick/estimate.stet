@@ -21,26 +21,35 @@ const tight_balance = 1e-9
 
 // The forces are taken to be wrong by this many times what's out of balance, and by at least
 // `least_error` of the loads.
-const error_factor = 1e3
-pub const least_error = 1e-9
+const error_factor = 10.0
+const least_error = 1e-12
 
-pub fn judge(model: Model, chair: Chair) -> Verdict {
-  areas = chair.shapes.map(shape => shape.area())
-  own = model.own_weight(areas)
-  findings = List.filled_by(model.panels.size, panel => examine(model, chair, areas, own, panel))
-  (findings.max_by(finding => finding.severity) else panic("there's at least one case")).verdict
+pub data Judgment {
+  verdict: Verdict,
+  severity: F64,  // The worst weakness is the likeliest to fail other sections too.
+  rounding: F64,  // How wrong the forces may be, as a part of the loads.
 }
 
-// The worst weakness is the likeliest to fail other sections too.
-data Finding { verdict: Verdict, severity: F64 }
+pub fn judge(model: Model, chair: Chair) -> Judgment {
+  areas = chair.shapes.map(shape => shape.area())
+  own = model.own_weight(areas)
+  panels = List.filled_by(model.panels.size, panel => examine(model, chair, areas, own, panel))
+  var worst = panels[0], rounding = 0.0
+  for judgment in panels {
+    if judgment.severity > worst.severity { worst = judgment }
+    rounding = max(rounding, judgment.rounding)
+  }
 
-simd fn examine(model: Model, chair: Chair, areas: [Lanes], own: Totals, panel: Size) -> Finding {
+  Judgment { ..worst, rounding }
+}
+
+simd fn examine(model: Model, chair: Chair, areas: [Lanes], own: Totals, panel: Size) -> Judgment {
   (design, frame, cases) = (model.design, model.frame, model.panels[panel])
   stance = cases.stance(frame, own)
   falling = splat(-1.0).above(stance.steadiness)
   if falling != 0 {
     weakness = Weakness { case: case_in(design, panel, falling.trailing_zeros()), member: none }
-    return Finding { verdict: :has(weakness), severity: F64.infinity() }
+    return Judgment { verdict: :has(weakness), severity: F64.infinity(), rounding: F64.nan() }
   }
 
   var floor = Floor.new(frame.footprint), moved = model.node_loads(chair, areas, cases, stance.tilt)
@@ -60,18 +69,19 @@ simd fn examine(model: Model, chair: Chair, areas: [Lanes], own: Totals, panel: 
 
   imbalance = imbalance_of(left_over, frame.size)
   error = (stance.heft * least_error).plus_scaled(imbalance, error_factor)
+  rounding = (error / stance.heft).of.max() else panic("there are eight lanes")
   if used.surely_over(error) != 0 {
     least = used.at_least(error)
     lane = least.of.find_max_by(value => value) else panic("there are eight lanes")
     weakness = Weakness { case: case_in(design, panel, lane), member: Int(weakest.of[lane]) }
-    return Finding { verdict: :has(weakness), severity: least.of[lane] }
+    return Judgment { verdict: :has(weakness), severity: least.of[lane], rounding }
   }
 
   is_balanced = (stance.force.length_squared().sqrt() * tight_balance).above(imbalance)
   if is_balanced & stance.steadiness.above(splat(1.0)) & used.surely_within(error) == every_lane {
-    Finding { verdict: :passes, severity: 0.0 }
+    Judgment { verdict: :passes, severity: 0.0, rounding }
   } else {
-    Finding { verdict: :unsure, severity: 1.0 }
+    Judgment { verdict: :unsure, severity: 1.0, rounding }
   }
 }
 

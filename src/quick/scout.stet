@@ -25,7 +25,7 @@ pub fn Scout.first_passing(
   found = try parallel.find_where(options, option => {
     trial = with_section(@sections, members, option)
     chair = @model.chair(trial) else return passes(trial)
-    verdict = estimate.judge(@model, chair)
+    verdict = estimate.judge(@model, chair).verdict
     verdict is :passes or (verdict is :unsure and passes(trial))
   })
 

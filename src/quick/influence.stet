@@ -1,0 +1,133 @@
+// How a chair responds to each thing that a new section for one group would change.
+//
+// A spring with a new rate acts as the old one with an extra force in it. So the new chair moves as
+// the old one does under the loads, the floor's forces and six extra forces for each of the group's
+// spans. Each of those is a source, and this module solves the old chair once for a unit of each.
+import ../frame { Frame, Span }
+import ../lanes { Lanes, lane_count }
+import ../mechanics { freedoms }
+import ./cases { Cases, Tilt }
+import ./dense { Common }
+import ./model { Chair, Model }
+import ./modes
+import ./sparse { Block, zero_block }
+
+// The effects of eight sources, on each node and on each of the group's spans.
+pub data Effects { movements: List<Block>, strains: List<Block> }
+
+pub type Influence {
+  pub readonly members: List<Size>,
+  pub readonly spans: List<Span>,
+
+  // The first sources are the spans' modes, and then come three forces on each foot.
+  pub readonly effects: List<Effects>,
+  // How much an extra force in one mode takes off the strain in another.
+  pub readonly relief: Common,
+}
+
+pub fn Influence.new(model: Model, chair: Chair, members: [Size]) -> Influence {
+  (spans, coupled) = spans_of(model.frame, members)
+  count = freedoms * spans.size + 3 * model.frame.footprint.feet.size
+  effects = List.filled_by(count.ceil_div(lane_count), panel => {
+    effects_of(model, chair, spans, unit_loads(model, spans, panel * lane_count))
+  })
+
+  relief = Common.new(spans.size, coupled, (span, mode, source) => {
+    -effects[source / lane_count].strains[span][mode].of[source % lane_count]
+  })
+
+  Influence { members, spans, effects, relief }
+}
+
+pub inline fn Influence.foot_source(self, foot: Size) -> Size { freedoms * @spans.size + 3 * foot }
+
+// Returns the members' spans, and how many of them have no free end. Those come first. A span with
+// a free end, such as a foot's, strains no other.
+fn spans_of(frame: Frame, members: [Size]) -> (List<Span>, Size) {
+  var degrees = List.filled(frame.positions.size, 0)
+  for span in frame.spans {
+    degrees[span.start] += 1
+    degrees[span.end] += 1
+  }
+
+  var held = List<Span>(), free = List<Span>()
+  for member in members {
+    for span in frame.spans_of(member) {
+      if min(degrees[span.start], degrees[span.end]) == 1 {
+        free.push(span)
+      } else {
+        held.push(span)
+      }
+    }
+  }
+
+  (held + free, held.size)
+}
+
+// Returns 1 in one lane, if there is such a lane, and 0 in the others.
+inline fn unit(at: Int) -> Lanes {
+  lanes.by_lane(lane => if lane == at { 1.0 } else { 0.0 })
+}
+
+// Returns the loads of the eight sources from `first` on.
+simd fn unit_loads(model: Model, spans: [Span], first: Size) -> List<Block> {
+  var panel = model.new_panel(), lane = -first
+  for span in spans {
+    var forces = zero_block
+    for mode in 0..freedoms { forces[mode] = unit(lane + mode) }
+    modes.bear_on_nodes(span, forces, lanes.Vecs {}, edit panel)
+    lane += freedoms
+  }
+
+  for foot in model.frame.footprint.feet {
+    for axis in 0..3 { panel[foot.node][axis] += unit(lane + axis) }
+    lane += 3
+  }
+
+  panel
+}
+
+simd fn effects_of(model: Model, chair: Chair, spans: [Span], take loads: List<Block>) -> Effects {
+  var movements = take loads, strains = List.filled(spans.size, zero_block)
+  model.pattern.solve(chair.factor, edit movements)
+  for i, span in spans {
+    strains[i] = modes.strains(span.beam, movements[span.start], movements[span.end])
+  }
+
+  Effects { movements, strains }
+}
+
+// A case's loads are linear in the cosine and sine of the tilt, and in the group's area. So they're
+// always a mix of six sources, which have the group at no area or this one, for three tilts.
+pub const case_sources = 6
+const source_area = 1000.0
+const source_areas = Lanes { of: [0.0, 0.0, 0.0, 1.0, 1.0, 1.0, 0.0, 0.0] } * source_area
+const source_cosines = Lanes { of: [1.0, 0.0, 0.0, 1.0, 0.0, 0.0, 0.0, 0.0] }
+const source_sines = Lanes { of: [0.0, 1.0, 0.0, 0.0, 1.0, 0.0, 0.0, 0.0] }
+
+// `case` has the same case in every lane.
+pub fn Influence.case_effects(self, model: Model, chair: Chair, case: Cases) -> Effects {
+  tilt = Tilt { inward: case.lean.inward, cos: source_cosines, sin: source_sines }
+  effects_of(model, chair, @spans, model.node_loads(chair, @areas(chair, source_areas), case, tilt))
+}
+
+// Returns how much of each of those six it takes.
+pub inline fn case_mix(tilt: Tilt, area: Lanes) -> [Lanes; case_sources] {
+  heavy = area * (1.0 / source_area)
+  (light, rest) = (1.0 - heavy, 1.0 - tilt.cos - tilt.sin)
+  [
+    light * tilt.cos,
+    light * tilt.sin,
+    light * rest,
+    heavy * tilt.cos,
+    heavy * tilt.sin,
+    heavy * rest,
+  ]
+}
+
+// Returns each member's area, with this one for the group.
+pub fn Influence.areas(self, chair: Chair, area: Lanes) -> List<Lanes> {
+  var areas = chair.shapes.map(shape => shape.area())
+  for member in @members { areas[member] = area }
+  areas
+}

@@ -1,0 +1,296 @@
+// Rules out a group's sections eight at a time, without solving the whole chair for any of them.
+//
+// A section that fails nearly always fails as another one did, in the same case and at the same
+// member. So this only looks for the weaknesses that it's been told to watch, and only solves for
+// the extra forces of ./influence.stet. That's the whole chair's answer, apart from rounding.
+import ../lanes { Lanes, Mask, Vecs, by_lane, every_lane, lane_count, splat, zeros }
+import ../mechanics { freedoms }
+import ../timber { Section }
+import ./cases { Cases, Stance, Totals }
+import ./dense { Factored }
+import ./estimate { Weakness }
+import ./floor { Floor }
+import ./influence { Effects, Influence, case_mix, case_sources }
+import ./model { Chair, Model }
+import ./modes { Shape }
+import ./sparse { Block, zero_block }
+import ./usage { Piece, Usage }
+
+// A case, and the members to look at in it.
+data Watch { case: Size, members: List<Size>, loads: Cases, effects: Effects }
+
+pub type Screen {
+  model: read Model,
+  chair: read Chair,
+  rounding: F64,  // How wrong that chair's forces may be, as a part of the loads.
+  influence: Influence,
+  others_weight: Totals,
+  unit_weight: Totals,  // The group's, for an area of 1.
+  watches: List<Watch> = [],
+}
+
+pub fn Screen.new(model: Model, chair: Chair, rounding: F64, members: [Size]) -> Screen {
+  influence = Influence.new(model, chair, members)
+  others_weight = model.own_weight(influence.areas(chair, zeros))
+  var units = List.filled(chair.shapes.size, zeros)
+  for member in members { units[member] = splat(1.0) }
+  Screen { model, chair, rounding, influence, others_weight, unit_weight: model.own_weight(units) }
+}
+
+// The weakness that was given last is looked for first.
+pub fn Screen.watch(edit self, weakness: Weakness) {
+  case = weakness.case
+  var watch = if @watches.find_where(known => known.case == case) is some(index) {
+    @watches.remove(index)
+  } else {
+    loads = Cases.of(@model.design, @model.frame, [case; lane_count])
+    effects = @influence.case_effects(@model, @chair, loads)
+    Watch { case, members: [], loads, effects }
+  }
+
+  if weakness.member is some(member) { watch.members.insert(0, member) }
+  @watches.insert(0, watch)
+}
+
+// Returns the position of the first section that may pass. Those before it surely fail.
+pub fn Screen.first_left(self, sections: [Section]) -> Size? {
+  var batch = Batch.new(self)
+  for first in 0..sections.size by lane_count {
+    failing = batch.failing(sections[first..].first_items(lane_count))
+    if failing != every_lane { return first + (~failing).trailing_zeros() }
+  }
+
+  none
+}
+
+// The space in which eight sections are tried. Its vectors have a Block for each of the group's
+// spans.
+type Batch {
+  screen: read Screen,
+  shape: Shape,
+  diagonal: List<Block>,  // The reciprocal of the change in each spring's rate.
+  factored: Factored,
+  floor: Floor,
+  mix: [Lanes; case_sources],
+  extra: List<Block>,
+  // What a spare foot's share adds to `extra`, halfway through a solve.
+  by_spare: List<List<Block>>,
+  foot_shifts: List<Vecs>,
+  amounts: List<[Lanes; lane_count]>,  // Of each of the influence's sources.
+  moved: List<Block>,
+}
+
+fn Batch.new(screen: Screen) -> Batch {
+  footprint = screen.model.frame.footprint
+  vector = List.filled(screen.influence.spans.size, zero_block)
+  Batch {
+    screen,
+    shape: screen.chair.shapes[0],
+    diagonal: vector,
+    factored: Factored.new(screen.influence.relief),
+    floor: Floor.new(footprint),
+    mix: [zeros; case_sources],
+    extra: vector,
+    by_spare: List.filled(footprint.feet.size - 3, vector),
+    foot_shifts: List.filled(footprint.feet.size, Vecs {}),
+    amounts: List.filled(screen.influence.effects.size, [zeros; lane_count]),
+    moved: screen.model.new_panel(),
+  }
+}
+
+// Returns the lanes that surely fail. The last section fills any lanes that are left over.
+simd fn Batch.failing(edit self, sections: [Section]) -> Mask {
+  @factor(sections)
+  screen = @screen
+  own = screen.others_weight + screen.unit_weight.scaled(@shape.area())
+  rounding = @contrast() * screen.rounding
+  var failing: Mask = 0
+  for watch in screen.watches {
+    stance = watch.loads.stance(screen.model.frame, own)
+    failing |= splat(-1.0).above(stance.steadiness)
+    if failing == every_lane { return failing }
+    @solve(watch, stance)
+    for member in watch.members {
+      failing |= @usage(watch, stance, member).surely_over(rounding * stance.heft)
+      if failing == every_lane { return failing }
+    }
+  }
+
+  failing
+}
+
+// Stands in for a change of zero in a spring's rate, which has no reciprocal.
+const no_change = 1e-100
+
+simd fn Batch.factor(edit self, sections: [Section]) {
+  last = sections.size - 1
+  @shape = Shape.new(
+    by_lane(lane => F64(sections[min(lane, last)].width)),
+    by_lane(lane => F64(sections[min(lane, last)].depth)),
+  )
+
+  for i, span in @screen.influence.spans {
+    before = @screen.model.springs(span, @screen.chair.shapes[span.member]).rates
+    after = @screen.model.springs(span, @shape).rates
+    for mode in 0..freedoms {
+      change = after[mode] - before[mode]
+      @diagonal[i][mode] = change.abs().if_above(zeros, change, splat(no_change)).inverse()
+    }
+  }
+
+  @factored.factor(@diagonal)
+}
+
+// Returns the most by which the springs' rates have changed relative to each other, since rounding
+// can grow by that much.
+inline fn Batch.contrast(self) -> Lanes {
+  var shrunk = splat(1.0), grown = splat(1.0)
+  for member in @screen.influence.members {
+    before = @screen.chair.shapes[member]
+    shrunk = shrunk.max(before.width * @shape.per_width).max(before.depth * @shape.per_depth)
+    grown = grown.max(@shape.width * before.per_width).max(@shape.depth * before.per_depth)
+  }
+
+  (shrunk * grown).squared().squared()
+}
+
+inline fn add_effect(edit sum: Block, effects: Block, lane: Size, amount: Lanes) {
+  for row in 0..freedoms {
+    sum[row] = sum[row].plus_scaled(amount, effects[row].of[lane])
+  }
+}
+
+inline fn add_effects<n>(edit sum: Block, effects: Block, amounts: [Lanes; n]) {
+  for lane in 0..n { add_effect(edit sum, effects, lane, amounts[lane]) }
+}
+
+inline fn Batch.under_loads(self, effects: Block) -> Block {
+  var sum = zero_block
+  add_effects(edit sum, effects, @mix)
+  sum
+}
+
+// Adds the strains that come from a force on a foot.
+simd fn add_strains(edit strains: [Block], influence: Influence, foot: Size, force: Vecs) {
+  for axis, amount in [force.x, force.y, force.z] {
+    source = influence.foot_source(foot) + axis
+    for span, effects in influence.effects[source / lane_count].strains {
+      add_effect(edit strains[span], effects, source % lane_count, amount)
+    }
+  }
+}
+
+// Finds the amount of every source in one case.
+simd fn Batch.solve(edit self, watch: Watch, stance: Stance) {
+  influence = @screen.influence
+  @mix = case_mix(stance.tilt, @shape.area())
+  if @floor.start(watch.loads.lean, stance) {
+    @start_extra(watch, stance)
+  } else {
+    @share_load(watch, stance)
+  }
+
+  @factored.backward(edit @extra)
+
+  for span, forces in @extra {
+    for mode in 0..freedoms {
+      set_amount(edit @amounts, freedoms * span + mode, forces[mode])
+    }
+  }
+
+  for foot in 0..@foot_shifts.size {
+    force = @floor.force(foot)
+    for axis, amount in [force.x, force.y, force.z] {
+      set_amount(edit @amounts, influence.foot_source(foot) + axis, amount)
+    }
+  }
+}
+
+inline fn set_amount(edit amounts: [[Lanes; lane_count]], source: Size, amount: Lanes) {
+  amounts[source / lane_count][source % lane_count] = amount
+}
+
+// Solves halfway for the extra forces, with no share on any spare foot.
+simd fn Batch.start_extra(edit self, watch: Watch, stance: Stance) {
+  model = @screen.model
+  for i, span in @screen.influence.spans {
+    @extra[i] = @under_loads(watch.effects.strains[i])
+    if not span.beam.is_pinned() { continue }
+
+    // The part of its load that a pinned span holds depends on its section.
+    before = model.springs(span, @screen.chair.shapes[span.member]).held
+    after = model.springs(span, @shape).held
+    bulges = modes.bulges(
+      span.beam,
+      model.load_along(span.member, @shape.area(), watch.loads, stance.tilt),
+    )
+    for axis in 0..2 {
+      @extra[i][2 + axis] -= (after[axis] - before[axis]) * bulges[axis] * @diagonal[i][2 + axis]
+    }
+  }
+
+  for foot in 0..@foot_shifts.size {
+    force = @floor.first_force(foot)
+    if force.length_squared().above(zeros) != 0 {
+      add_strains(edit @extra, @screen.influence, foot, force)
+    }
+  }
+
+  @factored.forward(edit @extra)
+}
+
+// The same, with the shares that the new chair's stiffness gives the spare feet.
+simd fn Batch.share_load(edit self, watch: Watch, stance: Stance) {
+  for i, foot in @screen.model.frame.footprint.feet {
+    @foot_shifts[i] = modes.linear(@under_loads(watch.effects.movements[foot.node]))
+  }
+
+  count = @by_spare.size
+  loop {
+    @start_extra(watch, stance)
+    @floor.find_energy(@screen.chair.compliance, @foot_shifts)
+    for row in 0..count {
+      spare = copy @floor.spares[row]
+      @by_spare[row].fill(zero_block)
+      for i, foot in spare.feet {
+        add_strains(edit @by_spare[row], @screen.influence, foot, @floor.gain(spare, i))
+      }
+
+      @factored.forward(edit @by_spare[row])
+      @floor.linear[row] -= @factored.product(@by_spare[row], @extra)
+      for column in 0..=row {
+        @floor.quadratic[row * count + column] -= @factored.product(
+          @by_spare[row],
+          @by_spare[column],
+        )
+      }
+    }
+
+    if @floor.settle(watch.loads.lean, stance) { break }
+  }
+
+  for row, spare in @floor.spares {
+    share = @floor.share(spare)
+    for span, gained in @by_spare[row] {
+      for mode in 0..freedoms {
+        @extra[span][mode] = @extra[span][mode].plus_product(gained[mode], share)
+      }
+    }
+  }
+}
+
+simd fn Batch.usage(edit self, watch: Watch, stance: Stance, member: Size) -> Usage {
+  model = @screen.model
+  for node in model.design.members[member].nodes {
+    var movement = @under_loads(watch.effects.movements[node])
+    for panel, effects in @screen.influence.effects {
+      add_effects(edit movement, effects.movements[node], @amounts[panel])
+    }
+
+    @moved[node] = movement
+  }
+
+  shape = if @screen.influence.members.has(member) { @shape } else { @screen.chair.shapes[member] }
+  load = model.load_along(member, shape.area(), watch.loads, stance.tilt)
+  usage.of_piece(model.design, model.frame, Piece { member, shape, load }, @moved, (_, _) => {})
+}

@@ -1,0 +1,51 @@
+import random
+import ../assessment
+import ../frame { Frame }
+import ../samples
+import ../timber { with_section }
+
+test "a member's usage is the one that a report finds, to within the error allowed" (seed: u32) {
+  set_time_limit(120s)
+  var rng = random.new(seed)
+  design = samples.any_chair(edit rng, 1)
+  frame = Frame.new(design)
+  model = Model.new(design, frame)
+  sections = samples.any_sections(edit rng, design)
+  chair = model.chair(sections) else panic("the stool is sound")
+  judgment = estimate.judge(model, chair)
+  if judgment.verdict is :has(Weakness { member: none, .. }) { return }
+
+  group = design.groups[rng.below(design.groups.size)]
+  var screen = Screen.new(model, chair, judgment.rounding, group)
+  screen.watch(Weakness { case: 0, member: none })
+  any = Section { width: rng.between(3, 45), depth: rng.between(3, 60) }
+  option = if rng.chance(0.1) { sections[group[0]] } else { any }
+  :stands(checks) = assessment.assess(
+    design,
+    frame,
+    with_section(sections, group, option),
+  )[0] else {
+    expect screen.first_left([option]) is none
+    return
+  }
+
+  var batch = Batch.new(screen)
+  batch.factor([any, option])
+  watch = screen.watches[0]
+  stance =
+    watch.loads.stance(frame, screen.others_weight + screen.unit_weight.scaled(batch.shape.area()))
+  batch.solve(watch, stance)
+  for member, check in checks.members {
+    var expected = check.usage
+    for joint in checks.joints {
+      if joint.member == member { expected = max(expected, joint.usage) }
+    }
+
+    found = batch.usage(watch, stance, member)
+    error = (found.per_newton * stance.heft * batch.contrast()).of[1] * judgment.rounding
+    expect error < 0.01 * max(expected, 1.0) and found.worst.of[1] < expected + error
+
+    // Only a bow that's well within its limit may be left out.
+    expect found.worst.of[1] > expected - error or (check.limit == :bow and expected < 0.9)
+  }
+}
