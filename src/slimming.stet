@@ -57,11 +57,11 @@ fn search(design: Design, frame: Frame, is_quick: Bool) -> List<Section> {
     none
   }
 
+  stock = stock_sections(design)
   var sections = design.drawn_sections(), next = 0, settled = 0
   while settled < design.groups.size {
     group = design.groups[next]
-    if group.any(i => i >= sections.size) { panic("the reader only puts members in a group") }
-    options = smaller_sections(design, sections, group)
+    options = smaller_sections(design, stock, sections, group)
     found = if edit scout is some(quick) {
       quick.first_passing(next, options, trial => passes(design, frame, trial))
     } else {
@@ -83,24 +83,62 @@ fn search(design: Design, frame: Frame, is_quick: Bool) -> List<Section> {
   sections
 }
 
-// Returns the stock sections that fit inside each drawn one in the group, and use less wood than
-// each has now. The smallest is first, and of equal areas the deepest.
-fn smaller_sections(design: Design, sections: [Section], group: [Size]) -> List<Section> {
-  proved require sections.size == design.members.size, every i in group { i < sections.size }
-
+// Returns the stock sections that fit inside some group's members. The smallest is first, and of
+// equal areas the deepest.
+fn stock_sections(design: Design) -> List<Section> {
   tested claim every option in result {
     design.stock.has(option.width) and design.stock.has(option.depth)
   }
 
+  rooms = design.groups.map(group => room_in(design, group))
+  sizes = design.stock.sorted()
+  var all = List<Section>()
+  for width in sizes {
+    var deepest = 0
+    for room in rooms {
+      if width <= room.width { deepest = max(deepest, room.depth) }
+    }
+
+    for depth in sizes {
+      if depth > deepest { break }
+      all.push(Section { width, depth })
+    }
+  }
+
+  // Positive floats are in the order of their bits.
+  all.sort_by_int(option => Int(option.area().bits()))
+  all
+}
+
+// Returns the largest section that fits inside each drawn one in the group.
+fn room_in(design: Design, group: [Size]) -> Section {
+  tested claim every i in group {
+    i < design.members.size and result.fits_in(design.members[i].section)
+  }
+
+  var room = Section { width: Int.max_value(), depth: Int.max_value() }
+  for i in group {
+    drawn = design.members[i].section
+    room = Section { width: min(room.width, drawn.width), depth: min(room.depth, drawn.depth) }
+  }
+
+  room
+}
+
+// Returns those of `stock` that fit inside each drawn section in the group, and use less wood than
+// each has now.
+fn smaller_sections(
+  design: Design,
+  stock: [Section],
+  sections: [Section],
+  group: [Size],
+) -> List<Section> {
+  tested claim every option in result { stock.has(option) }
   tested claim every option in result {
     every i in group { option.fits_in(design.members[i].section) }
   }
 
-  all = design.stock.flat_map(width => design.stock.map(depth => Section { width, depth }))
-  options = all.filter(option => is_option(design, sections, group, option))
-  options.sorted_by(option => (option.area(), option.width))
-}
-
-fn is_option(design: Design, sections: [Section], group: [Size], option: Section) -> Bool {
-  group.all(i => option.fits_in(design.members[i].section) and option.area() < sections[i].area())
+  room = room_in(design, group)
+  count = stock.partition_point(option => group.all(i => option.area() < sections[i].area()))
+  stock[..count].filter(option => option.fits_in(room))
 }

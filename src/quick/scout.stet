@@ -1,16 +1,41 @@
 // Finds the first of a group's sections with which the chair passes, with as little work as it can.
+//
+// A screen rules out nearly all of the sections. One that's left is judged in every case, and if it
+// fails, the screen learns why. Only one that's too close to a limit gets a report's full solve.
 import parallel
 import ../design { Design }
 import ../frame { Frame }
+import ../lanes { lane_count }
 import ../timber { Section, with_section }
-import ./estimate
-import ./model { Model }
+import ./estimate { Verdict, Weakness }
+import ./model { Chair, Model }
+import ./screen { Screen }
 
-pub type Scout { model: Model, sections: List<Section> }
+pub type Scout {
+  model: Model,
+  current: Trial,
+  weaknesses: List<List<Weakness>>,  // Those that each group's sections have had.
+}
+
+// A choice of sections, and the estimate for it. There's no chair if it couldn't be factored.
+data Trial { sections: List<Section>, chair: Chair?, verdict: Verdict, rounding: F64 }
+
+fn Trial.of(model: Model, take sections: List<Section>) -> Trial {
+  chair = model.chair(sections)
+    else return Trial { sections, chair: none, verdict: :unsure, rounding: F64.nan() }
+  judgment = estimate.judge(model, chair)
+  Trial { sections, chair, verdict: judgment.verdict, rounding: judgment.rounding }
+}
+
+fn Trial.passes(self, in_full: pure fn([Section]) -> Bool) -> Bool {
+  @verdict is :passes or (@verdict is :unsure and in_full(@sections))
+}
 
 // Starts from the chair as it was drawn.
 pub fn Scout.new(design: Design, frame: Frame) -> Scout {
-  Scout { model: Model.new(design, frame), sections: design.drawn_sections() }
+  model = Model.new(design, frame)
+  current = Trial.of(model, design.drawn_sections())
+  Scout { model, current, weaknesses: List.filled(design.groups.size, List<Weakness>()) }
 }
 
 // Returns the position of the first option that passes every case, and goes on from that chair next
@@ -22,13 +47,76 @@ pub fn Scout.first_passing(
   passes: pure fn([Section]) -> Bool,
 ) -> Size? {
   members = @model.design.groups[group]
+  (found, trial) = try if @current.chair is some(chair)
+      and is_worth_a_screen(@model, members, options.size) {
+    screen = Screen.new(@model, chair, @current.rounding, members)
+    search_screened(screen, @current.sections, options, edit @weaknesses[group], passes)
+  } else {
+    @search_each(members, options, passes)
+  }
+
+  @current = trial
+  found
+}
+
+// A screen's work for each section grows as the cube of the group's spans. The factor is measured.
+fn is_worth_a_screen(model: Model, members: [Size], option_count: Size) -> Bool {
+  spans = F64(members.sum(member => model.frame.spans_of(member).size))
+  estimate_work = F64(model.pattern.block_count()) * F64(model.panels.size + 1)
+  option_count > 1 and spans * spans * spans < 40.0 * estimate_work
+}
+
+fn Scout.search_each(
+  self,
+  members: [Size],
+  options: [Section],
+  passes: pure fn([Section]) -> Bool,
+) -> (Size, Trial)? {
   found = try parallel.find_where(options, option => {
-    trial = with_section(@sections, members, option)
-    chair = @model.chair(trial) else return passes(trial)
-    verdict = estimate.judge(@model, chair).verdict
-    verdict is :passes or (verdict is :unsure and passes(trial))
+    Trial.of(@model, with_section(@current.sections, members, option)).passes(passes)
   })
 
-  @sections = with_section(@sections, members, options[found])
-  found
+  (found, Trial.of(@model, with_section(@current.sections, members, options[found])))
+}
+
+fn search_screened(
+  take new_screen: Screen,
+  sections: [Section],
+  options: [Section],
+  edit weaknesses: List<Weakness>,
+  passes: pure fn([Section]) -> Bool,
+) -> (Size, Trial)? {
+  var screen = take new_screen, at: Size = 0
+  for weakness in weaknesses { screen.watch(weakness) }
+  while first_left(screen, options[at..]) is some(skipped) {
+    at += skipped
+    trial = Trial.of(screen.model, with_section(sections, screen.influence.members, options[at]))
+    if trial.passes(passes) { return (at, trial) }
+    if trial.verdict is :has(weakness) and not weaknesses.has(weakness) {
+      weaknesses.push(weakness)
+      screen.watch(weakness)
+    }
+
+    at += 1
+  }
+
+  none
+}
+
+const chunk_size = 4 * lane_count
+
+data Left { at: Size }
+
+// Screens on all cores. A parallel loop stops at its first failure, so that carries the answer.
+fn first_left(screen: Screen, options: [Section]) -> Size? {
+  parallel.each_index(options.size.ceil_div(chunk_size), chunk => {
+    first = chunk * chunk_size
+    if screen.first_left(options[first..].first_items(chunk_size)) is some(offset) {
+      fail Left { at: first + offset }
+    }
+  }) catch left {
+    return left.at
+  }
+
+  none
 }

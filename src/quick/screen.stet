@@ -20,10 +20,10 @@ import ./usage { Piece, Usage }
 data Watch { case: Size, members: List<Size>, loads: Cases, effects: Effects }
 
 pub type Screen {
-  model: read Model,
+  pub readonly model: read Model,
   chair: read Chair,
   rounding: F64,  // How wrong that chair's forces may be, as a part of the loads.
-  influence: Influence,
+  pub readonly influence: Influence,
   others_weight: Totals,
   unit_weight: Totals,  // The group's, for an area of 1.
   watches: List<Watch> = [],
