@@ -3,7 +3,7 @@
 //
 // The rows are in bands of six. A Block is one column of a band, or a band's part of a vector.
 import ../lanes { Lanes, splat }
-import ./sparse { Block, zero_block }
+import ./sparse { Block, load, store, zero_block, zero_blocks }
 
 const side = 6
 const half = side / 2
@@ -37,74 +37,132 @@ pub inline fn Common.new(count: Size, coupled: Size, entry: fn(Size, Size, Size)
 
 pub type Factored {
   common: read Common,
-  lower: List<[Block; side]>,
-  reciprocals: List<Block>,     // Of D.
-  scaled: List<[Block; side]>,  // One band of L × D.
+  lower: List<Block>,
+  reciprocals: List<Block>,  // Of D.
+  scaled: List<Block>,       // One band of L × D.
 }
 
 // Returns the space for `factor` to work in.
 pub fn Factored.new(common: Common) -> Factored {
+  var lower = List<Block>()
+  lower.reserve(common.tiles.size * side)
   Factored {
     common,
-    lower: List.filled(common.tiles.size, [zero_block; side]),
+    lower,
     reciprocals: List.filled(common.bands.size, zero_block),
-    scaled: List.filled(common.bands.size, [zero_block; side]),
+    scaled: zero_blocks(common.bands.size * side),
   }
 }
 
-// Factors the common matrix with `diagonal` added to it. Most of a search is spent here. It does
-// half of a tile at a time, which is as much as the registers hold.
+inline fn tile_at(blocks: [Block], index: Int) -> edit [Block] {
+  blocks[index * side..index * side + side]
+}
+
+// Factors the common matrix with `diagonal` added to it. Most of a search is spent here.
 pub simd fn Factored.factor(edit self, diagonal: [Block]) {
   for index, band in @common.bands {
-    for other in band.first..=index {
-      above = @common.bands[other].origin
-      for from in 0..side by half {
-        var sums = [zero_block; half]
-        common = @common.tiles[band.origin + other]
-        for column in 0..half {
-          for row in 0..side { sums[column][row] = splat(common[from + column][row]) }
-        }
-
-        left = @scaled[band.first..other]
-        right = @lower[above + band.first..above + other]
-        for i in 0..left.size {
-          for k in 0..side { subtract_outer(edit sums, left[i][k], right[i][k], from) }
-        }
-
-        for k in 0..from {
-          subtract_outer(edit sums, @scaled[other][k], @lower[above + other][k], from)
-        }
-
-        for column in 0..half {
-          k = from + column
-          if other == index {
-            @reciprocals[index][k] = (sums[column][k] + diagonal[index][k]).inverse()
-          }
-
-          reciprocal = @reciprocals[other][k]
-          @scaled[other][k] = sums[column]
-          for row in 0..side {
-            @lower[band.origin + other][k][row] = sums[column][row] * reciprocal
-          }
-
-          for later in 0..half {
-            if later > column {
-              subtract_scaled(
-                edit sums[later],
-                sums[column],
-                @lower[above + other][k][from + later],
-              )
-            }
-          }
-        }
-      }
+    // Each band is only cleared when it's needed, so that it's brought into the cache just once.
+    while @lower.size < (band.origin + index + 1) * side { @lower.push(load(zero_block)) }
+    for other in band.first..index {
+      @eliminate<0>(band, other)
+      @eliminate<half>(band, other)
     }
+
+    @pivot(band, index, diagonal[index])
   }
 }
 
-inline fn subtract_outer(edit sums: [Block; half], left: Block, right: Block, from: Size) {
-  for column in 0..half {
-    subtract_scaled(edit sums[column], left, right[from + column])
+// Finds three columns of a tile below the diagonal, which is as much as the registers hold. They
+// only stay in registers as separate variables.
+inline fn Factored.eliminate<from>(edit self, band: Band, other: Size) {
+  common = @common.tiles[band.origin + other]
+  var a = spread(common[from]), b = spread(common[from + 1]), c = spread(common[from + 2])
+  above = @common.bands[other].origin
+  left = @scaled[..other * side + from]
+  right = @lower[above * side..][..left.size]
+  for k in 0..left.size {
+    subtract_scaled(edit a, left[k], right[k][from])
+    subtract_scaled(edit b, left[k], right[k][from + 1])
+    subtract_scaled(edit c, left[k], right[k][from + 2])
+  }
+
+  own = tile_at(@lower, above + other)
+  subtract_scaled(edit b, a, own[from][from + 1])
+  subtract_scaled(edit c, a, own[from][from + 2])
+  subtract_scaled(edit c, b, own[from + 1][from + 2])
+
+  edit scaled = tile_at(edit @scaled, other)
+  edit lower = tile_at(edit @lower, band.origin + other)
+  reciprocals = @reciprocals[other]
+  for row in 0..side {
+    scaled[from][row] = a[row]
+    scaled[from + 1][row] = b[row]
+    scaled[from + 2][row] = c[row]
+    lower[from][row] = a[row] * reciprocals[from]
+    lower[from + 1][row] = b[row] * reciprocals[from + 1]
+    lower[from + 2][row] = c[row] * reciprocals[from + 2]
+  }
+}
+
+// Finds a band's tile on the diagonal, and its part of D.
+inline fn Factored.pivot(edit self, band: Band, index: Size, diagonal: Block) {
+  common = @common.tiles[band.origin + index]
+  var a = spread(common[0]), b = spread(common[1]), c = spread(common[2])
+  var d = spread(common[3]), e = spread(common[4]), f = spread(common[5])
+  left = @scaled[band.first * side..index * side]
+  right = @lower[(band.origin + band.first) * side..][..left.size]
+  for k in 0..left.size {
+    subtract_below(edit a, left[k], right[k], 0)
+    subtract_below(edit b, left[k], right[k], 1)
+    subtract_below(edit c, left[k], right[k], 2)
+    subtract_below(edit d, left[k], right[k], 3)
+    subtract_below(edit e, left[k], right[k], 4)
+    subtract_below(edit f, left[k], right[k], 5)
+  }
+
+  edit scaled = tile_at(edit @scaled, index)
+  edit lower = tile_at(edit @lower, band.origin + index)
+  edit reciprocals = @reciprocals[index]
+  reciprocals[0] = finish_column<0>(edit a, diagonal[0], edit scaled, edit lower)
+  reciprocals[1] = finish_column<1>(edit b, diagonal[1], edit scaled, edit lower)
+  reciprocals[2] = finish_column<2>(edit c, diagonal[2], edit scaled, edit lower)
+  reciprocals[3] = finish_column<3>(edit d, diagonal[3], edit scaled, edit lower)
+  reciprocals[4] = finish_column<4>(edit e, diagonal[4], edit scaled, edit lower)
+  reciprocals[5] = finish_column<5>(edit f, diagonal[5], edit scaled, edit lower)
+}
+
+// Returns the reciprocal of the column's pivot.
+inline fn finish_column<column>(
+  edit sum: Block,
+  added: Lanes,
+  edit scaled: [Block],
+  edit lower: [Block],
+) -> Lanes {
+  for k in 0..column { subtract_below(edit sum, scaled[k], lower[k], column) }
+  reciprocal = (sum[column] + added).inverse()
+  for row in column + 1..side {
+    scaled[column][row] = sum[row]
+    lower[column][row] = sum[row] * reciprocal
+  }
+
+  reciprocal
+}
+
+inline fn spread(column: [F64; side]) -> Block {
+  [
+    splat(column[0]),
+    splat(column[1]),
+    splat(column[2]),
+    splat(column[3]),
+    splat(column[4]),
+    splat(column[5]),
+  ]
+}
+
+// Subtracts one column of `left × transpose(right)`, from the diagonal down.
+inline fn subtract_below(edit sum: Block, left: Block, right: Block, column: Size) {
+  for row in 0..side {
+    if row >= column { sum[row] = sum[row].plus_product(-left[row], right[column]) }
   }
 }
 
@@ -115,21 +173,21 @@ inline fn subtract_scaled(edit sum: Block, column: Block, factor: Lanes) {
 // Divides a vector by L, which is the first half of a solve.
 pub simd fn Factored.forward(self, edit vector: [Block]) {
   for index, band in @common.bands {
-    var sum = vector[index]
+    var sum = load(vector[index])
     for other in band.first..index {
-      tile = @lower[band.origin + other]
+      tile = tile_at(@lower, band.origin + other)
       known = vector[other]
       for k in 0..side { subtract_scaled(edit sum, tile[k], known[k]) }
     }
 
-    own = @lower[band.origin + index]
+    own = tile_at(@lower, band.origin + index)
     for k in 0..side {
       for row in 0..side {
         if row > k { sum[row] = sum[row].plus_product(-own[k][row], sum[k]) }
       }
     }
 
-    vector[index] = sum
+    store(edit vector[index], sum)
   }
 }
 
@@ -152,8 +210,8 @@ pub simd fn Factored.backward(self, edit vector: [Block]) {
   }
 
   for index, band in reverse @common.bands {
-    var known = vector[index]
-    own = @lower[band.origin + index]
+    var known = load(vector[index])
+    own = tile_at(@lower, band.origin + index)
     for step in 0..side {
       row = side - 1 - step
       for k in 0..side {
@@ -161,15 +219,15 @@ pub simd fn Factored.backward(self, edit vector: [Block]) {
       }
     }
 
-    vector[index] = known
+    store(edit vector[index], known)
     for other in band.first..index {
-      tile = @lower[band.origin + other]
-      var sum = vector[other]
+      tile = tile_at(@lower, band.origin + other)
+      var sum = load(vector[other])
       for k in 0..side {
         for row in 0..side { sum[k] = sum[k].plus_product(-tile[k][row], known[row]) }
       }
 
-      vector[other] = sum
+      store(edit vector[other], sum)
     }
   }
 }

@@ -9,7 +9,7 @@ import ../mechanics { freedoms }
 import ./cases { Cases, Tilt }
 import ./dense { Common }
 import ./model { Chair, Model }
-import ./modes
+import ./modes { Springs }
 import ./sparse { Block, zero_block }
 
 // The effects of eight sources, on each node and on each of the group's spans.
@@ -18,6 +18,7 @@ pub data Effects { movements: List<Block>, strains: List<Block> }
 pub type Influence {
   pub readonly members: List<Size>,
   pub readonly spans: List<Span>,
+  pub readonly springs: List<Springs>,  // Each span's, in the old chair.
 
   // The first sources are the spans' modes, and then come three forces on each foot.
   pub readonly effects: List<Effects>,
@@ -36,7 +37,8 @@ pub fn Influence.new(model: Model, chair: Chair, members: [Size]) -> Influence {
     -effects[source / lane_count].strains[span][mode].of[source % lane_count]
   })
 
-  Influence { members, spans, effects, relief }
+  springs = spans.map(span => model.springs(span, chair.shapes[span.member]))
+  Influence { members, spans, springs, effects, relief }
 }
 
 pub inline fn Influence.foot_source(self, foot: Size) -> Size { freedoms * @spans.size + 3 * foot }

@@ -34,7 +34,7 @@ pub fn case_in(design: Design, panel: Size, lane: Size) -> Size {
   min(panel * lane_count + lane, design.cases.size - 1)
 }
 
-pub fn Model.new_panel(self) -> List<Block> { List.filled(@frame.positions.size, zero_block) }
+pub fn Model.new_panel(self) -> List<Block> { sparse.zero_blocks(@frame.positions.size) }
 
 // A chair with its sections chosen, and its matrix factored.
 pub data Chair { shapes: List<Shape>, factor: List<Block>, compliance: Compliance }
@@ -42,7 +42,7 @@ pub data Chair { shapes: List<Shape>, factor: List<Block>, compliance: Complianc
 // Returns none if rounding or overflow spoils the matrix.
 pub fn Model.chair(self, sections: [Section]) -> Chair? {
   shapes = sections.map(Shape.of)
-  var factor = List.filled(@pattern.block_count(), zero_block)
+  var factor = sparse.zero_blocks(@pattern.block_count())
   @assemble(shapes, edit factor)
   if not @pattern.factor(edit factor) { return none }
   compliance = @compliance(factor)
@@ -70,7 +70,7 @@ simd fn Model.assemble(self, shapes: [Shape], edit blocks: [Block]) {
 }
 
 inline fn add_springs(edit block: Block, rates: Block, rows: Block, columns: Block) {
-  var sum = copy block
+  var sum = sparse.load(block)
   for mode in 0..freedoms {
     forces = rows[mode] * rates[mode]
     for column in 0..freedoms {
@@ -78,7 +78,7 @@ inline fn add_springs(edit block: Block, rates: Block, rows: Block, columns: Blo
     }
   }
 
-  block = sum
+  sparse.store(edit block, sum)
 }
 
 pub inline fn Model.springs(self, span: Span, shape: Shape) -> Springs {

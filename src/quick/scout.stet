@@ -103,7 +103,7 @@ fn search_screened(
   none
 }
 
-const chunk_size = 4 * lane_count
+const chunk_size = 6 * lane_count
 
 data Left { at: Size }
 

@@ -13,7 +13,7 @@ import ./floor { Floor }
 import ./influence { Effects, Influence, case_mix, case_sources }
 import ./model { Chair, Model }
 import ./modes { Shape }
-import ./sparse { Block, zero_block }
+import ./sparse { Block, load, store, zero_block }
 import ./usage { Piece, Usage }
 
 // A case, and the members to look at in it.
@@ -130,7 +130,7 @@ simd fn Batch.factor(edit self, sections: [Section]) {
   )
 
   for i, span in @screen.influence.spans {
-    before = @screen.model.springs(span, @screen.chair.shapes[span.member]).rates
+    before = @screen.influence.springs[i].rates
     after = @screen.model.springs(span, @shape).rates
     for mode in 0..freedoms {
       change = after[mode] - before[mode]
@@ -165,9 +165,9 @@ inline fn add_effects<n>(edit sum: Block, effects: Block, amounts: [Lanes; n]) {
 }
 
 inline fn Batch.under_loads(self, effects: Block) -> Block {
-  var sum = zero_block
+  var sum = load(zero_block)
   add_effects(edit sum, effects, @mix)
-  sum
+  load(sum)
 }
 
 // Adds the strains that come from a force on a foot.
@@ -214,11 +214,11 @@ inline fn set_amount(edit amounts: [[Lanes; lane_count]], source: Size, amount: 
 simd fn Batch.start_extra(edit self, watch: Watch, stance: Stance) {
   model = @screen.model
   for i, span in @screen.influence.spans {
-    @extra[i] = @under_loads(watch.effects.strains[i])
+    store(edit @extra[i], @under_loads(watch.effects.strains[i]))
     if not span.beam.is_pinned() { continue }
 
     // The part of its load that a pinned span holds depends on its section.
-    before = model.springs(span, @screen.chair.shapes[span.member]).held
+    before = @screen.influence.springs[i].held
     after = model.springs(span, @shape).held
     bulges = modes.bulges(
       span.beam,
@@ -287,10 +287,16 @@ simd fn Batch.usage(edit self, watch: Watch, stance: Stance, member: Size) -> Us
       add_effects(edit movement, effects.movements[node], @amounts[panel])
     }
 
-    @moved[node] = movement
+    store(edit @moved[node], movement)
   }
 
   shape = if @screen.influence.members.has(member) { @shape } else { @screen.chair.shapes[member] }
-  load = model.load_along(member, shape.area(), watch.loads, stance.tilt)
-  usage.of_piece(model.design, model.frame, Piece { member, shape, load }, @moved, (_, _) => {})
+  along = model.load_along(member, shape.area(), watch.loads, stance.tilt)
+  usage.of_piece(
+    model.design,
+    model.frame,
+    Piece { member, shape, load: along },
+    @moved,
+    (_, _) => {},
+  )
 }

@@ -9,6 +9,18 @@ pub type Block = [Lanes; freedoms]
 
 pub const zero_block: Block = [zeros; freedoms]
 
+// A Block that's ever copied whole stays in memory, so the kernels copy theirs by these.
+pub inline fn load(block: Block) -> Block {
+  [block[0], block[1], block[2], block[3], block[4], block[5]]
+}
+
+pub inline fn store(edit target: Block, block: Block) {
+  for i in 0..freedoms { target[i] = block[i] }
+}
+
+// This fills the list with vector stores, where `List.filled` would call a routine for each item.
+pub simd fn zero_blocks(count: Size) -> List<Block> { List.filled_by(count, _ => load(zero_block)) }
+
 // The column of one node. Its blocks below the diagonal are those in `from..to`.
 data Column { from: Size, to: Size }
 
@@ -109,9 +121,9 @@ pub simd fn Pattern.factor(self, edit blocks: [Block]) -> Bool {
       if tile.factor(edit blocks[node], 0.0) is not none { return false }
       Column { from, to } = @columns[node]
       for i in from..to {
-        var block = blocks[i]
+        var block = load(blocks[i])
         tile.divide_by_transpose(edit block, blocks[node])
-        blocks[i] = block
+        store(edit blocks[i], block)
       }
 
       for i in from..to {
@@ -120,7 +132,7 @@ pub simd fn Pattern.factor(self, edit blocks: [Block]) -> Bool {
         var target = @columns[@rows[i]].from
         for below in i + 1..to {
           while @rows[target] != @rows[below] { target += 1 }
-          left = copy blocks[below]
+          left = load(blocks[below])
           subtract_outer(edit blocks[target], left, right)
         }
       }
@@ -133,9 +145,9 @@ pub simd fn Pattern.factor(self, edit blocks: [Block]) -> Bool {
 // Does these nodes' part of the first half of a solve. `panel` has a block for each node.
 pub simd fn Pattern.forward(self, factor: [Block], nodes: [Size], edit panel: [Block]) {
   for node in nodes {
-    var block = panel[node]
+    var block = load(panel[node])
     tile.divide_by_transpose(edit block, factor[node])
-    panel[node] = block
+    store(edit panel[node], block)
     Column { from, to } = @columns[node]
     for i in from..to { subtract_outer(edit panel[@rows[i]], block, factor[i]) }
   }
@@ -145,14 +157,14 @@ pub simd fn Pattern.forward(self, factor: [Block], nodes: [Size], edit panel: [B
 pub simd fn Pattern.backward(self, factor: [Block], nodes: [Size], edit panel: [Block]) {
   panel[@anchor] = zero_block
   for node in reverse nodes {
-    var block = panel[node]
+    var block = load(panel[node])
     Column { from, to } = @columns[node]
     for i in reverse from..to {
       tile.subtract_product(edit block, panel[@rows[i]], factor[i])
     }
 
     tile.divide(edit block, factor[node])
-    panel[node] = block
+    store(edit panel[node], block)
   }
 }
 
