@@ -1,5 +1,6 @@
 // Eight load cases side by side, and how the chair stands under them, by ../stance.stet's rules.
 import ../design { Design }
+import ../footprint { Point }
 import ../frame { Frame }
 import ../lanes { Lanes, Vecs, lane_count, splat, zeros }
 import ../mechanics { Vec, negligible_length }
@@ -106,6 +107,19 @@ pub data Stance {
   // The chair surely stands if this is above 1, and surely falls if it's below -1. In between,
   // rounding could decide.
   steadiness: Lanes,
+}
+
+// Returns the way from the center to a point on the floor.
+pub inline fn Stance.offset(self, at: Point) -> Vecs {
+  Vecs { x: splat(at.x) - @center.x, y: splat(at.y) - @center.y }
+}
+
+// Returns a foot's share of the load, in the lanes that lean.
+pub inline fn Lean.share(self, foot_node: Size, stance: Stance) -> Lanes {
+  second = (stance.center - @pivot).dot(@along) / @gap
+  node = splat(F64(foot_node))
+  if_second = (node - @nodes[1]).abs().if_above(zeros, zeros, second)
+  (node - @nodes[0]).abs().if_above(zeros, if_second, 1.0 - second)
 }
 
 // A moment that's this part of the loads, times their distance from the origin, is far more than

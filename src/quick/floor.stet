@@ -4,7 +4,7 @@
 // can then take a share, which the tripod gives up so as to keep the balance. Those shares are the
 // only unknowns, so a chair on four feet has one, and needs no search.
 import ../contact { Energy }
-import ../footprint { Footprint, Point }
+import ../footprint { Footprint }
 import ../lanes { Lanes, Mask, Vecs, lane_count, splat, zeros }
 import ../supports { Compliance, max_rounds, settled }
 import ./cases { Lean, Stance }
@@ -53,18 +53,14 @@ pub fn Floor.new(footprint: Footprint) -> Floor {
   }
 }
 
-inline fn offset(at: Point, center: Vecs) -> Vecs {
-  Vecs { x: splat(at.x) - center.x, y: splat(at.y) - center.y }
-}
-
 inline fn tripod_shares(footprint: Footprint, center: Vecs) -> [Lanes; 3] {
   var shares = [zeros; 3]
   for i in 0..3 {
     a = footprint.feet[footprint.corners[i]].at
     b = footprint.feet[footprint.corners[(i + 1) % 3]].at
     c = footprint.feet[footprint.corners[(i + 2) % 3]].at
-    (edge, to_b) = ((c - b) / (b - a).cross(c - a), offset(b, center))
-    shares[i] = to_b.x * edge.y - to_b.y * edge.x
+    edge = (c - b) / (b - a).cross(c - a)
+    shares[i] = (splat(b.x) - center.x) * edge.y - (splat(b.y) - center.y) * edge.x
   }
 
   shares
@@ -78,14 +74,9 @@ pub simd fn Floor.start(edit self, lean: Lean, stance: Stance) -> Bool {
   on_tripod = tripod_shares(@footprint, stance.center)
   for i in 0..3 { @first_shares[@footprint.corners[i]] = on_tripod[i] }
 
-  leaning = lean.gap.above(zeros)
-  if leaning != 0 {
-    second = (stance.center - lean.pivot).dot(lean.along) / lean.gap
+  if lean.gap.above(zeros) != 0 {
     for index, edit share in @first_shares {
-      node = splat(F64(feet[index].node))
-      if_second = (node - lean.nodes[1]).abs().if_above(zeros, zeros, second)
-      if_leaning = (node - lean.nodes[0]).abs().if_above(zeros, if_second, 1.0 - second)
-      share = lean.gap.if_above(zeros, if_leaning, share)
+      share = lean.gap.if_above(zeros, lean.share(feet[index].node, stance), share)
     }
   }
 
@@ -161,7 +152,7 @@ fn Floor.search_by_lane(edit self, open: Mask, stance: Stance) {
 inline fn Floor.reach_squared(self, stance: Stance) -> Lanes {
   var farthest = zeros
   for foot in @footprint.feet {
-    farthest = farthest.max(offset(foot.at, stance.center).length_squared())
+    farthest = farthest.max(stance.offset(foot.at).length_squared())
   }
 
   farthest
@@ -170,7 +161,7 @@ inline fn Floor.reach_squared(self, stance: Stance) -> Lanes {
 inline fn Floor.needed_swirl(self, stance: Stance) -> Lanes {
   var spread = zeros
   for index, foot in @footprint.feet {
-    spread = spread.plus_product(@shares[index], offset(foot.at, stance.center).length_squared())
+    spread = spread.plus_product(@shares[index], stance.offset(foot.at).length_squared())
   }
 
   negligible = stance.force.length_squared() * @reach_squared(stance) * (settled * settled)
@@ -180,7 +171,7 @@ inline fn Floor.needed_swirl(self, stance: Stance) -> Lanes {
 inline fn Floor.set_swirl(edit self, stance: Stance, swirl: Lanes) {
   @swirl = swirl
   for index, foot in @footprint.feet {
-    from_center = offset(foot.at, stance.center)
+    from_center = stance.offset(foot.at)
     in_room = Vecs { x: from_center.y * swirl, y: -from_center.x * swirl } - stance.force
     @pushes[index] = stance.tilt.force_on_chair(in_room)
   }
@@ -246,8 +237,7 @@ pub simd fn Floor.settle(edit self, lean: Lean, stance: Stance) -> Bool {
 
   // That function only watches the first foot, which may be too near the center to show a change.
   @rounds += 1
-  is_seen =
-    (change * offset(@footprint.feet[0].at, stance.center).length_squared()).above(allowed * 4.0)
+  is_seen = (change * stance.offset(@footprint.feet[0].at).length_squared()).above(allowed * 4.0)
   if @rounds == max_rounds or at_worst.above(allowed * 1e3) & open & ~is_seen != 0 {
     @shares.fill(splat(F64.nan()))
     return true

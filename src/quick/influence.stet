@@ -110,7 +110,8 @@ const source_sines = Lanes { of: [0.0, 1.0, 0.0, 0.0, 1.0, 0.0, 0.0, 0.0] }
 // `case` has the same case in every lane.
 pub fn Influence.case_effects(self, model: Model, chair: Chair, case: Cases) -> Effects {
   tilt = Tilt { inward: case.lean.inward, cos: source_cosines, sin: source_sines }
-  effects_of(model, chair, @spans, model.node_loads(chair, @areas(chair, source_areas), case, tilt))
+  areas = chair.areas_with(@members, source_areas)
+  effects_of(model, chair, @spans, model.node_loads(chair, areas, case, tilt))
 }
 
 // Returns how much of each of those six it takes.
@@ -125,11 +126,4 @@ pub inline fn case_mix(tilt: Tilt, area: Lanes) -> [Lanes; case_sources] {
     heavy * tilt.sin,
     heavy * rest,
   ]
-}
-
-// Returns each member's area, with this one for the group.
-pub fn Influence.areas(self, chair: Chair, area: Lanes) -> List<Lanes> {
-  var areas = chair.shapes.map(shape => shape.area())
-  for member in @members { areas[member] = area }
-  areas
 }

@@ -39,6 +39,13 @@ pub fn Model.new_panel(self) -> List<Block> { sparse.zero_blocks(@frame.position
 // A chair with its sections chosen, and its matrix factored.
 pub data Chair { shapes: List<Shape>, factor: List<Block>, compliance: Compliance }
 
+// Returns each member's area, with another for those in a group.
+pub fn Chair.areas_with(self, members: [Size], area: Lanes) -> List<Lanes> {
+  var areas = @shapes.map(shape => shape.area())
+  for member in members { areas[member] = area }
+  areas
+}
+
 // Returns none if rounding or overflow spoils the matrix.
 pub fn Model.chair(self, sections: [Section]) -> Chair? {
   shapes = sections.map(Shape.of)
@@ -117,6 +124,17 @@ pub simd fn Model.own_weight(self, areas: [Lanes]) -> Totals {
 
   totals
 }
+
+// The chair's own weight, as it depends on the area of one group's section.
+pub data Weight { others: Totals, per_area: Totals }
+
+pub fn Model.weight_by_area(self, chair: Chair, members: [Size]) -> Weight {
+  var units = List.filled(chair.shapes.size, zeros)
+  for member in members { units[member] = splat(1.0) }
+  Weight { others: @own_weight(chair.areas_with(members, zeros)), per_area: @own_weight(units) }
+}
+
+pub inline fn Weight.at(self, area: Lanes) -> Totals { @others + @per_area.scaled(area) }
 
 // Returns all that's spread along a member, in the chair's axes.
 pub inline fn Model.load_along(self, member: Size, area: Lanes, cases: Cases, tilt: Tilt) -> Vecs {

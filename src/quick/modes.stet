@@ -5,7 +5,7 @@
 // mode's strain alone, so a new section only changes six spring rates.
 import ../beam { Beam }
 import ../frame { Span }
-import ../lanes { Lanes, Vecs, splat, zeros }
+import ../lanes { Lanes, Vecs, by_lane, splat, zeros }
 import ../timber { Section, Wood }
 import ./sparse { Block }
 
@@ -46,6 +46,15 @@ pub inline fn Shape.new(width: Lanes, depth: Lanes) -> Shape {
 
 pub simd fn Shape.of(section: Section) -> Shape {
   Shape.new(splat(F64(section.width)), splat(F64(section.depth)))
+}
+
+// The last section fills any lanes that are left over.
+pub simd fn Shape.of_each(sections: [Section]) -> Shape {
+  last = sections.size - 1
+  Shape.new(
+    by_lane(lane => F64(sections[min(lane, last)].width)),
+    by_lane(lane => F64(sections[min(lane, last)].depth)),
+  )
 }
 
 pub inline fn Shape.area(self) -> Lanes { @width * @depth }

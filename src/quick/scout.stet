@@ -8,6 +8,7 @@ import ../frame { Frame }
 import ../lanes { lane_count }
 import ../timber { Section, with_section }
 import ./estimate { Verdict, Weakness }
+import ./legs
 import ./model { Chair, Model }
 import ./screen { Screen }
 
@@ -47,16 +48,22 @@ pub fn Scout.first_passing(
   passes: pure fn([Section]) -> Bool,
 ) -> Size? {
   members = @model.design.groups[group]
-  (found, trial) = try if @current.chair is some(chair)
-      and is_worth_a_screen(@model, members, options.size) {
-    screen = Screen.new(@model, chair, @current.rounding, members)
-    search_screened(screen, @current.sections, options, edit @weaknesses[group], passes)
+  left = if @current.chair is some(chair) {
+    legs.strong_enough(@model, chair, members, options)
   } else {
-    @search_each(members, options, passes)
+    copy options
+  }
+
+  (found, trial) = try if @current.chair is some(chair)
+      and is_worth_a_screen(@model, members, left.size) {
+    screen = Screen.new(@model, chair, @current.rounding, members)
+    search_screened(screen, @current.sections, left, edit @weaknesses[group], passes)
+  } else {
+    @search_each(members, left, passes)
   }
 
   @current = trial
-  found
+  options.find(left[found])
 }
 
 // A screen's work for each section grows as the cube of the group's spans. The factor is measured.

@@ -3,15 +3,15 @@
 // A section that fails nearly always fails as another one did, in the same case and at the same
 // member. So this only looks for the weaknesses that it's been told to watch, and only solves for
 // the extra forces of ./influence.stet. That's the whole chair's answer, apart from rounding.
-import ../lanes { Lanes, Mask, Vecs, by_lane, every_lane, lane_count, splat, zeros }
+import ../lanes { Lanes, Mask, Vecs, every_lane, lane_count, splat, zeros }
 import ../mechanics { freedoms }
 import ../timber { Section }
-import ./cases { Cases, Stance, Totals }
+import ./cases { Cases, Stance }
 import ./dense { Factored }
 import ./estimate { Weakness }
 import ./floor { Floor }
 import ./influence { Effects, Influence, case_mix, case_sources }
-import ./model { Chair, Model }
+import ./model { Chair, Model, Weight }
 import ./modes { Shape }
 import ./sparse { Block, load, store, zero_block }
 import ./usage { Piece, Usage }
@@ -24,17 +24,13 @@ pub type Screen {
   chair: read Chair,
   rounding: F64,  // How wrong that chair's forces may be, as a part of the loads.
   pub readonly influence: Influence,
-  others_weight: Totals,
-  unit_weight: Totals,  // The group's, for an area of 1.
+  weight: Weight,
   watches: List<Watch> = [],
 }
 
 pub fn Screen.new(model: Model, chair: Chair, rounding: F64, members: [Size]) -> Screen {
   influence = Influence.new(model, chair, members)
-  others_weight = model.own_weight(influence.areas(chair, zeros))
-  var units = List.filled(chair.shapes.size, zeros)
-  for member in members { units[member] = splat(1.0) }
-  Screen { model, chair, rounding, influence, others_weight, unit_weight: model.own_weight(units) }
+  Screen { model, chair, rounding, influence, weight: model.weight_by_area(chair, members) }
 }
 
 // The weakness that was given last is looked for first.
@@ -102,7 +98,7 @@ fn Batch.new(screen: Screen) -> Batch {
 simd fn Batch.failing(edit self, sections: [Section]) -> Mask {
   @factor(sections)
   screen = @screen
-  own = screen.others_weight + screen.unit_weight.scaled(@shape.area())
+  own = screen.weight.at(@shape.area())
   rounding = @contrast() * screen.rounding
   var failing: Mask = 0
   for watch in screen.watches {
@@ -123,12 +119,7 @@ simd fn Batch.failing(edit self, sections: [Section]) -> Mask {
 const no_change = 1e-100
 
 simd fn Batch.factor(edit self, sections: [Section]) {
-  last = sections.size - 1
-  @shape = Shape.new(
-    by_lane(lane => F64(sections[min(lane, last)].width)),
-    by_lane(lane => F64(sections[min(lane, last)].depth)),
-  )
-
+  @shape = Shape.of_each(sections)
   for i, span in @screen.influence.spans {
     before = @screen.influence.springs[i].rates
     after = @screen.model.springs(span, @shape).rates

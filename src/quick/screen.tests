@@ -32,8 +32,7 @@ test "a member's usage is the one that a report finds, to within the error allow
   var batch = Batch.new(screen)
   batch.factor([any, option])
   watch = screen.watches[0]
-  stance =
-    watch.loads.stance(frame, screen.others_weight + screen.unit_weight.scaled(batch.shape.area()))
+  stance = watch.loads.stance(frame, screen.weight.at(batch.shape.area()))
   batch.solve(watch, stance)
   for member, check in checks.members {
     var expected = check.usage

@@ -91,6 +91,12 @@ inline fn weak_give(wood: Wood, shape: Shape) -> Lanes {
   shape.per_area() * shape.per_width.max(shape.per_depth).squared() * (12.0 / wood.elasticity)
 }
 
+// Returns the part of a member's buckling load that 1 N is.
+pub inline fn column_rate(design: Design, frame: Frame, member: Size, shape: Shape) -> Lanes {
+  free_length = frame.lengths[member] * (if design.members[member].can_sway() { 2.0 } else { 1.0 })
+  weak_give(design.members[member].wood, shape) * (free_length * free_length * (1.0 / (pi * pi)))
+}
+
 // The part of the wood's strength that a unit of each force uses.
 data Rates { tension: Lanes, wide: Lanes, deep: Lanes, shear: Lanes, torque: Lanes }
 
@@ -161,8 +167,7 @@ inline fn shear_squared(forces: Forces, side: F64) -> Lanes {
 // The caller has yet to multiply this by the safety factor.
 inline fn Peaks.usage(self, design: Design, frame: Frame, piece: Piece, rates: Rates) -> Usage {
   member = design.members[piece.member]
-  free_length = frame.lengths[piece.member] * (if member.can_sway() { 2.0 } else { 1.0 })
-  column = weak_give(member.wood, piece.shape) * (free_length * free_length * (1.0 / (pi * pi)))
+  column = column_rate(design, frame, piece.member, piece.shape)
   rolling = column * piece.shape.per_torsion * (design.safety / member.wood.rigidity)
   Usage {
     worst: @bent
