@@ -1,6 +1,7 @@
 // Judges a chair in every load case, as ../assessment.stet does, in a small part of the time.
 //
 // It rounds differently, so it only gives a verdict that rounding couldn't change.
+import parallel
 import ../lanes { Lanes, Vecs, every_lane, splat, zeros }
 import ./cases { Cases, Stance, Totals }
 import ./floor { Floor }
@@ -33,7 +34,7 @@ pub data Judgment {
 pub fn judge(model: Model, chair: Chair) -> Judgment {
   areas = chair.shapes.map(shape => shape.area())
   own = model.own_weight(areas)
-  panels = List.filled_by(model.panels.size, panel => examine(model, chair, areas, own, panel))
+  panels = parallel.filled_by(model.panels.size, panel => examine(model, chair, areas, own, panel))
   var worst = panels[0], rounding = 0.0
   for judgment in panels {
     if judgment.severity > worst.severity { worst = judgment }

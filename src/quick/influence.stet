@@ -3,6 +3,7 @@
 // A spring with a new rate acts as the old one with an extra force in it. So the new chair moves as
 // the old one does under the loads, the floor's forces and six extra forces for each of the group's
 // spans. Each of those is a source, and this module solves the old chair once for a unit of each.
+import parallel
 import ../frame { Frame, Span }
 import ../lanes { Lanes, lane_count }
 import ../mechanics { freedoms }
@@ -29,7 +30,7 @@ pub type Influence {
 pub fn Influence.new(model: Model, chair: Chair, members: [Size]) -> Influence {
   (spans, coupled) = spans_of(model.frame, members)
   count = freedoms * spans.size + 3 * model.frame.footprint.feet.size
-  effects = List.filled_by(count.ceil_div(lane_count), panel => {
+  effects = parallel.filled_by(count.ceil_div(lane_count), panel => {
     effects_of(model, chair, spans, unit_loads(model, spans, panel * lane_count))
   })
 
@@ -42,6 +43,11 @@ pub fn Influence.new(model: Model, chair: Chair, members: [Size]) -> Influence {
 }
 
 pub inline fn Influence.foot_source(self, foot: Size) -> Size { freedoms * @spans.size + 3 * foot }
+
+// Returns a span's strains from the eight sources that include this one.
+pub inline fn Influence.strains(self, source: Size, span: Size) -> read Block {
+  @effects[source / lane_count].strains[span]
+}
 
 // Returns the members' spans, and how many of them have no free end. Those come first. A span with
 // a free end, such as a foot's, strains no other.

@@ -163,11 +163,13 @@ inline fn Batch.under_loads(self, effects: Block) -> Block {
 
 // Adds the strains that come from a force on a foot.
 simd fn add_strains(edit strains: [Block], influence: Influence, foot: Size, force: Vecs) {
-  for axis, amount in [force.x, force.y, force.z] {
-    source = influence.foot_source(foot) + axis
-    for span, effects in influence.effects[source / lane_count].strains {
-      add_effect(edit strains[span], effects, source % lane_count, amount)
-    }
+  source = influence.foot_source(foot)
+  for span, edit strain in strains {
+    var sum = load(strain)
+    add_effect(edit sum, influence.strains(source, span), source % lane_count, force.x)
+    add_effect(edit sum, influence.strains(source + 1, span), (source + 1) % lane_count, force.y)
+    add_effect(edit sum, influence.strains(source + 2, span), (source + 2) % lane_count, force.z)
+    store(edit strain, sum)
   }
 }
 
