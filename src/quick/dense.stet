@@ -3,7 +3,7 @@
 //
 // The rows are in bands of six. A Block is one column of a band, or a band's part of a vector.
 import ../lanes { Lanes, splat }
-import ./sparse { Block, load, store, zero_block, zero_blocks }
+import ./sparse { Block, load, store, zero_block }
 
 const side = 6
 const half = side / 2
@@ -12,8 +12,10 @@ const half = side / 2
 // `origin + b`.
 data Band { first: Size, origin: Int }
 
+type CommonTile = [[F64; side]; side]
+
 // The part that the matrices have in common.
-pub type Common { bands: List<Band> = [], tiles: List<[[F64; side]; side]> = [] }
+pub type Common { bands: List<Band> = [], tiles: List<CommonTile> = [] }
 
 // Only the first `coupled` bands have anything to do with each other. `entry` takes a band, a row
 // within it, and a column.
@@ -35,49 +37,41 @@ pub inline fn Common.new(count: Size, coupled: Size, entry: fn(Size, Size, Size)
   common
 }
 
+// It can be used again for any matrix, and keeps its space.
 pub type Factored {
-  common: read Common,
-  lower: List<Block>,
-  reciprocals: List<Block>,  // Of D.
-  scaled: List<Block>,       // One band of L × D.
+  bands: List<Band> = [],
+  lower: List<Block> = [],
+  reciprocals: List<Block> = [],  // Of D.
+  scaled: List<Block> = [],       // One band of L × D.
 }
 
-// Returns the space for `factor` to work in.
-pub fn Factored.new(common: Common) -> Factored {
-  var lower = List<Block>()
-  lower.reserve(common.tiles.size * side)
-  Factored {
-    common,
-    lower,
-    reciprocals: List.filled(common.bands.size, zero_block),
-    scaled: zero_blocks(common.bands.size * side),
-  }
-}
+pub fn Factored.new() -> Factored { Factored {} }
 
 inline fn tile_at(blocks: [Block], index: Int) -> edit [Block] {
   blocks[index * side..index * side + side]
 }
 
 // Factors the common matrix with `diagonal` added to it. Most of a search is spent here.
-pub simd fn Factored.factor(edit self, diagonal: [Block]) {
-  for index, band in @common.bands {
-    // Each band is only cleared when it's needed, so that it's brought into the cache just once.
-    while @lower.size < (band.origin + index + 1) * side { @lower.push(load(zero_block)) }
+pub simd fn Factored.factor(edit self, common: Common, diagonal: [Block]) {
+  @bands = common.bands
+  @lower.grow_to(common.tiles.size * side, zero_block)
+  @reciprocals.grow_to(@bands.size, zero_block)
+  @scaled.grow_to(@bands.size * side, zero_block)
+  for index, band in common.bands {
     for other in band.first..index {
-      @eliminate<0>(band, other)
-      @eliminate<half>(band, other)
+      @eliminate<0>(band, other, common.tiles[band.origin + other])
+      @eliminate<half>(band, other, common.tiles[band.origin + other])
     }
 
-    @pivot(band, index, diagonal[index])
+    @pivot(band, index, common.tiles[band.origin + index], diagonal[index])
   }
 }
 
 // Finds three columns of a tile below the diagonal, which is as much as the registers hold. They
 // only stay in registers as separate variables.
-inline fn Factored.eliminate<from>(edit self, band: Band, other: Size) {
-  common = @common.tiles[band.origin + other]
+inline fn Factored.eliminate<from>(edit self, band: Band, other: Size, common: CommonTile) {
   var a = spread(common[from]), b = spread(common[from + 1]), c = spread(common[from + 2])
-  above = @common.bands[other].origin
+  above = @bands[other].origin
   left = @scaled[..other * side + from]
   right = @lower[above * side..][..left.size]
   for k in 0..left.size {
@@ -105,8 +99,7 @@ inline fn Factored.eliminate<from>(edit self, band: Band, other: Size) {
 }
 
 // Finds a band's tile on the diagonal, and its part of D.
-inline fn Factored.pivot(edit self, band: Band, index: Size, diagonal: Block) {
-  common = @common.tiles[band.origin + index]
+inline fn Factored.pivot(edit self, band: Band, index: Size, common: CommonTile, diagonal: Block) {
   var a = spread(common[0]), b = spread(common[1]), c = spread(common[2])
   var d = spread(common[3]), e = spread(common[4]), f = spread(common[5])
   left = @scaled[band.first * side..index * side]
@@ -172,7 +165,7 @@ inline fn subtract_scaled(edit sum: Block, column: Block, factor: Lanes) {
 
 // Divides a vector by L, which is the first half of a solve.
 pub simd fn Factored.forward(self, edit vector: [Block]) {
-  for index, band in @common.bands {
+  for index, band in @bands {
     var sum = load(vector[index])
     for other in band.first..index {
       tile = tile_at(@lower, band.origin + other)
@@ -194,7 +187,7 @@ pub simd fn Factored.forward(self, edit vector: [Block]) {
 // Returns `a · inverse(matrix) × b`, once both vectors have been through `forward`.
 pub simd fn Factored.product(self, a: [Block], b: [Block]) -> Lanes {
   var sums = zero_block
-  for index, reciprocals in @reciprocals {
+  for index, reciprocals in @reciprocals[..@bands.size] {
     for k in 0..side {
       sums[k] = sums[k].plus_product(a[index][k] * reciprocals[k], b[index][k])
     }
@@ -209,7 +202,7 @@ pub simd fn Factored.backward(self, edit vector: [Block]) {
     for k in 0..side { part[k] *= @reciprocals[index][k] }
   }
 
-  for index, band in reverse @common.bands {
+  for index, band in reverse @bands {
     var known = load(vector[index])
     own = tile_at(@lower, band.origin + index)
     for step in 0..side {

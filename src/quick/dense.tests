@@ -22,8 +22,8 @@ test "each lane's solution puts its right-hand side back" (
   }
 
   common = Common.new(count, coupled, (band, row, column) => rows[band * side + row][column])
-  var factored = Factored.new(common), solution = copy right, work = lanes.zeros
-  factored.factor(diagonal)
+  var factored = Factored.new(), solution = copy right, work = lanes.zeros
+  factored.factor(common, diagonal)
   factored.forward(edit solution)
   product = factored.product(solution, solution)
   factored.backward(edit solution)

@@ -10,7 +10,7 @@ import ../supports { Compliance, max_rounds, settled }
 import ./cases { Lean, Stance }
 
 pub type Floor {
-  footprint: read Footprint,
+  footprint: Footprint,
   pub readonly spares: List<Spare>,
   swirl: Lanes = zeros,
   rounds: Int = 0,

@@ -10,11 +10,12 @@ import ../timber { Section, with_section }
 import ./estimate { Verdict, Weakness }
 import ./legs
 import ./model { Chair, Model }
-import ./screen { Screen }
+import ./screen { Batch, Screen }
 
 pub type Scout {
   model: Model,
   current: Trial,
+  workers: List<Worker>,
   weaknesses: List<List<Weakness>>,  // Those that each group's sections have had.
 }
 
@@ -36,7 +37,8 @@ fn Trial.passes(self, in_full: pure fn([Section]) -> Bool) -> Bool {
 pub fn Scout.new(design: Design, frame: Frame) -> Scout {
   model = Model.new(design, frame)
   current = Trial.of(model, design.drawn_sections())
-  Scout { model, current, weaknesses: List.filled(design.groups.size, List<Weakness>()) }
+  workers = List.filled(worker_count, Worker { batch: Batch.new(model) })
+  Scout { model, current, workers, weaknesses: List.filled(design.groups.size, List<Weakness>()) }
 }
 
 // Returns the position of the first option that passes every case, and goes on from that chair next
@@ -57,7 +59,7 @@ pub fn Scout.first_passing(
   (found, trial) = try if @current.chair is some(chair)
       and is_worth_a_screen(@model, members, left.size) {
     screen = Screen.new(@model, chair, @current.rounding, members)
-    search_screened(screen, @current.sections, left, edit @weaknesses[group], passes)
+    search_screened(screen, @current.sections, left, edit @weaknesses[group], edit @workers, passes)
   } else {
     @search_each(members, left, passes)
   }
@@ -91,11 +93,12 @@ fn search_screened(
   sections: [Section],
   options: [Section],
   edit weaknesses: List<Weakness>,
+  edit workers: [Worker],
   passes: pure fn([Section]) -> Bool,
 ) -> (Size, Trial)? {
   var screen = take new_screen, at: Size = 0
   for weakness in weaknesses { screen.watch(weakness) }
-  while first_left(screen, options[at..]) is some(skipped) {
+  while first_left(screen, options[at..], edit workers) is some(skipped) {
     at += skipped
     trial = Trial.of(screen.model, with_section(sections, screen.influence.members, options[at]))
     if trial.passes(passes) { return (at, trial) }
@@ -110,19 +113,28 @@ fn search_screened(
   none
 }
 
-const chunk_size = 6 * lane_count
+// The workers take turns of eight sections, and compare notes after each wave. A search is too
+// brief to gain from more of them.
+const worker_count = 4
+const wave_size = 12 * worker_count * lane_count
 
-data Left { at: Size }
+// `left` is the first section of its own that it couldn't rule out.
+data Worker { batch: Batch, left: Size? = none }
 
-// Screens on all cores. A parallel loop stops at its first failure, so that carries the answer.
-fn first_left(screen: Screen, options: [Section]) -> Size? {
-  parallel.each_index(options.size.ceil_div(chunk_size), chunk => {
-    first = chunk * chunk_size
-    if screen.first_left(options[first..].first_items(chunk_size)) is some(offset) {
-      fail Left { at: first + offset }
-    }
-  }) catch left {
-    return left.at
+fn first_left(screen: Screen, options: [Section], edit workers: [Worker]) -> Size? {
+  for start in 0..options.size by wave_size {
+    wave = options[start..].first_items(wave_size)
+    workers.parallel_each((index, edit worker) => {
+      worker.left = none
+      for first in index * lane_count..wave.size by worker_count * lane_count {
+        lane =
+          screen.first_left(wave[first..].first_items(lane_count), edit worker.batch) else continue
+        worker.left = first + lane
+        break
+      }
+    })
+
+    if workers.filter_map(worker => worker.left).min() is some(left) { return start + left }
   }
 
   none

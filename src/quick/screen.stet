@@ -13,7 +13,7 @@ import ./floor { Floor }
 import ./influence { Effects, Influence, case_mix, case_sources }
 import ./model { Chair, Model, Weight }
 import ./modes { Shape }
-import ./sparse { Block, load, store, zero_block }
+import ./sparse { Block, load, store, zero_block, zero_blocks }
 import ./usage { Piece, Usage }
 
 // A case, and the members to look at in it.
@@ -48,66 +48,64 @@ pub fn Screen.watch(edit self, weakness: Weakness) {
   @watches.insert(0, watch)
 }
 
-// Returns the position of the first section that may pass. Those before it surely fail.
-pub fn Screen.first_left(self, sections: [Section]) -> Size? {
-  var batch = Batch.new(self)
-  for first in 0..sections.size by lane_count {
-    failing = batch.failing(sections[first..].first_items(lane_count))
-    if failing != every_lane { return first + (~failing).trailing_zeros() }
-  }
+// Returns the position of the first of up to eight sections that may pass. Those before it fail.
+pub fn Screen.first_left(self, sections: [Section], edit batch: Batch) -> Size? {
+  require 0 < sections.size <= lane_count
 
-  none
+  if @watches.is_empty() { return 0 }
+  batch.fit(@influence)
+  failing = batch.failing(self, sections)
+  if failing == every_lane { none } else { (~failing).trailing_zeros() }
 }
 
 // The space in which eight sections are tried. Its vectors have a Block for each of the group's
 // spans.
-type Batch {
-  screen: read Screen,
+pub type Batch {
   shape: Shape,
-  diagonal: List<Block>,  // The reciprocal of the change in each spring's rate.
-  factored: Factored,
+  diagonal: List<Block> = [],  // The reciprocal of the change in each spring's rate.
+  factored: Factored = Factored.new(),
   floor: Floor,
-  mix: [Lanes; case_sources],
-  extra: List<Block>,
+  mix: [Lanes; case_sources] = [zeros; case_sources],
+  extra: List<Block> = [],
   // What a spare foot's share adds to `extra`, halfway through a solve.
   by_spare: List<List<Block>>,
   foot_shifts: List<Vecs>,
-  amounts: List<[Lanes; lane_count]>,  // Of each of the influence's sources.
+  amounts: List<[Lanes; lane_count]> = [],  // Of each of the influence's sources.
   moved: List<Block>,
 }
 
-fn Batch.new(screen: Screen) -> Batch {
-  footprint = screen.model.frame.footprint
-  vector = List.filled(screen.influence.spans.size, zero_block)
+pub fn Batch.new(model: Model) -> Batch {
+  footprint = model.frame.footprint
   Batch {
-    screen,
-    shape: screen.chair.shapes[0],
-    diagonal: vector,
-    factored: Factored.new(screen.influence.relief),
+    shape: Shape.of(Section { width: 1, depth: 1 }),
     floor: Floor.new(footprint),
-    mix: [zeros; case_sources],
-    extra: vector,
-    by_spare: List.filled(footprint.feet.size - 3, vector),
+    by_spare: List.filled(footprint.feet.size - 3, List<Block>()),
     foot_shifts: List.filled(footprint.feet.size, Vecs {}),
-    amounts: List.filled(screen.influence.effects.size, [zeros; lane_count]),
-    moved: screen.model.new_panel(),
+    moved: model.new_panel(),
   }
 }
 
+fn Batch.fit(edit self, influence: Influence) {
+  count = influence.spans.size
+  if @extra.size == count { return }
+  (@diagonal, @extra) = (zero_blocks(count), zero_blocks(count))
+  for edit vector in @by_spare { vector = zero_blocks(count) }
+  @amounts = List.filled(influence.effects.size, [zeros; lane_count])
+}
+
 // Returns the lanes that surely fail. The last section fills any lanes that are left over.
-simd fn Batch.failing(edit self, sections: [Section]) -> Mask {
-  @factor(sections)
-  screen = @screen
+simd fn Batch.failing(edit self, screen: Screen, sections: [Section]) -> Mask {
+  @factor(screen, sections)
   own = screen.weight.at(@shape.area())
-  rounding = @contrast() * screen.rounding
+  rounding = @contrast(screen) * screen.rounding
   var failing: Mask = 0
   for watch in screen.watches {
     stance = watch.loads.stance(screen.model.frame, own)
     failing |= splat(-1.0).above(stance.steadiness)
     if failing == every_lane { return failing }
-    @solve(watch, stance)
+    @solve(screen, watch, stance)
     for member in watch.members {
-      failing |= @usage(watch, stance, member).surely_over(rounding * stance.heft)
+      failing |= @usage(screen, watch, stance, member).surely_over(rounding * stance.heft)
       if failing == every_lane { return failing }
     }
   }
@@ -118,26 +116,26 @@ simd fn Batch.failing(edit self, sections: [Section]) -> Mask {
 // Stands in for a change of zero in a spring's rate, which has no reciprocal.
 const no_change = 1e-100
 
-simd fn Batch.factor(edit self, sections: [Section]) {
+simd fn Batch.factor(edit self, screen: Screen, sections: [Section]) {
   @shape = Shape.of_each(sections)
-  for i, span in @screen.influence.spans {
-    before = @screen.influence.springs[i].rates
-    after = @screen.model.springs(span, @shape).rates
+  for i, span in screen.influence.spans {
+    before = screen.influence.springs[i].rates
+    after = screen.model.springs(span, @shape).rates
     for mode in 0..freedoms {
       change = after[mode] - before[mode]
       @diagonal[i][mode] = change.abs().if_above(zeros, change, splat(no_change)).inverse()
     }
   }
 
-  @factored.factor(@diagonal)
+  @factored.factor(screen.influence.relief, @diagonal)
 }
 
 // Returns the most by which the springs' rates have changed relative to each other, since rounding
 // can grow by that much.
-inline fn Batch.contrast(self) -> Lanes {
+inline fn Batch.contrast(self, screen: Screen) -> Lanes {
   var shrunk = splat(1.0), grown = splat(1.0)
-  for member in @screen.influence.members {
-    before = @screen.chair.shapes[member]
+  for member in screen.influence.members {
+    before = screen.chair.shapes[member]
     shrunk = shrunk.max(before.width * @shape.per_width).max(before.depth * @shape.per_depth)
     grown = grown.max(@shape.width * before.per_width).max(@shape.depth * before.per_depth)
   }
@@ -174,13 +172,13 @@ simd fn add_strains(edit strains: [Block], influence: Influence, foot: Size, for
 }
 
 // Finds the amount of every source in one case.
-simd fn Batch.solve(edit self, watch: Watch, stance: Stance) {
-  influence = @screen.influence
+simd fn Batch.solve(edit self, screen: Screen, watch: Watch, stance: Stance) {
+  influence = screen.influence
   @mix = case_mix(stance.tilt, @shape.area())
   if @floor.start(watch.loads.lean, stance) {
-    @start_extra(watch, stance)
+    @start_extra(screen, watch, stance)
   } else {
-    @share_load(watch, stance)
+    @share_load(screen, watch, stance)
   }
 
   @factored.backward(edit @extra)
@@ -204,14 +202,14 @@ inline fn set_amount(edit amounts: [[Lanes; lane_count]], source: Size, amount: 
 }
 
 // Solves halfway for the extra forces, with no share on any spare foot.
-simd fn Batch.start_extra(edit self, watch: Watch, stance: Stance) {
-  model = @screen.model
-  for i, span in @screen.influence.spans {
+simd fn Batch.start_extra(edit self, screen: Screen, watch: Watch, stance: Stance) {
+  model = screen.model
+  for i, span in screen.influence.spans {
     store(edit @extra[i], @under_loads(watch.effects.strains[i]))
     if not span.beam.is_pinned() { continue }
 
     // The part of its load that a pinned span holds depends on its section.
-    before = @screen.influence.springs[i].held
+    before = screen.influence.springs[i].held
     after = model.springs(span, @shape).held
     bulges = modes.bulges(
       span.beam,
@@ -225,7 +223,7 @@ simd fn Batch.start_extra(edit self, watch: Watch, stance: Stance) {
   for foot in 0..@foot_shifts.size {
     force = @floor.first_force(foot)
     if force.length_squared().above(zeros) != 0 {
-      add_strains(edit @extra, @screen.influence, foot, force)
+      add_strains(edit @extra, screen.influence, foot, force)
     }
   }
 
@@ -233,20 +231,20 @@ simd fn Batch.start_extra(edit self, watch: Watch, stance: Stance) {
 }
 
 // The same, with the shares that the new chair's stiffness gives the spare feet.
-simd fn Batch.share_load(edit self, watch: Watch, stance: Stance) {
-  for i, foot in @screen.model.frame.footprint.feet {
+simd fn Batch.share_load(edit self, screen: Screen, watch: Watch, stance: Stance) {
+  for i, foot in screen.model.frame.footprint.feet {
     @foot_shifts[i] = modes.linear(@under_loads(watch.effects.movements[foot.node]))
   }
 
   count = @by_spare.size
   loop {
-    @start_extra(watch, stance)
-    @floor.find_energy(@screen.chair.compliance, @foot_shifts)
+    @start_extra(screen, watch, stance)
+    @floor.find_energy(screen.chair.compliance, @foot_shifts)
     for row in 0..count {
       spare = copy @floor.spares[row]
       @by_spare[row].fill(zero_block)
       for i, foot in spare.feet {
-        add_strains(edit @by_spare[row], @screen.influence, foot, @floor.gain(spare, i))
+        add_strains(edit @by_spare[row], screen.influence, foot, @floor.gain(spare, i))
       }
 
       @factored.forward(edit @by_spare[row])
@@ -272,18 +270,24 @@ simd fn Batch.share_load(edit self, watch: Watch, stance: Stance) {
   }
 }
 
-simd fn Batch.usage(edit self, watch: Watch, stance: Stance, member: Size) -> Usage {
-  model = @screen.model
+simd fn Batch.usage(
+  edit self,
+  screen: Screen,
+  watch: Watch,
+  stance: Stance,
+  member: Size,
+) -> Usage {
+  model = screen.model
   for node in model.design.members[member].nodes {
     var movement = @under_loads(watch.effects.movements[node])
-    for panel, effects in @screen.influence.effects {
+    for panel, effects in screen.influence.effects {
       add_effects(edit movement, effects.movements[node], @amounts[panel])
     }
 
     store(edit @moved[node], movement)
   }
 
-  shape = if @screen.influence.members.has(member) { @shape } else { @screen.chair.shapes[member] }
+  shape = if screen.influence.members.has(member) { @shape } else { screen.chair.shapes[member] }
   along = model.load_along(member, shape.area(), watch.loads, stance.tilt)
   usage.of_piece(
     model.design,

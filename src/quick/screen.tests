@@ -16,7 +16,7 @@ test "a member's usage is the one that a report finds, to within the error allow
   if judgment.verdict is :has(Weakness { member: none, .. }) { return }
 
   group = design.groups[rng.below(design.groups.size)]
-  var screen = Screen.new(model, chair, judgment.rounding, group)
+  var screen = Screen.new(model, chair, judgment.rounding, group), batch = Batch.new(model)
   screen.watch(Weakness { case: 0, member: none })
   any = Section { width: rng.between(3, 45), depth: rng.between(3, 60) }
   option = if rng.chance(0.1) { sections[group[0]] } else { any }
@@ -25,23 +25,23 @@ test "a member's usage is the one that a report finds, to within the error allow
     frame,
     with_section(sections, group, option),
   )[0] else {
-    expect screen.first_left([option]) is none
+    expect screen.first_left([option], edit batch) is none
     return
   }
 
-  var batch = Batch.new(screen)
-  batch.factor([any, option])
+  batch.fit(screen.influence)
+  batch.factor(screen, [any, option])
   watch = screen.watches[0]
   stance = watch.loads.stance(frame, screen.weight.at(batch.shape.area()))
-  batch.solve(watch, stance)
+  batch.solve(screen, watch, stance)
   for member, check in checks.members {
     var expected = check.usage
     for joint in checks.joints {
       if joint.member == member { expected = max(expected, joint.usage) }
     }
 
-    found = batch.usage(watch, stance, member)
-    error = (found.per_newton * stance.heft * batch.contrast()).of[1] * judgment.rounding
+    found = batch.usage(screen, watch, stance, member)
+    error = (found.per_newton * stance.heft * batch.contrast(screen)).of[1] * judgment.rounding
     expect error < 0.01 * max(expected, 1.0) and found.worst.of[1] < expected + error
 
     // Only a bow that's well within its limit may be left out.
