@@ -1,32 +1,42 @@
 // Judges a chair, with one choice of sections, in every load case.
 import ./design { Design }
 import ./frame { Frame }
+import ./lanes { lane_count }
+import ./loading { PointLoad }
 import ./mechanics { Unsolvable }
-import ./stance { Fall }
-import ./statics { Solution }
+import ./stance { Fall, Stance }
+import ./statics { Solution, Solver }
 import ./strength { JointCheck, MemberCheck }
 import ./timber { Section }
 
-pub data Checks { solution: Solution, members: List<MemberCheck>, joints: List<JointCheck> }
+pub data Checks {
+  stance: Stance,
+  supports: List<PointLoad>,
+  members: List<MemberCheck>,
+  joints: List<JointCheck>,
+}
 
 pub type CaseResult = stands(Checks) | falls(Fall)
 
 pub fn assess(design: Design, frame: Frame, sections: [Section]) -> List<CaseResult> {
   // No case is left out.
-  claim if succeeds { result.size == design.cases.size }
+  tested claim if succeeds { result.size == design.cases.size }
 
-  var results = List<CaseResult>()
-  for response in take statics.solve(design, frame, sections) {
-    results.push(match take response {
-      :falls(fall) => :falls(fall)
-      :stands(solution) => :stands(checks_of(design, frame, sections, solution))
-    })
-  }
+  solver = Solver.new(design, frame, sections)
+  var results = List.filled(design.cases.size, CaseResult.falls(:lifts_off))
+  results.parallel_chunks(lane_count, (first, edit panel) => {
+    for i, response in solver.solve(design.cases[first..first + panel.size]) {
+      panel[i] = match response {
+        :falls(fall) => :falls(fall)
+        :stands(solution) => :stands(checks_of(design, frame, sections, solution))
+      }
+    }
+  })
 
   results
 }
 
-fn checks_of(design: Design, frame: Frame, sections: [Section], take solution: Solution) -> Checks {
+fn checks_of(design: Design, frame: Frame, sections: [Section], solution: Solution) -> Checks {
   members = List.filled_by(design.members.size, index => {
     strength.check_member(design, frame, solution, index, sections[index])
   })
@@ -36,7 +46,7 @@ fn checks_of(design: Design, frame: Frame, sections: [Section], take solution: S
     fail Unsolvable {}
   }
 
-  Checks { solution, members, joints }
+  Checks { stance: solution.stance, supports: solution.supports, members, joints }
 }
 
 pub fn is_overloaded(usage: F64) -> Bool { not usage <= 1.0 }

@@ -1,6 +1,7 @@
 // One straight beam between two nodes: how it resists the movement of its ends, and what forces
 // that leaves inside it. It deforms in shear too (Timoshenko's theory), since wood is soft in
 // shear.
+import ./lanes { Lanes, Vecs, splat }
 import ./mechanics { Movement, Vec, Wrench }
 import ./timber { Section, Wood }
 
@@ -129,16 +130,16 @@ pub inline fn Beam.end_wrenches(self, forces: Forces) -> (Wrench, Wrench) {
   (start, end)
 }
 
-// Returns how far the point at t has moved off the straight line between the ends.
-pub fn Beam.bow(self, stiffness: Stiffness, forces: Forces, t: F64) -> Vec {
+// Returns how far the point at each t has moved off the straight line between the ends.
+pub inline fn Beam.bow(self, stiffness: Stiffness, forces: Forces, t: Lanes) -> Vecs {
   wide = @deflection(forces.wide, stiffness.wide, stiffness.shear, t)
   deep = @deflection(forces.deep, stiffness.deep, stiffness.shear, t)
-  @wide * wide + @deep * deep
+  Vecs.of(@wide, wide) + Vecs.of(@deep, deep)
 }
 
-fn Beam.deflection(self, moment: Diagram, rigidity: F64, shear: F64, t: F64) -> F64 {
+inline fn Beam.deflection(self, moment: Diagram, rigidity: F64, shear: F64, t: Lanes) -> Lanes {
   arch = t * (1.0 - t)
   from_ends = (moment.start * (2.0 - t) + moment.end * (1.0 + t)) / 6.0
   from_load = moment.bulge * (1.0 + arch) / 12.0
-  arch * ((from_ends + from_load) * @length * @length / rigidity + moment.bulge / shear)
+  arch * ((from_ends + from_load) * @length * @length / rigidity + splat(moment.bulge / shear))
 }

@@ -4,7 +4,7 @@ import ./cutting
 import ./design { Design }
 import ./frame { Frame }
 import ./report
-import ./slimming
+import ./slimming { Cut }
 
 pub data Verdict { passes: Bool, text: Text }
 
@@ -29,7 +29,8 @@ pub fn run(design: Design, every_case: Bool) -> Verdict {
     return Verdict { passes: false, text: analysis + ending }
   }
 
-  cutting_list = cutting.list(design, frame, slimming.slim(design, frame))
+  cut = slimming.slim(design, frame) else Cut { sections: design.drawn_sections(), results }
+  cutting_list = cutting.list(design, frame, cut)
   Verdict {
     passes: true,
     text: "{analysis}{cutting_list}PASSES every case, as drawn and as cut.\n",

@@ -4,15 +4,18 @@ import ./design { Design }
 import ./frame { Frame }
 import ./mechanics { negligible_length }
 import ./report { Envelope, fixed, margin }
-import ./slimming
+import ./slimming { Cut }
 import ./timber { Section }
 
-pub fn list(design: Design, frame: Frame, sections: [Section]) -> Text {
+pub fn list(design: Design, frame: Frame, cut: Cut) -> Text {
   // No list is made unless the chair passes with these very sizes, and the maker has them.
-  proved require slimming.is_confirmed(design, frame, sections)
-  proved require slimming.keeps_to_stock(design, sections)
+  proved require slimming.is_confirmed(design, frame, cut.sections)
+  proved require slimming.keeps_to_stock(design, cut.sections)
 
-  results = assessment.assess(design, frame, sections)
+  // Its margins are for those sizes too.
+  proved require slimming.has_own_results(design, frame, cut)
+
+  Cut { sections, results } = cut
   var text = "Cutting list, with lengths from node to node\n"
   text.add(pieces(design, sections, Envelope.of(design, results)))
   text.add("\n  {saving(design, sections)}\n")
@@ -70,7 +73,7 @@ fn saving(design: Design, sections: [Section]) -> Text {
 fn nearest_to_tipping(design: Design, results: [CaseResult]) -> Text {
   tippings = results.map(outcome => {
     :stands(checks) = outcome else panic("a chair that passes stands in every case")
-    checks.solution.stance.tipping
+    checks.stance.tipping
   })
 
   nearest = tippings.find_min_by(tipping => tipping.inside) else panic("there's at least one case")

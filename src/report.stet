@@ -121,7 +121,7 @@ pub fn tipping_margin(design: Design, tipping: Tipping) -> Text {
 }
 
 fn footing(design: Design, checks: Checks) -> Text {
-  stance = checks.solution.stance
+  stance = checks.stance
   var text = ""
   if stance.feet.size == 2 {
     feet = names(design, stance.feet.map(foot => foot.node))
@@ -129,7 +129,7 @@ fn footing(design: Design, checks: Checks) -> Text {
   }
 
   var rows: List<List<Text>> = [["floor on", "x N", "y N", "z N"]]
-  for i, support in checks.solution.supports {
+  for i, support in checks.supports {
     force = support.force
     name = design.nodes[stance.feet[i].node].name
     note = if force.z == 0.0 { "lifted" } else { "" }

@@ -3,7 +3,7 @@
 // Every trial solves the whole chair again. A slimmer rail sheds load onto its neighbors, weakens
 // its own joints and makes the chair easier to tip, so its old forces don't settle anything.
 import parallel
-import ./assessment
+import ./assessment { CaseResult }
 import ./design { Design }
 import ./frame { Frame }
 import ./quick/scout { Scout }
@@ -34,14 +34,34 @@ pub spec fn keeps_to_stock(design: Design, sections: [Section]) -> Bool {
   }
 }
 
-// Gives each group in turn the smallest section that passes, until none of them can get smaller.
-pub fn slim(design: Design, frame: Frame) -> List<Section> {
-  tested claim keeps_to_stock(design, result)
-  tested claim identical(result, design.drawn_sections()) or is_confirmed(design, frame, result)
+// The sizes to cut, and how the chair does with them in each case.
+pub data Cut { sections: List<Section>, results: List<CaseResult> }
 
+pub spec fn has_own_results(design: Design, frame: Frame, cut: Cut) -> Bool {
+  if assessment.assess(design, frame, cut.sections) returns results {
+    identical(results, cut.results)
+  }
+}
+
+// Gives each group in turn the smallest section that passes, until none of them can get smaller.
+// Returns none if the chair is to be cut as it was drawn.
+pub fn slim(design: Design, frame: Frame) -> Cut? {
+  tested claim if result is some(cut) { keeps_to_stock(design, cut.sections) }
+  tested claim if result is some(cut) { is_confirmed(design, frame, cut.sections) }
+  tested claim if result is some(cut) { has_own_results(design, frame, cut) }
+
+  if design.groups.is_empty() { return none }
   estimated = search(design, frame, is_quick: true)
-  if estimated == design.drawn_sections() or passes(design, frame, estimated) { return estimated }
-  search(design, frame, is_quick: false)
+  if estimated == design.drawn_sections() { return none }
+
+  // No size is suggested on an estimate's word alone.
+  confirm(design, frame, estimated)
+    else confirm(design, frame, search(design, frame, is_quick: false))
+}
+
+fn confirm(design: Design, frame: Frame, sections: [Section]) -> Cut? {
+  results = assessment.assess(design, frame, sections) catch _ { return none }
+  if assessment.all_pass(results) { Cut { sections, results } } else { none }
 }
 
 // A quick search goes by estimates wherever they leave no doubt.
@@ -51,12 +71,7 @@ fn search(design: Design, frame: Frame, is_quick: Bool) -> List<Section> {
     or identical(result, design.drawn_sections())
     or is_confirmed(design, frame, result)
 
-  var scout = if is_quick and not design.groups.is_empty() {
-    Scout.new(design, frame)
-  } else {
-    none
-  }
-
+  var scout = if is_quick { Scout.new(design, frame) } else { none }
   stock = stock_sections(design)
   var sections = design.drawn_sections(), next = 0, settled = 0
   while settled < design.groups.size {

@@ -4,8 +4,9 @@
 // decides the floor's forces, and a second solve applies them together with the loads.
 import ./balance
 import ./beam { Forces, Stiffness }
-import ./design { Design }
+import ./design { Case, Design }
 import ./frame { Elastic, Frame }
+import ./lanes { lane_count }
 import ./loading { Loading, PointLoad }
 import ./mechanics { Movement, Unsolvable, Vec, Wrench, up, vec }
 import ./stance { Fall, Stance }
@@ -35,14 +36,53 @@ data Standing {
   floor_forces: List<Vec> = [],
 }
 
-// Returns a response for each case. `sections` has an item for each member.
-pub fn solve(design: Design, frame: Frame, sections: [Section]) -> List<Response> {
-  claim if succeeds { result.size == design.cases.size }
+// A chair with its sections chosen and its matrix factored, which is ready for any cases.
+pub type Solver {
+  design: read Design,
+  frame: read Frame,
+  sections: [Section],
+  stiffnesses: List<Stiffness>,
+  elastic: Elastic,
+  compliance: Compliance,
+}
 
+// `sections` has an item for each member.
+pub fn Solver.new(design: Design, frame: Frame, sections: [Section]) -> Solver {
   stiffnesses =
     List.filled_by(sections.size, i => Stiffness.of(design.members[i].wood, sections[i]))
+  elastic = frame.factor(stiffnesses) else fail Unsolvable {}
+  compliance = compliance_of(frame, elastic)
+  Solver { design, frame, sections, stiffnesses, elastic, compliance }
+}
+
+fn compliance_of(frame: Frame, elastic: Elastic) -> Compliance {
+  axes = [vec(1.0, 0.0, 0.0), vec(0.0, 1.0, 0.0), up]
+  units = frame.footprint.feet.flat_map(foot => axes.map(force => (foot.node, force)))
+
+  // One panel at a time keeps this small for a frame with many feet.
+  var by_axis = List<List<Vec>>()
+  for panel in units.chunks(lane_count) {
+    by_axis.append(foot_shifts(frame, elastic, panel.map(((node, force)) => {
+      var loading = List.filled(frame.positions.size, Wrench {})
+      loading[node] = Wrench { force }
+      loading
+    })))
+  }
+
+  Compliance { by_axis }
+}
+
+fn foot_shifts(frame: Frame, elastic: Elastic, loadings: [List<Wrench>]) -> List<List<Vec>> {
+  elastic.movements(loadings).map(moved => frame.footprint.feet.map(foot => moved[foot.node].shift))
+}
+
+// Returns a response for each case.
+pub fn Solver.solve(self, cases: [Case]) -> List<Response> {
+  tested claim if succeeds { result.size == cases.size }
+
+  Solver { design, frame, sections, stiffnesses, elastic, .. } = self
   var standing = List<Standing>(), falls = List<Fall?>()
-  for case in design.cases {
+  for case in cases {
     in_room = Loading.of(design, sections, case)
     on_level = in_room.as_points(frame)
     match stance.of_case(design, frame, case, on_level) {
@@ -57,8 +97,7 @@ pub fn solve(design: Design, frame: Frame, sections: [Section]) -> List<Response
     }
   }
 
-  elastic = frame.factor(stiffnesses) else fail Unsolvable {}
-  add_floor_forces(frame, elastic, edit standing)
+  @add_floor_forces(edit standing)
   var movements = elastic.movements(standing.map(case => case.wrenches))
 
   var responses = List<Response>()
@@ -90,23 +129,10 @@ fn node_wrenches(frame: Frame, stiffnesses: [Stiffness], loading: Loading) -> Li
   wrenches
 }
 
-fn add_floor_forces(frame: Frame, elastic: Elastic, edit standing: [Standing]) {
-  feet = frame.footprint.feet
-  var loadings = List<List<Wrench>>()
-  for foot in feet {
-    for force in [vec(1.0, 0.0, 0.0), vec(0.0, 1.0, 0.0), up] {
-      var unit = List.filled(frame.positions.size, Wrench {})
-      unit[foot.node] = Wrench { force }
-      loadings.push(unit)
-    }
-  }
-
-  for case in standing { loadings.push(case.wrenches) }
-  var shifts = elastic.movements(loadings).map(moved => feet.map(foot => moved[foot.node].shift))
-  under_loads = shifts.split_off(3 * feet.size)
-  compliance = Compliance { by_axis: shifts }
+fn Solver.add_floor_forces(self, edit standing: [Standing]) {
+  under_loads = foot_shifts(@frame, @elastic, standing.map(case => case.wrenches))
   for i, edit case in standing {
-    case.floor_forces = supports.floor_forces(case.stance, compliance, under_loads[i])
+    case.floor_forces = supports.floor_forces(case.stance, @compliance, under_loads[i])
     for k, foot in case.stance.feet {
       case.wrenches[foot.node].force += case.stance.tilt.force_on_chair(case.floor_forces[k])
     }

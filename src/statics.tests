@@ -4,7 +4,8 @@ import ./samples { dining, stool, stool_with }
 import ./textbook
 
 fn responses(design: Design) -> List<Response> {
-  solve(design, Frame.new(design), design.drawn_sections())
+  (frame, sections) = (Frame.new(design), design.drawn_sections())
+  Solver.new(design, frame, sections).solve(design.cases)
 }
 
 fn solution_of(design: Design) -> Solution {

@@ -4,6 +4,7 @@ import math { pi }
 import ./beam { Forces, Stiffness }
 import ./design { Design, Joint }
 import ./frame { Frame }
+import ./lanes { Vecs, by_lane, splat, zeros }
 import ./mechanics { Vec }
 import ./statics { Solution }
 import ./timber { Section }
@@ -83,10 +84,11 @@ fn shear_stress(forces: Forces, section: Section, length: F64) -> F64 {
 }
 
 pub const bow_samples = 8  // For each span.
+const sample_points = by_lane(lane => F64(lane + 1) / F64(bow_samples))
 
 // Returns the farthest that a member bends away from where it would be if it only followed its
 // ends.
-fn bow_of(frame: Frame, solution: Solution, member: Size, stiffness: Stiffness) -> F64 {
+simd fn bow_of(frame: Frame, solution: Solution, member: Size, stiffness: Stiffness) -> F64 {
   (from, to) = (frame.first_spans[member], frame.first_spans[member + 1])
   (first, last) = (frame.spans[from].start, frame.spans[to - 1].end)
   (start, end) = (solution.movements[first], solution.movements[last])
@@ -94,7 +96,7 @@ fn bow_of(frame: Frame, solution: Solution, member: Size, stiffness: Stiffness) 
   roll = chord * chord.dot(start.turn + end.turn) / 2.0
   turn = (chord.cross(end.shift - start.shift) + roll) / chord.length_squared()
 
-  var farthest = 0.0
+  var farthest = zeros
   for index in from..to {
     span = frame.spans[index]
     var strays = [mechanics.zero; 2]
@@ -103,14 +105,14 @@ fn bow_of(frame: Frame, solution: Solution, member: Size, stiffness: Stiffness) 
       strays[i] = across(chord, solution.movements[node].shift - followed)
     }
 
-    for sample in 1..=bow_samples {
-      t = F64(sample) / F64(bow_samples)
-      stray = strays[0].mix(strays[1], t) + span.beam.bow(stiffness, solution.forces[index], t)
-      farthest = max(farthest, stray.length_squared())
-    }
+    stray = Vecs.of(strays[0], splat(1.0))
+      + Vecs.of(strays[1] - strays[0], sample_points)
+      + span.beam.bow(stiffness, solution.forces[index], sample_points)
+    squared = stray.x * stray.x + stray.y * stray.y + stray.z * stray.z
+    farthest = by_lane(lane => max(farthest.of[lane], squared.of[lane]))
   }
 
-  farthest.sqrt()
+  (farthest.of.max() else panic("there are eight lanes")).sqrt()
 }
 
 fn across(direction: Vec, v: Vec) -> Vec {

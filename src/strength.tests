@@ -5,7 +5,8 @@ data Checks { members: List<MemberCheck>, joints: List<JointCheck> }
 
 fn checks_of(design: Design) -> Checks {
   (frame, sections) = (Frame.new(design), design.drawn_sections())
-  :stands(solution) = statics.solve(design, frame, sections)[0] else panic("it stands")
+  :stands(solution) =
+    statics.Solver.new(design, frame, sections).solve(design.cases)[0] else panic("it stands")
   Checks {
     members: List.filled_by(
       sections.size,

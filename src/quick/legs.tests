@@ -2,6 +2,7 @@ import random
 import ../assessment
 import ../frame { Frame }
 import ../samples
+import ../statics { Solver }
 
 test "a stool's legs are ruled out below Euler's load" {
   // Each has 1000 N on it, so with the safety factor it needs a second moment of 16,887 mm⁴.
@@ -27,6 +28,8 @@ test "some leg's usage is at least what balance alone says" (seed: u32) {
   section = Section { width: rng.between(5, 20), depth: rng.between(5, 45) }
   sections = timber.with_section(design.drawn_sections(), members, section)
   :stands(checks) = assessment.assess(design, frame, sections)[0] else return
+  :stands(solution) =
+    Solver.new(design, frame, sections).solve(design.cases)[0] else panic("it stands")
 
   cases = model.panels[0]
   stance = cases.stance(frame, model.own_weight(sections.map(each => splat(each.area()))))
@@ -34,7 +37,7 @@ test "some leg's usage is at least what balance alone says" (seed: u32) {
   var worst = 0.0
   for member in members {
     rate = usage.column_rate(design, frame, member, Shape.of(section)).of[0] * design.safety
-    worst = max(worst, -checks.solution.forces[frame.first_spans[member]].tension.start * rate)
+    worst = max(worst, -solution.forces[frame.first_spans[member]].tension.start * rate)
   }
 
   expect least <= worst

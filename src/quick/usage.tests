@@ -2,14 +2,17 @@ import random
 import ../assessment
 import ../loading { Loading }
 import ../samples
+import ../statics { Solver }
 
 test "a member's usage is the worst that the report has for it and its joints" (seed: u32) {
   var rng = random.new(seed)
   design = samples.any_chair(edit rng, 1)
   (frame, sections) = (Frame.new(design), samples.any_sections(edit rng, design))
   :stands(checks) = assessment.assess(design, frame, sections)[0] else return
-  loading = Loading.of(design, sections, design.cases[0]).in_chair_axes(checks.solution.stance.tilt)
-  moved: List<Block> = checks.solution.movements.map(movement => {
+  :stands(solution) =
+    Solver.new(design, frame, sections).solve(design.cases)[0] else panic("it stands")
+  loading = Loading.of(design, sections, design.cases[0]).in_chair_axes(solution.stance.tilt)
+  moved: List<Block> = solution.movements.map(movement => {
     (shift, turn) = (Vecs.of(movement.shift, splat(1.0)), Vecs.of(movement.turn, splat(1.0)))
     [shift.x, shift.y, shift.z, turn.x, turn.y, turn.z]
   })
