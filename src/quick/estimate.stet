@@ -1,11 +1,10 @@
 // Judges a chair in every load case, as ../assessment.stet does, in a small part of the time.
 //
 // It rounds differently, so it only gives a verdict that rounding couldn't change.
-import parallel
 import ../lanes { Lanes, Vecs, every_lane, splat, zeros }
 import ./cases { Cases, Stance, Totals }
 import ./floor { Floor }
-import ./model { Chair, Model, case_in }
+import ./model { Chair, Model, case_in, set_point_loads }
 import ./modes { angular, linear }
 import ./sparse { Block }
 import ./usage { Piece, Usage }
@@ -31,20 +30,57 @@ pub data Judgment {
   rounding: F64,  // How wrong the forces may be, as a part of the loads.
 }
 
-pub fn judge(model: Model, chair: Chair) -> Judgment {
-  areas = chair.shapes.map(shape => shape.area())
-  own = model.own_weight(areas)
-  panels = parallel.filled_by(model.panels.size, panel => examine(model, chair, areas, own, panel))
-  var worst = panels[0], rounding = 0.0
-  for judgment in panels {
-    if judgment.severity > worst.severity { worst = judgment }
-    rounding = max(rounding, judgment.rounding)
-  }
+const flawless = Judgment { verdict: :passes, severity: 0.0, rounding: 0.0 }
 
-  Judgment { ..worst, rounding }
+fn Judgment.and_also(self, other: Judgment) -> Judgment {
+  worse = if other.severity > @severity { other } else { self }
+  Judgment { ..worse, rounding: max(@rounding, other.rounding) }
 }
 
-simd fn examine(model: Model, chair: Chair, areas: [Lanes], own: Totals, panel: Size) -> Judgment {
+// One core's space, which is kept from one chair to the next.
+data Bench { floor: Floor, moved: List<Block>, spare: List<Block>, found: Judgment = flawless }
+
+const max_benches = 8
+
+pub type Judge { benches: List<Bench> }
+
+pub fn Judge.new(model: Model) -> Judge {
+  Judge {
+    benches: List.filled_by(min(model.panels.size, max_benches), _ => {
+      Bench {
+        floor: Floor.new(model.frame.footprint),
+        moved: model.new_panel(),
+        spare: model.new_panel(),
+      }
+    }),
+  }
+}
+
+pub fn Judge.judge(edit self, model: Model, chair: Chair) -> Judgment {
+  areas = chair.shapes.map(shape => shape.area())
+  own = model.own_weight(areas)
+  @benches.parallel_each((first, edit bench) => {
+    var found = flawless
+    for panel in first..model.panels.size by max_benches {
+      found = found.and_also(examine(model, chair, areas, own, panel, edit bench))
+    }
+
+    bench.found = found
+  })
+
+  var worst = flawless
+  for bench in @benches { worst = worst.and_also(bench.found) }
+  worst
+}
+
+simd fn examine(
+  model: Model,
+  chair: Chair,
+  areas: [Lanes],
+  own: Totals,
+  panel: Size,
+  edit bench: Bench,
+) -> Judgment {
   (design, frame, cases) = (model.design, model.frame, model.panels[panel])
   stance = cases.stance(frame, own)
   falling = splat(-1.0).above(stance.steadiness)
@@ -53,10 +89,14 @@ simd fn examine(model: Model, chair: Chair, areas: [Lanes], own: Totals, panel: 
     return Judgment { verdict: :has(weakness), severity: F64.infinity(), rounding: F64.nan() }
   }
 
-  var floor = Floor.new(frame.footprint), moved = model.node_loads(chair, areas, cases, stance.tilt)
-  solve(model, chair, cases, stance, edit floor, edit moved)
+  edit floor = bench.floor
+  edit moved = bench.moved
+  edit left_over = bench.spare
+  model.set_node_loads(edit moved, chair, areas, cases, stance.tilt)
+  solve(model, chair, cases, stance, edit floor, edit moved, edit left_over)
 
-  var left_over = model.point_loads(cases, stance.tilt), used = Usage {}, weakest = zeros
+  var used = Usage {}, weakest = zeros
+  set_point_loads(edit left_over, cases, stance.tilt)
   for i, foot in frame.footprint.feet { modes.add_force(edit left_over[foot.node], floor.force(i)) }
   for member, shape in chair.shapes {
     load = model.load_along(member, areas[member], cases, stance.tilt)
@@ -94,15 +134,15 @@ simd fn solve(
   stance: Stance,
   edit floor: Floor,
   edit panel: [Block],
+  edit spare: [Block],
 ) {
   (pattern, feet) = (model.pattern, model.frame.footprint.feet)
   pattern.forward(chair.factor, pattern.rest, edit panel)
   var is_settled = floor.start(cases.lean, stance)
   if not is_settled {
-    loads = pattern.base.map(node => panel[node])
-    pattern.solve_base(chair.factor, edit panel)
-    shifts = feet.map(foot => linear(panel[foot.node]))
-    for i, node in pattern.base { panel[node] = loads[i] }
+    for node in pattern.base { sparse.store(edit spare[node], panel[node]) }
+    pattern.solve_base(chair.factor, edit spare)
+    shifts = feet.map(foot => linear(spare[foot.node]))
     while not is_settled {
       floor.find_energy(chair.compliance, shifts)
       is_settled = floor.settle(cases.lean, stance)

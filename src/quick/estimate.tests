@@ -9,7 +9,8 @@ import ../timber { Section }
 fn verdict_on(design: Design, sections: [Section]) -> Verdict {
   frame = Frame.new(design)
   model = Model.new(design, frame)
-  judge(model, model.chair(sections) else return :unsure).verdict
+  var judge = Judge.new(model)
+  judge.judge(model, model.chair(sections) else return :unsure).verdict
 }
 
 fn shows(outcome: CaseResult, weakness: Weakness) -> Bool {

@@ -3,7 +3,6 @@
 // A spring with a new rate acts as the old one with an extra force in it. So the new chair moves as
 // the old one does under the loads, the floor's forces and six extra forces for each of the group's
 // spans. Each of those is a source, and this module solves the old chair once for a unit of each.
-import parallel
 import ../frame { Frame, Span }
 import ../lanes { Lanes, lane_count }
 import ../mechanics { freedoms }
@@ -14,7 +13,7 @@ import ./modes { Springs }
 import ./sparse { Block, zero_block }
 
 // The effects of eight sources, on each node and on each of the group's spans.
-pub data Effects { movements: List<Block>, strains: List<Block> }
+pub data Effects { movements: List<Block>, strains: List<Block> = [] }
 
 pub type Influence {
   pub readonly members: List<Size>,
@@ -22,16 +21,26 @@ pub type Influence {
   pub readonly springs: List<Springs>,  // Each span's, in the old chair.
 
   // The first sources are the spans' modes, and then come three forces on each foot.
-  pub readonly effects: List<Effects>,
+  effects: List<Effects>,
+  panels: Size,  // How many of those are in use.
   // How much an extra force in one mode takes off the strain in another.
   pub readonly relief: Common,
 }
 
-pub fn Influence.new(model: Model, chair: Chair, members: [Size]) -> Influence {
+// `space` may be an earlier influence's effects, which saves allocating new ones.
+pub fn Influence.new(
+  model: Model,
+  chair: Chair,
+  members: [Size],
+  take space: List<Effects>,
+) -> Influence {
   (spans, coupled) = spans_of(model.frame, members)
-  count = freedoms * spans.size + 3 * model.frame.footprint.feet.size
-  effects = parallel.filled_by(count.ceil_div(lane_count), panel => {
-    effects_of(model, chair, spans, unit_loads(model, spans, panel * lane_count))
+  panels = (freedoms * spans.size + 3 * model.frame.footprint.feet.size).ceil_div(lane_count)
+  var effects = take space
+  while effects.size < panels { effects.push(Effects { movements: model.new_panel() }) }
+  effects[..panels].parallel_each((panel, edit each) => {
+    set_unit_loads(edit each.movements, model, spans, panel * lane_count)
+    each.solve(model, chair, spans)
   })
 
   relief = Common.new(spans.size, coupled, (span, mode, source) => {
@@ -39,10 +48,14 @@ pub fn Influence.new(model: Model, chair: Chair, members: [Size]) -> Influence {
   })
 
   springs = spans.map(span => model.springs(span, chair.shapes[span.member]))
-  Influence { members, spans, springs, effects, relief }
+  Influence { members, spans, springs, effects, panels, relief }
 }
 
 pub inline fn Influence.foot_source(self, foot: Size) -> Size { freedoms * @spans.size + 3 * foot }
+
+pub inline fn Influence.by_panel(self) -> [Effects] { @effects[..@panels] }
+
+pub fn Influence.into_space(take self) -> List<Effects> { take @effects }
 
 // Returns a span's strains from the eight sources that include this one.
 pub inline fn Influence.strains(self, source: Size, span: Size) -> read Block {
@@ -77,9 +90,10 @@ inline fn unit(at: Int) -> Lanes {
   lanes.by_lane(lane => if lane == at { 1.0 } else { 0.0 })
 }
 
-// Returns the loads of the eight sources from `first` on.
-simd fn unit_loads(model: Model, spans: [Span], first: Size) -> List<Block> {
-  var panel = model.new_panel(), lane = -first
+// Sets the loads to those of the eight sources from `first` on.
+simd fn set_unit_loads(edit panel: [Block], model: Model, spans: [Span], first: Size) {
+  sparse.clear(edit panel)
+  var lane = -first
   for span in spans {
     var forces = zero_block
     for mode in 0..freedoms { forces[mode] = unit(lane + mode) }
@@ -91,18 +105,15 @@ simd fn unit_loads(model: Model, spans: [Span], first: Size) -> List<Block> {
     for axis in 0..3 { panel[foot.node][axis] += unit(lane + axis) }
     lane += 3
   }
-
-  panel
 }
 
-simd fn effects_of(model: Model, chair: Chair, spans: [Span], take loads: List<Block>) -> Effects {
-  var movements = take loads, strains = List.filled(spans.size, zero_block)
-  model.pattern.solve(chair.factor, edit movements)
-  for i, span in spans {
-    strains[i] = modes.strains(span.beam, movements[span.start], movements[span.end])
+// Begins with the loads in place of the movements.
+simd fn Effects.solve(edit self, model: Model, chair: Chair, spans: [Span]) {
+  model.pattern.solve(chair.factor, edit @movements)
+  @strains.clear()
+  for span in spans {
+    @strains.push(modes.strains(span.beam, @movements[span.start], @movements[span.end]))
   }
-
-  Effects { movements, strains }
 }
 
 // A case's loads are linear in the cosine and sine of the tilt, and in the group's area. So they're
@@ -117,7 +128,10 @@ const source_sines = Lanes { of: [0.0, 1.0, 0.0, 0.0, 1.0, 0.0, 0.0, 0.0] }
 pub fn Influence.case_effects(self, model: Model, chair: Chair, case: Cases) -> Effects {
   tilt = Tilt { inward: case.lean.inward, cos: source_cosines, sin: source_sines }
   areas = chair.areas_with(@members, source_areas)
-  effects_of(model, chair, @spans, model.node_loads(chair, areas, case, tilt))
+  var effects = Effects { movements: model.new_panel() }
+  model.set_node_loads(edit effects.movements, chair, areas, case, tilt)
+  effects.solve(model, chair, @spans)
+  effects
 }
 
 // Returns how much of each of those six it takes.

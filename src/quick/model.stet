@@ -34,7 +34,7 @@ pub fn case_in(design: Design, panel: Size, lane: Size) -> Size {
   min(panel * lane_count + lane, design.cases.size - 1)
 }
 
-pub fn Model.new_panel(self) -> List<Block> { sparse.zero_blocks(@frame.positions.size) }
+pub fn Model.new_panel(self) -> List<Block> { List.filled(@frame.positions.size, zero_block) }
 
 // A chair with its sections chosen, and its matrix factored.
 pub data Chair { shapes: List<Shape>, factor: List<Block>, compliance: Compliance }
@@ -49,8 +49,7 @@ pub fn Chair.areas_with(self, members: [Size], area: Lanes) -> List<Lanes> {
 // Returns none if rounding or overflow spoils the matrix.
 pub fn Model.chair(self, sections: [Section]) -> Chair? {
   shapes = sections.map(Shape.of)
-  var factor = sparse.zero_blocks(@pattern.block_count())
-  @assemble(shapes, edit factor)
+  var factor = @assemble(shapes)
   if not @pattern.factor(edit factor) { return none }
   compliance = @compliance(factor)
   Chair { shapes, factor, compliance }
@@ -58,7 +57,8 @@ pub fn Model.chair(self, sections: [Section]) -> Chair? {
 
 const identity: Block = arrays.filled_by(row => by_lane(lane => F64(Int(lane == row))))
 
-simd fn Model.assemble(self, shapes: [Shape], edit blocks: [Block]) {
+simd fn Model.assemble(self, shapes: [Shape]) -> List<Block> {
+  var blocks = List.filled_by(@pattern.block_count(), _ => sparse.load(zero_block))
   for i, span in @frame.spans {
     rates = @springs(span, shapes[span.member]).rates
 
@@ -74,6 +74,8 @@ simd fn Model.assemble(self, shapes: [Shape], edit blocks: [Block]) {
       add_springs(edit blocks[link.block], rates, start, end)
     }
   }
+
+  blocks
 }
 
 inline fn add_springs(edit block: Block, rates: Block, rows: Block, columns: Block) {
@@ -141,25 +143,24 @@ pub inline fn Model.load_along(self, member: Size, area: Lanes, cases: Cases, ti
   tilt.force_on_chair(cases.along_members[member] + @weight(member, area))
 }
 
-// Returns the loads that are put straight on the nodes, in the chair's axes.
-pub simd fn Model.point_loads(self, cases: Cases, tilt: Tilt) -> List<Block> {
-  var panel = @new_panel()
+// Sets a panel to the loads that are put straight on the nodes, in the chair's axes.
+pub simd fn set_point_loads(edit panel: [Block], cases: Cases, tilt: Tilt) {
+  sparse.clear(edit panel)
   for node, force in cases.at_nodes {
     modes.add_force(edit panel[node], tilt.force_on_chair(force))
   }
-
-  panel
 }
 
-// Returns those, with what the spans put on nodes that are held still. `areas` sets their weight.
-pub simd fn Model.node_loads(
+// The same, with what the spans put on nodes that are held still. `areas` sets their weight.
+pub simd fn Model.set_node_loads(
   self,
+  edit panel: [Block],
   chair: Chair,
   areas: [Lanes],
   cases: Cases,
   tilt: Tilt,
-) -> List<Block> {
-  var panel = @point_loads(cases, tilt)
+) {
+  set_point_loads(edit panel, cases, tilt)
   for member, area in areas {
     load = @load_along(member, area, cases, tilt)
     for span in @frame.spans_of(member) {
@@ -174,6 +175,4 @@ pub simd fn Model.node_loads(
       )
     }
   }
-
-  panel
 }

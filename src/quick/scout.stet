@@ -7,7 +7,8 @@ import ../design { Design }
 import ../frame { Frame }
 import ../lanes { lane_count }
 import ../timber { Section, with_section }
-import ./estimate { Verdict, Weakness }
+import ./estimate { Judge, Verdict, Weakness }
+import ./influence { Effects, Influence }
 import ./legs
 import ./model { Chair, Model }
 import ./screen { Batch, Screen }
@@ -15,18 +16,26 @@ import ./screen { Batch, Screen }
 pub type Scout {
   model: Model,
   current: Trial,
-  workers: List<Worker>,
+  space: Space,
   weaknesses: List<List<Weakness>>,  // Those that each group's sections have had.
 }
+
+// What's kept from one group to the next, only to save allocating it.
+data Space { judge: Judge, workers: List<Worker>, effects: List<Effects> = [] }
 
 // A choice of sections, and the estimate for it. There's no chair if it couldn't be factored.
 data Trial { sections: List<Section>, chair: Chair?, verdict: Verdict, rounding: F64 }
 
-fn Trial.of(model: Model, take sections: List<Section>) -> Trial {
+fn Trial.of(model: Model, take sections: List<Section>, edit judge: Judge) -> Trial {
   chair = model.chair(sections)
     else return Trial { sections, chair: none, verdict: :unsure, rounding: F64.nan() }
-  judgment = estimate.judge(model, chair)
+  judgment = judge.judge(model, chair)
   Trial { sections, chair, verdict: judgment.verdict, rounding: judgment.rounding }
+}
+
+fn Trial.alone(model: Model, take sections: List<Section>) -> Trial {
+  var judge = Judge.new(model)
+  Trial.of(model, sections, edit judge)
 }
 
 fn Trial.passes(self, in_full: pure fn([Section]) -> Bool) -> Bool {
@@ -36,9 +45,15 @@ fn Trial.passes(self, in_full: pure fn([Section]) -> Bool) -> Bool {
 // Starts from the chair as it was drawn.
 pub fn Scout.new(design: Design, frame: Frame) -> Scout {
   model = Model.new(design, frame)
-  current = Trial.of(model, design.drawn_sections())
+  var judge = Judge.new(model)
+  current = Trial.of(model, design.drawn_sections(), edit judge)
   workers = List.filled(worker_count, Worker { batch: Batch.new(model) })
-  Scout { model, current, workers, weaknesses: List.filled(design.groups.size, List<Weakness>()) }
+  Scout {
+    model,
+    current,
+    space: Space { judge, workers },
+    weaknesses: List.filled(design.groups.size, List<Weakness>()),
+  }
 }
 
 // Returns the position of the first option that passes every case, and goes on from that chair next
@@ -49,43 +64,52 @@ pub fn Scout.first_passing(
   options: [Section],
   passes: pure fn([Section]) -> Bool,
 ) -> Size? {
-  members = @model.design.groups[group]
-  left = if @current.chair is some(chair) {
-    legs.strong_enough(@model, chair, members, options)
-  } else {
-    copy options
-  }
-
-  (found, trial) = try if @current.chair is some(chair)
-      and is_worth_a_screen(@model, members, left.size) {
-    screen = Screen.new(@model, chair, @current.rounding, members)
-    search_screened(screen, @current.sections, left, edit @weaknesses[group], edit @workers, passes)
-  } else {
-    @search_each(members, left, passes)
-  }
-
+  (section, trial) = try @search(group, options, passes)
   @current = trial
-  options.find(left[found])
+  options.find(section)
 }
 
-// A screen's work for each section grows as the cube of the group's spans. The factor is measured.
-fn is_worth_a_screen(model: Model, members: [Size], option_count: Size) -> Bool {
+fn Scout.search(
+  edit self,
+  group: Size,
+  options: [Section],
+  passes: pure fn([Section]) -> Bool,
+) -> (Section, Trial)? {
+  members = @model.design.groups[group]
+  sections = @current.sections
+  chair = @current.chair else return search_each(@model, sections, members, options, passes)
+  left = legs.strong_enough(@model, chair, members, options)
+  if left.size < 2 or not is_worth_a_screen(@model, members, @current.rounding) {
+    return search_each(@model, sections, members, left, passes)
+  }
+
+  influence = Influence.new(@model, chair, members, replace(edit @space.effects, []))
+  screen = Screen.new(@model, chair, @current.rounding, influence)
+  found = search_screened(screen, sections, left, edit @weaknesses[group], edit @space, passes)
+  @space.effects = influence.into_space()
+  found
+}
+
+// A screen's work for each section grows as the cube of the group's spans, and it's seldom sure of
+// anything if the chair that it starts from was solved roughly.
+fn is_worth_a_screen(model: Model, members: [Size], rounding: F64) -> Bool {
   spans = F64(members.sum(member => model.frame.spans_of(member).size))
   estimate_work = F64(model.pattern.block_count()) * F64(model.panels.size + 1)
-  option_count > 1 and spans * spans * spans < 40.0 * estimate_work
+  spans * spans * spans < 40.0 * estimate_work and rounding < 1e-7
 }
 
-fn Scout.search_each(
-  self,
+fn search_each(
+  model: Model,
+  sections: [Section],
   members: [Size],
   options: [Section],
   passes: pure fn([Section]) -> Bool,
-) -> (Size, Trial)? {
+) -> (Section, Trial)? {
   found = try parallel.find_where(options, option => {
-    Trial.of(@model, with_section(@current.sections, members, option)).passes(passes)
+    Trial.alone(model, with_section(sections, members, option)).passes(passes)
   })
 
-  (found, Trial.of(@model, with_section(@current.sections, members, options[found])))
+  (options[found], Trial.alone(model, with_section(sections, members, options[found])))
 }
 
 fn search_screened(
@@ -93,15 +117,19 @@ fn search_screened(
   sections: [Section],
   options: [Section],
   edit weaknesses: List<Weakness>,
-  edit workers: [Worker],
+  edit space: Space,
   passes: pure fn([Section]) -> Bool,
-) -> (Size, Trial)? {
+) -> (Section, Trial)? {
   var screen = take new_screen, at: Size = 0
   for weakness in weaknesses { screen.watch(weakness) }
-  while first_left(screen, options[at..], edit workers) is some(skipped) {
+  while first_left(screen, options[at..], edit space.workers) is some(skipped) {
     at += skipped
-    trial = Trial.of(screen.model, with_section(sections, screen.influence.members, options[at]))
-    if trial.passes(passes) { return (at, trial) }
+    trial = Trial.of(
+      screen.model,
+      with_section(sections, screen.influence.members, options[at]),
+      edit space.judge,
+    )
+    if trial.passes(passes) { return (options[at], trial) }
     if trial.verdict is :has(weakness) and not weaknesses.has(weakness) {
       weaknesses.push(weakness)
       screen.watch(weakness)

@@ -13,7 +13,7 @@ import ./floor { Floor }
 import ./influence { Effects, Influence, case_mix, case_sources }
 import ./model { Chair, Model, Weight }
 import ./modes { Shape }
-import ./sparse { Block, load, store, zero_block, zero_blocks }
+import ./sparse { Block, load, store, zero_block }
 import ./usage { Piece, Usage }
 
 // A case, and the members to look at in it.
@@ -23,14 +23,19 @@ pub type Screen {
   pub readonly model: read Model,
   chair: read Chair,
   rounding: F64,  // How wrong that chair's forces may be, as a part of the loads.
-  pub readonly influence: Influence,
+  pub readonly influence: read Influence,
   weight: Weight,
   watches: List<Watch> = [],
 }
 
-pub fn Screen.new(model: Model, chair: Chair, rounding: F64, members: [Size]) -> Screen {
-  influence = Influence.new(model, chair, members)
-  Screen { model, chair, rounding, influence, weight: model.weight_by_area(chair, members) }
+pub fn Screen.new(model: Model, chair: Chair, rounding: F64, influence: Influence) -> Screen {
+  Screen {
+    model,
+    chair,
+    rounding,
+    influence,
+    weight: model.weight_by_area(chair, influence.members),
+  }
 }
 
 // The weakness that was given last is looked for first.
@@ -88,9 +93,9 @@ pub fn Batch.new(model: Model) -> Batch {
 fn Batch.fit(edit self, influence: Influence) {
   count = influence.spans.size
   if @extra.size == count { return }
-  (@diagonal, @extra) = (zero_blocks(count), zero_blocks(count))
-  for edit vector in @by_spare { vector = zero_blocks(count) }
-  @amounts = List.filled(influence.effects.size, [zeros; lane_count])
+  (@diagonal, @extra) = (List.filled(count, zero_block), List.filled(count, zero_block))
+  for edit vector in @by_spare { vector = List.filled(count, zero_block) }
+  @amounts = List.filled(influence.by_panel().size, [zeros; lane_count])
 }
 
 // Returns the lanes that surely fail. The last section fills any lanes that are left over.
@@ -280,7 +285,7 @@ simd fn Batch.usage(
   model = screen.model
   for node in model.design.members[member].nodes {
     var movement = @under_loads(watch.effects.movements[node])
-    for panel, effects in screen.influence.effects {
+    for panel, effects in screen.influence.by_panel() {
       add_effects(edit movement, effects.movements[node], @amounts[panel])
     }
 

@@ -12,11 +12,13 @@ test "a member's usage is the one that a report finds, to within the error allow
   model = Model.new(design, frame)
   sections = samples.any_sections(edit rng, design)
   chair = model.chair(sections) else panic("the stool is sound")
-  judgment = estimate.judge(model, chair)
+  var judge = estimate.Judge.new(model)
+  judgment = judge.judge(model, chair)
   if judgment.verdict is :has(Weakness { member: none, .. }) { return }
 
   group = design.groups[rng.below(design.groups.size)]
-  var screen = Screen.new(model, chair, judgment.rounding, group), batch = Batch.new(model)
+  influence = Influence.new(model, chair, group, [])
+  var screen = Screen.new(model, chair, judgment.rounding, influence), batch = Batch.new(model)
   screen.watch(Weakness { case: 0, member: none })
   any = Section { width: rng.between(3, 45), depth: rng.between(3, 60) }
   option = if rng.chance(0.1) { sections[group[0]] } else { any }

@@ -18,8 +18,9 @@ pub inline fn store(edit target: Block, block: Block) {
   for i in 0..freedoms { target[i] = block[i] }
 }
 
-// This fills the list with vector stores, where `List.filled` would call a routine for each item.
-pub simd fn zero_blocks(count: Size) -> List<Block> { List.filled_by(count, _ => load(zero_block)) }
+pub inline fn clear(edit blocks: [Block]) {
+  for edit block in blocks { store(edit block, zero_block) }
+}
 
 // The column of one node. Its blocks below the diagonal are those in `from..to`.
 data Column { from: Size, to: Size }
