@@ -17,7 +17,7 @@ import ./sparse { Block, load, store, zero_block }
 import ./usage { Piece, Usage }
 
 // A case, and the members to look at in it.
-data Watch { case: Size, members: List<Size>, loads: Cases, effects: Effects }
+data Watch { case: Size, places: List<(Size, Extent)>, loads: Cases, effects: Effects }
 
 pub type Screen {
   pub readonly model: read Model,
@@ -46,10 +46,19 @@ pub fn Screen.watch(edit self, weakness: Weakness) {
   } else {
     loads = Cases.of(@model.design, @model.frame, [case; lane_count])
     effects = @influence.case_effects(@model, @chair, loads)
-    Watch { case, members: [], loads, effects }
+    Watch { case, places: [], loads, effects }
   }
 
-  if weakness.member is some(member) { watch.members.insert(0, member) }
+  if weakness.member is some(member) {
+    watch.places.insert(0, (member, :whole))
+
+    // A long member's joints are much quicker to look at, and are often what fails.
+    drawn = @model.design.members[member]
+    if drawn.nodes.size > 4 and drawn.start_joint is not none and drawn.end_joint is not none {
+      watch.places.insert(0, (member, :joints))
+    }
+  }
+
   @watches.insert(0, watch)
 }
 
@@ -109,8 +118,9 @@ simd fn Batch.failing(edit self, screen: Screen, sections: [Section]) -> Mask {
     failing |= splat(-1.0).above(stance.steadiness)
     if failing == every_lane { return failing }
     @solve(screen, watch, stance)
-    for member in watch.members {
-      failing |= @usage(screen, watch, stance, member).surely_over(rounding * stance.heft)
+    error = rounding * stance.heft
+    for (member, extent) in watch.places {
+      failing |= @usage(screen, watch, stance, member, extent).surely_over(error)
       if failing == every_lane { return failing }
     }
   }
@@ -275,15 +285,8 @@ simd fn Batch.share_load(edit self, screen: Screen, watch: Watch, stance: Stance
   }
 }
 
-simd fn Batch.usage(
-  edit self,
-  screen: Screen,
-  watch: Watch,
-  stance: Stance,
-  member: Size,
-) -> Usage {
-  model = screen.model
-  for node in model.design.members[member].nodes {
+inline fn Batch.move(edit self, screen: Screen, watch: Watch, nodes: [Size]) {
+  for node in nodes {
     var movement = @under_loads(watch.effects.movements[node])
     for panel, effects in screen.influence.by_panel() {
       add_effects(edit movement, effects.movements[node], @amounts[panel])
@@ -291,14 +294,31 @@ simd fn Batch.usage(
 
     store(edit @moved[node], movement)
   }
+}
 
+type Extent = whole | joints
+
+simd fn Batch.usage(
+  edit self,
+  screen: Screen,
+  watch: Watch,
+  stance: Stance,
+  member: Size,
+  extent: Extent,
+) -> Usage {
+  model = screen.model
+  nodes = model.design.members[member].nodes
   shape = if screen.influence.members.has(member) { @shape } else { screen.chair.shapes[member] }
   along = model.load_along(member, shape.area(), watch.loads, stance.tilt)
-  usage.of_piece(
-    model.design,
-    model.frame,
-    Piece { member, shape, load: along },
-    @moved,
-    (_, _) => {},
-  )
+  piece = Piece { member, shape, load: along }
+  match extent {
+    :whole => {
+      @move(screen, watch, nodes)
+      usage.of_piece(model.design, model.frame, piece, @moved, (_, _) => {})
+    }
+    :joints => {
+      for ends in [nodes[..2], nodes.last_items(2)] { @move(screen, watch, ends) }
+      usage.of_joints(model.design, model.frame, piece, @moved)
+    }
+  }
 }

@@ -37,14 +37,16 @@ test "a member's usage is the one that a report finds, to within the error allow
   stance = watch.loads.stance(frame, screen.weight.at(batch.shape.area()))
   batch.solve(screen, watch, stance)
   for member, check in checks.members {
-    var expected = check.usage
+    var at_joints = 0.0
     for joint in checks.joints {
-      if joint.member == member { expected = max(expected, joint.usage) }
+      if joint.member == member { at_joints = max(at_joints, joint.usage) }
     }
 
-    found = batch.usage(screen, watch, stance, member)
+    expected = max(check.usage, at_joints)
+    found = batch.usage(screen, watch, stance, member, :whole)
     error = (found.per_newton * stance.heft * batch.contrast(screen)).of[1] * judgment.rounding
     expect error < 0.01 * max(expected, 1.0) and found.worst.of[1] < expected + error
+    expect batch.usage(screen, watch, stance, member, :joints).worst.of[1].is_near(at_joints, error)
 
     // Only a bow that's well within its limit may be left out.
     expect found.worst.of[1] > expected - error or (check.limit == :bow and expected < 0.9)

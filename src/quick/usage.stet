@@ -18,6 +18,8 @@ pub data Usage {
   per_newton: Lanes = zeros,  // About the most that a stray 1 N, anywhere on the chair, adds to it.
 }
 
+Usage is vector
+
 pub inline fn Usage.and_also(self, other: Usage) -> Usage {
   Usage { worst: @worst.max(other.worst), per_newton: @per_newton + other.per_newton }
 }
@@ -69,12 +71,7 @@ pub inline fn of_piece(
     }
   }
 
-  strained = peaks.usage(design, frame, piece, rates).and_also(joints)
-  safe = Usage {
-    worst: strained.worst * design.safety,
-    per_newton: strained.per_newton * design.safety,
-  }
-
+  safe = peaks.usage(design, frame, piece, rates).and_also(joints) * design.safety
   limit = design.bow_limit else return safe
 
   length = frame.lengths[piece.member]
@@ -84,6 +81,21 @@ pub inline fn of_piece(
     worst: bow_squared.sqrt() * (1.0 / limit),
     per_newton: give * (frame.size * length * length / limit),
   })
+}
+
+// The same for just its joints. Only reads the movements of the nodes on its first and last spans.
+pub inline fn of_joints(design: Design, frame: Frame, piece: Piece, moved: [Block]) -> Usage {
+  member = design.members[piece.member]
+  spans = frame.spans_of(piece.member)
+  var joints = Usage {}
+  for side in [1.0, -1.0] {
+    joint = (if side > 0.0 { member.start_joint } else { member.end_joint }) else continue
+    span = spans[if side > 0.0 { 0 } else { spans.size - 1 }]
+    forces = Forces.of(span, Springs.of(span.beam, member.wood, piece.shape), piece.load, moved)
+    joints = joints.and_also(of_joint(joint, piece.shape, forces, side, span.beam, frame.size))
+  }
+
+  joints * design.safety
 }
 
 // Returns 1 / EI for the weaker axis.
