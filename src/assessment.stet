@@ -1,7 +1,6 @@
 // Judges a chair, with one choice of sections, in every load case.
 import ./design { Design }
 import ./frame { Frame }
-import ./lanes { lane_count }
 import ./loading { PointLoad }
 import ./mechanics { Unsolvable }
 import ./stance { Fall, Stance }
@@ -18,13 +17,19 @@ pub data Checks {
 
 pub type CaseResult = stands(Checks) | falls(Fall)
 
+// Half a panel leaves lanes idle, but spreads better over the cores, and each then needs less
+// memory.
+const cases_at_once = 4
+
 pub fn assess(design: Design, frame: Frame, sections: [Section]) -> List<CaseResult> {
   // No case is left out.
-  tested claim if succeeds { result.size == design.cases.size }
+  claim if succeeds { result.size == design.cases.size }
 
   solver = Solver.new(design, frame, sections)
+
+  // Each of these is replaced. Until then it's a result that can't pass.
   var results = List.filled(design.cases.size, CaseResult.falls(:lifts_off))
-  results.parallel_chunks(lane_count, (first, edit panel) => {
+  results.parallel_chunks(cases_at_once, (first, edit panel) => {
     for i, response in solver.solve(design.cases[first..first + panel.size]) {
       panel[i] = match response {
         :falls(fall) => :falls(fall)

@@ -46,9 +46,9 @@ pub spec fn has_own_results(design: Design, frame: Frame, cut: Cut) -> Bool {
 // Gives each group in turn the smallest section that passes, until none of them can get smaller.
 // Returns none if the chair is to be cut as it was drawn.
 pub fn slim(design: Design, frame: Frame) -> Cut? {
-  tested claim if result is some(cut) { keeps_to_stock(design, cut.sections) }
-  tested claim if result is some(cut) { is_confirmed(design, frame, cut.sections) }
-  tested claim if result is some(cut) { has_own_results(design, frame, cut) }
+  claim if result is some(cut) { keeps_to_stock(design, cut.sections) }
+  claim if result is some(cut) { is_confirmed(design, frame, cut.sections) }
+  claim if result is some(cut) { has_own_results(design, frame, cut) }
 
   if design.groups.is_empty() { return none }
   estimated = search(design, frame, is_quick: true)
@@ -66,8 +66,8 @@ fn confirm(design: Design, frame: Frame, sections: [Section]) -> Cut? {
 
 // A quick search goes by estimates wherever they leave no doubt.
 fn search(design: Design, frame: Frame, is_quick: Bool) -> List<Section> {
-  tested claim keeps_to_stock(design, result)
-  tested claim is_quick
+  claim keeps_to_stock(design, result)
+  claim is_quick
     or identical(result, design.drawn_sections())
     or is_confirmed(design, frame, result)
 
@@ -101,7 +101,7 @@ fn search(design: Design, frame: Frame, is_quick: Bool) -> List<Section> {
 // Returns the stock sections that fit inside some group's members. The smallest is first, and of
 // equal areas the deepest.
 fn stock_sections(design: Design) -> List<Section> {
-  tested claim every option in result {
+  claim every option in result {
     design.stock.has(option.width) and design.stock.has(option.depth)
   }
 
@@ -127,7 +127,7 @@ fn stock_sections(design: Design) -> List<Section> {
 
 // Returns the largest section that fits inside each drawn one in the group.
 fn room_in(design: Design, group: [Size]) -> Section {
-  tested claim every i in group {
+  claim every i in group {
     i < design.members.size and result.fits_in(design.members[i].section)
   }
 
@@ -148,8 +148,8 @@ fn smaller_sections(
   sections: [Section],
   group: [Size],
 ) -> List<Section> {
-  tested claim every option in result { stock.has(option) }
-  tested claim every option in result {
+  claim every option in result { stock.has(option) }
+  claim every option in result {
     every i in group { option.fits_in(design.members[i].section) }
   }
 

@@ -78,7 +78,7 @@ fn foot_shifts(frame: Frame, elastic: Elastic, loadings: [List<Wrench>]) -> List
 
 // Returns a response for each case.
 pub fn Solver.solve(self, cases: [Case]) -> List<Response> {
-  tested claim if succeeds { result.size == cases.size }
+  claim if succeeds { result.size == cases.size }
 
   Solver { design, frame, sections, stiffnesses, elastic, .. } = self
   var standing = List<Standing>(), falls = List<Fall?>()
