@@ -81,3 +81,28 @@ test "both searches choose what the plain one does, for the dining chair" {
   expected = plain_slimming.slim(design, frame)
   for is_quick in [true, false] { expect search(design, frame, is_quick) == expected }
 }
+
+test "a size that's within rounding of a limit is decided as the plain search decides it" {
+  // That's the sag of a 20x30 rail with 1000 N on it.
+  sag = 5.0 * 1000.0 * 6.4e7 / (384.0 * 5.4e8) + 50_000.0 / 450_000.0
+  (factor, cut) = each((1.0 + 1e-10, "20x30"), (1.0 - 1e-10, "20x40"))
+  design = stool_with("{loaded}; stock 20 30; bow-limit {sag * factor}")
+  sections = search(design, Frame.new(design), is_quick: true)
+  expect "{sections[4]}" == cut and sections == plain_slimming.slim(design, Frame.new(design))
+}
+
+test "a group that's too large to screen gets the plain search's sizes" {
+  set_time_limit(120s)
+  var design = reader.read_design(samples.dining)
+  design.cases.truncate(1)
+  (design.groups, design.stock) = ([List.filled_by(11, i => i)], [12, 22, 32])
+  sections = search(design, Frame.new(design), is_quick: true)
+  expect sections != design.drawn_sections()
+  expect sections == plain_slimming.slim(design, Frame.new(design))
+}
+
+test "sizes that fail aren't confirmed" {
+  design = stool_with("{loaded}; stock 10")
+  thin = with_section(design.drawn_sections(), [4], Section { width: 10, depth: 10 })
+  expect confirm(design, Frame.new(design), thin) is none
+}

@@ -147,3 +147,10 @@ test "stiffnesses that are too far apart give no answer, and not a wrong one" {
   text = jelly + stool.replace("air 20x40", "jelly 20x40") + "case a\nweight 50 on front back"
   expect responses(reader.read_design(text)) fails Unsolvable {}
 }
+
+test "a case's answer is the same to the bit, whatever is solved beside it" {
+  design = reader.read_design(dining)
+  for i, together in responses(design) {
+    expect responses(Design { ..design, cases: [design.cases[i]] })[0] == together
+  }
+}

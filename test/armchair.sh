@@ -1,0 +1,26 @@
+#!/bin/sh
+# Slims the armchair that the program was tuned on, which tries about 39,000 sizes. What's expected
+# here is what the plain search printed, when it solved the whole chair for each of them.
+set -eu
+awk -v cases=40 -f "$(dirname "$0")/armchair.awk" > armchair.chair
+"$PROGRAM" armchair.chair > out
+
+sed -n '/^Cutting list/,/^$/p' out | awk '$2 == "ash" { print $1, $4 }' | uniq -f 1 > cuts
+diff cuts - <<END
+leg-l 35x44
+post-l 39x24
+side-rail-l 12x33
+low-stretcher-l 8x32
+high-stretcher-l 25x32
+arm-l 33x24
+front-rail 28x61
+back-rail 18x59
+front-stretcher 8x8
+back-stretcher 25x32
+waist-rail 28x45
+crest 12x33
+slat1 8x26
+splat1 10x11
+END
+
+[ "$(cksum < out)" = "262217050 22087" ] || { echo "the rest of the report has changed"; exit 1; }
