@@ -145,7 +145,7 @@ simd fn solve(
     shifts = feet.map(foot => linear(spare[foot.node]))
     while not is_settled {
       floor.find_energy(chair.compliance, shifts)
-      is_settled = floor.settle(cases.lean, stance)
+      is_settled = floor.settle(stance)
     }
   }
 

@@ -14,6 +14,7 @@ pub type Floor {
   pub readonly spares: List<Spare>,
   swirl: Lanes = zeros,
   rounds: Int = 0,
+  open: Lanes = zeros,  // 1 in the lanes whose shares may still change, and 0 in the rest.
 
   // These have an item for each foot. The forces are in the chair's axes.
   first_shares: List<Lanes>,  // The shares before any spare foot takes one.
@@ -81,9 +82,10 @@ pub simd fn Floor.start(edit self, lean: Lean, stance: Stance) -> Bool {
   }
 
   @shares.copy_from(@first_shares)
-  open = undecided(lean, stance)
+  @open = stance.steadiness.if_above(splat(1.0), lean.gap.if_above(zeros, zeros, splat(1.0)), zeros)
+  open = @open.above(zeros)
   if @spares.size == 1 {
-    @give_share(lean, zeros)
+    @give_share(zeros)
   } else if @spares.size > 1 {
     @guess_by_lane(open, stance)
   }
@@ -93,13 +95,8 @@ pub simd fn Floor.start(edit self, lean: Lean, stance: Stance) -> Bool {
   @spares.is_empty() or open == 0
 }
 
-// Returns the lanes in which the chair stands on all of its feet.
-inline fn undecided(lean: Lean, stance: Stance) -> Mask {
-  stance.steadiness.above(splat(1.0)) & ~lean.gap.above(zeros)
-}
-
 // Gives the only spare foot the share nearest to `wanted` with which no foot pulls.
-inline fn Floor.give_share(edit self, lean: Lean, wanted: Lanes) {
+inline fn Floor.give_share(edit self, wanted: Lanes) {
   Spare { feet, gains } = @spares[0]
   var share = wanted
   for i in 0..4 {
@@ -108,9 +105,9 @@ inline fn Floor.give_share(edit self, lean: Lean, wanted: Lanes) {
     if gains[i] < 0.0 { share = share.min(at_zero) }
   }
 
-  share = lean.gap.if_above(zeros, zeros, share)
-  for i in 0..4 {
-    @shares[feet[i]] = @first_shares[feet[i]].plus_scaled(share, gains[i])
+  for i, foot in feet {
+    wanted_here = @first_shares[foot].plus_scaled(share, gains[i])
+    @shares[foot] = @open.if_above(zeros, wanted_here, @shares[foot])
   }
 }
 
@@ -218,31 +215,35 @@ pub simd fn Floor.find_energy(edit self, compliance: Compliance, under_loads: [V
   }
 }
 
-// Takes the shares of least energy, and returns whether the pushes still suit them. Where
-// supports.floor_forces would stop before they do, this leaves NaNs.
-pub simd fn Floor.settle(edit self, lean: Lean, stance: Stance) -> Bool {
-  open = undecided(lean, stance)
+// Does one round of supports.floor_forces, and stops each lane where that would. Returns true once
+// they've all stopped, and the pushes are still those that the last energy was found for.
+pub simd fn Floor.settle(edit self, stance: Stance) -> Bool {
+  open = @open.above(zeros)
+  if open == 0 { return true }
   if @spares.size == 1 {
-    @give_share(lean, -@linear[0] / @quadratic[0])
+    @give_share(-@linear[0] / @quadratic[0])
   } else {
     @search_by_lane(open, stance)
   }
 
-  swirl = @needed_swirl(stance)
-  change = (swirl - @swirl).squared()
-  allowed = stance.force.length_squared() * (settled * settled)
-  at_worst = change * @reach_squared(stance)
-  unsettled = at_worst.above(allowed) & open
-  if unsettled == 0 { return true }
-
-  // That function only watches the first foot, which may be too near the center to show a change.
+  (swirl, push) = (copy @swirl, copy @pushes[0])
+  @set_swirl(stance, @needed_swirl(stance))
+  change = (@pushes[0] - push).length_squared() / @pushes[0].length_squared()
+  @open = change.if_above(splat(settled * settled), @open, zeros)
   @rounds += 1
-  is_seen = (change * stance.offset(@footprint.feet[0].at).length_squared()).above(allowed * 4.0)
-  if @rounds == max_rounds or at_worst.above(allowed * 1e3) & open & ~is_seen != 0 {
-    @shares.fill(splat(F64.nan()))
-    return true
+  if @rounds == max_rounds {
+    @open = zeros
+    for edit share in @shares {
+      share = change.if_above(splat(swinging * swinging), splat(F64.nan()), share)
+    }
   }
 
-  @set_swirl(stance, swirl)
-  false
+  moved = (@swirl - swirl).squared() * @reach_squared(stance)
+  @open.above(zeros) == 0
+    and moved.above(stance.force.length_squared() * (rounding * rounding)) == 0
 }
+
+// These are parts of a push. One that still changes by `swinging` in the last round may have
+// magnified its rounding in every round, so its lane is left with NaNs.
+const swinging = 1e-2
+const rounding = 1e-13

@@ -32,7 +32,7 @@ test "the feet get the forces that the report gives them" (seed: u32) {
   var floor = Floor.new(frame.footprint), is_settled = floor.start(loading.lean, stance)
   while not is_settled {
     floor.find_energy(compliance, shifts.map(shift => Vecs.of(shift, splat(1.0))))
-    is_settled = floor.settle(loading.lean, stance)
+    is_settled = floor.settle(stance)
   }
 
   var expected = List.filled(design.nodes.size, mechanics.zero)

@@ -272,7 +272,7 @@ simd fn Batch.share_load(edit self, screen: Screen, watch: Watch, stance: Stance
       }
     }
 
-    if @floor.settle(watch.loads.lean, stance) { break }
+    if @floor.settle(stance) { break }
   }
 
   for row, spare in @floor.spares {

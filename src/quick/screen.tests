@@ -6,6 +6,16 @@ import ../timber { with_section }
 
 test "a member's usage is the one that a report finds, to within the error allowed" (seed: u32) {
   set_time_limit(120s)
+  expect_usages_of_report(seed)
+}
+
+test "so it is when the floor's forces are still settling in the last round" {
+  expect_usages_of_report(3_657_889_132)
+}
+
+test "so it is when the stiffness changes a millionfold" { expect_usages_of_report(64) }
+
+fn expect_usages_of_report(seed: u32) {
   var rng = random.new(seed)
   design = samples.any_chair(edit rng, 1)
   frame = Frame.new(design)
@@ -44,8 +54,9 @@ test "a member's usage is the one that a report finds, to within the error allow
 
     expected = max(check.usage, at_joints)
     found = batch.usage(screen, watch, stance, member, :whole)
-    error = (found.per_newton * stance.heft * batch.contrast(screen)).of[1] * judgment.rounding
-    expect error < 0.01 * max(expected, 1.0) and found.worst.of[1] < expected + error
+    allowed = (found.per_newton * stance.heft * batch.contrast(screen)).of[1] * judgment.rounding
+    error = min(allowed, 1e-4 * max(expected, 1.0))
+    expect found.worst.of[1] < expected + error
     expect batch.usage(screen, watch, stance, member, :joints).worst.of[1].is_near(at_joints, error)
 
     // Only a bow that's well within its limit may be left out.
