@@ -55,25 +55,43 @@ buckling of the frame as a whole, so choose a safety factor that covers those.
 **Proved,** for every run that gets as far as a report:
 - Each size that's suggested has a width and a depth from your stock list, neither larger than you
   drew, and is for a member on a `slim` line.
-- A cutting list is only made from sizes with which the whole chair, solved again, passes every case.
+- A cutting list is only made from sizes with which the whole chair, solved again, passes every case,
+  and it's given the results of that solve.
 - The chair as drawn passes just when its frame was found stable, no case was found to fall, and no
   margin that was worked out is negative. Working those out is only tested, and so are reading the
   file, and turning the results into the report and the exit code.
 
-**Checked on every solve:** the floor's forces balance the loads, no foot pulls, and the forces at
-each node balance, all to a millionth of the loads. If they don't for the chair as drawn, there's no
-report, and if they don't for a smaller size, it isn't suggested.
+**Checked on every run,** for the chair as drawn and as cut: the floor's forces balance the loads, no
+foot pulls, and the forces at each node balance, all to a millionth of the loads. If they don't for
+the chair as drawn, there's no report, and if they don't for smaller sizes, those aren't suggested.
 
 **Only tested:**
 - The SIMD factoring, against plain elimination.
 - The forces, against handbook cases, and under vertical loads against a separate textbook solver.
 - Finding frames that can move freely, against exact arithmetic on random pinned frames.
 - Stresses, buckling, joint margins, tipping and leaning, against cases worked by hand.
+- That the quick search chooses the sizes that a full solve of every trial would, against that plain
+  search. A slip there could suggest other sizes, or none, but never ones that fail.
 - That no one `slim` line could use less wood. A better choice for several at once may exist.
 
 ## Speed
 
-Each set of sizes takes one Cholesky factoring, in 8 by 8 tiles, and the cases are solved eight at a
-time in vector lanes. Sizes are tried on all cores. On four cores the example takes 0.02 s, or 0.2 s
-with 70 stock sizes. A frame of 1,100 nodes and 100 feet, with 17 cases and no slimming, takes 0.8 s
-and 85 MB.
+A report takes one Cholesky factoring, in 8 by 8 tiles, and its cases are solved side by side in
+vector lanes. The search for slimmer sizes, in src/quick/, spends as little as it can on each size:
+
+1. Balance alone rules out legs that would buckle (legs.stet).
+2. A screen tries eight sizes at once. It solves only for the members that change, and looks only at
+   the cases and members in which other sizes have failed (screen.stet).
+3. A size that's left gets the whole chair factored again, and is only accepted if it balances and
+   passes in every case (estimate.stet).
+4. If rounding could decide that, it gets a report's full solve. So do the final sizes, and if those
+   were to fail, the search would start over with full solves alone.
+
+| On four cores with AVX-512 | Time | Memory |
+|-|-|-|
+| The example | 2 ms | 4 MB |
+| The armchair of test/armchair.awk, with 40 cases and about 39,000 sizes to try | 30 ms | 7 MB |
+| The same on six feet, which takes a search for the floor's forces | 150 ms | 8 MB |
+| A frame of 1,100 nodes and 100 feet, with 17 cases and no slimming | 170 ms | 40 MB |
+
+With only AVX2 the armchair takes about twice as long.
