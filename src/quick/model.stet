@@ -1,8 +1,7 @@
 // What the quick checks work out once for a design, and once for each choice of sections.
-import arrays
 import ../design { Design }
 import ../frame { Frame, Span }
-import ../lanes { Lanes, Vecs, by_lane, lane_count, splat, zeros }
+import ../lanes { Lanes, Vecs, lane_count, splat, zeros }
 import ../mechanics { freedoms, gravity }
 import ../supports { Compliance }
 import ../timber { Section }
@@ -24,7 +23,9 @@ pub fn Model.new(design: Design, frame: Frame) -> Model {
   pattern = Pattern.new(frame.positions.size, edges, frame.anchor, feet)
   links = frame.spans.map(span => pattern.link(span.start, span.end))
   panels = List.filled_by(design.cases.size.ceil_div(lane_count), panel => {
-    Cases.of(design, frame, arrays.filled_by(lane => case_in(design, panel, lane)))
+    var chosen: [Size; lane_count] = [0; lane_count]
+    for lane in 0..lane_count { chosen[lane] = case_in(design, panel, lane) }
+    Cases.of(design, frame, chosen)
   })
 
   Model { design, frame, pattern, panels, links }
@@ -55,7 +56,13 @@ pub fn Model.chair(self, sections: [Section]) -> Chair? {
   Chair { shapes, factor, compliance }
 }
 
-const identity: Block = arrays.filled_by(row => by_lane(lane => F64(Int(lane == row))))
+const identity = identity_block()
+
+fn identity_block() -> Block {
+  var block = zero_block
+  for row in 0..freedoms { block[row].of[row] = 1.0 }
+  block
+}
 
 simd fn Model.assemble(self, shapes: [Shape]) -> List<Block> {
   var blocks = List.filled_by(@pattern.block_count(), _ => sparse.load(zero_block))
