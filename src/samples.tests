@@ -49,7 +49,7 @@ fn any_size(edit rng: random.Rng) -> Text { "{rng.between(22, 45)}x{rng.between(
 
 // Returns a crooked stool on three to five legs, some of whose stretchers are pinned. Its strengths
 // vary so widely that any of the limits may be the first to be reached.
-pub fn any_chair(edit rng: random.Rng, case_count: Size) -> Design {
+pub fn any_chair(edit rng: random.Rng, case_count: Size, most_legs: Int = 5) -> Design {
   var text = "wood w elasticity={around(edit rng, 12e3)} rigidity={around(edit rng, 900.0)} "
     + "bending={around(edit rng, 100.0)} crushing={around(edit rng, 50.0)} "
     + "shear={around(edit rng, 9.0)} density={around(edit rng, 900.0)}\nsafety 1.5\n"
@@ -57,7 +57,7 @@ pub fn any_chair(edit rng: random.Rng, case_count: Size) -> Design {
     + "pin bolt size=20x20 twist=90 pull={around(edit rng, 3000.0)} shear=4000\n"
   if rng.chance(0.6) { text.add("bow-limit {around(edit rng, 4.0)}\n") }
 
-  legs = rng.between(3, 5)
+  legs = rng.between(3, most_legs)
   for leg in 0..legs {
     for (name, z) in [("foot", 0.0), ("knee", 150.0), ("top", 450.0), ("rim", 470.0)] {
       angle = math.tau * (F64(leg) + (if name == "rim" { 0.5 } else { 0.0 })) / F64(legs)

@@ -2,6 +2,7 @@ import random
 import ./reader
 import ./samples { dining, stool, stool_with }
 import ./textbook
+import ./textbook_floor
 
 fn responses(design: Design) -> List<Response> {
   (frame, sections) = (Frame.new(design), design.drawn_sections())
@@ -107,16 +108,49 @@ test "a crooked chair has the textbook solver's forces in every span" (seed: u32
 
   solution = solution_of(design)
   expect solution.supports.all(support => support.force.z > 0.0)
-  for i, expected in textbook.end_forces(design) {
+  expect_end_forces(solution, textbook.end_forces(design), within: 1e-5)
+}
+
+// `within` is in newtons. A moment gets that at the end of a meter.
+fn expect_end_forces(solution: Solution, end_forces: textbook.Rows, within: F64) {
+  for i, expected in end_forces {
     forces = solution.forces[i]
-    expect forces.tension.start.is_near(-expected[0], 1e-5)
-    expect forces.tension.end.is_near(expected[6], 1e-5)
-    expect forces.torque.is_near(expected[9], 1e-2)
-    expect forces.wide.start.is_near(expected[5], 1e-2)
-    expect forces.wide.end.is_near(-expected[11], 1e-2)
-    expect forces.deep.start.is_near(-expected[4], 1e-2)
-    expect forces.deep.end.is_near(expected[10], 1e-2)
+    expect forces.tension.start.is_near(-expected[0], within)
+    expect forces.tension.end.is_near(expected[6], within)
+    expect forces.torque.is_near(expected[9], 1e3 * within)
+    expect forces.wide.start.is_near(expected[5], 1e3 * within)
+    expect forces.wide.end.is_near(-expected[11], 1e3 * within)
+    expect forces.deep.start.is_near(-expected[4], 1e3 * within)
+    expect forces.deep.end.is_near(expected[10], 1e3 * within)
   }
+}
+
+// Compares whether it stands, its tilt, the floor's forces and each span's, in every case.
+fn expect_textbook_answers(design: Design) {
+  for i, response in responses(design) {
+    answer = textbook_floor.answer(design, design.cases[i])
+    expect (response is :stands(_)) == (answer is not none)
+    (:stands(solution), some(expected)) = (response, answer) else continue
+    within = 1e-7 * solution.stance.resultant.force.length()
+    expect solution.stance.tilt.degrees().is_near(expected.degrees, 1e-9)
+    for k, foot in solution.stance.feet {
+      expect (solution.supports[k].force - expected.floor[foot.node]).length() < within
+    }
+
+    expect_end_forces(solution, expected.end_forces, within)
+  }
+}
+
+test "the dining chair has the textbook's answers, pushed, shoved and leaning" {
+  expect_textbook_answers(reader.read_design(dining))
+}
+
+test "so has a crooked chair that leans, or has up to seven feet under weights" (seed: u32) {
+  set_time_limit(120s)
+  var rng = random.new(seed), design = samples.any_chair(edit rng, 2, most_legs: 7)
+  design.cases[0].lean = (0, 4)
+  design.cases[1].loads.retain(load => load.force.x == 0.0)
+  expect_textbook_answers(design)
 }
 
 test "under weights alone, the feet that carry load stay level with each other" (seed: u32) {

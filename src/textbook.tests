@@ -1,10 +1,9 @@
 // A plain frame solver to compare with, which calls none of the program's mechanics. It uses the
-// textbook's 12 by 12 matrix for each span, holds the feet on the floor directly, and eliminates
-// one dense matrix. It only takes vertical loads, and assumes that no foot lifts.
-import ./design { Design, Member }
-import ./mechanics { Vec }
+// textbook's 12 by 12 matrix for each span, and eliminates one dense matrix.
+import ./design { Case, Design, Member }
+import ./mechanics { Vec, vec }
 
-type Rows = List<List<F64>>
+pub type Rows = List<List<F64>>
 
 // A span's matrix, in its own axes. The last column has the forces that hold its ends still.
 data Element { rows: Rows, axes: [Vec; 3], freedoms: List<Int> }
@@ -70,21 +69,33 @@ fn pivot_on(edit rows: Rows, k: Int) {
   }
 }
 
-fn elements(design: Design) -> List<Element> {
+// Returns the load on each millimeter of a member, with its own weight.
+pub fn spread_load(design: Design, case: Case, index: Size) -> Vec {
+  member = design.members[index]
+  area = F64(member.section.width * member.section.depth)
+  var total = vec(0.0, 0.0, -9.80665 * member.wood.density * area), length = 0.0
+  for i in 1..member.nodes.size {
+    length += (design.nodes[member.nodes[i]].at - design.nodes[member.nodes[i - 1]].at).length()
+  }
+
+  for load in case.loads {
+    if load.on == :member(index) { total += load.force / length }
+  }
+
+  total
+}
+
+fn elements(design: Design, case: Case) -> List<Element> {
   var all = List<Element>()
   for index, member in design.members {
-    var weight = -9.80665 * member.wood.density * F64(member.section.width * member.section.depth)
-    for load in design.cases[0].loads {
-      if load.on == :member(index) { weight += load.force.z / design.length_of(member) }
-    }
-
+    load = spread_load(design, case, index)
     for i in 1..member.nodes.size {
       (a, b) = (member.nodes[i - 1], member.nodes[i])
       run = design.nodes[b].at - design.nodes[a].at
       x = run.normalize_or_zero()
       z = (member.depth_direction - x * x.dot(member.depth_direction)).normalize_or_zero()
       y = z.cross(x)
-      var rows = local_matrix(member, run.length(), [weight * x.z, weight * y.z, weight * z.z])
+      var rows = local_matrix(member, run.length(), [load.dot(x), load.dot(y), load.dot(z)])
       for (is_end, joint, released) in [
         (i == 1, member.start_joint, [4, 5]),
         (i == member.nodes.size - 1, member.end_joint, [10, 11]),
@@ -112,12 +123,14 @@ fn Element.each_part(self, local: Int, visit: fn(Int, F64)) {
   }
 }
 
-// Returns each span's twelve end forces in its own axes, for the design's first case. Nodes 0 and 1
-// have to be feet with different x.
-pub fn end_forces(design: Design) -> Rows {
+// A frame that's been solved for a case's loads, and for 1 N along each of some freedoms. Node i's
+// freedoms are the six from 6 × i.
+pub type Solved { spans: List<Element>, rows: Rows }
+
+pub fn Solved.new(design: Design, case: Case, held: [Int], pushed: [Int]) -> Solved {
   size = 6 * design.nodes.size
-  spans = elements(design)
-  var rows = List.filled(size, List.filled(size + 1, 0.0))
+  spans = elements(design, case)
+  var rows = List.filled(size, List.filled(size + 1 + pushed.size, 0.0))
   for span in spans {
     for i in 0..12 {
       span.each_part(i, (row, a) => {
@@ -129,28 +142,50 @@ pub fn end_forces(design: Design) -> Rows {
     }
   }
 
-  for load in design.cases[0].loads {
-    if load.on is :node(node) { rows[6 * node + 2][size] += load.force.z }
+  for load in case.loads {
+    :node(node) = load.on else continue
+    for axis in 0..3 { rows[6 * node + axis][size] += load.force.component(axis) }
   }
 
+  for i, k in pushed { rows[k][size + 1 + i] = 1.0 }
+  for k in held {
+    rows[k].fill(0.0)
+    rows[k][k] = 1.0
+  }
+
+  for k in 0..size { pivot_on(edit rows, k) }
+  Solved { spans, rows }
+}
+
+// Returns how far a freedom moves under the case's loads, with a force along each pushed one.
+pub fn Solved.movement(self, freedom: Int, pushes: [F64]) -> F64 {
+  (row, size) = (@rows[freedom], @rows.size)
+  var total = row[size]
+  for i, push in pushes { total += push * row[size + 1 + i] }
+  total / row[freedom]
+}
+
+// Returns each span's twelve end forces, in its own axes.
+pub fn Solved.end_forces(self, pushes: [F64]) -> Rows {
+  moved = List.filled_by(@rows.size, k => @movement(k, pushes))
+  @spans.map(span => span.rows.map(row => {
+    var force = row[12]
+    for j in 0..12 {
+      span.each_part(j, (k, part) => { force += row[j] * part * moved[k] })
+    }
+
+    force
+  }))
+}
+
+// Returns the end forces in the design's first case, with the feet held on the floor directly. The
+// loads have to be vertical and lift no foot, and nodes 0 and 1 have to be feet with different x.
+pub fn end_forces(design: Design) -> Rows {
   // The feet can slide. Three more holds, which carry nothing, keep the whole chair from drifting.
   var held: List<Int> = [0, 1, 7]
   for i, node in design.nodes {
     if node.at.z == 0.0 { held.push(6 * i + 2) }
   }
 
-  for k in held {
-    rows[k] = List.filled_by(size + 1, column => if column == k { 1.0 } else { 0.0 })
-  }
-
-  for k in 0..size { pivot_on(edit rows, k) }
-
-  spans.map(span => span.rows.map(row => {
-    var force = row[12]
-    for j in 0..12 {
-      span.each_part(j, (k, part) => { force += row[j] * part * rows[k][size] / rows[k][k] })
-    }
-
-    force
-  }))
+  Solved.new(design, design.cases[0], held, []).end_forces([])
 }
