@@ -6,7 +6,10 @@ SPEC.md is a brief, so these were decided here. The owner may want them otherwis
 - **What holds a chair up on two legs?** The sitter's balance. A case that says `lean` tilts the
   chair until its loads balance over those two feet, and isn't reported as unstable for that.
 - **How well does the floor grip?** Just enough. It never holds a foot down or keeps the legs from
-  spreading, and each foot takes sideways load in proportion to the weight on it.
+  spreading, and each foot takes sideways load in proportion to the weight on it. Four or more feet
+  share the weight so as to leave the least energy in the frame.
+- **What if a chair has two ways to rest?** A hard twist can give it those, if its feet aren't on
+  one circle. Only the one that's found first is checked.
 - **Is a joint as strong on a slimmer rail?** No. Its ratings are for a stated size, and shrink
   with the member. They never grow, and don't follow the size of the piece with the mortise.
 - **Is the stock a list of sections or of dimensions?** Of dimensions: any two make a section.
@@ -38,4 +41,5 @@ SPEC.md is a brief, so these were decided here. The owner may want them otherwis
 - A lean fails if the load is already beyond the two feet, lands outside them sideways, or would only
   balance with part of the chair in the floor. Its two feet can't have others on both sides.
 - Of two sections with the same area, the deeper is tried first.
+- If the floor's forces never settle, the file is refused as one that can't be solved accurately.
 - Two nodes can't be in the same place, every node needs a member, and a file needs a case.

@@ -97,6 +97,8 @@ pub inline fn Vecs.dot(self, b: Vecs) -> Lanes {
 
 pub inline fn Vecs.length_squared(self) -> Lanes { @dot(self) }
 
+pub inline fn Vecs.is_zero(self) -> Bool { @length_squared().above(zeros) == 0 }
+
 pub inline fn Vecs.cross(self, b: Vec) -> Vecs {
   Vecs {
     x: (@y * b.z).plus_scaled(-@z, b.y),

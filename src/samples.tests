@@ -1,7 +1,8 @@
 // Chairs for the tests of several modules.
 import math
 import random
-import ./design { Design }
+import ./design { Design, Load }
+import ./mechanics { up, vec }
 import ./reader
 import ./timber { Section }
 
@@ -91,6 +92,36 @@ pub fn any_chair(edit rng: random.Rng, case_count: Size, most_legs: Int = 5) -> 
 
   for _ in 0..4 { text.add("stock {rng.between(5, 36)}\n") }
   reader.read_design("{text}slim tie0 tie1\nslim rail0\nslim{leg_names}\nslim rail1 rail2\n")
+}
+
+// Returns such a stool on up to seven legs, which are splayed or tucked in so far that the feet are
+// nowhere near a circle. Each case twists it too, and some press on a foot.
+pub fn awkward_chair(edit rng: random.Rng, case_count: Size, twisting: F64 = 0.1) -> Design {
+  var design = any_chair(edit rng, case_count, most_legs: 7)
+  for edit node in design.nodes {
+    if node.is_foot() { node.at = node.at * (0.6 + 0.7 * rng.float()) }
+  }
+
+  // Each leg has four nodes, of which the first is its foot and the third is its top.
+  legs = design.nodes.size / 4
+  for i in 0..case_count {
+    twist = twisting * design.cases[i].loads.sum(load => load.force.length()) * rng.normal()
+    for top in [2, 4 * (legs / 2) + 2] {
+      force = up.cross(design.nodes[top].at) * (twist / 300.0)
+      design.cases[i].loads.push(Load { on: :node(top), force })
+    }
+
+    if rng.chance(0.2) {
+      force = vec(rng.normal(), rng.normal(), rng.normal()) * twist
+      design.cases[i].loads.push(Load { on: :node(4 * rng.below(legs)), force })
+    }
+
+    if design.cases[i].lean is some((a, b)) and design.inward_from(a, b) is none {
+      design.cases[i].lean = none
+    }
+  }
+
+  design
 }
 
 // Returns sections that fit in the drawn ones.

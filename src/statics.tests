@@ -131,14 +131,18 @@ fn expect_textbook_answers(design: Design) {
     answer = textbook_floor.answer(design, design.cases[i])
     expect (response is :stands(_)) == (answer is not none)
     (:stands(solution), some(expected)) = (response, answer) else continue
-    within = 1e-7 * solution.stance.resultant.force.length()
-    expect solution.stance.tilt.degrees().is_near(expected.degrees, 1e-9)
-    for k, foot in solution.stance.feet {
-      expect (solution.supports[k].force - expected.floor[foot.node]).length() < within
-    }
-
-    expect_end_forces(solution, expected.end_forces, within)
+    expect_answer(solution, expected)
   }
+}
+
+fn expect_answer(solution: Solution, expected: textbook_floor.Answer) {
+  within = 1e-7 * solution.stance.resultant.force.length()
+  expect solution.stance.tilt.degrees().is_near(expected.degrees, 1e-9)
+  for k, foot in solution.stance.feet {
+    expect (solution.supports[k].force - expected.floor[foot.node]).length() < within
+  }
+
+  expect_end_forces(solution, expected.end_forces, within)
 }
 
 test "the dining chair has the textbook's answers, pushed, shoved and leaning" {
@@ -151,6 +155,56 @@ test "so has a crooked chair that leans, or has up to seven feet under weights" 
   design.cases[0].lean = (0, 4)
   design.cases[1].loads.retain(load => load.force.x == 0.0)
   expect_textbook_answers(design)
+}
+
+fn awkward(seed: u32, twisting: F64 = 0.1) -> Design {
+  var rng = random.new(seed)
+  samples.awkward_chair(edit rng, 1, twisting)
+}
+
+test "so has a crooked chair that's pushed and twisted, on three to seven feet" {
+  set_time_limit(120s)
+  expect_textbook_answers(awkward(u32(each(0..40))))
+}
+
+test "so has one whose shares take many rounds, or swing to and fro" {
+  set_time_limit(120s)
+  expect_textbook_answers(each(awkward(1810), awkward(3388), awkward(1286, twisting: 0.3)))
+}
+
+// A hard twist can leave a chair two ways to rest, and then two searches may each find one. So this
+// one starts the textbook's from the program's shares.
+fn expect_at_rest(design: Design) {
+  :stands(solution) = responses(design)[0] else {
+    expect textbook_floor.answer(design, design.cases[0]) is none
+    return
+  }
+
+  shares = solution.supports.map(support => support.force.z / -solution.stance.resultant.force.z)
+  expected = textbook_floor.answer(design, design.cases[0], shares) else panic("it stands")
+  expect_answer(solution, expected)
+}
+
+test "no shift of the load among the feet would leave less energy in the frame" (seed: u32) {
+  set_time_limit(120s)
+  expect_at_rest(awkward(seed))
+}
+
+test "nor would one for a chair that has two ways to rest" {
+  set_time_limit(120s)
+  expect_at_rest(awkward(each(31_828, 10_573, 12_047, 17_375, 25_855)))
+}
+
+test "the order of the nodes changes nothing when uneven feet resist a twist" (seed: u32) {
+  (frame, _) = dining.replace("foot-fl    0   0", "foot-fl -80 -90").cut_text("\ncase")
+  var rng = random.new(seed), nodes = frame.lines().filter(line => line.starts_with("node"))
+  rest = frame.lines().filter(line => not line.starts_with("node")).join("\n")
+    + "\ncase twist\nweight 110 on side-rail-l side-rail-r\n"
+    + "force 0 200 0 on seat-fl\nforce 0 -200 0 on seat-fr"
+  before = solution_of(reader.read_design("{nodes.join("\n")}\n{rest}"))
+  rng.shuffle(edit nodes)
+  after = solution_of(reader.read_design("{nodes.join("\n")}\n{rest}"))
+  for i, forces in before.forces { expect (forces.deep - after.forces[i].deep).peak() < 0.01 }
 }
 
 test "under weights alone, the feet that carry load stay level with each other" (seed: u32) {

@@ -9,8 +9,8 @@ import ./textbook { Rows, Solved }
 // `floor` has the floor's force on each node.
 pub data Answer { degrees: F64, floor: List<Vec>, end_forces: Rows }
 
-// Returns none if the chair falls.
-pub fn answer(drawn: Design, case: Case) -> Answer? {
+// Returns none if the chair falls. `start` has shares for the search to begin from.
+pub fn answer(drawn: Design, case: Case, start: List<F64>? = none) -> Answer? {
   var design = copy drawn, angle = 0.0
   var feet = List<Size>.filled_by(drawn.nodes.size, i => i).filter(i => drawn.nodes[i].at.z == 0.0)
   if case.lean is some((a, b)) {
@@ -28,7 +28,7 @@ pub fn answer(drawn: Design, case: Case) -> Answer? {
   solved = Solved.new(design, case, [0, 1, 2, 3, 4, 5], freedoms)
   arms = feet.map(foot => design.nodes[foot].at - center)
   footing = Footing { solved, freedoms, arms, force, twist: twist.z }
-  pushes = footing.pushes(footing.least_energy(try first_shares(arms)))
+  pushes = footing.pushes(footing.least_energy(try (start else first_shares(arms))))
 
   var floor = List.filled(design.nodes.size, vec(0.0, 0.0, 0.0))
   for i, foot in feet {

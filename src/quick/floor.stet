@@ -6,12 +6,13 @@
 import ../contact { Energy }
 import ../footprint { Footprint }
 import ../lanes { Lanes, Mask, Vecs, lane_count, splat, zeros }
-import ../supports { Compliance, max_rounds, settled }
+import ../supports { Compliance, full_rounds, settled }
 import ./cases { Lean, Stance }
 
 pub type Floor {
   footprint: Footprint,
   pub readonly spares: List<Spare>,
+  is_round: Bool,  // The feet are on a circle, so the swirl is the same however they share.
   swirl: Lanes = zeros,
   rounds: Int = 0,
   open: Lanes = zeros,  // 1 in the lanes whose shares may still change, and 0 in the rest.
@@ -20,7 +21,13 @@ pub type Floor {
   first_shares: List<Lanes>,  // The shares before any spare foot takes one.
   shares: List<Lanes>,
   pushes: List<Vecs>,  // The force for a share of 1.
+  twists: List<Vecs>,  // The part of the force that resists the yaw.
   shifts: List<Vecs>,
+
+  // The forces for shares that are near the present ones: before any spare foot takes a share, and
+  // what each foot gains when one does. That has a row for each spare foot.
+  first_forces: List<Vecs>,
+  gains: List<Vecs>,
 
   // The energy, as a contact.Energy has it, in terms of the spare feet's shares. Only the lower
   // triangle of `quadratic` is used.
@@ -28,26 +35,38 @@ pub type Floor {
   pub quadratic: List<Lanes>,
 }
 
-// The spare foot and then the tripod, and what they gain when it takes a share of 1.
-pub data Spare { feet: [Size; 4], gains: [F64; 4] }
+// The spare foot and then the tripod, and what they gain when it takes a share of 1. The spread
+// then grows by `widening`, which is zero for a foot that's on the tripod's circle.
+pub data Spare { feet: [Size; 4], gains: [F64; 4], widening: F64 }
 
 pub fn Floor.new(footprint: Footprint) -> Floor {
   [a, b, c, ..] = footprint.corners else panic("an outline has at least three corners")
-  var spares = List<Spare>()
+  var spares = List<Spare>(), is_round = true
   for index, foot in footprint.feet {
     if [a, b, c].has(index) { continue }
     lost = tripod_shares(footprint, Vecs { x: splat(foot.at.x), y: splat(foot.at.y) })
     gains = [1.0, -lost[0].of[0], -lost[1].of[0], -lost[2].of[0]]
-    spares.push(Spare { feet: [index, a, b, c], gains })
+    var widening = 0.0, size = 0.0
+    for i, other in [index, a, b, c] {
+      part = gains[i] * (footprint.feet[other].at - foot.at).length_squared()
+      (widening, size) = (widening + part, size + part.abs())
+    }
+
+    if widening.abs() > rounding * size { is_round = false }
+    spares.push(Spare { feet: [index, a, b, c], gains, widening })
   }
 
   count = footprint.feet.size
   Floor {
     footprint,
+    is_round,
     first_shares: List.filled(count, zeros),
     shares: List.filled(count, zeros),
     pushes: List.filled(count, Vecs {}),
+    twists: List.filled(count, Vecs {}),
     shifts: List.filled(count, Vecs {}),
+    first_forces: List.filled(count, Vecs {}),
+    gains: List.filled(spares.size * count, Vecs {}),
     linear: List.filled(spares.size, zeros),
     quadratic: List.filled(spares.size * spares.size, zeros),
     spares,
@@ -91,13 +110,13 @@ pub simd fn Floor.start(edit self, lean: Lean, stance: Stance) -> Bool {
   }
 
   @rounds = 0
-  @set_swirl(stance, @needed_swirl(stance))
+  _ = @set_forces(stance)
   @spares.is_empty() or open == 0
 }
 
 // Gives the only spare foot the share nearest to `wanted` with which no foot pulls.
 inline fn Floor.give_share(edit self, wanted: Lanes) {
-  Spare { feet, gains } = @spares[0]
+  Spare { feet, gains, .. } = @spares[0]
   var share = wanted
   for i in 0..4 {
     at_zero = @first_shares[feet[i]] * (-1.0 / gains[i])
@@ -155,46 +174,73 @@ inline fn Floor.reach_squared(self, stance: Stance) -> Lanes {
   farthest
 }
 
-inline fn Floor.needed_swirl(self, stance: Stance) -> Lanes {
-  var spread = zeros
-  for index, foot in @footprint.feet {
+// Sets the swirl and the forces for the present shares. Returns the square of the twists' change.
+simd fn Floor.set_forces(edit self, stance: Stance) -> Lanes {
+  feet = @footprint.feet
+  var spread = zeros, change = zeros
+  for index, foot in feet {
     spread = spread.plus_product(@shares[index], stance.offset(foot.at).length_squared())
   }
 
   negligible = stance.force.length_squared() * @reach_squared(stance) * (settled * settled)
-  stance.yaw.squared().if_above(negligible, stance.yaw / spread, zeros)
+  @swirl = stance.yaw.squared().if_above(negligible, stance.yaw / spread, zeros)
+  for index, foot in feet {
+    from_center = stance.offset(foot.at)
+    around = Vecs { x: from_center.y * @swirl, y: -from_center.x * @swirl }
+    @pushes[index] = stance.tilt.force_on_chair(around - stance.force)
+    @first_forces[index] = @pushes[index].scaled(@first_shares[index])
+    if @is_round { continue }
+    twist = around.scaled(@shares[index])
+    change += (twist - @twists[index]).length_squared()
+    @twists[index] = twist
+  }
+
+  if not @is_round { @gains.fill(Vecs {}) }
+  for row, spare in @spares {
+    for i, foot in spare.feet {
+      @gains[row * feet.size + foot] = @pushes[foot] * spare.gains[i]
+    }
+  }
+
+  if not @is_round { @add_twists(spread) }
+  change
 }
 
-inline fn Floor.set_swirl(edit self, stance: Stance, swirl: Lanes) {
-  @swirl = swirl
-  for index, foot in @footprint.feet {
-    from_center = stance.offset(foot.at)
-    in_room = Vecs { x: from_center.y * swirl, y: -from_center.x * swirl } - stance.force
-    @pushes[index] = stance.tilt.force_on_chair(in_room)
+// A wider spread needs less of each twist. A lane that leans keeps its shares, so it's left alone.
+inline fn Floor.add_twists(edit self, spread: Lanes) {
+  count = @twists.size
+  per_spread = @swirl.abs().if_above(zeros, spread.inverse(), zeros)
+  var taken = zeros
+  for row, spare in @spares {
+    shrinking = per_spread * spare.widening
+    taken += shrinking * (@shares[spare.feet[0]] - @first_shares[spare.feet[0]])
+    for foot, twist in @twists { @gains[row * count + foot] -= twist.scaled(shrinking) }
   }
+
+  for foot, twist in @twists { @first_forces[foot] += twist.scaled(taken) }
 }
 
 // A foot's force before any spare foot takes a share, and its force in the end.
-pub inline fn Floor.first_force(self, foot: Size) -> Vecs {
-  @pushes[foot].scaled(@first_shares[foot])
-}
+pub inline fn Floor.first_force(self, foot: Size) -> read Vecs { @first_forces[foot] }
 
 pub inline fn Floor.force(self, foot: Size) -> Vecs { @pushes[foot].scaled(@shares[foot]) }
 
-// What `spare.feet[i]` gains when the spare foot takes a share of 1.
-pub inline fn Floor.gain(self, spare: Spare, i: Size) -> Vecs {
-  @pushes[spare.feet[i]] * spare.gains[i]
+// What each foot gains when this one of the spare feet takes a share of 1.
+pub inline fn Floor.gains_from(self, spare: Size) -> [Vecs] {
+  count = @shares.size
+  @gains[spare * count..spare * count + count]
 }
 
 pub inline fn Floor.share(self, spare: Spare) -> Lanes { @shares[spare.feet[0]] }
 
 // `under_loads` has the feet's shifts under the loads alone.
 pub simd fn Floor.find_energy(edit self, compliance: Compliance, under_loads: [Vecs]) {
-  for index, spare in @spares {
+  for index in 0..@spares.size {
     var linear = zeros
     @shifts.fill(Vecs {})
-    for i, foot in spare.feet {
-      force = @gain(spare, i)
+    for foot in 0..@shifts.size {
+      force = copy @gains_from(index)[foot]
+      if force.is_zero() { continue }
       linear += force.dot(under_loads[foot])
       units = compliance.by_axis[3 * foot..3 * foot + 3]
       for other, edit shift in @shifts {
@@ -207,9 +253,9 @@ pub simd fn Floor.find_energy(edit self, compliance: Compliance, under_loads: [V
 
     for foot, shift in @shifts { linear += shift.dot(@first_force(foot)) }
     @linear[index] = linear
-    for column, other in @spares[..=index] {
+    for column in 0..=index {
       var work = zeros
-      for i, foot in other.feet { work += @gain(other, i).dot(@shifts[foot]) }
+      for foot, gain in @gains_from(column) { work += gain.dot(@shifts[foot]) }
       @quadratic[index * @spares.size + column] = work
     }
   }
@@ -226,16 +272,15 @@ pub simd fn Floor.settle(edit self, stance: Stance) -> Bool {
     @search_by_lane(open, stance)
   }
 
-  (swirl, push) = (copy @swirl, copy @pushes[0])
-  @set_swirl(stance, @needed_swirl(stance))
-  change = (@pushes[0] - push).length_squared() / @pushes[0].length_squared()
-  @open = change.if_above(splat(settled * settled), @open, zeros)
+  swirl = copy @swirl
+  change = @set_forces(stance)
+  @open = change.if_above(stance.force.length_squared() * (settled * settled), @open, zeros)
   @rounds += 1
-  if @rounds == max_rounds {
+
+  // A report would go on with shorter steps, so these lanes are left with no answer.
+  if @rounds == full_rounds {
+    for edit share in @shares { share = @open.if_above(zeros, splat(F64.nan()), share) }
     @open = zeros
-    for edit share in @shares {
-      share = change.if_above(splat(swinging * swinging), splat(F64.nan()), share)
-    }
   }
 
   moved = (@swirl - swirl).squared() * @reach_squared(stance)
@@ -243,7 +288,5 @@ pub simd fn Floor.settle(edit self, stance: Stance) -> Bool {
     and moved.above(stance.force.length_squared() * (rounding * rounding)) == 0
 }
 
-// These are parts of a push. One that still changes by `swinging` in the last round may have
-// magnified its rounding in every round, so its lane is left with NaNs.
-const swinging = 1e-2
+// A change that's below this part of a number is only rounding.
 const rounding = 1e-13

@@ -1,5 +1,6 @@
 import math
 import random
+import ../design { Design }
 import ../frame { Frame }
 import ../loading { Loading }
 import ../mechanics { vec }
@@ -18,12 +19,32 @@ fn any_compliance(edit rng: random.Rng, feet: Size) -> Compliance {
 }
 
 test "the feet get the forces that the report gives them" (seed: u32) {
-  var rng = random.new(seed), design = samples.any_chair(edit rng, 1)
+  var rng = random.new(seed)
+  design = samples.any_chair(edit rng, 1)
+  expect compare_with_report(edit rng, design) == :same
+}
+
+test "so they do when they're far from a circle, and resist a twist" (seed: u32) {
+  var rng = random.new(seed)
+  design = samples.awkward_chair(edit rng, 1)
+  expect compare_with_report(edit rng, design) != :different
+}
+
+test "shares that haven't settled after the full rounds give no forces at all" {
+  var rng = random.new(1999)
+  design = samples.awkward_chair(edit rng, 1)
+  expect compare_with_report(edit rng, design) == :unsettled
+}
+
+type Comparison = same | unsettled | different
+
+fn compare_with_report(edit rng: random.Rng, drawn: Design) -> Comparison {
+  var design = copy drawn
   for edit member in design.members { member.wood.density = 0.0 }
   frame = Frame.new(design)
   feet = frame.footprint.feet
   loads = Loading.of(design, design.drawn_sections(), design.cases[0]).as_points(frame)
-  :stands(plain) = one_case.of_case(design, frame, design.cases[0], loads) else return
+  :stands(plain) = one_case.of_case(design, frame, design.cases[0], loads) else return :same
   compliance = any_compliance(edit rng, feet.size)
   shifts = feet.map(_ => vec(rng.normal(), rng.normal(), rng.normal()) * 0.2)
 
@@ -40,7 +61,8 @@ test "the feet get the forces that the report gives them" (seed: u32) {
     expected[plain.feet[i].node] = plain.tilt.force_on_chair(force)
   }
 
-  for i, foot in feet {
-    expect (floor.force(i).lane(6) - expected[foot.node]).length() < 1e-5
-  }
+  misses =
+    List.filled_by(feet.size, i => (floor.force(i).lane(6) - expected[feet[i].node]).length())
+  if floor.rounds == full_rounds and misses.all(miss => miss.is_nan()) { return :unsettled }
+  if misses.all(miss => miss < 1e-5) { :same } else { :different }
 }

@@ -237,9 +237,7 @@ simd fn Batch.start_extra(edit self, screen: Screen, watch: Watch, stance: Stanc
 
   for foot in 0..@foot_shifts.size {
     force = @floor.first_force(foot)
-    if force.length_squared().above(zeros) != 0 {
-      add_strains(edit @extra, screen.influence, foot, force)
-    }
+    if not force.is_zero() { add_strains(edit @extra, screen.influence, foot, force) }
   }
 
   @factored.forward(edit @extra)
@@ -256,10 +254,11 @@ simd fn Batch.share_load(edit self, screen: Screen, watch: Watch, stance: Stance
     @start_extra(screen, watch, stance)
     @floor.find_energy(screen.chair.compliance, @foot_shifts)
     for row in 0..count {
-      spare = copy @floor.spares[row]
       @by_spare[row].fill(zero_block)
-      for i, foot in spare.feet {
-        add_strains(edit @by_spare[row], screen.influence, foot, @floor.gain(spare, i))
+      for foot, gain in @floor.gains_from(row) {
+        if not gain.is_zero() {
+          add_strains(edit @by_spare[row], screen.influence, foot, gain)
+        }
       }
 
       @factored.forward(edit @by_spare[row])

@@ -9,15 +9,25 @@ test "a member's usage is the one that a report finds, to within the error allow
   expect_usages_of_report(seed)
 }
 
-test "so it is when the floor's forces are still settling in the last round" {
+test "so it is when the floor's forces take many rounds to settle" {
   expect_usages_of_report(3_657_889_132)
 }
 
 test "so it is when the stiffness changes a millionfold" { expect_usages_of_report(64) }
 
-fn expect_usages_of_report(seed: u32) {
+test "so it is when the feet are far from a circle, and resist a twist" (seed: u32) {
+  set_time_limit(120s)
+  expect_usages_of_report(seed, is_awkward: true)
+}
+
+fn expect_usages_of_report(seed: u32, is_awkward: Bool = false) {
   var rng = random.new(seed)
-  design = samples.any_chair(edit rng, 1)
+  design = if is_awkward {
+    samples.awkward_chair(edit rng, 1)
+  } else {
+    samples.any_chair(edit rng, 1)
+  }
+
   frame = Frame.new(design)
   model = Model.new(design, frame)
   sections = samples.any_sections(edit rng, design)
