@@ -124,6 +124,18 @@ pub fn awkward_chair(edit rng: random.Rng, case_count: Size, twisting: F64 = 0.1
   design
 }
 
+// Returns the dining chair with a fifth foot, which is this far ahead of the two front ones. It
+// doesn't lean.
+pub fn five_footed(ahead: F64) -> Design {
+  (upright, _) = dining.cut_text("case leaning")
+  leg = "node mid 220 0 430\nnode foot-m 220 {-ahead} 0\nmember leg-m ash 30x30 foot-m mid:stub\n"
+  reader.read_design(
+    upright
+      .replace("member leg-l", "{leg}member leg-l")
+      .replace("seat-fl:tenon seat-fr:tenon", "seat-fl:tenon mid seat-fr:tenon")
+  )
+}
+
 // Returns sections that fit in the drawn ones.
 pub fn any_sections(edit rng: random.Rng, design: Design) -> List<Section> {
   least = rng.between(5, 22)

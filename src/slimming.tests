@@ -82,6 +82,14 @@ test "both searches choose what the plain one does, for the dining chair" {
   for is_quick in [true, false] { expect search(design, frame, is_quick) == expected }
 }
 
+test "a fifth foot that's a hair out of line gets the plain search's sizes" {
+  set_time_limit(120s)
+  var design = samples.five_footed(ahead: each(1e-5, 1e-9))
+  design.stock = [11, 14, 24, 35, 68]
+  frame = Frame.new(design)
+  expect search(design, frame, is_quick: true) == plain_slimming.slim(design, frame)
+}
+
 test "a size that's within rounding of a limit is decided as the plain search decides it" {
   // That's the sag of a 20x30 rail with 1000 N on it.
   sag = 5.0 * 1000.0 * 6.4e7 / (384.0 * 5.4e8) + 50_000.0 / 450_000.0

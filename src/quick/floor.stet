@@ -11,6 +11,7 @@ import ./cases { Lean, Stance }
 
 pub type Floor {
   footprint: Footprint,
+  tripod: [Size; 3],
   pub readonly spares: List<Spare>,
   is_round: Bool,  // The feet are on a circle, so the swirl is the same however they share.
   swirl: Lanes = zeros,
@@ -40,11 +41,12 @@ pub type Floor {
 pub data Spare { feet: [Size; 4], gains: [F64; 4], widening: F64 }
 
 pub fn Floor.new(footprint: Footprint) -> Floor {
-  [a, b, c, ..] = footprint.corners else panic("an outline has at least three corners")
+  tripod = wide_tripod(footprint)
+  [a, b, c] = tripod
   var spares = List<Spare>(), is_round = true
   for index, foot in footprint.feet {
-    if [a, b, c].has(index) { continue }
-    lost = tripod_shares(footprint, Vecs { x: splat(foot.at.x), y: splat(foot.at.y) })
+    if tripod.has(index) { continue }
+    lost = tripod_shares(footprint, tripod, Vecs { x: splat(foot.at.x), y: splat(foot.at.y) })
     gains = [1.0, -lost[0].of[0], -lost[1].of[0], -lost[2].of[0]]
     var widening = 0.0, size = 0.0
     for i, other in [index, a, b, c] {
@@ -59,6 +61,7 @@ pub fn Floor.new(footprint: Footprint) -> Floor {
   count = footprint.feet.size
   Floor {
     footprint,
+    tripod,
     is_round,
     first_shares: List.filled(count, zeros),
     shares: List.filled(count, zeros),
@@ -73,12 +76,24 @@ pub fn Floor.new(footprint: Footprint) -> Floor {
   }
 }
 
-inline fn tripod_shares(footprint: Footprint, center: Vecs) -> [Lanes; 3] {
+// Three corners that are nearly in line would need huge gains. The rounding in those spoils the
+// shares but leaves them balanced, so nothing would notice it.
+fn wide_tripod(footprint: Footprint) -> [Size; 3] {
+  Footprint { feet, corners } = footprint
+  first = feet[corners[0]].at
+  second =
+    corners.max_by(i => (feet[i].at - first).length_squared()) else panic("there are corners")
+  run = feet[second].at - first
+  third = corners.max_by(i => run.cross(feet[i].at - first).abs()) else panic("there are corners")
+  [corners[0], second, third]
+}
+
+inline fn tripod_shares(footprint: Footprint, tripod: [Size; 3], center: Vecs) -> [Lanes; 3] {
   var shares = [zeros; 3]
   for i in 0..3 {
-    a = footprint.feet[footprint.corners[i]].at
-    b = footprint.feet[footprint.corners[(i + 1) % 3]].at
-    c = footprint.feet[footprint.corners[(i + 2) % 3]].at
+    a = footprint.feet[tripod[i]].at
+    b = footprint.feet[tripod[(i + 1) % 3]].at
+    c = footprint.feet[tripod[(i + 2) % 3]].at
     edge = (c - b) / (b - a).cross(c - a)
     shares[i] = (splat(b.x) - center.x) * edge.y - (splat(b.y) - center.y) * edge.x
   }
@@ -91,8 +106,8 @@ inline fn tripod_shares(footprint: Footprint, center: Vecs) -> [Lanes; 3] {
 pub simd fn Floor.start(edit self, lean: Lean, stance: Stance) -> Bool {
   feet = @footprint.feet
   @first_shares.fill(zeros)
-  on_tripod = tripod_shares(@footprint, stance.center)
-  for i in 0..3 { @first_shares[@footprint.corners[i]] = on_tripod[i] }
+  on_tripod = tripod_shares(@footprint, @tripod, stance.center)
+  for i in 0..3 { @first_shares[@tripod[i]] = on_tripod[i] }
 
   if lean.gap.above(zeros) != 0 {
     for index, edit share in @first_shares {
@@ -104,7 +119,7 @@ pub simd fn Floor.start(edit self, lean: Lean, stance: Stance) -> Bool {
   @open = stance.steadiness.if_above(splat(1.0), lean.gap.if_above(zeros, zeros, splat(1.0)), zeros)
   open = @open.above(zeros)
   if @spares.size == 1 {
-    @give_share(zeros)
+    @give_share(splat(@first_guess()))
   } else if @spares.size > 1 {
     @guess_by_lane(open, stance)
   }
@@ -112,6 +127,14 @@ pub simd fn Floor.start(edit self, lean: Lean, stance: Stance) -> Bool {
   @rounds = 0
   _ = @set_forces(stance)
   @spares.is_empty() or open == 0
+}
+
+// On four feet, a report starts with as little as it can on the fourth corner, or else on the foot
+// that isn't a corner.
+fn Floor.first_guess(self) -> F64 {
+  Spare { feet, gains, .. } = @spares[0]
+  corner = @footprint.corners.get(3) else return 0.0
+  if gains[feet.find(corner) else panic("there are four feet")] > 0.0 { 0.0 } else { 1.0 }
 }
 
 // Gives the only spare foot the share nearest to `wanted` with which no foot pulls.

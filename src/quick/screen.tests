@@ -20,6 +20,10 @@ test "so it is when the feet are far from a circle, and resist a twist" (seed: u
   expect_usages_of_report(seed, is_awkward: true)
 }
 
+test "nothing is ruled out from a chair whose shares didn't settle" {
+  expect_usages_of_report(1_963_962_582, is_awkward: true)
+}
+
 fn expect_usages_of_report(seed: u32, is_awkward: Bool = false) {
   var rng = random.new(seed)
   design = if is_awkward {
@@ -56,6 +60,14 @@ fn expect_usages_of_report(seed: u32, is_awkward: Bool = false) {
   watch = screen.watches[0]
   stance = watch.loads.stance(frame, screen.weight.at(batch.shape.area()))
   batch.solve(screen, watch, stance)
+
+  // A hard twist can keep the shares from settling in time. Then nothing may be ruled out.
+  if is_awkward and (judgment.rounding.is_nan() or not batch.floor.force(0).lane(1).is_finite()) {
+    for member in 0..sections.size { screen.watch(Weakness { case: 0, member }) }
+    expect screen.first_left([option], edit batch) == 0
+    return
+  }
+
   for member, check in checks.members {
     var at_joints = 0.0
     for joint in checks.joints {

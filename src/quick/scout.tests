@@ -1,0 +1,98 @@
+// These tests put a section as near to its limit as a float allows, where an allowance for rounding
+// that's too small would show, and so would a reason that rules out too much.
+import random
+import ../design { Load }
+import ../mechanics { vec }
+import ../samples
+import ../slimming
+
+// What's raised until the chair fails. With `buckling`, the wood can't be crushed or sheared.
+type Hazard = strength | buckling | tipping
+
+fn under(hazard: Hazard, drawn: Design, amount: F64) -> Design {
+  var design = copy drawn
+  (design.safety, design.bow_limit) = (amount, drawn.bow_limit.map(limit => limit / amount))
+  match hazard {
+    :strength => {}
+    :buckling => {
+      design.bow_limit = none
+      for edit member in design.members {
+        (member.wood.bending, member.wood.crushing, member.wood.shear) = (1e9, 1e9, 1e9)
+      }
+    }
+    :tipping => {
+      (design.safety, design.bow_limit) = (1e-9, none)
+      design.cases[0].loads.push(Load { on: :node(2), force: vec(30.0, 40.0, 0.0) * amount })
+    }
+  }
+
+  design
+}
+
+// Returns two neighboring floats, of which the first passes and the second doesn't.
+fn limit_of(passes: fn(F64) -> Bool) -> (F64, F64)? {
+  var low = (1e-6).bits(), high = (1e6).bits()
+  if not passes(F64.from_bits(low)) or passes(F64.from_bits(high)) { return none }
+  while high - low > 1 {
+    middle = low + (high - low) / 2
+    if passes(F64.from_bits(middle)) { low = middle } else { high = middle }
+  }
+
+  (F64.from_bits(low), F64.from_bits(high))
+}
+
+// Whether a scout accepts the section, when it's watching for every weakness that there could be.
+fn accepts(design: Design, frame: Frame, group: Size, section: Section) -> Bool {
+  var scout = Scout.new(design, frame)
+  for case in 0..design.cases.size {
+    for member in 0..design.members.size { scout.weaknesses[group].push(Weakness { case, member }) }
+  }
+
+  // A lone option wouldn't be screened.
+  scout.first_passing(group, [section, section], trial => slimming.passes(design, frame, trial))
+    is not none
+}
+
+fn expect_limit_of_report(hazard: Hazard, seed: u32) {
+  var rng = random.new(seed)
+  drawn = if rng.chance(0.5) {
+    samples.awkward_chair(edit rng, 1)
+  } else {
+    samples.any_chair(edit rng, 1)
+  }
+
+  group = if hazard == :buckling { 2 } else { rng.below(drawn.groups.size) }
+  section = Section { width: rng.between(3, 22), depth: rng.between(3, 22) }
+  expect_same_limit(hazard, drawn, group, section)
+}
+
+fn expect_same_limit(hazard: Hazard, drawn: Design, group: Size, section: Section) {
+  frame = Frame.new(drawn)
+  sections = with_section(drawn.drawn_sections(), drawn.groups[group], section)
+  (most, too_much) =
+    limit_of(amount => slimming.passes(under(hazard, drawn, amount), frame, sections)) else return
+  expect accepts(under(hazard, drawn, most), frame, group, section)
+  expect not accepts(under(hazard, drawn, too_much), frame, group, section)
+}
+
+test "a section that only just passes is kept, and one that only just fails isn't" (seed: u32) {
+  set_time_limit(120s)
+  expect_limit_of_report(:strength, seed)
+}
+
+test "so it is for legs that are about to buckle" (seed: u32) {
+  set_time_limit(120s)
+  expect_limit_of_report(:buckling, seed)
+}
+
+test "so it is for a chair that's about to tip" (seed: u32) {
+  set_time_limit(120s)
+  expect_limit_of_report(:tipping, seed)
+}
+
+test "so it is when three corners of the outline are nearly in line" {
+  set_time_limit(120s)
+  expect_limit_of_report(:strength, 3339)
+  design = samples.five_footed(ahead: each(1.0, 1e-3, 1e-9))
+  expect_same_limit(:strength, design, 0, Section { width: 14, depth: 68 })
+}
