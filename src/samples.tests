@@ -115,13 +115,44 @@ pub fn awkward_chair(edit rng: random.Rng, case_count: Size, twisting: F64 = 0.1
       force = vec(rng.normal(), rng.normal(), rng.normal()) * twist
       design.cases[i].loads.push(Load { on: :node(4 * rng.below(legs)), force })
     }
+  }
 
+  drop_impossible_leans(edit design)
+  design
+}
+
+// Returns an awkward chair with one thing about it that magnifies rounding.
+pub fn touchy_chair(edit rng: random.Rng, case_count: Size) -> Design {
+  var design =
+    awkward_chair(edit rng, case_count, twisting: if rng.chance(0.5) { 0.1 } else { 0.0 })
+  (tiny, legs) = (10.0.pow(-6.0 * rng.float()), design.nodes.size / 4)
+  match rng.below(6) {
+    0 => for edit member in design.members {
+      if rng.chance(0.3) { member.wood.elasticity /= tiny }
+    }
+    1 => for edit member in design.members {
+      if rng.chance(0.3) { member.wood.rigidity *= tiny }
+    }
+    2 => for edit node in design.nodes { node.at += vec(1.0, 2.0, 0.0) / tiny }
+
+    // A knee is next to its foot, or a foot is next to another, or to the line between two others.
+    3 => design.nodes[1].at = design.nodes[0].at + up * (100.0 * tiny)
+    4 => design.nodes[4].at = design.nodes[0].at + vec(-1.0, 2.0, 0.0) * (100.0 * tiny)
+    else => if legs > 3 {
+      design.nodes[4].at = (design.nodes[0].at + design.nodes[8].at) * (0.5 + 0.1 * tiny)
+    }
+  }
+
+  drop_impossible_leans(edit design)
+  design
+}
+
+fn drop_impossible_leans(edit design: Design) {
+  for i in 0..design.cases.size {
     if design.cases[i].lean is some((a, b)) and design.inward_from(a, b) is none {
       design.cases[i].lean = none
     }
   }
-
-  design
 }
 
 // Returns the dining chair with a fifth foot, which is this far ahead of the two front ones. It

@@ -24,6 +24,11 @@ const tight_balance = 1e-9
 const error_factor = 10.0
 const least_error = 1e-12
 
+// A verdict has to be the report's. On a chair whose error is above this part of the loads, a
+// report's own forces may be wrong by this many times as much.
+const rough_error = 1e-9
+const report_factor = 1000.0
+
 pub data Judgment {
   verdict: Verdict,
   severity: F64,  // The worst weakness is the likeliest to fail other sections too.
@@ -109,8 +114,9 @@ simd fn examine(
   }
 
   imbalance = imbalance_of(left_over, frame.size)
-  error = (stance.heft * least_error).plus_scaled(imbalance, error_factor)
-  rounding = (error / stance.heft).of.max() else panic("there are eight lanes")
+  own_error = (stance.heft * least_error).plus_scaled(imbalance, error_factor)
+  rounding = (own_error / stance.heft).of.max() else panic("there are eight lanes")
+  error = own_error.if_above(stance.heft * rough_error, own_error * report_factor, own_error)
   if used.surely_over(error) != 0 {
     least = used.at_least(error)
     lane = least.of.find_max_by(value => value) else panic("there are eight lanes")

@@ -96,3 +96,30 @@ test "so it is when three corners of the outline are nearly in line" {
   design = samples.five_footed(ahead: each(1.0, 1e-3, 1e-9))
   expect_same_limit(:strength, design, 0, Section { width: 14, depth: 68 })
 }
+
+// On such a chair a report's own solve can be the rougher one, or be refused. A size that's wrongly
+// accepted for that is caught by the last full solve, but nothing else would catch one that's lost.
+fn expect_kept_on_touchy_chair(hazard: Hazard, seed: u32) {
+  var rng = random.new(seed)
+  drawn = samples.touchy_chair(edit rng, 1)
+  frame = Frame.new(drawn) catch _ { return }
+  group = if hazard == :buckling { 2 } else { rng.below(drawn.groups.size) }
+  section = Section { width: rng.between(3, 22), depth: rng.between(3, 22) }
+  sections = with_section(drawn.drawn_sections(), drawn.groups[group], section)
+  (most, _) =
+    limit_of(amount => slimming.passes(under(hazard, drawn, amount), frame, sections)) else return
+  expect accepts(under(hazard, drawn, most), frame, group, section)
+}
+
+test "a section that only just passes is kept on a chair that magnifies rounding" (
+  hazard: Hazard,
+  seed: u32,
+) {
+  set_time_limit(120s)
+  expect_kept_on_touchy_chair(hazard, seed)
+}
+
+test "so it is on the chairs for which the allowance used to be too small" {
+  set_time_limit(120s)
+  expect_kept_on_touchy_chair(:buckling, each(1279, 2971, 2983, 4651, 21_526, 25_348, 49_222))
+}

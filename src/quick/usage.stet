@@ -30,7 +30,13 @@ pub inline fn Usage.at_least(self, error: Lanes) -> Lanes {
   splat(F64.infinity()).if_above(least, least, zeros)
 }
 
-pub inline fn Usage.surely_over(self, error: Lanes) -> Mask { @at_least(error).above(splat(1.0)) }
+// An error that leaves the chair balanced, as one in the feet's shares does, is never measured. So
+// a usage is also let off this much.
+const unmeasured = 1e-5
+
+pub inline fn Usage.surely_over(self, error: Lanes) -> Mask {
+  @at_least(error).above(splat(1.0 + unmeasured))
+}
 
 pub inline fn Usage.surely_within(self, error: Lanes) -> Mask {
   splat(1.0).above(@worst.max(splat(notable)).plus_product(error, @per_newton))
