@@ -32,7 +32,7 @@ pub inline fn Usage.at_least(self, error: Lanes) -> Lanes {
 
 // An error that leaves the chair balanced, as one in the feet's shares does, is never measured. So
 // a usage is also let off this much.
-const unmeasured = 1e-5
+const unmeasured = 1e-6
 
 pub inline fn Usage.surely_over(self, error: Lanes) -> Mask {
   @at_least(error).above(splat(1.0 + unmeasured))
