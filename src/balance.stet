@@ -8,10 +8,43 @@ import ./mechanics { Vec, Wrench }
 // This is a fraction of the loads' sizes added together. For a moment, it's times the frame's size.
 const tolerance = 1e-6
 
+spec fn heft(loads: [PointLoad]) -> F64 {
+  last = loads.last() else return 0.0
+  heft(loads[..loads.size - 1]) + last.force.length()
+}
+
+// Adds the forces to `start`, with their moments about a point.
+spec fn total(start: Wrench, loads: [PointLoad], about: Vec) -> Wrench {
+  last = loads.last() else return start
+  earlier = total(start, loads[..loads.size - 1], about)
+  Wrench {
+    force: earlier.force + last.force,
+    moment: earlier.moment + (last.at - about).cross(last.force),
+  }
+}
+
+// The forces and their moments cancel to a millionth of the loads, and no support pulls by more.
+pub spec fn is_balanced(loads: [PointLoad], supports: [PointLoad], size: F64) -> Bool {
+  first = supports.first() else return false
+  left_over = total(total(Wrench {}, loads, first.at), supports, first.at)
+  allowed = 1e-6 * heft(loads)
+  allowed.is_finite()
+    and left_over.force.length() <= allowed
+    and left_over.moment.length() / size <= allowed
+    and every support in supports { support.force.z >= -allowed }
+}
+
 fn allowance(loads: [PointLoad]) -> F64 {
-  var total = 0.0
-  for load in loads { total += load.force.length() }
-  tolerance * total
+  claim identical(result, 1e-6 * heft(loads))
+
+  var sum = 0.0
+  for done, load in loads {
+    invariant identical(sum, heft(loads[..done]))
+
+    sum += load.force.length()
+  }
+
+  tolerance * sum
 }
 
 // A NaN or an infinity is never within the allowance.
@@ -23,10 +56,22 @@ fn is_within(left_over: Wrench, allowed: F64, size: F64) -> Bool {
 
 // Whether the supports cancel the loads' forces and moments, with none of them pulling.
 pub fn holds_up(loads: [PointLoad], supports: [PointLoad], size: F64) -> Bool {
+  claim result == is_balanced(loads, supports, size)
+
   pivot = supports.first() else return false
   var left_over = Wrench {}
-  for load in loads { left_over += Wrench.of_force(load.force, load.at - pivot.at) }
-  for support in supports {
+  for done, load in loads {
+    invariant identical(left_over, total(Wrench {}, loads[..done], pivot.at))
+
+    left_over += Wrench.of_force(load.force, load.at - pivot.at)
+  }
+
+  for done, support in supports {
+    invariant identical(
+      left_over,
+      total(total(Wrench {}, loads, pivot.at), supports[..done], pivot.at),
+    )
+
     left_over += Wrench.of_force(support.force, support.at - pivot.at)
   }
 
