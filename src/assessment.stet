@@ -1,10 +1,11 @@
 // Judges a chair, with one choice of sections, in every load case.
-import ./design { Design }
+import parallel
+import ./design { Case, Design }
 import ./frame { Frame }
 import ./loading { PointLoad }
 import ./mechanics { Unsolvable }
 import ./stance { Fall, Stance }
-import ./statics { Solution, Solver }
+import ./statics { Response, Solution, Solver }
 import ./strength { JointCheck, MemberCheck }
 import ./timber { Section }
 
@@ -21,27 +22,105 @@ pub type CaseResult = stands(Checks) | falls(Fall)
 // memory.
 const cases_at_once = 4
 
+// Whether the result was worked out from a balanced answer to this case, with these sections.
+pub spec fn is_result_of(
+  design: Design,
+  frame: Frame,
+  sections: [Section],
+  case: Case,
+  outcome: CaseResult,
+) -> Bool {
+  opaque
+
+  any response: Response {
+    statics.answers(design, frame, sections, case, response)
+      and is_judged(design, frame, sections, response, outcome)
+  }
+}
+
+spec fn is_judged(
+  design: Design,
+  frame: Frame,
+  sections: [Section],
+  response: Response,
+  outcome: CaseResult,
+) -> Bool {
+  match response {
+    :falls(fall) => outcome is :falls(reported) and identical(reported, fall)
+    :stands(solution) =>
+      outcome is :stands(checks) and checks_all(design, frame, sections, solution, checks)
+  }
+}
+
+// Every member is checked at its own section, and so are the joints.
+spec fn checks_all(
+  design: Design,
+  frame: Frame,
+  sections: [Section],
+  solution: Solution,
+  checks: Checks,
+) -> Bool {
+  identical(checks.stance, solution.stance)
+    and identical(checks.supports, solution.supports)
+    and checks.members.size == design.members.size
+    and sections.size >= design.members.size
+    and (every i, check in checks.members {
+      if strength.check_member(design, frame, solution, i, sections[i]) returns own {
+        identical(check, own)
+      }
+    })
+    and (if strength.check_joints(design, frame, solution, sections) returns joints {
+      identical(checks.joints, joints)
+    })
+}
+
 pub fn assess(design: Design, frame: Frame, sections: [Section]) -> List<CaseResult> {
-  // No case is left out.
+  // No case is left out, and each has its own result.
   claim if succeeds { result.size == design.cases.size }
+  claim if succeeds {
+    every i, case in design.cases { is_result_of(design, frame, sections, case, result[i]) }
+  }
 
   solver = Solver.new(design, frame, sections)
-
-  // Each of these is replaced. Until then it's a result that can't pass.
-  var results = List.filled(design.cases.size, CaseResult.falls(:lifts_off))
-  results.parallel_chunks(cases_at_once, (first, edit panel) => {
-    for i, response in solver.solve(design.cases[first..first + panel.size]) {
-      panel[i] = match response {
-        :falls(fall) => :falls(fall)
-        :stands(solution) => :stands(checks_of(design, frame, sections, solution))
-      }
-    }
+  panels =
+    parallel.filled_by(panel_count(design), panel => results_of(solver, cases_in(design, panel)))
+  List.filled_by(design.cases.size, i => {
+    panel = panels[i / cases_at_once] else fail Unsolvable {}
+    prove identical(cases_in(design, i / cases_at_once)[i % cases_at_once], design.cases[i])
+    panel[i % cases_at_once]
   })
+}
 
-  results
+fn panel_count(design: Design) -> Size { design.cases.size.ceil_div(cases_at_once) }
+
+fn cases_in(design: Design, panel: Size) -> [Case] {
+  design.cases[panel * cases_at_once..].first_items(cases_at_once)
+}
+
+// Returns none if one of the cases can't be solved accurately.
+fn results_of(solver: Solver, cases: [Case]) -> List<CaseResult>? {
+  claim if result is some(results) {
+    results.size == cases.size and every i, case in cases {
+      is_result_of(solver.design, solver.frame, solver.sections, case, results[i])
+    }
+  }
+
+  Solver { design, frame, sections, .. } = solver
+  (solver.solve(cases).map(response => judged(design, frame, sections, response))) catch _ { none }
+}
+
+fn judged(design: Design, frame: Frame, sections: [Section], response: Response) -> CaseResult {
+  claim if succeeds { is_judged(design, frame, sections, response, result) }
+
+  match response {
+    :falls(fall) => :falls(fall)
+    :stands(solution) => :stands(checks_of(design, frame, sections, solution))
+  }
 }
 
 fn checks_of(design: Design, frame: Frame, sections: [Section], solution: Solution) -> Checks {
+  claim if succeeds { checks_all(design, frame, sections, solution, result) }
+
   members = List.filled_by(design.members.size, index => {
     strength.check_member(design, frame, solution, index, sections[index])
   })

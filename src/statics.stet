@@ -23,24 +23,89 @@ pub type Solution {
   frame_size: F64,
 }
   // No case is reported with support forces that don't balance its loads.
-  claim balance.holds_up(@loads, @supports, @frame_size)
+  claim balance.is_balanced(@loads, @supports, @frame_size)
 
 pub type Response = stands(Solution) | falls(Fall)
 
-// A case on its way to a Solution.
+// Whether the response is to this very case, on a chair with these sections and their weight.
+pub spec fn answers(
+  design: Design,
+  frame: Frame,
+  sections: [Section],
+  case: Case,
+  response: Response,
+) -> Bool {
+  if placing(design, frame, sections, case) returns placed {
+    match placed {
+      :falls(fall) => response is :falls(reported) and identical(reported, fall)
+      :stands(standing) =>
+        response is :stands(solution) and carries(design, frame, sections, standing, solution)
+    }
+  }
+}
+
+// The floor balances those loads, each span has the forces that its section, its load and its ends'
+// movements give it, and those balance at each node.
+spec fn carries(
+  design: Design,
+  frame: Frame,
+  sections: [Section],
+  case: Standing,
+  solution: Solution,
+) -> Bool {
+  identical(solution.stance, case.stance)
+    and balance.is_balanced(case.loads, solution.supports, frame.size)
+    and solution.supports.size == case.stance.feet.size
+    and (every i, foot in case.stance.feet {
+      identical(solution.supports[i].at, Vec.of(foot.at, 0.0))
+    })
+    and (if span_forces(design, frame, sections, case.loading, solution.movements) returns forces {
+      identical(solution.forces, forces)
+    })
+    and (if rests(frame, case, solution.supports, solution.forces) returns answer { answer })
+}
+
+// A case's loads, on a chair that stays up under them.
 data Standing {
   stance: Stance,
   loads: List<PointLoad>,  // In the room's axes, as the floor's forces are.
-  loading: Loading,        // In the chair's axes, as the wrenches are.
-  wrenches: List<Wrench>,  // The loads on each node, with its part of those on the spans.
-  floor_forces: List<Vec> = [],
+  loading: Loading,        // In the chair's axes.
+}
+
+type Placed = stands(Standing) | falls(Fall)
+
+fn placing(design: Design, frame: Frame, sections: [Section], case: Case) -> Placed {
+  // The loads are the case's and the weight of these sections, moved only by the chair's tilt.
+  claim if succeeds and result is :stands(standing) {
+    written = Loading.of(design, sections, case)
+    points = written.as_points(frame)
+    tilt = standing.stance.tilt
+    identical(standing.loading, written.in_chair_axes(tilt))
+      and standing.loads.size == points.size
+      and every i, point in points {
+        identical(standing.loads[i], PointLoad {
+          at: tilt.point_in_room(point.at),
+          force: point.force,
+        })
+      }
+  }
+
+  in_room = Loading.of(design, sections, case)
+  on_level = in_room.as_points(frame)
+  match stance.of_case(design, frame, case, on_level) {
+    :falls(fall) => :falls(fall)
+    :stands(stance) => {
+      loads = on_level.map(load => load.tilted(stance.tilt))
+      :stands(Standing { stance, loads, loading: in_room.in_chair_axes(stance.tilt) })
+    }
+  }
 }
 
 // A chair with its sections chosen and its matrix factored, which is ready for any cases.
 pub type Solver {
-  design: read Design,
-  frame: read Frame,
-  sections: [Section],
+  pub readonly design: read Design,
+  pub readonly frame: read Frame,
+  pub readonly sections: [Section],
   stiffnesses: List<Stiffness>,
   elastic: Elastic,
   compliance: Compliance,
@@ -48,11 +113,20 @@ pub type Solver {
 
 // `sections` has an item for each member.
 pub fn Solver.new(design: Design, frame: Frame, sections: [Section]) -> Solver {
-  stiffnesses =
-    List.filled_by(sections.size, i => Stiffness.of(design.members[i].wood, sections[i]))
+  claim if succeeds {
+    identical(result.design, design)
+      and identical(result.frame, frame)
+      and identical(result.sections, sections)
+  }
+
+  stiffnesses = stiffnesses_of(design, sections)
   elastic = frame.factor(stiffnesses) else fail Unsolvable {}
   compliance = compliance_of(frame, elastic)
   Solver { design, frame, sections, stiffnesses, elastic, compliance }
+}
+
+fn stiffnesses_of(design: Design, sections: [Section]) -> List<Stiffness> {
+  List.filled_by(sections.size, i => Stiffness.of(design.members[i].wood, sections[i]))
 }
 
 fn compliance_of(frame: Frame, elastic: Elastic) -> Compliance {
@@ -79,40 +153,36 @@ fn foot_shifts(frame: Frame, elastic: Elastic, loadings: [List<Wrench>]) -> List
 // Returns a response for each case.
 pub fn Solver.solve(self, cases: [Case]) -> List<Response> {
   claim if succeeds { result.size == cases.size }
+  claim if succeeds {
+    every i, case in cases { answers(@design, @frame, @sections, case, result[i]) }
+  }
 
-  Solver { design, frame, sections, stiffnesses, elastic, .. } = self
-  var standing = List<Standing>(), falls = List<Fall?>()
-  for case in cases {
-    in_room = Loading.of(design, sections, case)
-    on_level = in_room.as_points(frame)
-    match stance.of_case(design, frame, case, on_level) {
-      :falls(fall) => falls.push(fall)
-      :stands(stance) => {
-        loads = on_level.map(load => load.tilted(stance.tilt))
-        loading = in_room.in_chair_axes(stance.tilt)
-        wrenches = node_wrenches(frame, stiffnesses, loading)
-        standing.push(Standing { stance, loading, loads, wrenches })
-        falls.push(none)
-      }
+  Solver { design, frame, sections, stiffnesses, elastic, compliance } = self
+  placed = cases.map(case => placing(design, frame, sections, case))
+
+  // A case that falls keeps its lane, with no loads.
+  var wrenches = placed.map(each => match each {
+    :stands(case) => node_wrenches(frame, stiffnesses, case.loading)
+    :falls(_) => List()
+  })
+
+  under_loads = foot_shifts(frame, elastic, wrenches)
+  var floor_forces = List.filled(cases.size, List<Vec>())
+  for i, each in placed {
+    :stands(case) = each else continue
+    floor_forces[i] = supports.floor_forces(case.stance, compliance, under_loads[i])
+    for k, foot in case.stance.feet {
+      wrenches[i][foot.node].force += case.stance.tilt.force_on_chair(floor_forces[i][k])
     }
   }
 
-  @add_floor_forces(edit standing)
-  var movements = elastic.movements(standing.map(case => case.wrenches))
-
-  var responses = List<Response>()
-  for fall in reverse falls {
-    if fall is some(how) {
-      responses.push(:falls(how))
-    } else {
-      (some(case), some(moved)) =
-        (standing.pop(), movements.pop()) else panic("every case that doesn't fall was solved")
-      responses.push(:stands(checked_solution(frame, stiffnesses, case, moved)))
-    }
-  }
-
-  responses.reverse()
-  responses
+  movements = elastic.movements(wrenches)
+  List.filled_by(cases.size, i => match placed[i] {
+    :falls(fall) => Response.falls(fall)
+    :stands(case) => Response.stands(
+      checked_solution(design, frame, sections, case, floor_forces[i], movements[i])
+    )
+  })
 }
 
 // A span's load reaches its nodes as the opposite of what would hold its ends still.
@@ -129,35 +199,46 @@ fn node_wrenches(frame: Frame, stiffnesses: [Stiffness], loading: Loading) -> Li
   wrenches
 }
 
-fn Solver.add_floor_forces(self, edit standing: [Standing]) {
-  under_loads = foot_shifts(@frame, @elastic, standing.map(case => case.wrenches))
-  for i, edit case in standing {
-    case.floor_forces = supports.floor_forces(case.stance, @compliance, under_loads[i])
-    for k, foot in case.stance.feet {
-      case.wrenches[foot.node].force += case.stance.tilt.force_on_chair(case.floor_forces[k])
-    }
-  }
-}
-
-fn checked_solution(
+fn span_forces(
+  design: Design,
   frame: Frame,
-  stiffnesses: [Stiffness],
-  take case: Standing,
-  take movements: List<Movement>,
-) -> Solution {
-  Standing { stance, loading, loads, floor_forces, .. } = take case
-  forces = frame.spans.map(span => {
+  sections: [Section],
+  loading: Loading,
+  movements: [Movement],
+) -> List<Forces> {
+  stiffnesses = stiffnesses_of(design, sections)
+  frame.spans.map(span => {
     load = loading.along_members[span.member]
     span.beam.forces(stiffnesses[span.member], movements[span.start], movements[span.end], load)
   })
+}
 
-  var applied = copy loading.at_nodes, supports = List<PointLoad>()
-  for i, foot in stance.feet {
-    applied[foot.node] += stance.tilt.force_on_chair(floor_forces[i])
-    supports.push(PointLoad { at: Vec.of(foot.at, 0.0), force: floor_forces[i] })
+fn rests(frame: Frame, case: Standing, supports: [PointLoad], forces: [Forces]) -> Bool {
+  var applied = copy case.loading.at_nodes
+  for i, foot in case.stance.feet {
+    applied[foot.node] += case.stance.tilt.force_on_chair(supports[i].force)
   }
 
-  if not balance.nodes_rest(frame, applied, forces, loads) { fail Unsolvable {} }
+  balance.nodes_rest(frame, applied, forces, case.loads)
+}
+
+fn checked_solution(
+  design: Design,
+  frame: Frame,
+  sections: [Section],
+  case: Standing,
+  floor_forces: [Vec],
+  movements: [Movement],
+) -> Solution {
+  claim if succeeds { carries(design, frame, sections, case, result) }
+
+  Standing { stance, loads, loading } = case
+  forces = span_forces(design, frame, sections, loading, movements)
+  supports = List.filled_by(stance.feet.size, i => {
+    PointLoad { at: Vec.of(stance.feet[i].at, 0.0), force: floor_forces[i] }
+  })
+
+  if not rests(frame, case, supports, forces) { fail Unsolvable {} }
   if not balance.holds_up(loads, supports, frame.size) { fail Unsolvable {} }
   Solution { stance, supports, movements, forces, loads, frame_size: frame.size }
 }

@@ -130,20 +130,57 @@ pub fn check_joints(
   solution: Solution,
   sections: [Section],
 ) -> List<JointCheck> {
+  // No joint is left out.
+  claim every i, member in design.members {
+    (member.start_joint is none or result.any(check => is_joint_of(frame, check, i, true)))
+      and (member.end_joint is none or result.any(check => is_joint_of(frame, check, i, false)))
+  }
+
   var checks = List<JointCheck>()
   for index, member in design.members {
-    for is_start in [true, false] {
-      joint = (if is_start { member.start_joint } else { member.end_joint }) else continue
-      at = if is_start { frame.first_spans[index] } else { frame.first_spans[index + 1] - 1 }
-      span = frame.spans[at]
-      (node, t) = if is_start { (span.start, 0.0) } else { (span.end, 1.0) }
-      forces = joint_forces(joint, solution.forces[at], span.beam.length, t)
-      usage = design.safety * joint_usage(joint, sections[index], forces)
-      checks.push(JointCheck { member: index, node, forces, usage })
+    invariant every i, earlier in design.members[..index] {
+      (earlier.start_joint is none or checks.any(check => is_joint_of(frame, check, i, true)))
+        and (earlier.end_joint is none or checks.any(check => is_joint_of(frame, check, i, false)))
+    }
+
+    if member.start_joint is some(joint) {
+      checks.push(
+        check_joint(design, frame, solution, index, sections[index], joint, is_start: true)
+      )
+    }
+
+    if member.end_joint is some(joint) {
+      checks.push(
+        check_joint(design, frame, solution, index, sections[index], joint, is_start: false)
+      )
     }
   }
 
   checks
+}
+
+spec fn is_joint_of(frame: Frame, check: JointCheck, member: Int, is_start: Bool) -> Bool {
+  (from, to) = (frame.first_spans.get(member) else 0, frame.first_spans.get(member + 1) else 0)
+  span = frame.spans.get(if is_start { from } else { to - 1 }) else return false
+  check.member == member and check.node == if is_start { span.start } else { span.end }
+}
+
+fn check_joint(
+  design: Design,
+  frame: Frame,
+  solution: Solution,
+  member: Size,
+  section: Section,
+  joint: Joint,
+  is_start: Bool,
+) -> JointCheck {
+  claim is_joint_of(frame, result, member, is_start)
+
+  at = if is_start { frame.first_spans[member] } else { frame.first_spans[member + 1] - 1 }
+  span = frame.spans[at]
+  (node, t) = if is_start { (span.start, 0.0) } else { (span.end, 1.0) }
+  forces = joint_forces(joint, solution.forces[at], span.beam.length, t)
+  JointCheck { member, node, forces, usage: design.safety * joint_usage(joint, section, forces) }
 }
 
 fn joint_forces(joint: Joint, forces: Forces, length: F64, t: F64) -> JointForces {
