@@ -13,6 +13,8 @@ SPEC.md is a brief, so these were decided here. The owner may want them otherwis
 - **Is a joint as strong on a slimmer rail?** No. Its ratings are for a stated size, and shrink
   with the member. They never grow, and don't follow the size of the piece with the mortise.
 - **Is the stock a list of sections or of dimensions?** Of dimensions: any two make a section.
+- **Is "No smaller stock size passes" worth a wait?** Yes. It's only printed after a full solve of
+  each smaller size, so a chair that can't be slimmed at all takes longer than one that can.
 
 ## Rules that must always hold
 1. The floor's forces on the feet balance the loads, to within a millionth of those loads.
@@ -22,6 +24,8 @@ SPEC.md is a brief, so these were decided here. The owner may want them otherwis
    together, passes every load case.
 5. Every suggested width and depth is on my stock list, and no larger than I drew it.
 6. A mistake in my file is refused, and never guessed at or skipped.
+7. I'm only told that no smaller stock size passes if a full solve has refused each one, for each
+   `slim` line with the others as drawn.
 
 ## Other rules
 - A chair that fails as drawn isn't slimmed, and gets no cutting list.

@@ -81,6 +81,10 @@ pub fn assess(design: Design, frame: Frame, sections: [Section]) -> List<CaseRes
     every i, case in design.cases { is_result_of(design, frame, sections, case, result[i]) }
   }
 
+  claim if succeeds and Solver.new(design, frame, sections) returns solver {
+    every i in 0..design.cases.size { is_from_panel(design, solver, i, result[i]) }
+  }
+
   solver = Solver.new(design, frame, sections)
   panels =
     parallel.filled_by(panel_count(design), panel => results_of(solver, cases_in(design, panel)))
@@ -89,6 +93,65 @@ pub fn assess(design: Design, frame: Frame, sections: [Section]) -> List<CaseRes
     prove identical(cases_in(design, i / cases_at_once)[i % cases_at_once], design.cases[i])
     panel[i % cases_at_once]
   })
+}
+
+spec fn is_from_panel(design: Design, solver: Solver, case: Size, outcome: CaseResult) -> Bool {
+  if cases_in(design, case / cases_at_once) returns cases
+      and results_of(solver, cases) returns panel {
+    panel is some(results)
+      and results.get(case % cases_at_once) is some(own)
+      and identical(own, outcome)
+  }
+}
+
+// Returns a panel of cases in which a full solve refuses the chair, if there is one. It starts from
+// the one that's `likely`.
+pub fn refusing_panel(
+  design: Design,
+  frame: Frame,
+  sections: [Section],
+  likely: Size = 0,
+) -> Size? {
+  claim if result is not none and assess(design, frame, sections) returns results {
+    not all_pass(results)
+  }
+
+  solver = Solver.new(design, frame, sections) catch _ { return likely }
+  for tried in 0..panel_count(design) {
+    panel = (likely + tried) % panel_count(design)
+    if not panel_passes(design, frame, sections, solver, panel) { return panel }
+  }
+
+  none
+}
+
+fn panel_passes(
+  design: Design,
+  frame: Frame,
+  sections: [Section],
+  solver: Solver,
+  panel: Size,
+) -> Bool {
+  require panel < panel_count(design)
+  proved require Solver.new(design, frame, sections) returns own and identical(own, solver)
+  claim if not result and assess(design, frame, sections) returns results { not all_pass(results) }
+
+  found = results_of(solver, cases_in(design, panel))
+  spec first = panel * cases_at_once
+  prove if assess(design, frame, sections) returns all {
+    is_from_panel(design, solver, first, all[first])
+  }
+
+  results = found else return false
+  k = results.find_where(outcome => not outcome.passes()) else return true
+  spec case = first + k
+  prove case < design.cases.size and case / cases_at_once == panel and case % cases_at_once == k
+  prove if assess(design, frame, sections) returns all {
+    is_from_panel(design, solver, case, all[case])
+  }
+
+  prove if assess(design, frame, sections) returns all { identical(all[case], results[k]) }
+  false
 }
 
 fn panel_count(design: Design) -> Size { design.cases.size.ceil_div(cases_at_once) }

@@ -15,6 +15,11 @@ pub fn list(design: Design, frame: Frame, cut: Cut) -> Text {
   // Its margins are for those sizes too.
   proved require slimming.has_own_results(design, frame, cut)
 
+  // It only says that no smaller size passes after a full solve has refused each of them.
+  proved require if cut.sections == design.drawn_sections() {
+    slimming.nothing_smaller_passes(design, frame)
+  }
+
   Cut { sections, results } = cut
   var text = "Cutting list, with lengths from node to node\n"
   text.add(pieces(design, sections, Envelope.of(design, results)))

@@ -7,7 +7,7 @@ import ./assessment { CaseResult }
 import ./design { Design }
 import ./frame { Frame }
 import ./quick/scout { Scout }
-import ./timber { Section, with_section }
+import ./timber { Millimeters, Section, with_section }
 
 // Whether the chair passes every case. One that can't be solved accurately doesn't.
 pub fn passes(design: Design, frame: Frame, sections: [Section]) -> Bool {
@@ -34,6 +34,37 @@ pub spec fn keeps_to_stock(design: Design, sections: [Section]) -> Bool {
   }
 }
 
+// A full solve refuses each stock section that would save wood in this group, with the rest as
+// drawn.
+spec fn is_least(design: Design, frame: Frame, group: [Size]) -> Bool {
+  every width in design.stock {
+    every depth in design.stock {
+      option = Section { width, depth }
+      if saves_wood(design, option, group) {
+        is_refused(design, frame, with_section(design.drawn_sections(), group, option))
+      }
+    }
+  }
+}
+
+spec fn saves_wood(design: Design, option: Section, group: [Size]) -> Bool {
+  group.size > 0 and every i in group {
+    design.members.get(i) is some(member)
+      and option.fits_in(member.section)
+      and option.area() < member.section.area()
+  }
+}
+
+spec fn is_refused(design: Design, frame: Frame, sections: [Section]) -> Bool {
+  opaque
+
+  if passes(design, frame, sections) returns answer { not answer }
+}
+
+pub spec fn nothing_smaller_passes(design: Design, frame: Frame) -> Bool {
+  every group in design.groups { is_least(design, frame, group) }
+}
+
 // The sizes to cut, and how the chair does with them in each case.
 pub data Cut { sections: List<Section>, results: List<CaseResult> }
 
@@ -46,17 +77,37 @@ pub spec fn has_own_results(design: Design, frame: Frame, cut: Cut) -> Bool {
 // Gives each group in turn the smallest section that passes, until none of them can get smaller.
 // Returns none if the chair is to be cut as it was drawn.
 pub fn slim(design: Design, frame: Frame) -> Cut? {
-  claim if result is some(cut) { keeps_to_stock(design, cut.sections) }
-  claim if result is some(cut) { is_confirmed(design, frame, cut.sections) }
-  claim if result is some(cut) { has_own_results(design, frame, cut) }
+  claim if result is some(cut) {
+    is_slimmer(design, frame, cut)
+  } else {
+    nothing_smaller_passes(design, frame)
+  }
 
   if design.groups.is_empty() { return none }
-  estimated = search(design, frame, is_quick: true)
-  if estimated == design.drawn_sections() { return none }
+  settle(design, frame, search(design, frame, is_quick: true))
+}
 
-  // No size is suggested on an estimate's word alone.
-  confirm(design, frame, estimated)
-    else confirm(design, frame, search(design, frame, is_quick: false))
+spec fn is_slimmer(design: Design, frame: Frame, cut: Cut) -> Bool {
+  keeps_to_stock(design, cut.sections)
+    and is_confirmed(design, frame, cut.sections)
+    and has_own_results(design, frame, cut)
+    and cut.sections != design.drawn_sections()
+}
+
+// Nothing is said on an estimate's word alone. If its sizes fail, or it found none, the search
+// starts over with full solves.
+fn settle(design: Design, frame: Frame, estimated: [Section]) -> Cut? {
+  proved require keeps_to_stock(design, estimated)
+  claim if result is some(cut) {
+    is_slimmer(design, frame, cut)
+  } else {
+    nothing_smaller_passes(design, frame)
+  }
+
+  drawn = design.drawn_sections()
+  if estimated != drawn and confirm(design, frame, estimated) is some(cut) { return cut }
+  solved = search(design, frame, is_quick: false)
+  if solved == drawn { none } else { confirm(design, frame, solved) }
 }
 
 fn confirm(design: Design, frame: Frame, sections: [Section]) -> Cut? {
@@ -70,24 +121,29 @@ fn search(design: Design, frame: Frame, is_quick: Bool) -> List<Section> {
   claim is_quick
     or identical(result, design.drawn_sections())
     or is_confirmed(design, frame, result)
+  claim if not is_quick and result == design.drawn_sections() {
+    nothing_smaller_passes(design, frame)
+  }
 
   var scout = if is_quick { Scout.new(design, frame) } else { none }
   stock = stock_sections(design)
   var sections = design.drawn_sections(), next = 0, settled = 0
   while settled < design.groups.size {
-    group = design.groups[next]
-    options = smaller_sections(design, stock, sections, group)
-    found = if edit scout is some(quick) {
-      quick.first_passing(next, options, trial => passes(design, frame, trial))
-    } else {
-      parallel.find_where(
-        options,
-        option => passes(design, frame, with_section(sections, group, option)),
-      )
+    invariant keeps_to_stock(design, sections) and is_no_larger(design, sections)
+    invariant if not is_quick {
+      scout is none
+        and if has_shrunk(design, sections) {
+          is_confirmed(design, frame, sections)
+        } else {
+          sections == design.drawn_sections()
+            and 0 <= settled <= design.groups.size
+            and (next == settled or settled == design.groups.size)
+            and every done in 0..settled { is_least(design, frame, design.groups[done]) }
+        }
     }
 
-    if found is some(index) {
-      sections = with_section(sections, group, options[index])
+    if slim_group(design, frame, stock, sections, next, edit scout) is some(slimmer) {
+      sections = slimmer
       settled = 0
     }
 
@@ -98,25 +154,124 @@ fn search(design: Design, frame: Frame, is_quick: Bool) -> List<Section> {
   sections
 }
 
+// Returns the sections with the smallest one that passes for this group, if it can get smaller.
+fn slim_group(
+  design: Design,
+  frame: Frame,
+  stock: [Section],
+  sections: [Section],
+  index: Size,
+  edit scout: Scout?,
+) -> List<Section>? {
+  proved require is_stock(design, stock) and has_all_options(design, stock)
+  proved require keeps_to_stock(design, sections) and is_no_larger(design, sections)
+  claim if result is some(slimmer) {
+    keeps_to_stock(design, slimmer)
+      and is_no_larger(design, slimmer)
+      and has_shrunk(design, slimmer)
+  }
+
+  claim if old scout is none {
+    scout is none
+      and if result is some(slimmer) {
+        is_confirmed(design, frame, slimmer)
+      } else {
+        sections != design.drawn_sections() or is_least(design, frame, design.groups[index])
+      }
+  }
+
+  group = design.groups[index]
+  options = smaller_sections(design, stock, sections, group)
+  found = if edit scout is some(quick) {
+    quick.first_passing(index, options, trial => passes(design, frame, trial))
+  } else {
+    first_passing_in_full(design, frame, sections, group, options)
+  }
+
+  slimmer = with_section(sections, group, options[try found])
+  prove slimmer[group[0]].area() < design.members[group[0]].section.area()
+  slimmer
+}
+
+fn first_passing_in_full(
+  design: Design,
+  frame: Frame,
+  sections: [Section],
+  group: [Size],
+  options: [Section],
+) -> Size? {
+  claim if result is some(i) {
+    i < options.size and is_confirmed(design, frame, with_section(sections, group, options[i]))
+  } else {
+    every option in options {
+      is_refused(design, frame, with_section(sections, group, option))
+    }
+  }
+
+  // Smaller sections tend to fail in the case that the largest one does.
+  largest = with_section(sections, group, try options.last())
+  likely = assessment.refusing_panel(design, frame, largest) else 0
+  var at: Size = 0
+  loop {
+    invariant at <= options.size
+    invariant every option in options[..at] {
+      is_refused(design, frame, with_section(sections, group, option))
+    }
+
+    at += try parallel.find_where(
+      options[at..],
+      option => assessment.refusing_panel(
+        design,
+        frame,
+        with_section(sections, group, option),
+        likely,
+      ) is none,
+    )
+    if passes(design, frame, with_section(sections, group, options[at])) { return at }
+    at += 1
+  }
+}
+
+spec fn is_no_larger(design: Design, sections: [Section]) -> Bool {
+  every i, section in sections {
+    design.members.get(i) is some(member) and section.area() <= member.section.area()
+  }
+}
+
+spec fn has_shrunk(design: Design, sections: [Section]) -> Bool {
+  any i, section in sections {
+    design.members.get(i) is some(member) and section.area() < member.section.area()
+  }
+}
+
+spec fn is_stock(design: Design, options: [Section]) -> Bool {
+  every option in options {
+    design.stock.has(option.width) and design.stock.has(option.depth)
+  }
+}
+
+spec fn has_all_options(design: Design, options: [Section]) -> Bool {
+  every group in design.groups {
+    every option: Section {
+      if design.stock.has(option.width)
+          and design.stock.has(option.depth)
+          and saves_wood(design, option, group) {
+        options.has(option)
+      }
+    }
+  }
+}
+
 // Returns the stock sections that fit inside some group's members. The smallest is first, and of
 // equal areas the deepest.
 fn stock_sections(design: Design) -> List<Section> {
-  claim every option in result {
-    design.stock.has(option.width) and design.stock.has(option.depth)
-  }
+  claim is_stock(design, result) and has_all_options(design, result)
 
   rooms = design.groups.map(group => room_in(design, group))
-  sizes = design.stock.sorted()
-  var all = List<Section>()
-  for width in sizes {
-    var deepest = 0
-    for room in rooms {
-      if width <= room.width { deepest = max(deepest, room.depth) }
-    }
-
-    for depth in sizes {
-      if depth > deepest { break }
-      all.push(Section { width, depth })
+  var all = sections_within(design.stock.sorted(), rooms)
+  prove every g, group in design.groups {
+    every option: Section {
+      if saves_wood(design, option, group) { option.fits_in(rooms[g]) }
     }
   }
 
@@ -125,10 +280,50 @@ fn stock_sections(design: Design) -> List<Section> {
   all
 }
 
+// Returns each pair of sizes that fits inside one of the rooms.
+fn sections_within(sizes: [Millimeters], rooms: [Section]) -> List<Section> {
+  claim every option: Section {
+    result.has(option)
+      == (sizes.has(option.width)
+        and sizes.has(option.depth)
+        and rooms.any(room => option.fits_in(room)))
+  }
+
+  var all = List<Section>()
+  for widths, width in sizes {
+    invariant every option: Section {
+      all.has(option)
+        == (sizes[..widths].has(option.width)
+          and sizes.has(option.depth)
+          and rooms.any(room => option.fits_in(room)))
+    }
+
+    spec earlier = all
+    for depths, depth in sizes {
+      invariant every option: Section {
+        all.has(option)
+          == (earlier.has(option)
+            or (option.width == width
+              and sizes[..depths].has(option.depth)
+              and rooms.any(room => option.fits_in(room))))
+      }
+
+      next = Section { width, depth }
+      if rooms.any(room => next.fits_in(room)) { all.push(next) }
+    }
+  }
+
+  all
+}
+
 // Returns the largest section that fits inside each drawn one in the group.
 fn room_in(design: Design, group: [Size]) -> Section {
   claim every i in group {
     i < design.members.size and result.fits_in(design.members[i].section)
+  }
+
+  claim every option: Section {
+    if saves_wood(design, option, group) { option.fits_in(result) }
   }
 
   var room = Section { width: Int.max_value(), depth: Int.max_value() }
@@ -153,7 +348,19 @@ fn smaller_sections(
     every i in group { option.fits_in(design.members[i].section) }
   }
 
+  claim every option in result {
+    group.size > 0 and every i in group { option.area() < sections[i].area() }
+  }
+
+  claim if sections == design.drawn_sections() {
+    every option in stock {
+      if saves_wood(design, option, group) { result.has(option) }
+    }
+  }
+
+  if group.is_empty() { return [] }
   room = room_in(design, group)
-  count = stock.partition_point(option => group.all(i => option.area() < sections[i].area()))
-  stock[..count].filter(option => option.fits_in(room))
+  stock.filter(
+    option => option.fits_in(room) and group.all(i => option.area() < sections[i].area())
+  )
 }

@@ -114,3 +114,48 @@ test "sizes that fail aren't confirmed" {
   thin = with_section(design.drawn_sections(), [4], Section { width: 10, depth: 10 })
   expect confirm(design, Frame.new(design), thin) is none
 }
+
+// The rails need 10x40, as the first test here shows.
+fn settled_from(estimate: Section, stock: Str = "10 15 20 30 40") -> Cut? {
+  design = stool_with("{loaded}; stock {stock}")
+  settle(design, Frame.new(design), with_section(design.drawn_sections(), [4, 5, 6, 7], estimate))
+}
+
+test "the search starts over if the quick one's sizes fail, or if it finds none" {
+  estimate = each(Section { width: 10, depth: 10 }, Section { width: 20, depth: 40 })
+  cut = settled_from(estimate) else panic("10x40 passes")
+  expect cut.sections[4..].all(section => "{section}" == "10x40")
+  expect settled_from(estimate, stock: "10") is none
+}
+
+test "sizes from the quick search that pass are kept, with no second search" {
+  expect settled_from(Section { width: 15, depth: 40 })?.sections.get(4)
+    == Section { width: 15, depth: 40 }
+}
+
+// These chairs are so near to what can't be solved accurately that the two solvers disagree.
+test "sizes that only a full solve refuses are replaced by the plain search's" {
+  set_time_limit(120s)
+  var rng = random.new(each(17_679, 30_075))
+  design = samples.touchy_chair(edit rng, 1)
+  frame = Frame.new(design)
+  expect passes(design, frame, design.drawn_sections())
+  expect not passes(design, frame, search(design, frame, is_quick: true))
+  expect cuts_for(design) == plain_slimming.slim(design, frame)
+}
+
+test "a size is refused for a case in any panel" {
+  heavy_case = each(0, 3, 4, 8)
+  var cases = "slim front; stock 10"
+  for case in 0..9 {
+    cases.add(
+      "; case {case}; force 0 0 {if case == heavy_case { -1000 } else { -1 }} on front back"
+    )
+  }
+
+  design = stool_with("force 0 0 -1 on A C; {cases}")
+  thin = with_section(design.drawn_sections(), [4], Section { width: 10, depth: 10 })
+  expect assessment.refusing_panel(design, Frame.new(design), thin, each(0, 1, 2))
+    == (heavy_case + 1) / 4
+  expect assessment.refusing_panel(design, Frame.new(design), design.drawn_sections()) is none
+}

@@ -24,3 +24,10 @@ splat1 10x11
 END
 
 [ "$(cksum < out)" = "262217050 22087" ] || { echo "the rest of the report has changed"; exit 1; }
+
+# Drawn at those sizes, it can't be slimmed, and each of 5,280 smaller ones gets a full solve.
+sed -n '/^Cutting list/,/^$/p' out > list
+awk 'NR == FNR { cut[$1] = $4; next } $1 == "member" { $4 = cut[$2] } 1' \
+  list armchair.chair > redrawn.chair
+"$PROGRAM" redrawn.chair > out
+grep -qF 'The frame weighs 6.50 kg. No smaller stock size passes.' out

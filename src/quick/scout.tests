@@ -3,6 +3,7 @@
 import random
 import ../design { Load }
 import ../mechanics { vec }
+import ../reader
 import ../samples
 import ../slimming
 
@@ -122,4 +123,22 @@ test "a section that only just passes is kept on a chair that magnifies rounding
 test "so it is on the chairs for which the allowance used to be too small" {
   set_time_limit(120s)
   expect_kept_on_touchy_chair(:buckling, each(1279, 2971, 2983, 4651, 21_526, 25_348, 49_222))
+}
+
+// A scout that was always unsure would pass the tests above, and be as slow as the plain search.
+test "an ordinary chair needs no full solve, and the screen rules out each size that fails" {
+  design = each(reader.read_design(samples.dining), samples.five_footed(ahead: 50.0))
+  frame = Frame.new(design)
+  options = List.filled_by(55, i => Section { width: 16, depth: 16 + i })
+  var scout = Scout.new(design, frame)
+  chair = copy scout.current.chair else panic("the chair is sound")
+  (model, rounding) = (Model.new(design, frame), copy scout.current.rounding)
+  found = scout.first_passing(0, options, _ => panic("it needs no full solve"))
+    else panic("a deep rail passes")
+
+  influence = Influence.new(model, chair, design.groups[0], [])
+  var screen = Screen.new(model, chair, rounding, influence)
+  for weakness in scout.weaknesses[0] { screen.watch(weakness) }
+  expect found > 40 and scout.weaknesses[0].size < 5
+  expect first_left(screen, options, edit scout.space.workers) == found
 }
