@@ -9,7 +9,15 @@ import ./strength { JointCheck, MemberCheck }
 pub fn fixed(value: F64, places: Int) -> Text { (value.round_to(places) + 0.0).to_fixed(places) }
 
 // It's rounded down, so that a margin is never overstated, and an overload never shows as 0%.
-pub fn margin(usage: F64) -> Text { "{fixed(((1.0 - usage) * 100.0).floor(), 0)}%" }
+pub fn margin(usage: F64) -> Text {
+  claim if usage >= 0.0 { result.starts_with("-") == (usage > 1.0) }
+  claim if 0.0 <= usage <= 1e12 {
+    (100.0 * (1.0 - usage)).floor().to_int() is some(percent) and result == "{percent}%"
+  }
+
+  spare = (100.0 * (1.0 - usage)).floor()
+  if spare.to_int() is some(percent) { "{percent}%" } else { "-{fixed(-spare, 0)}%" }
+}
 
 // Indents a table. `alignments` has an l or an r for each column.
 pub fn columns(rows: [List<Text>], alignments: Str) -> Text {
@@ -22,12 +30,54 @@ pub data Worst<T> { check: T, case: Text }
 
 pub data Envelope { members: List<Worst<MemberCheck>> = [], joints: List<Worst<JointCheck>> = [] }
 
+// A worst usage is within rounding of this one or above it, and is an overload if this one is.
+pub spec fn covers(worst: F64, usage: F64) -> Bool {
+  not usage > worst + 1e-9 and (usage <= 1.0 or not worst <= 1.0)
+}
+
+// Nothing in the case is worse than the envelope says.
+spec fn encloses(envelope: Envelope, checks: Checks) -> Bool {
+  (every i, check in checks.members {
+    envelope.members.get(i) is some(worst) and covers(worst.check.usage, check.usage)
+  })
+    and (every i, check in checks.joints {
+      envelope.joints.get(i) is some(worst) and covers(worst.check.usage, check.usage)
+    })
+}
+
 // Of cases that differ only by rounding, this keeps the first, unless that would hide an overload.
 fn is_worse(usage: F64, than: F64) -> Bool {
+  claim result == not covers(than, usage)
+  claim covers(usage, usage)
+  claim if result {
+    every other: F64 {
+      if covers(than, other) { covers(usage, other) }
+    }
+  }
+
   usage > than + 1e-9 or (is_overloaded(usage) and not is_overloaded(than))
 }
 
+spec fn is_from<T: Any>(worst: Worst<T>, i: Int, checks: [T], case: Str) -> Bool {
+  checks.get(i) is some(check) and identical(worst.check, check) and worst.case == case
+}
+
 fn Envelope.add(edit self, checks: Checks, case: Str) {
+  claim every i, worst in @members {
+    is_from(worst, i, checks.members, case)
+      or ((old @members).get(i) is some(kept) and identical(worst, kept))
+  }
+
+  claim every i, worst in @joints {
+    is_from(worst, i, checks.joints, case)
+      or ((old @joints).get(i) is some(kept) and identical(worst, kept))
+  }
+
+  claim encloses(self, checks)
+  claim every earlier: Checks {
+    if encloses(old self, earlier) { encloses(self, earlier) }
+  }
+
   for i, check in checks.members {
     if i == @members.size {
       @members.push(Worst { check, case })
@@ -47,6 +97,27 @@ fn Envelope.add(edit self, checks: Checks, case: Str) {
 
 // It's empty if the chair stands in no case.
 pub fn Envelope.of(design: Design, results: [CaseResult]) -> Envelope {
+  claim every outcome in results {
+    if outcome is :stands(checks) { encloses(result, checks) }
+  }
+
+  // Each of its checks is that member's or joint's own, in the case that it names.
+  claim every i, worst in result.members {
+    any k, outcome in results {
+      outcome is :stands(checks)
+        and design.cases.get(k) is some(case)
+        and is_from(worst, i, checks.members, case.name)
+    }
+  }
+
+  claim every i, worst in result.joints {
+    any k, outcome in results {
+      outcome is :stands(checks)
+        and design.cases.get(k) is some(case)
+        and is_from(worst, i, checks.joints, case.name)
+    }
+  }
+
   var envelope = Envelope {}
   for i, outcome in results {
     if outcome is :stands(checks) { envelope.add(checks, design.cases[i].name) }
@@ -191,4 +262,6 @@ fn joint_table(design: Design, envelope: Envelope) -> Text {
 }
 
 expect margin(0.251) == "74%" and margin(1.0) == "0%" and margin(1.0000001) == "-1%"
+expect margin(1e18) == "-100000000000000000000%"
+expect is_worse(1.0 + 1e-12, 1.0) and not is_worse(0.5 + 1e-12, 0.5)
 expect fixed(-0.04, 1) == "0.0" and fixed(-0.06, 1) == "-0.1"
