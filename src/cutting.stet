@@ -20,21 +20,63 @@ pub fn list(design: Design, frame: Frame, cut: Cut) -> Text {
     slimming.nothing_smaller_passes(design, frame)
   }
 
+  claim result.contains(
+    report.columns(pieces(design, cut.sections, Envelope.of(design, cut.results)), alignments)
+  )
+  claim result.contains(saving(design, cut.sections))
+
   Cut { sections, results } = cut
   var text = "Cutting list, with lengths from node to node\n"
-  text.add(pieces(design, sections, Envelope.of(design, results)))
+  text.add(report.columns(pieces(design, sections, Envelope.of(design, results)), alignments))
   text.add("\n  {saving(design, sections)}\n")
   text.add("  {nearest_to_tipping(design, results)}\n\n")
   text
 }
 
-fn pieces(design: Design, sections: [Section], worst: Envelope) -> Text {
-  var joint_usages = List<F64?>.filled(sections.size, none)
-  for joint in worst.joints {
-    edit usage = joint_usages[joint.check.member]
-    usage = max(usage else 0.0, joint.check.usage)
+const alignments = "llrllrlr"
+
+// Returns the highest usage of each member's joints, if it has any.
+fn joint_usages(count: Size, worst: Envelope) -> List<F64?> {
+  claim result.size == count
+  claim every joint in worst.joints {
+    result[joint.check.member] is some(usage) and not joint.check.usage > usage
   }
 
+  claim every i, highest in result {
+    if highest is some(usage) {
+      any joint in worst.joints {
+        joint.check.member == i and identical(joint.check.usage, usage)
+      }
+    }
+  }
+
+  var usages = List<F64?>.filled(count, none)
+  for joint in worst.joints {
+    check = joint.check
+    if usages[check.member] is not some(usage) or check.usage > usage {
+      usages[check.member] = check.usage
+    }
+  }
+
+  usages
+}
+
+fn pieces(design: Design, sections: [Section], worst: Envelope) -> List<List<Text>> {
+  // Below the headings, each member has a row with its size to cut, and the margins at that size.
+  claim result.size == design.members.size + 1
+  claim every i, member in design.members {
+    result[i + 1] is [name, _, _, size, _, spare, _, at_joints]
+      and name == member.name
+      and size == "{sections[i].width}x{sections[i].depth}"
+      and spare == margin(worst.members[i].check.usage)
+      and if joint_usages(sections.size, worst)[i] is some(usage) {
+        at_joints == margin(usage)
+      } else {
+        at_joints == "-"
+      }
+  }
+
+  at_joints = joint_usages(sections.size, worst)
   var rows: List<List<Text>> = [
     ["member", "wood", "length", "cut", "drawn", "margin", "limit", "joint margin"],
   ]
@@ -48,11 +90,11 @@ fn pieces(design: Design, sections: [Section], worst: Envelope) -> Text {
       if sections[i] == member.section { "same" } else { "{member.section}" },
       margin(worst.members[i].check.usage),
       worst.members[i].check.limit.name,
-      if joint_usages[i] is some(usage) { margin(usage) } else { "-" },
+      if at_joints[i] is some(usage) { margin(usage) } else { "-" },
     ])
   }
 
-  report.columns(rows, "llrllrlr")
+  rows
 }
 
 fn kilograms(design: Design, sections: [Section]) -> Text {
@@ -65,6 +107,9 @@ fn kilograms(design: Design, sections: [Section]) -> Text {
 }
 
 fn saving(design: Design, sections: [Section]) -> Text {
+  claim result.ends_with("No smaller stock size passes.")
+    == (design.groups.size > 0 and sections == design.drawn_sections())
+
   drawn = design.drawn_sections()
   weight = "The frame weighs {kilograms(design, sections)}"
   if design.groups.is_empty() {

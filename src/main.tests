@@ -77,6 +77,17 @@ test "a load that tips the chair fails it" with scenarios {
   })
 }
 
+test "a chair that's lifted, or can't balance on two feet, fails" with scenarios {
+  with_tool(() => {
+    cases = "case up\nforce 0 0 9 on A\ncase low\nforce 0 -10 -1000 on a b\nlean c d\n"
+    outcome = run_command("", input: "{stool}{cases}case light\nweight 1 on A C")
+    expect_line(outcome, 1, "Case up: FALLS, since the loads lift it off the floor")
+    expect_line(outcome, 1, "Case low: FALLS, since C meets the floor before it balances")
+    expect_line(outcome, 1, "Case light: passes")
+    expect_line(outcome, 1, "FAILS 2 of 3 cases as drawn.")
+  })
+}
+
 test "a frame that can move freely gets no margins" with scenarios {
   with_tool(() => {
     outcome = run_command("", input: leaning.replace(":glue", ":bolt"))

@@ -1,6 +1,6 @@
 // Words the results for the maker, in newtons, newton-meters, MPa and millimeters.
 import unicode { Align }
-import ./assessment { CaseResult, Checks, is_overloaded }
+import ./assessment { CaseResult, Checks, is_overloaded, is_sound }
 import ./design { Design }
 import ./stance { Fall, Tipping }
 import ./strength { JointCheck, MemberCheck }
@@ -128,29 +128,63 @@ pub fn Envelope.of(design: Design, results: [CaseResult]) -> Envelope {
 
 // Describes each case, and then each member and joint: in its worst case, or else in all of them.
 pub fn analysis(design: Design, results: [CaseResult], every_case: Bool) -> Text {
+  require results.size == design.cases.size
+  claim every i, outcome in results {
+    result.contains(case_text(design, design.cases[i].name, outcome, every_case))
+  }
+
+  claim if not every_case
+      and results.any(outcome => outcome is :stands(checks) and checks.members.size > 0) {
+    result.ends_with(tables(design, Envelope.of(design, results)))
+  }
+
   var text = ""
   for i, outcome in results {
-    name = design.cases[i].name
-    match outcome {
-      :falls(fall) => text.add("Case {name}: {fall_text(design, fall)}\n\n")
-      :stands(checks) => {
-        text.add("Case {name}: {overloads(checks)}\n{footing(design, checks)}\n")
-        if every_case {
-          var alone = Envelope {}
-          alone.add(checks, name)
-          text.add("{member_table(design, alone)}\n{joint_table(design, alone)}")
-        }
-      }
-    }
+    text.add(case_text(design, design.cases[i].name, outcome, every_case))
   }
 
   worst = Envelope.of(design, results)
   if not every_case and not worst.members.is_empty() {
     text.add("Members and joints as drawn, each in its worst case\n")
-    text.add("{member_table(design, worst)}\n{joint_table(design, worst)}")
+    text.add(tables(design, worst))
   }
 
   text
+}
+
+fn case_text(design: Design, name: Str, outcome: CaseResult, every_case: Bool) -> Text {
+  claim result.starts_with("Case {name}: {verdict_on(design, outcome)}\n")
+
+  var text = "Case {name}: {verdict_on(design, outcome)}\n"
+  if outcome is :stands(checks) {
+    text.add("{footing(design, checks)}\n")
+    if every_case {
+      var alone = Envelope {}
+      alone.add(checks, name)
+      text.add(tables(design, alone))
+    }
+  } else {
+    text.add("\n")
+  }
+
+  text
+}
+
+fn verdict_on(design: Design, outcome: CaseResult) -> Text {
+  claim match outcome {
+    :stands(_) => if is_sound(outcome) {
+      result == "passes"
+    } else {
+      result.starts_with("OVERLOADS")
+    }
+    :falls(:tips(_)) => result.starts_with("TIPS")
+    :falls(_) => result.starts_with("FALLS")
+  }
+
+  match outcome {
+    :stands(checks) => overloads(checks)
+    :falls(fall) => fall_text(design, fall)
+  }
 }
 
 fn overloads(checks: Checks) -> Text {
@@ -211,10 +245,33 @@ fn footing(design: Design, checks: Checks) -> Text {
 }
 
 fn flag(usage: F64) -> Str {
+  claim result == if usage <= 1.0 { "" } else { "OVERLOADED" }
+
   if is_overloaded(usage) { "OVERLOADED" } else { "" }
 }
 
-fn member_table(design: Design, envelope: Envelope) -> Text {
+// Ends with a blank line.
+fn tables(design: Design, envelope: Envelope) -> Text {
+  claim result.starts_with(columns(member_rows(design, envelope), "llrrrrlll"))
+  claim envelope.joints.is_empty()
+    or result.contains(columns(joint_rows(design, envelope), "lrrrrrll"))
+
+  members = columns(member_rows(design, envelope), "llrrrrlll")
+  if envelope.joints.is_empty() { return "{members}\n" }
+  "{members}\n{columns(joint_rows(design, envelope), "lrrrrrll")}\n"
+}
+
+fn member_rows(design: Design, envelope: Envelope) -> List<List<Text>> {
+  // Below the headings, each member has a row with its own margin, case and flag.
+  claim result.size == envelope.members.size + 1
+  claim every i, worst in envelope.members {
+    result[i + 1] is [name, _, _, _, _, spare, _, case, flagged]
+      and name == design.members[i].name
+      and spare == margin(worst.check.usage)
+      and case == worst.case
+      and flagged == flag(worst.check.usage)
+  }
+
   var rows: List<List<Text>> = [
     ["member", "size", "moment Nm", "stress MPa", "bow mm", "margin", "limit", "case"],
   ]
@@ -234,12 +291,24 @@ fn member_table(design: Design, envelope: Envelope) -> Text {
     ])
   }
 
-  columns(rows, "llrrrrlll")
+  rows
 }
 
-// Ends with a blank line, unless there are no joints.
-fn joint_table(design: Design, envelope: Envelope) -> Text {
-  if envelope.joints.is_empty() { return "" }
+fn joint_name(design: Design, check: JointCheck) -> Text {
+  "{design.members[check.member].name} at {design.nodes[check.node].name}"
+}
+
+fn joint_rows(design: Design, envelope: Envelope) -> List<List<Text>> {
+  // So has each joint.
+  claim result.size == envelope.joints.size + 1
+  claim every i, worst in envelope.joints {
+    result[i + 1] is [name, _, _, _, _, spare, case, flagged]
+      and name == joint_name(design, worst.check)
+      and spare == margin(worst.check.usage)
+      and case == worst.case
+      and flagged == flag(worst.check.usage)
+  }
+
   var rows: List<List<Text>> = [
     ["joint", "pull N", "shear N", "moment Nm", "twist Nm", "margin", "case"],
   ]
@@ -247,7 +316,7 @@ fn joint_table(design: Design, envelope: Envelope) -> Text {
   for worst in envelope.joints {
     check = worst.check
     rows.push([
-      "{design.members[check.member].name} at {design.nodes[check.node].name}",
+      joint_name(design, check),
       fixed(check.forces.pull, 0),
       fixed(check.forces.shear, 0),
       fixed(check.forces.moment / 1000.0, 1),
@@ -258,7 +327,7 @@ fn joint_table(design: Design, envelope: Envelope) -> Text {
     ])
   }
 
-  "{columns(rows, "lrrrrrll")}\n"
+  rows
 }
 
 expect margin(0.251) == "74%" and margin(1.0) == "0%" and margin(1.0000001) == "-1%"
