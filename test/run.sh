@@ -32,3 +32,9 @@ expect_text err 'no such file or folder'
 printf '\377' > binary.chair
 expect_exit 2 "$PROGRAM" binary.chair
 expect_text err "isn't UTF-8"
+
+# A chair that passes doesn't exit with 0 if its report is lost.
+if [ -w /dev/full ]; then
+  expect_exit 3 sh -c '"$0" "$1" > /dev/full' "$PROGRAM" "$examples/dining.chair"
+  expect_text err 'the report is incomplete'
+fi
