@@ -143,3 +143,25 @@ test "a span that has almost no length is refused, and isn't taken for a hinge" 
 test "a member's depth can't be along it" {
   expect problem_with("member m ash 9x9 foot:bolt seat:bolt deep=z").starts_with("it runs along z")
 }
+
+test "no word of the example is skipped: without it, or with a stray one, it's not the same chair" {
+  set_time_limit(120s)
+  lines = samples.dining.lines().map(line => line.cut('#').0.words().list().map(word => "{word}"))
+  original = read_design(samples.dining)
+  for number, line in lines {
+    for at in 0..=line.size {
+      var edits = [line[..at] + ["stray"] + line[at..]].list()
+      edits.push(line[..at] + ["stray=1"] + line[at..])
+      if at < line.size { edits.push(line[..at] + line[at + 1..]) }
+      for edited in edits {
+        var changed = copy lines
+        changed[number] = edited
+        design = read_design(changed.map(each => each.join(" ")).join("\n")) catch _ { continue }
+        expect design != original
+
+        // Only a case's name can take another word.
+        expect edited.size < line.size or (line.first() == "case" and not edited.has("stray=1"))
+      }
+    }
+  }
+}
