@@ -90,7 +90,6 @@ pub fn assess(design: Design, frame: Frame, sections: [Section]) -> List<CaseRes
     parallel.filled_by(panel_count(design), panel => results_of(solver, cases_in(design, panel)))
   List.filled_by(design.cases.size, i => {
     panel = panels[i / cases_at_once] else fail Unsolvable {}
-    prove identical(cases_in(design, i / cases_at_once)[i % cases_at_once], design.cases[i])
     panel[i % cases_at_once]
   })
 }

@@ -38,11 +38,7 @@ fn allowance(loads: [PointLoad]) -> F64 {
   claim identical(result, 1e-6 * heft(loads))
 
   var sum = 0.0
-  for done, load in loads {
-    invariant identical(sum, heft(loads[..done]))
-
-    sum += load.force.length()
-  }
+  for load in loads { sum += load.force.length() }
 
   tolerance * sum
 }

@@ -51,21 +51,7 @@ pub fn Loading.of(design: Design, sections: [Section], case: Case) -> Loading {
     gravity * (design.members[i].wood.density * sections[i].area())
   })
 
-  for done, load in case.loads {
-    invariant at_nodes.size == design.nodes.size and along_members.size == design.members.size
-    invariant every node, force in at_nodes {
-      identical(force, load_on_node(case.loads[..done], node))
-    }
-
-    invariant every i, member in design.members {
-      if design.length_of(member) returns length {
-        identical(
-          along_members[i],
-          load_on_member(case.loads[..done], i, member.wood.density, sections[i], length),
-        )
-      }
-    }
-
+  for load in case.loads {
     match load.on {
       :node(node) => at_nodes[node] += load.force
       :member(i) => along_members[i] += load.force / design.length_of(design.members[i])

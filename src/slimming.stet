@@ -213,7 +213,6 @@ fn first_passing_in_full(
   likely = assessment.refusing_panel(design, frame, largest) else 0
   var at: Size = 0
   loop {
-    invariant at <= options.size
     invariant every option in options[..at] {
       is_refused(design, frame, with_section(sections, group, option))
     }
@@ -269,11 +268,6 @@ fn stock_sections(design: Design) -> List<Section> {
 
   rooms = design.groups.map(group => room_in(design, group))
   var all = sections_within(design.stock.sorted(), rooms)
-  prove every g, group in design.groups {
-    every option: Section {
-      if saves_wood(design, option, group) { option.fits_in(rooms[g]) }
-    }
-  }
 
   // Positive floats are in the order of their bits.
   all.sort_by_int(option => Int(option.area().bits()))

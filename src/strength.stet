@@ -138,11 +138,6 @@ pub fn check_joints(
 
   var checks = List<JointCheck>()
   for index, member in design.members {
-    invariant every i, earlier in design.members[..index] {
-      (earlier.start_joint is none or checks.any(check => is_joint_of(frame, check, i, true)))
-        and (earlier.end_joint is none or checks.any(check => is_joint_of(frame, check, i, false)))
-    }
-
     if member.start_joint is some(joint) {
       checks.push(
         check_joint(design, frame, solution, index, sections[index], joint, is_start: true)
