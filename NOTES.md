@@ -46,4 +46,5 @@ SPEC.md is a brief, so these were decided here. The owner may want them otherwis
   balance with part of the chair in the floor. Its two feet can't have others on both sides.
 - Of two sections with the same area, the deeper is tried first.
 - If the floor's forces never settle, the file is refused as one that can't be solved accurately.
+- A part that's named twice on one load's line takes two shares of it.
 - Two nodes can't be in the same place, every node needs a member, and a file needs a case.

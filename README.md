@@ -52,27 +52,49 @@ buckling of the frame as a whole, so choose a safety factor that covers those.
 
 ## How far to trust it
 
-**Proved,** for every run that gets as far as a report:
-- Each size that's suggested has a width and a depth from your stock list, neither larger than you
-  drew, and is for a member on a `slim` line.
-- A cutting list is only made from sizes with which the whole chair, solved again, passes every case,
-  and it's given the results of that solve.
+**Proved,** starting from the chair that was read from your file:
 - The chair as drawn passes just when its frame was found stable, no case was found to fall, and no
-  margin that was worked out is negative. Working those out is only tested, and so are reading the
-  file, and turning the results into the report and the exit code.
+  member or joint was found to be past its limit. Every member and joint is checked in every case
+  that stands.
+- Each result is for its own case, with each of that case's loads counted once, and the weight of
+  the sizes being checked.
+- Each size that's suggested has a width and a depth from your stock list, neither larger than you
+  drew, and is for a member on a `slim` line. That's the size in its row of the cutting list.
+- A cutting list is only made from sizes with which the whole chair, solved again, passes every case,
+  and its margins come from that solve.
+- The list only ends with "No smaller stock size passes" if a full solve has refused each section
+  that fits in a `slim` line's members and uses less wood, with the other lines as drawn.
+- A case's heading says `passes` just when it does, and otherwise `OVERLOADS`, `TIPS` or `FALLS`.
+  The report ends with `PASSES` if the chair passes, and otherwise with `FAILS` and no cutting list.
+  A frame that's found unstable gets only the `UNSTABLE` sentence.
+- In the tables of worst cases and in the cutting list, a margin is the worst case's, to within a
+  billionth, rounded down. It's negative just when there's an overload, and the tables of worst
+  cases then say `OVERLOADED`.
+- A file gets exit code 0 or 1 only once its whole report is printed, and 0 just when the chair
+  passes. It gets 2, and no report, if the reader or the solver refuses it.
 
-**Checked on every run,** for the chair as drawn and as cut: the floor's forces balance the loads, no
-foot pulls, and the forces at each node balance, all to a millionth of the loads. If they don't for
-the chair as drawn, there's no report, and if they don't for smaller sizes, those aren't suggested.
+**Checked on every run,** for the chair as drawn and as cut: the floor's forces balance the case's
+loads, no foot pulls, and the forces at each node balance, all to a millionth of the loads. It's
+proved that no result gets past without these checks, and that the first two test what they say. If
+they fail for the chair as drawn, there's no report, and if they fail for smaller sizes, those
+aren't suggested.
 
-**Only tested:**
-- The SIMD factoring, against plain elimination.
-- The forces, against handbook cases, and under vertical loads against a separate textbook solver.
+**Only tested,** which is where those proofs stop:
+- Reading the file and refusing its mistakes, and turning it into beams with their lengths.
 - Finding frames that can move freely, against exact arithmetic on random pinned frames.
-- Stresses, buckling, joint margins, tipping and leaning, against cases worked by hand.
-- That the quick search chooses the sizes that a full solve of every trial would, against that plain
-  search. A slip there could suggest other sizes, or none, but never ones that fail.
-- That no one `slim` line could use less wood. A better choice for several at once may exist.
+- The SIMD factoring, against plain elimination.
+- Tipping, the tilt of a lean, the floor's forces and the forces in each beam, against cases worked
+  by hand and a separate textbook solver. That covers crooked chairs on three to seven feet that are
+  pushed, twisted or leaning. It follows the same rule for the floor's grip, so it can't show that a
+  real floor does.
+- Stresses, buckling, bow and joint margins, against cases worked by hand.
+- The tables' layout, those of `--every-case`, and the report's other figures, such as forces,
+  lengths, weights and how near the chair is to tipping.
+- That the quick search chooses the sizes that a full solve of every trial would. It's compared with
+  that plain search, and tried on sizes that pass or fail by the last bit of a number. Its allowance
+  for rounding is an estimate, so a slip there could suggest other sizes, but never ones that fail.
+- That no one `slim` line could use less wood, once some line has been slimmed. A better choice for
+  several at once may exist.
 
 ## Speed
 
@@ -84,14 +106,18 @@ vector lanes. The search for slimmer sizes, in src/quick/, spends as little as i
    the cases and members in which other sizes have failed (screen.stet).
 3. A size that's left gets the whole chair factored again, and is only accepted if it balances and
    passes in every case (estimate.stet).
-4. If rounding could decide that, it gets a report's full solve. So do the final sizes, and if those
-   were to fail, the search would start over with full solves alone.
+4. If rounding could decide that, it gets a report's full solve. So do the final sizes. If those
+   fail, or none were found, the search starts over with full solves alone.
 
-| On four cores with AVX-512 | Time | Memory |
-|-|-|-|
-| The example | 2 ms | 4 MB |
-| The armchair of test/armchair.awk, with 40 cases and about 39,000 sizes to try | 30 ms | 7 MB |
-| The same on six feet, which takes a search for the floor's forces | 150 ms | 8 MB |
-| A frame of 1,100 nodes and 100 feet, with 17 cases and no slimming | 170 ms | 40 MB |
+These are medians of 21 runs of a `stet build`, on an idle AMD EPYC (Zen 5) with AVX-512.
 
-With only AVX2 the armchair takes about twice as long.
+| Input | Four cores | One core | Memory |
+|-|-|-|-|
+| The example | 2 ms | 1 ms | 3 MB |
+| The armchair of test/armchair.awk, with 40 cases and about 39,000 sizes to try | 27 ms | 41 ms | 7 MB |
+| The same on six feet, which takes a search for the floor's forces | 150 ms | 400 ms | 8 MB |
+| The armchair drawn at its cut sizes, so that 5,280 smaller ones get a full solve | 280 ms | 940 ms | 7 MB |
+| A frame of 1,100 nodes and 100 feet, with 17 cases and no slimming | 160 ms | 200 ms | 41 MB |
+
+Your machine may take several times as long. The armchair takes 70 ms on that one when its cores are
+busy. Another with four cores and AVX-512 took 110 to 240 ms, and 220 ms on one core.
