@@ -21,6 +21,12 @@ fn any_compliance(edit rng: random.Rng, feet: Size) -> Compliance {
 test "the feet get the forces that the report gives them" (seed: u32) {
   var rng = random.new(seed)
   design = samples.any_chair(edit rng, 1)
+  expect compare_with_report(edit rng, design) != :different
+}
+
+test "an ordinary chair's shares do settle" {
+  var rng = random.new(each(0..200))
+  design = samples.any_chair(edit rng, 1)
   expect compare_with_report(edit rng, design) == :same
 }
 
@@ -32,8 +38,12 @@ test "so they do when they're far from a circle, and resist a twist" (seed: u32)
 
 test "shares that haven't settled after the full rounds give no forces at all" {
   var rng = random.new(1999)
-  design = samples.awkward_chair(edit rng, 1)
-  expect compare_with_report(edit rng, design) == :unsettled
+  twisted = samples.awkward_chair(edit rng, 1)
+  expect compare_with_report(edit rng, twisted) == :unsettled
+
+  rng = random.new(2_326_789_628)
+  pushed = samples.any_chair(edit rng, 1)
+  expect compare_with_report(edit rng, pushed) == :unsettled
 }
 
 type Comparison = same | unsettled | different
