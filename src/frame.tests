@@ -40,6 +40,14 @@ test "a stool with pinned side rails folds, until a brace makes a triangle" {
   expect stability(pinned + braces + "member diagonal ash 9x9 A:bolt C:bolt") == "stable"
 }
 
+test "a stool that folds on its bolts isn't saved by a corner that's 1 mm out" {
+  pinned = stool.replace("B:glue C:glue", "B:bolt C:bolt").replace("D:glue A:glue", "D:bolt A:bolt")
+    + "member low-left ash 20x40 a:bolt d:bolt\nmember low-right ash 20x40 b:bolt c:bolt\n"
+    + "member diagonal ash 20x40 A:bolt C:bolt\n"
+  expect folds(pinned)
+  expect folds(pinned.replace("node A 0 0 500", "node A 0 0 501"))
+}
+
 // Rounding depends on the angles and on how much the lengths and sections differ.
 test "an arm on a pin swings and a glued one doesn't, at any angle and size" (seed: u32) {
   var rng = random.new(seed)
