@@ -103,10 +103,11 @@ fn unstrained(run: [Int; 3], a: Int, b: Int, glued_ends: [Int], width: Int) -> L
   rows
 }
 
-test "a frame is unstable just when exact arithmetic finds a way for it to move" (seed: u32) {
+// Returns a frame with glue and pins, and whether exact arithmetic finds a way for it to move.
+fn any_frame(edit rng: random.Rng) -> (Design, Bool) {
   // A coarse grid makes many members parallel or in one plane, which is when counting them
   // misleads.
-  var rng = random.new(seed), above = List.filled_by(18, i => [i % 3, i / 3 % 3, 1 + i / 9])
+  var above = List.filled_by(18, i => [i % 3, i / 3 % 3, 1 + i / 9])
   rng.shuffle(edit above)
   points = [[0, 0, 0], [2, 0, 0], [0, 2, 0]].list() + above[..rng.between(1, 4)]
   width = 6 * points.size
@@ -124,10 +125,30 @@ test "a frame is unstable just when exact arithmetic finds a way for it to move"
   }
 
   // Any body can move as a whole in six ways.
-  if exact_rank(equations, width) == width - 6 {
-    expect stability(text) == "stable"
-  } else {
-    expect folds(text)
+  (reader.read_design("{text}case none"), exact_rank(equations, width) < width - 6)
+}
+
+test "a frame is unstable just when exact arithmetic finds a way for it to move" (seed: u32) {
+  var rng = random.new(seed)
+  (design, can_move) = any_frame(edit rng)
+  if can_move { expect Frame.new(design) fails Unstable.loose(_) } else { _ = Frame.new(design) }
+}
+
+test "one that can move is still unstable with its nodes rounded to millimeters" (seed: u32) {
+  var rng = random.new(seed)
+  for _ in 0..20 {
+    (exact, true) = any_frame(edit rng) else continue
+
+    // It's turned first, so that each node is rounded in its own way.
+    angle = 7.0 * rng.float()
+    var design = exact
+    for edit node in design.nodes {
+      (x, y, z) = (node.at.x, node.at.y, node.at.z)
+      turned = vec(x * angle.cos() - y * angle.sin(), x * angle.sin() + y * angle.cos(), z)
+      node.at = vec(turned.x.round(), turned.y.round(), turned.z.round())
+    }
+
+    expect Frame.new(design) fails Unstable.loose(_)
   }
 }
 
