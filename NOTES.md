@@ -42,6 +42,8 @@ SPEC.md is a brief, so these were decided here. The owner may want them otherwis
 - A frame has to keep its shape when it's picked up, and have three feet that aren't in line. A node
   at which every member is pinned can usually spin, which counts as unstable, so leave one member
   there without a joint.
+- A frame also counts as free to move if, in some way of moving, its pins leave it a
+  hundred-thousandth of the stiffness that glue would. So rounded positions don't hide that it folds.
 - A lean fails if the load is already beyond the two feet, lands outside them sideways, or would only
   balance with part of the chair in the floor. Its two feet can't have others on both sides.
 - Of two sections with the same area, the deeper is tried first.

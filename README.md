@@ -81,7 +81,8 @@ aren't suggested.
 
 **Only tested,** which is where those proofs stop:
 - Reading the file and refusing its mistakes, and turning it into beams with their lengths.
-- Finding frames that can move freely, against exact arithmetic on random pinned frames.
+- Finding frames that can move freely, against exact arithmetic on random pinned frames, and again
+  with their nodes rounded to millimeters.
 - The SIMD factoring, against plain elimination.
 - Tipping, the tilt of a lean, the floor's forces and the forces in each beam, against cases worked
   by hand and a separate textbook solver. That covers crooked chairs on three to seven feet that are

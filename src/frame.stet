@@ -39,7 +39,12 @@ pub Unstable is Shown {
   }
 }
 
-pub fn Frame.new(design: Design) -> Frame {
+// A frame that folds is seldom drawn so exactly that nothing at all resists it. So it also counts
+// as free if, in some way of moving, its pins leave it this part of the stiffness that glue would.
+// That's about the square of the angle between members that are 1 mm out of line in 300.
+const nearly_free = 1e-5
+
+pub fn Frame.new(design: Design, least_stiffness: F64 = nearly_free) -> Frame {
   nodes = design.nodes
   footprint = Footprint.of(nodes) else fail Unstable.too_few_feet
   spans = all_spans(design)
@@ -84,7 +89,10 @@ pub fn Frame.new(design: Design) -> Frame {
     first_columns,
   }
 
-  if frame.free_row() is some(row) { fail Unstable.loose(nodes[order[row / freedoms]].name) }
+  if frame.free_row(least_stiffness) is some(row) {
+    fail Unstable.loose(nodes[order[row / freedoms]].name)
+  }
+
   frame
 }
 
@@ -125,20 +133,28 @@ fn diagonal(positions: [Vec]) -> F64 {
 //
 // That depends only on the shape and the pins. So this shrinks the frame to unit size and gives
 // each span unit stiffness. In the real matrix, rounding in a stout member could hide a loose thin
-// one.
-fn Frame.free_row(self) -> Int? {
+// one. With `least_stiffness` times the glued frame's matrix taken away, what's left can only be
+// factored if every way of moving is stiffer than that.
+fn Frame.free_row(self, least_stiffness: F64) -> Int? {
+  require least_stiffness > 0.0
+
   // The frame is in one piece by now, so without pins it's rigid.
   if not @spans.any(span => span.beam.is_pinned()) { return none }
 
   var matrix = skyline.Matrix.new(@first_columns)
   for span in @spans {
-    length = span.beam.length / @size
-    unit = Stiffness { stretch: length, twist: length, wide: length, deep: length, shear: length }
-    @add_span(edit matrix, Span { ..span, beam: Beam { ..span.beam, length } }, unit)
+    beam = Beam { ..span.beam, length: span.beam.length / @size }
+    glued = Beam { ..beam, start_pinned: false, end_pinned: false }
+    @add_span(edit matrix, Span { ..span, beam }, uniform(beam.length))
+    @add_span(edit matrix, Span { ..span, beam: glued }, uniform(-least_stiffness * beam.length))
   }
 
   _ = matrix.factor(min_pivot: 1e-9) catch singular { return singular.row }
   none
+}
+
+fn uniform(value: F64) -> Stiffness {
+  Stiffness { stretch: value, twist: value, wide: value, deep: value, shear: value }
 }
 
 // Each column of a span's matrix holds the end forces for one unit movement of one end.

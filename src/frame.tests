@@ -48,6 +48,18 @@ test "a stool that folds on its bolts isn't saved by a corner that's 1 mm out" {
   expect folds(pinned.replace("node A 0 0 500", "node A 0 0 501"))
 }
 
+test "knee braces of only 20 mm hold a stool's front to its bolted side rails" {
+  knees = "node e 0 0 480\nnode f 400 0 480\nnode E 0 20 500\nnode F 400 20 500\n"
+  bolted = stool
+    .replace("member leg-a air 30x30 a A", "{knees}member leg-a air 30x30 a e A")
+    .replace("30x30 b B", "30x30 b f B")
+    .replace("B:glue C:glue", "B:bolt F C:glue")
+    .replace("D:glue A:glue", "D:glue E A:bolt")
+  expect folds(bolted)
+  expect stability("{bolted}member m ash 9x9 e:bolt E:bolt\nmember n ash 9x9 f:bolt F:bolt")
+    == "stable"
+}
+
 // Rounding depends on the angles and on how much the lengths and sections differ.
 test "an arm on a pin swings and a glued one doesn't, at any angle and size" (seed: u32) {
   var rng = random.new(seed)
@@ -131,7 +143,25 @@ fn any_frame(edit rng: random.Rng) -> (Design, Bool) {
 test "a frame is unstable just when exact arithmetic finds a way for it to move" (seed: u32) {
   var rng = random.new(seed)
   (design, can_move) = any_frame(edit rng)
-  if can_move { expect Frame.new(design) fails Unstable.loose(_) } else { _ = Frame.new(design) }
+  if can_move {
+    expect Frame.new(design) fails Unstable.loose(_)
+  } else {
+    // About one in a thousand is so near to one that can move that it usually counts as unstable.
+    expect Frame.new(design, least_stiffness: 1e-30) succeeds
+  }
+}
+
+test "so is one whose loose pivot is hidden by rounding in a small one before it" {
+  var rng = random.new(3_091_166_487)
+  (design, can_move) = any_frame(edit rng)
+  expect can_move
+  expect Frame.new(design) fails Unstable.loose(_)
+}
+
+test "the allowance for rounded nodes leaves ordinary frames stable" {
+  var rng = random.new(each(0..200))
+  (design, false) = any_frame(edit rng) else return
+  expect Frame.new(design) succeeds
 }
 
 test "one that can move is still unstable with its nodes rounded to millimeters" (seed: u32) {
