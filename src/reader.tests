@@ -140,6 +140,15 @@ test "a span that has almost no length is refused, and isn't taken for a hinge" 
     == "two of its nodes are too close to tell apart"
 }
 
+test "a joint with nothing to join to is refused" {
+  // The leg has been written without the node where its stretcher meets it.
+  missed = samples.dining.replace("foot-fl low-fl seat-fl", "foot-fl seat-fl")
+  expect read_design(missed) fails Mistake {
+    problem: "stretcher-l has a joint at low-fl, but no other member goes through that node",
+    ..,
+  }
+}
+
 test "a member's depth can't be along it" {
   expect problem_with("member m ash 9x9 foot:bolt seat:bolt deep=z").starts_with("it runs along z")
 }
