@@ -1,3 +1,4 @@
+import random
 import ./samples
 import ./timber { Section }
 
@@ -146,6 +147,32 @@ test "a joint with nothing to join to is refused" {
   expect read_design(missed) fails Mistake {
     problem: "stretcher-l has a joint at low-fl, but no other member goes through that node",
     ..,
+  }
+}
+
+test "a file is accepted just when each of its joints has a second member" (seed: u32) {
+  // A spine goes through five nodes, and may miss some. Ribs run between those and three others.
+  var rng = random.new(seed), text = "{samples.materials}", counts = List.filled(8, 0)
+  spine = [0, 1, 2, 3, 4].filter(node => node % 4 == 0 or rng.chance(0.7))
+  for node in spine { counts[node] += 1 }
+  var members = "member spine ash 9x9 {spine.map(node => "n{node}").join(" ")}\n"
+  var jointed = List<Int>()
+  for rib in 0..rng.between(1, 6) {
+    ends = [rng.below(5), 5 + rng.below(3)]
+    stops = ends.map(node => "n{node}:{if rng.chance(0.5) { "glue" } else { "bolt" }}")
+    members.add("member rib{rib} ash 9x9 {stops.join(" ")}\n")
+    for node in ends { counts[node] += 1 }
+    jointed.extend(ends)
+  }
+
+  for node, count in counts {
+    if count > 0 { text.add("node n{node} {100 * node} {node * node} 0\n") }
+  }
+
+  if jointed.all(node => counts[node] > 1) {
+    expect read_design("{text}{members}case none") succeeds
+  } else {
+    expect read_design("{text}{members}case none") fails Mistake { .. }
   }
 }
 
