@@ -49,4 +49,5 @@ SPEC.md is a brief, so these were decided here. The owner may want them otherwis
 - Of two sections with the same area, the deeper is tried first.
 - If the floor's forces never settle, the file is refused as one that can't be solved accurately.
 - A part that's named twice on one load's line takes two shares of it.
-- Two nodes can't be in the same place, every node needs a member, and a file needs a case.
+- Two nodes can't be in the same place, every node needs a member, every joint needs a second
+  member at its node, and a file needs a case.

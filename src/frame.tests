@@ -115,6 +115,10 @@ fn unstrained(run: [Int; 3], a: Int, b: Int, glued_ends: [Int], width: Int) -> L
   rows
 }
 
+fn place(point: [Int; 3], lift: F64 = 0.0) -> Text {
+  "{F64(point[0]) * 210.1} {F64(point[1]) * 190.7} {F64(point[2]) * 333.3 + lift}"
+}
+
 // Returns a frame with glue and pins, and whether exact arithmetic finds a way for it to move.
 fn any_frame(edit rng: random.Rng) -> (Design, Bool) {
   // A coarse grid makes many members parallel or in one plane, which is when counting them
@@ -125,7 +129,7 @@ fn any_frame(edit rng: random.Rng) -> (Design, Bool) {
   width = 6 * points.size
   var text = "{materials}", equations = List<List<Int>>()
   for b, end in points {
-    text.add("node n{b} {F64(end[0]) * 210.1} {F64(end[1]) * 190.7} {F64(end[2]) * 333.3}\n")
+    text.add("node n{b} {place(end)}\n")
     for a, start in points[..b] {
       if a != b - 1 and rng.chance(0.5) { continue }
       run = [(end[0] - start[0]) * 2101, (end[1] - start[1]) * 1907, (end[2] - start[2]) * 3333]
@@ -134,6 +138,12 @@ fn any_frame(edit rng: random.Rng) -> (Design, Bool) {
       text.add("member m{a}-{b} ash 9x9 {ends.join(" ")}\n")
       equations.append(unstrained(run, a, b, glued, width))
     }
+  }
+
+  // A joint needs a second member, so the ends of the chain get a stub, which stiffens nothing.
+  for n in [0, points.size - 1] {
+    if text.count(" n{n}:") > 1 { continue }
+    text.add("node stub{n} {place(points[n], lift: 50.0)}\nmember s{n} ash 9x9 n{n} stub{n}\n")
   }
 
   // Any body can move as a whole in six ways.

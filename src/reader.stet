@@ -263,17 +263,27 @@ fn Reader.read_slim(edit self, operands: [Text]) {
 
 fn Reader.check_complete(self) {
   if @design.members.is_empty() { fail bad("there are no members") }
-  used = Set.of(@design.members.flat_map(member => member.nodes))
-  for index, node in @design.nodes {
-    if not used.has(index) { fail bad("no member goes through the node {node.name}") }
-  }
-
+  @check_meetings()
   if @design.cases.is_empty() { fail bad("there are no load cases") }
   if @design.stock.is_empty() and not @slimmed.is_empty() { fail bad("slim needs a stock line") }
   if not @has_safety { fail bad("there's no safety line, such as: safety 2") }
   for case in @design.cases {
     if case.lean is some((a, b)) and @design.inward_from(a, b) is none {
       fail bad("the case {case.name} can't lean on two feet that have others on both sides")
+    }
+  }
+}
+
+fn Reader.check_meetings(self) {
+  var members_at = List.filled(@design.nodes.size, List<Text>())
+  for member in @design.members {
+    for node in member.nodes { members_at[node].push(member.name) }
+  }
+
+  for index, node in @design.nodes {
+    if members_at[index].is_empty() { fail bad("no member goes through the node {node.name}") }
+    if members_at[index] is [only] and not @hosts.has(index) {
+      fail bad("{only} has a joint at {node.name}, but no other member goes through that node")
     }
   }
 }
