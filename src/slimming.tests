@@ -24,6 +24,13 @@ test "a size that's not on the list is never suggested, however well it would do
   expect slimmed(stool_with("{loaded}; stock 19 41"))[4] == "19x19"
 }
 
+test "a rail is slimmed to the size of a smaller one on its slim line" {
+  unlike = stool.replace("front air 20x40", "front air 10x40")
+  loads = "case a\nforce 0 0 -4000 on front right back left\n"
+  cuts = slimmed(reader.read_design("{unlike}{loads}stock 10 40\nslim front back"))
+  expect cuts[4] == "10x40" and cuts[6] == "10x40"
+}
+
 test "a rail isn't slimmed if the last case would then fail" {
   lean = "case leaning; lean c d; force 0 0 -880 on left right"
   expect slimmed(stool_with("{loaded}; stock 19 20 40; {lean}"))[4] == "20x40"
