@@ -47,12 +47,14 @@ spec fn is_least(design: Design, frame: Frame, group: [Size]) -> Bool {
   }
 }
 
+// It fits in each member, and takes some wood off at least one of them.
 spec fn saves_wood(design: Design, option: Section, group: [Size]) -> Bool {
-  group.size > 0 and every i in group {
-    design.members.get(i) is some(member)
-      and option.fits_in(member.section)
-      and option.area() < member.section.area()
-  }
+  (every i in group {
+    design.members.get(i) is some(member) and option.fits_in(member.section)
+  })
+    and any i in group {
+      design.members.get(i) is some(member) and option.area() < member.section.area()
+    }
 }
 
 spec fn is_refused(design: Design, frame: Frame, sections: [Section]) -> Bool {

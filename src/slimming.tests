@@ -72,6 +72,38 @@ test "the result passes, and no one group could use less wood" (seed: u32) {
   }
 }
 
+fn volume(design: Design, sections: [Section]) -> F64 {
+  List.filled_by(sections.size, i => sections[i].area() * design.length_of(design.members[i])).sum()
+}
+
+test "nor could one whose members were drawn at different sizes" (seed: u32) {
+  set_time_limit(120s)
+  var rng = random.new(seed), design = stool_with("weight {1 + rng.below(60)} on left right")
+  design.stock = [rng.between(8, 20), rng.between(21, 30), rng.between(31, 40)]
+  design.groups = [[4, 6], [5, 7], [0, 1, 2, 3]]
+  for edit member in design.members {
+    member.section = Section {
+      width: design.stock[rng.below(3)],
+      depth: design.stock[rng.below(3)],
+    }
+  }
+
+  frame = Frame.new(design)
+  if not passes(design, frame, design.drawn_sections()) { return }
+  cuts = cuts_for(design)
+  expect passes(design, frame, cuts)
+  options = design.stock.flat_map(width => design.stock.map(depth => Section { width, depth }))
+  for group in design.groups {
+    for option in options {
+      other = with_section(cuts, group, option)
+      if group.all(i => option.fits_in(design.members[i].section))
+          and volume(design, other) < volume(design, cuts) {
+        expect not passes(design, frame, other)
+      }
+    }
+  }
+}
+
 test "the quick search chooses what the plain one does, on generated chairs" (seed: u32) {
   set_time_limit(120s)
   var rng = random.new(seed)
