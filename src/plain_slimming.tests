@@ -30,7 +30,7 @@ fn slim_group(design: Design, frame: Frame, sections: [Section], group: [Size]) 
 }
 
 // Returns the stock sections that fit inside each drawn one in the group, and use less wood than
-// each has now. The smallest is first, and of equal areas the deepest.
+// the group has now. The smallest is first, and of equal areas the deepest.
 fn smaller_sections(design: Design, sections: [Section], group: [Size]) -> List<Section> {
   all = design.stock.flat_map(width => design.stock.map(depth => Section { width, depth }))
   options = all.filter(option => is_option(design, sections, group, option))
@@ -38,7 +38,8 @@ fn smaller_sections(design: Design, sections: [Section], group: [Size]) -> List<
 }
 
 fn is_option(design: Design, sections: [Section], group: [Size], option: Section) -> Bool {
-  group.all(i => option.fits_in(design.members[i].section) and option.area() < sections[i].area())
+  group.all(i => option.fits_in(design.members[i].section))
+    and F64(group.size) * option.area() < group.sum(i => sections[i].area())
 }
 
 fn with_section(sections: [Section], group: [Size], section: Section) -> List<Section> {

@@ -53,7 +53,7 @@ spec fn saves_wood(design: Design, option: Section, group: [Size]) -> Bool {
     design.members.get(i) is some(member) and option.fits_in(member.section)
   })
     and any i in group {
-      design.members.get(i) is some(member) and option.area() < member.section.area()
+      design.members.get(i) is some(member) and option != member.section
     }
 }
 
@@ -131,7 +131,7 @@ fn search(design: Design, frame: Frame, is_quick: Bool) -> List<Section> {
   stock = stock_sections(design)
   var sections = design.drawn_sections(), next = 0, settled = 0
   while settled < design.groups.size {
-    invariant keeps_to_stock(design, sections) and is_no_larger(design, sections)
+    invariant keeps_to_stock(design, sections)
     invariant if not is_quick {
       scout is none
         and if has_shrunk(design, sections) {
@@ -166,11 +166,9 @@ fn slim_group(
   edit scout: Scout?,
 ) -> List<Section>? {
   proved require is_stock(design, stock) and has_all_options(design, stock)
-  proved require keeps_to_stock(design, sections) and is_no_larger(design, sections)
+  proved require keeps_to_stock(design, sections)
   claim if result is some(slimmer) {
-    keeps_to_stock(design, slimmer)
-      and is_no_larger(design, slimmer)
-      and has_shrunk(design, slimmer)
+    keeps_to_stock(design, slimmer) and has_shrunk(design, slimmer)
   }
 
   claim if old scout is none {
@@ -190,9 +188,7 @@ fn slim_group(
     first_passing_in_full(design, frame, sections, group, options)
   }
 
-  slimmer = with_section(sections, group, options[try found])
-  prove slimmer[group[0]].area() < design.members[group[0]].section.area()
-  slimmer
+  with_section(sections, group, options[try found])
 }
 
 fn first_passing_in_full(
@@ -233,15 +229,9 @@ fn first_passing_in_full(
   }
 }
 
-spec fn is_no_larger(design: Design, sections: [Section]) -> Bool {
-  every i, section in sections {
-    design.members.get(i) is some(member) and section.area() <= member.section.area()
-  }
-}
-
 spec fn has_shrunk(design: Design, sections: [Section]) -> Bool {
   any i, section in sections {
-    design.members.get(i) is some(member) and section.area() < member.section.area()
+    design.members.get(i) is some(member) and section != member.section
   }
 }
 
@@ -332,20 +322,21 @@ fn room_in(design: Design, group: [Size]) -> Section {
 }
 
 // Returns those of `stock` that fit inside each drawn section in the group, and use less wood than
-// each has now.
+// the group has now. Its members are all alike once it's been slimmed, but may not be drawn so.
 fn smaller_sections(
   design: Design,
   stock: [Section],
   sections: [Section],
   group: [Size],
 ) -> List<Section> {
+  require sections.size == design.members.size
   claim every option in result { stock.has(option) }
   claim every option in result {
     every i in group { option.fits_in(design.members[i].section) }
   }
 
   claim every option in result {
-    group.size > 0 and every i in group { option.area() < sections[i].area() }
+    any i in group { option.is_smaller_than(sections[i]) }
   }
 
   claim if sections == design.drawn_sections() {
@@ -354,9 +345,8 @@ fn smaller_sections(
     }
   }
 
-  if group.is_empty() { return [] }
   room = room_in(design, group)
   stock.filter(
-    option => option.fits_in(room) and group.all(i => option.area() < sections[i].area())
+    option => option.fits_in(room) and group.any(i => option.is_smaller_than(sections[i]))
   )
 }

@@ -25,6 +25,14 @@ pub fn Section.fits_in(self, other: Section) -> Bool {
   @width <= other.width and @depth <= other.depth
 }
 
+// Whether it uses less wood.
+pub fn Section.is_smaller_than(self, other: Section) -> Bool {
+  claim if @fits_in(other) { result == (self != other) }
+  claim if other.fits_in(self) { not result }
+
+  i128(@width) * i128(@depth) < i128(other.width) * i128(other.depth)
+}
+
 // Returns `sections` with a new one for each member in the group.
 pub fn with_section(sections: [Section], group: [Size], section: Section) -> List<Section> {
   List.filled_by(sections.size, i => if group.has(i) { section } else { sections[i] })
