@@ -84,6 +84,12 @@ test "a file from Windows reads the same" {
   expect read_design("\u{feff}" + sample.replace("\n", "\r\n")) == read_design(sample)
 }
 
+test "a load after a lone CR isn't lost in a comment or a case's name" {
+  above = each("weight 5 on top  # A cat.", "case shoved")
+  expect problem_with("{above}\rforce 0 900 0 on top")
+    == "there's a line break that isn't LF or CR LF"
+}
+
 test "a mistake has its line's number" {
   expect read_design("\n# note\nnode a") fails Mistake { line: 3, .. }
   expect read_design("") fails Mistake { line: none, problem: "there are no members" }
