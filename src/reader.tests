@@ -90,6 +90,15 @@ test "a load after a lone CR isn't lost in a comment or a case's name" {
     == "there's a line break that isn't LF or CR LF"
 }
 
+test "with any of Unicode's line breaks, a file is refused or is the same chair" {
+  lines = sample.lines()
+  (at, other) =
+    (each(1..lines.size), each("\r", "\u{b}", "\u{c}", "\u{85}", "\u{2028}", "\u{2029}"))
+  above = "{lines[..at].join("\n")}{each("", " # A note.")}"
+  design = read_design("{above}{other}{lines[at..].join("\n")}") catch _ { read_design(sample) }
+  expect design == read_design(sample)
+}
+
 test "a mistake has its line's number" {
   expect read_design("\n# note\nnode a") fails Mistake { line: 3, .. }
   expect read_design("") fails Mistake { line: none, problem: "there are no members" }
