@@ -51,3 +51,4 @@ SPEC.md is a brief, so these were decided here. The owner may want them otherwis
 - A part that's named twice on one load's line takes two shares of it.
 - Two nodes can't be in the same place, every node needs a member, every joint needs a second
   member at its node, and a file needs a case.
+- Lines end with LF or CR LF. Any other kind of line break within a line is refused.

@@ -33,7 +33,16 @@ pub fn name(word: Str) -> Text {
 // One line's words, with its fields set apart. Each field has to be taken before `finish`.
 pub type Line { pub readonly words: List<Text>, fields: Map<Text, Text> }
 
+// An editor may show what follows one of these as a line of its own.
+fn is_other_break(c: Char) -> Bool {
+  c is '\r' | '\u{b}' | '\u{c}' | '\u{85}' | '\u{2028}' | '\u{2029}'
+}
+
 pub fn Line.parse(text: Str) -> Line {
+  if text.trim().chars.any(is_other_break) {
+    fail bad("there's a line break that isn't LF or CR LF")
+  }
+
   (content, _) = text.cut('#')
   var line = Line { words: [], fields: Map() }
   for word in content.words() {
