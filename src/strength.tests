@@ -47,6 +47,20 @@ test "nodes along a rail don't change its bow" {
     .is_near(rail_sag, 1e-6)
 }
 
+test "a hoop that sways sideways bows by that much" {
+  hoop = "node E 0 400 900\nnode F 400 400 900\nmember hoop air 15x15 D:glue E F C:glue deep=y\n"
+  loads = "case a\nweight 100 on A B C D\nforce 60 0 0 on E F"
+
+  // Even if its four corners couldn't turn, it would sway by PL³/24EI.
+  least = 60.0 * 6.4e7 / (24.0 * 12_000.0 * 15.0.powi(4) / 12.0)
+  expect checks_of(reader.read_design("{stool}{hoop}{loads}")).members[8].bow > least
+}
+
+test "a rail that's bent from one end bows by ML²/9√3EI" {
+  rail = checks_of(stool_with("force 0 0 -1000 on A B C D; lean c d")).members[5]
+  expect rail.bow.is_near(rail.moment * 1.6e5 / (9.0 * 3.0.sqrt() * 1.28e9), 1e-6)
+}
+
 test "a thin leg buckles long before it's crushed" {
   design = reader.read_design(stool.replace("30x30", "10x12") + "case a\n{all_around}")
   leg = checks_of(design).members[0]
