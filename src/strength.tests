@@ -1,3 +1,7 @@
+import random
+import ./assessment
+import ./design { Node }
+import ./mechanics { Movement }
 import ./reader
 import ./samples { stool, stool_with }
 
@@ -59,6 +63,65 @@ test "a hoop that sways sideways bows by that much" {
 test "a rail that's bent from one end bows by ML²/9√3EI" {
   rail = checks_of(stool_with("force 0 0 -1000 on A B C D; lean c d")).members[5]
   expect rail.bow.is_near(rail.moment * 1.6e5 / (9.0 * 3.0.sqrt() * 1.28e9), 1e-6)
+}
+
+// Returns the same chair, with nodes that cut each span into 50.
+fn finely_cut(design: Design) -> Design {
+  var fine = copy design
+  for index, member in design.members {
+    var nodes: List<Size> = [member.nodes[0]]
+    for i in 1..member.nodes.size {
+      (from, to) = (design.nodes[member.nodes[i - 1]].at, design.nodes[member.nodes[i]].at)
+      for step in 1..50 {
+        nodes.push(fine.nodes.size)
+        fine.nodes.push(Node { name: "cut", at: from + (to - from) * (F64(step) / 50.0) })
+      }
+
+      nodes.push(member.nodes[i])
+    }
+
+    fine.members[index].nodes = nodes
+  }
+
+  fine
+}
+
+// Returns the farthest that a member's nodes move from where its two ends would carry them.
+fn farthest_node(design: Design, movements: [Movement], nodes: [Size]) -> F64 {
+  (first, last) = (nodes[0], nodes[nodes.size - 1])
+  (start, end) = (movements[first], movements[last])
+  chord = design.nodes[last].at - design.nodes[first].at
+  (along, length) = (chord / chord.length(), chord.length())
+  roll = (start.turn.dot(along) + end.turn.dot(along)) / 2.0
+  turn = along * roll + along.cross(end.shift - start.shift) / length
+  distances = nodes.map(node => {
+    offset = design.nodes[node].at - design.nodes[first].at
+    part = offset.dot(along) / length
+    on_chord = start.shift * (1.0 - part) + end.shift * part
+    (movements[node].shift - on_chord - turn.cross(offset - chord * part)).length()
+  })
+
+  distances.max() else panic("a member has nodes")
+}
+
+test "a bow is as far as any point of the member moves from its ends" (seed: u32) {
+  set_time_limit(120s)
+  var rng = random.new(seed), design = samples.any_chair(edit rng, 1, most_legs: 3)
+
+  // The first rail becomes an arch, of any height.
+  design.nodes[3].at.z += 400.0 * rng.float()
+  :stands(checks) =
+    assessment.assess(design, Frame.new(design), design.drawn_sections())[0] else return
+  fine = finely_cut(design)
+  :stands(solution) = statics.Solver.new(fine, Frame.new(fine), fine.drawn_sections())
+      .solve(fine.cases)[0]
+    else panic("it's the same chair")
+  for i, member in fine.members {
+    farthest = farthest_node(fine, solution.movements, member.nodes)
+
+    // The peak may be between two of those nodes.
+    expect 0.99999 * farthest <= checks.members[i].bow <= 1.005 * farthest
+  }
 }
 
 test "a thin leg buckles long before it's crushed" {
