@@ -34,6 +34,8 @@ SPEC.md is a brief, so these were decided here. The owner may want them otherwis
 - Margins are rounded down, and lengths up.
 - A member's margin is its worst of three: stress along the grain plus buckling, shear with torsion,
   and bow. Tension is set against the crushing strength. Bow has no safety factor.
+- Bow is the farthest that any point of a member moves, in any direction, from where it would be if
+  the member only turned and stretched with its two ends.
 - A member buckles over its whole length, or twice that if it's an upright or an end has no joint.
 - A joint's pull, shear, moment and twist each use part of it, and the parts are added. A push
   doesn't count against a glued joint, but does against a pin.

@@ -88,7 +88,8 @@ aren't suggested.
   by hand and a separate textbook solver. That covers crooked chairs on three to seven feet that are
   pushed, twisted or leaning. It follows the same rule for the floor's grip, so it can't show that a
   real floor does.
-- Stresses, buckling, bow and joint margins, against cases worked by hand.
+- Stresses, buckling, bow and joint margins, against cases worked by hand. Bow is also compared with
+  the movements of a finely cut copy of the chair.
 - The tables' layout, those of `--every-case`, and the report's other figures, such as forces,
   lengths, weights and how near the chair is to tipping.
 - That the quick search chooses the sizes that a full solve of every trial would. It's compared with

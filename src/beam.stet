@@ -1,7 +1,8 @@
 // One straight beam between two nodes: how it resists the movement of its ends, and what forces
 // that leaves inside it. It deforms in shear too (Timoshenko's theory), since wood is soft in
 // shear.
-import ./lanes { Lanes, Vecs, splat }
+import ./curve { Curve }
+import ./lanes { Vecs }
 import ./mechanics { Movement, Vec, Wrench }
 import ./timber { Section, Wood }
 
@@ -130,16 +131,18 @@ pub inline fn Beam.end_wrenches(self, forces: Forces) -> (Wrench, Wrench) {
   (start, end)
 }
 
-// Returns how far the point at each t has moved off the straight line between the ends.
-pub inline fn Beam.bow(self, stiffness: Stiffness, forces: Forces, t: Lanes) -> Vecs {
-  wide = @deflection(forces.wide, stiffness.wide, stiffness.shear, t)
-  deep = @deflection(forces.deep, stiffness.deep, stiffness.shear, t)
-  Vecs.of(@wide, wide) + Vecs.of(@deep, deep)
-}
-
-inline fn Beam.deflection(self, moment: Diagram, rigidity: F64, shear: F64, t: Lanes) -> Lanes {
-  arch = t * (1.0 - t)
-  from_ends = (moment.start * (2.0 - t) + moment.end * (1.0 + t)) / 6.0
-  from_load = moment.bulge * (1.0 + arch) / 12.0
-  arch * ((from_ends + from_load) * @length * @length / rigidity + splat(moment.bulge / shear))
+// Returns how far each point has moved from its place on the straight line between the ends.
+pub inline fn Beam.bow(self, stiffness: Stiffness, forces: Forces) -> Curve {
+  Forces { tension, wide, deep, .. } = forces
+  bent = @length * @length / 12.0
+  (per_wide, per_deep) = (@wide * (bent / stiffness.wide), @deep * (bent / stiffness.deep))
+  crown = per_wide * wide.bulge + per_deep * deep.bulge
+  from_ends = (per_wide * (wide.start + wide.end) + per_deep * (deep.start + deep.end)) * 3.0
+  sheared = (@wide * wide.bulge + @deep * deep.bulge) / stiffness.shear
+  stretched = @along * ((tension.start - tension.end) * @length / (2.0 * stiffness.stretch))
+  Curve {
+    even: Vecs.all(crown + from_ends + sheared + stretched),
+    odd: Vecs.all(per_wide * (wide.start - wide.end) + per_deep * (deep.start - deep.end)),
+    crown: Vecs.all(crown),
+  }
 }

@@ -1,5 +1,6 @@
 // The expected values are the textbook's.
 import random
+import ./lanes { splat }
 import ./mechanics { up, vec, zero }
 
 const stiffness = Stiffness { stretch: 1.2e7, twist: 1e8, wide: 5e8, deep: 4e9, shear: 8e5 }
@@ -27,7 +28,7 @@ test "a beam between pins has wL²/8 in the middle, and sags by 5wL⁴/384EI + w
   forces = beam.forces(stiffness, still, still, own_load)
   expect forces.deep.peak().is_near(40_000.0, 1e-8)
   sag = 5.0 * 2.0 * 2.56e10 / (384.0 * 4e9) + 40_000.0 / 8e5
-  expect beam.bow(stiffness, forces, splat(0.5)).lane(0).z.is_near(-sag, 1e-12)
+  expect beam.bow(stiffness, forces).at(splat(0.5)).lane(0).z.is_near(-sag, 1e-12)
 }
 
 test "a beam with fixed ends has wL²/12 at each, and sags by wL⁴/384EI + wL²/8GA" {
@@ -35,7 +36,7 @@ test "a beam with fixed ends has wL²/12 at each, and sags by wL⁴/384EI + wL²
   expect forces.deep.start.is_near(320_000.0 / 12.0, 1e-8)
   expect forces.deep.end.is_near(320_000.0 / 12.0, 1e-8)
   sag = 2.0 * 2.56e10 / (384.0 * 4e9) + 40_000.0 / 8e5
-  expect rail().bow(stiffness, forces, splat(0.5)).lane(0).z.is_near(-sag, 1e-12)
+  expect rail().bow(stiffness, forces).at(splat(0.5)).lane(0).z.is_near(-sag, 1e-12)
 }
 
 test "a propped cantilever puts 3/8 of its load on the prop" {

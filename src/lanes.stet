@@ -67,6 +67,8 @@ pub inline fn Vecs.of(direction: Vec, amount: Lanes) -> Vecs {
   Vecs { x: amount * direction.x, y: amount * direction.y, z: amount * direction.z }
 }
 
+pub inline fn Vecs.all(v: Vec) -> Vecs { Vecs { x: splat(v.x), y: splat(v.y), z: splat(v.z) } }
+
 pub inline fn Vecs.lane(self, lane: Size) -> Vec { vec(@x.of[lane], @y.of[lane], @z.of[lane]) }
 
 pub inline fn Vecs.add_to_lane(edit self, lane: Size, v: Vec) {

@@ -2,10 +2,10 @@
 // the maker's safety factor counted.
 import math { pi }
 import ./beam { Forces, Stiffness }
+import ./curve { Curve }
 import ./design { Design, Joint }
 import ./frame { Frame }
-import ./lanes { Vecs, by_lane, splat, zeros }
-import ./mechanics { Vec }
+import ./lanes { Vecs, by_lane, zeros }
 import ./statics { Solution }
 import ./timber { Section }
 
@@ -83,11 +83,11 @@ fn shear_stress(forces: Forces, section: Section, length: F64) -> F64 {
   1.5 * across / section.area() + forces.torque.abs() / section.torsion_modulus()
 }
 
-pub const bow_samples = 8  // For each span.
-const sample_points = by_lane(lane => F64(lane + 1) / F64(bow_samples))
+// Each lane searches one part of a span.
+const parts = by_lane(lane => F64(lane))
 
-// Returns the farthest that a member bends away from where it would be if it only followed its
-// ends.
+// Returns the farthest that a member moves from where it would be if it only turned and stretched
+// with its ends.
 simd fn bow_of(frame: Frame, solution: Solution, member: Size, stiffness: Stiffness) -> F64 {
   (from, to) = (frame.first_spans[member], frame.first_spans[member + 1])
   (first, last) = (frame.spans[from].start, frame.spans[to - 1].end)
@@ -95,28 +95,19 @@ simd fn bow_of(frame: Frame, solution: Solution, member: Size, stiffness: Stiffn
   chord = frame.positions[last] - frame.positions[first]
   roll = chord * chord.dot(start.turn + end.turn) / 2.0
   turn = (chord.cross(end.shift - start.shift) + roll) / chord.length_squared()
+  strain = chord.dot(end.shift - start.shift) / chord.length_squared()
 
-  var farthest = zeros
+  var farthest = zeros, stray = Vecs {}
   for index in from..to {
     span = frame.spans[index]
-    var strays = [mechanics.zero; 2]
-    for i, node in [span.start, span.end] {
-      followed = start.shift + turn.cross(frame.positions[node] - frame.positions[first])
-      strays[i] = across(chord, solution.movements[node].shift - followed)
-    }
-
-    stray = Vecs.of(strays[0], splat(1.0))
-      + Vecs.of(strays[1] - strays[0], sample_points)
-      + span.beam.bow(stiffness, solution.forces[index], sample_points)
-    squared = stray.x * stray.x + stray.y * stray.y + stray.z * stray.z
-    farthest = by_lane(lane => max(farthest.of[lane], squared.of[lane]))
+    offset = frame.positions[span.end] - frame.positions[first]
+    stretch = chord * (strain * offset.dot(chord) / chord.length_squared())
+    next = Vecs.all(solution.movements[span.end].shift - start.shift - turn.cross(offset) - stretch)
+    path = Curve { ..span.beam.bow(stiffness, solution.forces[index]), start: stray, end: next }
+    (farthest, stray) = (path.peak_squared(parts).max(farthest), next)
   }
 
   (farthest.of.max() else panic("there are eight lanes")).sqrt()
-}
-
-fn across(direction: Vec, v: Vec) -> Vec {
-  v - direction * (v.dot(direction) / direction.length_squared())
 }
 
 pub data JointForces { pull: F64, shear: F64, moment: F64, twist: F64 }

@@ -1,11 +1,11 @@
 // The rules of ../strength.stet, for one member and its joints in eight lanes.
 import math { pi }
 import ../beam { Beam }
+import ../curve { Curve, part_count }
 import ../design { Design, Joint }
 import ../frame { Frame, Span }
 import ../lanes { Lanes, Mask, Vecs, splat, zeros }
 import ../mechanics { Vec }
-import ../strength { bow_samples }
 import ../timber { Wood }
 import ./modes { Diagram, Forces, Shape, Springs, angular, linear }
 import ./sparse { Block }
@@ -227,25 +227,30 @@ inline fn of_joint(
 }
 
 // How a member would move if it only followed its ends.
-data Chord { first: Size, run: Vec, turn: Vecs }
+data Chord { first: Size, run: Vec, turn: Vecs, strain: Lanes }
 
 inline fn Chord.between(frame: Frame, first: Size, last: Size, moved: [Block]) -> Chord {
   run = frame.positions[last] - frame.positions[first]
   scaled = run * (1.0 / run.length_squared())
   roll = (angular(moved[first]) + angular(moved[last])).along(scaled * 0.5)
-  turn = (linear(moved[first]) - linear(moved[last])).cross(scaled).plus_along(run, roll)
-  Chord { first, run, turn }
+  closing = linear(moved[first]) - linear(moved[last])
+  Chord {
+    first,
+    run,
+    turn: closing.cross(scaled).plus_along(run, roll),
+    strain: -closing.along(scaled),
+  }
 }
 
-// Returns how far a node has moved from there, across the chord.
+// Returns how far a node has moved from there.
 inline fn Chord.stray(self, frame: Frame, node: Size, moved: [Block]) -> Vecs {
-  followed = linear(moved[@first]) + @turn.cross(frame.positions[node] - frame.positions[@first])
-  off = linear(moved[node]) - followed
-  off.plus_along(@run, off.along(@run) * (-1.0 / @run.length_squared()))
+  offset = frame.positions[node] - frame.positions[@first]
+  turned = linear(moved[@first]) + @turn.cross(offset)
+  linear(moved[node])
+    - turned.plus_along(@run, @strain * (offset.dot(@run) / @run.length_squared()))
 }
 
-// A span's deflection at t is `arch × (even + odd × (1 - 2t) + crown × arch)`, where arch = t(1 -
-// t).
+// The terms of a Curve, toward one of a span's axes.
 data Sag { even: Lanes, odd: Lanes, crown: Lanes }
 
 inline fn Sag.of(moment: Diagram, bending: Lanes, shearing: Lanes) -> Sag {
@@ -255,11 +260,6 @@ inline fn Sag.of(moment: Diagram, bending: Lanes, shearing: Lanes) -> Sag {
     odd: moment.tilt * 2.0 * bending,
     crown,
   }
-}
-
-inline fn Sag.at(self, t: F64) -> Lanes {
-  arch = t * (1.0 - t)
-  (@even * arch).plus_scaled(@odd, arch * (1.0 - 2.0 * t)).plus_scaled(@crown, arch * arch)
 }
 
 inline fn Sag.at_most(self) -> Lanes {
@@ -280,21 +280,26 @@ inline fn span_bow(
   shearing = shape.per_area() * (1.2 / wood.rigidity)
   wide = Sag.of(forces.wide, bending * shape.per_width.squared(), shearing)
   deep = Sag.of(forces.deep, bending * shape.per_depth.squared(), shearing)
+  stretched = forces.tension.tilt * shape.per_area() * (beam.length / wood.elasticity)
 
   // The square of a sum is at most twice the sum of the squares.
   squares = start.length_squared().max(end.length_squared())
     + wide.at_most().squared()
     + deep.at_most().squared()
+    + (stretched * 0.25).squared()
   if squares.above(splat(0.5 * notable * notable * limit * limit)) == 0 { return zeros }
 
-  var farthest = zeros
-  for sample in 1..=bow_samples {
-    t = F64(sample) / F64(bow_samples)
-    stray = (start * (1.0 - t) + end * t)
-      .plus_along(beam.wide, wide.at(t))
-      .plus_along(beam.deep, deep.at(t))
-    farthest = farthest.max(stray.length_squared())
+  path = Curve {
+    start,
+    end,
+    even: Vecs.of(beam.wide, wide.even)
+      .plus_along(beam.deep, deep.even)
+      .plus_along(beam.along, stretched),
+    odd: Vecs.of(beam.wide, wide.odd).plus_along(beam.deep, deep.odd),
+    crown: Vecs.of(beam.wide, wide.crown).plus_along(beam.deep, deep.crown),
   }
 
+  var farthest = zeros
+  for part in 0..part_count { farthest = farthest.max(path.peak_squared(splat(F64(part)))) }
   farthest
 }
