@@ -22,6 +22,12 @@ test "a stool tips over the edge that it's pushed toward" {
   expect tipping.over == [3, 0] and tipping.inside.is_near(-50.0, 1e-6)
 }
 
+test "a stool that's pushed past a corner tips on that foot, and takes more to hold" {
+  :falls(:tips(tipping)) = outcome_of("force 700 800 -1000 on A B C D") else panic("it tips")
+  expect tipping.inside.is_near(-250.0, 1e-5) and tipping.over == [2]
+  expect tipping.push is some(push) and push.is_near(-500.0, 1e-5)
+}
+
 test "a stool that's pulled up leaves the floor" {
   expect outcome_of("weight 10 on front; force 0 0 99 on back") == :falls(:lifts_off)
 }
