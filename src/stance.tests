@@ -1,9 +1,13 @@
+import random
+import ./design { Load }
 import ./loading { Loading }
+import ./mechanics { vec }
 import ./reader
 import ./samples { dining, stool_with }
 
-fn outcome_of(loads: Str) -> Outcome {
-  design = stool_with(loads)
+fn outcome_of(loads: Str) -> Outcome { outcome_for(stool_with(loads)) }
+
+fn outcome_for(design: Design) -> Outcome {
   frame = Frame.new(design)
   loading = Loading.of(design, design.drawn_sections(), design.cases[0])
   of_case(design, frame, design.cases[0], loading.as_points(frame))
@@ -26,6 +30,35 @@ test "a stool that's pushed past a corner tips on that foot, and takes more to h
   :falls(:tips(tipping)) = outcome_of("force 700 800 -1000 on A B C D") else panic("it tips")
   expect tipping.inside.is_near(-250.0, 1e-5) and tipping.over == [2]
   expect tipping.push is some(push) and push.is_near(-500.0, 1e-5)
+}
+
+// Whether this much level force at the top, in any direction, keeps the chair from tipping.
+fn can_be_held(design: Design, amount: F64) -> Bool {
+  top = design.nodes.find_max_by(node => node.at.z) else panic("there are nodes")
+  (frame, case) = (Frame.new(design), design.cases[0])
+  loads = Loading.of(design, design.drawn_sections(), case).as_points(frame)
+  for degrees in 0..360 {
+    angle = F64(degrees).to_radians()
+    force = vec(angle.cos(), angle.sin(), 0.0) * amount
+    held = loads + [PointLoad { at: design.nodes[top].at, force }]
+    if of_case(design, frame, case, held) is :stands(_) { return true }
+  }
+
+  false
+}
+
+test "the force that's said to hold a chair up is the least that does" (seed: u32) {
+  set_time_limit(120s)
+  var rng = random.new(seed), design = samples.awkward_chair(edit rng, 1)
+  design.cases[0].lean = none
+  weight = design.cases[0].loads.sum(load => load.force.length())
+  design.cases[0].loads.push(Load {
+    on: :node(2),
+    force: vec(rng.normal(), rng.normal(), 0.0) * weight,
+  })
+
+  :falls(:tips(Tipping { push: some(push), .. })) = outcome_for(design) else return
+  expect can_be_held(design, -1.05 * push) and not can_be_held(design, -0.999 * push)
 }
 
 test "a stool that's pulled up leaves the floor" {
