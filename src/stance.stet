@@ -1,7 +1,7 @@
 // Decides whether the chair stays up under a case's loads, and on which feet. The chair counts as
 // rigid here.
 import ./design { Case, Design }
-import ./footprint { Foot, Point }
+import ./footprint { Edge, Foot, Point }
 import ./frame { Frame }
 import ./loading { PointLoad }
 import ./mechanics { Unsolvable, Vec, Wrench, negligible_length }
@@ -41,7 +41,7 @@ pub fn of_case(design: Design, frame: Frame, case: Case, loads: [PointLoad]) -> 
 fn on_all_feet(frame: Frame, loads: [PointLoad]) -> Outcome {
   resultant = resultant_of(loads) else return :falls(:lifts_off)
   edge = frame.footprint.weakest_edge(resultant.center)
-  tipping = Tipping.of([edge.from, edge.to], edge.inside, resultant, loads)
+  tipping = Tipping.at_edge(frame, edge, resultant, loads)
   if tipping.inside <= 0.0 { return :falls(:tips(tipping)) }
   shares = frame.footprint.some_shares(resultant.center)
   :stands(Stance { feet: frame.footprint.feet, shares, resultant, tipping })
@@ -53,7 +53,7 @@ fn on_two_feet(frame: Frame, a: Size, b: Size, inward: Vec, loads: [PointLoad]) 
   level = resultant_of(loads) else return :falls(:lifts_off)
   inside = (level.center - start.xy()).dot(inward.xy())
   if inside < 0.0 {
-    return :falls(:tips(Tipping.of([a, b], inside, level, loads)))
+    return :falls(:tips(Tipping.at_edge(frame, Edge { from: a, to: b, inside }, level, loads)))
   }
 
   // At an angle, the moment that would set the chair back down is
@@ -92,6 +92,19 @@ fn resultant_of(loads: [PointLoad]) -> Resultant? {
   center = Point { x: -moment.y / force.z, y: moment.x / force.z }
   if not center.is_finite() { fail Unsolvable {} }
   Resultant { force, center, yaw: moment.z - center.cross(force.xy()) }
+}
+
+// A load that's outside an edge may be past one of its ends too, and then that foot is the nearest.
+fn Tipping.at_edge(frame: Frame, edge: Edge, resultant: Resultant, loads: [PointLoad]) -> Tipping {
+  for (foot, other) in [(edge.from, edge.to), (edge.to, edge.from)] {
+    at = frame.positions[foot].xy()
+    away = resultant.center - at
+    if edge.inside < 0.0 and away.dot(frame.positions[other].xy() - at) < 0.0 {
+      return Tipping.of([foot], -away.length(), resultant, loads)
+    }
+  }
+
+  Tipping.of([edge.from, edge.to], edge.inside, resultant, loads)
 }
 
 fn Tipping.of(over: [Size], inside: F64, resultant: Resultant, loads: [PointLoad]) -> Tipping {

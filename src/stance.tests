@@ -27,24 +27,35 @@ test "a stool tips over the edge that it's pushed toward" {
 }
 
 test "a stool that's pushed past a corner tips on that foot, and takes more to hold" {
-  :falls(:tips(tipping)) = outcome_of("force 700 800 -1000 on A B C D") else panic("it tips")
+  lean = each("", "lean c d")
+  :falls(:tips(tipping)) =
+    outcome_of("force 700 800 -1000 on A B C D; {lean}") else panic("it tips")
   expect tipping.inside.is_near(-250.0, 1e-5) and tipping.over == [2]
   expect tipping.push is some(push) and push.is_near(-500.0, 1e-5)
 }
 
-// Whether this much level force at the top, in any direction, keeps the chair from tipping.
-fn can_be_held(design: Design, amount: F64) -> Bool {
-  top = design.nodes.find_max_by(node => node.at.z) else panic("there are nodes")
+// Returns the least level force at the top that keeps the chair up, and the force that moves the
+// load 1 mm. It tries those that would land the load just inside a line between two feet.
+fn least_to_hold(design: Design) -> (F64, F64) {
+  top = design.nodes.max_by(node => node.at.z) else panic("there are nodes")
   (frame, case) = (Frame.new(design), design.cases[0])
   loads = Loading.of(design, design.drawn_sections(), case).as_points(frame)
-  for degrees in 0..360 {
-    angle = F64(degrees).to_radians()
-    force = vec(angle.cos(), angle.sin(), 0.0) * amount
-    held = loads + [PointLoad { at: design.nodes[top].at, force }]
-    if of_case(design, frame, case, held) is :stands(_) { return true }
+  resultant = resultant_of(loads) else panic("the loads press it down")
+  (feet, per_millimeter) = (frame.footprint.feet, -resultant.force.z / top.at.z)
+  var middle = feet[0].at * 0.0, forces = List<Vec>()
+  for foot in feet { middle += foot.at / F64(feet.size) }
+  for i, a in feet {
+    for b in feet[..i] {
+      for step in 0..=500 {
+        aim = (a.at + (b.at - a.at) * (F64(step) / 500.0)) * 0.9999 + middle * 0.0001
+        forces.push(Vec.of(aim - resultant.center, 0.0) * per_millimeter)
+      }
+    }
   }
 
-  false
+  force = forces.min_by(each_force => each_force.length()) else panic("there are feet")
+  expect of_case(design, frame, case, loads + [PointLoad { at: top.at, force }]) is :stands(_)
+  (force.length(), per_millimeter)
 }
 
 test "the force that's said to hold a chair up is the least that does" (seed: u32) {
@@ -58,7 +69,8 @@ test "the force that's said to hold a chair up is the least that does" (seed: u3
   })
 
   :falls(:tips(Tipping { push: some(push), .. })) = outcome_for(design) else return
-  expect can_be_held(design, -1.05 * push) and not can_be_held(design, -0.999 * push)
+  (least, per_millimeter) = least_to_hold(design)
+  expect least - per_millimeter <= -push <= least
 }
 
 test "a stool that's pulled up leaves the floor" {
