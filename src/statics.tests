@@ -149,12 +149,20 @@ test "the dining chair has the textbook's answers, pushed, shoved and leaning" {
   expect_textbook_answers(reader.read_design(dining))
 }
 
-test "so has a crooked chair that leans, or has up to seven feet under weights" (seed: u32) {
-  set_time_limit(120s)
+fn crooked(seed: u32) -> Design {
   var rng = random.new(seed), design = samples.any_chair(edit rng, 2, most_legs: 7)
   design.cases[0].lean = (0, 4)
   design.cases[1].loads.retain(load => load.force.x == 0.0)
-  expect_textbook_answers(design)
+  design
+}
+
+test "so has a crooked chair that leans, or has up to seven feet under weights" (seed: u32) {
+  set_time_limit(120s)
+  expect_textbook_answers(crooked(seed))
+}
+
+test "so has one that's hard on the textbook's elimination" {
+  expect_textbook_answers(crooked(950_144_549))
 }
 
 fn awkward(seed: u32, twisting: F64 = 0.1) -> Design {

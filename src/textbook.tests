@@ -60,9 +60,9 @@ fn local_matrix(member: Member, length: F64, load: [F64; 3]) -> Rows {
   rows
 }
 
-// Clears column k from every other row.
-fn pivot_on(edit rows: Rows, k: Int) {
-  for row in 0..rows.size {
+// Clears column k from every other row, beginning with `first`.
+fn pivot_on(edit rows: Rows, k: Int, first: Int = 0) {
+  for row in first..rows.size {
     ratio = if row == k { 0.0 } else { rows[row][k] / rows[k][k] }
     if ratio == 0.0 { continue }
     for column in 0..rows[k].size { rows[row][column] -= ratio * rows[k][column] }
@@ -153,7 +153,9 @@ pub fn Solved.new(design: Design, case: Case, held: [Int], pushed: [Int]) -> Sol
     rows[k][k] = 1.0
   }
 
-  for k in 0..size { pivot_on(edit rows, k) }
+  // Clearing above and below in one pass would leave far more rounding in the forces.
+  for k in 0..size { pivot_on(edit rows, k, first: k) }
+  for k in reverse 0..size { pivot_on(edit rows, k) }
   Solved { spans, rows }
 }
 
