@@ -3,18 +3,36 @@
 ## Open questions
 SPEC.md is a brief, so these were decided here. The owner may want them otherwise.
 
+- **Should the frame be checked for swaying over as a whole?** It isn't, and so a chair that would
+  fold can pass. With 150 kg on its legs and no push, a stool's rails are slimmed to 4x4 with a 97%
+  margin. One that folds on its bolts passes if a corner is 10 mm out. A check would take another
+  factoring for each case, and would refuse some chairs that pass today.
+- **Should a leg be kept large enough for its mortises?** It isn't. If the example's legs are slimmed
+  first, they're cut to 20x20 and still hold 25x70 rails at full strength. A rule would need each
+  joint to name the least piece that it can go into.
+- **What if a third foot is in line with a lean's two?** It's given no load. A bench on three back
+  legs then passes with 97% to spare at its middle joint, which is 33% overloaded with that foot on
+  the floor. Such a lean could be refused, or shared among all of those feet.
 - **What holds a chair up on two legs?** The sitter's balance. A case that says `lean` tilts the
   chair until its loads balance over those two feet, and isn't reported as unstable for that.
 - **How well does the floor grip?** Just enough. It never holds a foot down or keeps the legs from
   spreading, and each foot takes sideways load in proportion to the weight on it. Four or more feet
-  share the weight so as to leave the least energy in the frame.
+  share the weight so as to leave the least energy in the frame. That isn't always the worst floor.
+  On one that holds the feet fast, the example's joints as cut go from 15% to 0% at the back rail,
+  and from 0% to -1% at the side rails.
 - **What if a chair has two ways to rest?** A hard twist can give it those, if its feet aren't on
-  one circle. Only the one that's found first is checked.
+  one circle. Only the one that's found first is checked, though the other can have twice the
+  largest moment. That's 5 of 40,000 generated chairs.
 - **Is a joint as strong on a slimmer rail?** No. Its ratings are for a stated size, and shrink
   with the member. They never grow, and don't follow the size of the piece with the mortise.
 - **Is the stock a list of sections or of dimensions?** Of dimensions: any two make a section.
 - **Is "No smaller stock size passes" worth a wait?** Yes. It's only printed after a full solve of
   each smaller size, so a chair that can't be slimmed at all takes longer than one that can.
+- **Which case is "nearest to tipping"?** The one whose load lands nearest the edge, and not the one
+  that takes the least push. So the cutting list can name a case that takes 78 N, when a child's
+  takes 25 N.
+- **Are two members between the same nodes a mistake?** No, so a rail that's copied under a new name
+  counts twice. Nor is a case with no loads, which checks the chair's own weight.
 
 ## Rules that must always hold
 1. The floor's forces on the feet balance the loads, to within a millionth of those loads.
@@ -45,9 +63,11 @@ SPEC.md is a brief, so these were decided here. The owner may want them otherwis
   at which every member is pinned can usually spin, which counts as unstable, so leave one member
   there without a joint.
 - A frame also counts as free to move if, in some way of moving, its pins leave it a
-  hundred-thousandth of the stiffness that glue would. So rounded positions don't hide that it folds.
+  hundred-thousandth of the stiffness that glue would. So rounding doesn't hide that it folds.
 - A lean fails if the load is already beyond the two feet, lands outside them sideways, or would only
   balance with part of the chair in the floor. Its two feet can't have others on both sides.
+- A `slim` line's members get one section, which has to fit in each as it was drawn. If none passes,
+  they stay as drawn, even if they're unlike.
 - Of two sections with the same area, the deeper is tried first.
 - If the floor's forces never settle, the file is refused as one that can't be solved accurately.
 - A part that's named twice on one load's line takes two shares of it.

@@ -46,8 +46,14 @@ use it.
 | `lean FOOT FOOT` | Tilts the chair on two feet until this case's loads balance over them. |
 
 It assumes small, steady, elastic movements, and a floor that grips enough to stop the chair from
-sliding away. It leaves out impact, creep, loose joints, the wood that a mortise removes, and
-buckling of the frame as a whole, so choose a safety factor that covers those.
+sliding away. It leaves out impact, creep and loose joints, so choose a safety factor that covers
+those. No safety factor covers these three, so check them yourself:
+- **The frame swaying over as a whole.** Each member is only checked for buckling by itself. Very
+  thin rails, or pinned ones that are a little out of square, can pass under weights alone and still
+  let the chair fold. Cases that push it sideways and backward help, but don't rule that out.
+- **Room for the mortises.** A leg on a `slim` line may be cut thinner than the rails it holds.
+- **A third foot in line with a lean's two.** It's given no load, though it really takes some.
+
 [NOTES.md](NOTES.md) has the finer rules.
 
 ## How far to trust it
@@ -62,8 +68,9 @@ buckling of the frame as a whole, so choose a safety factor that covers those.
   drew, and is for a member on a `slim` line. That's the size in its row of the cutting list.
 - A cutting list is only made from sizes with which the whole chair, solved again, passes every case,
   and its margins come from that solve.
-- The list only ends with "No smaller stock size passes" if a full solve has refused each section
-  that fits in a `slim` line's members and uses less wood, with the other lines as drawn.
+- The list only says "No smaller stock size passes" if a full solve has refused each section that
+  fits in all of a `slim` line's members and makes at least one smaller, with the other lines
+  as drawn.
 - A case's heading says `passes` just when it does, and otherwise `OVERLOADS`, `TIPS` or `FALLS`.
   The report ends with `PASSES` if the chair passes, and otherwise with `FAILS` and no cutting list.
   A frame that's found unstable gets only the `UNSTABLE` sentence.
@@ -88,8 +95,8 @@ aren't suggested.
   by hand and a separate textbook solver. That covers crooked chairs on three to seven feet that are
   pushed, twisted or leaning. It follows the same rule for the floor's grip, so it can't show that a
   real floor does.
-- Stresses, buckling, bow and joint margins, against cases worked by hand. Bow is also compared with
-  the movements of a finely cut copy of the chair.
+- Stresses, buckling, bow and joint margins, with your safety factor, against cases worked by hand.
+  Bow is also compared with the movements of a finely cut copy of the chair.
 - The tables' layout, those of `--every-case`, and the report's other figures, such as forces,
   lengths, weights and how near the chair is to tipping.
 - That the quick search chooses the sizes that a full solve of every trial would. It's compared with
