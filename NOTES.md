@@ -8,31 +8,16 @@ SPEC.md is a brief, so these were decided here. The owner may want them otherwis
   margin. One that folds on its bolts passes if a corner is 10 mm out. A check would take another
   factoring for each case, and would refuse some chairs that pass today.
 - **Should a leg be kept large enough for its mortises?** It isn't. If the example's legs are slimmed
-  first, they're cut to 20x20 and still hold 25x70 rails at full strength. A rule would need each
-  joint to name the least piece that it can go into.
+  first, they're cut to 20x20 and still hold 25x70 rails at full strength. The owner has put this off
+  until a file can give the figures, such as the least piece that each joint can go into.
 - **What if a third foot is in line with a lean's two?** It's given no load. A bench on three back
   legs then passes with 97% to spare at its middle joint, which is 33% overloaded with that foot on
   the floor. Such a lean could be refused, or shared among all of those feet.
-- **What holds a chair up on two legs?** The sitter's balance. A case that says `lean` tilts the
-  chair until its loads balance over those two feet, and isn't reported as unstable for that.
-- **How well does the floor grip?** Just enough. It never holds a foot down or keeps the legs from
-  spreading, and each foot takes sideways load in proportion to the weight on it. Four or more feet
-  share the weight so as to leave the least energy in the frame. That isn't always the worst floor.
-  On one that holds the feet fast, the example's joints as cut go from 15% to 0% at the back rail,
-  and from 0% to -1% at the side rails.
-- **What if a chair has two ways to rest?** A hard twist can give it those, if its feet aren't on
-  one circle. Only the one that's found first is checked, though the other can have twice the
-  largest moment. That's 5 of 40,000 generated chairs.
-- **Is a joint as strong on a slimmer rail?** No. Its ratings are for a stated size, and shrink
-  with the member. They never grow, and don't follow the size of the piece with the mortise.
-- **Is the stock a list of sections or of dimensions?** Of dimensions: any two make a section.
-- **Is "No smaller stock size passes" worth a wait?** Yes. It's only printed after a full solve of
-  each smaller size, so a chair that can't be slimmed at all takes longer than one that can.
 - **Which case is "nearest to tipping"?** The one whose load lands nearest the edge, and not the one
   that takes the least push. So the cutting list can name a case that takes 78 N, when a child's
   takes 25 N.
 - **Are two members between the same nodes a mistake?** No, so a rail that's copied under a new name
-  counts twice. Nor is a case with no loads, which checks the chair's own weight.
+  counts twice.
 
 ## Rules that must always hold
 1. The floor's forces on the feet balance the loads, to within a millionth of those loads.
@@ -48,6 +33,12 @@ SPEC.md is a brief, so these were decided here. The owner may want them otherwis
 ## Other rules
 - A chair that fails as drawn isn't slimmed, and gets no cutting list.
 - A case in which the chair falls gets no forces. A load exactly over the edge of the feet tips it.
+- The sitter's balance holds a chair up on two legs. A lean tilts the chair until its loads balance
+  over those two feet, and isn't reported as unstable for that.
+- The floor grips just enough. It never holds a foot down or keeps the legs from spreading, and each
+  foot takes sideways load in proportion to the weight on it. Four or more feet share the weight so
+  as to leave the least energy in the frame. That isn't always the worst floor.
+- A case may have no loads, and then checks the chair's own weight.
 - Forces are printed for the drawn sizes. The cutting list's margins are for the sizes to cut.
 - Margins are rounded down, and lengths up.
 - A member's margin is its worst of three: stress along the grain plus buckling, shear with torsion,
@@ -57,6 +48,8 @@ SPEC.md is a brief, so these were decided here. The owner may want them otherwis
 - A member buckles over its whole length, or twice that if it's an upright or an end has no joint.
 - A joint's pull, shear, moment and twist each use part of it, and the parts are added. A push
   doesn't count against a glued joint, but does against a pin.
+- A joint's ratings are for a stated size, and shrink with its member. They never grow, and don't
+  follow the size of the piece with the mortise.
 - On a member below the rated size, pull and shear ratings shrink with its area, the moment with
   width × depth², and the twist with its area and whichever side shrank more.
 - A frame has to keep its shape when it's picked up, and have three feet that aren't in line. A node
@@ -69,6 +62,8 @@ SPEC.md is a brief, so these were decided here. The owner may want them otherwis
 - A `slim` line's members get one section, which has to fit in each as it was drawn. If none passes,
   they stay as drawn, even if they're unlike.
 - Of two sections with the same area, the deeper is tried first.
+- "No smaller stock size passes" waits for a full solve of each smaller size, so a chair that can't
+  be slimmed at all takes longer than one that can.
 - If the floor's forces never settle, the file is refused as one that can't be solved accurately.
 - A part that's named twice on one load's line takes two shares of it.
 - Two nodes can't be in the same place, every node needs a member, every joint needs a second

@@ -54,6 +54,9 @@ those. No safety factor covers these three, so check them yourself:
 - **Room for the mortises.** A leg on a `slim` line may be cut thinner than the rails it holds.
 - **A third foot in line with a lean's two.** It's given no load, though it really takes some.
 
+A hard twist can give a chair two ways to rest, if its feet aren't on one circle. Only the one that's
+found first is checked, though the other can have twice the largest moment.
+
 [NOTES.md](NOTES.md) has the finer rules.
 
 ## How far to trust it
