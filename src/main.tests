@@ -1,6 +1,6 @@
 // These tests run the real main on a simulated machine.
 import server/scenarios { CommandResult, run_command }
-import ./samples { stool }
+import ./samples { ash_stool, stool }
 
 fn with_tool(scene: fn()) { scenarios.run(main, autostart: false, scene) }
 
@@ -34,6 +34,23 @@ test "the cutting list has the slimmer sizes, with their own margins" with scena
       0,
       "The load lands 200.0 mm inside a and b. Another 1600 N at the top would tip it.",
     )
+  })
+}
+
+test "a child's case is nearest to tipping, though an adult's lands nearer the edge"
+    with scenarios {
+  with_tool(() => {
+    adult = "case adult\nweight 110 on front right back left\nforce 0 250 0 on back\n"
+    outcome = run_command("", input: "{ash_stool}{adult}case child\nweight 15 on front right left")
+    expect_line(
+      outcome,
+      0,
+      "The load lands 87.8 mm inside c and d. Another 195 N at the top would tip it.",
+    )
+    expect outcome.stdout.contains("""
+        It's nearest to tipping in the case child.
+        The load lands 146.3 mm inside a and b. Another 53 N at the top would tip it.
+      """)
   })
 }
 

@@ -39,6 +39,15 @@ pub const stool = materials + """
 
   """
 
+// The same stool in ash, with stouter members and joints.
+pub const ash_stool = stool
+  .replace("air 30x30", "ash 36x36")
+  .replace("air 20x40", "ash 25x70")
+  .replace(
+    "20x40 moment=200 twist=50 pull=4000 shear=5000",
+    "25x70 moment=300 twist=90 pull=5000 shear=7000",
+  )
+
 // Reads the stool with one case. A semicolon in `loads` starts a new line.
 pub fn stool_with(loads: Str) -> Design {
   reader.read_design("{stool}case test\n{loads.replace(";", "\n")}")
