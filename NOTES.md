@@ -13,9 +13,6 @@ SPEC.md is a brief, so these were decided here. The owner may want them otherwis
 - **What if a third foot is in line with a lean's two?** It's given no load. A bench on three back
   legs then passes with 97% to spare at its middle joint, which is 33% overloaded with that foot on
   the floor. Such a lean could be refused, or shared among all of those feet.
-- **Which case is "nearest to tipping"?** The one whose load lands nearest the edge, and not the one
-  that takes the least push. So the cutting list can name a case that takes 78 N, when a child's
-  takes 25 N.
 - **Are two members between the same nodes a mistake?** No, so a rail that's copied under a new name
   counts twice.
 
@@ -40,6 +37,8 @@ SPEC.md is a brief, so these were decided here. The owner may want them otherwis
   as to leave the least energy in the frame. That isn't always the worst floor.
 - A case may have no loads, and then checks the chair's own weight.
 - Forces are printed for the drawn sizes. The cutting list's margins are for the sizes to cut.
+- The case that's "nearest to tipping" is the one that takes the least push at the top, as cut and
+  before it's rounded to a newton. Of equals it's the first.
 - Margins are rounded down, and lengths up.
 - A member's margin is its worst of three: stress along the grain plus buckling, shear with torsion,
   and bow. Tension is set against the crushing strength. Bow has no safety factor.

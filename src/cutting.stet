@@ -126,7 +126,10 @@ fn nearest_to_tipping(design: Design, results: [CaseResult]) -> Text {
     checks.stance.tipping
   })
 
-  nearest = tippings.find_min_by(tipping => tipping.inside) else panic("there's at least one case")
+  // Of pushes that differ only by rounding, the first is taken. A flat frame has none.
+  pushes = tippings.map(tipping => tipping.push else F64.infinity())
+  least = pushes.min() else panic("there's at least one case")
+  nearest = pushes.find_where(push => push <= least * (1.0 + 1e-9)) else panic("one is the least")
   "It's nearest to tipping in the case {design.cases[nearest].name}.\n"
     + "  {report.tipping_margin(design, tippings[nearest])}"
 }

@@ -23,7 +23,7 @@ slat1 8x26
 splat1 10x11
 END
 
-[ "$(cksum < out)" = "262217050 22087" ] || { echo "the rest of the report has changed"; exit 1; }
+[ "$(cksum < out)" = "710760669 22082" ] || { echo "the rest of the report has changed"; exit 1; }
 
 # Drawn at those sizes, it can't be slimmed, and each of 5,280 smaller ones gets a full solve.
 sed -n '/^Cutting list/,/^$/p' out > list
