@@ -127,6 +127,14 @@ fn complaint(message: Str) -> CommandResult {
   CommandResult { exit_code: 2, stderr: "chaircheck: {message}\n" }
 }
 
+test "a rail that's copied under a new name is refused" with scenarios {
+  with_tool(() => {
+    copied = ash_stool.replace("D:glue A:glue", "C:glue B:glue")
+    expect run_command("", input: "{copied}case sitting\nweight 60 on front back")
+      == complaint("line 21: left runs straight from C to B, and so does right")
+  })
+}
+
 test "a file that can't be checked gets no report" with scenarios {
   with_tool(() => {
     expect run_command("x") == complaint(`"x": no such file or folder`)
