@@ -191,6 +191,55 @@ test "a file is accepted just when each of its joints has a second member" (seed
   }
 }
 
+// Whether a path goes from one place to the other, or back, with no detour.
+fn runs_straight(path: [Vec], a: Vec, b: Vec) -> Bool {
+  (some(i), some(j)) = (path.find(a), path.find(b)) else return false
+  var length = 0.0
+  for k in min(i, j)..max(i, j) { length += (path[k + 1] - path[k]).length() }
+  length < (b - a).length() + 1e-9
+}
+
+test "a file is refused just when two members run straight between the same nodes" (seed: u32) {
+  // A spine has straight parts and bends. Each rib joins two of its nodes, perhaps by way of a node
+  // of its own, which may be in line.
+  var rng = random.new(seed), spine: List<Vec> = [vec(0.0, 0.0, 0.0)]
+  for i in 0..6 {
+    spine.push(spine[i] + vec(100.0, 70.0 * F64(rng.below(2)), 0.0))
+  }
+
+  var lines = List.filled_by(7, i => "node n{i} {spine[i].x} {spine[i].y} 0")
+  lines.push("member m0 ash 9x9 n0 n1 n2 n3 n4 n5 n6")
+  var paths = [copy spine].list(), expected: (Int, List<Text>)? = none
+  for rib in 1..4 {
+    a = rng.below(7)
+    b = (a + rng.between(1, 6)) % 7
+    var path = [spine[a], spine[b]].list(), between = ""
+    if rng.chance(0.5) {
+      at = spine[a].mix(spine[b], 1.0 / [7.0, 11.0, 13.0][rib - 1]) + up * F64(rng.below(2))
+      lines.push("node own{rib} {at.x} {at.y} {at.z}")
+      path.insert(1, at)
+      between = "own{rib}"
+    }
+
+    lines.push("member m{rib} ash 9x9 n{a}:glue {between} n{b}:glue")
+    twin = paths.find_where(other => runs_straight(other, spine[a], spine[b]))
+    if expected is none and twin is some(other) and runs_straight(path, spine[a], spine[b]) {
+      expected = (lines.size + samples.materials.count("\n"), ["m{rib}", "m{other}"].list())
+    }
+
+    paths.push(path)
+  }
+
+  _ = read_design("{samples.materials}{lines.join("\n")}\ncase none") catch mistake {
+    expect expected is some((line, names))
+      and mistake.line == line
+      and names.all(name => mistake.problem.contains(name))
+    return
+  }
+
+  expect expected is none
+}
+
 test "a member's depth can't be along it" {
   expect problem_with("member m ash 9x9 foot:bolt seat:bolt deep=z").starts_with("it runs along z")
 }
