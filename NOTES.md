@@ -13,8 +13,6 @@ SPEC.md is a brief, so these were decided here. The owner may want them otherwis
 - **What if a third foot is in line with a lean's two?** It's given no load. A bench on three back
   legs then passes with 97% to spare at its middle joint, which is 33% overloaded with that foot on
   the floor. Such a lean could be refused, or shared among all of those feet.
-- **Are two members between the same nodes a mistake?** No, so a rail that's copied under a new name
-  counts twice.
 
 ## Rules that must always hold
 1. The floor's forces on the feet balance the loads, to within a millionth of those loads.
@@ -67,4 +65,7 @@ SPEC.md is a brief, so these were decided here. The owner may want them otherwis
 - A part that's named twice on one load's line takes two shares of it.
 - Two nodes can't be in the same place, every node needs a member, every joint needs a second
   member at its node, and a file needs a case.
+- Two members can't both run straight from one node to the same other node, in either direction,
+  even as part of a longer member. A member that goes through other nodes on the way counts if
+  they're in line, to a millionth of a millimeter.
 - Lines end with LF or CR LF. Any other kind of line break within a line is refused.

@@ -37,7 +37,7 @@ use it.
 | `safety FACTOR` | Required. Forces are multiplied by it before they're set against a strength. |
 | `bow-limit MM` | Optional. How far any member may bend away from its ends. |
 | `node NAME X Y Z` | A point on the center lines. |
-| `member NAME WOOD WxD NODE[:JOINT] ... NODE[:JOINT]` | One piece, through two or more nodes. Where members meet, all but one need a joint. Depth is along z in a rail and y in an upright, unless you add `deep=x`, `y` or `z`. |
+| `member NAME WOOD WxD NODE[:JOINT] ... NODE[:JOINT]` | One piece, through two or more nodes. Where members meet, all but one need a joint. No two can run straight between the same two nodes. Depth is along z in a rail and y in an upright, unless you add `deep=x`, `y` or `z`. |
 | `stock MM...` | The sizes that you can cut. Any two make a section. |
 | `slim MEMBER...` | Try smaller sizes for these, and keep them alike. Earlier lines get first choice. |
 | `case NAME` | Begins a load case. The chair's own weight is always added. |

@@ -22,6 +22,8 @@ type Reader {
   parts: Map<Text, Part> = Map(),
   places: Map<(u64, u64, u64), Text> = Map(),  // The name of the node at each position.
   hosts: Map<Int, Text> = Map(),               // The member that has no joint at each node.
+  runs: List<Text> = [],                       // The member that each straight run is part of.
+  runs_at: Map<Int, List<Size>> = Map(),       // The runs that go through each node.
 }
 
 pub fn read_design(text: Str) -> Design {
@@ -133,7 +135,6 @@ fn Reader.read_member(edit self, operands: [Text], edit line: Line) {
       if 0 < i < stops.size - 1 { fail bad("only a member's two ends can have joints") }
       joints.push(@joints.get(kind) else fail bad("no joint named {kind} is declared above"))
     } else {
-      @add_host(node, name)
       joints.push(none)
     }
   }
@@ -141,6 +142,12 @@ fn Reader.read_member(edit self, operands: [Text], edit line: Line) {
   points = nodes.map(node => @design.nodes[node].at)
   run = points[points.size - 1] - points[0]
   is_upright = run.z.abs() > run.xy().length()
+  direction = depth_direction(points, is_upright, line.optional("deep"))
+  for straight in straight_runs(nodes, points) { @add_run(straight, name) }
+  for i, node in nodes {
+    if joints[i] is none { @add_host(node, name) }
+  }
+
   @design.members.push(Member {
     name,
     wood,
@@ -149,8 +156,43 @@ fn Reader.read_member(edit self, operands: [Text], edit line: Line) {
     start_joint: joints[0],
     end_joint: joints[joints.size - 1],
     is_upright,
-    depth_direction: depth_direction(points, is_upright, line.optional("deep")),
+    depth_direction: direction,
   })
+}
+
+// Splits a member's nodes at its bends, each of which ends one run and begins the next.
+fn straight_runs(nodes: [Size], points: [Vec]) -> List<List<Size>> {
+  var runs = List<List<Size>>(), first = 0
+  for i in 1..nodes.size - 1 {
+    (before, after) = (points[i] - points[i - 1], points[i + 1] - points[i])
+    off_line = before.cross(after).length() / (before + after).length()
+    if before.dot(after) > 0.0 and off_line < negligible_length { continue }
+    runs.push(nodes[first..=i])
+    first = i
+  }
+
+  runs.push(nodes[first..])
+  runs
+}
+
+// Two runs that share two nodes would be the same piece of wood, counted twice.
+fn Reader.add_run(edit self, nodes: [Size], member: Str) {
+  var met_at = Map<Int, Size>()
+  for node in nodes {
+    edit others = @runs_at.get_or_insert(node, [])
+    for other in others {
+      if met_at.get(other) is some(earlier) {
+        (from, to) = (@design.nodes[earlier].name, @design.nodes[node].name)
+        fail bad("{member} runs straight from {from} to {to}, and so does {@runs[other]}")
+      }
+
+      met_at[other] = node
+    }
+
+    others.push(@runs.size)
+  }
+
+  @runs.push(member)
 }
 
 // If two members could meet with no joint named, that connection would go unchecked.

@@ -148,6 +148,8 @@ test problem_with {
   "member m ash 9x9 foot:bolt foot:bolt"         => "m goes through foot twice"
   "member m ash 9x9 foot:bolt far:bolt top:bolt" => "only a member's two ends can have joints"
   "member m ash 9x9 foot:bolt far:bolt deep=w"   => "deep= has to be x, y or z"
+  "member m ash 9x9 far seat"                    => "m runs straight from far to seat, and so does rail"
+  "member m ash 9x9 foot:bolt top:bolt"          => "accepted"
   "member m ash 9x9 foot:bolt far:bolt"          => "accepted"
 }
 
@@ -184,7 +186,9 @@ test "a file is accepted just when each of its joints has a second member" (seed
     if count > 0 { text.add("node n{node} {100 * node} {node * node} 0\n") }
   }
 
-  if jointed.all(node => counts[node] > 1) {
+  ribs = jointed.chunks(2).map(ends => (ends[0], ends[1]))
+  has_twin = Set.of(ribs).size < ribs.size
+  if jointed.all(node => counts[node] > 1) and not has_twin {
     expect read_design("{text}{members}case none") succeeds
   } else {
     expect read_design("{text}{members}case none") fails Mistake { .. }
