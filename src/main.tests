@@ -135,6 +135,19 @@ test "a rail that's copied under a new name is refused" with scenarios {
   })
 }
 
+test "a bench can't lean past a third foot, unless that's 10 mm out of line" with scenarios {
+  with_tool(() => {
+    expect run_command("", input: samples.leaning_bench(middle: 400.0)) == complaint(
+      "the case leaning can't lean on foot-bl and foot-br, since foot-bm is less than 10 mm from "
+        + "the line through them"
+    )
+
+    outcome = run_command("", input: samples.leaning_bench(middle: 390.0))
+    expect_line(outcome, 0, "It balances on foot-bl and foot-br at a tilt of 24.6°.")
+    expect_line(outcome, 0, "back-l at Bm 59 101 57.0 14.4 24% leaning")
+  })
+}
+
 test "a file that can't be checked gets no report" with scenarios {
   with_tool(() => {
     expect run_command("x") == complaint(`"x": no such file or folder`)

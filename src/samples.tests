@@ -48,6 +48,35 @@ pub const ash_stool = stool
     "25x70 moment=300 twist=90 pull=5000 shear=7000",
   )
 
+// A bench on three pairs of legs, which leans on its outer back feet. The middle back foot is this
+// far from the front, and those are 400 mm.
+pub fn leaning_bench(middle: F64) -> Text {
+  var text = "{ash_stool.cut_text("node").0}"
+  for (at, x, y) in [("l", 0, 400.0), ("m", 600, middle), ("r", 1200, 400.0)] {
+    text.add("""
+      node foot-f{at} {x} 0 0
+      node foot-b{at} {x} {y} 0
+      node F{at} {x} 0 450
+      node B{at} {x} 400 450
+      member front-leg-{at} ash 40x40 foot-f{at} F{at}
+      member back-leg-{at} ash 40x40 foot-b{at} B{at}
+      member side-{at} ash 25x70 F{at}:glue B{at}:glue
+
+      """)
+  }
+
+  text + """
+    member front-l ash 25x70 Fl:glue Fm:glue
+    member front-r ash 25x70 Fm:glue Fr:glue
+    member back-l ash 25x70 Bl:glue Bm:glue
+    member back-r ash 25x70 Bm:glue Br:glue
+    case leaning
+    lean foot-bl foot-br
+    weight 40 on side-m
+    weight 5 on side-l
+    """
+}
+
 // Reads the stool with one case. A semicolon in `loads` starts a new line.
 pub fn stool_with(loads: Str) -> Design {
   reader.read_design("{stool}case test\n{loads.replace(";", "\n")}")
