@@ -78,6 +78,34 @@ test "a case leans on two neighboring feet, once" {
   expect samples.stool_with(lines) fails Mistake { problem, .. }
 }
 
+test "a lean is accepted just when every other foot is 10 mm inside its line" (seed: u32) {
+  // A fourth foot is declared after the case, on either side of that line and anywhere along it.
+  var rng = random.new(seed)
+  (turn, along) = (7.0 * rng.float(), 1000.0 * rng.float() - 300.0)
+  inside = [0.0, 9.99, -9.99, 10.0, -10.0, 30.0 * rng.normal()][rng.below(6)]
+  var text = "{samples.materials}"
+  for (name, x, y) in [
+    ("a", 0.0, 0.0),
+    ("b", 400.0, 0.0),
+    ("c", 0.0, 400.0),
+    ("stray", along, inside),
+  ] {
+    if name == "stray" {
+      text.add("case tilted\nlean {if rng.chance(0.5) { "a b" } else { "b a" }}\n")
+    }
+
+    text.add("node {name} {x * turn.cos() - y * turn.sin()} {x * turn.sin() + y * turn.cos()} 0\n")
+  }
+
+  _ = read_design("{text}member base ash 9x9 a b c stray") catch mistake {
+    expect inside < 10.0 and mistake.problem.contains("tilted")
+    expect mistake.problem.contains("stray") == (inside > -10.0)
+    return
+  }
+
+  expect inside >= 10.0
+}
+
 expect read_design(samples.dining).members.size == 11
 
 test "a file from Windows reads the same" {
