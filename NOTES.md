@@ -10,9 +10,6 @@ SPEC.md is a brief, so these were decided here. The owner may want them otherwis
 - **Should a leg be kept large enough for its mortises?** It isn't. If the example's legs are slimmed
   first, they're cut to 20x20 and still hold 25x70 rails at full strength. The owner has put this off
   until a file can give the figures, such as the least piece that each joint can go into.
-- **What if a third foot is in line with a lean's two?** It's given no load. A bench on three back
-  legs then passes with 97% to spare at its middle joint, which is 33% overloaded with that foot on
-  the floor. Such a lean could be refused, or shared among all of those feet.
 
 ## Rules that must always hold
 1. The floor's forces on the feet balance the loads, to within a millionth of those loads.
@@ -24,6 +21,7 @@ SPEC.md is a brief, so these were decided here. The owner may want them otherwis
 6. A mistake in my file is refused, and never guessed at or skipped.
 7. I'm only told that no smaller stock size passes if a full solve has refused each one, for each
    `slim` line with the others as drawn.
+8. No foot that's on the floor is left out of a lean without my being told.
 
 ## Other rules
 - A chair that fails as drawn isn't slimmed, and gets no cutting list.

@@ -43,16 +43,15 @@ use it.
 | `case NAME` | Begins a load case. The chair's own weight is always added. |
 | `weight KG on PART...` | Shared equally among the nodes and members named, and spread along each member. |
 | `force X Y Z on PART...` | The same for a force in N, in the room's axes. |
-| `lean FOOT FOOT` | Tilts the chair on two feet until this case's loads balance over them. |
+| `lean FOOT FOOT` | Tilts the chair on two feet until this case's loads balance over them. The file is refused if another foot is less than 10 mm from the line through those two, between them or beyond them. |
 
 It assumes small, steady, elastic movements, and a floor that grips enough to stop the chair from
 sliding away. It leaves out impact, creep and loose joints, so choose a safety factor that covers
-those. No safety factor covers these three, so check them yourself:
+those. No safety factor covers these two, so check them yourself:
 - **The frame swaying over as a whole.** Each member is only checked for buckling by itself. Very
   thin rails, or pinned ones that are a little out of square, can pass under weights alone and still
   let the chair fold. Cases that push it sideways and backward help, but don't rule that out.
 - **Room for the mortises.** A leg on a `slim` line may be cut thinner than the rails it holds.
-- **A third foot in line with a lean's two.** It's given no load, though it really takes some.
 
 A hard twist can give a chair two ways to rest, if its feet aren't on one circle. Only the one that's
 found first is checked, though the other can have twice the largest moment.

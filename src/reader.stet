@@ -310,9 +310,30 @@ fn Reader.check_complete(self) {
   if @design.stock.is_empty() and not @slimmed.is_empty() { fail bad("slim needs a stock line") }
   if not @has_safety { fail bad("there's no safety line, such as: safety 2") }
   for case in @design.cases {
-    if case.lean is some((a, b)) and @design.inward_from(a, b) is none {
-      fail bad("the case {case.name} can't lean on two feet that have others on both sides")
+    if case.lean is some((a, b)) { @check_lean(case.name, a, b) }
+  }
+}
+
+// A foot that's nearer than this to a lean's line would stay on the floor, and take some of the
+// load.
+const lean_clearance = 10.0
+
+fn Reader.check_lean(self, case: Str, a: Size, b: Size) {
+  (first, second) = (@design.nodes[a], @design.nodes[b])
+  line = second.at - first.at
+  for index, node in @design.nodes {
+    if index == a or index == b or not node.is_foot() { continue }
+    if line.cross(node.at - first.at).length() / line.length()
+        < lean_clearance - negligible_length {
+      fail bad(
+        "the case {case} can't lean on {first.name} and {second.name}, since {node.name} is less "
+          + "than {lean_clearance} mm from the line through them"
+      )
     }
+  }
+
+  if @design.inward_from(a, b) is none {
+    fail bad("the case {case} can't lean on two feet that have others on both sides")
   }
 }
 
