@@ -1,11 +1,12 @@
 // A beam with a push or a pull along it. A push makes it easier to bend, until it buckles, and a
 // pull makes it harder.
+import arrays
 import math { pi }
 import ./beam { Beam, Diagram, Stiffness }
-import ./mechanics { Movement, Vec, Wrench }
+import ./mechanics { Movement, Vec, Wrench, zero }
 
-// A stiffness matrix for bending in one plane. Its rows are the turn of the start, the turn of the
-// end, and the end's shift away from the start.
+// A stiffness matrix for bending in one plane. Its rows are the angles of the start and the end to
+// the chord between them, and the tilt of that chord.
 type Rates = [[F64; 3]; 3]
 
 pub type Column { beam: Beam, stretch: F64, twist: F64, wide: Rates, deep: Rates }
@@ -29,24 +30,26 @@ pub inline fn Column.end_wrenches(self, start: Movement, end: Movement) -> (Wren
     moment: along * (@twist * (end.turn - start.turn).dot(along)),
   }
 
-  (wide_start, wide_end) = bent(@wide, @beam.wide, @beam.deep, start, end)
-  (deep_start, deep_end) = bent(@deep, @beam.deep, -@beam.wide, start, end)
-  (wide_start + deep_start - pull, wide_end + deep_end + pull)
+  tilt = along.cross(end.shift - start.shift) / @beam.length
+  (at_start, at_end) = @bent(start.turn - tilt, end.turn - tilt, tilt)
+  (at_start - pull, at_end + pull)
 }
 
-inline fn bent(
-  rates: Rates,
-  toward: Vec,
-  hinge: Vec,
-  start: Movement,
-  end: Movement,
-) -> (Wrench, Wrench) {
-  (a, b, shift) =
-    (start.turn.dot(hinge), end.turn.dot(hinge), (end.shift - start.shift).dot(toward))
-  var needed = [0.0; 3]
-  for i, row in rates { needed[i] = row[0] * a + row[1] * b + row[2] * shift }
-  force = toward * needed[2]
-  (Wrench { force: -force, moment: hinge * needed[0] }, Wrench { force, moment: hinge * needed[1] })
+// The same, for turning it as a whole by one radian about an axis. Only its tension resists that.
+pub fn Column.tilted(self, axis: Vec) -> (Wrench, Wrench) { @bent(zero, zero, axis) }
+
+inline fn Column.bent(self, start: Vec, end: Vec, tilt: Vec) -> (Wrench, Wrench) {
+  moments = arrays.map([0, 1, 2], row => {
+    about(@beam.deep, @wide[row], start, end, tilt)
+      + about(@beam.wide, @deep[row], start, end, tilt)
+  })
+
+  force = (moments[2] - moments[0] - moments[1]).cross(@beam.along) / @beam.length
+  (Wrench { force: -force, moment: moments[0] }, Wrench { force, moment: moments[1] })
+}
+
+inline fn about(hinge: Vec, rates: [F64; 3], start: Vec, end: Vec, tilt: Vec) -> Vec {
+  hinge * (rates[0] * start.dot(hinge) + rates[1] * end.dot(hinge) + rates[2] * tilt.dot(hinge))
 }
 
 // A tension that changes along the beam is followed in pieces. In each it changes by no more than
@@ -63,7 +66,7 @@ fn bending(beam: Beam, rigidity: F64, shear: F64, tension: Diagram) -> Rates? {
   var rates = try piece(length, rigidity, shear, tension.start + 0.5 * step, step)
   for i in 1..count {
     next = try piece(length, rigidity, shear, tension.start + (F64(i) + 0.5) * step, step)
-    rates = try joined(rates, next)
+    rates = try joined(rates, next, F64(i))
   }
 
   if beam.start_pinned and not release(edit rates, 0) { return none }
@@ -77,24 +80,16 @@ fn piece(length: F64, rigidity: F64, shear: F64, tension: F64, change: F64) -> R
   square = tension / (1.0 + tension / shear) * length * length / (4.0 * rigidity)
   if not square > -pi * pi { return none }
 
-  // The piece's shape is the sum of an arc, an S-curve and a tilt of its chord.
-  (arc, curve, tilt) = ([-1.0, 1.0, 0.0], [1.0, 1.0, -2.0 / length], [0.0, 0.0, 1.0 / length])
+  // Its shape is the sum of an arc, an S-curve and a tilt.
   (in_bending, in_shear) = (stiffening(square), 4.0 * rigidity / (shear * length * length))
   arc_rate = rigidity / length * (1.0 + square * in_bending)
   curve_rate = rigidity / length / (in_bending + in_shear)
   (with_tilt, with_curve) = (change * length / 12.0, change * length / (60.0 + 180.0 * in_shear))
-  var rates = [[0.0; 3]; 3]
-  for i in 0..3 {
-    for j in 0..3 {
-      rates[i][j] = arc_rate * arc[i] * arc[j]
-        + curve_rate * curve[i] * curve[j]
-        + tension * length * tilt[i] * tilt[j]
-        + with_tilt * (arc[i] * tilt[j] + tilt[i] * arc[j])
-        + with_curve * (arc[i] * curve[j] + curve[i] * arc[j])
-    }
-  }
-
-  rates
+  [
+    [curve_rate + arc_rate - 2.0 * with_curve, curve_rate - arc_rate, -with_tilt],
+    [curve_rate - arc_rate, curve_rate + arc_rate + 2.0 * with_curve, with_tilt],
+    [-with_tilt, with_tilt, tension * length],
+  ]
 }
 
 // Returns (x coth x - 1) / x², given x². That's negative for a push.
@@ -107,21 +102,20 @@ fn stiffening(square: F64) -> F64 {
   (x / (if square > 0.0 { x.tanh() } else { x.tan() }) - 1.0) / square
 }
 
-// Glues two lengths end to end. Returns none if they buckle where they meet.
-fn joined(first: Rates, second: Rates) -> Rates? {
-  // The last two rows are the turn and the shift at that point.
+// Glues one piece to the end of a length of so many others. Returns none if they buckle there.
+fn joined(first: Rates, next: Rates, count: F64) -> Rates? {
+  // The last two rows are the angle to the chord where they meet, and the first length's own tilt.
   var both = [[0.0; 5]; 5]
-  for i, row in [0, 3, 4] {
-    for j, column in [0, 3, 4] { both[row][column] += first[i][j] }
-  }
-
-  parts = [(3, 0, 1.0), (1, 1, 1.0), (2, 2, 1.0), (4, 2, -1.0)]
-  for (row, i, row_sign) in parts {
-    for (column, j, column_sign) in parts {
-      both[row][column] += second[i][j] * row_sign * column_sign
-    }
-  }
-
+  add_part(edit both, first, [
+    [1.0, 0.0, 0.0, 0.0, -1.0],
+    [0.0, 0.0, 0.0, 1.0, -1.0],
+    [0.0, 0.0, 1.0, 0.0, 1.0],
+  ])
+  add_part(edit both, next, [
+    [0.0, 0.0, 0.0, 1.0, count],
+    [0.0, 1.0, 0.0, 0.0, count],
+    [0.0, 0.0, 1.0, 0.0, -count],
+  ])
   if not (release(edit both, 3) and release(edit both, 4)) { return none }
   var rates = [[0.0; 3]; 3]
   for i in 0..3 {
@@ -129,6 +123,16 @@ fn joined(first: Rates, second: Rates) -> Rates? {
   }
 
   rates
+}
+
+// `angles` has each of the part's three angles, in terms of the whole's five.
+inline fn add_part(edit whole: [[F64; 5]; 5], part: Rates, angles: [[F64; 5]; 3]) {
+  for i, row in part {
+    for k in 0..5 {
+      moment = row[0] * angles[0][k] + row[1] * angles[1][k] + row[2] * angles[2][k]
+      for j in 0..5 { whole[k][j] += moment * angles[i][j] }
+    }
+  }
 }
 
 // Lets one of the movements find its own place, which leaves zeros in its row and column. Returns

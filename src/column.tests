@@ -60,3 +60,13 @@ test "a mast buckles under a load at its top, or under Greenhill's load along it
   limit = each(pushed(pi * pi / 4.0), Diagram { start: -7.837347, end: 0.0 })
   expect at_top(limit * 0.9999) > 0.0 and at_top(limit * 1.0001) < 0.0
 }
+
+test "tilting it as a whole is like any other movement" (start_pinned: Bool, end_pinned: Bool) {
+  beam = Beam { ..rod, start_pinned, end_pinned }
+  column = Column.of(beam, slender, Diagram { start: -6.0, end: 1.0 }) else panic("it holds")
+  turn = vec(0.6, 0.0, 0.8)
+  moved = column.end_wrenches(Movement { turn }, Movement { shift: turn.cross(up) * 1000.0, turn })
+  for error in [moved.0 - column.tilted(turn).0, moved.1 - column.tilted(turn).1] {
+    expect error.force.length() < 1e-9 and error.moment.length() < 1e-9
+  }
+}

@@ -21,6 +21,7 @@ pub type Frame {
   pub readonly first_spans: List<Size>,  // Where each member's begin, and then the count of spans.
   pub readonly lengths: List<F64>,       // One for each member.
   pub readonly centers: List<Vec>,       // Each member's center of gravity.
+  pub readonly order: List<Size>,        // The nodes, with neighbors kept close together.
   pub readonly anchor: Size,
   pub readonly size: F64,   // The diagonal of a box around the nodes.
   first_rows: List<Size?>,  // Where each node's rows begin. The anchor has none.
@@ -56,15 +57,7 @@ pub fn Frame.new(design: Design, least_stiffness: F64 = nearly_free) -> Frame {
   var first_rows = List<Size?>.filled(nodes.size, none)
   for position, node in order[..order.size - 1] { first_rows[node] = position * freedoms }
 
-  var first_columns = List.filled_by((nodes.size - 1) * freedoms, row => row - row % freedoms)
-  for (start, end) in edges {
-    if first_rows[start] is some(a) and first_rows[end] is some(b) {
-      for row in max(a, b)..max(a, b) + freedoms {
-        first_columns[row] = min(first_columns[row], min(a, b))
-      }
-    }
-  }
-
+  first_columns = first_columns_of(first_rows, edges, freedoms)
   var first_spans: List<Size> = [0]
   for i, member in design.members { first_spans.push(first_spans[i] + member.nodes.size - 1) }
 
@@ -83,6 +76,7 @@ pub fn Frame.new(design: Design, least_stiffness: F64 = nearly_free) -> Frame {
     first_spans,
     lengths,
     centers,
+    order,
     anchor: order[order.size - 1],
     size: diagonal(positions),
     first_rows,
@@ -94,6 +88,21 @@ pub fn Frame.new(design: Design, least_stiffness: F64 = nearly_free) -> Frame {
   }
 
   frame
+}
+
+// Returns the first column that each row of a matrix uses, if the edges join nodes of so many rows.
+pub fn first_columns_of(first_rows: [Size?], edges: [(Size, Size)], per_node: Size) -> List<Int> {
+  size = first_rows.count(first => first is not none) * per_node
+  var first_columns = List.filled_by(size, row => row - row % per_node)
+  for (start, end) in edges {
+    if first_rows[start] is some(a) and first_rows[end] is some(b) {
+      for row in max(a, b)..max(a, b) + per_node {
+        first_columns[row] = min(first_columns[row], min(a, b))
+      }
+    }
+  }
+
+  first_columns
 }
 
 pub inline fn Frame.spans_of(self, member: Size) -> [Span] {
@@ -157,17 +166,26 @@ fn uniform(value: F64) -> Stiffness {
   Stiffness { stretch: value, twist: value, wide: value, deep: value, shear: value }
 }
 
-// Each column of a span's matrix holds the end forces for one unit movement of one end.
 fn Frame.add_span(self, edit matrix: skyline.Matrix, span: Span, stiffness: Stiffness) {
-  ends = [@first_rows[span.start], @first_rows[span.end]]
+  add_between(edit matrix, [@first_rows[span.start], @first_rows[span.end]], (start, end) => {
+    span.beam.end_wrenches(span.beam.forces(stiffness, start, end, zero))
+  })
+}
+
+// Adds a span's matrix, given where its two ends' rows begin. Each column holds the end forces for
+// one unit movement of one end.
+pub inline fn add_between(
+  edit matrix: skyline.Matrix,
+  ends: [Size?; 2],
+  end_wrenches: fn(Movement, Movement) -> (Wrench, Wrench),
+) {
   for moved, first_row in ends {
     first_column = first_row else continue
     for freedom in 0..freedoms {
       var unit = [0.0; freedoms], movements = [Movement {}; 2]
       unit[freedom] = 1.0
       movements[moved] = Movement.of(unit)
-      forces = span.beam.forces(stiffness, movements[0], movements[1], zero)
-      (at_start, at_end) = span.beam.end_wrenches(forces)
+      (at_start, at_end) = end_wrenches(movements[0], movements[1])
       add_column(edit matrix, ends[0], first_column + freedom, at_start)
       add_column(edit matrix, ends[1], first_column + freedom, at_end)
     }

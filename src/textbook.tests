@@ -1,6 +1,6 @@
 // A plain frame solver to compare with, which calls none of the program's mechanics. It uses the
 // textbook's 12 by 12 matrix for each span, and eliminates one dense matrix.
-import ./design { Case, Design, Member }
+import ./design { Case, Design, Joint, Member }
 import ./mechanics { Vec, vec }
 
 pub type Rows = List<List<F64>>
@@ -100,7 +100,7 @@ fn elements(design: Design, case: Case) -> List<Element> {
         (i == 1, member.start_joint, [4, 5]),
         (i == member.nodes.size - 1, member.end_joint, [10, 11]),
       ] {
-        if is_end and joint is some(kind) and kind.moment is none {
+        if is_end and is_pin(joint) {
           for k in released {
             pivot_on(edit rows, k)
             rows[k].fill(0.0)
@@ -191,3 +191,90 @@ pub fn end_forces(design: Design) -> Rows {
 
   Solved.new(design, design.cases[0], held, []).end_forces([])
 }
+
+// Clears the columns in turn, and returns how many of their pivots are negative.
+fn negative_pivots(edit rows: Rows, columns: [Int]) -> Int {
+  var count = 0
+  for k in columns {
+    if rows[k][k] < 0.0 { count += 1 }
+    pivot_on(edit rows, k)
+    rows[k].fill(0.0)
+  }
+
+  count
+}
+
+// Adds the textbook's geometric stiffness, for a beam that gives in shear.
+fn add_geometric(edit rows: Rows, member: Member, length: F64, tension: F64) {
+  (b, h) = (F64(member.section.width), F64(member.section.depth))
+  for (at, thickness, l) in [([1, 5, 7, 11], b, length), ([2, 4, 8, 10], h, -length)] {
+    phi = 1.2 * member.wood.elasticity / member.wood.rigidity * (thickness / l).powi(2)
+    (sheared, shift, mixed) = (phi / 6.0 + phi * phi / 12.0, 1.2 + 2.0 * phi + phi * phi, l / 10.0)
+    (near, far) = ((2.0 / 15.0 + sheared) * l * l, (-1.0 / 30.0 - sheared) * l * l)
+    block = [shift, mixed, -shift, mixed].list()
+      + [mixed, near, -mixed, far]
+      + [-shift, -mixed, shift, -mixed]
+      + [mixed, far, -mixed, near]
+    add_block(edit rows, at, tension / (length * (1.0 + phi).powi(2)), block)
+  }
+}
+
+const pieces = 12  // It has to be even.
+
+// Returns the matrix for a span's ends, when it's cut into pieces and its tension runs from the
+// first number to the second. Counts the ways that it buckles between those ends.
+fn cut_span(
+  member: Member,
+  length: F64,
+  tension: (F64, F64),
+  pinned: [Int],
+  edit ways: Int,
+) -> Rows {
+  var rows = List.filled(18, List.filled(18, 0.0))
+  for piece in 0..pieces {
+    var own = local_matrix(member, length / F64(pieces), [0.0; 3])
+    middle = tension.0 + (tension.1 - tension.0) * (F64(piece) + 0.5) / F64(pieces)
+    add_geometric(edit own, member, length / F64(pieces), middle)
+
+    // The span's start has the first six rows, and the pieces' ends take turns with the others.
+    (from, to) = (if piece == 0 { 0 } else { 6 + 6 * (piece % 2) }, 12 - 6 * (piece % 2))
+    at = List.filled_by(12, k => if k < 6 { from + k } else { to + k - 6 })
+    add_block(edit rows, at, 1.0, own.flat_map(row => copy row[..12]))
+    if piece > 0 { ways += negative_pivots(edit rows, at[..6]) }
+  }
+
+  ways += negative_pivots(edit rows, pinned)
+  rows
+}
+
+// Whether the frame buckles under this multiple of the end forces. Its matrix has a negative pivot
+// for each way that it can, and `excused` of those don't count. The `held` nodes can only turn.
+pub fn buckles(design: Design, end_forces: Rows, held: [Int], multiple: F64, excused: Int) -> Bool {
+  size = 6 * design.nodes.size
+  spans = elements(design, design.cases[0])
+  var rows = List.filled(size, List.filled(size, 0.0)), ways = 0, index = 0
+  for member in design.members {
+    for i in 1..member.nodes.size {
+      var pinned = List<Int>()
+      if i == 1 and is_pin(member.start_joint) { pinned.extend([4, 5]) }
+      if i == member.nodes.size - 1 and is_pin(member.end_joint) { pinned.extend([10, 11]) }
+      length = (design.nodes[member.nodes[i]].at - design.nodes[member.nodes[i - 1]].at).length()
+      tension = (-end_forces[index][0] * multiple, end_forces[index][6] * multiple)
+      own = cut_span(member, length, tension, pinned, edit ways)
+      for j in 0..144 {
+        spans[index].each_part(j / 12, (row, a) => {
+          spans[index].each_part(j % 12, (column, b) => {
+            rows[row][column] += a * own[j / 12][j % 12] * b
+          })
+        })
+      }
+
+      index += 1
+    }
+  }
+
+  free = List.filled_by(size, k => k).filter(k => k % 6 >= 3 or not held.has(k / 6))
+  ways > 0 or negative_pivots(edit rows, free) > excused
+}
+
+fn is_pin(joint: Joint?) -> Bool { joint is some(kind) and kind.moment is none }

@@ -197,3 +197,13 @@ fn Footing.least_energy(self, start: [F64]) -> List<F64> {
 
   panic("the plain search for the floor's forces didn't settle")
 }
+
+// Whether a chair that stands buckles under this multiple of the case's loads.
+pub fn sways(design: Design, case: Case, multiple: F64) -> Bool {
+  Answer { floor, end_forces, .. } = answer(design, case) else panic("it stands")
+  least = 1e-6 * floor.sum(force => force.z)
+  held = List.filled_by(floor.size, node => node).filter(node => floor[node].z > least)
+
+  // A lean can topple under any load at all, which doesn't count.
+  textbook.buckles(design, end_forces, held, multiple, excused: Int(case.lean is not none))
+}
