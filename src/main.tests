@@ -78,6 +78,16 @@ test "an overloaded member fails the chair" with scenarios {
   })
 }
 
+const standing = "case standing\nweight 145 on A B C D\nweight 4 on A B\n"
+const slim_rails = "stock 4 8 12 16\nslim front right back left\n"
+
+test "rails aren't slimmed so far that the stool would sway over" with scenarios {
+  with_tool(() => {
+    outcome = run_command("", input: ash_stool + slim_rails + standing)
+    expect_line(outcome, 0, "front ash 400 8x16 25x70 99% bending 99%")
+  })
+}
+
 test "a load that tips the chair fails it" with scenarios {
   with_tool(() => {
     expect run_command("", input: stool + "case shove\nforce 0 500 -1000 on left right")
