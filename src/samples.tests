@@ -1,10 +1,10 @@
 // Chairs for the tests of several modules.
 import math
 import random
-import ./design { Design, Load }
+import ./design { Design, Joint, Load }
 import ./mechanics { up, vec }
 import ./reader
-import ./timber { Section }
+import ./timber { Section, Wood }
 
 pub const dining: Str = embed "../examples/dining.chair"
 
@@ -183,6 +183,31 @@ pub fn touchy_chair(edit rng: random.Rng, case_count: Size) -> Design {
 
   drop_impossible_leans(edit design)
   design
+}
+
+// Returns such a stool that's likely to sway before anything else gives. Most of each load is on
+// top of its legs, and its wood and joints can't break.
+pub fn swaying_chair(edit rng: random.Rng, case_count: Size) -> Design {
+  var design = any_chair(edit rng, case_count)
+  design.bow_limit = none
+  for edit case in design.cases {
+    for edit load in case.loads { load.force = load.force * 0.02 }
+    for top in 2..design.nodes.size by 4 {
+      case.loads.push(Load { on: :node(top), force: up * -around(edit rng, 100.0) })
+    }
+  }
+
+  for edit member in design.members {
+    member.wood = Wood { ..member.wood, bending: 1e9, crushing: 1e9, shear: 1e9 }
+    member.start_joint = member.start_joint.map(unbreakable_joint)
+    member.end_joint = member.end_joint.map(unbreakable_joint)
+  }
+
+  design
+}
+
+fn unbreakable_joint(joint: Joint) -> Joint {
+  Joint { ..joint, moment: joint.moment.map(_ => 1e15), twist: 1e15, pull: 1e12, shear: 1e12 }
 }
 
 fn drop_impossible_leans(edit design: Design) {

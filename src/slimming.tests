@@ -2,6 +2,7 @@ import random
 import ./plain_slimming
 import ./reader
 import ./samples { stool, stool_with }
+import ./textbook_floor
 
 fn cuts_for(design: Design) -> List<Section> {
   slim(design, Frame.new(design))?.sections else design.drawn_sections()
@@ -69,6 +70,18 @@ test "the result passes, and no one group could use less wood" (seed: u32) {
         expect not passes(design, frame, other)
       }
     }
+  }
+}
+
+test "no chair that the textbook says would sway passes, as drawn or as cut" (seed: u32) {
+  set_time_limit(120s)
+  var rng = random.new(seed), design = samples.swaying_chair(edit rng, 2)
+  for i, section in samples.any_sections(edit rng, design) { design.members[i].section = section }
+  if not passes(design, Frame.new(design), design.drawn_sections()) { return }
+  for sections in [design.drawn_sections(), cuts_for(design)] {
+    var chair = copy design
+    for i, section in sections { chair.members[i].section = section }
+    expect not chair.cases.any(case => textbook_floor.sways(chair, case, 0.995 * chair.safety))
   }
 }
 
