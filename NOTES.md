@@ -3,10 +3,12 @@
 ## Open questions
 SPEC.md is a brief, so these were decided here. The owner may want them otherwise.
 
-- **Should the frame be checked for swaying over as a whole?** It isn't, and so a chair that would
-  fold can pass. With 150 kg on its legs and no push, a stool's rails are slimmed to 4x4 with a 97%
-  margin. One that folds on its bolts passes if a corner is 10 mm out. A check would take another
-  factoring for each case, and would refuse some chairs that pass today.
+- **How does the sitter hold a lean's tilt, in the check for swaying?** By balance alone. That
+  leaves out turning about the two feet, and stiffens the frame in no other way, so it can still
+  twist with one back leg falling forward and the other backward. A sitter who gripped it would
+  stiffen it more, and holding the tilt at one node would give lower margins.
+- **Are the forces worked out again with the feet held, for that check?** No. The pushes and pulls
+  are the report's, from a floor that lets the legs spread, and the feet are only held as it buckles.
 - **Should a leg be kept large enough for its mortises?** It isn't. If the example's legs are slimmed
   first, they're cut to 20x20 and still hold 25x70 rails at full strength. The owner has put this off
   until a file can give the figures, such as the least piece that each joint can go into.
@@ -22,6 +24,7 @@ SPEC.md is a brief, so these were decided here. The owner may want them otherwis
 7. I'm only told that no smaller stock size passes if a full solve has refused each one, for each
    `slim` line with the others as drawn.
 8. No foot that's on the floor is left out of a lean without my being told.
+9. A chair that would sway over in any case is never said to pass, as drawn or as cut.
 
 ## Other rules
 - A chair that fails as drawn isn't slimmed, and gets no cutting list.
@@ -41,6 +44,9 @@ SPEC.md is a brief, so these were decided here. The owner may want them otherwis
 - Bow is the farthest that any point of a member moves, in any direction, from where it would be if
   the member only turned and stretched with its two ends.
 - A member buckles over its whole length, or twice that if it's an upright or an end has no joint.
+- In the check for swaying, a foot carries weight if it has more than a millionth of it. If those
+  feet happen to be in one line, rocking on them isn't swaying, just as in a lean.
+- A member that would buckle between two nodes counts as swaying too, if it isn't overloaded.
 - A joint's pull, shear, moment and twist each use part of it, and the parts are added. A push
   doesn't count against a glued joint, but does against a pin.
 - A joint's ratings are for a stated size, and shrink with its member. They never grow, and don't

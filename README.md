@@ -1,14 +1,15 @@
 # chaircheck
 
-Solves a wooden chair as a frame of beams. It finds overloaded members and joints and loads that tip
-the chair, then tries smaller stock sizes and prints a cutting list with the margins that remain.
+Solves a wooden chair as a frame of beams. It finds overloaded members and joints, and loads that tip
+the chair or sway it over, then tries smaller stock sizes and prints a cutting list with the margins
+that remain.
 
     stet build -o tmp/chaircheck
     tmp/chaircheck examples/dining.chair
 
 With no file it reads standard input. `--every-case` lists the members and joints in each case, and
-not just in their worst. It exits with 0 if the chair passes, 1 if it's overloaded, falls or is
-unstable, 2 if the file can't be checked, and 3 if the report can't be written.
+not just in their worst. It exits with 0 if the chair passes, 1 if it's overloaded, falls, sways or
+is unstable, 2 if the file can't be checked, and 3 if the report can't be written.
 
 The example's report has these lines, among others:
 
@@ -22,6 +23,15 @@ The example's report has these lines, among others:
 
 A margin is the part of a limit that's still unused, after your safety factor. Below 0% is an
 overload. Lengths are along center lines, so allow for shoulders and tenons.
+
+A case also fails if the whole frame would buckle under the safety factor times its loads, from the
+push and pull along the members. For that check, each foot that carries weight stays where it is and
+is free to turn, and the loads keep their directions. In a lean the sitter holds the tilt. The margin
+is one, less the safety factor divided by the multiple of the loads at which it buckles.
+
+    Case standing: SWAYS, with a margin of -26%
+
+A case that has an overload too is headed `OVERLOADS`.
 
 ## Describing a chair
 
@@ -47,11 +57,8 @@ use it.
 
 It assumes small, steady, elastic movements, and a floor that grips enough to stop the chair from
 sliding away. It leaves out impact, creep and loose joints, so choose a safety factor that covers
-those. No safety factor covers these two, so check them yourself:
-- **The frame swaying over as a whole.** Each member is only checked for buckling by itself. Very
-  thin rails, or pinned ones that are a little out of square, can pass under weights alone and still
-  let the chair fold. Cases that push it sideways and backward help, but don't rule that out.
-- **Room for the mortises.** A leg on a `slim` line may be cut thinner than the rails it holds.
+those. No safety factor leaves **room for the mortises,** so check that yourself. A leg on a `slim`
+line may be cut thinner than the rails it holds.
 
 A hard twist can give a chair two ways to rest, if its feet aren't on one circle. Only the one that's
 found first is checked, though the other can have twice the largest moment.

@@ -7,6 +7,7 @@ import ./mechanics { Unsolvable }
 import ./stance { Fall, Stance }
 import ./statics { Response, Solution, Solver }
 import ./strength { JointCheck, MemberCheck }
+import ./sway { Thrusts }
 import ./timber { Section }
 
 pub data Checks {
@@ -14,6 +15,8 @@ pub data Checks {
   supports: List<PointLoad>,
   members: List<MemberCheck>,
   joints: List<JointCheck>,
+  thrusts: Thrusts,
+  sways: Bool,  // That's only looked for if nothing is overloaded.
 }
 
 pub type CaseResult = stands(Checks) | falls(Fall)
@@ -52,7 +55,8 @@ spec fn is_judged(
   }
 }
 
-// Every member is checked at its own section, and so are the joints.
+// Every member is checked at its own section, and so are the joints. If they all hold, so is the
+// whole frame, under the safety factor times its loads.
 spec fn checks_all(
   design: Design,
   frame: Frame,
@@ -71,6 +75,12 @@ spec fn checks_all(
     })
     and (if strength.check_joints(design, frame, solution, sections) returns joints {
       identical(checks.joints, joints)
+    })
+    and (if thrusts_of(design, sections, solution) returns thrusts {
+      identical(checks.thrusts, thrusts)
+    })
+    and (if checks.thrusts.buckle(frame, design.safety) returns buckles {
+      checks.sways == (buckles and holds(checks))
     })
 }
 
@@ -192,26 +202,44 @@ fn checks_of(design: Design, frame: Frame, sections: [Section], solution: Soluti
     fail Unsolvable {}
   }
 
-  Checks { stance: solution.stance, supports: solution.supports, members, joints }
+  thrusts = thrusts_of(design, sections, solution)
+  sways = not any_overloaded(members, joints) and thrusts.buckle(frame, design.safety)
+  Checks { stance: solution.stance, supports: solution.supports, members, joints, thrusts, sways }
+}
+
+pub fn thrusts_of(design: Design, sections: [Section], solution: Solution) -> Thrusts {
+  weights = List.filled_by(solution.supports.size, i => {
+    (solution.stance.feet[i].node, solution.supports[i].force.z)
+  })
+
+  Thrusts.of(design, sections, solution.forces.map(forces => forces.tension), weights)
 }
 
 pub fn is_overloaded(usage: F64) -> Bool { not usage <= 1.0 }
 
+fn any_overloaded(members: [MemberCheck], joints: [JointCheck]) -> Bool {
+  members.any(member => is_overloaded(member.usage))
+    or joints.any(joint => is_overloaded(joint.usage))
+}
+
 pub fn CaseResult.passes(self) -> Bool {
   :stands(checks) = self else return false
-  not checks.members.any(member => is_overloaded(member.usage))
-    and not checks.joints.any(joint => is_overloaded(joint.usage))
+  not any_overloaded(checks.members, checks.joints) and not checks.sways
 }
 
 pub fn all_pass(results: [CaseResult]) -> Bool {
-  // A chair passes just when it stays up in every case, and nothing in it is past its limit.
+  // A chair passes just when it stays up in every case, nothing in it is past its limit, and it
+  // doesn't sway.
   claim result == every case in results { is_sound(case) }
 
   results.all(case => case.passes())
 }
 
 pub spec fn is_sound(case: CaseResult) -> Bool {
-  case is :stands(checks)
-    and (every member in checks.members { member.usage <= 1.0 })
+  case is :stands(checks) and holds(checks) and not checks.sways
+}
+
+pub spec fn holds(checks: Checks) -> Bool {
+  (every member in checks.members { member.usage <= 1.0 })
     and (every joint in checks.joints { joint.usage <= 1.0 })
 }

@@ -31,7 +31,7 @@ pub fn run(design: Design, every_case: Bool) -> Verdict {
   // count of the cases that do, and has no cutting list.
   claim if succeeds and Frame.new(design) returns frame {
     results = assessment.assess(design, frame, design.drawn_sections())
-    analysis = report.analysis(design, results, every_case)
+    analysis = report.analysis(design, frame, results, every_case)
     if result.passes {
       result.text.starts_with(analysis)
     } else {
@@ -48,7 +48,7 @@ pub fn run(design: Design, every_case: Bool) -> Verdict {
   }
 
   results = assessment.assess(design, frame, design.drawn_sections())
-  analysis = report.analysis(design, results, every_case)
+  analysis = report.analysis(design, frame, results, every_case)
   if not assessment.all_pass(results) {
     return Verdict { passes: false, text: analysis + failure(results) }
   }

@@ -88,6 +88,40 @@ test "rails aren't slimmed so far that the stool would sway over" with scenarios
   })
 }
 
+test "a case in which the whole frame would buckle fails, with its margin" with scenarios {
+  with_tool(() => {
+    cases = "case a child\nweight 25 on A B C D\nweight 4 on A B\n{standing.replace("145", "146")}"
+    outcome = run_command("", input: ash_stool.replace("ash 25x70", "ash 12x12") + cases)
+    expect_line(outcome, 1, "Case a child: passes")
+    expect_line(outcome, 1, "Case standing: SWAYS, with a margin of -26%")
+    expect_line(outcome, 1, "a 0.0 0.0 382.2")
+    expect_line(outcome, 1, "leg-a 36x36 0.0 0.3 0.00 94% buckling standing")
+    expect outcome.stdout.ends_with("a child\n\nFAILS 1 of 2 cases as drawn.\n")
+  })
+}
+
+test "a case that has an overload too is headed by that" with scenarios {
+  with_tool(() => {
+    thin = ash_stool.replace("ash 25x70", "ash 8x8") + standing
+    expect run_command("", input: thin).stdout.starts_with("Case standing: SWAYS")
+    outcome = run_command("", input: thin + "force 0 -100 0 on A B")
+    expect_line(outcome, 1, "Case standing: OVERLOADS 2 members and 4 joints")
+  })
+}
+
+test "a stool that folds on its bolts isn't saved by a corner that's 10 mm out" with scenarios {
+  with_tool(() => {
+    bolted = ash_stool
+      .replace("B:glue C:glue", "B:bolt C:bolt")
+      .replace("D:glue A:glue", "D:bolt A:bolt")
+      .replace("node A 0 0 500", "node A 0 0 510")
+    ties = "member low-left ash 20x40 a:bolt d:bolt\nmember low-right ash 20x40 b:bolt c:bolt\n"
+      + "member diagonal ash 20x40 A:bolt C:bolt\n"
+    outcome = run_command("", input: bolted + ties + standing)
+    expect outcome.exit_code == 1 and outcome.stdout.starts_with("Case standing: SWAYS")
+  })
+}
+
 test "a load that tips the chair fails it" with scenarios {
   with_tool(() => {
     expect run_command("", input: stool + "case shove\nforce 0 500 -1000 on left right")

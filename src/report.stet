@@ -1,7 +1,8 @@
 // Words the results for the maker, in newtons, newton-meters, MPa and millimeters.
 import unicode { Align }
-import ./assessment { CaseResult, Checks, is_overloaded, is_sound }
+import ./assessment { CaseResult, Checks, holds, is_overloaded, is_sound }
 import ./design { Design }
+import ./frame { Frame }
 import ./stance { Fall, Tipping }
 import ./strength { JointCheck, MemberCheck }
 
@@ -127,20 +128,24 @@ pub fn Envelope.of(design: Design, results: [CaseResult]) -> Envelope {
 }
 
 // Describes each case, and then each member and joint: in its worst case, or else in all of them.
-pub fn analysis(design: Design, results: [CaseResult], every_case: Bool) -> Text {
+pub fn analysis(design: Design, frame: Frame, results: [CaseResult], every_case: Bool) -> Text {
   require results.size == design.cases.size
-  claim every i, outcome in results {
-    result.contains(case_text(design, design.cases[i].name, outcome, every_case))
+  claim if succeeds {
+    every i, outcome in results {
+      case_text(design, frame, design.cases[i].name, outcome, every_case) returns text
+        and result.contains(text)
+    }
   }
 
-  claim if not every_case
+  claim if succeeds
+      and not every_case
       and results.any(outcome => outcome is :stands(checks) and checks.members.size > 0) {
     result.ends_with(tables(design, Envelope.of(design, results)))
   }
 
   var text = ""
   for i, outcome in results {
-    text.add(case_text(design, design.cases[i].name, outcome, every_case))
+    text.add(case_text(design, frame, design.cases[i].name, outcome, every_case))
   }
 
   worst = Envelope.of(design, results)
@@ -152,10 +157,19 @@ pub fn analysis(design: Design, results: [CaseResult], every_case: Bool) -> Text
   text
 }
 
-fn case_text(design: Design, name: Str, outcome: CaseResult, every_case: Bool) -> Text {
-  claim result.starts_with("Case {name}: {verdict_on(design, outcome)}\n")
+fn case_text(
+  design: Design,
+  frame: Frame,
+  name: Str,
+  outcome: CaseResult,
+  every_case: Bool,
+) -> Text {
+  claim if succeeds {
+    verdict_on(design, frame, outcome) returns verdict
+      and result.starts_with("Case {name}: {verdict}\n")
+  }
 
-  var text = "Case {name}: {verdict_on(design, outcome)}\n"
+  var text = "Case {name}: {verdict_on(design, frame, outcome)}\n"
   if outcome is :stands(checks) {
     text.add("{footing(design, checks)}\n")
     if every_case {
@@ -170,28 +184,38 @@ fn case_text(design: Design, name: Str, outcome: CaseResult, every_case: Bool) -
   text
 }
 
-fn verdict_on(design: Design, outcome: CaseResult) -> Text {
-  claim match outcome {
-    :stands(_) => if is_sound(outcome) {
-      result == "passes"
-    } else {
-      result.starts_with("OVERLOADS")
+fn verdict_on(design: Design, frame: Frame, outcome: CaseResult) -> Text {
+  claim if succeeds {
+    match outcome {
+      :stands(checks) => if is_sound(outcome) {
+        result == "passes"
+      } else if holds(checks) {
+        checks.thrusts.margin(frame, design.safety, above: 0) returns percent
+          and result == "SWAYS, with a margin of {percent}%"
+      } else {
+        result.starts_with("OVERLOADS")
+      }
+      :falls(:tips(_)) => result.starts_with("TIPS")
+      :falls(_) => result.starts_with("FALLS")
     }
-    :falls(:tips(_)) => result.starts_with("TIPS")
-    :falls(_) => result.starts_with("FALLS")
   }
 
   match outcome {
-    :stands(checks) => overloads(checks)
+    :stands(checks) => standing_text(design, frame, checks)
     :falls(fall) => fall_text(design, fall)
   }
 }
 
-fn overloads(checks: Checks) -> Text {
+fn standing_text(design: Design, frame: Frame, checks: Checks) -> Text {
   members = checks.members.count(member => is_overloaded(member.usage))
   joints = checks.joints.count(joint => is_overloaded(joint.usage))
-  if members + joints == 0 { return "passes" }
-  "OVERLOADS {members.with_noun("member", "members")} and {joints.with_noun("joint", "joints")}"
+  if members + joints > 0 {
+    "OVERLOADS {members.with_noun("member", "members")} and {joints.with_noun("joint", "joints")}"
+  } else if checks.sways {
+    "SWAYS, with a margin of {checks.thrusts.margin(frame, design.safety, above: 0)}%"
+  } else {
+    "passes"
+  }
 }
 
 fn names(design: Design, nodes: [Size]) -> Text {

@@ -126,6 +126,15 @@ test "the quick search chooses what the plain one does, on generated chairs" (se
   expect search(design, frame, is_quick: true) == plain_slimming.slim(design, frame)
 }
 
+test "so it does on chairs that are kept from being slimmed by swaying" (seed: u32) {
+  set_time_limit(120s)
+  var rng = random.new(seed)
+  design = samples.swaying_chair(edit rng, 2)
+  frame = Frame.new(design)
+  if not passes(design, frame, design.drawn_sections()) { return }
+  expect search(design, frame, is_quick: true) == plain_slimming.slim(design, frame)
+}
+
 test "both searches choose what the plain one does, for the dining chair" {
   set_time_limit(120s)
   design = reader.read_design(samples.dining)

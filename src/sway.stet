@@ -6,7 +6,7 @@ import ./beam { Diagram, Stiffness }
 import ./column { Column }
 import ./design { Design }
 import ./frame { Frame, add_between, first_columns_of }
-import ./mechanics { Vec, Wrench, freedoms, negligible_length, vec }
+import ./mechanics { Unsolvable, Vec, Wrench, freedoms, negligible_length, vec }
 import ./skyline
 import ./timber { Section }
 
@@ -79,6 +79,37 @@ pub fn Thrusts.buckle(self, frame: Frame, multiple: F64) -> Bool {
   for k, each in pushes { @hold_tilt(frame, each, edit matrix, per_node, freedoms + k) }
   _ = matrix.factor(min_pivot: 0.0) catch _ { return true }
   false
+}
+
+// Whether its margin against swaying is less than this many percent.
+pub fn Thrusts.have_less_than(self, frame: Frame, safety: F64, percent: Int) -> Bool {
+  @buckle(frame, safety / (1.0 - F64(percent) / 100.0))
+}
+
+// A frame that's weaker than this has no stiffness that can be told from rounding.
+const least_percent = -1_000_000_000_000_000
+
+// Returns that margin in percent, rounded down. It has to be less than `above`.
+pub fn Thrusts.margin(self, frame: Frame, safety: F64, above: Int) -> Int {
+  require 0 <= above <= 100
+  claim if succeeds {
+    result < above
+      and not @have_less_than(frame, safety, result)
+      and (result + 1 == above or @have_less_than(frame, safety, result + 1))
+  }
+
+  var low = min(above - 1, 0), high = above
+  while @have_less_than(frame, safety, low) {
+    if low < least_percent { fail Unsolvable {} }
+    (low, high) = (2 * low - 1, low)
+  }
+
+  while high - low > 1 {
+    middle = low + (high - low) / 2
+    if @have_less_than(frame, safety, middle) { high = middle } else { low = middle }
+  }
+
+  low
 }
 
 // Returns the level axes about which the chair could tilt without moving those feet. There's one in

@@ -1,19 +1,15 @@
 import math { pi }
 import random
+import ./assessment
 import ./reader
 import ./samples { stool }
 import ./statics { Solver }
-import ./textbook
 import ./textbook_floor
 
 fn thrusts_in(design: Design, frame: Frame) -> Thrusts? {
   sections = design.drawn_sections()
   :stands(solution) = Solver.new(design, frame, sections).solve(design.cases)[0] else return none
-  weights = List.filled_by(solution.supports.size, i => {
-    (solution.stance.feet[i].node, solution.supports[i].force.z)
-  })
-
-  Thrusts.of(design, sections, solution.forces.map(forces => forces.tension), weights)
+  assessment.thrusts_of(design, sections, solution)
 }
 
 // Returns the multiple of the first case's loads at which the chair buckles, if it stands.
@@ -89,4 +85,16 @@ test "a crooked chair buckles at the textbook's load, standing or leaning" (seed
   var rng = random.new(seed), design = samples.any_chair(edit rng, 1)
   for i, section in samples.any_sections(edit rng, design) { design.members[i].section = section }
   expect_textbook_load(design)
+}
+
+test "a margin is one less the safety factor over that multiple, rounded down" (seed: u32) {
+  set_time_limit(120s)
+  var rng = random.new(seed)
+  design = samples.swaying_chair(edit rng, 1)
+  (frame, multiple) = (Frame.new(design), buckling_multiple(design) else return)
+  thrusts = thrusts_in(design, frame) else panic("it stands")
+  percent = [99, 18, 0, -1, -26, -4999][rng.below(6)]
+  safety = multiple * (1.0 - (F64(percent) + 0.1 + 0.8 * rng.float()) / 100.0)
+  expect thrusts.margin(frame, safety, above: max(percent + 1 + rng.below(100 - percent), 0))
+    == percent
 }

@@ -1,7 +1,10 @@
 // Judges a chair in every load case, as ../assessment.stet does, in a small part of the time.
 //
 // It rounds differently, so it only gives a verdict that rounding couldn't change.
-import ../lanes { Lanes, Vecs, every_lane, splat, zeros }
+import parallel
+import ../beam { Diagram }
+import ../lanes { Lanes, Vecs, every_lane, lane_count, splat, zeros }
+import ../sway { Thrusts }
 import ./cases { Cases, Stance, Totals }
 import ./floor { Floor }
 import ./model { Chair, Model, case_in, set_point_loads }
@@ -13,7 +16,7 @@ import ./usage { Piece, Usage }
 // falls.
 pub data Weakness { case: Size, member: Size? }
 
-pub type Verdict = passes | unsure | has(Weakness)
+pub type Verdict = passes | unsure | has(Weakness) | sways(Size)  // In this case.
 
 // To pass, the nodes have to balance to this part of the load. That's a thousandth of what a report
 // needs, which leaves room for the report's solver to round worse.
@@ -42,12 +45,28 @@ fn Judgment.and_also(self, other: Judgment) -> Judgment {
   Judgment { ..worse, rounding: max(@rounding, other.rounding) }
 }
 
-// One core's space, which is kept from one chair to the next.
-data Bench { floor: Floor, moved: List<Block>, spare: List<Block>, found: Judgment = flawless }
+// What the check for swaying needs from a panel of cases.
+data Axial {
+  middles: List<Lanes> = [],  // Each span's tension at its middle, and how much more its start has.
+  tilts: List<Lanes> = [],
+  weights: List<Lanes> = [],  // Each foot's share of the load.
+  error: Lanes = zeros,
+}
+
+// One core's space, which is kept from one chair to the next. `axials` has an item for each of its
+// panels.
+data Bench {
+  floor: Floor,
+  moved: List<Block>,
+  spare: List<Block>,
+  axials: List<Axial> = [],
+  found: Judgment = flawless,
+}
 
 const max_benches = 8
 
-pub type Judge { benches: List<Bench> }
+// `likely` is the case that swayed last, which is tried first.
+pub type Judge { benches: List<Bench>, likely: Size = 0 }
 
 pub fn Judge.new(model: Model) -> Judge {
   Judge {
@@ -66,6 +85,7 @@ pub fn Judge.judge(edit self, model: Model, chair: Chair) -> Judgment {
   own = model.own_weight(areas)
   @benches.parallel_each((first, edit bench) => {
     var found = flawless
+    bench.axials.clear()
     for panel in first..model.panels.size by max_benches {
       found = found.and_also(examine(model, chair, areas, own, panel, edit bench))
     }
@@ -75,7 +95,36 @@ pub fn Judge.judge(edit self, model: Model, chair: Chair) -> Judgment {
 
   var worst = flawless
   for bench in @benches { worst = worst.and_also(bench.found) }
-  worst
+  if worst.verdict is not :passes { return worst }
+
+  verdict = @swaying(model, chair)
+  if verdict is :sways(case) { @likely = case }
+  Judgment { ..worst, verdict }
+}
+
+fn Judge.swaying(self, model: Model, chair: Chair) -> Verdict {
+  if @buckles(model, chair, @likely, leniency: 1.0) { return :sways(@likely) }
+  cases = List<Size>.filled_by(model.design.cases.size, case => case)
+  doubtful = parallel.find_where(cases, case => @buckles(model, chair, case, leniency: -1.0))
+    else return :passes
+  if @buckles(model, chair, doubtful, leniency: 1.0) { :sways(doubtful) } else { :unsure }
+}
+
+// With a leniency of 1, whatever rounding could have done is taken in the chair's favor. With -1
+// it's taken against it.
+fn Judge.buckles(self, model: Model, chair: Chair, case: Size, leniency: F64) -> Bool {
+  (panel, lane) = (case / lane_count, case % lane_count)
+  axial = @benches[panel % max_benches].axials[panel / max_benches]
+  tensions = List.filled_by(axial.middles.size, i => {
+    (middle, tilt) =
+      (axial.middles[i].of[lane] + leniency * axial.error.of[lane], axial.tilts[i].of[lane])
+    Diagram { start: middle + tilt, end: middle - tilt }
+  })
+
+  feet = model.frame.footprint.feet
+  weights = List.filled_by(feet.size, i => (feet[i].node, axial.weights[i].of[lane]))
+  Thrusts.of(model.design, chair.sections, tensions, weights)
+    .buckle(model.frame, model.design.safety * (1.0 - leniency * usage.unmeasured))
 }
 
 simd fn examine(
@@ -100,13 +149,15 @@ simd fn examine(
   model.set_node_loads(edit moved, chair, areas, cases, stance.tilt)
   solve(model, chair, cases, stance, edit floor, edit moved, edit left_over)
 
-  var used = Usage {}, weakest = zeros
+  var used = Usage {}, weakest = zeros, axial = Axial { weights: floor.shares }
   set_point_loads(edit left_over, cases, stance.tilt)
   for i, foot in frame.footprint.feet { modes.add_force(edit left_over[foot.node], floor.force(i)) }
   for member, shape in chair.shapes {
     load = model.load_along(member, areas[member], cases, stance.tilt)
     here = usage.of_piece(design, frame, Piece { member, shape, load }, moved, (span, forces) => {
-      modes.bear_on_nodes(span, forces, load, edit left_over)
+      modes.bear_on_nodes(span, forces.in_modes, load, edit left_over)
+      axial.middles.push(forces.tension.mean)
+      axial.tilts.push(forces.tension.tilt)
     })
 
     weakest = here.worst.if_above(used.worst, splat(F64(member)), weakest)
@@ -124,6 +175,7 @@ simd fn examine(
     return Judgment { verdict: :has(weakness), severity: least.of[lane], rounding }
   }
 
+  bench.axials.push(Axial { ..axial, error })
   is_balanced = (stance.force.length_squared().sqrt() * tight_balance).above(imbalance)
   if is_balanced & stance.steadiness.above(splat(1.0)) & used.surely_within(error) == every_lane {
     Judgment { verdict: :passes, severity: 0.0, rounding }

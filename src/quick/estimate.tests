@@ -29,6 +29,7 @@ test "the verdict is the report's, and a weakness is one that the report shows" 
   match verdict_on(design, sections) {
     :passes => expect assessment.all_pass(results)
     :has(weakness) => expect shows(results[weakness.case], weakness)
+    :sways(case) => expect results[case] is :stands(checks) and checks.sways
     :unsure => {}
   }
 }
@@ -43,6 +44,18 @@ test "it's only unsure very near a limit" {
   expect as_drawn(stool_with("{loads}; bow-limit {sag}")) == :unsure
   expect as_drawn(stool_with("{loads}; bow-limit {sag * 0.999}")) is :has(_)
   expect as_drawn(reader.read_design(samples.dining)) == :passes
+}
+
+test "it finds the one case that sways, in whichever panel" {
+  heavy_case = each(0, 7, 8, 70)
+  var cases = ""
+  for case in 0..72 {
+    cases.add("case {case}\nweight {if case == heavy_case { 150 } else { 9 }} on A B C D\n")
+  }
+
+  expect as_drawn(reader.read_design(stool.replace("air 20x40", "air 12x12") + cases))
+    == :sways(heavy_case)
+  expect as_drawn(reader.read_design(stool.replace("air 20x40", "air 8x16") + cases)) == :passes
 }
 
 test "a chair that can't be solved accurately doesn't pass" {

@@ -20,7 +20,7 @@ pub type Floor {
 
   // These have an item for each foot. The forces are in the chair's axes.
   first_shares: List<Lanes>,  // The shares before any spare foot takes one.
-  shares: List<Lanes>,
+  pub readonly shares: List<Lanes>,
   pushes: List<Vecs>,  // The force for a share of 1.
   twists: List<Vecs>,  // The part of the force that resists the yaw.
   shifts: List<Vecs>,

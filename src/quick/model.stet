@@ -38,7 +38,12 @@ pub fn case_in(design: Design, panel: Size, lane: Size) -> Size {
 pub fn Model.new_panel(self) -> List<Block> { List.filled(@frame.positions.size, zero_block) }
 
 // A chair with its sections chosen, and its matrix factored.
-pub data Chair { shapes: List<Shape>, factor: List<Block>, compliance: Compliance }
+pub data Chair {
+  sections: List<Section>,
+  shapes: List<Shape>,
+  factor: List<Block>,
+  compliance: Compliance,
+}
 
 // Returns each member's area, with another for those in a group.
 pub fn Chair.areas_with(self, members: [Size], area: Lanes) -> List<Lanes> {
@@ -53,7 +58,7 @@ pub fn Model.chair(self, sections: [Section]) -> Chair? {
   var factor = @assemble(shapes)
   if not @pattern.factor(edit factor) { return none }
   compliance = @compliance(factor)
-  Chair { shapes, factor, compliance }
+  Chair { sections, shapes, factor, compliance }
 }
 
 const identity = identity_block()

@@ -91,6 +91,14 @@ test "so it is for a chair that's about to tip" (seed: u32) {
   expect_limit_of_report(:tipping, seed)
 }
 
+test "so it is for a chair that's about to sway" (seed: u32) {
+  set_time_limit(120s)
+  var rng = random.new(seed)
+  drawn = samples.swaying_chair(edit rng, 1)
+  section = Section { width: rng.between(3, 22), depth: rng.between(3, 22) }
+  expect_same_limit(:strength, drawn, rng.below(drawn.groups.size), section)
+}
+
 test "so it is when three corners of the outline are nearly in line" {
   set_time_limit(120s)
   expect_limit_of_report(:strength, 3339)

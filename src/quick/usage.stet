@@ -32,7 +32,7 @@ pub inline fn Usage.at_least(self, error: Lanes) -> Lanes {
 
 // An error that leaves the chair balanced, as one in the feet's shares does, is never measured. So
 // a usage is also let off this much.
-const unmeasured = 1e-6
+pub const unmeasured = 1e-6
 
 pub inline fn Usage.surely_over(self, error: Lanes) -> Mask {
   @at_least(error).above(splat(1.0 + unmeasured))
@@ -51,7 +51,7 @@ pub inline fn of_piece(
   frame: Frame,
   piece: Piece,
   moved: [Block],
-  visit: fn(Span, Block),
+  visit: fn(Span, Forces),
 ) -> Usage {
   member = design.members[piece.member]
   spans = frame.spans_of(piece.member)
@@ -60,7 +60,7 @@ pub inline fn of_piece(
   var peaks = Peaks {}, joints = Usage {}, bow_squared = zeros, stray = Vecs {}
   for i, span in spans {
     forces = Forces.of(span, Springs.of(span.beam, member.wood, piece.shape), piece.load, moved)
-    visit(span, forces.in_modes)
+    visit(span, forces)
     peaks.add(forces, piece.shape, rates, span.beam.length)
     if i == 0 and member.start_joint is some(joint) {
       joints = joints.and_also(of_joint(joint, piece.shape, forces, 1.0, span.beam, frame.size))
