@@ -46,6 +46,8 @@ SPEC.md is a brief, so these were decided here. The owner may want them otherwis
 - A member buckles over its whole length, or twice that if it's an upright or an end has no joint.
 - In the check for swaying, a foot carries weight if it has more than a millionth of it. If those
   feet happen to be in one line, rocking on them isn't swaying, just as in a lean.
+- Margins against swaying are compared as they're printed, with each other and with the cutting
+  list's. Of equal cases, the first is named.
 - A member that would buckle between two nodes counts as swaying too, if it isn't overloaded.
 - A joint's pull, shear, moment and twist each use part of it, and the parts are added. A push
   doesn't count against a glued joint, but does against a pin.

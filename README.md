@@ -31,7 +31,10 @@ is one, less the safety factor divided by the multiple of the loads at which it 
 
     Case standing: SWAYS, with a margin of -26%
 
-A case that has an overload too is headed `OVERLOADS`.
+A case that has an overload too is headed `OVERLOADS`. If the worst margin against swaying, as cut, is
+lower than every margin in the cutting list, it's given below the frame's weight:
+
+    Its margin against swaying is 18%, in the case standing.
 
 ## Describing a chair
 

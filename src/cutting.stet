@@ -1,5 +1,6 @@
 // The cutting list, with the margins that are left at its sizes.
-import ./assessment { CaseResult }
+import parallel
+import ./assessment { Checks }
 import ./design { Design }
 import ./frame { Frame }
 import ./mechanics { negligible_length }
@@ -20,16 +21,27 @@ pub fn list(design: Design, frame: Frame, cut: Cut) -> Text {
     slimming.nothing_smaller_passes(design, frame)
   }
 
-  claim result.contains(
-    report.columns(pieces(design, cut.sections, Envelope.of(design, cut.results)), alignments)
-  )
-  claim result.contains(saving(design, cut.sections))
+  claim if succeeds {
+    result.contains(
+      report.columns(pieces(design, cut.sections, Envelope.of(design, cut.results)), alignments)
+    ) and result.contains(saving(design, cut.sections))
+  }
 
   Cut { sections, results } = cut
+  worst = Envelope.of(design, results)
+  cases = results.map(outcome => {
+    :stands(checks) = outcome else panic("a chair that passes stands in every case")
+    checks
+  })
+
   var text = "Cutting list, with lengths from node to node\n"
-  text.add(report.columns(pieces(design, sections, Envelope.of(design, results)), alignments))
+  text.add(report.columns(pieces(design, sections, worst), alignments))
   text.add("\n  {saving(design, sections)}\n")
-  text.add("  {nearest_to_tipping(design, results)}\n\n")
+  if nearest_to_swaying(design, frame, cases, least_margin(worst)) is some((case, percent)) {
+    text.add("  Its margin against swaying is {percent}%, in the case {design.cases[case].name}.\n")
+  }
+
+  text.add("  {nearest_to_tipping(design, cases)}\n\n")
   text
 }
 
@@ -120,11 +132,35 @@ fn saving(design: Design, sections: [Section]) -> Text {
   "{weight}, down from {kilograms(design, drawn)}."
 }
 
-fn nearest_to_tipping(design: Design, results: [CaseResult]) -> Text {
-  tippings = results.map(outcome => {
-    :stands(checks) = outcome else panic("a chair that passes stands in every case")
-    checks.stance.tipping
-  })
+// Returns the lowest of the margins in the list, in percent.
+fn least_margin(worst: Envelope) -> Int {
+  usages =
+    worst.members.map(member => member.check.usage) + worst.joints.map(joint => joint.check.usage)
+  highest = usages.max() else panic("there are members")
+  report.percent_spare(highest).to_int() else panic("a chair that passes has 0 to 100% to spare")
+}
+
+// Returns the first of the cases that have the worst margin against swaying, and that margin, if
+// it's less than `above`.
+fn nearest_to_swaying(design: Design, frame: Frame, cases: [Checks], above: Int) -> (Size, Int)? {
+  // None of them sways, so none has less than 0%.
+  var worst: (Size, Int)? = none, least = above, from = 0
+  while least > 0 {
+    percent = least
+    skipped = parallel.find_where(
+      cases[from..],
+      case => case.thrusts.have_less_than(frame, design.safety, percent),
+    ) else break
+    case = from + skipped
+    least = cases[case].thrusts.margin(frame, design.safety, above: least)
+    (worst, from) = ((case, least), case + 1)
+  }
+
+  worst
+}
+
+fn nearest_to_tipping(design: Design, cases: [Checks]) -> Text {
+  tippings = cases.map(case => case.stance.tipping)
 
   // Of pushes that differ only by rounding, the first is taken. A flat frame has none.
   pushes = tippings.map(tipping => tipping.push else F64.infinity())

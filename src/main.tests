@@ -85,6 +85,24 @@ test "rails aren't slimmed so far that the stool would sway over" with scenarios
   with_tool(() => {
     outcome = run_command("", input: ash_stool + slim_rails + standing)
     expect_line(outcome, 0, "front ash 400 8x16 25x70 99% bending 99%")
+    expect outcome.stdout.ends_with("""
+        The frame weighs 1.87 kg, down from 3.61 kg.
+        Its margin against swaying is 18%, in the case standing.
+        It's nearest to tipping in the case standing.
+        The load lands 194.7 mm inside a and b. Another 576 N at the top would tip it.
+
+      PASSES every case, as drawn and as cut.
+
+      """)
+  })
+}
+
+test "no smaller size passes if each of them would sway" with scenarios {
+  with_tool(() => {
+    outcome =
+      run_command("", input: ash_stool.replace("ash 25x70", "ash 8x16") + slim_rails + standing)
+    expect_line(outcome, 0, "The frame weighs 1.87 kg. No smaller stock size passes.")
+    expect_line(outcome, 0, "Its margin against swaying is 18%, in the case standing.")
   })
 }
 

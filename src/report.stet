@@ -16,9 +16,11 @@ pub fn margin(usage: F64) -> Text {
     (100.0 * (1.0 - usage)).floor().to_int() is some(percent) and result == "{percent}%"
   }
 
-  spare = (100.0 * (1.0 - usage)).floor()
+  spare = percent_spare(usage)
   if spare.to_int() is some(percent) { "{percent}%" } else { "-{fixed(-spare, 0)}%" }
 }
+
+pub fn percent_spare(usage: F64) -> F64 { (100.0 * (1.0 - usage)).floor() }
 
 // Indents a table. `alignments` has an l or an r for each column.
 pub fn columns(rows: [List<Text>], alignments: Str) -> Text {
