@@ -55,10 +55,9 @@ pub fn run(design: Design, every_case: Bool) -> Verdict {
 
   cut = slimming.slim(design, frame) else Cut { sections: design.drawn_sections(), results }
   cutting_list = cutting.list(design, frame, cut)
-  Verdict {
-    passes: true,
-    text: "{analysis}{cutting_list}PASSES every case, as drawn and as cut.\n",
-  }
+  text = "{analysis}{cutting_list}PASSES every case, as drawn and as cut.\n"
+  prove text.contains(cutting_list)
+  Verdict { passes: true, text }
 }
 
 fn failure(results: [CaseResult]) -> Text {

@@ -147,6 +147,11 @@ pub fn analysis(design: Design, frame: Frame, results: [CaseResult], every_case:
 
   var text = ""
   for i, outcome in results {
+    invariant every k, done in results[..i] {
+      case_text(design, frame, design.cases[k].name, done, every_case) returns own
+        and text.contains(own)
+    }
+
     text.add(case_text(design, frame, design.cases[i].name, outcome, every_case))
   }
 
