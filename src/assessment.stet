@@ -159,6 +159,7 @@ fn panel_passes(
     is_from_panel(design, solver, case, all[case])
   }
 
+  // So the case that failed here is one that a whole assessment has too.
   prove if assess(design, frame, sections) returns all { identical(all[case], results[k]) }
   false
 }

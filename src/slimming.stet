@@ -131,6 +131,7 @@ fn search(design: Design, frame: Frame, is_quick: Bool) -> List<Section> {
   stock = stock_sections(design)
   var sections = design.drawn_sections(), next = 0, settled = 0
   while settled < design.groups.size {
+    // Every size so far is from the stock list, whichever search chose it.
     invariant keeps_to_stock(design, sections)
     invariant if not is_quick {
       scout is none
