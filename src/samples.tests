@@ -185,11 +185,14 @@ pub fn touchy_chair(edit rng: random.Rng, case_count: Size) -> Design {
   design
 }
 
-// Returns such a stool that's likely to sway before anything else gives. Most of each load is on
-// top of its legs, and its wood and joints can't break.
 pub fn swaying_chair(edit rng: random.Rng, case_count: Size) -> Design {
-  var design = any_chair(edit rng, case_count)
-  design.bow_limit = none
+  top_heavy(any_chair(edit rng, case_count), edit rng)
+}
+
+// Makes such a stool likely to sway before anything else gives. Most of each load is put on top of
+// its legs, and its wood and joints can't break.
+pub fn top_heavy(drawn: Design, edit rng: random.Rng) -> Design {
+  var design = Design { ..drawn, bow_limit: none }
   for edit case in design.cases {
     for edit load in case.loads { load.force = load.force * 0.02 }
     for top in 2..design.nodes.size by 4 {

@@ -24,7 +24,17 @@ test "the verdict is the report's, and a weakness is one that the report shows" 
   set_time_limit(120s)
   var rng = random.new(seed)
   design = samples.any_chair(edit rng, if seed % 8 == 7 { 9 } else { 2 })
-  sections = samples.any_sections(edit rng, design)
+  expect_verdict_of_report(design, samples.any_sections(edit rng, design))
+}
+
+test "so it is for a chair that may sway" (seed: u32) {
+  set_time_limit(120s)
+  var rng = random.new(seed)
+  design = samples.swaying_chair(edit rng, if seed % 8 == 7 { 9 } else { 2 })
+  expect_verdict_of_report(design, samples.any_sections(edit rng, design))
+}
+
+fn expect_verdict_of_report(design: Design, sections: [Section]) {
   results = assessment.assess(design, Frame.new(design), sections)
   match verdict_on(design, sections) {
     :passes => expect assessment.all_pass(results)

@@ -108,9 +108,9 @@ test "so it is when three corners of the outline are nearly in line" {
 
 // On such a chair a report's own solve can be the rougher one, or be refused. A size that's wrongly
 // accepted for that is caught by the last full solve, but nothing else would catch one that's lost.
-fn expect_kept_on_touchy_chair(hazard: Hazard, seed: u32) {
-  var rng = random.new(seed)
-  drawn = samples.touchy_chair(edit rng, 1)
+fn expect_kept_on_touchy_chair(hazard: Hazard, seed: u32, is_top_heavy: Bool = false) {
+  var rng = random.new(seed), drawn = samples.touchy_chair(edit rng, 1)
+  if is_top_heavy { drawn = samples.top_heavy(drawn, edit rng) }
   frame = Frame.new(drawn) catch _ { return }
   group = if hazard == :buckling { 2 } else { rng.below(drawn.groups.size) }
   section = Section { width: rng.between(3, 22), depth: rng.between(3, 22) }
@@ -126,6 +126,11 @@ test "a section that only just passes is kept on a chair that magnifies rounding
 ) {
   set_time_limit(120s)
   expect_kept_on_touchy_chair(hazard, seed)
+}
+
+test "so it is when that chair is about to sway" (seed: u32) {
+  set_time_limit(120s)
+  expect_kept_on_touchy_chair(:strength, seed, is_top_heavy: true)
 }
 
 test "so it is on the chairs for which the allowance used to be too small" {
