@@ -9,6 +9,9 @@ SPEC.md is a brief, so these were decided here. The owner may want them otherwis
   stiffen it more, and holding the tilt at one node would give lower margins.
 - **Are the forces worked out again with the feet held, for that check?** No. The pushes and pulls
   are the report's, from a floor that lets the legs spread, and the feet are only held as it buckles.
+- **Can a foot that's 10 mm or more inside a lean's line sag back onto the floor?** It's taken not
+  to, since the chair counts as rigid when it's tilted. At a tilt of 3° such a foot only rises by
+  half a millimeter, so on a long bench it could. The report gives the tilt, but no warning.
 - **Should a leg be kept large enough for its mortises?** It isn't. If the example's legs are slimmed
   first, they're cut to 20x20 and still hold 25x70 rails at full strength. The owner has put this off
   until a file can give the figures, such as the least piece that each joint can go into.

@@ -71,9 +71,9 @@ found first is checked, though the other can have twice the largest moment.
 ## How far to trust it
 
 **Proved,** starting from the chair that was read from your file:
-- The chair as drawn passes just when its frame was found stable, no case was found to fall, and no
-  member or joint was found to be past its limit. Every member and joint is checked in every case
-  that stands.
+- The chair as drawn passes just when its frame was found stable, no case was found to fall or sway,
+  and no member or joint was found to be past its limit. Every member and joint is checked in every
+  case that stands. If they all hold, the frame is checked for swaying, with your safety factor.
 - Each result is for its own case, with each of that case's loads counted once, and the weight of
   the sizes being checked.
 - Each size that's suggested has a width and a depth from your stock list, neither larger than you
@@ -83,12 +83,13 @@ found first is checked, though the other can have twice the largest moment.
 - The list only says "No smaller stock size passes" if a full solve has refused each section that
   fits in all of a `slim` line's members and makes at least one smaller, with the other lines
   as drawn.
-- A case's heading says `passes` just when it does, and otherwise `OVERLOADS`, `TIPS` or `FALLS`.
+- A case's heading says `passes` just when it does, and otherwise `OVERLOADS`, `SWAYS`, `TIPS` or
+  `FALLS`. It's `SWAYS`, with a negative margin, just when the case fails with no overload or fall.
   The report ends with `PASSES` if the chair passes, and otherwise with `FAILS` and no cutting list.
   A frame that's found unstable gets only the `UNSTABLE` sentence.
-- In the tables of worst cases and in the cutting list, a margin is the worst case's, to within a
-  billionth, rounded down. It's negative just when there's an overload, and the tables of worst
-  cases then say `OVERLOADED`.
+- In the tables of worst cases and in the cutting list's rows, a margin is the worst case's, to
+  within a billionth, rounded down. It's negative just when there's an overload, and the tables of
+  worst cases then say `OVERLOADED`.
 - A file gets exit code 0 or 1 only once its whole report is printed, and 0 just when the chair
   passes. It gets 2, and no report, if the reader or the solver refuses it.
 
@@ -109,8 +110,11 @@ aren't suggested.
   real floor does.
 - Stresses, buckling, bow and joint margins, with your safety factor, against cases worked by hand.
   Bow is also compared with the movements of a finely cut copy of the chair.
+- Finding that a frame sways, and its margin, against cases worked by hand and the textbook solver
+  with each beam cut into pieces. They're held to half a percent, on crooked chairs that stand or
+  lean. Which margin and case go below the frame's weight is tested by examples.
 - The tables' layout, those of `--every-case`, and the report's other figures, such as forces,
-  lengths, weights and how near the chair is to tipping.
+  lengths, weights, how near the chair is to tipping and in which case.
 - That the quick search chooses the sizes that a full solve of every trial would. It's compared with
   that plain search, and tried on sizes that pass or fail by the last bit of a number. Its allowance
   for rounding is an estimate, so a slip there could suggest other sizes, but never ones that fail.
@@ -120,25 +124,26 @@ aren't suggested.
 ## Speed
 
 A report takes one Cholesky factoring, in 8 by 8 tiles, and its cases are solved side by side in
-vector lanes. The search for slimmer sizes, in src/quick/, spends as little as it can on each size:
+vector lanes. Swaying takes another for each case (src/sway.stet), and a few more to find a margin.
+The search for slimmer sizes, in src/quick/, spends as little as it can on each size:
 
 1. Balance alone rules out legs that would buckle (legs.stet).
 2. A screen tries eight sizes at once. It solves only for the members that change, and looks only at
    the cases and members in which other sizes have failed (screen.stet).
 3. A size that's left gets the whole chair factored again, and is only accepted if it balances and
-   passes in every case (estimate.stet).
+   passes in every case (estimate.stet). Swaying is checked last, from the case that last swayed.
 4. If rounding could decide that, it gets a report's full solve. So do the final sizes. If those
    fail, or none were found, the search starts over with full solves alone.
 
-These are medians of 21 runs of a `stet build`, on an idle AMD EPYC (Zen 5) with AVX-512.
+These are medians of 9 runs of a `stet build`, on one core of a shared AMD EPYC with AVX-512. It uses
+more cores if it has them, but on that machine four were no quicker.
 
-| Input | Four cores | One core | Memory |
-|-|-|-|-|
-| The example | 2 ms | 1 ms | 3 MB |
-| The armchair of test/armchair.awk, with 40 cases and about 39,000 sizes to try | 27 ms | 41 ms | 7 MB |
-| The same on six feet, which takes a search for the floor's forces | 150 ms | 400 ms | 8 MB |
-| The armchair drawn at its cut sizes, so that 5,280 smaller ones get a full solve | 280 ms | 940 ms | 7 MB |
-| A frame of 1,100 nodes and 100 feet, with 17 cases and no slimming | 160 ms | 200 ms | 41 MB |
+| Input | Time | Memory |
+|-|-|-|
+| The example | 3 ms | 3 MB |
+| The armchair of test/armchair.awk, with 40 cases and about 39,000 sizes to try | 150 ms | 9 MB |
+| The same with no stretchers and its loads on its legs, so that swaying decides the sizes | 390 ms | 7 MB |
+| The armchair drawn at its cut sizes, so that 5,280 smaller ones get a full solve | 1.5 s | 9 MB |
+| A frame of 1,100 nodes and 100 feet, with 17 cases and no slimming | 1 s | 130 MB |
 
-Your machine may take several times as long. The armchair takes 70 ms on that one when its cores are
-busy. Another with four cores and AVX-512 took 110 to 240 ms, and 220 ms on one core.
+Your machine may take several times as long.
