@@ -136,7 +136,7 @@ The search for slimmer sizes, in src/quick/, spends as little as it can on each 
    fail, or none were found, the search starts over with full solves alone.
 
 These are medians of 9 runs of a `stet build`, on one core of a shared AMD EPYC with AVX-512. It uses
-more cores if it has them, but on that machine four were no quicker.
+more cores if it has them, but on that machine four were no quicker. The memory is for four.
 
 | Input | Time | Memory |
 |-|-|-|

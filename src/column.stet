@@ -1,6 +1,5 @@
 // A beam with a push or a pull along it. A push makes it easier to bend, until it buckles, and a
 // pull makes it harder.
-import arrays
 import math { pi }
 import ./beam { Beam, Diagram, Stiffness }
 import ./mechanics { Movement, Vec, Wrench, zero }
@@ -39,10 +38,11 @@ pub inline fn Column.end_wrenches(self, start: Movement, end: Movement) -> (Wren
 pub fn Column.tilted(self, axis: Vec) -> (Wrench, Wrench) { @bent(zero, zero, axis) }
 
 inline fn Column.bent(self, start: Vec, end: Vec, tilt: Vec) -> (Wrench, Wrench) {
-  moments = arrays.map([0, 1, 2], row => {
-    about(@beam.deep, @wide[row], start, end, tilt)
+  var moments = [zero; 3]
+  for row in 0..3 {
+    moments[row] = about(@beam.deep, @wide[row], start, end, tilt)
       + about(@beam.wide, @deep[row], start, end, tilt)
-  })
+  }
 
   force = (moments[2] - moments[0] - moments[1]).cross(@beam.along) / @beam.length
   (Wrench { force: -force, moment: moments[0] }, Wrench { force, moment: moments[1] })
@@ -92,7 +92,7 @@ fn piece(length: F64, rigidity: F64, shear: F64, tension: F64, change: F64) -> R
   ]
 }
 
-// Returns (x coth x - 1) / x², given x². That's negative for a push.
+// Returns (x coth x - 1) / x². It's given x², which is negative for a push.
 fn stiffening(square: F64) -> F64 {
   if square.abs() < 0.01 {
     return 1.0 / 3.0 - square * (1.0 / 45.0 - square * (2.0 / 945.0 - square * (1.0 / 4725.0)))
@@ -104,7 +104,7 @@ fn stiffening(square: F64) -> F64 {
 
 // Glues one piece to the end of a length of so many others. Returns none if they buckle there.
 fn joined(first: Rates, next: Rates, count: F64) -> Rates? {
-  // The last two rows are the angle to the chord where they meet, and the first length's own tilt.
+  // The last two rows are the angle to the chord where they meet, and the first one's extra tilt.
   var both = [[0.0; 5]; 5]
   add_part(edit both, first, [
     [1.0, 0.0, 0.0, 0.0, -1.0],
