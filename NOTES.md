@@ -3,18 +3,13 @@
 ## Open questions
 SPEC.md is a brief, so these were decided here. The owner may want them otherwise.
 
-- **How does the sitter hold a lean's tilt, in the check for swaying?** By balance alone. That
-  leaves out turning about the two feet, and stiffens the frame in no other way, so it can still
-  twist with one back leg falling forward and the other backward. A sitter who gripped it would
-  stiffen it more, and holding the tilt at one node would give lower margins.
-- **Are the forces worked out again with the feet held, for that check?** No. The pushes and pulls
-  are the report's, from a floor that lets the legs spread, and the feet are only held as it buckles.
-- **Can a foot that's 10 mm or more inside a lean's line sag back onto the floor?** It's taken not
-  to, since the chair counts as rigid when it's tilted. At a tilt of 3° such a foot only rises by
-  half a millimeter, so on a long bench it could. The report gives the tilt, but no warning.
-- **Should a leg be kept large enough for its mortises?** It isn't. If the example's legs are slimmed
-  first, they're cut to 20x20 and still hold 25x70 rails at full strength. The owner has put this off
-  until a file can give the figures, such as the least piece that each joint can go into.
+- **Which angle lengthens the part that a shoulder takes off?** The one between the member and the
+  size that it goes into. So `shoulders` runs along the center line from one host's surface to the
+  other's, even if a rail is both splayed and skewed. A slanting shoulder's long edge is longer.
+- **Does a host's `needs` allow for a member that's below its `least`?** No. It's for the member as
+  drawn, so enlarging that member can show that its host is too small as well.
+- **Do two tenons at one node need room for a miter if they'd never meet?** Yes. Any other tenon at
+  that node counts, whichever side it enters from and however short it is.
 
 ## Rules that must always hold
 1. The floor's forces on the feet balance the loads, to within a millionth of those loads.
@@ -24,16 +19,19 @@ SPEC.md is a brief, so these were decided here. The owner may want them otherwis
    together, passes every load case.
 5. Every suggested width and depth is on my stock list, and no larger than I drew it.
 6. A mistake in my file is refused, and never guessed at or skipped.
-7. I'm only told that no smaller stock size passes if a full solve has refused each one, for each
-   `slim` line with the others as drawn.
+7. I'm only told that no smaller stock size passes if each one leaves a joint that doesn't fit, or a
+   full solve has refused it, for each `slim` line with the others as drawn.
 8. No foot that's on the floor is left out of a lean without my being told.
 9. A chair that would sway over in any case is never said to pass, as drawn or as cut.
+10. I never get a cutting list in which any joint doesn't fit, with all its sizes together.
 
 ## Other rules
 - A chair that fails as drawn isn't slimmed, and gets no cutting list.
 - A case in which the chair falls gets no forces. A load exactly over the edge of the feet tips it.
 - The sitter's balance holds a chair up on two legs. A lean tilts the chair until its loads balance
   over those two feet, and isn't reported as unstable for that.
+- A foot that's 10 mm or more inside a lean's line is taken to stay off the floor, however slight the
+  tilt, since the chair counts as rigid when it's tilted. There's no warning that it could sag back.
 - The floor grips just enough. It never holds a foot down or keeps the legs from spreading, and each
   foot takes sideways load in proportion to the weight on it. Four or more feet share the weight so
   as to leave the least energy in the frame. That isn't always the worst floor.
@@ -41,7 +39,8 @@ SPEC.md is a brief, so these were decided here. The owner may want them otherwis
 - Forces are printed for the drawn sizes. The cutting list's margins are for the sizes to cut.
 - The case that's "nearest to tipping" is the one that takes the least push at the top, as cut and
   before it's rounded to a newton. Of equals it's the first.
-- Margins are rounded down, and lengths up.
+- Margins are rounded down, and lengths up, but for `shoulders`. A `blank` is worked out from the
+  shoulders before they're rounded, and neither its tenons nor a host's run-on grow with the angle.
 - A member's margin is its worst of three: stress along the grain plus buckling, shear with torsion,
   and bow. Tension is set against the crushing strength. Bow has no safety factor.
 - Bow is the farthest that any point of a member moves, in any direction, from where it would be if
@@ -49,6 +48,10 @@ SPEC.md is a brief, so these were decided here. The owner may want them otherwis
 - A member buckles over its whole length, or twice that if it's an upright or an end has no joint.
 - In the check for swaying, a foot carries weight if it has more than a millionth of it. If those
   feet happen to be in one line, rocking on them isn't swaying, just as in a lean.
+- In that check, the sitter holds a lean's tilt by balance alone. That leaves out turning about the
+  two feet, and stiffens the frame in no other way, so it can still twist on its two legs.
+- That check uses the report's pushes and pulls, from a floor that lets the legs spread. The feet are
+  only held as the frame buckles.
 - Margins against swaying are compared as they're printed, with each other and with the cutting
   list's. Of equal cases, the first is named.
 - A member that would buckle between two nodes counts as swaying too, if it isn't overloaded.
@@ -58,6 +61,12 @@ SPEC.md is a brief, so these were decided here. The owner may want them otherwis
   follow the size of the piece with the mortise.
 - On a member below the rated size, pull and shear ratings shrink with its area, the moment with
   width × depth², and the twist with its area and whichever side shrank more.
+- A tenon is at least 1 mm long. A joint with a `least` and no tenon needs no host.
+- Directions count as tied, and a tenon as at 30°, to within a billionth.
+- If the line across a host's bend runs along its `deep` axis, its depth there is in the plane of the
+  bend, as it is on either side. If those two nodes are too close to give a line, a tenon is refused.
+- A member with one tenon has nothing between its shoulders if all of it is inside its host.
+- An unstable frame gets only its one sentence, even if its joints don't fit.
 - A frame has to keep its shape when it's picked up, and have three feet that aren't in line. A node
   at which every member is pinned can usually spin, which counts as unstable, so leave one member
   there without a joint.
@@ -68,8 +77,8 @@ SPEC.md is a brief, so these were decided here. The owner may want them otherwis
 - A `slim` line's members get one section, which has to fit in each as it was drawn. If none passes,
   they stay as drawn, even if they're unlike.
 - Of two sections with the same area, the deeper is tried first.
-- "No smaller stock size passes" waits for a full solve of each smaller size, so a chair that can't
-  be slimmed at all takes longer than one that can.
+- "No smaller stock size passes" waits for a full solve of each smaller size that fits, so a chair
+  that can't be slimmed at all takes longer than one that can.
 - If the floor's forces never settle, the file is refused as one that can't be solved accurately.
 - A part that's named twice on one load's line takes two shares of it.
 - Two nodes can't be in the same place, every node needs a member, every joint needs a second
