@@ -1,10 +1,15 @@
 // A chair as its maker described it. The floor is at z = 0, and z points up.
 import ./mechanics { Vec, negligible_length, up }
-import ./timber { Millimeters, Section, Wood }
+import ./timber { Millimeters, Section, Side, Wood }
 
 pub data Node { name: Text, at: Vec }
 
 pub fn Node.is_foot(self) -> Bool { @at.z == 0.0 }
+
+// How far a member goes into its host, and the wood to leave beyond that, in millimeters.
+pub data Tenon { length: Millimeters, wall: Wall }
+
+pub type Wall = Int where it >= 0
 
 // A kind of joint, with what it can take on a member of the size that it's rated for.
 pub data Joint {
@@ -14,6 +19,8 @@ pub data Joint {
   twist: F64,    // Torque and sideways bending together.
   pull: F64,
   shear: F64,
+  tenon: Tenon? = none,
+  least: Section? = none,  // The smallest member that can have this joint.
 }
 
 // One piece of wood, which runs through two or more nodes.
@@ -31,6 +38,19 @@ pub data Member {
 // Whether one end might move sideways if it buckles, as a leg's or a cantilever's can.
 pub fn Member.can_sway(self) -> Bool { @is_upright or @start_joint is none or @end_joint is none }
 
+// One end of a member, whose joint has a least size or a tenon, and so might not fit.
+pub data Fitting { member: Size, node: Size, least: Section?, mortise: Mortise? }
+
+// How a tenon sits in its host, which is the member that has no joint at that node.
+pub data Mortise {
+  tenon: Tenon,
+  host: Size,
+  into: Side,        // Of the host. Its other side is the face.
+  across: Side,      // Of the member. This one lies across the face.
+  cosine: F64,       // Of the angle between the member and the side that it goes into.
+  is_mitered: Bool,  // Another tenon enters at this node.
+}
+
 pub type Part = node(Size) | member(Size)
 
 // A force at a node, or spread evenly along a member.
@@ -45,6 +65,7 @@ pub data Case {
 pub data Design {
   nodes: List<Node> = [],
   members: List<Member> = [],
+  fittings: List<Fitting> = [],  // In the members' order, with a start before an end.
   cases: List<Case> = [],
   safety: F64 = 1.0,  // Forces are multiplied by this before they're set against a strength.
   bow_limit: F64? = none,

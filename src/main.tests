@@ -1,6 +1,6 @@
 // These tests run the real main on a simulated machine.
 import server/scenarios { CommandResult, run_command }
-import ./samples { ash_stool, stool }
+import ./samples { ash_stool, sitting, stool, tenoned_stool, tenoned_stool_with_lows }
 
 fn with_tool(scene: fn()) { scenarios.run(main, autostart: false, scene) }
 
@@ -207,6 +207,20 @@ test "a bench can't lean past a third foot, unless that's 10 mm out of line" wit
     outcome = run_command("", input: samples.leaning_bench(middle: 390.0))
     expect_line(outcome, 0, "It balances on foot-bl and foot-br at a tilt of 24.6°.")
     expect_line(outcome, 0, "back-l at Bm 59 101 57.0 14.4 24% leaning")
+  })
+}
+
+test "a tenon with no host, or at too sharp an angle, is refused" with scenarios {
+  with_tool(() => {
+    screw = "joint screw size=36x36 moment=100 twist=80 pull=3000 shear=3000\n"
+    screwed = tenoned_stool.replace("foot-c top-c", "foot-c top-c:screw")
+    expect run_command("", input: screw + screwed + sitting)
+      == complaint("right has a tenon at top-c, but no host, since every member there has a joint")
+
+    braced = tenoned_stool_with_lows.replace("top-a:rail top-b:rail", "top-a:rail knee top-b:rail")
+    brace = "member brace ash 20x30 low-a:rail knee:rail\n"
+    expect run_command("", input: "node knee 100 0 450\n{braced}{brace}{sitting}")
+      == complaint("brace has a tenon at low-a, at less than 30° to leg-a")
   })
 }
 

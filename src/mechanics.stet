@@ -13,6 +13,9 @@ pub const gravity = vec(0.0, 0.0, -9.80665)  // In N/kg.
 // In millimeters. It's far more than rounding, and far less than anyone can cut.
 pub const negligible_length = 1e-6
 
+// `axis` is a unit vector.
+pub fn runs_along(run: Vec, axis: Vec) -> Bool { axis.cross(run).length() < 1e-6 * run.length() }
+
 // A node can shift along three axes, and turn about them.
 pub const freedoms = 6
 

@@ -1,6 +1,7 @@
 // Reads a chair file, which README.md describes. A name has to be declared before it's used.
-import ./design { Case, Design, Joint, Load, Member, Node, Part }
-import ./mechanics { Vec, gravity, negligible_length, up, vec }
+import ./design { Case, Design, Joint, Load, Member, Node, Part, Tenon, Wall }
+import ./fittings
+import ./mechanics { Vec, gravity, negligible_length, runs_along, up, vec }
 import ./timber { Wood }
 import ./words { Line, bad }
 
@@ -32,8 +33,12 @@ pub fn read_design(text: Str) -> Design {
     reader.read_line(line) catch e { fail Mistake { line: index + 1, problem: e.problem } }
   }
 
-  reader.check_complete() catch e { fail Mistake { line: none, problem: e.problem } }
-  reader.design
+  reader.finish() catch e { fail Mistake { line: none, problem: e.problem } }
+}
+
+fn Reader.finish(self) -> Design {
+  @check_complete()
+  Design { ..@design, fittings: fittings.find(@design) }
 }
 
 fn Reader.read_line(edit self, text: Str) {
@@ -87,7 +92,24 @@ fn Reader.read_joint(edit self, operands: [Text], edit line: Line, is_pin: Bool)
     twist: newton_meters(line.required("twist")),
     pull: words.positive(line.required("pull")),
     shear: words.positive(line.required("shear")),
+    tenon: read_tenon(edit line),
+    least: line.optional("least").map(size => words.section(size)),
   }
+}
+
+fn read_tenon(edit line: Line) -> Tenon? {
+  match (line.optional("tenon"), line.optional("wall")) {
+    (some(length), wall) => Tenon {
+      length: words.millimeters(length),
+      wall: read_wall(wall else "0"),
+    }
+    (none, some(_)) => fail bad("wall= needs a tenon= too")
+    (none, none) => none
+  }
+}
+
+fn read_wall(word: Str) -> Wall {
+  word.parse_digits(10) else fail bad("expected whole millimeters, from 0 up, not {word}")
 }
 
 fn Reader.declare(edit self, name: Str, part: Part) {
@@ -217,7 +239,7 @@ fn depth_direction(points: [Vec], is_upright: Bool, chosen: Text?) -> Vec {
   for i in 1..points.size {
     run = points[i] - points[i - 1]
     if run.length() < negligible_length { fail bad("two of its nodes are too close to tell apart") }
-    if direction.cross(run).length() < 1e-6 * run.length() {
+    if runs_along(run, direction) {
       fail bad("it runs along {axis}, so give its depth another axis, by deep=x, deep=y or deep=z")
     }
   }

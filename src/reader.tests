@@ -151,6 +151,12 @@ test problem_with {
   "wood oak shear=1 shear=2"                     => "shear= is given twice"
   "pin tenon"                                    => "there's already a joint named tenon"
   "pin peg size=9x9 moment=1 twist=1 pull=1 shear=1" => "moment= doesn't belong on this line"
+  "pin peg size=9x9 twist=1 pull=1 shear=1 tenon=9 wall=0 least=9x9" => "accepted"
+  "pin peg size=9x9 twist=1 pull=1 shear=1 wall=0" => "wall= needs a tenon= too"
+  "pin peg size=9x9 twist=1 pull=1 shear=1 tenon=0" => "expected whole millimeters, from 1 up, not 0"
+  "pin peg size=9x9 twist=1 pull=1 shear=1 tenon=9 wall=-1" => "expected whole millimeters, from 0 up, not -1"
+  "pin peg size=9x9 twist=1 pull=1 shear=1 tenon=9 wall=0.5" => "expected whole millimeters, from 0 up, not 0.5"
+  "pin peg size=9x9 twist=1 pull=1 shear=1 least=9" => "expected WIDTHxDEPTH, not 9"
   "safety 0.9"                                   => "the safety factor can't be below 1"
   "safety 3"                                     => "there's already a safety line"
   "bow-limit 1\nbow-limit 2"                     => "there's already a bow-limit line"

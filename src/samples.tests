@@ -48,6 +48,44 @@ pub const ash_stool = stool
     "25x70 moment=300 twist=90 pull=5000 shear=7000",
   )
 
+// A stool in ash with no case, whose rails have 18 mm tenons that just meet in its legs.
+pub const tenoned_stool = """
+  wood ash elasticity=12000 rigidity=900 bending=100 crushing=50 shear=13 density=670
+  safety 2
+  joint rail size=22x60 moment=220 twist=80 pull=4500 shear=6000 tenon=18
+  node foot-a 0 0 0
+  node top-a 0 0 450
+  node foot-b 400 0 0
+  node top-b 400 0 450
+  node foot-c 400 340 0
+  node top-c 400 340 450
+  node foot-d 0 340 0
+  node top-d 0 340 450
+  member leg-a ash 36x36 foot-a top-a
+  member leg-b ash 36x36 foot-b top-b
+  member leg-c ash 36x36 foot-c top-c
+  member leg-d ash 36x36 foot-d top-d
+  member front ash 22x60 top-a:rail top-b:rail
+  member right ash 22x60 top-b:rail top-c:rail
+  member back ash 22x60 top-c:rail top-d:rail
+  member left ash 22x60 top-d:rail top-a:rail
+
+  """
+
+// The same, with a node low on each leg.
+pub const tenoned_stool_with_lows = tenoned_stool
+  .replace(
+    "member leg-a",
+    "node low-a 0 0 150\nnode low-b 400 0 150\nnode low-c 400 340 150\nnode low-d 0 340 150\n"
+      + "member leg-a",
+  )
+  .replace("foot-a top-a", "foot-a low-a top-a")
+  .replace("foot-b top-b", "foot-b low-b top-b")
+  .replace("foot-c top-c", "foot-c low-c top-c")
+  .replace("foot-d top-d", "foot-d low-d top-d")
+
+pub const sitting = "case sitting\nweight 90 on front left right\nforce 40 0 0 on top-a\n"
+
 // A bench on three pairs of legs, which leans on its outer back feet. The middle back foot is this
 // far from the front, and those are 400 mm.
 pub fn leaning_bench(middle: F64) -> Text {

@@ -21,6 +21,16 @@ pub Section is Shown {
   fn text(self) -> Text { "{@width}x{@depth}" }
 }
 
+pub type Side = width | depth
+
+pub fn Side.other(self) -> Side {
+  if self is :width { :depth } else { :width }
+}
+
+pub fn Section.size_of(self, side: Side) -> Millimeters {
+  if side is :width { @width } else { @depth }
+}
+
 pub fn Section.fits_in(self, other: Section) -> Bool {
   @width <= other.width and @depth <= other.depth
 }
