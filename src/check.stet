@@ -2,6 +2,7 @@
 import ./assessment { CaseResult }
 import ./cutting
 import ./design { Design }
+import ./fit
 import ./frame { Frame }
 import ./report
 import ./slimming { Cut }
@@ -11,10 +12,12 @@ pub data Verdict { passes: Bool, text: Text }
 spec fn passes_as_drawn(design: Design) -> Bool {
   frame = Frame.new(design) catch _ { return false }
   slimming.passes(design, frame, design.drawn_sections())
+    and fit.every_joint_fits(design, design.drawn_sections())
 }
 
 pub fn run(design: Design, every_case: Bool) -> Verdict {
-  // The verdict is a pass just when the frame is stable, and passes every case as it was drawn.
+  // The verdict is a pass just when the frame is stable, and as it was drawn it passes every case
+  // and every joint fits.
   claim if succeeds { result.passes == passes_as_drawn(design) }
 
   // Then the report's last line says so.
@@ -27,15 +30,16 @@ pub fn run(design: Design, every_case: Bool) -> Verdict {
     succeeds and result.text == "UNSTABLE: the frame can move freely, as {reason}.\n"
   }
 
-  // Any other's report begins with the results for the drawn sizes. One that fails ends with a
-  // count of the cases that do, and has no cutting list.
+  // Any other's report begins with the results for the drawn sizes. One that fails ends with the
+  // joints that don't fit and the reason that it fails, and has no cutting list.
   claim if succeeds and Frame.new(design) returns frame {
     results = assessment.assess(design, frame, design.drawn_sections())
     analysis = report.analysis(design, frame, results, every_case)
     if result.passes {
       result.text.starts_with(analysis)
     } else {
-      result.text == analysis + failure(results)
+      misfits = fit.misfits(design, design.drawn_sections())
+      result.text == analysis + report.misfit_table(design, misfits) + failure(results)
     }
   }
 
@@ -49,8 +53,10 @@ pub fn run(design: Design, every_case: Bool) -> Verdict {
 
   results = assessment.assess(design, frame, design.drawn_sections())
   analysis = report.analysis(design, frame, results, every_case)
-  if not assessment.all_pass(results) {
-    return Verdict { passes: false, text: analysis + failure(results) }
+  misfits = fit.misfits(design, design.drawn_sections())
+  if not assessment.all_pass(results) or not misfits.is_empty() {
+    text = analysis + report.misfit_table(design, misfits) + failure(results)
+    return Verdict { passes: false, text }
   }
 
   cut = slimming.slim(design, frame) else Cut { sections: design.drawn_sections(), results }
@@ -61,8 +67,13 @@ pub fn run(design: Design, every_case: Bool) -> Verdict {
 }
 
 fn failure(results: [CaseResult]) -> Text {
-  claim result.starts_with("FAILS {results.count(outcome => not assessment.is_sound(outcome))} of ")
+  claim if results.count(outcome => not assessment.is_sound(outcome)) > 0 {
+    result.starts_with("FAILS {results.count(outcome => not assessment.is_sound(outcome))} of ")
+  } else {
+    result == "FAILS as drawn, since a joint doesn't fit.\n"
+  }
 
   failed = results.count(outcome => not outcome.passes())
+  if failed == 0 { return "FAILS as drawn, since a joint doesn't fit.\n" }
   "FAILS {failed} of {results.size.with_noun("case", "cases")} as drawn.\n"
 }

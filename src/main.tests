@@ -210,6 +210,60 @@ test "a bench can't lean past a third foot, unless that's 10 mm out of line" wit
   })
 }
 
+// Returns the report on the same chair with no tenons or least sizes, as far as its tables go.
+fn plain_analysis(chair: Str) -> Text {
+  plain = chair.lines().map(line => line.cut_text(" tenon=").0).join("\n")
+  run_command("", input: plain).stdout.cut_text("Cutting list").0.cut_text("FAILS").0
+}
+
+test "a chair whose joints don't fit has its cases as ever, and no cutting list" with scenarios {
+  with_tool(() => {
+    chair = tenoned_stool_with_lows
+        .replace("leg-b ash 36x36", "leg-b ash 34x40")
+        .replace("leg-c ash 36x36", "leg-c ash 40x30")
+      + """
+        joint stub size=20x30 moment=60 twist=30 pull=2000 shear=2500 tenon=28 wall=8 least=16x25
+        member low-front ash 40x20 low-a:stub low-b:stub
+        stock 20 25 36
+        slim front back
+        {sitting}
+        """
+
+    ending = """
+      Joints that don't fit as drawn
+        joint               piece      size   needs
+        front at top-b      leg-b      34x40  36x40
+        right at top-c      leg-c      40x30  40x36
+        low-front at low-a  low-front  40x20  40x25
+        low-front at low-a  leg-a      36x36  36x40
+        low-front at low-b  low-front  40x20  40x25
+        low-front at low-b  leg-b      34x40  36x40
+
+      FAILS as drawn, since a joint doesn't fit.
+
+      """
+    expect run_command("", input: chair)
+      == CommandResult { exit_code: 1, stdout: plain_analysis(chair) + ending }
+  })
+}
+
+test "if a case fails too, the last line counts the cases" with scenarios {
+  with_tool(() => {
+    chair = tenoned_stool.replace("36x36 foot-d top-d", "45x32 foot-d top-d deep=x")
+      + "{sitting}case shoved\nweight 90 on front left right\nforce 500 0 0 on top-a"
+    ending = """
+      Joints that don't fit as drawn
+        joint          piece  size   needs
+        back at top-d  leg-d  45x32  45x36
+
+      FAILS 1 of 2 cases as drawn.
+
+      """
+    expect run_command("", input: chair)
+      == CommandResult { exit_code: 1, stdout: plain_analysis(chair) + ending }
+  })
+}
+
 test "a tenon with no host, or at too sharp an angle, is refused" with scenarios {
   with_tool(() => {
     screw = "joint screw size=36x36 moment=100 twist=80 pull=3000 shear=3000\n"

@@ -2,6 +2,7 @@
 import unicode { Align }
 import ./assessment { CaseResult, Checks, holds, is_overloaded, is_sound }
 import ./design { Design }
+import ./fit { Misfit }
 import ./frame { Frame }
 import ./stance { Fall, Tipping }
 import ./strength { JointCheck, MemberCheck }
@@ -325,8 +326,8 @@ fn member_rows(design: Design, envelope: Envelope) -> List<List<Text>> {
   rows
 }
 
-fn joint_name(design: Design, check: JointCheck) -> Text {
-  "{design.members[check.member].name} at {design.nodes[check.node].name}"
+fn joint_name(design: Design, member: Size, node: Size) -> Text {
+  "{design.members[member].name} at {design.nodes[node].name}"
 }
 
 fn joint_rows(design: Design, envelope: Envelope) -> List<List<Text>> {
@@ -334,7 +335,7 @@ fn joint_rows(design: Design, envelope: Envelope) -> List<List<Text>> {
   claim result.size == envelope.joints.size + 1
   claim every i, worst in envelope.joints {
     result[i + 1] is [name, _, _, _, _, spare, case, flagged]
-      and name == joint_name(design, worst.check)
+      and name == joint_name(design, worst.check.member, worst.check.node)
       and spare == margin(worst.check.usage)
       and case == worst.case
       and flagged == flag(worst.check.usage)
@@ -347,7 +348,7 @@ fn joint_rows(design: Design, envelope: Envelope) -> List<List<Text>> {
   for worst in envelope.joints {
     check = worst.check
     rows.push([
-      joint_name(design, check),
+      joint_name(design, check.member, check.node),
       fixed(check.forces.pull, 0),
       fixed(check.forces.shear, 0),
       fixed(check.forces.moment / 1000.0, 1),
@@ -359,6 +360,23 @@ fn joint_rows(design: Design, envelope: Envelope) -> List<List<Text>> {
   }
 
   rows
+}
+
+// It's empty if there are none, and otherwise ends with a blank line.
+pub fn misfit_table(design: Design, misfits: [Misfit]) -> Text {
+  if misfits.is_empty() { return "" }
+  var rows: List<List<Text>> = [["joint", "piece", "size", "needs"]]
+  for misfit in misfits {
+    piece = design.members[misfit.piece]
+    rows.push([
+      joint_name(design, misfit.member, misfit.node),
+      piece.name,
+      "{piece.section}",
+      "{misfit.needs.width}x{misfit.needs.depth}",
+    ])
+  }
+
+  "Joints that don't fit as drawn\n{columns(rows, "llll")}\n"
 }
 
 expect margin(0.251) == "74%" and margin(1.0) == "0%" and margin(1.0000001) == "-1%"
