@@ -2,6 +2,7 @@
 import parallel
 import ./assessment { Checks }
 import ./design { Design }
+import ./fit
 import ./frame { Frame }
 import ./mechanics { negligible_length }
 import ./report { Envelope, fixed, margin }
@@ -13,10 +14,13 @@ pub fn list(design: Design, frame: Frame, cut: Cut) -> Text {
   proved require slimming.is_confirmed(design, frame, cut.sections)
   proved require slimming.keeps_to_stock(design, cut.sections)
 
+  // Every joint fits, with all of them together.
+  proved require fit.every_joint_fits(design, cut.sections)
+
   // Its margins are for those sizes too.
   proved require slimming.has_own_results(design, frame, cut)
 
-  // It only says that no smaller size passes after a full solve has refused each of them.
+  // It only says that no smaller size passes after a full solve has refused each that fits.
   proved require if cut.sections == design.drawn_sections() {
     slimming.nothing_smaller_passes(design, frame)
   }

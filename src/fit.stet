@@ -46,6 +46,12 @@ fn host_needs(mortise: Mortise, member: Section) -> Needs {
   }
 }
 
+pub fn all_fit(design: Design, sections: [Section]) -> Bool {
+  claim result == every_joint_fits(design, sections)
+
+  design.fittings.all(fitting => misfits_at(fitting, sections).is_empty())
+}
+
 // A piece that's too small for the joint that `member` has at `node`.
 pub data Misfit { member: Size, node: Size, piece: Size, needs: Needs }
 

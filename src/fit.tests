@@ -1,3 +1,5 @@
+import random
+import ./plain_joinery
 import ./reader
 import ./samples { sitting, tenoned_stool }
 
@@ -46,4 +48,35 @@ test "the largest figures don't overflow" {
   most = Int.max_value()
   expect misfits_with("36x36", "tenon={most} wall={most}", "tenon={most}")
     == "leg-a 18446744073709551614x36, leg-a 36x18446744073709551614"
+}
+
+test "a piece is listed just when the plain rules say so, with the least size that suits" (
+  seed: u32,
+) {
+  var rng = random.new(seed)
+  design = samples.tenoned_chair(edit rng, 1)
+  sections = if rng.chance(0.5) {
+    design.drawn_sections()
+  } else {
+    samples.any_sections(edit rng, design)
+  }
+
+  var expected = List<Misfit>()
+  for end in plain_joinery.ends(design) {
+    for piece in [end.member, end.host] {
+      var needs = copy sections[piece]
+      while not end.suits(piece, Section { ..needs, depth: 999 }, sections) { needs.width += 1 }
+      while not end.suits(piece, needs, sections) { needs.depth += 1 }
+      if needs == sections[piece] { continue }
+      expected.push(Misfit {
+        member: end.member,
+        node: end.node,
+        piece,
+        needs: Needs { width: needs.width, depth: needs.depth },
+      })
+    }
+  }
+
+  expect misfits(design, sections) == expected
+  expect all_fit(design, sections) == expected.is_empty()
 }

@@ -1,6 +1,7 @@
 // The plain search, to compare with. It solves the whole chair, as a report does, for every trial.
 import ./design { Design }
 import ./frame { Frame }
+import ./plain_joinery
 import ./slimming { passes }
 import ./timber { Section }
 
@@ -23,7 +24,8 @@ pub fn slim(design: Design, frame: Frame) -> List<Section> {
 fn slim_group(design: Design, frame: Frame, sections: [Section], group: [Size]) -> List<Section>? {
   options = smaller_sections(design, sections, group)
   found = try options.find_where(option => {
-    passes(design, frame, with_section(sections, group, option))
+    trial = with_section(sections, group, option)
+    plain_joinery.fits(design, trial) and passes(design, frame, trial)
   })
 
   with_section(sections, group, options[found])

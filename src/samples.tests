@@ -1,7 +1,8 @@
 // Chairs for the tests of several modules.
 import math
 import random
-import ./design { Design, Joint, Load }
+import ./design { Design, Joint, Load, Tenon }
+import ./fittings
 import ./mechanics { up, vec }
 import ./reader
 import ./timber { Section, Wood }
@@ -221,6 +222,36 @@ pub fn touchy_chair(edit rng: random.Rng, case_count: Size) -> Design {
 
   drop_impossible_leans(edit design)
   design
+}
+
+// Returns such a stool whose joints have tenons and least sizes, or some of those. Its members are
+// turned either way, and its legs are stout enough that it often fits.
+pub fn tenoned_chair(edit rng: random.Rng, case_count: Size) -> Design {
+  var design = any_chair(edit rng, case_count)
+  for edit member in design.members {
+    member.start_joint = member.start_joint.map(joint => with_figures(joint, edit rng))
+    member.end_joint = member.end_joint.map(joint => with_figures(joint, edit rng))
+    if member.is_upright {
+      member.section = Section { width: rng.between(38, 70), depth: rng.between(38, 70) }
+      if rng.chance(0.5) { member.depth_direction = vec(1.0, 0.0, 0.0) }
+    } else if rng.chance(0.2) {
+      member.depth_direction = vec(0.6, 0.8, 0.0)
+    }
+  }
+
+  for _ in 0..2 { design.stock.push_unique(rng.between(25, 60)) }
+  rng.shuffle(edit design.groups)
+  Design { ..design, fittings: fittings.find(design) }
+}
+
+fn with_figures(joint: Joint, edit rng: random.Rng) -> Joint {
+  tenon = Tenon { length: rng.between(5, 20), wall: rng.below(15) }
+  least = Section { width: rng.between(5, 24), depth: rng.between(5, 24) }
+  Joint {
+    ..joint,
+    tenon: if rng.chance(0.7) { tenon } else { none },
+    least: if rng.chance(0.4) { least } else { none },
+  }
 }
 
 pub fn swaying_chair(edit rng: random.Rng, case_count: Size) -> Design {

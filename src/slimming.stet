@@ -1,10 +1,11 @@
-// Looks for smaller stock sizes with which the chair still passes.
+// Looks for smaller stock sizes with which the chair still passes, and its joints still fit.
 //
 // Every trial solves the whole chair again. A slimmer rail sheds load onto its neighbors, weakens
 // its own joints and makes the chair easier to tip, so its old forces don't settle anything.
 import parallel
 import ./assessment { CaseResult }
 import ./design { Design }
+import ./fit { every_joint_fits }
 import ./frame { Frame }
 import ./quick/scout { Scout }
 import ./timber { Millimeters, Section, with_section }
@@ -34,14 +35,15 @@ pub spec fn keeps_to_stock(design: Design, sections: [Section]) -> Bool {
   }
 }
 
-// A full solve refuses each stock section that would save wood in this group, with the rest as
-// drawn.
+// Each stock section that would save wood in this group, with the rest as drawn, leaves a joint
+// that doesn't fit or is refused by a full solve.
 spec fn is_least(design: Design, frame: Frame, group: [Size]) -> Bool {
   every width in design.stock {
     every depth in design.stock {
       option = Section { width, depth }
-      if saves_wood(design, option, group) {
-        is_refused(design, frame, with_section(design.drawn_sections(), group, option))
+      trial = with_section(design.drawn_sections(), group, option)
+      if saves_wood(design, option, group) and every_joint_fits(design, trial) {
+        is_refused(design, frame, trial)
       }
     }
   }
@@ -91,6 +93,7 @@ pub fn slim(design: Design, frame: Frame) -> Cut? {
 
 spec fn is_slimmer(design: Design, frame: Frame, cut: Cut) -> Bool {
   keeps_to_stock(design, cut.sections)
+    and every_joint_fits(design, cut.sections)
     and is_confirmed(design, frame, cut.sections)
     and has_own_results(design, frame, cut)
     and cut.sections != design.drawn_sections()
@@ -100,6 +103,7 @@ spec fn is_slimmer(design: Design, frame: Frame, cut: Cut) -> Bool {
 // starts over with full solves.
 fn settle(design: Design, frame: Frame, estimated: [Section]) -> Cut? {
   proved require keeps_to_stock(design, estimated)
+  proved require estimated == design.drawn_sections() or every_joint_fits(design, estimated)
   claim if result is some(cut) {
     is_slimmer(design, frame, cut)
   } else {
@@ -120,6 +124,7 @@ fn confirm(design: Design, frame: Frame, sections: [Section]) -> Cut? {
 // A quick search goes by estimates wherever they leave no doubt.
 fn search(design: Design, frame: Frame, is_quick: Bool) -> List<Section> {
   claim keeps_to_stock(design, result)
+  claim result == design.drawn_sections() or every_joint_fits(design, result)
   claim is_quick
     or identical(result, design.drawn_sections())
     or is_confirmed(design, frame, result)
@@ -133,6 +138,7 @@ fn search(design: Design, frame: Frame, is_quick: Bool) -> List<Section> {
   while settled < design.groups.size {
     // Every size so far is from the stock list, whichever search chose it.
     invariant keeps_to_stock(design, sections)
+    invariant sections == design.drawn_sections() or every_joint_fits(design, sections)
     invariant if not is_quick {
       scout is none
         and if has_shrunk(design, sections) {
@@ -169,7 +175,9 @@ fn slim_group(
   proved require is_stock(design, stock) and has_all_options(design, stock)
   proved require keeps_to_stock(design, sections)
   claim if result is some(slimmer) {
-    keeps_to_stock(design, slimmer) and has_shrunk(design, slimmer)
+    keeps_to_stock(design, slimmer)
+      and has_shrunk(design, slimmer)
+      and every_joint_fits(design, slimmer)
   }
 
   claim if old scout is none {
@@ -182,7 +190,8 @@ fn slim_group(
   }
 
   group = design.groups[index]
-  options = smaller_sections(design, stock, sections, group)
+  options =
+    those_that_fit(design, sections, group, smaller_sections(design, stock, sections, group))
   found = if edit scout is some(quick) {
     quick.first_passing(index, options, trial => passes(design, frame, trial))
   } else {
@@ -190,6 +199,23 @@ fn slim_group(
   }
 
   with_section(sections, group, options[try found])
+}
+
+// Returns the group's options with which every joint fits, while the other members stay as they
+// are.
+fn those_that_fit(
+  design: Design,
+  sections: [Section],
+  group: [Size],
+  take options: List<Section>,
+) -> List<Section> {
+  claim every option: Section {
+    result.has(option)
+      == (options.has(option) and every_joint_fits(design, with_section(sections, group, option)))
+  }
+
+  if design.fittings.is_empty() { return options }
+  options.filter(option => fit.all_fit(design, with_section(sections, group, option)))
 }
 
 fn first_passing_in_full(

@@ -1,7 +1,8 @@
 import random
+import ./plain_joinery
 import ./plain_slimming
 import ./reader
-import ./samples { stool, stool_with }
+import ./samples { sitting, stool, stool_with, tenoned_stool }
 import ./textbook_floor
 
 fn cuts_for(design: Design) -> List<Section> {
@@ -133,6 +134,38 @@ test "so it does on chairs that are kept from being slimmed by swaying" (seed: u
   frame = Frame.new(design)
   if not passes(design, frame, design.drawn_sections()) { return }
   expect search(design, frame, is_quick: true) == plain_slimming.slim(design, frame)
+}
+
+test "a leg keeps room for its rails, and gets smaller again once they have" {
+  stout = tenoned_stool
+      .replace("tenon=18", "tenon=12 least=20x45")
+      .replace("ash 36x36", "ash 40x40")
+      .replace("ash 22x60", "ash 32x70")
+    + "{sitting}stock 20 24 28 32 40 45 50 70\nslim leg-a leg-b leg-c leg-d\n"
+  expect slimmed(reader.read_design(stout))[..4].all(cut => cut == "32x32")
+
+  cuts = slimmed(reader.read_design("{stout}slim front right back left"))
+  expect cuts[..4].all(cut => cut == "24x24") and cuts[4..].all(cut => cut == "20x45")
+}
+
+test "a host and its member can be on one slim line" {
+  // Those legs' faces would be too small for the rail as it was drawn.
+  lapped =
+    tenoned_stool.replace("tenon=18", "").replace("top-a:rail top-b:rail", "top-a:stub top-b:stub")
+  stub = "joint stub size=22x60 moment=900 twist=900 pull=9000 shear=9000 tenon=10\n"
+  design = reader.read_design("{stub}{lapped}case empty\nstock 12\nslim leg-a leg-b front")
+  expect [0, 1, 4].all(member => slimmed(design)[member] == "12x12")
+}
+
+test "both searches choose what the plain one does, and every joint fits" (seed: u32) {
+  set_time_limit(120s)
+  var rng = random.new(seed)
+  design = samples.tenoned_chair(edit rng, 1)
+  (frame, drawn) = (Frame.new(design), design.drawn_sections())
+  if not plain_joinery.fits(design, drawn) or not passes(design, frame, drawn) { return }
+  expected = plain_slimming.slim(design, frame)
+  for is_quick in [true, false] { expect search(design, frame, is_quick) == expected }
+  expect plain_joinery.fits(design, cuts_for(design))
 }
 
 test "both searches choose what the plain one does, for the dining chair" {
