@@ -6,6 +6,7 @@ import ./fit
 import ./frame { Frame }
 import ./mechanics { negligible_length }
 import ./report { Envelope, fixed, margin }
+import ./sawing { Lengths }
 import ./slimming { Cut }
 import ./timber { Section }
 
@@ -27,7 +28,10 @@ pub fn list(design: Design, frame: Frame, cut: Cut) -> Text {
 
   claim if succeeds {
     result.contains(
-      report.columns(pieces(design, cut.sections, Envelope.of(design, cut.results)), alignments)
+      report.columns(
+        pieces(design, cut.sections, Envelope.of(design, cut.results)),
+        alignments(design),
+      )
     ) and result.contains(saving(design, cut.sections))
   }
 
@@ -38,8 +42,8 @@ pub fn list(design: Design, frame: Frame, cut: Cut) -> Text {
     checks
   })
 
-  var text = "Cutting list, with lengths from node to node\n"
-  text.add(report.columns(pieces(design, sections, worst), alignments))
+  var text = "Cutting list, with {kind_of_lengths(design)}\n"
+  text.add(report.columns(pieces(design, sections, worst), alignments(design)))
   text.add("\n  {saving(design, sections)}\n")
   if nearest_to_swaying(design, frame, cases, least_margin(worst)) is some((case, percent)) {
     text.add("  Its margin against swaying is {percent}%, in the case {design.cases[case].name}.\n")
@@ -49,7 +53,13 @@ pub fn list(design: Design, frame: Frame, cut: Cut) -> Text {
   text
 }
 
-const alignments = "llrllrlr"
+fn kind_of_lengths(design: Design) -> Str {
+  if design.has_tenons() { "shoulders and tenons" } else { "lengths from node to node" }
+}
+
+fn alignments(design: Design) -> Str {
+  if design.has_tenons() { "llrrrllrlr" } else { "llrllrlr" }
+}
 
 // Returns the highest usage of each member's joints, if it has any.
 fn joint_usages(count: Size, worst: Envelope) -> List<F64?> {
@@ -81,7 +91,7 @@ fn pieces(design: Design, sections: [Section], worst: Envelope) -> List<List<Tex
   // Below the headings, each member has a row with its size to cut, and the margins at that size.
   claim result.size == design.members.size + 1
   claim every i, member in design.members {
-    result[i + 1] is [name, _, _, size, _, spare, _, at_joints]
+    result[i + 1] is [name, .., size, _, spare, _, at_joints]
       and name == member.name
       and size == "{sections[i].width}x{sections[i].depth}"
       and spare == margin(worst.members[i].check.usage)
@@ -93,24 +103,32 @@ fn pieces(design: Design, sections: [Section], worst: Envelope) -> List<List<Tex
   }
 
   at_joints = joint_usages(sections.size, worst)
-  var rows: List<List<Text>> = [
-    ["member", "wood", "length", "cut", "drawn", "margin", "limit", "joint margin"],
-  ]
+  to_saw = if design.has_tenons() { sawing.lengths(design, sections) } else { none }
+  var rows: List<List<Text>> = [["member", "wood", "length"]]
+  if to_saw is not none { rows[0].append(["shoulders", "blank"]) }
+  rows[0].append(["cut", "drawn", "margin", "limit", "joint margin"])
 
   for i, member in design.members {
-    rows.push([
-      member.name,
-      member.wood.name,
-      fixed((design.length_of(member) - negligible_length).ceil(), 0),
+    var row: List<Text> = [member.name, member.wood.name, rounded_up(design.length_of(member))]
+    if to_saw is some(lengths) { row.append(saw_cells(lengths[i])) }
+    row.append([
       "{sections[i]}",
       if sections[i] == member.section { "same" } else { "{member.section}" },
       margin(worst.members[i].check.usage),
       worst.members[i].check.limit.name,
       if at_joints[i] is some(usage) { margin(usage) } else { "-" },
     ])
+    rows.push(row)
   }
 
   rows
+}
+
+fn rounded_up(length: F64) -> Text { fixed((length - negligible_length).ceil(), 0) }
+
+fn saw_cells(lengths: Lengths) -> List<Text> {
+  shoulders = if lengths.shoulders is some(between) { fixed(between, 1) } else { "-" }
+  [shoulders, rounded_up(lengths.blank)]
 }
 
 fn kilograms(design: Design, sections: [Section]) -> Text {

@@ -75,6 +75,8 @@ pub data Design {
 
 pub fn Design.drawn_sections(self) -> List<Section> { @members.map(member => member.section) }
 
+pub fn Design.has_tenons(self) -> Bool { @fittings.any(fitting => fitting.mortise is not none) }
+
 // Returns the level unit vector that points from the line through two feet toward the other feet.
 // Returns none if there are feet on both sides of it.
 pub fn Design.inward_from(self, a: Size, b: Size) -> Vec? {

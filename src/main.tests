@@ -264,6 +264,48 @@ test "if a case fails too, the last line counts the cases" with scenarios {
   })
 }
 
+test "the cutting list gives the lengths to saw, for the sizes as cut" with scenarios {
+  with_tool(() => {
+    chair = tenoned_stool
+        .replace("tenon=18", "tenon=12 least=20x45")
+        .replace("ash 36x36", "ash 40x40")
+        .replace("ash 22x60", "ash 32x70")
+      + "stock 20 24 28 32 40 45 50 70\nslim leg-a leg-b leg-c leg-d\n"
+      + "slim front right back left\n{sitting}"
+    ending = """
+      Cutting list, with shoulders and tenons
+        member  wood  length  shoulders  blank  cut    drawn  margin  limit     joint margin
+        leg-a   ash      450          -    473  24x24  40x40     77%  buckling             -
+        leg-b   ash      450          -    473  24x24  40x40     73%  buckling             -
+        leg-c   ash      450          -    473  24x24  40x40     87%  buckling             -
+        leg-d   ash      450          -    473  24x24  40x40     90%  buckling             -
+        front   ash      400      376.0    400  20x45  32x70     95%  shear              73%
+        right   ash      340      316.0    340  20x45  32x70     95%  shear              86%
+        back    ash      400      376.0    400  20x45  32x70     98%  bending            92%
+        left    ash      340      316.0    340  20x45  32x70     95%  shear              85%
+
+        The frame weighs 1.59 kg, down from 4.15 kg.
+        It's nearest to tipping in the case sitting.
+        The load lands 114.3 mm inside foot-a and foot-b. Another 228 N at the top would tip it.
+
+      PASSES every case, as drawn and as cut.
+
+      """
+    expect run_command("", input: chair)
+      == CommandResult { exit_code: 0, stdout: plain_analysis(chair) + ending }
+  })
+}
+
+test "least sizes alone, or a tenon that no member has, leave the report as it was" with scenarios {
+  with_tool(() => {
+    plain = tenoned_stool.replace("tenon=18", "") + sitting
+    unused = "pin peg size=9x9 twist=1 pull=1 shear=1 tenon=9\n"
+    outcome = run_command("", input: unused + plain.replace("shear=6000", "shear=6000 least=22x60"))
+    expect outcome == run_command("", input: plain)
+    expect_line(outcome, 0, "Cutting list, with lengths from node to node")
+  })
+}
+
 test "a tenon with no host, or at too sharp an angle, is refused" with scenarios {
   with_tool(() => {
     screw = "joint screw size=36x36 moment=100 twist=80 pull=3000 shear=3000\n"

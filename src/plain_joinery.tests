@@ -82,3 +82,26 @@ pub fn fits(design: Design, sections: [Section]) -> Bool {
   ends(design)
     .all(end => [end.member, end.host].all(piece => end.suits(piece, sections[piece], sections)))
 }
+
+// Returns the length between a member's shoulders, if it has a tenon, and that of its blank.
+pub fn lengths(design: Design, sections: [Section], index: Size) -> (F64?, F64) {
+  member = design.members[index]
+  tenoned = ends(design).filter(end => end.joint.tenon is not none)
+  own = tenoned.filter(end => end.member == index)
+  between = design.length_of(member) - own.sum(end => {
+    (into, direction, _, _) = end.holding.nearer(end.entering.along, sections[end.host])
+    F64(into) / 2.0 / direction.dot(end.entering.along).abs()
+  })
+
+  var blank = between + own.sum(end => F64(end.joint.tenon?.length else 0))
+  for tip in [member.nodes[0], member.nodes[member.nodes.size - 1]] {
+    heights = tenoned.filter(end => end.host == index and end.node == tip).map(end => {
+      (_, _, _, along_face) = end.holding.nearer(end.entering.along, sections[index])
+      end.entering.nearer(along_face, sections[end.member]).2
+    })
+
+    blank += F64(heights.max() else 0) / 2.0
+  }
+
+  (if own.is_empty() { none } else { between }, blank)
+}

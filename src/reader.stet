@@ -2,6 +2,7 @@
 import ./design { Case, Design, Joint, Load, Member, Node, Part, Tenon, Wall }
 import ./fittings
 import ./mechanics { Vec, gravity, negligible_length, runs_along, up, vec }
+import ./sawing
 import ./timber { Wood }
 import ./words { Line, bad }
 
@@ -38,7 +39,18 @@ pub fn read_design(text: Str) -> Design {
 
 fn Reader.finish(self) -> Design {
   @check_complete()
-  Design { ..@design, fittings: fittings.find(@design) }
+  design = Design { ..@design, fittings: fittings.find(@design) }
+  check_shoulders(design)
+  design
+}
+
+// A host never grows when it's slimmed, so there's at least as much between the shoulders as cut.
+fn check_shoulders(design: Design) {
+  for i, lengths in sawing.lengths(design, design.drawn_sections()) {
+    if lengths.shoulders is some(between) and between < negligible_length {
+      fail bad("{design.members[i].name} has nothing between its shoulders")
+    }
+  }
 }
 
 fn Reader.read_line(edit self, text: Str) {
