@@ -3,6 +3,8 @@ import ./check
 import ./reader
 import ./samples { stool, stool_with }
 
+const tenoned_dining: Str = embed "../examples/tenoned.chair"
+
 test "the case that's named is the first that takes the least push, whichever way" (seed: u32) {
   // The stool is square, so cases that are pushed in different directions often tie.
   var rng = random.new(seed), loads = "force 0 0 -2000 on A B C D", pushes: List<Int> = [800]
@@ -46,4 +48,142 @@ test "a joint's margin counts as one of those" {
   weak = stool.replace("air 20x40", "air 8x16").replace("shear=5000", "shear={each(70, 90)}")
   text = check.run(reader.read_design(weak + loads.replace(";", "\n")), every_case: false).text
   expect text.contains("swaying") == weak.contains("shear=90")
+}
+
+// Returns the report's cutting list, and the lines below it but for the last.
+fn cutting_list(chair: Str) -> Text {
+  verdict = check.run(reader.read_design(chair), every_case: false)
+  (_, some(rest)) = verdict.text.cut_text("Cutting list") else panic("the chair passes")
+  "Cutting list{rest.cut_text("\n\nPASSES").0}"
+}
+
+test "the dining chair's legs keep room for its tenons, though they're slimmed first" {
+  expect cutting_list(tenoned_dining) == """
+    Cutting list, with shoulders and tenons
+      member       wood  length  shoulders  blank  cut    drawn  margin  limit     joint margin
+      leg-l        ash      430          -    458  40x40  45x45     96%  bending              -
+      leg-r        ash      430          -    458  40x40  45x45     96%  bending              -
+      post-l       ash      871          -    901  40x40  45x50     76%  buckling             -
+      post-r       ash      871          -    901  40x40  45x50     76%  buckling             -
+      side-rail-l  ash      411      370.4    411  20x56  25x70     88%  bending             1%
+      side-rail-r  ash      411      370.4    411  20x56  25x70     88%  bending             1%
+      front-rail   ash      440      400.0    440  18x40  25x70     99%  bending            98%
+      back-rail    ash      400      360.0    400  18x40  25x70     99%  bending            97%
+      stretcher-l  ash      441      400.3    445  18x32  22x32     92%  bending            67%
+      stretcher-r  ash      441      400.3    445  18x32  22x32     92%  bending            67%
+      crest        ash      400      360.0    400  22x60  same      95%  bending            82%
+
+      The frame weighs 4.50 kg, down from 6.51 kg.
+      It's nearest to tipping in the case pushing back.
+      The load lands 60.4 mm inside foot-br and foot-bl. Another 78 N at the top would tip it.
+    """
+}
+
+test "splayed legs lengthen what the shoulders take, and no size that doesn't fit is suggested" {
+  chair = """
+    wood ash elasticity=12000 rigidity=900 bending=100 crushing=50 shear=13 density=670
+    safety 2
+    joint rail size=22x60 moment=220 twist=80 pull=4500 shear=6000 tenon=18 least=22x60
+    pin dowel size=20x20 twist=30 pull=2000 shear=2500 tenon=30 wall=6
+    pin screw size=20x20 twist=30 pull=2000 shear=2500
+    node foot-a -90 -90 0
+    node top-a 0 0 450
+    node low-a -60 -60 150
+    node foot-b 490 -90 0
+    node top-b 400 0 450
+    node low-b 460 -60 150
+    node foot-c 490 430 0
+    node top-c 400 340 450
+    node low-c 460 400 150
+    node foot-d -90 430 0
+    node top-d 0 340 450
+    node low-d -60 400 150
+    member leg-a ash 36x36 foot-a low-a top-a
+    member leg-b ash 36x36 foot-b low-b top-b
+    member leg-c ash 36x36 foot-c low-c top-c
+    member leg-d ash 36x36 foot-d low-d top-d
+    member front ash 22x60 top-a:rail top-b:rail
+    member right ash 22x60 top-b:rail top-c:rail
+    member back ash 22x60 top-c:rail top-d:rail
+    member left ash 22x60 top-d:rail top-a:rail
+    member low-front ash 20x20 low-a:dowel low-b:dowel
+    member low-left ash 20x20 low-d:dowel low-a:screw
+    stock 18 20 22 28 32 36 50 60
+    slim leg-a leg-b leg-c leg-d
+    slim front right back left
+    case sitting
+    weight 90 on front left right
+    force 40 0 0 on top-a
+    """
+
+  expect cutting_list(chair) == """
+    Cutting list, with shoulders and tenons
+      member     wood  length  shoulders  blank  cut    drawn  margin  limit    joint margin
+      leg-a      ash      468          -    498  36x36  same      91%  bending             -
+      leg-b      ash      468          -    498  36x36  same      86%  bending             -
+      leg-c      ash      468          -    498  36x36  same      89%  bending             -
+      leg-d      ash      468          -    498  36x36  same      91%  bending             -
+      front      ash      400      363.3    400  22x60  same      96%  bending           78%
+      right      ash      340      303.3    340  22x60  same      93%  bending           59%
+      back       ash      400      363.3    400  22x60  same      96%  bending           75%
+      left       ash      340      303.3    340  22x60  same      96%  shear             83%
+      low-front  ash      520      483.3    544  20x20  same      98%  shear             89%
+      low-left   ash      460      441.7    472  20x20  same      99%  bending           91%
+
+      The frame weighs 3.20 kg. No smaller stock size passes.
+      It's nearest to tipping in the case sitting.
+      The load lands 204.9 mm inside foot-a and foot-b. Another 416 N at the top would tip it.
+    """
+}
+
+test "legs can go up into bearers, which run on past the slats that lie flat at their ends" {
+  chair = """
+    wood ash elasticity=12000 rigidity=900 bending=100 crushing=50 shear=13 density=670
+    safety 2
+    joint leg size=30x40 moment=200 twist=150 pull=4500 shear=6000 tenon=35 wall=10
+    joint slat size=70x22 moment=90 twist=90 pull=3000 shear=4000 tenon=20 wall=5 least=50x18
+    node foot-fl 0 -20 0
+    node foot-bl 0 330 0
+    node seat-fl 0 40 420
+    node seat-bl 0 270 420
+    node end-fl 0 0 420
+    node end-bl 0 310 420
+    member bearer-l ash 45x70 end-fl seat-fl seat-bl end-bl
+    member leg-fl ash 30x40 foot-fl seat-fl:leg
+    member leg-bl ash 30x40 foot-bl seat-bl:leg
+    node foot-fr 500 -20 0
+    node foot-br 500 330 0
+    node seat-fr 500 40 420
+    node seat-br 500 270 420
+    node end-fr 500 0 420
+    node end-br 500 310 420
+    member bearer-r ash 45x70 end-fr seat-fr seat-br end-br
+    member leg-fr ash 30x40 foot-fr seat-fr:leg
+    member leg-br ash 30x40 foot-br seat-br:leg
+    member slat-f ash 80x28 end-fl:slat end-fr:slat
+    member slat-b ash 80x28 end-bl:slat end-br:slat
+    stock 18 22 25 28 32 40 45 50 63 70
+    slim bearer-l bearer-r
+    slim slat-f slat-b
+    case sitting
+    weight 60 on bearer-l bearer-r
+    weight 20 on slat-f
+    """
+
+  expect cutting_list(chair) == """
+    Cutting list, with shoulders and tenons
+      member    wood  length  shoulders  blank  cut    drawn  margin  limit    joint margin
+      bearer-l  ash      310          -    360  32x45  45x70     94%  shear               -
+      leg-fl    ash      425      401.5    437  30x40  same      92%  bending           84%
+      leg-bl    ash      425      401.5    437  30x40  same      94%  bending           89%
+      bearer-r  ash      310          -    360  32x45  45x70     94%  shear               -
+      leg-fr    ash      425      401.5    437  30x40  same      92%  bending           84%
+      leg-br    ash      425      401.5    437  30x40  same      94%  bending           89%
+      slat-f    ash      500      468.0    508  50x18  80x28     92%  bending           80%
+      slat-b    ash      500      468.0    508  50x18  80x28     98%  bending           88%
+
+      The frame weighs 2.57 kg, down from 4.17 kg.
+      It's nearest to tipping in the case sitting.
+      The load lands 137.5 mm inside foot-fl and foot-fr. Another 264 N at the top would tip it.
+    """
 }
