@@ -90,6 +90,10 @@ fn joint_usages(count: Size, worst: Envelope) -> List<F64?> {
 fn pieces(design: Design, sections: [Section], worst: Envelope) -> List<List<Text>> {
   // Below the headings, each member has a row with its size to cut, and the margins at that size.
   claim result.size == design.members.size + 1
+  claim every row in result {
+    row.size == if design.has_tenons() { 10 } else { 8 }
+  }
+
   claim every i, member in design.members {
     result[i + 1] is [name, .., size, _, spare, _, at_joints]
       and name == member.name

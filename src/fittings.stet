@@ -13,15 +13,47 @@ const sine_of_30_degrees = 0.5
 
 data End { member: Size, node: Size, joint: Joint }
 
+// Each joint that has a least size or a tenon is listed, with those figures.
+pub spec fn leave_none_out(members: [Member], fittings: [Fitting]) -> Bool {
+  every i, member in members {
+    is_listed(fittings, i, member.nodes.first(), member.start_joint)
+      and is_listed(fittings, i, member.nodes.last(), member.end_joint)
+  }
+}
+
+spec fn is_listed(fittings: [Fitting], member: Int, node: Size?, joint: Joint?) -> Bool {
+  if joint is some(kind) and (kind.tenon is not none or kind.least is not none) {
+    any fitting in fittings {
+      fitting.member == member
+        and fitting.node == node
+        and fitting.least == kind.least
+        and fitting.mortise?.tenon == kind.tenon
+    }
+  }
+}
+
+// Wherever two tenons enter at one node, they need room for a miter.
+pub spec fn miter_where_they_meet(fittings: [Fitting]) -> Bool {
+  every a, one in fittings {
+    every b, other in fittings {
+      if a != b
+          and one.node == other.node
+          and other.mortise is not none
+          and one.mortise is some(mortise) {
+        mortise.is_mitered
+      }
+    }
+  }
+}
+
 // Fails if a tenon has no host, or can't enter it.
 pub fn find(design: Design) -> List<Fitting> {
+  claim if succeeds { leave_none_out(design.members, result) }
+  claim if succeeds { miter_where_they_meet(result) }
+
   ends = ends_with_figures(design)
   hosts = hosts_by_node(design)
-  var tenons_at = List.filled(design.nodes.size, 0)
-  for end in ends {
-    if end.joint.tenon is not none { tenons_at[end.node] += 1 }
-  }
-
+  tenons_at = tenons_by_node(design.nodes.size, ends)
   ends.map(end => Fitting {
     member: end.member,
     node: end.node,
@@ -34,9 +66,28 @@ pub fn find(design: Design) -> List<Fitting> {
 
 fn has_figures(joint: Joint) -> Bool { joint.tenon is not none or joint.least is not none }
 
+spec fn has_end(ends: [End], member: Int, node: Size?, joint: Joint?) -> Bool {
+  if joint is some(kind) and (kind.tenon is not none or kind.least is not none) {
+    any end in ends {
+      end.member == member and end.node == node and identical(end.joint, kind)
+    }
+  }
+}
+
+spec fn has_all_ends(ends: [End], members: [Member]) -> Bool {
+  every i, member in members {
+    has_end(ends, i, member.nodes.first(), member.start_joint)
+      and has_end(ends, i, member.nodes.last(), member.end_joint)
+  }
+}
+
 fn ends_with_figures(design: Design) -> List<End> {
+  claim has_all_ends(result, design.members)
+
   var ends = List<End>()
   for index, member in design.members {
+    invariant has_all_ends(ends, design.members[..index])
+
     if member.start_joint is some(joint) and has_figures(joint) {
       ends.push(End { member: index, node: member.nodes[0], joint })
     }
@@ -47,6 +98,30 @@ fn ends_with_figures(design: Design) -> List<End> {
   }
 
   ends
+}
+
+// Each of these ends that has a tenon is counted at its node, and so is any second one.
+spec fn are_counted(ends: [End], counts: [Size]) -> Bool {
+  every a, one in ends {
+    if one.joint.tenon is not none {
+      counts.get(one.node) is some(count) and count > 0 and every b, other in ends {
+        if a != b and other.node == one.node and other.joint.tenon is not none { count > 1 }
+      }
+    }
+  }
+}
+
+fn tenons_by_node(node_count: Size, ends: [End]) -> List<Size> {
+  claim are_counted(ends, result)
+
+  var counts = List<Size>.filled(node_count, 0)
+  for at, end in ends {
+    invariant are_counted(ends[..at], counts)
+
+    if end.joint.tenon is not none { counts[end.node] += 1 }
+  }
+
+  counts
 }
 
 fn hosts_by_node(design: Design) -> List<Size?> {
@@ -63,6 +138,8 @@ fn hosts_by_node(design: Design) -> List<Size?> {
 }
 
 fn mortise_for(design: Design, end: End, tenon: Tenon, found: Size?, is_mitered: Bool) -> Mortise {
+  claim if succeeds { result.tenon == tenon and result.is_mitered == is_mitered }
+
   member = design.members[end.member]
   place = "{member.name} has a tenon at {design.nodes[end.node].name}"
   host = found else fail bad("{place}, but no host, since every member there has a joint")

@@ -29,6 +29,11 @@ type Reader {
 }
 
 pub fn read_design(text: Str) -> Design {
+  claim if succeeds {
+    fittings.leave_none_out(result.members, result.fittings)
+      and fittings.miter_where_they_meet(result.fittings)
+  }
+
   var reader = Reader {}
   for index, line in text.trim_prefix("\u{feff}").lines() {
     reader.read_line(line) catch e { fail Mistake { line: index + 1, problem: e.problem } }
