@@ -31,3 +31,15 @@ awk 'NR == FNR { cut[$1] = $4; next } $1 == "member" { $4 = cut[$2] } 1' \
   list armchair.chair > redrawn.chair
 "$PROGRAM" redrawn.chair > out
 grep -qF 'The frame weighs 6.50 kg. No smaller stock size passes.' out
+
+# With tenons, and posts as wide as its arms, its joints all fit when it's redrawn at its cut sizes.
+sed -e 's/^joint tenon.*/& tenon=16 wall=6 least=16x30/' \
+  -e 's/^joint stub.*/& tenon=12 wall=4 least=10x10/' -e 's/ash 40x55/ash 50x55/' \
+  armchair.chair > tenoned.chair
+"$PROGRAM" tenoned.chair > out
+grep -q 'down from' out
+sed -n '/^Cutting list, with shoulders/,/^$/p' out > list
+awk 'NR == FNR { cut[$1] = $6; next } $1 == "member" { $4 = cut[$2] } 1' \
+  list tenoned.chair > redrawn.chair
+"$PROGRAM" redrawn.chair > out
+grep -qF 'No smaller stock size passes.' out

@@ -45,6 +45,11 @@ lattice 10 10 10 16 > block.chair
 "$PROGRAM" block.chair > out
 expect_even n0_0_0 n9_9_0
 
+# Its 1,800 rails have 3,600 tenons, each of which is too long to be mitered in a 45 mm post.
+sed 's/^joint t.*/& tenon=23/' block.chair > tenoned.chair
+if "$PROGRAM" tenoned.chair > out; then exit 1; fi
+[ "$(grep -cE '45x45  (46x45|45x46)$' out)" = 3600 ]
+
 # A bench 45 m long on 200 feet, which magnifies rounding.
 lattice 100 2 2 2 > bench.chair
 "$PROGRAM" bench.chair > out
