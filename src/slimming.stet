@@ -138,6 +138,8 @@ fn search(design: Design, frame: Frame, is_quick: Bool) -> List<Section> {
   while settled < design.groups.size {
     // Every size so far is from the stock list, whichever search chose it.
     invariant keeps_to_stock(design, sections)
+
+    // After each change every joint fits, and not just those of the group that changed.
     invariant sections == design.drawn_sections() or every_joint_fits(design, sections)
     invariant if not is_quick {
       scout is none
