@@ -8,8 +8,9 @@ that remain.
     tmp/chaircheck examples/dining.chair
 
 With no file it reads standard input. `--every-case` lists the members and joints in each case, and
-not just in their worst. It exits with 0 if the chair passes, 1 if it's overloaded, falls, sways or
-is unstable, 2 if the file can't be checked, and 3 if the report can't be written.
+not just in their worst. It exits with 0 if the chair passes, 1 if it's overloaded, falls, sways, is
+unstable or has a joint that doesn't fit, 2 if the file can't be checked, and 3 if the report can't
+be written.
 
 The example's report has these lines, among others:
 
@@ -22,7 +23,8 @@ The example's report has these lines, among others:
       front-rail   ash      440  16x56  25x70     85%  bending             8%
 
 A margin is the part of a limit that's still unused, after your safety factor. Below 0% is an
-overload. Lengths are along center lines, so allow for shoulders and tenons.
+overload. Lengths are along center lines. To get the lengths to saw, give your joints their
+[tenons](#mortises-and-tenons).
 
 A case also fails if the whole frame would buckle under the safety factor times its loads, from the
 push and pull along the members. For that check, each foot that carries weight stays where it is and
@@ -47,6 +49,7 @@ use it.
 | `wood NAME elasticity= rigidity= bending= crushing= shear= density=` | Young's and shear moduli and three strengths in MPa, and kg/m³. |
 | `joint NAME size=WxD moment= twist= pull= shear=` | What a glued joint can take on a member of that size, in N·m and N. `moment` is bending in the member's depth, and `twist` is torque with sideways bending. |
 | `pin NAME size=WxD twist= pull= shear=` | A joint that passes on torque, but no bending. |
+| `… tenon=MM wall=MM least=WxD` | Optional, on a `joint` or a `pin`. See [Mortises and tenons](#mortises-and-tenons). |
 | `safety FACTOR` | Required. Forces are multiplied by it before they're set against a strength. |
 | `bow-limit MM` | Optional. How far any member may bend away from its ends. |
 | `node NAME X Y Z` | A point on the center lines. |
@@ -60,29 +63,83 @@ use it.
 
 It assumes small, steady, elastic movements, and a floor that grips enough to stop the chair from
 sliding away. It leaves out impact, creep and loose joints, so choose a safety factor that covers
-those. No safety factor leaves **room for the mortises,** so check that yourself. A leg on a `slim`
-line may be cut thinner than the rails it holds.
+those. No safety factor leaves **room for the mortises.** Unless its joints have a `tenon`, a leg on
+a `slim` line may be cut thinner than the rails it holds.
 
 A hard twist can give a chair two ways to rest, if its feet aren't on one circle. Only the one that's
 found first is checked, though the other can have twice the largest moment.
 
 [NOTES.md](NOTES.md) has the finer rules.
 
+## Mortises and tenons
+
+[examples/tenoned.chair](examples/tenoned.chair) has this joint:
+
+    joint tenon size=25x70 moment=300 twist=90 pull=5000 shear=7000 tenon=20 wall=6 least=18x40
+
+| In whole mm | Meaning |
+|-|-|
+| `tenon=20` | How far the member goes into its host, which is the member with no joint at that node. |
+| `wall=6` | The wood to leave beyond the tenon's end. It's 0 if left out, and needs a `tenon`. |
+| `least=18x40` | The least width and depth of a member with this joint, tenon or not. |
+
+A tenon goes *into* its host's width or depth, whichever points more nearly along the member. The
+host's other size is its *face*. Of the member's width and depth, the one that points more nearly
+along that face lies *across* it. Ties go to the width. At a bend, the host's direction is the line
+between the nodes on either side. A joint fits if all of these hold:
+
+- The member is at least `least`, both ways.
+- The face is at least the size that lies across it.
+- The size that it goes into is at least the tenon plus the wall. If another tenon enters at that
+  node, it's also at least twice this tenon, so they can be mitered.
+
+Slimming only takes sizes with which every joint fits, so a leg may get smaller again once its rails
+have. If any member has a tenon, the cutting list has two more columns, for the sizes as cut:
+
+    Cutting list, with shoulders and tenons
+      member       wood  length  shoulders  blank  cut    drawn  margin  limit     joint margin
+      leg-l        ash      430          -    458  40x40  45x45     96%  bending              -
+      side-rail-l  ash      411      370.4    411  20x56  25x70     88%  bending             1%
+
+`shoulders` is the length, less at each tenon half the size that it goes into, lengthened for the
+angle. `blank` is that length, or the plain one, plus its tenons, rounded up. A host that ends where
+tenons enter runs on, by half of the entering member's size that isn't across, or the largest of
+those. So this leg is 28 mm longer, to reach the top of its 56 mm rail.
+
+A chair with a joint that doesn't fit as drawn fails, and gets no cutting list. `needs` is the least
+size, no smaller than drawn, that would suit that joint. With the example's leg-l drawn at 36x45:
+
+    Joints that don't fit as drawn
+      joint                  piece  size   needs
+      front-rail at seat-fl  leg-l  36x45  40x45
+
+    FAILS as drawn, since a joint doesn't fit.
+
+A file is refused if a tenon has no host or is at less than 30° to its host's line, or if a member is
+drawn with nothing between its shoulders.
+
+**Tenons at different nodes aren't compared,** so check that nearby mortises don't run into each
+other. **Mortises aren't counted as weakening the host.** Forces and weights go by center lines.
+
 ## How far to trust it
 
 **Proved,** starting from the chair that was read from your file:
 - The chair as drawn passes just when its frame was found stable, no case was found to fall or sway,
-  and no member or joint was found to be past its limit. Every member and joint is checked in every
-  case that stands. If they all hold, the frame is checked for swaying, with your safety factor.
+  no member or joint was found to be past its limit, and every joint fits. Every member and joint is
+  checked in every case that stands. If they all hold, the frame is checked for swaying, with your
+  safety factor.
 - Each result is for its own case, with each of that case's loads counted once, and the weight of
   the sizes being checked.
 - Each size that's suggested has a width and a depth from your stock list, neither larger than you
   drew, and is for a member on a `slim` line. That's the size in its row of the cutting list.
 - A cutting list is only made from sizes with which the whole chair, solved again, passes every case,
   and its margins come from that solve.
-- The list only says "No smaller stock size passes" if a full solve has refused each section that
-  fits in all of a `slim` line's members and makes at least one smaller, with the other lines
-  as drawn.
+- Every joint fits with all of a cutting list's sizes together, by the three rules above. No joint
+  with a `tenon` or a `least` is left out, and tenons at one node always get room for a miter. Finding
+  each tenon's host and which way it goes is only tested.
+- The list only says "No smaller stock size passes" if each section that fits in all of a `slim`
+  line's members and makes at least one smaller, with the other lines as drawn, leaves a joint that
+  doesn't fit or has been refused by a full solve.
 - A case's heading says `passes` just when it does, and otherwise `OVERLOADS`, `SWAYS`, `TIPS` or
   `FALLS`. It's `SWAYS`, with a negative margin, just when the case fails with no overload or fall.
   The report ends with `PASSES` if the chair passes, and otherwise with `FAILS` and no cutting list.
@@ -101,6 +158,9 @@ aren't suggested.
 
 **Only tested,** which is where those proofs stop:
 - Reading the file and refusing its mistakes, and turning it into beams with their lengths.
+- Each tenon's host and which way it goes, that a lone tenon needs no miter, the pieces and sizes in
+  the table of joints that don't fit, and the `shoulders` and `blank` lengths. Those are tested
+  against cases worked by hand, and a plain version of the rules on crooked chairs.
 - Finding frames that can move freely, against exact arithmetic on random pinned frames, and again
   with their nodes rounded to millimeters.
 - The SIMD factoring, against plain elimination.
@@ -125,7 +185,8 @@ aren't suggested.
 
 A report takes one Cholesky factoring, in 8 by 8 tiles, and its cases are solved side by side in
 vector lanes. Swaying takes another for each case (src/sway.stet), and a few more to find a margin.
-The search for slimmer sizes, in src/quick/, spends as little as it can on each size:
+A size with which a joint doesn't fit is dropped without a solve. The search among the rest, in
+src/quick/, spends as little as it can on each:
 
 1. Balance alone rules out legs that would buckle (legs.stet).
 2. A screen tries eight sizes at once. It solves only for the members that change, and looks only at
