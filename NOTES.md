@@ -3,13 +3,15 @@
 ## Open questions
 SPEC.md is a brief, so these were decided here. The owner may want them otherwise.
 
-- **Which angle lengthens the part that a shoulder takes off?** The one between the member and the
-  size that it goes into. So `shoulders` runs along the center line from one host's surface to the
-  other's, even if a rail is both splayed and skewed. A slanting shoulder's long edge is longer.
-- **Does a host's `needs` allow for a member that's below its `least`?** No. It's for the member as
-  drawn, so enlarging that member can show that its host is too small as well.
-- **Do two tenons at one node need room for a miter if they'd never meet?** Yes. Any other tenon at
-  that node counts, whichever side it enters from and however short it is.
+- **What if a `flush` line would break rule 4, 5, 9 or 10?** The ticket only passes a line over for
+  being deeper than drawn. But a deeper rail can overload a joint elsewhere, outgrow its host's face,
+  or take a depth that isn't in stock from a member that's cut as drawn. Those rules win, so that
+  line is passed over too, with the same `Not made flush`, which gives no reason.
+- **Which lines give way, if they can't all be taken together?** They're tried in the file's order,
+  each with those already taken, so the earlier of two that clash is kept. One that's refused is
+  tried again once another has been taken, since that may have made room for it.
+- **What follows the weight if `flush` lines put every member back as drawn?** Nothing: it's just
+  "The frame weighs 2.87 kg." Smaller sizes did pass, so rule 7 forbids saying that none does.
 
 ## Rules that must always hold
 1. The floor's forces on the feet balance the loads, to within a millionth of those loads.
@@ -24,6 +26,8 @@ SPEC.md is a brief, so these were decided here. The owner may want them otherwis
 8. No foot that's on the floor is left out of a lean without my being told.
 9. A chair that would sway over in any case is never said to pass, as drawn or as cut.
 10. I never get a cutting list in which any joint doesn't fit, with all its sizes together.
+11. The members on a `flush` line have one depth in the cutting list, or I'm told that they weren't
+    made flush.
 
 ## Other rules
 - A chair that fails as drawn isn't slimmed, and gets no cutting list.
@@ -61,6 +65,13 @@ SPEC.md is a brief, so these were decided here. The owner may want them otherwis
   follow the size of the piece with the mortise.
 - On a member below the rated size, pull and shear ratings shrink with its area, the moment with
   width × depth², and the twist with its area and whichever side shrank more.
+- The angle that lengthens what a shoulder takes off is the one between the member and the size that
+  it goes into. So `shoulders` runs along the center line from one host's surface to the other's,
+  even if a rail is both splayed and skewed. A slanting shoulder's long edge is longer.
+- A host's `needs` is for its member as drawn, even one that's below its `least`. So enlarging that
+  member can show that its host is too small as well.
+- Any two tenons at one node need room for a miter, whichever sides they enter from and however short
+  they are.
 - A tenon is at least 1 mm long. A joint with a `least` and no tenon needs no host.
 - Directions count as tied, and a tenon as at 30°, to within a billionth.
 - If the line across a host's bend runs along its `deep` axis, its depth there is in the plane of the
@@ -79,6 +90,9 @@ SPEC.md is a brief, so these were decided here. The owner may want them otherwis
 - Of two sections with the same area, the deeper is tried first.
 - "No smaller stock size passes" waits for a full solve of each smaller size that fits, so a chair
   that can't be slimmed at all takes longer than one that can.
+- A `flush` line may put a member back to just the size that it was drawn, even if that's not in stock.
+- A `flush` line that splits a `slim` line is refused by its own number, even if it comes first. The
+  member that's named is the first that it leaves out of the first such `slim` line.
 - If the floor's forces never settle, the file is refused as one that can't be solved accurately.
 - A part that's named twice on one load's line takes two shares of it.
 - Two nodes can't be in the same place, every node needs a member, every joint needs a second
