@@ -71,6 +71,7 @@ pub data Design {
   bow_limit: F64? = none,
   stock: List<Millimeters> = [],
   groups: List<List<Size>> = [],  // The members to slim. Those in one group get the same section.
+  flush_lines: List<List<Size>> = [],  // The members to bring to one depth, once they're slimmed.
 }
 
 pub fn Design.drawn_sections(self) -> List<Section> { @members.map(member => member.section) }

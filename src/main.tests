@@ -1,6 +1,6 @@
 // These tests run the real main on a simulated machine.
 import server/scenarios { CommandResult, run_command }
-import ./samples { ash_stool, sitting, stool, tenoned_stool, tenoned_stool_with_lows }
+import ./samples { ash_stool, pushed_stool, sitting, stool, tenoned_stool, tenoned_stool_with_lows }
 
 fn with_tool(scene: fn()) { scenarios.run(main, autostart: false, scene) }
 
@@ -317,6 +317,17 @@ test "a tenon with no host, or at too sharp an angle, is refused" with scenarios
     brace = "member brace ash 20x30 low-a:rail knee:rail\n"
     expect run_command("", input: "node knee 100 0 450\n{braced}{brace}{sitting}")
       == complaint("brace has a tenon at low-a, at less than 30° to leg-a")
+  })
+}
+
+test "a mistake in a flush line is refused, with that line's number" with scenarios {
+  with_tool(() => {
+    split = pushed_stool.replace("slim front", "flush front back left\nslim front")
+    expect run_command("", input: split)
+      == complaint("line 21: it has only some of a slim line's members, and leaves out right")
+
+    twice = pushed_stool.replace("case", "flush front back\nflush left right front\ncase")
+    expect run_command("", input: twice) == complaint("line 25: front is already on a flush line")
   })
 }
 

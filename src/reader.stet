@@ -19,6 +19,7 @@ type Reader {
   design: Design = Design {},
   has_safety: Bool = false,
   slimmed: Set<Text> = Set(),
+  flushed: Map<Int, Int> = Map(),  // The number of the flush line that each member is on.
   woods: Map<Text, Wood> = Map(),
   joints: Map<Text, Joint> = Map(),
   parts: Map<Text, Part> = Map(),
@@ -36,9 +37,11 @@ pub fn read_design(text: Str) -> Design {
 
   var reader = Reader {}
   for index, line in text.trim_prefix("\u{feff}").lines() {
-    reader.read_line(line) catch e { fail Mistake { line: index + 1, problem: e.problem } }
+    number = index + 1
+    reader.read_line(line, number) catch e { fail Mistake { line: number, problem: e.problem } }
   }
 
+  reader.check_flush_lines()
   reader.finish() catch e { fail Mistake { line: none, problem: e.problem } }
 }
 
@@ -58,7 +61,7 @@ fn check_shoulders(design: Design) {
   }
 }
 
-fn Reader.read_line(edit self, text: Str) {
+fn Reader.read_line(edit self, text: Str, number: Int) {
   var line = Line.parse(text)
   if line.words.first() is some(keyword) {
     rest = copy line.words[1..]
@@ -76,6 +79,7 @@ fn Reader.read_line(edit self, text: Str) {
       "bow-limit" => @read_bow_limit(rest)
       "stock" => @read_stock(rest)
       "slim" => @read_slim(rest)
+      "flush" => @read_flush(rest, number)
       else => fail bad("a line can't begin with {keyword}")
     }
   }
@@ -137,6 +141,11 @@ fn Reader.declare(edit self, name: Str, part: Part) {
 fn Reader.node_named(self, name: Str) -> Size {
   some(:node(node)) = @parts.get(name) else fail bad("no node named {name} is declared above")
   node
+}
+
+fn Reader.member_named(self, name: Str) -> Size {
+  some(:member(member)) = @parts.get(name) else fail bad("no member named {name} is declared above")
+  member
 }
 
 fn Reader.read_node(edit self, operands: [Text]) {
@@ -332,14 +341,44 @@ fn Reader.read_slim(edit self, operands: [Text]) {
   if operands.is_empty() { fail bad("expected: slim MEMBER...") }
   var group = List<Size>()
   for name in operands {
-    some(:member(member)) =
-      @parts.get(name) else fail bad("no member named {name} is declared above")
+    member = @member_named(name)
     if @slimmed.has(name) { fail bad("{name} is already on a slim line") }
     @slimmed.add(name)
     group.push(member)
   }
 
   @design.groups.push(group)
+}
+
+fn Reader.read_flush(edit self, operands: [Text], number: Int) {
+  if operands.size < 2 { fail bad("expected: flush MEMBER MEMBER...") }
+  var members = List<Size>()
+  for name in operands {
+    member = @member_named(name)
+    if @flushed.has(member) { fail bad("{name} is already on a flush line") }
+    @flushed[member] = number
+    members.push(member)
+  }
+
+  @design.flush_lines.push(members)
+}
+
+// A slim line's members are kept alike, so a flush line needs all of them or none. Either line may
+// come first, so this waits until they've all been read.
+fn Reader.check_flush_lines(self) {
+  for members in @design.flush_lines {
+    line = @flushed.get(members[0])
+    for group in @design.groups {
+      if group.any(i => @flushed.get(i) == line)
+          and group.first_where(i => @flushed.get(i) != line) is some(left_out) {
+        name = @design.members[left_out].name
+        fail Mistake {
+          line,
+          problem: "it has only some of a slim line's members, and leaves out {name}",
+        }
+      }
+    }
+  }
 }
 
 fn Reader.check_complete(self) {

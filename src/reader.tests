@@ -164,6 +164,14 @@ test problem_with {
   "slim seat"                                    => "no member named seat is declared above"
   "slim rail\nslim leg rail"                     => "rail is already on a slim line"
   "slim rail"                                    => "slim needs a stock line"
+  "flush"                                        => "expected: flush MEMBER MEMBER..."
+  "flush rail"                                   => "expected: flush MEMBER MEMBER..."
+  "flush rail arm"                               => "no member named arm is declared above"
+  "flush rail seat"                              => "no member named seat is declared above"
+  "flush rail rail"                              => "rail is already on a flush line"
+  "flush leg rail\nflush brace rail"             => "rail is already on a flush line"
+  "flush leg rail depth=40"                      => "depth= doesn't belong on this line"
+  "flush leg rail"                               => "accepted"
   "case"                                         => "expected: case NAME"
   "case sitting  down"                           => "there's already a case named sitting down"
   "weight 5 on"                                  => "expected: weight KG on PART..."
@@ -185,6 +193,29 @@ test problem_with {
   "member m ash 9x9 far seat"                    => "m runs straight from far to seat, and so does rail"
   "member m ash 9x9 foot:bolt top:bolt"          => "accepted"
   "member m ash 9x9 foot:bolt far:bolt"          => "accepted"
+}
+
+// A semicolon starts a new line. The first of these is line 24.
+fn stool_and(lines: Str) -> Design { samples.stool_with("stock 10;{lines}") }
+
+test "flush lines keep their order, and may have whole slim lines or members on none" {
+  design = stool_and("slim back front; flush leg-b leg-a; flush left front right back; slim left")
+  expect design.flush_lines == [[1, 0], [7, 4, 5, 6]]
+}
+
+test "a flush line that splits a slim line is refused, with the first member that it leaves out" {
+  (lines, number, name) = each(
+    ("slim left back right front; flush front left", 25, "back"),
+    ("flush front left; slim left back right front", 24, "back"),
+    ("slim left right; slim front back; flush front left", 26, "right"),
+    ("slim left right; flush front right; flush back left", 25, "left"),
+    ("flush leg-a leg-b; flush front right; slim left right", 25, "left"),
+  )
+
+  expect stool_and(lines) fails Mistake {
+    line: number,
+    problem: "it has only some of a slim line's members, and leaves out {name}",
+  }
 }
 
 test "a span that has almost no length is refused, and isn't taken for a hinge" {

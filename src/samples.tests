@@ -87,6 +87,18 @@ pub const tenoned_stool_with_lows = tenoned_stool
 
 pub const sitting = "case sitting\nweight 90 on front left right\nforce 40 0 0 on top-a\n"
 
+// That stool with no tenons and a sideways push. Its front and back rails are slimmed separately.
+pub const pushed_stool = tenoned_stool.replace(" tenon=18", "") + """
+  stock 16 20 24 28 32 36 44 52 60
+  slim front
+  slim back
+  slim left right
+  case sitting
+  weight 90 on front left right
+  force 120 0 0 on top-a top-d
+
+  """
+
 // A bench on three pairs of legs, which leans on its outer back feet. The middle back foot is this
 // far from the front, and those are 400 mm.
 pub fn leaning_bench(middle: F64) -> Text {
