@@ -45,6 +45,7 @@ pub fn list(design: Design, frame: Frame, cut: Cut) -> Text {
   var text = "Cutting list, with {kind_of_lengths(design)}\n"
   text.add(report.columns(pieces(design, sections, worst), alignments(design)))
   text.add("\n  {saving(design, sections)}\n")
+  text.add(not_made_flush(design, sections))
   if nearest_to_swaying(design, frame, cases, least_margin(worst)) is some((case, percent)) {
     text.add("  Its margin against swaying is {percent}%, in the case {design.cases[case].name}.\n")
   }
@@ -156,6 +157,22 @@ fn saving(design: Design, sections: [Section]) -> Text {
 
   if sections == drawn { return "{weight}. No smaller stock size passes." }
   "{weight}, down from {kilograms(design, drawn)}."
+}
+
+// It goes by the sizes in the list, so no line is left out, whatever kept it from being flush.
+fn not_made_flush(design: Design, sections: [Section]) -> Text {
+  var text = ""
+  for line in design.flush_lines {
+    if line.any(i => sections[i].depth != sections[line[0]].depth) {
+      text.add(passed_over(design, line))
+    }
+  }
+
+  text
+}
+
+fn passed_over(design: Design, line: [Size]) -> Text {
+  "  Not made flush: {line.map(i => design.members[i].name).join(" ")}\n"
 }
 
 // Returns the lowest of the margins in the list, in percent.

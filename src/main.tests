@@ -320,6 +320,42 @@ test "a tenon with no host, or at too sharp an angle, is refused" with scenarios
   })
 }
 
+test "a flush line whose members have different depths is given below the weight" with scenarios {
+  with_tool(() => {
+    plain = pushed_stool.replace("back ash 22x60", "back ash 22x52").replace("slim", "#")
+    outcome = run_command("", input: plain + "flush left right\nflush front back")
+    told = "  Not made flush: front back\n"
+    expect outcome.exit_code == 0
+      and outcome.stdout.contains(
+        "  The frame weighs 2.82 kg. Add stock and slim lines to try smaller sizes.\n{told}  It's"
+      )
+
+    expect outcome.stdout.replace(told, "") == run_command("", input: plain).stdout
+  })
+}
+
+test "such lines are as they were written, and above the margin against swaying" with scenarios {
+  with_tool(() => {
+    thin = ash_stool.replace("ash 25x70", "ash 8x16") + standing
+    expect run_command("", input: thin + "flush left leg-d back\nflush leg-a front").stdout
+      .contains("""
+          The frame weighs 1.87 kg. Add stock and slim lines to try smaller sizes.
+          Not made flush: left leg-d back
+          Not made flush: leg-a front
+          Its margin against swaying is 18%, in the case standing.
+        """)
+  })
+}
+
+test "a flush line doesn't change the report on a chair that fails as drawn" with scenarios {
+  with_tool(() => {
+    weak = pushed_stool.replace("moment=220", "moment=30")
+    outcome = run_command("", input: weak + "flush front back left right\nflush leg-a leg-b")
+    expect_line(outcome, 1, "FAILS 1 of 1 case as drawn.")
+    expect outcome == run_command("", input: weak)
+  })
+}
+
 test "a mistake in a flush line is refused, with that line's number" with scenarios {
   with_tool(() => {
     split = pushed_stool.replace("slim front", "flush front back left\nslim front")
