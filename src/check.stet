@@ -3,6 +3,7 @@ import ./assessment { CaseResult }
 import ./cutting
 import ./design { Design }
 import ./fit
+import ./flushing
 import ./frame { Frame }
 import ./report
 import ./slimming { Cut }
@@ -44,7 +45,7 @@ pub fn run(design: Design, every_case: Bool) -> Verdict {
   }
 
   claim if succeeds and result.passes {
-    any cutting.list(_, _, _) returned list { result.text.contains(list) }
+    any cutting.list(_, _, _, _) returned list { result.text.contains(list) }
   }
 
   frame = Frame.new(design) catch unstable {
@@ -59,8 +60,11 @@ pub fn run(design: Design, every_case: Bool) -> Verdict {
     return Verdict { passes: false, text }
   }
 
-  cut = slimming.slim(design, frame) else Cut { sections: design.drawn_sections(), results }
-  cutting_list = cutting.list(design, frame, cut)
+  slimmed = slimming.slim(design, frame)
+  was_slimmed = slimmed is not none
+  cut = flushing.flush(design, frame, slimmed
+    else Cut { sections: design.drawn_sections(), results })
+  cutting_list = cutting.list(design, frame, cut, was_slimmed)
   text = "{analysis}{cutting_list}PASSES every case, as drawn and as cut.\n"
   prove text.contains(cutting_list)
   Verdict { passes: true, text }

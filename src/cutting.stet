@@ -10,7 +10,8 @@ import ./sawing { Lengths }
 import ./slimming { Cut }
 import ./timber { Section }
 
-pub fn list(design: Design, frame: Frame, cut: Cut) -> Text {
+// A chair that was slimmed can still be cut as drawn, if its flush lines have put it all back.
+pub fn list(design: Design, frame: Frame, cut: Cut, was_slimmed: Bool) -> Text {
   // No list is made unless the chair passes with these very sizes, and the maker has them.
   proved require slimming.is_confirmed(design, frame, cut.sections)
   proved require slimming.keeps_to_stock(design, cut.sections)
@@ -22,9 +23,7 @@ pub fn list(design: Design, frame: Frame, cut: Cut) -> Text {
   proved require slimming.has_own_results(design, frame, cut)
 
   // It only says that no smaller size passes after a full solve has refused each that fits.
-  proved require if cut.sections == design.drawn_sections() {
-    slimming.nothing_smaller_passes(design, frame)
-  }
+  proved require was_slimmed or slimming.nothing_smaller_passes(design, frame)
 
   claim if succeeds {
     result.contains(
@@ -32,7 +31,7 @@ pub fn list(design: Design, frame: Frame, cut: Cut) -> Text {
         pieces(design, cut.sections, Envelope.of(design, cut.results)),
         alignments(design),
       )
-    ) and result.contains(saving(design, cut.sections))
+    ) and result.contains(saving(design, cut.sections, was_slimmed))
   }
 
   Cut { sections, results } = cut
@@ -44,7 +43,7 @@ pub fn list(design: Design, frame: Frame, cut: Cut) -> Text {
 
   var text = "Cutting list, with {kind_of_lengths(design)}\n"
   text.add(report.columns(pieces(design, sections, worst), alignments(design)))
-  text.add("\n  {saving(design, sections)}\n")
+  text.add("\n  {saving(design, sections, was_slimmed)}\n")
   text.add(not_made_flush(design, sections))
   if nearest_to_swaying(design, frame, cases, least_margin(worst)) is some((case, percent)) {
     text.add("  Its margin against swaying is {percent}%, in the case {design.cases[case].name}.\n")
@@ -145,9 +144,9 @@ fn kilograms(design: Design, sections: [Section]) -> Text {
   "{fixed(total, 2)} kg"
 }
 
-fn saving(design: Design, sections: [Section]) -> Text {
+fn saving(design: Design, sections: [Section], was_slimmed: Bool) -> Text {
   claim result.ends_with("No smaller stock size passes.")
-    == (design.groups.size > 0 and sections == design.drawn_sections())
+    == (design.groups.size > 0 and not was_slimmed)
 
   drawn = design.drawn_sections()
   weight = "The frame weighs {kilograms(design, sections)}"
@@ -155,7 +154,8 @@ fn saving(design: Design, sections: [Section]) -> Text {
     return "{weight}. Add stock and slim lines to try smaller sizes."
   }
 
-  if sections == drawn { return "{weight}. No smaller stock size passes." }
+  if not was_slimmed { return "{weight}. No smaller stock size passes." }
+  if sections == drawn { return "{weight}." }
   "{weight}, down from {kilograms(design, drawn)}."
 }
 

@@ -1,7 +1,7 @@
 import random
 import ./check
 import ./reader
-import ./samples { stool, stool_with }
+import ./samples { pushed_stool, stool, stool_with }
 
 const tenoned_dining: Str = embed "../examples/tenoned.chair"
 
@@ -186,4 +186,102 @@ test "legs can go up into bearers, which run on past the slats that lie flat at 
       It's nearest to tipping in the case sitting.
       The load lands 137.5 mm inside foot-fl and foot-fr. Another 264 N at the top would tip it.
     """
+}
+
+test "the dining chair's seat rails come to one depth, and keep their widths" {
+  flush = "flush side-rail-l side-rail-r front-rail back-rail"
+  expect cutting_list(tenoned_dining + flush) == """
+    Cutting list, with shoulders and tenons
+      member       wood  length  shoulders  blank  cut    drawn  margin  limit     joint margin
+      leg-l        ash      430          -    458  40x40  45x45     96%  bending              -
+      leg-r        ash      430          -    458  40x40  45x45     96%  bending              -
+      post-l       ash      871          -    901  40x40  45x50     76%  buckling             -
+      post-r       ash      871          -    901  40x40  45x50     76%  buckling             -
+      side-rail-l  ash      411      370.4    411  20x56  25x70     88%  bending             1%
+      side-rail-r  ash      411      370.4    411  20x56  25x70     88%  bending             1%
+      front-rail   ash      440      400.0    440  18x56  25x70     99%  bending            98%
+      back-rail    ash      400      360.0    400  18x56  25x70     99%  bending            98%
+      stretcher-l  ash      441      400.3    445  18x32  22x32     92%  bending            67%
+      stretcher-r  ash      441      400.3    445  18x32  22x32     92%  bending            67%
+      crest        ash      400      360.0    400  22x60  same      95%  bending            82%
+
+      The frame weighs 4.66 kg, down from 6.51 kg.
+      It's nearest to tipping in the case pushing back.
+      The load lands 60.7 mm inside foot-br and foot-bl. Another 79 N at the top would tip it.
+    """
+}
+
+test "the margins and the weight are for the flush sizes" {
+  expect cutting_list(pushed_stool + "flush front back left right") == """
+    Cutting list, with lengths from node to node
+      member  wood  length  cut    drawn  margin  limit    joint margin
+      leg-a   ash      450  36x36  same      93%  bending             -
+      leg-b   ash      450  36x36  same      88%  bending             -
+      leg-c   ash      450  36x36  same      93%  bending             -
+      leg-d   ash      450  36x36  same      96%  bending             -
+      front   ash      400  16x52  22x60     92%  bending           47%
+      right   ash      340  16x52  22x60     95%  shear             81%
+      back    ash      400  16x52  22x60     94%  bending           68%
+      left    ash      340  16x52  22x60     95%  shear             82%
+
+      The frame weighs 2.39 kg, down from 2.87 kg.
+      It's nearest to tipping in the case sitting.
+      The load lands 114.8 mm inside foot-a and foot-b. Another 231 N at the top would tip it.
+    """
+}
+
+test "so are the shoulders and blanks, and a member needn't be on a slim line" {
+  chair = pushed_stool
+    .replace("shear=6000", "shear=6000 tenon=12 wall=6")
+    .replace("leg-a ash 36x36", "leg-a ash 36x44")
+    .replace("leg-b ash 36x36", "leg-b ash 36x44")
+    .replace("36x36", "36x52")
+    .replace("slim front", "slim leg-c leg-d\nslim front")
+  expect cutting_list(chair + "flush back front\nflush leg-a leg-b leg-c leg-d") == """
+    Cutting list, with shoulders and tenons
+      member  wood  length  shoulders  blank  cut    drawn  margin  limit    joint margin
+      leg-a   ash      450          -    472  36x44  same      95%  bending             -
+      leg-b   ash      450          -    472  36x44  same      90%  bending             -
+      leg-c   ash      450          -    472  24x44  36x52     87%  bending             -
+      leg-d   ash      450          -    472  24x44  36x52     92%  bending             -
+      front   ash      400      364.0    388  16x44  22x60     89%  bending           30%
+      right   ash      340      296.0    320  20x32  22x60     92%  bending           69%
+      back    ash      400      376.0    400  20x44  22x60     94%  bending           66%
+      left    ash      340      296.0    320  20x32  22x60     92%  bending           71%
+
+      The frame weighs 2.31 kg, down from 3.39 kg.
+      It's nearest to tipping in the case sitting.
+      The load lands 114.3 mm inside foot-a and foot-b. Another 229 N at the top would tip it.
+    """
+}
+
+test "a line that's passed over is named, and doesn't hold up the next" {
+  chair = tenoned_dining.replace("ash 22x60", "ash 22x50")
+    + "flush stretcher-r front-rail stretcher-l\nflush back-rail crest"
+  expect cutting_list(chair) == """
+    Cutting list, with shoulders and tenons
+      member       wood  length  shoulders  blank  cut    drawn  margin  limit     joint margin
+      leg-l        ash      430          -    458  40x40  45x45     96%  bending              -
+      leg-r        ash      430          -    458  40x40  45x45     96%  bending              -
+      post-l       ash      871          -    896  40x40  45x50     76%  buckling             -
+      post-r       ash      871          -    896  40x40  45x50     76%  buckling             -
+      side-rail-l  ash      411      370.4    411  20x56  25x70     88%  bending             0%
+      side-rail-r  ash      411      370.4    411  20x56  25x70     88%  bending             0%
+      front-rail   ash      440      400.0    440  18x40  25x70     99%  bending            98%
+      back-rail    ash      400      360.0    400  18x50  25x70     99%  bending            97%
+      stretcher-l  ash      441      400.3    445  18x32  22x32     92%  bending            67%
+      stretcher-r  ash      441      400.3    445  18x32  22x32     92%  bending            67%
+      crest        ash      400      360.0    400  22x50  same      94%  bending            76%
+
+      The frame weighs 4.49 kg, down from 6.45 kg.
+      Not made flush: stretcher-r front-rail stretcher-l
+      It's nearest to tipping in the case pushing back.
+      The load lands 60.5 mm inside foot-br and foot-bl. Another 78 N at the top would tip it.
+    """
+}
+
+test "if a flush line puts everything back as drawn, it's not said that nothing smaller passes" {
+  chair = pushed_stool.replace("slim", "#").replace("stock 16 20", "stock 22") + "slim back\n"
+  expect cutting_list(chair).contains("down from 2.87 kg.\n")
+  expect cutting_list(chair + "flush front back").contains("weighs 2.87 kg.\n  It's")
 }

@@ -347,6 +347,14 @@ test "such lines are as they were written, and above the margin against swaying"
   })
 }
 
+test "a flush line changes only the cutting list, and the chair still passes" with scenarios {
+  with_tool(() => {
+    outcome = run_command("", input: pushed_stool + "flush front back left right")
+    expect_line(outcome, 0, "back ash 400 16x52 22x60 94% bending 68%")
+    expect outcome.stdout.cut_text("Cutting list").0 == plain_analysis(pushed_stool)
+  })
+}
+
 test "a flush line doesn't change the report on a chair that fails as drawn" with scenarios {
   with_tool(() => {
     weak = pushed_stool.replace("moment=220", "moment=30")

@@ -116,7 +116,7 @@ fn settle(design: Design, frame: Frame, estimated: [Section]) -> Cut? {
   if solved == drawn { none } else { confirm(design, frame, solved) }
 }
 
-fn confirm(design: Design, frame: Frame, sections: [Section]) -> Cut? {
+pub fn confirm(design: Design, frame: Frame, sections: [Section]) -> Cut? {
   results = assessment.assess(design, frame, sections) catch _ { return none }
   if assessment.all_pass(results) { Cut { sections, results } } else { none }
 }
