@@ -8,12 +8,31 @@ import ./frame { Frame }
 import ./slimming { Cut }
 import ./timber { Section }
 
-// Takes each line in turn, and passes over those with which the chair couldn't be cut.
+// Passes over the lines with which the chair couldn't be cut.
 pub fn flush(design: Design, frame: Frame, take slimmed: Cut) -> Cut {
-  var cut = slimmed
+  // Two lines can each fail alone, and pass together.
+  var wanted = copy slimmed.sections
   for line in design.flush_lines {
-    trial = deepened(design, cut.sections, line) else continue
-    if trial != cut.sections and confirm(design, frame, trial) is some(deeper) { cut = deeper }
+    if deepened(design, wanted, line) is some(deeper) { wanted = deeper }
+  }
+
+  if wanted == slimmed.sections { return slimmed }
+  confirm(design, frame, wanted) else one_at_a_time(design, frame, slimmed)
+}
+
+// Takes each line in turn if it can, until none that's left can be added.
+fn one_at_a_time(design: Design, frame: Frame, take slimmed: Cut) -> Cut {
+  var cut = slimmed, next = 0, settled = 0
+  while settled < design.flush_lines.size {
+    if deepened(design, cut.sections, design.flush_lines[next]) is some(trial)
+        and trial != cut.sections
+        and confirm(design, frame, trial) is some(deeper) {
+      cut = deeper
+      settled = 0
+    }
+
+    settled += 1
+    next = (next + 1) % design.flush_lines.size
   }
 
   cut

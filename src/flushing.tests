@@ -46,7 +46,7 @@ fn pushed_by(newtons: Int) -> Text {
 
 test "a line is passed over if its deeper rail would overload a joint, and the next is taken" {
   expect rails(pushed_by(140)) == "16x44 16x20 16x32 16x20"
-  expect rails("{pushed_by(140)}flush front left; flush back right") == "16x44 16x32 16x32 16x20"
+  expect rails("{pushed_by(140)}flush front left; flush back leg-a") == "16x44 16x20 16x36 16x20"
 }
 
 // Its front rail lies flat, so that rail's depth is across the faces of leg-a and leg-b.
@@ -59,4 +59,27 @@ const flat_fronted = unloaded
 test "a line is passed over if a deeper rail wouldn't fit in its host" {
   expect cuts("{flat_fronted}flush front back") == cuts(flat_fronted)
   expect cuts("{flat_fronted.replace("slim leg-a leg-b", "")}flush front back")[4] == "22x32"
+}
+
+test "two lines that pass together are both taken, though one would fail alone" {
+  expect rails("{pushed_by(140)}flush front left") == "16x44 16x20 16x32 16x20"
+  lines = each("flush front left; flush back right", "flush back right; flush front left")
+  expect rails(pushed_by(140) + lines) == "16x44 16x32 16x32 16x44"
+}
+
+test "of two lines that only fail together, the earlier is taken" {
+  stool = "{pushed_by(70)}slim leg-a; slim leg-b; slim leg-c; slim leg-d;"
+  (one, other) = ("flush front leg-d;", "flush back left;")
+  (earlier, later) = each((one, other), (other, one))
+  expect cuts(stool + earlier) != cuts(stool)
+  expect cuts(stool + earlier + later) == cuts(stool + earlier)
+}
+
+test "a line is taken once a later one has made room for it, though a third can't be" {
+  stool = flat_fronted
+      .replace("22x60 top-b:rail top-c:rail", "22x36 top-b:rail top-c:rail deep=x")
+      .replace("left ash 22x60", "left ash 22x32")
+      .replace("leg-d ash 36x36", "leg-d ash 36x32")
+    + "slim right; flush front back; flush right left; flush leg-a leg-b leg-d"
+  expect cuts(stool).join(" ") == "22x32 22x32 36x36 36x32 22x32 22x22 22x32 22x32"
 }
