@@ -1,4 +1,7 @@
+import random
 import ./assessment
+import ./cutting
+import ./plain_joinery
 import ./reader
 import ./samples { pushed_stool, tenoned_stool }
 
@@ -82,4 +85,74 @@ test "a line is taken once a later one has made room for it, though a third can'
       .replace("leg-d ash 36x36", "leg-d ash 36x32")
     + "slim right; flush front back; flush right left; flush leg-a leg-b leg-d"
   expect cuts(stool).join(" ") == "22x32 22x32 36x36 36x32 22x32 22x22 22x32 22x32"
+}
+
+// Deals the slim lines, and the members that are on none, into three flush lines.
+fn any_lines(edit rng: random.Rng, design: Design) -> List<List<Size>> {
+  var parts = copy design.groups, lines = List.filled(3, List<Size>())
+  for i in 0..design.members.size {
+    if not parts.any(part => part.has(i)) and rng.chance(0.3) { parts.push([i]) }
+  }
+
+  for part in parts { lines[rng.below(3)].extend(part) }
+  lines.filter(line => line.size >= 2)
+}
+
+// This is the rule as README.md first gives it, with no thought for what the chair can take.
+fn plainly_flush(sections: [Section], lines: [List<Size>]) -> List<Section> {
+  List.filled_by(sections.size, i => {
+    line = lines.first_where(line => line.has(i)) else return sections[i]
+    depths = line.map(member => sections[member].depth).sorted()
+    Section { width: sections[i].width, depth: depths[depths.size - 1] }
+  })
+}
+
+fn keeps_every_rule(design: Design, frame: Frame, sections: [Section]) -> Bool {
+  for i, section in sections {
+    drawn = design.members[i].section
+    is_stock = design.stock.has(section.width) and design.stock.has(section.depth)
+    if not section.fits_in(drawn) or (section != drawn and not is_stock) { return false }
+  }
+
+  plain_joinery.fits(design, sections) and slimming.passes(design, frame, sections)
+}
+
+// The lines that the cutting list doesn't name are flush, and no other could have been too.
+fn try_any_lines(edit rng: random.Rng, take design: Design) {
+  (frame, drawn) = (Frame.new(design), design.drawn_sections())
+  if not keeps_every_rule(design, frame, drawn) { return }
+  slimmed = as_slimmed(design, frame)
+  for _ in 0..5 {
+    design.flush_lines = any_lines(edit rng, design)
+    cut = flush(design, frame, slimmed)
+    expect keeps_every_rule(design, frame, cut.sections)
+
+    (lines, text) = (copy design.flush_lines, cutting.list(design, frame, cut, was_slimmed: true))
+    taken = lines.filter(line => {
+      names = line.map(i => design.members[i].name).join(" ")
+      not text.contains("  Not made flush: {names}\n")
+    })
+
+    expect cut.sections == plainly_flush(slimmed.sections, taken)
+    for line in lines.filter(line => not taken.has(line)) {
+      for more in [taken + [line], lines] {
+        expect not keeps_every_rule(design, frame, plainly_flush(slimmed.sections, more))
+      }
+    }
+  }
+}
+
+test "on crooked chairs, a line is made flush unless that would break a rule" (seed: u32) {
+  set_time_limit(120s)
+  var rng = random.new(seed)
+  design = samples.tenoned_chair(edit rng, 1)
+  try_any_lines(edit rng, design)
+}
+
+// Their joints have so little to spare that a deeper rail often overloads one.
+test "so it is on stools whose members are each slimmed separately" (seed: u32) {
+  set_time_limit(120s)
+  var rng = random.new(seed)
+  stool = "{pushed_by(rng.between(20, 300))}slim leg-a; slim leg-b; slim leg-c; slim leg-d"
+  try_any_lines(edit rng, reader.read_design(stool.replace(";", "\n")))
 }
