@@ -25,6 +25,13 @@ pub fn list(design: Design, frame: Frame, cut: Cut, was_slimmed: Bool) -> Text {
   // It only says that no smaller size passes after a full solve has refused each that fits.
   proved require was_slimmed or slimming.nothing_smaller_passes(design, frame)
 
+  // A flush line's members have one depth, or the list says that they weren't made flush.
+  claim if succeeds {
+    every line in design.flush_lines {
+      has_one_depth(cut.sections, line) or result.contains(passed_over(design, line))
+    }
+  }
+
   claim if succeeds {
     result.contains(
       report.columns(
@@ -159,8 +166,18 @@ fn saving(design: Design, sections: [Section], was_slimmed: Bool) -> Text {
   "{weight}, down from {kilograms(design, drawn)}."
 }
 
+spec fn has_one_depth(sections: [Section], line: [Size]) -> Bool {
+  every a in line {
+    every b in line { sections.get(a)?.depth == sections.get(b)?.depth }
+  }
+}
+
 // It goes by the sizes in the list, so no line is left out, whatever kept it from being flush.
 fn not_made_flush(design: Design, sections: [Section]) -> Text {
+  claim every line in design.flush_lines {
+    has_one_depth(sections, line) or result.contains(passed_over(design, line))
+  }
+
   var text = ""
   for line in design.flush_lines {
     if line.any(i => sections[i].depth != sections[line[0]].depth) {

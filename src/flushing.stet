@@ -8,11 +8,35 @@ import ./frame { Frame }
 import ./slimming { Cut }
 import ./timber { Section }
 
+// The maker has these sizes, the chair passes and fits with them, and the results are their own.
+spec fn is_fit_to_cut(design: Design, frame: Frame, cut: Cut) -> Bool {
+  slimming.keeps_to_stock(design, cut.sections)
+    and fit.every_joint_fits(design, cut.sections)
+    and slimming.is_confirmed(design, frame, cut.sections)
+    and slimming.has_own_results(design, frame, cut)
+}
+
+// Each member keeps its width and is no shallower, and only those on a flush line change at all.
+spec fn only_deepens(design: Design, before: [Section], after: [Section]) -> Bool {
+  after.size == before.size and every i in 0..after.size {
+    after[i].width == before[i].width
+      and after[i].depth >= before[i].depth
+      and (after[i] == before[i] or any line in design.flush_lines { line.has(i) })
+  }
+}
+
 // Passes over the lines with which the chair couldn't be cut.
 pub fn flush(design: Design, frame: Frame, take slimmed: Cut) -> Cut {
+  proved require is_fit_to_cut(design, frame, slimmed)
+  claim is_fit_to_cut(design, frame, result)
+  claim only_deepens(design, slimmed.sections, result.sections)
+
   // Two lines can each fail alone, and pass together.
   var wanted = copy slimmed.sections
   for line in design.flush_lines {
+    invariant slimming.keeps_to_stock(design, wanted)
+    invariant only_deepens(design, slimmed.sections, wanted)
+
     if deepened(design, wanted, line) is some(deeper) { wanted = deeper }
   }
 
@@ -22,8 +46,16 @@ pub fn flush(design: Design, frame: Frame, take slimmed: Cut) -> Cut {
 
 // Takes each line in turn if it can, until none that's left can be added.
 fn one_at_a_time(design: Design, frame: Frame, take slimmed: Cut) -> Cut {
+  proved require is_fit_to_cut(design, frame, slimmed)
+  claim is_fit_to_cut(design, frame, result)
+  claim only_deepens(design, slimmed.sections, result.sections)
+
+  spec before = slimmed.sections
   var cut = slimmed, next = 0, settled = 0
   while settled < design.flush_lines.size {
+    invariant is_fit_to_cut(design, frame, cut)
+    invariant only_deepens(design, before, cut.sections)
+
     if deepened(design, cut.sections, design.flush_lines[next]) is some(trial)
         and trial != cut.sections
         and confirm(design, frame, trial) is some(deeper) {
@@ -41,6 +73,18 @@ fn one_at_a_time(design: Design, frame: Frame, take slimmed: Cut) -> Cut {
 // Returns the sections with the line's members at the greatest of their depths, if the maker can
 // cut each of them so. The deepest may be as it was drawn, at a depth that's not in stock.
 fn deepened(design: Design, sections: [Section], line: [Size]) -> List<Section>? {
+  proved require slimming.keeps_to_stock(design, sections)
+  claim if result is some(deeper) { slimming.keeps_to_stock(design, deeper) }
+  claim if result is some(deeper) {
+    deeper.size == sections.size and every i in 0..sections.size {
+      if line.has(i) {
+        deeper[i].width == sections[i].width and deeper[i].depth >= sections[i].depth
+      } else {
+        deeper[i] == sections[i]
+      }
+    }
+  }
+
   depth = line.map(i => sections[i].depth).max() else panic("a flush line has members")
   var deeper = copy sections
   for i in line {
