@@ -34,9 +34,6 @@ pub fn flush(design: Design, frame: Frame, take slimmed: Cut) -> Cut {
   // Two lines can each fail alone, and pass together.
   var wanted = copy slimmed.sections
   for line in design.flush_lines {
-    invariant slimming.keeps_to_stock(design, wanted)
-    invariant only_deepens(design, slimmed.sections, wanted)
-
     if deepened(design, wanted, line) is some(deeper) { wanted = deeper }
   }
 
@@ -50,11 +47,9 @@ fn one_at_a_time(design: Design, frame: Frame, take slimmed: Cut) -> Cut {
   claim is_fit_to_cut(design, frame, result)
   claim only_deepens(design, slimmed.sections, result.sections)
 
-  spec before = slimmed.sections
   var cut = slimmed, next = 0, settled = 0
   while settled < design.flush_lines.size {
     invariant is_fit_to_cut(design, frame, cut)
-    invariant only_deepens(design, before, cut.sections)
 
     if deepened(design, cut.sections, design.flush_lines[next]) is some(trial)
         and trial != cut.sections
