@@ -43,3 +43,13 @@ awk 'NR == FNR { cut[$1] = $6; next } $1 == "member" { $4 = cut[$2] } 1' \
   list tenoned.chair > redrawn.chair
 "$PROGRAM" redrawn.chair > out
 grep -qF 'No smaller stock size passes.' out
+
+# Its seat rails can all take the front one's depth. Redrawn at those sizes, it still passes.
+echo 'flush side-rail-l side-rail-r front-rail back-rail' | cat armchair.chair - > flush.chair
+"$PROGRAM" flush.chair > out
+sed -n '/^Cutting list/,/^$/p' out > list
+[ "$(awk '$5 == "28x80" { printf "%s ", $4 }' list)" = "12x61 12x61 28x61 18x61 12x33 " ]
+awk 'NR == FNR { cut[$1] = $4; next } $1 == "member" { $4 = cut[$2] } $1 != "slim"' \
+  list flush.chair > redrawn.chair
+"$PROGRAM" redrawn.chair > out
+grep -q '^PASSES' out

@@ -40,10 +40,14 @@ expect_even() {
     END { if (first < 100 || first != second) { print "uneven:", first, second; exit 1 } }'
 }
 
-# 1,100 nodes in a block, which has a wide skyline.
+# 1,100 nodes in a block, which has a wide skyline. Its rails are flush in pairs already, but its
+# posts are too shallow to join them.
 lattice 10 10 10 16 > block.chair
+seq -f 'rail%g' 2 1799 | paste -d ' ' - - | sed 's/^/flush /' >> block.chair
+echo 'flush rail0 post0_0' >> block.chair
 "$PROGRAM" block.chair > out
 expect_even n0_0_0 n9_9_0
+[ "$(grep 'Not made flush' out)" = '  Not made flush: rail0 post0_0' ]
 
 # Its 1,800 rails have 3,600 tenons, each of which is too long to be mitered in a 45 mm post.
 sed 's/^joint t.*/& tenon=23/' block.chair > tenoned.chair
