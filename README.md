@@ -56,6 +56,7 @@ use it.
 | `member NAME WOOD WxD NODE[:JOINT] ... NODE[:JOINT]` | One piece, through two or more nodes. Where members meet, all but one need a joint. No two can run straight between the same two nodes. Depth is along z in a rail and y in an upright, unless you add `deep=x`, `y` or `z`. |
 | `stock MM...` | The sizes that you can cut. Any two make a section. |
 | `slim MEMBER...` | Try smaller sizes for these, and keep them alike. Earlier lines get first choice. |
+| `flush MEMBER MEMBER...` | Once slimming is done, give these the greatest depth among them. See [Flush rails](#flush-rails). |
 | `case NAME` | Begins a load case. The chair's own weight is always added. |
 | `weight KG on PART...` | Shared equally among the nodes and members named, and spread along each member. |
 | `force X Y Z on PART...` | The same for a force in N, in the room's axes. |
@@ -121,6 +122,30 @@ drawn with nothing between its shoulders.
 **Tenons at different nodes aren't compared,** so check that nearby mortises don't run into each
 other. **Mortises aren't counted as weakening the host.** Forces and weights go by center lines.
 
+## Flush rails
+
+That example's side rails are slimmed to 20x56, and its front and back rails to 18x40, so their edges
+step at every corner. Add this line, and the 18x40 rails become 18x56:
+
+    flush side-rail-l side-rail-r front-rail back-rail
+
+Once all slimming is done, each member on the line takes the greatest depth among them, and keeps its
+width. Nothing is slimmed again. The cutting list's lengths, margins and weight are for the sizes that
+result. A member needn't be on a `slim` line.
+
+A line is passed over if that depth is more than one of its members was drawn. It's also passed over
+if the chair would then fail a case or have a joint that doesn't fit, or if it would have you cut a
+member to a depth that's not in stock. The last can happen when the deepest is as you drew it. Its
+members then stay as slimming left them, the exit code is still 0, and it's given below the frame's
+weight:
+
+    Not made flush: stretcher-r front-rail stretcher-l
+
+If several lines can't all be taken together, earlier ones get first choice.
+
+A file is refused if a `flush` line has fewer than two members, one that's already on that or an
+earlier `flush` line, or only some of a `slim` line's members.
+
 ## How far to trust it
 
 **Proved,** starting from the chair that was read from your file:
@@ -137,6 +162,9 @@ other. **Mortises aren't counted as weakening the host.** Forces and weights go 
 - Every joint fits with all of a cutting list's sizes together, by the three rules above. No joint
   with a `tenon` or a `least` is left out, and tenons at one node always get room for a miter. Finding
   each tenon's host and which way it goes is only tested.
+- All of that holds after `flush` lines too. They change no width, make nothing shallower, and leave
+  other members alone. Each line's members have one depth in the cutting list, or else it's given as
+  `Not made flush`. Which depth they get, and which lines are passed over, is only tested.
 - The list only says "No smaller stock size passes" if each section that fits in all of a `slim`
   line's members and makes at least one smaller, with the other lines as drawn, leaves a joint that
   doesn't fit or has been refused by a full solve.
@@ -161,6 +189,8 @@ aren't suggested.
 - Each tenon's host and which way it goes, that a lone tenon needs no miter, the pieces and sizes in
   the table of joints that don't fit, and the `shoulders` and `blank` lengths. Those are tested
   against cases worked by hand, and a plain version of the rules on crooked chairs.
+- That a `flush` line's members get the greatest of their depths, and that a line is only passed over,
+  or said to be, for the reasons above. That's compared with a plain version on generated chairs.
 - Finding frames that can move freely, against exact arithmetic on random pinned frames, and again
   with their nodes rounded to millimeters.
 - The SIMD factoring, against plain elimination.
@@ -178,8 +208,8 @@ aren't suggested.
 - That the quick search chooses the sizes that a full solve of every trial would. It's compared with
   that plain search, and tried on sizes that pass or fail by the last bit of a number. Its allowance
   for rounding is an estimate, so a slip there could suggest other sizes, but never ones that fail.
-- That no one `slim` line could use less wood, once some line has been slimmed. A better choice for
-  several at once may exist.
+- That no one `slim` line could use less wood, once some line has been slimmed and before any is made
+  flush. A better choice for several at once may exist.
 
 ## Speed
 
@@ -195,6 +225,9 @@ src/quick/, spends as little as it can on each:
    passes in every case (estimate.stet). Swaying is checked last, from the case that last swayed.
 4. If rounding could decide that, it gets a report's full solve. So do the final sizes. If those
    fail, or none were found, the search starts over with full solves alone.
+
+`flush` lines that change a size take one more full solve. If they can't all be taken together, they
+take one for each line that's tried.
 
 These are medians of 9 runs of a `stet build`, on one core of a shared AMD EPYC with AVX-512. It uses
 more cores if it has them, but on that machine four were no quicker. The memory is for four.
