@@ -124,8 +124,8 @@ other. **Mortises aren't counted as weakening the host.** Forces and weights go 
 
 ## Flush rails
 
-That example's side rails are slimmed to 20x56, and its front and back rails to 18x40, so their edges
-step at every corner. Add this line, and the 18x40 rails become 18x56:
+In examples/tenoned.chair, the side rails are slimmed to 20x56 and the front and back rails to 18x40,
+so their edges step at every corner. Add this line, and the 18x40 rails become 18x56:
 
     flush side-rail-l side-rail-r front-rail back-rail
 
@@ -164,7 +164,7 @@ earlier `flush` line, or only some of a `slim` line's members.
   each tenon's host and which way it goes is only tested.
 - All of that holds after `flush` lines too. They change no width, make nothing shallower, and leave
   other members alone. Each line's members have one depth in the cutting list, or else it's given as
-  `Not made flush`. Which depth they get, and which lines are passed over, is only tested.
+  `Not made flush`. Which depth they get, which lines are passed over and that wording are only tested.
 - The list only says "No smaller stock size passes" if each section that fits in all of a `slim`
   line's members and makes at least one smaller, with the other lines as drawn, leaves a joint that
   doesn't fit or has been refused by a full solve.

@@ -60,11 +60,10 @@ pub fn run(design: Design, every_case: Bool) -> Verdict {
     return Verdict { passes: false, text }
   }
 
-  slimmed = slimming.slim(design, frame)
-  was_slimmed = slimmed is not none
-  cut = flushing.flush(design, frame, slimmed
-    else Cut { sections: design.drawn_sections(), results })
-  cutting_list = cutting.list(design, frame, cut, was_slimmed)
+  slimmer = slimming.slim(design, frame)
+  was_slimmed = slimmer is not none
+  cut = slimmer else Cut { sections: design.drawn_sections(), results }
+  cutting_list = cutting.list(design, frame, flushing.flush(design, frame, cut), was_slimmed)
   text = "{analysis}{cutting_list}PASSES every case, as drawn and as cut.\n"
   prove text.contains(cutting_list)
   Verdict { passes: true, text }
