@@ -148,40 +148,44 @@ earlier `flush` line, or only some of a `slim` line's members.
 
 ## How far to trust it
 
-**Proved,** starting from the chair that was read from your file:
-- The chair as drawn passes just when its frame was found stable, no case was found to fall or sway,
-  no member or joint was found to be past its limit, and every joint fits. Every member and joint is
-  checked in every case that stands. If they all hold, the frame is checked for swaying, with your
-  safety factor.
-- Each result is for its own case, with each of that case's loads counted once, and the weight of
-  the sizes being checked.
-- Each size that's suggested has a width and a depth from your stock list, neither larger than you
-  drew, and is for a member on a `slim` line. That's the size in its row of the cutting list.
-- A cutting list is only made from sizes with which the whole chair, solved again, passes every case,
-  and its margins come from that solve.
-- Every joint fits with all of a cutting list's sizes together, by the three rules above. No joint
-  with a `tenon` or a `least` is left out, and tenons at one node always get room for a miter. Finding
-  each tenon's host and which way it goes is only tested.
-- All of that holds after `flush` lines too. They change no width, make nothing shallower, and leave
-  other members alone. Each line's members have one depth in the cutting list, or else it's given as
-  `Not made flush`. Which depth they get, which lines are passed over and that wording are only tested.
-- The list only says "No smaller stock size passes" if each section that fits in all of a `slim`
-  line's members and makes at least one smaller, with the other lines as drawn, leaves a joint that
-  doesn't fit or has been refused by a full solve.
+The proofs cover what the program does with its findings. Reading your file is only tested, and so
+is finding the stresses, the joints' loads, and whether the chair folds, tips or sways. So each rule
+below goes by what the program found.
+
+**Proved:**
+- The chair as drawn passes just when its frame is stable, every joint fits, and in no case does it
+  fall, sway or have an overloaded member or joint.
+- Every member and joint is checked in every case in which the chair stands. If they all hold, the
+  frame is checked for swaying, with your safety factor.
+- Each case is solved with its own loads, each counted once, and the weight of the sizes that are
+  being checked.
+- In the cutting list, a member is either as you drew it, or it's on a `slim` line and has a width
+  and a depth from your stock list, neither larger than you drew.
+- The whole chair passes every case with the cutting list's sizes, after any `flush` lines. The
+  list's margins come from solving it with those very sizes.
+- With those sizes, every joint that has a `tenon` or a `least` fits, by the
+  [three rules](#mortises-and-tenons), and tenons at one node have room for a miter. Finding each
+  tenon's host, and which way it goes in, is only tested.
+- A `flush` line's members have one depth in the cutting list, or else the list has a line about it.
+  Making them flush changes no width, makes nothing shallower, and leaves other members alone. Which
+  depth they get, which lines are passed over, and the words `Not made flush` are only tested.
+- The list only says "No smaller stock size passes" if, for each `slim` line with the others as
+  drawn, every smaller size leaves a joint that doesn't fit or was refused by a full solve. A smaller
+  size is one that fits inside all of that line's members, and takes wood off at least one.
 - A case's heading says `passes` just when it does, and otherwise `OVERLOADS`, `SWAYS`, `TIPS` or
   `FALLS`. It's `SWAYS`, with a negative margin, just when the case fails with no overload or fall.
-  The report ends with `PASSES` if the chair passes, and otherwise with `FAILS` and no cutting list.
-  A frame that's found unstable gets only the `UNSTABLE` sentence.
-- In the tables of worst cases and in the cutting list's rows, a margin is the worst case's, to
-  within a billionth, rounded down. It's negative just when there's an overload, and the tables of
-  worst cases then say `OVERLOADED`.
-- A file gets exit code 0 or 1 only once its whole report is printed, and 0 just when the chair
-  passes. It gets 2, and no report, if the reader or the solver refuses it.
+- The report ends with `PASSES` if the chair passes, and otherwise with `FAILS` and no cutting list.
+  An unstable frame gets only the `UNSTABLE` sentence.
+- In the tables of worst cases and in the cutting list's rows, a margin is the worst of the cases in
+  which the chair stands, to within a billionth, rounded down. It's negative just when there's an
+  overload, and the tables of worst cases then say `OVERLOADED`.
+- A file gets exit code 0 or 1 only once its whole report is printed: 0 if the chair passes, and 1 if
+  it doesn't. It gets 2, and no report, if it's refused or can't be solved.
 
-**Checked on every run,** for the chair as drawn and as cut: the floor's forces balance the case's
-loads, no foot pulls, and the forces at each node balance, all to a millionth of the loads. It's
-proved that no result gets past without these checks, and that the first two test what they say. If
-they fail for the chair as drawn, there's no report, and if they fail for smaller sizes, those
+**Checked on every run,** as drawn and as cut, in each case in which the chair stands: the floor's
+forces balance the loads, no foot pulls, and the forces at each node balance, all to a millionth of
+the loads. It's proved that these checks are never skipped, and that the first two test what they
+say. If they fail for the chair as drawn, there's no report, and if they fail for other sizes, those
 aren't suggested.
 
 **Only tested,** which is where those proofs stop:
@@ -198,8 +202,9 @@ aren't suggested.
   by hand and a separate textbook solver. That covers crooked chairs on three to seven feet that are
   pushed, twisted or leaning. It follows the same rule for the floor's grip, so it can't show that a
   real floor does.
-- Stresses, buckling, bow and joint margins, with your safety factor, against cases worked by hand.
-  Bow is also compared with the movements of a finely cut copy of the chair.
+- Stresses, buckling, bow and joint margins, against cases worked by hand. That includes applying
+  your safety factor to them, and lowering a joint's ratings when its member is slimmed. Bow is also
+  compared with the movements of a finely cut copy of the chair.
 - Finding that a frame sways, and its margin, against cases worked by hand and the textbook solver
   with each beam cut into pieces. They're held to half a percent, on crooked chairs that stand or
   lean. Which margin and case go below the frame's weight is tested by examples.
