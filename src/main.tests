@@ -1,6 +1,8 @@
 // These tests run the real main on a simulated machine.
 import server/scenarios { CommandResult, run_command }
-import ./samples { ash_stool, pushed_stool, sitting, stool, tenoned_stool, tenoned_stool_with_lows }
+import ./samples {
+  ash_stool, plain_stool, pushed_stool, sitting, stool, tenoned_stool, tenoned_stool_with_lows,
+}
 
 fn with_tool(scene: fn()) { scenarios.run(main, autostart: false, scene) }
 
@@ -137,6 +139,97 @@ test "a stool that folds on its bolts isn't saved by a corner that's 10 mm out" 
       + "member diagonal ash 20x40 A:bolt C:bolt\n"
     outcome = run_command("", input: bolted + ties + standing)
     expect outcome.exit_code == 1 and outcome.stdout.starts_with("Case standing: SWAYS")
+  })
+}
+
+const stock = "stock 16 20 24 28 32 36 44 52 60\n"
+const on_two_rails = "case sitting\nweight 56 on front\nweight 54 on back\n"
+
+test "rails aren't slimmed so far that their joints need the feet to slide" with scenarios {
+  with_tool(() => {
+    outcome =
+      run_command("", input: "{plain_stool}{stock}slim front back left right\n{on_two_rails}")
+    expect_line(outcome, 0, "front at top-a 0 276 0.0 0.0 90% sitting")
+    expect outcome.stdout.ends_with("""
+        front   ash      400  16x32  22x60     78%  bending            76%
+        right   ash      340  16x32  22x60     99%  shear              99%
+        back    ash      400  16x32  22x60     79%  bending            77%
+        left    ash      340  16x32  22x60     99%  shear              99%
+
+        The frame weighs 2.07 kg, down from 2.87 kg.
+        With its feet held, front at top-a has a margin of 11%, in the case sitting.
+        It's nearest to tipping in the case sitting.
+        The load lands 167.0 mm inside foot-a and foot-b. Another 407 N at the top would tip it.
+
+      PASSES every case, as drawn and as cut.
+
+      """)
+  })
+}
+
+test "a case that only fails with its feet held says so, standing or leaning" with scenarios {
+  with_tool(() => {
+    outcome = run_command(
+      "",
+      input: plain_stool.replace("ash 22x60", "ash 16x16") + """
+        {on_two_rails}
+        case a child
+        weight 11 on front
+        weight 9 on back
+        case a child leaning
+        lean foot-c foot-d
+        weight 22 on back
+        weight 1 on top-d
+        case leaning
+        lean foot-c foot-d
+        weight 38 on back
+        weight 1 on top-d
+        case two adults
+        weight 85 on front
+        weight 75 on back
+        """,
+    )
+    expect outcome.stdout.lines().filter(line => line.starts_with("Case ")).join("\n") == """
+      Case sitting: OVERLOADS front at top-a with its feet held, with a margin of -261%
+      Case a child: passes
+      Case a child leaning: OVERLOADS back at top-c with its feet held, with a margin of -49%
+      Case leaning: SWAYS, with a margin of -41%
+      Case two adults: OVERLOADS 2 members and 0 joints
+      """
+
+    // The tables stay on the floor that lets the legs spread.
+    expect_line(outcome, 1, "foot-a 0.0 0.0 279.0")
+    expect_line(outcome, 1, "front at top-a 0 417 0.2 0.0 24% two adults")
+    expect_line(outcome, 1, "FAILS 4 of 5 cases as drawn.")
+  })
+}
+
+test "a foot is held however lightly it's loaded, and keeps its upward force" with scenarios {
+  with_tool(() => {
+    outcome = run_command(
+      "",
+      input: plain_stool.replace("foot-a 0 0 0", "foot-a -10 -10 0") + """
+        {stock}
+        slim front back
+        slim left right
+        case a child
+        weight 20 on front left
+        case on a corner
+        weight 70 on front left
+        weight 40 on top-a
+        """,
+    )
+    expect_line(outcome, 0, "foot-c 0.0 0.0 6.9")
+    expect outcome.stdout.contains("""
+        front   ash      400  16x28  22x60     79%  bending            42%
+        right   ash      340  16x28  22x60     95%  shear              90%
+        back    ash      400  16x28  22x60     97%  shear              91%
+        left    ash      340  16x28  22x60     82%  bending            38%
+
+        The frame weighs 2.01 kg, down from 2.87 kg.
+        With its feet held, front at top-b has a margin of 4%, in the case on a corner.
+        It's nearest to tipping in the case a child.
+      """)
   })
 }
 

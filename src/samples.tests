@@ -87,8 +87,11 @@ pub const tenoned_stool_with_lows = tenoned_stool
 
 pub const sitting = "case sitting\nweight 90 on front left right\nforce 40 0 0 on top-a\n"
 
-// That stool with no tenons and a sideways push. Its front and back rails are slimmed separately.
-pub const pushed_stool = tenoned_stool.replace(" tenon=18", "") + """
+// That stool with no tenons.
+pub const plain_stool = tenoned_stool.replace(" tenon=18", "")
+
+// The same with a sideways push. Its front and back rails are slimmed separately.
+pub const pushed_stool = plain_stool + """
   stock 16 20 24 28 32 36 44 52 60
   slim front
   slim back
