@@ -1,9 +1,12 @@
 import random
 import ./assessment
 import ./cutting
+import ./mechanics { vec }
 import ./plain_joinery
 import ./reader
 import ./samples { pushed_stool, tenoned_stool }
+import ./textbook
+import ./textbook_floor
 
 fn as_slimmed(design: Design, frame: Frame) -> Cut {
   drawn = design.drawn_sections()
@@ -155,4 +158,40 @@ test "so it is on stools whose members are each slimmed separately" (seed: u32) 
   var rng = random.new(seed)
   stool = "{pushed_by(rng.between(20, 300))}slim leg-a; slim leg-b; slim leg-c; slim leg-d"
   try_any_lines(edit rng, reader.read_design(stool.replace(";", "\n")))
+}
+
+// The sizes that are tried are those that a maker could be told pass: as drawn, slimmed and flush.
+fn expect_sound_with_feet_held(edit rng: random.Rng, take design: Design) {
+  (frame, drawn) = (Frame.new(design), design.drawn_sections())
+  if not slimming.passes(design, frame, drawn) { return }
+  design.flush_lines = any_lines(edit rng, design)
+  slimmed = as_slimmed(design, frame)
+  for sections in [drawn, slimmed.sections, flush(design, frame, slimmed).sections] {
+    var chair = copy design
+    for i, section in sections { chair.members[i].section = section }
+    for case in chair.cases {
+      floor = (textbook_floor.answer(chair, case) else panic("it stands")).floor
+      held = textbook_floor.held_end_forces(chair, case, floor)
+      expect textbook.usage_at_ends(chair, held) < 1.00001
+    }
+  }
+}
+
+test "no crooked chair passes that the textbook overloads with its feet held" (seed: u32) {
+  set_time_limit(120s)
+  var rng = random.new(seed)
+  design = samples.any_chair(edit rng, 1, most_legs: 4)
+  expect_sound_with_feet_held(edit rng, design)
+}
+
+test "nor does a stool with splayed legs, standing or leaning" (seed: u32) {
+  set_time_limit(120s)
+  var rng = random.new(seed)
+  stool = "{pushed_by(rng.below(100))}{if rng.chance(0.3) { "lean foot-c foot-d" } else { "" }}"
+  var design = reader.read_design(stool.replace(";", "\n"))
+  for edit node in design.nodes {
+    if node.is_foot() { node.at += vec(rng.normal(), rng.normal(), 0.0) * 20.0 }
+  }
+
+  expect_sound_with_feet_held(edit rng, design)
 }

@@ -192,6 +192,42 @@ pub fn end_forces(design: Design) -> Rows {
   Solved.new(design, design.cases[0], held, []).end_forces([])
 }
 
+// Returns the most that the end forces use of any joint, or of the wood at the end of any span. That
+// leaves out buckling, shear in the wood, bow and the middle of a span.
+pub fn usage_at_ends(design: Design, end_forces: Rows) -> F64 {
+  var worst = 0.0, span = 0
+  for member in design.members {
+    (b, h) = (F64(member.section.width), F64(member.section.depth))
+    for i in 1..member.nodes.size {
+      for (is_end, joint, at, sign) in [
+        (i == 1, member.start_joint, 0, -1.0),
+        (i == member.nodes.size - 1, member.end_joint, 6, 1.0),
+      ] {
+        end = end_forces[span][at..at + 6].map(force => force.abs())
+        bending = 6.0 * (end[4] / h + end[5] / b) / member.wood.bending
+        worst = max(worst, (end[0] / member.wood.crushing + bending) / (b * h))
+        if is_end and joint is some(kind) {
+          is_pulled = kind.moment is none or sign * end_forces[span][at] > 0.0
+          worst = max(worst, joint_usage(kind, b, h, end, is_pulled))
+        }
+      }
+
+      span += 1
+    }
+  }
+
+  design.safety * worst
+}
+
+fn joint_usage(joint: Joint, b: F64, h: F64, end: [F64], is_pulled: Bool) -> F64 {
+  wide = min(b / F64(joint.rated_for.width), 1.0)
+  deep = min(h / F64(joint.rated_for.depth), 1.0)
+  (if is_pulled { end[0] / (joint.pull * wide * deep) } else { 0.0 })
+    + end[1].hypot(end[2]) / (joint.shear * wide * deep)
+    + end[4] / ((joint.moment else F64.infinity()) * wide * deep * deep)
+    + end[3].hypot(end[5]) / (joint.twist * wide * deep * min(wide, deep))
+}
+
 // Clears the columns in turn, and returns how many of their pivots are negative.
 fn negative_pivots(edit rows: Rows, columns: [Int]) -> Int {
   var count = 0

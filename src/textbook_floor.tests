@@ -207,3 +207,23 @@ pub fn sways(design: Design, case: Case, multiple: F64) -> Bool {
   // A lean can topple under any load at all, which doesn't count.
   textbook.buckles(design, end_forces, held, multiple, excused: Int(case.lean is not none))
 }
+
+// Returns the end forces in a chair that stands, once the feet that carry weight are nailed to the
+// floor. They can still rise or sink, so each keeps its upward force.
+pub fn held_end_forces(drawn: Design, case: Case, floor: [Vec]) -> Rows {
+  feet = List<Size>.filled_by(floor.size, i => i).filter(i => drawn.nodes[i].at.z == 0.0)
+  var design = copy drawn
+  if case.lean is some((a, b)) {
+    design = (leaning(drawn, case, a, b, feet) else panic("it stands")).0
+  }
+
+  least = 1e-6 * floor.sum(force => force.z)
+  nailed = feet.filter(foot => floor[foot].z > least)
+
+  // The holds against sinking, rocking and spinning on a lone foot carry nothing.
+  var held = nailed.flat_map(foot => [6 * foot, 6 * foot + 1]) + [2, 3, 4]
+  if nailed.size == 1 { held.push(5) }
+  freedoms = feet.flat_map(foot => [6 * foot, 6 * foot + 1, 6 * foot + 2])
+  pushes = feet.flat_map(foot => [floor[foot].x, floor[foot].y, floor[foot].z])
+  Solved.new(design, case, held, freedoms).end_forces(pushes)
+}
