@@ -52,6 +52,11 @@ fn half_outline(feet: [Foot], order: [Size]) -> List<Size> {
   chain
 }
 
+// Returns a foot's position in `feet`.
+pub fn Footprint.place_of(self, node: Size) -> Size {
+  @feet.find_where(foot => foot.node == node) else panic("the node is a foot")
+}
+
 // An edge of the outline, by its two nodes, and how far inside it a point is.
 pub data Edge { from: Size, to: Size, inside: F64 }
 

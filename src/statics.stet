@@ -6,6 +6,7 @@ import ./balance
 import ./beam { Forces, Stiffness }
 import ./design { Case, Design }
 import ./frame { Elastic, Frame }
+import ./holding
 import ./lanes { lane_count }
 import ./loading { Loading, PointLoad }
 import ./mechanics { Movement, Unsolvable, Vec, Wrench, up, vec }
@@ -20,6 +21,7 @@ pub type Solution {
   pub readonly movements: List<Movement>,  // One for each node.
   pub readonly forces: List<Forces>,       // One for each span.
   loads: List<PointLoad>,
+  loading: Loading,
   frame_size: F64,
 }
   // No case is reported with support forces that don't balance its loads.
@@ -54,6 +56,8 @@ spec fn carries(
   solution: Solution,
 ) -> Bool {
   identical(solution.stance, case.stance)
+    and identical(solution.loads, case.loads)
+    and identical(solution.loading, case.loading)
     and balance.is_balanced(case.loads, solution.supports, frame.size)
     and solution.supports.size == case.stance.feet.size
     and (every i, foot in case.stance.feet {
@@ -171,9 +175,7 @@ pub fn Solver.solve(self, cases: [Case]) -> List<Response> {
   for i, each in placed {
     :stands(case) = each else continue
     floor_forces[i] = supports.floor_forces(case.stance, compliance, under_loads[i])
-    for k, foot in case.stance.feet {
-      wrenches[i][foot.node].force += case.stance.tilt.force_on_chair(floor_forces[i][k])
-    }
+    add_floor(edit wrenches[i], case.stance, floor_forces[i])
   }
 
   movements = elastic.movements(wrenches)
@@ -183,6 +185,49 @@ pub fn Solver.solve(self, cases: [Case]) -> List<Response> {
       checked_solution(design, frame, sections, case, floor_forces[i], movements[i])
     )
   })
+}
+
+fn Solution.case(self) -> Standing {
+  Standing { stance: @stance, loads: @loads, loading: @loading }
+}
+
+// Whether `held` balances the same loads as `sliding`, with the same upward force on each foot.
+pub spec fn keeps_loads(
+  design: Design,
+  frame: Frame,
+  sections: [Section],
+  sliding: Solution,
+  held: Solution,
+) -> Bool {
+  carries(design, frame, sections, sliding.case(), held) and every i, support in held.supports {
+    sliding.supports.get(i) is some(before) and identical(support.force.z, before.force.z)
+  }
+}
+
+// Solves a case again, with these of its feet kept from sliding.
+pub fn Solver.hold(self, sliding: Solution, nodes: [Size]) -> Solution {
+  claim if succeeds { keeps_loads(@design, @frame, @sections, sliding, result) }
+
+  Solver { design, frame, sections, stiffnesses, elastic, compliance } = self
+  (case, footprint) = (sliding.case(), frame.footprint)
+  shifts = footprint.feet.map(foot => sliding.movements[foot.node].shift)
+  held = nodes.map(node => footprint.place_of(node))
+  grips = holding.grips(footprint.feet, held, compliance, shifts)
+  floor_forces = List.filled_by(case.stance.feet.size, i => {
+    force = sliding.supports[i].force
+    grip = grips[footprint.place_of(case.stance.feet[i].node)]
+    vec(force.x + grip.x, force.y + grip.y, force.z)
+  })
+
+  var wrenches = node_wrenches(frame, stiffnesses, case.loading)
+  add_floor(edit wrenches, case.stance, floor_forces)
+  checked_solution(design, frame, sections, case, floor_forces, elastic.movements([wrenches])[0])
+}
+
+fn add_floor(edit wrenches: [Wrench], stance: Stance, floor_forces: [Vec]) {
+  for k, foot in stance.feet {
+    wrenches[foot.node].force += stance.tilt.force_on_chair(floor_forces[k])
+  }
 }
 
 // A span's load reaches its nodes as the opposite of what would hold its ends still.
@@ -240,5 +285,5 @@ fn checked_solution(
 
   if not rests(frame, case, supports, forces) { fail Unsolvable {} }
   if not balance.holds_up(loads, supports, frame.size) { fail Unsolvable {} }
-  Solution { stance, supports, movements, forces, loads, frame_size: frame.size }
+  Solution { stance, supports, movements, forces, loads, loading, frame_size: frame.size }
 }

@@ -1,4 +1,5 @@
 import random
+import ./assessment
 import ./reader
 import ./samples { dining, stool, stool_with }
 import ./textbook
@@ -226,6 +227,60 @@ test "under weights alone, the feet that carry load stay level with each other" 
   if solution.supports.all(support => support.force.z > 0.0) {
     expect (heights[0] + heights[2]).is_near(heights[1] + heights[3], 1e-8)
   }
+}
+
+// Returns the case solved again, with the feet that carry weight held.
+fn held_solution(design: Design, sliding: Solution) -> Solution {
+  (frame, sections) = (Frame.new(design), design.drawn_sections())
+  feet = assessment.thrusts_of(design, sections, sliding).feet
+  Solver.new(design, frame, sections).hold(sliding, feet)
+}
+
+test "held feet are pushed inward as a portal frame's are, by hand" {
+  design = stool_with("force 0 0 -2000 on front back")
+  held = held_solution(design, solution_of(design))
+
+  // A rail's ends turn by WL²/24EI. Against that, a unit push bends and shears both legs, and bends
+  // and shortens the rail.
+  (leg, rail) = (12_000.0 * 67_500.0, 1.28e9)
+  spread = 2.0 * 500.0 * 1000.0 * 1.6e5 / (24.0 * rail)
+  give = 2.0 * (1.25e8 / (3.0 * leg) + 500.0 / 675_000.0) + 2.5e5 * 400.0 / rail + 400.0 / 9.6e6
+  expect is_near(held.supports[0].force, vec(spread / give, 0.0, 500.0))
+  expect is_near(held.supports[2].force, vec(-spread / give, 0.0, 500.0))
+}
+
+fn expect_textbook_hold(design: Design) {
+  for i, response in responses(design) {
+    :stands(sliding) = response else continue
+    var floor = List.filled(design.nodes.size, mechanics.zero)
+    for k, foot in sliding.stance.feet { floor[foot.node] = sliding.supports[k].force }
+    expect_end_forces(
+      held_solution(design, sliding),
+      textbook_floor.held_end_forces(design, design.cases[i], floor),
+      within: 1e-7 * sliding.stance.resultant.force.length(),
+    )
+  }
+}
+
+test "with its feet held, a crooked chair has the textbook's forces, standing or leaning" (
+  seed: u32,
+) {
+  set_time_limit(120s)
+  expect_textbook_hold(if seed % 2 == 0 { crooked(seed) } else { awkward(seed) })
+}
+
+test "so has a stool with a lifted foot, or on two opposite feet, or on one in the middle" {
+  post = "node e 200 200 0; node E 200 200 500; member post air 30x30 e E;"
+    + "member across air 20x40 A:glue E:glue; member over air 20x40 E:glue C:glue;"
+  (loads, count) = each(
+    ("force 0 0 -1000 on right back; force 0 0 100 on A", 3),
+    ("force 0 0 -1000 on A C; force 0 0 100 on B D", 2),
+    ("{post}force 0 0 -1000 on E; force 0 0 100 on A B C D", 1),
+  )
+
+  design = stool_with(loads)
+  expect solution_of(design).supports.count(support => support.force.z > 1e-3) == count
+  expect_textbook_hold(design)
 }
 
 test "forces that don't balance at a node are refused" {

@@ -22,7 +22,7 @@ pub data Compliance {
   by_axis: List<List<Vec>>,
 }
 
-fn Compliance.shift(self, foot: Size, pushed: Size, force: Vec) -> Vec {
+pub fn Compliance.shift(self, foot: Size, pushed: Size, force: Vec) -> Vec {
   units = @by_axis[3 * pushed..3 * pushed + 3]
   units[0][foot] * force.x + units[1][foot] * force.y + units[2][foot] * force.z
 }
