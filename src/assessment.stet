@@ -10,13 +10,16 @@ import ./strength { JointCheck, MemberCheck }
 import ./sway { Thrusts }
 import ./timber { Section }
 
+pub data Strengths { members: List<MemberCheck> = [], joints: List<JointCheck> = [] }
+
 pub data Checks {
   stance: Stance,
   supports: List<PointLoad>,
   members: List<MemberCheck>,
   joints: List<JointCheck>,
   thrusts: Thrusts,
-  sways: Bool,  // That's only looked for if nothing is overloaded.
+  sways: Bool,      // That's only looked for if nothing is overloaded.
+  held: Strengths,  // With its feet held. It's empty if the case has failed without that.
 }
 
 pub type CaseResult = stands(Checks) | falls(Fall)
@@ -55,8 +58,29 @@ spec fn is_judged(
   }
 }
 
-// Every member is checked at its own section, and so are the joints. If they all hold, so is the
-// whole frame, under the safety factor times its loads.
+// Every member is checked at its own section, and so are the joints.
+spec fn checks_each(
+  design: Design,
+  frame: Frame,
+  sections: [Section],
+  solution: Solution,
+  members: [MemberCheck],
+  joints: [JointCheck],
+) -> Bool {
+  members.size == design.members.size
+    and sections.size >= design.members.size
+    and (every i, check in members {
+      if strength.check_member(design, frame, solution, i, sections[i]) returns own {
+        identical(check, own)
+      }
+    })
+    and (if strength.check_joints(design, frame, solution, sections) returns own {
+      identical(joints, own)
+    })
+}
+
+// If they all hold, the whole frame is checked, under the safety factor times its loads. If that
+// doesn't sway, they're all checked again with its feet held.
 spec fn checks_all(
   design: Design,
   frame: Frame,
@@ -66,21 +90,18 @@ spec fn checks_all(
 ) -> Bool {
   identical(checks.stance, solution.stance)
     and identical(checks.supports, solution.supports)
-    and checks.members.size == design.members.size
-    and sections.size >= design.members.size
-    and (every i, check in checks.members {
-      if strength.check_member(design, frame, solution, i, sections[i]) returns own {
-        identical(check, own)
-      }
-    })
-    and (if strength.check_joints(design, frame, solution, sections) returns joints {
-      identical(checks.joints, joints)
-    })
+    and checks_each(design, frame, sections, solution, checks.members, checks.joints)
     and (if thrusts_of(design, sections, solution) returns thrusts {
       identical(checks.thrusts, thrusts)
     })
     and (if checks.thrusts.buckle(frame, design.safety) returns buckles {
       checks.sways == (buckles and holds(checks))
+    })
+    and (if holds(checks) and not checks.sways {
+      any held: Solution {
+        statics.keeps_loads(design, frame, sections, solution, held)
+          and checks_each(design, frame, sections, held, checks.held.members, checks.held.joints)
+      }
     })
 }
 
@@ -178,21 +199,56 @@ fn results_of(solver: Solver, cases: [Case]) -> List<CaseResult>? {
     }
   }
 
-  Solver { design, frame, sections, .. } = solver
-  (solver.solve(cases).map(response => judged(design, frame, sections, response))) catch _ { none }
+  (solver.solve(cases).map(response => judged(solver, response))) catch _ { none }
 }
 
-fn judged(design: Design, frame: Frame, sections: [Section], response: Response) -> CaseResult {
-  claim if succeeds { is_judged(design, frame, sections, response, result) }
+fn judged(solver: Solver, response: Response) -> CaseResult {
+  claim if succeeds {
+    is_judged(solver.design, solver.frame, solver.sections, response, result)
+  }
 
   match response {
     :falls(fall) => :falls(fall)
-    :stands(solution) => :stands(checks_of(design, frame, sections, solution))
+    :stands(solution) => :stands(checks_of(solver, solution))
   }
 }
 
-fn checks_of(design: Design, frame: Frame, sections: [Section], solution: Solution) -> Checks {
-  claim if succeeds { checks_all(design, frame, sections, solution, result) }
+fn checks_of(solver: Solver, solution: Solution) -> Checks {
+  claim if succeeds {
+    checks_all(solver.design, solver.frame, solver.sections, solution, result)
+  }
+
+  Solver { design, frame, sections, .. } = solver
+  Strengths { members, joints } = strengths_of(design, frame, sections, solution)
+  thrusts = thrusts_of(design, sections, solution)
+  is_strong = not any_overloaded(members, joints)
+  sways = is_strong and thrusts.buckle(frame, design.safety)
+  held = if is_strong and not sways {
+    strengths_of(design, frame, sections, solver.hold(solution, thrusts.feet))
+  } else {
+    Strengths {}
+  }
+
+  Checks {
+    stance: solution.stance,
+    supports: solution.supports,
+    members,
+    joints,
+    thrusts,
+    sways,
+    held,
+  }
+}
+
+fn strengths_of(
+  design: Design,
+  frame: Frame,
+  sections: [Section],
+  solution: Solution,
+) -> Strengths {
+  claim if succeeds {
+    checks_each(design, frame, sections, solution, result.members, result.joints)
+  }
 
   members = List.filled_by(design.members.size, index => {
     strength.check_member(design, frame, solution, index, sections[index])
@@ -203,9 +259,7 @@ fn checks_of(design: Design, frame: Frame, sections: [Section], solution: Soluti
     fail Unsolvable {}
   }
 
-  thrusts = thrusts_of(design, sections, solution)
-  sways = not any_overloaded(members, joints) and thrusts.buckle(frame, design.safety)
-  Checks { stance: solution.stance, supports: solution.supports, members, joints, thrusts, sways }
+  Strengths { members, joints }
 }
 
 pub fn thrusts_of(design: Design, sections: [Section], solution: Solution) -> Thrusts {
@@ -223,24 +277,33 @@ fn any_overloaded(members: [MemberCheck], joints: [JointCheck]) -> Bool {
     or joints.any(joint => is_overloaded(joint.usage))
 }
 
+pub fn Strengths.are_exceeded(self) -> Bool { any_overloaded(@members, @joints) }
+
 pub fn CaseResult.passes(self) -> Bool {
   :stands(checks) = self else return false
-  not any_overloaded(checks.members, checks.joints) and not checks.sways
+  not any_overloaded(checks.members, checks.joints)
+    and not checks.sways
+    and not checks.held.are_exceeded()
 }
 
 pub fn all_pass(results: [CaseResult]) -> Bool {
-  // A chair passes just when it stays up in every case, nothing in it is past its limit, and it
-  // doesn't sway.
+  // A chair passes just when it stays up in every case, it doesn't sway, and nothing in it is past
+  // its limit, whether its feet slide or are held.
   claim result == every case in results { is_sound(case) }
 
   results.all(case => case.passes())
 }
 
 pub spec fn is_sound(case: CaseResult) -> Bool {
-  case is :stands(checks) and holds(checks) and not checks.sways
+  case is :stands(checks)
+    and holds(checks)
+    and not checks.sways
+    and are_within(checks.held.members, checks.held.joints)
 }
 
-pub spec fn holds(checks: Checks) -> Bool {
-  (every member in checks.members { member.usage <= 1.0 })
-    and (every joint in checks.joints { joint.usage <= 1.0 })
+pub spec fn holds(checks: Checks) -> Bool { are_within(checks.members, checks.joints) }
+
+spec fn are_within(members: [MemberCheck], joints: [JointCheck]) -> Bool {
+  (every member in members { member.usage <= 1.0 })
+    and (every joint in joints { joint.usage <= 1.0 })
 }

@@ -5,7 +5,7 @@ import ./design { Design }
 import ./fit
 import ./frame { Frame }
 import ./mechanics { negligible_length }
-import ./report { Envelope, fixed, margin }
+import ./report { Envelope, Part, fixed, margin }
 import ./sawing { Lengths }
 import ./slimming { Cut }
 import ./timber { Section }
@@ -56,6 +56,7 @@ pub fn list(design: Design, frame: Frame, cut: Cut, was_slimmed: Bool) -> Text {
     text.add("  Its margin against swaying is {percent}%, in the case {design.cases[case].name}.\n")
   }
 
+  text.add(with_feet_held(design, cases, least_margin(worst)))
   text.add("  {nearest_to_tipping(design, cases)}\n\n")
   text
 }
@@ -217,6 +218,17 @@ fn nearest_to_swaying(design: Design, frame: Frame, cases: [Checks], above: Int)
   }
 
   worst
+}
+
+// Gives the worst margin with the feet held, in the first case that has it, if it's less than
+// `above`.
+fn with_feet_held(design: Design, cases: [Checks], above: Int) -> Text {
+  parts = cases.map(case => report.weakest(design, case.held))
+  case = parts.find_min_by(part => report.percent_spare(part.usage))
+    else panic("there's at least one case")
+  Part { name, usage } = parts[case]
+  if report.percent_spare(usage) >= F64(above) { return "" }
+  "  With its feet held, {name} has a margin of {margin(usage)}, in the case {design.cases[case].name}.\n"
 }
 
 fn nearest_to_tipping(design: Design, cases: [Checks]) -> Text {

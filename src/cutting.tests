@@ -183,6 +183,7 @@ test "legs can go up into bearers, which run on past the slats that lie flat at 
       slat-b    ash      500      468.0    508  50x18  80x28     98%  bending           88%
 
       The frame weighs 2.57 kg, down from 4.17 kg.
+      With its feet held, slat-f at end-fl has a margin of 62%, in the case sitting.
       It's nearest to tipping in the case sitting.
       The load lands 137.5 mm inside foot-fl and foot-fr. Another 264 N at the top would tip it.
     """
@@ -219,14 +220,15 @@ test "the margins and the weight are for the flush sizes" {
       leg-b   ash      450  36x36  same      88%  bending             -
       leg-c   ash      450  36x36  same      93%  bending             -
       leg-d   ash      450  36x36  same      96%  bending             -
-      front   ash      400  16x52  22x60     92%  bending           47%
-      right   ash      340  16x52  22x60     95%  shear             81%
-      back    ash      400  16x52  22x60     94%  bending           68%
-      left    ash      340  16x52  22x60     95%  shear             82%
+      front   ash      400  16x44  22x60     89%  bending           30%
+      right   ash      340  16x44  22x60     93%  shear             76%
+      back    ash      400  16x44  22x60     92%  bending           58%
+      left    ash      340  16x44  22x60     94%  shear             78%
 
-      The frame weighs 2.39 kg, down from 2.87 kg.
+      The frame weighs 2.26 kg, down from 2.87 kg.
+      With its feet held, front at top-b has a margin of 28%, in the case sitting.
       It's nearest to tipping in the case sitting.
-      The load lands 114.8 mm inside foot-a and foot-b. Another 231 N at the top would tip it.
+      The load lands 114.7 mm inside foot-a and foot-b. Another 230 N at the top would tip it.
     """
 }
 
@@ -244,14 +246,15 @@ test "so are the shoulders and blanks, and a member needn't be on a slim line" {
       leg-b   ash      450          -    472  36x44  same      90%  bending             -
       leg-c   ash      450          -    472  24x44  36x52     87%  bending             -
       leg-d   ash      450          -    472  24x44  36x52     92%  bending             -
-      front   ash      400      364.0    388  16x44  22x60     89%  bending           30%
-      right   ash      340      296.0    320  20x32  22x60     92%  bending           69%
-      back    ash      400      376.0    400  20x44  22x60     94%  bending           66%
-      left    ash      340      296.0    320  20x32  22x60     92%  bending           71%
+      front   ash      400      364.0    388  16x44  22x60     89%  bending           29%
+      right   ash      340      296.0    320  16x28  22x60     88%  bending           51%
+      back    ash      400      376.0    400  16x44  22x60     92%  bending           58%
+      left    ash      340      296.0    320  16x28  22x60     86%  bending           54%
 
-      The frame weighs 2.31 kg, down from 3.39 kg.
+      The frame weighs 2.17 kg, down from 3.39 kg.
+      With its feet held, right at top-b has a margin of 12%, in the case sitting.
       It's nearest to tipping in the case sitting.
-      The load lands 114.3 mm inside foot-a and foot-b. Another 229 N at the top would tip it.
+      The load lands 114.1 mm inside foot-a and foot-b. Another 229 N at the top would tip it.
     """
 }
 
@@ -284,4 +287,37 @@ test "if a flush line puts everything back as drawn, it's not said that nothing 
   chair = pushed_stool.replace("slim", "#").replace("stock 16 20", "stock 22") + "slim back\n"
   expect cutting_list(chair).contains("down from 2.87 kg.\n")
   expect cutting_list(chair + "flush front back").contains("weighs 2.87 kg.\n  It's")
+}
+
+// Returns what's said below the weight, but for tipping.
+fn remarks(chair: Str) -> List<Text> {
+  lines = cutting_list(chair.replace(";", "\n")).cut_text("It's nearest").0.lines()
+  weight = lines.find_where(line => line.contains("weighs")) else panic("the weight is given")
+  lines[weight + 1..lines.size - 1].map(line => "{line.trim()}")
+}
+
+test "the worst margin with the feet held goes to the first case and joint that have it as printed" {
+  cases = "case 0; force 0 0 -900 on front back; case 1; force 0 0 -2000 on front back;"
+    + "force 0 0 -1 on back; case 2; force 0 0 -2002 on front back"
+  expect remarks(stool.replace("moment=200", "moment=40") + cases)
+    == ["With its feet held, front at A has a margin of 8%, in the case 1."]
+}
+
+test "a member comes before a joint that has the same margin as printed" {
+  // By hand, 78.2% of each leg is used, and 78.7% or 79.4% of each loaded joint.
+  pine = "wood pine elasticity=12000 rigidity=900 bending=10 crushing=50 shear=13 density=1e-9;"
+  (moment, worst) =
+    each((48.6, "leg-a has a margin of 21%"), (48.0, "front at A has a margin of 20%"))
+  weak = stool.replace("air 30x30", "pine 30x30").replace("moment=200", "moment={moment}")
+  expect remarks("{pine}{weak}case a; force 0 0 -2000 on front back")
+    == ["With its feet held, {worst}, in the case a."]
+}
+
+test "it comes last, and is only compared with the list's rows" {
+  loads = "case a; force 0 0 -1380 on A B C D; case b; force 0 0 -100 on front back"
+  expect remarks("{stool.replace("air 20x40", "air 8x16")}{loads}; flush leg-a front") == [
+    "Not made flush: leg-a front",
+    "Its margin against swaying is 20%, in the case a.",
+    "With its feet held, front at A has a margin of 68%, in the case b.",
+  ]
 }

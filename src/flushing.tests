@@ -51,8 +51,8 @@ fn pushed_by(newtons: Int) -> Text {
 }
 
 test "a line is passed over if its deeper rail would overload a joint, and the next is taken" {
-  expect rails(pushed_by(140)) == "16x44 16x20 16x32 16x20"
-  expect rails("{pushed_by(140)}flush front left; flush back leg-a") == "16x44 16x20 16x36 16x20"
+  expect rails(pushed_by(170)) == "16x44 16x28 20x32 20x32"
+  expect rails("{pushed_by(170)}flush right back; flush left leg-a") == "16x44 16x28 20x32 20x36"
 }
 
 // Its front rail lies flat, so that rail's depth is across the faces of leg-a and leg-b.
@@ -68,14 +68,14 @@ test "a line is passed over if a deeper rail wouldn't fit in its host" {
 }
 
 test "two lines that pass together are both taken, though one would fail alone" {
-  expect rails("{pushed_by(140)}flush front left") == "16x44 16x20 16x32 16x20"
+  expect rails("{pushed_by(170)}flush back right") == "16x44 16x28 20x32 20x32"
   lines = each("flush front left; flush back right", "flush back right; flush front left")
-  expect rails(pushed_by(140) + lines) == "16x44 16x32 16x32 16x44"
+  expect rails(pushed_by(170) + lines) == "16x44 16x32 20x32 20x44"
 }
 
 test "of two lines that only fail together, the earlier is taken" {
-  stool = "{pushed_by(70)}slim leg-a; slim leg-b; slim leg-c; slim leg-d;"
-  (one, other) = ("flush front leg-d;", "flush back left;")
+  stool = "{pushed_by(110)}slim leg-a; slim leg-b; slim leg-c; slim leg-d;"
+  (one, other) = ("flush front leg-d;", "flush back leg-a;")
   (earlier, later) = each((one, other), (other, one))
   expect cuts(stool + earlier) != cuts(stool)
   expect cuts(stool + earlier + later) == cuts(stool + earlier)

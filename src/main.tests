@@ -378,6 +378,7 @@ test "the cutting list gives the lengths to saw, for the sizes as cut" with scen
         left    ash      340      316.0    340  20x45  32x70     95%  shear              85%
 
         The frame weighs 1.59 kg, down from 4.15 kg.
+        With its feet held, front at top-b has a margin of 71%, in the case sitting.
         It's nearest to tipping in the case sitting.
         The load lands 114.3 mm inside foot-a and foot-b. Another 228 N at the top would tip it.
 
@@ -443,7 +444,7 @@ test "such lines are as they were written, and above the margin against swaying"
 test "a flush line changes only the cutting list, and the chair still passes" with scenarios {
   with_tool(() => {
     outcome = run_command("", input: pushed_stool + "flush front back left right")
-    expect_line(outcome, 0, "back ash 400 16x52 22x60 94% bending 68%")
+    expect_line(outcome, 0, "back ash 400 16x44 22x60 92% bending 58%")
     expect outcome.stdout.cut_text("Cutting list").0 == plain_analysis(pushed_stool)
   })
 }

@@ -1,6 +1,6 @@
 // Words the results for the maker, in newtons, newton-meters, MPa and millimeters.
 import unicode { Align }
-import ./assessment { CaseResult, Checks, holds, is_overloaded, is_sound }
+import ./assessment { CaseResult, Checks, Strengths, holds, is_overloaded, is_sound }
 import ./design { Design }
 import ./fit { Misfit }
 import ./frame { Frame }
@@ -197,7 +197,7 @@ fn verdict_on(design: Design, frame: Frame, outcome: CaseResult) -> Text {
     match outcome {
       :stands(checks) => if is_sound(outcome) {
         result == "passes"
-      } else if holds(checks) {
+      } else if holds(checks) and checks.sways {
         checks.thrusts.margin(frame, design.safety, above: 0) returns percent
           and result == "SWAYS, with a margin of {percent}%"
       } else {
@@ -221,9 +221,28 @@ fn standing_text(design: Design, frame: Frame, checks: Checks) -> Text {
     "OVERLOADS {members.with_noun("member", "members")} and {joints.with_noun("joint", "joints")}"
   } else if checks.sways {
     "SWAYS, with a margin of {checks.thrusts.margin(frame, design.safety, above: 0)}%"
+  } else if checks.held.are_exceeded() {
+    part = weakest(design, checks.held)
+    "OVERLOADS {part.name} with its feet held, with a margin of {margin(part.usage)}"
   } else {
     "passes"
   }
+}
+
+// A member or a joint.
+pub data Part { name: Text, usage: F64 }
+
+// Returns the first of those whose margin is lowest as it's printed, with members before joints.
+pub fn weakest(design: Design, strengths: Strengths) -> Part {
+  Strengths { members, joints } = strengths
+  usages = members.map(member => member.usage) + joints.map(joint => joint.usage)
+  at = usages.find_min_by(usage => percent_spare(usage)) else panic("there are members")
+  if at < members.size {
+    return Part { name: design.members[at].name, usage: usages[at] }
+  }
+
+  joint = joints[at - members.size]
+  Part { name: joint_name(design, joint.member, joint.node), usage: usages[at] }
 }
 
 fn names(design: Design, nodes: [Size]) -> Text {

@@ -18,7 +18,7 @@ pub data Thrusts {
 }
 
 // A foot with less than this part of the weight has none, as far as the floor's forces can tell.
-const no_weight = 1e-6
+pub const no_weight = 1e-6
 
 // `weights` has each foot's node, and the floor's upward force on it.
 pub fn Thrusts.of(

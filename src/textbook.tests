@@ -192,8 +192,8 @@ pub fn end_forces(design: Design) -> Rows {
   Solved.new(design, design.cases[0], held, []).end_forces([])
 }
 
-// Returns the most that the end forces use of any joint, or of the wood at the end of any span. That
-// leaves out buckling, shear in the wood, bow and the middle of a span.
+// Returns the most that the end forces use of any joint, or of the wood at the end of any span.
+// That leaves out buckling, shear in the wood, bow and the middle of a span.
 pub fn usage_at_ends(design: Design, end_forces: Rows) -> F64 {
   var worst = 0.0, span = 0
   for member in design.members {

@@ -7,30 +7,30 @@ awk -v cases=40 -f "$(dirname "$0")/armchair.awk" > armchair.chair
 
 sed -n '/^Cutting list/,/^$/p' out | awk '$2 == "ash" { print $1, $4 }' | uniq -f 1 > cuts
 diff cuts - <<END
-leg-l 35x44
-post-l 39x24
+leg-l 40x31
+post-l 28x28
 side-rail-l 12x33
 low-stretcher-l 8x32
 high-stretcher-l 25x32
-arm-l 33x24
-front-rail 28x61
-back-rail 18x59
+arm-l 18x32
+front-rail 28x62
+back-rail 20x53
 front-stretcher 8x8
 back-stretcher 25x32
-waist-rail 28x45
-crest 12x33
+waist-rail 28x41
+crest 11x29
 slat1 8x26
-splat1 10x11
+splat1 9x12
 END
 
-[ "$(cksum < out)" = "710760669 22082" ] || { echo "the rest of the report has changed"; exit 1; }
+[ "$(cksum < out)" = "2396141597 22082" ] || { echo "the rest of the report has changed"; exit 1; }
 
-# Drawn at those sizes, it can't be slimmed, and each of 5,280 smaller ones gets a full solve.
+# Drawn at those sizes, it can't be slimmed, and each of 4,685 smaller ones gets a full solve.
 sed -n '/^Cutting list/,/^$/p' out > list
 awk 'NR == FNR { cut[$1] = $4; next } $1 == "member" { $4 = cut[$2] } 1' \
   list armchair.chair > redrawn.chair
 "$PROGRAM" redrawn.chair > out
-grep -qF 'The frame weighs 6.50 kg. No smaller stock size passes.' out
+grep -qF 'The frame weighs 5.81 kg. No smaller stock size passes.' out
 
 # With tenons, and posts as wide as its arms, its joints all fit when it's redrawn at its cut sizes.
 sed -e 's/^joint tenon.*/& tenon=16 wall=6 least=16x30/' \
@@ -48,7 +48,7 @@ grep -qF 'No smaller stock size passes.' out
 echo 'flush side-rail-l side-rail-r front-rail back-rail' | cat armchair.chair - > flush.chair
 "$PROGRAM" flush.chair > out
 sed -n '/^Cutting list/,/^$/p' out > list
-[ "$(awk '$5 == "28x80" { printf "%s ", $4 }' list)" = "12x61 12x61 28x61 18x61 12x33 " ]
+[ "$(awk '$5 == "28x80" { printf "%s ", $4 }' list)" = "12x62 12x62 28x62 20x62 11x29 " ]
 awk 'NR == FNR { cut[$1] = $4; next } $1 == "member" { $4 = cut[$2] } $1 != "slim"' \
   list flush.chair > redrawn.chair
 "$PROGRAM" redrawn.chair > out

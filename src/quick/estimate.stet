@@ -7,14 +7,15 @@ import ../lanes { Lanes, Vecs, every_lane, lane_count, splat, zeros }
 import ../sway { Thrusts }
 import ./cases { Cases, Stance, Totals }
 import ./floor { Floor }
+import ./grips
 import ./model { Chair, Model, case_in, set_point_loads }
 import ./modes { angular, linear }
 import ./sparse { Block }
 import ./usage { Piece, Usage }
 
-// Why a chair fails: in this case a member or its joint is overloaded, or with none the chair
-// falls.
-pub data Weakness { case: Size, member: Size? }
+// Why a chair fails: in this case a member or its joint is overloaded, with the feet sliding or
+// held, or with no member the chair falls.
+pub data Weakness { case: Size, member: Size?, is_held: Bool = false }
 
 pub type Verdict = passes | unsure | has(Weakness) | sways(Size)  // In this case.
 
@@ -145,15 +146,49 @@ simd fn examine(
 
   edit floor = bench.floor
   edit moved = bench.moved
-  edit left_over = bench.spare
+  edit spare = bench.spare
   model.set_node_loads(edit moved, chair, areas, cases, stance.tilt)
-  solve(model, chair, cases, stance, edit floor, edit moved, edit left_over)
+  solve(model, chair, cases, stance, edit floor, edit moved, edit spare)
 
-  var used = Usage {}, weakest = zeros, axial = Axial { weights: floor.shares }
+  feet = frame.footprint.feet
+  var on_feet = List.filled_by(feet.size, i => floor.force(i))
+  (sliding, axial) = weigh(model, chair, panel, stance, on_feet, moved, edit spare, is_held: false)
+  if sliding.verdict is :has(_) { return sliding }
+  bench.axials.push(Axial { ..axial, weights: floor.shares })
+
+  shifts = feet.map(foot => linear(moved[foot.node]))
+  sparse.clear(edit spare)
+  for i, grip in grips.by_case(feet, floor.shares, chair.compliance, shifts) {
+    on_feet[i] += grip
+    modes.add_force(edit spare[feet[i].node], grip)
+  }
+
+  model.pattern.solve_base(chair.factor, edit spare)
+  model.pattern.backward(chair.factor, model.pattern.rest, edit spare)
+  for node, added in spare {
+    for row in 0..added.size { moved[node][row] += added[row] }
+  }
+
+  sliding.and_also(weigh(model, chair, panel, stance, on_feet, moved, edit spare, is_held: true).0)
+}
+
+// Judges the members and joints, once the floor's forces have moved the nodes so.
+simd fn weigh(
+  model: Model,
+  chair: Chair,
+  panel: Size,
+  stance: Stance,
+  on_feet: [Vecs],
+  moved: [Block],
+  edit left_over: [Block],
+  is_held: Bool,
+) -> (Judgment, Axial) {
+  (design, frame, cases) = (model.design, model.frame, model.panels[panel])
+  var used = Usage {}, weakest = zeros, axial = Axial {}
   set_point_loads(edit left_over, cases, stance.tilt)
-  for i, foot in frame.footprint.feet { modes.add_force(edit left_over[foot.node], floor.force(i)) }
+  for i, foot in frame.footprint.feet { modes.add_force(edit left_over[foot.node], on_feet[i]) }
   for member, shape in chair.shapes {
-    load = model.load_along(member, areas[member], cases, stance.tilt)
+    load = model.load_along(member, shape.area(), cases, stance.tilt)
     here = usage.of_piece(design, frame, Piece { member, shape, load }, moved, (span, forces) => {
       modes.bear_on_nodes(span, forces.in_modes, load, edit left_over)
       axial.middles.push(forces.tension.mean)
@@ -168,19 +203,24 @@ simd fn examine(
   own_error = (stance.heft * least_error).plus_scaled(imbalance, error_factor)
   rounding = (own_error / stance.heft).of.max() else panic("there are eight lanes")
   error = own_error.if_above(stance.heft * rough_error, own_error * report_factor, own_error)
+  axial.error = error
   if used.surely_over(error) != 0 {
     least = used.at_least(error)
     lane = least.of.find_max_by(value => value) else panic("there are eight lanes")
-    weakness = Weakness { case: case_in(design, panel, lane), member: Int(weakest.of[lane]) }
-    return Judgment { verdict: :has(weakness), severity: least.of[lane], rounding }
+    weakness = Weakness {
+      case: case_in(design, panel, lane),
+      member: Int(weakest.of[lane]),
+      is_held,
+    }
+
+    return (Judgment { verdict: :has(weakness), severity: least.of[lane], rounding }, axial)
   }
 
-  bench.axials.push(Axial { ..axial, error })
   is_balanced = (stance.force.length_squared().sqrt() * tight_balance).above(imbalance)
   if is_balanced & stance.steadiness.above(splat(1.0)) & used.surely_within(error) == every_lane {
-    Judgment { verdict: :passes, severity: 0.0, rounding }
+    (Judgment { verdict: :passes, severity: 0.0, rounding }, axial)
   } else {
-    Judgment { verdict: :unsure, severity: 1.0, rounding }
+    (Judgment { verdict: :unsure, severity: 1.0, rounding }, axial)
   }
 }
 

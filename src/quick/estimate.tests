@@ -16,8 +16,16 @@ fn verdict_on(design: Design, sections: [Section]) -> Verdict {
 fn shows(outcome: CaseResult, weakness: Weakness) -> Bool {
   :stands(checks) = outcome else return weakness.member is none
   member = weakness.member else return false
-  checks.members[member].usage > 1.0
-    or checks.joints.any(joint => joint.member == member and joint.usage > 1.0)
+
+  // A report doesn't hold the feet in a case that has already failed.
+  if weakness.is_held and checks.held.members.is_empty() { return not outcome.passes() }
+  (members, joints) = if weakness.is_held {
+    (checks.held.members, checks.held.joints)
+  } else {
+    (checks.members, checks.joints)
+  }
+
+  members[member].usage > 1.0 or joints.any(joint => joint.member == member and joint.usage > 1.0)
 }
 
 test "the verdict is the report's, and a weakness is one that the report shows" (seed: u32) {
