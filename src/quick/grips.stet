@@ -1,7 +1,7 @@
 // The forces of ../holding.stet, which keep the feet from sliding, in eight lanes.
 import ../footprint { Foot }
 import ../holding
-import ../lanes { Lanes, Vecs, lane_count }
+import ../lanes { Lanes, Mask, Vecs, every_lane, lane_count, splat }
 import ../mechanics { up }
 import ../supports { Compliance }
 import ../sway { no_weight }
@@ -21,6 +21,20 @@ pub fn held_in(shares: [Lanes], lane: Size) -> List<Size>? {
   }
 
   held
+}
+
+// Returns the lanes in which just these feet are surely held.
+pub inline fn lanes_on(shares: [Lanes], held: [Size]) -> Mask {
+  var lanes = every_lane
+  for foot, share in shares {
+    lanes &= if held.has(foot) {
+      share.above(splat(no_weight * doubt))
+    } else {
+      splat(no_weight / doubt).above(share)
+    }
+  }
+
+  lanes
 }
 
 // Returns the force to add on each foot, for one chair with a case in each lane. It's a NaN in the
@@ -46,3 +60,32 @@ pub fn by_case(
 
   forces
 }
+
+// Replaces a vector by its solution, for another symmetric matrix in each lane. `lower` has their
+// lower triangle, row by row, and is left with L and D.
+pub simd fn solve(edit lower: [Lanes], edit vector: [Lanes]) {
+  for row in 0..vector.size {
+    own = start_of(row)
+    for column in 0..row {
+      for k in 0..column {
+        lower[own + column] -= lower[own + k] * lower[start_of(column) + k]
+      }
+    }
+
+    for column in 0..row {
+      ratio = lower[own + column] / lower[start_of(column) + column]
+      lower[own + row] -= ratio * lower[own + column]
+      vector[row] -= ratio * vector[column]
+      lower[own + column] = ratio
+    }
+  }
+
+  for row in 0..vector.size { vector[row] /= lower[start_of(row) + row] }
+  for row in reverse 0..vector.size {
+    for column in 0..row {
+      vector[column] -= lower[start_of(row) + column] * vector[row]
+    }
+  }
+}
+
+inline fn start_of(row: Size) -> Size { row * (row + 1) / 2 }

@@ -46,7 +46,11 @@ fn limit_of(passes: fn(F64) -> Bool) -> (F64, F64)? {
 fn accepts(design: Design, frame: Frame, group: Size, section: Section) -> Bool {
   var scout = Scout.new(design, frame)
   for case in 0..design.cases.size {
-    for member in 0..design.members.size { scout.weaknesses[group].push(Weakness { case, member }) }
+    for member in 0..design.members.size {
+      for is_held in [false, true] {
+        scout.weaknesses[group].push(Weakness { case, member, is_held })
+      }
+    }
   }
 
   // A lone option wouldn't be screened.

@@ -3,6 +3,7 @@
 // A section that fails nearly always fails as another one did, in the same case and at the same
 // member. So this only looks for the weaknesses that it's been told to watch, and only solves for
 // the extra forces of ./influence.stet. That's the whole chair's answer, apart from rounding.
+import ../holding
 import ../lanes { Lanes, Mask, Vecs, every_lane, lane_count, splat, zeros }
 import ../mechanics { freedoms }
 import ../timber { Section }
@@ -10,14 +11,21 @@ import ./cases { Cases, Stance }
 import ./dense { Factored }
 import ./estimate { Weakness }
 import ./floor { Floor }
+import ./grips
 import ./influence { Effects, Influence, case_mix, case_sources }
 import ./model { Chair, Model, Weight }
 import ./modes { Shape }
 import ./sparse { Block, load, store, zero_block }
 import ./usage { Piece, Usage }
 
-// A case, and the members to look at in it.
-data Watch { case: Size, places: List<(Size, Extent)>, loads: Cases, effects: Effects }
+// A case, and the members to look at in it, with the feet sliding and with them held.
+data Watch {
+  case: Size,
+  places: List<(Size, Extent)> = [],
+  held_places: List<(Size, Extent)> = [],
+  loads: Cases,
+  effects: Effects,
+}
 
 pub type Screen {
   pub readonly model: read Model,
@@ -46,16 +54,17 @@ pub fn Screen.watch(edit self, weakness: Weakness) {
   } else {
     loads = Cases.of(@model.design, @model.frame, [case; lane_count])
     effects = @influence.case_effects(@model, @chair, loads)
-    Watch { case, places: [], loads, effects }
+    Watch { case, loads, effects }
   }
 
   if weakness.member is some(member) {
-    watch.places.insert(0, (member, :whole))
+    edit places = if weakness.is_held { watch.held_places } else { watch.places }
+    places.insert(0, (member, :whole))
 
     // A long member's joints are much quicker to look at, and are often what fails.
     drawn = @model.design.members[member]
     if drawn.nodes.size > 4 and drawn.start_joint is not none and drawn.end_joint is not none {
-      watch.places.insert(0, (member, :joints))
+      places.insert(0, (member, :joints))
     }
   }
 
@@ -121,6 +130,13 @@ simd fn Batch.failing(edit self, screen: Screen, sections: [Section]) -> Mask {
     error = rounding * stance.heft
     for (member, extent) in watch.places {
       failing |= @usage(screen, watch, stance, member, extent).surely_over(error)
+      if failing == every_lane { return failing }
+    }
+
+    if watch.held_places.is_empty() { continue }
+    held = @hold(screen, watch, lane: (~failing).trailing_zeros())
+    for (member, extent) in watch.held_places {
+      failing |= held & @usage(screen, watch, stance, member, extent).surely_over(error)
       if failing == every_lane { return failing }
     }
   }
@@ -196,24 +212,37 @@ simd fn Batch.solve(edit self, screen: Screen, watch: Watch, stance: Stance) {
     @share_load(screen, watch, stance)
   }
 
-  @factored.backward(edit @extra)
+  @amounts.fill([zeros; lane_count])
+  @add_on_springs()
+  for foot in 0..@foot_shifts.size { @add_on_foot(influence, foot, @floor.force(foot)) }
+}
 
+// Finishes the solve for the extra forces, and adds them to the amounts.
+inline fn Batch.add_on_springs(edit self) {
+  @factored.backward(edit @extra)
   for span, forces in @extra {
     for mode in 0..freedoms {
-      set_amount(edit @amounts, freedoms * span + mode, forces[mode])
-    }
-  }
-
-  for foot in 0..@foot_shifts.size {
-    force = @floor.force(foot)
-    for axis, amount in [force.x, force.y, force.z] {
-      set_amount(edit @amounts, influence.foot_source(foot) + axis, amount)
+      add_amount(edit @amounts, freedoms * span + mode, forces[mode])
     }
   }
 }
 
-inline fn set_amount(edit amounts: [[Lanes; lane_count]], source: Size, amount: Lanes) {
-  amounts[source / lane_count][source % lane_count] = amount
+inline fn Batch.add_on_foot(edit self, influence: Influence, foot: Size, force: Vecs) {
+  for axis, amount in [force.x, force.y, force.z] {
+    add_amount(edit @amounts, influence.foot_source(foot) + axis, amount)
+  }
+}
+
+inline fn add_amount(edit amounts: [[Lanes; lane_count]], source: Size, amount: Lanes) {
+  amounts[source / lane_count][source % lane_count] += amount
+}
+
+inline fn add_multiple(edit sum: [Block], vector: [Block], factor: Lanes) {
+  for span, block in vector {
+    for mode in 0..freedoms {
+      sum[span][mode] = sum[span][mode].plus_product(block[mode], factor)
+    }
+  }
 }
 
 // Solves halfway for the extra forces, with no share on any spare foot.
@@ -275,13 +304,43 @@ simd fn Batch.share_load(edit self, screen: Screen, watch: Watch, stance: Stance
   }
 
   for row, spare in @floor.spares {
-    share = @floor.share(spare)
-    for span, gained in @by_spare[row] {
-      for mode in 0..freedoms {
-        @extra[span][mode] = @extra[span][mode].plus_product(gained[mode], share)
-      }
+    add_multiple(edit @extra, @by_spare[row], @floor.share(spare))
+  }
+}
+
+// Adds the amounts that keep the feet from sliding, once a case is solved. Returns the lanes that
+// they're right for, which are those that stand on the same feet as this one.
+simd fn Batch.hold(edit self, screen: Screen, watch: Watch, lane: Size) -> Mask {
+  (influence, feet) = (screen.influence, screen.model.frame.footprint.feet)
+  held = grips.held_in(@floor.shares, lane) else return 0
+  ties = holding.ties(feet, held)
+  @move(screen, watch, held.map(foot => feet[foot].node))
+
+  // The new sections change how the feet give way, as they do for a spare foot's share.
+  var by_tie = List.filled(ties.size, List.filled(@extra.size, zero_block))
+  var gives = List<Lanes>(), amounts = List.filled(ties.size, zeros)
+  for row, tie in ties {
+    for (foot, force) in tie {
+      add_strains(edit by_tie[row], influence, foot, Vecs.all(force))
+      amounts[row] -= modes.linear(@moved[feet[foot].node]).along(force)
+    }
+
+    @factored.forward(edit by_tie[row])
+    for column in 0..=row {
+      before = holding.give(screen.chair.compliance, tie, ties[column])
+      gives.push(splat(before) - @factored.product(by_tie[row], by_tie[column]))
     }
   }
+
+  grips.solve(edit gives, edit amounts)
+  @extra.fill(zero_block)
+  for row, tie in ties {
+    add_multiple(edit @extra, by_tie[row], amounts[row])
+    for (foot, force) in tie { @add_on_foot(influence, foot, Vecs.of(force, amounts[row])) }
+  }
+
+  @add_on_springs()
+  grips.lanes_on(@floor.shares, held)
 }
 
 inline fn Batch.move(edit self, screen: Screen, watch: Watch, nodes: [Size]) {

@@ -1,6 +1,7 @@
 import random
-import ../assessment
+import ../assessment { Strengths }
 import ../frame { Frame }
+import ../reader
 import ../samples
 import ../timber { with_section }
 
@@ -68,6 +69,20 @@ fn expect_usages_of_report(seed: u32, is_awkward: Bool = false) {
     return
   }
 
+  expect_usages(
+    screen,
+    stance,
+    Strengths { members: checks.members, joints: checks.joints },
+    edit batch,
+  )
+  if not checks.held.members.is_empty() and (batch.hold(screen, watch, lane: 1) >> 1) & 1 == 1 {
+    expect_usages(screen, stance, checks.held, edit batch)
+  }
+}
+
+// Looks at the second lane.
+fn expect_usages(screen: Screen, stance: Stance, checks: Strengths, edit batch: Batch) {
+  watch = screen.watches[0]
   for member, check in checks.members {
     var at_joints = 0.0
     for joint in checks.joints {
@@ -76,7 +91,7 @@ fn expect_usages_of_report(seed: u32, is_awkward: Bool = false) {
 
     expected = max(check.usage, at_joints)
     found = batch.usage(screen, watch, stance, member, :whole)
-    allowed = (found.per_newton * stance.heft * batch.contrast(screen)).of[1] * judgment.rounding
+    allowed = (found.per_newton * stance.heft * batch.contrast(screen)).of[1] * screen.rounding
     error = min(allowed, 1e-4 * max(expected, 1.0))
     expect found.worst.of[1] < expected + error
     expect batch.usage(screen, watch, stance, member, :joints).worst.of[1].is_near(at_joints, error)
@@ -84,4 +99,20 @@ fn expect_usages_of_report(seed: u32, is_awkward: Bool = false) {
     // Only a bow that's well within its limit may be left out.
     expect found.worst.of[1] > expected - error or (check.limit == :bow and expected < 0.9)
   }
+}
+
+test "sizes that only fail with the feet held are ruled out, once that's watched for" {
+  // The front rail's joints need it to be 16x32.
+  design =
+    reader.read_design("{samples.plain_stool}case sitting\nweight 56 on front\nweight 54 on back")
+  frame = Frame.new(design)
+  model = Model.new(design, frame)
+  chair = model.chair(design.drawn_sections()) else panic("the stool is sound")
+  influence = Influence.new(model, chair, [4, 5, 6, 7], [])
+  var screen = Screen.new(model, chair, 1e-11, influence), batch = Batch.new(model)
+  options = List.filled_by(6, i => Section { width: 16, depth: 16 + 4 * i })
+  screen.watch(Weakness { case: 0, member: 4 })
+  expect screen.first_left(options, edit batch) == 0
+  screen.watch(Weakness { case: 0, member: 4, is_held: true })
+  expect screen.first_left(options, edit batch) == 4
 }
