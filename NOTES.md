@@ -28,6 +28,7 @@ SPEC.md is a brief, so these were decided here. The owner may want them otherwis
 10. I never get a cutting list in which any joint doesn't fit, with all its sizes together.
 11. The members on a `flush` line have one depth in the cutting list, or I'm told that they weren't
     made flush.
+12. A chair that would be overloaded with its feet held is never said to pass, as drawn or as cut.
 
 ## Other rules
 - A chair that fails as drawn isn't slimmed, and gets no cutting list.
@@ -36,9 +37,12 @@ SPEC.md is a brief, so these were decided here. The owner may want them otherwis
   over those two feet, and isn't reported as unstable for that.
 - A foot that's 10 mm or more inside a lean's line is taken to stay off the floor, however slight the
   tilt, since the chair counts as rigid when it's tilted. There's no warning that it could sag back.
-- The floor grips just enough. It never holds a foot down or keeps the legs from spreading, and each
-  foot takes sideways load in proportion to the weight on it. Four or more feet share the weight so
-  as to leave the least energy in the frame. That isn't always the worst floor.
+- Except in the check with the feet held, the floor grips just enough. It never holds a foot down or
+  keeps the legs from spreading, and each foot takes sideways load in proportion to the weight on
+  it. Four or more feet share the weight so as to leave the least energy in the frame.
+- Held feet can still turn, and rise or sink. A floor that holds only some of them isn't tried.
+- Margins with the feet held are compared as they're printed. Of equals, the first case is named, and
+  then the first in the tables' order, with members before joints.
 - A case may have no loads, and then checks the chair's own weight.
 - Forces are printed for the drawn sizes. The cutting list's margins are for the sizes to cut.
 - The case that's "nearest to tipping" is the one that takes the least push at the top, as cut and

@@ -20,7 +20,7 @@ The example's report has these lines, among others:
     Cutting list, with lengths from node to node
       member       wood  length  cut    drawn  margin  limit     joint margin
       side-rail-l  ash      411  16x63  25x70     87%  bending             0%
-      front-rail   ash      440  16x56  25x70     85%  bending             8%
+      front-rail   ash      440  16x56  25x70     84%  bending             6%
 
 A margin is the part of a limit that's still unused, after your safety factor. Below 0% is an
 overload. Lengths are along center lines. To get the lengths to saw, give your joints their
@@ -37,6 +37,22 @@ A case that has an overload too is headed `OVERLOADS`. If the worst margin again
 lower than every margin in the cutting list, it's given below the frame's weight:
 
     Its margin against swaying is 18%, in the case standing.
+
+The floor in those tables lets the legs spread, but a real one may not. So each case that passes is
+checked once more **with its feet held,** leans included. Each foot keeps its upward force, and those
+with more than a millionth of the weight can't slide, whatever sideways force that takes. Every member
+and joint has to hold that way too, as drawn and with any sizes that `slim` or `flush` gives. A case
+that fails only this way fails the chair, and names its worst member or joint:
+
+    Case sitting: OVERLOADS front at top-a with its feet held, with a margin of -261%
+
+If the worst margin with the feet held, as cut, is lower than every margin in the cutting list's rows,
+it's given below the frame's weight:
+
+    With its feet held, front at top-a has a margin of 11%, in the case sitting.
+
+Nothing else in the report has the feet held. Tipping, swaying and the figures in every table, the
+cutting list's too, are for the floor that lets the legs spread.
 
 ## Describing a chair
 
@@ -208,6 +224,9 @@ aren't suggested.
 - Finding that a frame sways, and its margin, against cases worked by hand and the textbook solver
   with each beam cut into pieces. They're held to half a percent, on crooked chairs that stand or
   lean. Which margin and case go below the frame's weight is tested by examples.
+- The forces with the feet held, and which feet those are, against a portal frame worked by hand and
+  the textbook solver, which holds those feet directly. Which member or joint is named, and the margin
+  that's given for it, are tested by examples.
 - The tables' layout, those of `--every-case`, and the report's other figures, such as forces,
   lengths, weights, how near the chair is to tipping and in which case.
 - That the quick search chooses the sizes that a full solve of every trial would. It's compared with
