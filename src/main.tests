@@ -290,6 +290,42 @@ test "a rail that's copied under a new name is refused" with scenarios {
   })
 }
 
+// A stool whose sides are two flat hoops, which lean in by 20 mm.
+fn hoop_stool(size: Str, deep: Str) -> Text {
+  """
+    wood ash elasticity=12000 rigidity=900 bending=100 crushing=50 shear=13 density=670
+    safety 2
+    joint t size=25x70 moment=300 twist=90 pull=5000 shear=7000
+    node a -20 0 0
+    node A 0 0 450
+    node D 0 400 450
+    node d -20 400 0
+    node b 470 0 0
+    node B 450 0 450
+    node C 450 400 450
+    node c 470 400 0
+    member hoop-l ash {size} a A D d {deep}
+    member hoop-r ash {size} b B C c {deep}
+    member front ash 25x70 A:t B:t
+    member back ash 25x70 D:t C:t
+    case shoved
+    weight 110 on front back
+    force 250 0 0 on hoop-l
+    """
+}
+
+test "a hoop whose section would turn at its bends is refused, and the real piece is overloaded"
+    with scenarios {
+  with_tool(() => {
+    expect run_command("", input: hoop_stool("22x53", ""))
+      == complaint("line 12: the section of hoop-l would twist by more than 30°, so try deep=x")
+
+    outcome = run_command("", input: hoop_stool("53x22", "deep=x"))
+    expect_line(outcome, 1, "Case shoved: OVERLOADS 1 member and 0 joints")
+    expect_line(outcome, 1, "hoop-r 53x22 28.7 7.0 1.70 -2% buckling shoved OVERLOADED")
+  })
+}
+
 test "a bench can't lean past a third foot, unless that's 10 mm out of line" with scenarios {
   with_tool(() => {
     expect run_command("", input: samples.leaning_bench(middle: 400.0)) == complaint(
