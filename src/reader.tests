@@ -309,6 +309,62 @@ test "a file is refused just when two members run straight between the same node
   expect expected is none
 }
 
+// Rodrigues's formula.
+fn turned(v: Vec, axis: Vec, angle: F64) -> Vec {
+  v * angle.cos() + axis.cross(v) * angle.sin() + axis * (axis.dot(v) * (1.0 - angle.cos()))
+}
+
+// Bends a real strip along the path, and returns the most degrees by which any two of its spans
+// would have to be twisted apart, to have their depths as near to the axis as they can be.
+fn twist_needed(path: [Vec], axis: Vec) -> F64 {
+  runs = List.filled_by(path.size - 1, i => (path[i + 1] - path[i]).normalize_or_zero())
+  wanted = runs.map(run => (axis - run * run.dot(axis)).normalize_or_zero())
+  var strip = wanted[0], twists = [0.0].list()
+  for i in 1..runs.size {
+    hinge = runs[i - 1].cross(runs[i])
+    strip = turned(strip, hinge.normalize_or_zero(), hinge.length().atan2(runs[i - 1].dot(runs[i])))
+    angle = strip.cross(wanted[i]).dot(runs[i]).atan2(strip.dot(wanted[i])).to_degrees()
+    twists.push(angle - 180.0 * ((angle - twists[i - 1]) / 180.0).round())
+  }
+
+  twists.sort()
+  twists[twists.size - 1] - twists[0]
+}
+
+test "a member is accepted just when a real strip could be bent to it, twisting by 30° at most" (
+  seed: u32,
+) {
+  // Some of these wander gently, so that small twists add up, and some are nearly flat.
+  var rng = random.new(seed), path = [up * 5000.0].list(), text = "{samples.materials}"
+  (wander, flatness) = ([0.3, 3.0][rng.below(2)], [0.0, 0.1, 1.0][rng.below(3)])
+  var run = vec(rng.normal(), rng.normal(), rng.normal())
+  for i in 0..rng.between(2, 8) {
+    run = (run + vec(rng.normal(), rng.normal(), rng.normal()) * wander).normalize_or_zero()
+    path.push(path[i] + vec(run.x * flatness + 0.2 * run.z, run.y, run.z) * 100.0)
+  }
+
+  for i, at in path { text.add("node n{i} {at.x} {at.y} {at.z}\n") }
+  (option, axis) = [("x", vec(1.0, 0.0, 0.0)), ("y", vec(0.0, 1.0, 0.0)), ("z", up)][rng.below(3)]
+  text.add("case a\nmember bent ash 9x20 {List.filled_by(path.size, i => "n{i}").join(" ")}")
+  _ = read_design("{text} deep={option}") catch mistake {
+    expect twist_needed(path, axis) > 30.0 and mistake.problem.contains("bent")
+    for other in ["deep=x", "deep=y", "deep=z"] {
+      is_accepted = {
+        _ = read_design("{text} {other}")
+        true
+      } catch _ {
+        false
+      }
+
+      expect mistake.problem.contains(other) == is_accepted
+    }
+
+    return
+  }
+
+  expect twist_needed(path, axis) <= 30.0
+}
+
 test "a member's depth can't be along it" {
   expect problem_with("member m ash 9x9 foot:bolt seat:bolt deep=z").starts_with("it runs along z")
 }
