@@ -104,4 +104,7 @@ SPEC.md is a brief, so these were decided here. The owner may want them otherwis
 - Two members can't both run straight from one node to the same other node, in either direction,
   even as part of a longer member. A member that goes through other nodes on the way counts if
   they're in line, to a millionth of a millimeter.
+- A member's twists add up along it, each with its sign, and even a square one is refused for them. A
+  member that doubles straight back isn't twisted there. The refusal names each `deep=` that would be
+  accepted, or says that none would.
 - Lines end with LF or CR LF. Any other kind of line break within a line is refused.

@@ -69,7 +69,7 @@ use it.
 | `safety FACTOR` | Required. Forces are multiplied by it before they're set against a strength. |
 | `bow-limit MM` | Optional. How far any member may bend away from its ends. |
 | `node NAME X Y Z` | A point on the center lines. |
-| `member NAME WOOD WxD NODE[:JOINT] ... NODE[:JOINT]` | One piece, through two or more nodes. Where members meet, all but one need a joint. No two can run straight between the same two nodes. Depth is along z in a rail and y in an upright, unless you add `deep=x`, `y` or `z`. |
+| `member NAME WOOD WxD NODE[:JOINT] ... NODE[:JOINT]` | One piece, through two or more nodes. Where members meet, all but one need a joint. No two can run straight between the same two nodes. Depth is along z in a rail and y in an upright, unless you add `deep=x`, `y` or `z`. A bent member is refused if that would twist its section by more than 30° between any two of its spans. |
 | `stock MM...` | The sizes that you can cut. Any two make a section. |
 | `slim MEMBER...` | Try smaller sizes for these, and keep them alike. Earlier lines get first choice. |
 | `flush MEMBER MEMBER...` | Once slimming is done, give these the greatest depth among them. See [Flush rails](#flush-rails). |
@@ -77,6 +77,10 @@ use it.
 | `weight KG on PART...` | Shared equally among the nodes and members named, and spread along each member. |
 | `force X Y Z on PART...` | The same for a force in N, in the room's axes. |
 | `lean FOOT FOOT` | Tilts the chair on two feet until this case's loads balance over them. The file is refused if another foot is less than 10 mm from the line through those two, between them or beyond them. |
+
+Going round a bend isn't twisting, and a half turn at a bend counts as none. A flat hoop whose depth
+is across its plane, or in it, has no twist at all. If you're told to try another `deep=`, check
+which of the member's two sizes should now be its depth.
 
 It assumes small, steady, elastic movements, and a floor that grips enough to stop the chair from
 sliding away. It leaves out impact, creep and loose joints, so choose a safety factor that covers

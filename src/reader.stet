@@ -4,6 +4,7 @@ import ./fittings
 import ./mechanics { Vec, gravity, negligible_length, runs_along, up, vec }
 import ./sawing
 import ./timber { Wood }
+import ./twist
 import ./words { Line, bad }
 
 // The line number is none if the file as a whole lacks something.
@@ -190,7 +191,7 @@ fn Reader.read_member(edit self, operands: [Text], edit line: Line) {
   points = nodes.map(node => @design.nodes[node].at)
   run = points[points.size - 1] - points[0]
   is_upright = run.z.abs() > run.xy().length()
-  direction = depth_direction(points, is_upright, line.optional("deep"))
+  direction = depth_direction(name, points, is_upright, line.optional("deep"))
   for straight in straight_runs(nodes, points) { @add_run(straight, name) }
   for i, node in nodes {
     if joints[i] is none { @add_host(node, name) }
@@ -252,16 +253,13 @@ fn Reader.add_host(edit self, node: Size, member: Str) {
   @hosts[node] = member
 }
 
-// Unless the maker chooses, depth is up and down in a rail, and front to back in an upright.
-fn depth_direction(points: [Vec], is_upright: Bool, chosen: Text?) -> Vec {
-  axis: Text = chosen else if is_upright { "y" } else { "z" }
-  direction = match axis {
-    "x" => vec(1.0, 0.0, 0.0)
-    "y" => vec(0.0, 1.0, 0.0)
-    "z" => up
-    else => fail bad("deep= has to be x, y or z")
-  }
+const axes: [(Str, Vec); 3] = [("x", vec(1.0, 0.0, 0.0)), ("y", vec(0.0, 1.0, 0.0)), ("z", up)]
 
+// Unless the maker chooses, depth is up and down in a rail, and front to back in an upright.
+fn depth_direction(member: Str, points: [Vec], is_upright: Bool, chosen: Text?) -> Vec {
+  wanted: Text = chosen else if is_upright { "y" } else { "z" }
+  (axis, direction) =
+    axes.first_where(((name, _)) => name == wanted) else fail bad("deep= has to be x, y or z")
   for i in 1..points.size {
     run = points[i] - points[i - 1]
     if run.length() < negligible_length { fail bad("two of its nodes are too close to tell apart") }
@@ -270,7 +268,15 @@ fn depth_direction(points: [Vec], is_upright: Bool, chosen: Text?) -> Vec {
     }
   }
 
-  direction
+  if twist.is_slight(points, direction) { return direction }
+  others = axes.filter(((_, other)) => twist.is_slight(points, other))
+  advice = if others.is_empty() {
+    "and no other deep= helps, so make it of several members"
+  } else {
+    "so try {others.map(((name, _)) => "deep={name}").join(" or ")}"
+  }
+
+  fail bad("the section of {member} would twist by more than {twist.most_degrees}°, {advice}")
 }
 
 fn Reader.read_case(edit self, operands: [Text]) {

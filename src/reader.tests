@@ -365,6 +365,40 @@ test "a member is accepted just when a real strip could be bent to it, twisting 
   expect twist_needed(path, axis) <= 30.0
 }
 
+// Returns what's wrong with a member that goes through these places.
+fn problem_with_path(places: [Text], deep: Str) -> Text {
+  nodes = List.filled_by(places.size, i => "node n{i} {places[i]}\n").join("")
+  stops = List.filled_by(places.size, i => "n{i}").join(" ")
+  problem_with("{nodes}member m ash 9x20 {stops} {deep}")
+}
+
+test "a section can twist by 30°, and no more" {
+  // A level span turns a right angle into one that climbs, which twists it by that slope.
+  (degrees, problem) = each(
+    (30.0, "accepted"),
+    (
+      30.001,
+      "the section of m would twist by more than 30°, and no other deep= helps, so make it of several members",
+    ),
+  )
+
+  (y, z) = (100.0 * degrees.to_radians().cos(), 100.0 * degrees.to_radians().sin())
+  expect problem_with_path(["900 0 100", "1000 0 100", "1000 {y} {100.0 + z}"], "") == problem
+}
+
+test "twists add up along a member, even if its ends come out alike" {
+  // Each turn twists it by 20°, and the two to the right undo the two to the left.
+  path: List<Text> = ["900 0 100", "1000 0 100", "1000 100 136.4", "900 100 136.4"]
+  expect problem_with_path(path[..3], "") == "accepted"
+  expect problem_with_path(path + ["900 200 172.8", "1000 200 172.8"], "").contains("would twist")
+}
+
+test "an arch whose depth turns over at its crown isn't twisted, nor is a member that doubles back" {
+  arch: List<Text> = ["900 0 100", "900 100 400", "900 200 100"]
+  expect problem_with_path(arch, each("", "deep=x", "deep=y")) == "accepted"
+  expect problem_with_path(["900 0 100", "900.9 0.6 100.3", "900.3 0.2 100.1"], "") == "accepted"
+}
+
 test "a member's depth can't be along it" {
   expect problem_with("member m ash 9x9 foot:bolt seat:bolt deep=z").starts_with("it runs along z")
 }
