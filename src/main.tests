@@ -290,6 +290,26 @@ test "a rail that's copied under a new name is refused" with scenarios {
   })
 }
 
+test "a fifth leg that ends a hair above the floor is refused, and isn't cut to 4x4"
+    with scenarios {
+  with_tool(() => {
+    chair = plain_stool.replace(
+      "member front ash 22x60 top-a:rail top-b:rail",
+      """
+        node foot-e 200 0 0.001
+        node top-e 200 0 450
+        member front ash 22x60 top-a:rail top-e top-b:rail
+        member leg-e ash 20x20 foot-e top-e:rail
+        """,
+    ) + "stock 4 8 12 16 20\nslim leg-e\ncase sitting\nweight 110 on front left right"
+    expect run_command("", input: chair) == complaint(
+      "line 16: foot-e is less than 1 mm above the floor, so put it at z = 0 if it's a foot"
+    )
+
+    expect run_command("", input: chair.replace("0.001", "0")).stdout.contains("450  12x16  20x20")
+  })
+}
+
 // A stool whose sides are two flat hoops, which lean in by 20 mm.
 fn hoop_stool(size: Str, deep: Str) -> Text {
   """
