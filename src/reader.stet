@@ -31,6 +31,11 @@ type Reader {
 }
 
 pub fn read_design(text: Str) -> Design {
+  // Each node either stands on the floor or is clear of it.
+  claim if succeeds {
+    every node in result.nodes { node.is_foot() or node.at.z >= 1.0 }
+  }
+
   claim if succeeds {
     fittings.leave_none_out(result.members, result.fittings)
       and fittings.miter_where_they_meet(result.fittings)
