@@ -68,7 +68,7 @@ use it.
 | `… tenon=MM wall=MM least=WxD` | Optional, on a `joint` or a `pin`. See [Mortises and tenons](#mortises-and-tenons). |
 | `safety FACTOR` | Required. Forces are multiplied by it before they're set against a strength. |
 | `bow-limit MM` | Optional. How far any member may bend away from its ends. |
-| `node NAME X Y Z` | A point on the center lines. |
+| `node NAME X Y Z` | A point on the center lines. One that's above the floor by less than 1 mm is refused, since it would carry nothing. |
 | `member NAME WOOD WxD NODE[:JOINT] ... NODE[:JOINT]` | One piece, through two or more nodes. Where members meet, all but one need a joint. No two can run straight between the same two nodes. Depth is along z in a rail and y in an upright, unless you add `deep=x`, `y` or `z`. A bent member is refused if that would twist its section by more than 30° between any two of its spans. |
 | `stock MM...` | The sizes that you can cut. Any two make a section. |
 | `slim MEMBER...` | Try smaller sizes for these, and keep them alike. Earlier lines get first choice. |
@@ -173,6 +173,7 @@ is finding the stresses, the joints' loads, and whether the chair folds, tips or
 below goes by what the program found.
 
 **Proved:**
+- In a file that's accepted, every node is at z = 0 or at least 1 mm above it.
 - The chair as drawn passes just when its frame is stable, every joint fits, and in no case does it
   fall, sway or have an overloaded member or joint.
 - Every member and joint is checked in every case in which the chair stands. If they all hold, the

@@ -29,13 +29,15 @@ type Reader {
   runs: List<Text> = [],                       // The member that each straight run is part of.
   runs_at: Map<Int, List<Size>> = Map(),       // The runs that go through each node.
 }
+  claim stand_or_clear(@design.nodes)
+
+// Each node either stands on the floor, or is 1 mm clear of it.
+spec fn stand_or_clear(nodes: [Node]) -> Bool {
+  every node in nodes { node.at.z == 0.0 or node.at.z >= 1.0 }
+}
 
 pub fn read_design(text: Str) -> Design {
-  // Each node either stands on the floor or is clear of it.
-  claim if succeeds {
-    every node in result.nodes { node.is_foot() or node.at.z >= 1.0 }
-  }
-
+  claim if succeeds { stand_or_clear(result.nodes) }
   claim if succeeds {
     fittings.leave_none_out(result.members, result.fittings)
       and fittings.miter_where_they_meet(result.fittings)
@@ -154,10 +156,18 @@ fn Reader.member_named(self, name: Str) -> Size {
   member
 }
 
+// A node that's any lower was probably meant to be a foot, but would carry nothing.
+const least_height = 1.0
+
 fn Reader.read_node(edit self, operands: [Text]) {
   [name, x, y, z] = operands else fail bad("expected: node NAME X Y Z")
   at = vec(words.number(x), words.number(y), words.number(z))
   if at.z < 0.0 { fail bad("{name} is below the floor, which is at z = 0") }
+  if 0.0 < at.z < least_height {
+    fail bad(
+      "{name} is less than {least_height} mm above the floor, so put it at z = 0 if it's a foot"
+    )
+  }
 
   // The distance between any two nodes has to be a number.
   if not (at * 4.0).length_squared().is_finite() { fail bad("its position is out of range") }

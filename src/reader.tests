@@ -140,6 +140,8 @@ test problem_with {
   "node a 1 1 nan"                               => "expected a number, not nan"
   "node a 1 1 1e999"                             => "expected a number, not 1e999"
   "node a 1 1 -1"                                => "a is below the floor, which is at z = 0"
+  "node a 1 1 0.999"                             => "a is less than 1 mm above the floor, so put it at z = 0 if it's a foot"
+  "node a 1 1 1e-300"                            => "a is less than 1 mm above the floor, so put it at z = 0 if it's a foot"
   "node a 1e200 0 0"                             => "its position is out of range"
   "node a -0 0 0"                                => "a is in the same place as foot"
   "node a:b 1 1 1"                               => "a name can't have a colon, as a:b does"
@@ -219,7 +221,7 @@ test "a flush line that splits a slim line is refused, with the first member tha
 }
 
 test "a span that has almost no length is refused, and isn't taken for a hinge" {
-  expect problem_with("node a 0 0 1e-160\nmember m ash 9x9 foot:tenon a")
+  expect problem_with("node a 0 1e-160 0\nmember m ash 9x9 foot:tenon a")
     == "two of its nodes are too close to tell apart"
 }
 
