@@ -233,6 +233,29 @@ test "a foot is held however lightly it's loaded, and keeps its upward force" wi
   })
 }
 
+test "a hoop that swings on its pins only bows by what its own weight bends it" with scenarios {
+  with_tool(() => {
+    outcome = run_command(
+      "",
+      input: plain_stool + """
+        pin p size=22x32 twist=35 pull=2500 shear=3000
+        node e 50 250 450
+        node f 350 250 450
+        member hoop ash 22x32 top-a:p e f top-b:p
+        bow-limit 2
+        case sitting
+        weight 110 on front
+        """,
+    )
+    expect_line(outcome, 0, "hoop 22x32 1.7 0.5 0.39 80% bow sitting")
+    expect_line(
+      outcome,
+      0,
+      "With its feet held, front at top-a has a margin of 70%, in the case sitting.",
+    )
+  })
+}
+
 test "a load that tips the chair fails it" with scenarios {
   with_tool(() => {
     expect run_command("", input: stool + "case shove\nforce 0 500 -1000 on left right")
