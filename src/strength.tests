@@ -124,6 +124,30 @@ test "a bow is as far as any point of the member moves from its ends" (seed: u32
   }
 }
 
+test "a member that's too stiff to bend or twist has no bow, however it swings on its pins" (
+  seed: u32,
+) {
+  var rng = random.new(seed), text = "{stool}"
+  for (name, x) in [("E", 100.0), ("F", 300.0)] {
+    text.add(
+      "node {name} {x + 20.0 * rng.normal()} {300.0 * rng.float()} {520.0 + 20.0 * rng.float()}\n"
+    )
+  }
+
+  (start, end) = [("bolt", "bolt"), ("bolt", "glue"), ("glue", "bolt")][rng.below(3)]
+  text.add("""
+    wood stone elasticity=1.2e9 rigidity=1e8 bending=100 crushing=50 shear=13 density=670
+    member hoop stone 22x32 A:{start} E F B:{end}
+    case any
+    weight 20 on A B C D
+    """)
+  for part in ["front", "left", "right", "hoop"] {
+    text.add("\nweight {1 + rng.below(50)} on {part}")
+  }
+
+  expect checks_of(reader.read_design(text)).members[8].bow < 0.001
+}
+
 test "a thin leg buckles long before it's crushed" {
   design = reader.read_design(stool.replace("30x30", "10x12") + "case a\n{all_around}")
   leg = checks_of(design).members[0]
