@@ -29,6 +29,7 @@ SPEC.md is a brief, so these were decided here. The owner may want them otherwis
 11. The members on a `flush` line have one depth in the cutting list, or I'm told that they weren't
     made flush.
 12. A chair that would be overloaded with its feet held is never said to pass, as drawn or as cut.
+13. A member that doesn't bend or twist has no bow, however it swings on its pins.
 
 ## Other rules
 - A chair that fails as drawn isn't slimmed, and gets no cutting list.
@@ -52,7 +53,8 @@ SPEC.md is a brief, so these were decided here. The owner may want them otherwis
 - A member's margin is its worst of three: stress along the grain plus buckling, shear with torsion,
   and bow. Tension is set against the crushing strength. Bow has no safety factor.
 - Bow is the farthest that any point of a member moves, in any direction, from where it would be if
-  the member only turned and stretched with its two ends.
+  the member only turned and stretched with its two ends. Its swing about the line between them is the
+  mean of its own two ends' turns, which at a pin needn't be the node's.
 - A member buckles over its whole length, or twice that if it's an upright or an end has no joint.
 - In the check for swaying, a foot carries weight if it has more than a millionth of it. If those
   feet happen to be in one line, rocking on them isn't swaying, just as in a lean.

@@ -225,7 +225,8 @@ aren't suggested.
   real floor does.
 - Stresses, buckling, bow and joint margins, against cases worked by hand. That includes applying
   your safety factor to them, and lowering a joint's ratings when its member is slimmed. Bow is also
-  compared with the movements of a finely cut copy of the chair.
+  compared with the movements of a finely cut copy of the chair, and tried on stiff hoops that swing
+  on pins.
 - Finding that a frame sways, and its margin, against cases worked by hand and the textbook solver
   with each beam cut into pieces. They're held to half a percent, on crooked chairs that stand or
   lean. Which margin and case go below the frame's weight is tested by examples.

@@ -45,6 +45,8 @@ pub Diagram is vector
 
 pub fn Diagram.at(self, t: F64) -> F64 { @start + (@end - @start + @bulge * (1.0 - t)) * t }
 
+fn Diagram.mean(self) -> F64 { (@start + @end) / 2.0 + @bulge / 6.0 }
+
 // Returns the largest magnitude anywhere along the beam.
 pub fn Diagram.peak(self) -> F64 {
   at_ends = max(@start.abs(), @end.abs())
@@ -129,6 +131,13 @@ pub inline fn Beam.end_wrenches(self, forces: Forces) -> (Wrench, Wrench) {
   }
 
   (start, end)
+}
+
+// Returns how much more the beam's own end has turned than its own start. At a pin, that's not how
+// the node has turned.
+pub inline fn Beam.turn_along(self, stiffness: Stiffness, forces: Forces) -> Vec {
+  (wide, deep) = (forces.wide.mean() / stiffness.wide, forces.deep.mean() / stiffness.deep)
+  (@along * (forces.torque / stiffness.twist) - @deep * wide + @wide * deep) * @length
 }
 
 // Returns how far each point has moved from its place on the straight line between the ends.

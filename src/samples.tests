@@ -186,6 +186,22 @@ pub fn any_chair(edit rng: random.Rng, case_count: Size, most_legs: Int = 5) -> 
   reader.read_design("{text}slim tie0 tie1\nslim rail0\nslim{leg_names}\nslim rail1 rail2\n")
 }
 
+// Makes such a stool's first rail an arch of any height, which may be pinned at either end or both.
+pub fn arched_chair(edit rng: random.Rng, most_legs: Int = 5) -> Design {
+  var design = any_chair(edit rng, 1, most_legs)
+  design.nodes[3].at.z += 400.0 * rng.float()
+  edit arch = design.members[1]
+  if rng.chance(0.5) {
+    arch.start_joint = arch.start_joint.map(joint => Joint { ..joint, moment: none })
+  }
+
+  if rng.chance(0.5) {
+    arch.end_joint = arch.end_joint.map(joint => Joint { ..joint, moment: none })
+  }
+
+  design
+}
+
 // Returns such a stool on up to seven legs, which are splayed or tucked in so far that the feet are
 // nowhere near a circle. Each case twists it too, and some press on a foot.
 pub fn awkward_chair(edit rng: random.Rng, case_count: Size, twisting: F64 = 0.1) -> Design {

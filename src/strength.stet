@@ -90,10 +90,25 @@ const parts = by_lane(lane => F64(lane))
 // with its ends.
 simd fn bow_of(frame: Frame, solution: Solution, member: Size, stiffness: Stiffness) -> F64 {
   (from, to) = (frame.first_spans[member], frame.first_spans[member + 1])
-  (first, last) = (frame.spans[from].start, frame.spans[to - 1].end)
+  (head, tail) = (frame.spans[from], frame.spans[to - 1])
+  (first, last) = (head.start, tail.end)
   (start, end) = (solution.movements[first], solution.movements[last])
   chord = frame.positions[last] - frame.positions[first]
-  roll = chord * chord.dot(start.turn + end.turn) / 2.0
+
+  // A pinned end needn't turn with its node, so its own turn is found from the next node along.
+  start_turn = if head.beam.start_pinned {
+    solution.movements[head.end].turn - head.beam.turn_along(stiffness, solution.forces[from])
+  } else {
+    start.turn
+  }
+
+  end_turn = if tail.beam.end_pinned {
+    solution.movements[tail.start].turn + tail.beam.turn_along(stiffness, solution.forces[to - 1])
+  } else {
+    end.turn
+  }
+
+  roll = chord * chord.dot(start_turn + end_turn) / 2.0
   turn = (chord.cross(end.shift - start.shift) + roll) / chord.length_squared()
   strain = chord.dot(end.shift - start.shift) / chord.length_squared()
 

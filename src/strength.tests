@@ -1,7 +1,7 @@
 import random
 import ./assessment
-import ./design { Node }
-import ./mechanics { Movement }
+import ./design { Member, Node }
+import ./mechanics { Movement, Vec }
 import ./reader
 import ./samples { stool, stool_with }
 
@@ -86,13 +86,27 @@ fn finely_cut(design: Design) -> Design {
   fine
 }
 
+// Returns a member's own turn at one end, given its nodes from there on. Next to a pin there's
+// almost no bending, so across the member it turns as the nearest nodes do, and along it as the
+// pin's does.
+fn end_turn(design: Design, movements: [Movement], nodes: [Size], joint: Joint?) -> Vec {
+  [own, next, third] = nodes[..3].map(node => movements[node].turn) else panic("there are three")
+  if joint is not some(kind) or kind.moment is not none { return own }
+  along = (design.nodes[nodes[1]].at - design.nodes[nodes[0]].at).normalize_or_zero()
+  across = next + (next - third) / 3.0
+  across + along * (own - across).dot(along)
+}
+
 // Returns the farthest that a member's nodes move from where its two ends would carry them.
-fn farthest_node(design: Design, movements: [Movement], nodes: [Size]) -> F64 {
+fn farthest_node(design: Design, movements: [Movement], member: Member) -> F64 {
+  nodes = member.nodes
   (first, last) = (nodes[0], nodes[nodes.size - 1])
   (start, end) = (movements[first], movements[last])
   chord = design.nodes[last].at - design.nodes[first].at
   (along, length) = (chord / chord.length(), chord.length())
-  roll = (start.turn.dot(along) + end.turn.dot(along)) / 2.0
+  turns = end_turn(design, movements, nodes, member.start_joint)
+    + end_turn(design, movements, nodes.reversed(), member.end_joint)
+  roll = turns.dot(along) / 2.0
   turn = along * roll + along.cross(end.shift - start.shift) / length
   distances = nodes.map(node => {
     offset = design.nodes[node].at - design.nodes[first].at
@@ -106,10 +120,8 @@ fn farthest_node(design: Design, movements: [Movement], nodes: [Size]) -> F64 {
 
 test "a bow is as far as any point of the member moves from its ends" (seed: u32) {
   set_time_limit(120s)
-  var rng = random.new(seed), design = samples.any_chair(edit rng, 1, most_legs: 3)
-
-  // The first rail becomes an arch, of any height.
-  design.nodes[3].at.z += 400.0 * rng.float()
+  var rng = random.new(seed)
+  design = samples.arched_chair(edit rng, most_legs: 3)
   :stands(checks) =
     assessment.assess(design, Frame.new(design), design.drawn_sections())[0] else return
   fine = finely_cut(design)
@@ -117,7 +129,7 @@ test "a bow is as far as any point of the member moves from its ends" (seed: u32
       .solve(fine.cases)[0]
     else panic("it's the same chair")
   for i, member in fine.members {
-    farthest = farthest_node(fine, solution.movements, member.nodes)
+    farthest = farthest_node(fine, solution.movements, member)
 
     // The peak may be between two of those nodes.
     expect 0.99999 * farthest <= checks.members[i].bow <= 1.005 * farthest
@@ -136,7 +148,7 @@ test "a member that's too stiff to bend or twist has no bow, however it swings o
 
   (start, end) = [("bolt", "bolt"), ("bolt", "glue"), ("glue", "bolt")][rng.below(3)]
   text.add("""
-    wood stone elasticity=1.2e9 rigidity=1e8 bending=100 crushing=50 shear=13 density=670
+    wood stone elasticity=1.2e10 rigidity=1e9 bending=100 crushing=50 shear=13 density=670
     member hoop stone 22x32 A:{start} E F B:{end}
     case any
     weight 20 on A B C D

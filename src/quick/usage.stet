@@ -55,7 +55,7 @@ pub inline fn of_piece(
 ) -> Usage {
   member = design.members[piece.member]
   spans = frame.spans_of(piece.member)
-  chord = Chord.between(frame, spans[0].start, spans[spans.size - 1].end, moved)
+  chord = Chord.of(frame, member.wood, piece, moved)
   rates = Rates.of(member.wood, piece.shape)
   var peaks = Peaks {}, joints = Usage {}, bow_squared = zeros, stray = Vecs {}
   for i, span in spans {
@@ -229,10 +229,25 @@ inline fn of_joint(
 // How a member would move if it only followed its ends.
 data Chord { first: Size, run: Vec, turn: Vecs, strain: Lanes }
 
-inline fn Chord.between(frame: Frame, first: Size, last: Size, moved: [Block]) -> Chord {
+inline fn Chord.of(frame: Frame, wood: Wood, piece: Piece, moved: [Block]) -> Chord {
+  spans = frame.spans_of(piece.member)
+  (head, tail) = (spans[0], spans[spans.size - 1])
+  (first, last) = (head.start, tail.end)
+  start_turn = if head.beam.start_pinned {
+    angular(moved[head.end]) - turn_along(head, wood, piece, moved)
+  } else {
+    angular(moved[first])
+  }
+
+  end_turn = if tail.beam.end_pinned {
+    angular(moved[tail.start]) + turn_along(tail, wood, piece, moved)
+  } else {
+    angular(moved[last])
+  }
+
   run = frame.positions[last] - frame.positions[first]
   scaled = run * (1.0 / run.length_squared())
-  roll = (angular(moved[first]) + angular(moved[last])).along(scaled * 0.5)
+  roll = (start_turn + end_turn).along(scaled * 0.5)
   closing = linear(moved[first]) - linear(moved[last])
   Chord {
     first,
@@ -240,6 +255,18 @@ inline fn Chord.between(frame: Frame, first: Size, last: Size, moved: [Block]) -
     turn: closing.cross(scaled).plus_along(run, roll),
     strain: -closing.along(scaled),
   }
+}
+
+// As Beam.turn_along does.
+simd fn turn_along(span: Span, wood: Wood, piece: Piece, moved: [Block]) -> Vecs {
+  (beam, shape) = (span.beam, piece.shape)
+  forces = Forces.of(span, Springs.of(beam, wood, shape), piece.load, moved)
+  bending = shape.per_area() * (12.0 * beam.length / wood.elasticity)
+  wide = forces.wide.mean.plus_scaled(forces.wide.bulge, 1.0 / 6.0) * shape.per_width.squared()
+  deep = forces.deep.mean.plus_scaled(forces.deep.bulge, 1.0 / 6.0) * shape.per_depth.squared()
+  Vecs.of(beam.along, forces.torque() * shape.per_torsion * (beam.length / wood.rigidity))
+    .plus_along(beam.deep, -wide * bending)
+    .plus_along(beam.wide, deep * bending)
 }
 
 // Returns how far a node has moved from there.

@@ -7,6 +7,16 @@ import ../statics { Solver }
 test "a member's usage is the worst that the report has for it and its joints" (seed: u32) {
   var rng = random.new(seed)
   design = samples.any_chair(edit rng, 1)
+  expect_usages_of_report(edit rng, design)
+}
+
+test "so it is when an arch may swing on its pins, and bow is what counts" (seed: u32) {
+  var rng = random.new(seed)
+  design = Design { ..samples.arched_chair(edit rng), bow_limit: 0.01 }
+  expect_usages_of_report(edit rng, design)
+}
+
+fn expect_usages_of_report(edit rng: random.Rng, design: Design) {
   (frame, sections) = (Frame.new(design), samples.any_sections(edit rng, design))
   :stands(checks) = assessment.assess(design, frame, sections)[0] else return
   :stands(solution) =
