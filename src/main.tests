@@ -528,6 +528,35 @@ test "a flush line changes only the cutting list, and the chair still passes" wi
   })
 }
 
+test "a later flush line doesn't push out two that are taken without it" with scenarios {
+  with_tool(() => {
+    members = ["front", "back", "left", "right", "leg-a", "leg-b", "leg-c", "leg-d"]
+    chair = plain_stool + stock + members.map(name => "slim {name}\n").join("") + """
+      case sitting
+      weight 70 on front left right
+      force 120 0 0 on top-a top-d
+      flush front leg-d
+      flush leg-a leg-b
+
+      """
+    expect not run_command("", input: chair).stdout.contains("Not made flush")
+    expect run_command("", input: chair + "flush back right").stdout.contains("""
+        leg-a   ash      450  36x20  36x36     83%  buckling             -
+        leg-b   ash      450  24x20  36x36     40%  buckling             -
+        leg-c   ash      450  36x24  36x36     86%  bending              -
+        leg-d   ash      450  16x36  36x36     81%  bending              -
+        front   ash      400  16x36  22x60     84%  bending             0%
+        right   ash      340  16x24  22x60     87%  bending            44%
+        back    ash      400  16x32  22x60     85%  bending            17%
+        left    ash      340  20x36  22x60     93%  shear              76%
+
+        The frame weighs 1.34 kg, down from 2.87 kg.
+        Not made flush: back right
+        It's nearest to tipping in the case sitting.
+      """)
+  })
+}
+
 test "a flush line doesn't change the report on a chair that fails as drawn" with scenarios {
   with_tool(() => {
     weak = pushed_stool.replace("moment=220", "moment=30")
