@@ -160,6 +160,28 @@ test "so it is on stools whose members are each slimmed separately" (seed: u32) 
   try_any_lines(edit rng, reader.read_design(stool.replace(";", "\n")))
 }
 
+test "adding a line after the others never costs one that was flush without it" (seed: u32) {
+  set_time_limit(120s)
+  var rng = random.new(seed), members = List<Size>.filled_by(8, i => i)
+  stool = "{pushed_by(rng.between(50, 150))}slim leg-a; slim leg-b; slim leg-c; slim leg-d"
+  var design = reader.read_design(stool.replace(";", "\n"))
+  frame = Frame.new(design)
+  slimmed = as_slimmed(design, frame)
+  for _ in 0..20 {
+    rng.shuffle(edit members)
+    design.flush_lines = []
+    var were_flush = List<List<Size>>()
+    for pair in members.chunks(2) {
+      design.flush_lines.push(pair)
+      sections = flush(design, frame, slimmed).sections
+      are_flush =
+        design.flush_lines.filter(line => sections[line[0]].depth == sections[line[1]].depth)
+      expect were_flush.all(line => are_flush.has(line))
+      were_flush = are_flush
+    }
+  }
+}
+
 // The sizes that are tried are those that a maker could be told pass: as drawn, slimmed and flush.
 fn expect_sound_with_feet_held(edit rng: random.Rng, take design: Design) {
   (frame, drawn) = (Frame.new(design), design.drawn_sections())
