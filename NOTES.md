@@ -1,17 +1,7 @@
 # Notes
 
 ## Open questions
-SPEC.md is a brief, so these were decided here. The owner may want them otherwise.
-
-- **What if a `flush` line would break rule 4, 5, 9 or 10?** The ticket only passes a line over for
-  being deeper than drawn. But a deeper rail can overload a joint elsewhere, outgrow its host's face,
-  or take a depth that isn't in stock from a member that's cut as drawn. Those rules win, so that
-  line is passed over too, with the same `Not made flush`, which gives no reason.
-- **Which lines give way, if they can't all be taken together?** They're tried in the file's order,
-  each with those already taken, so the earlier of two that clash is kept. One that's refused is
-  tried again once another has been taken, since that may have made room for it.
-- **What follows the weight if `flush` lines put every member back as drawn?** Nothing: it's just
-  "The frame weighs 2.87 kg." Smaller sizes did pass, so rule 7 forbids saying that none does.
+None.
 
 ## Rules that must always hold
 1. The floor's forces on the feet balance the loads, to within a millionth of those loads.
@@ -30,6 +20,7 @@ SPEC.md is a brief, so these were decided here. The owner may want them otherwis
     made flush.
 12. A chair that would be overloaded with its feet held is never said to pass, as drawn or as cut.
 13. A member that doesn't bend or twist has no bow, however it swings on its pins.
+14. Adding a `flush` line after the others never costs me one that was flush without it.
 
 ## Other rules
 - A chair that fails as drawn isn't slimmed, and gets no cutting list.
@@ -96,6 +87,14 @@ SPEC.md is a brief, so these were decided here. The owner may want them otherwis
 - Of two sections with the same area, the deeper is tried first.
 - "No smaller stock size passes" waits for a full solve of each smaller size that fits, so a chair
   that can't be slimmed at all takes longer than one that can.
+- A `flush` line that would break rule 4, 5, 9, 10 or 12 is passed over, with the same
+  `Not made flush` as one that's deeper than drawn, which gives no reason.
+- `flush` lines are settled in the file's order, each as if it were the last. It's tried with all the
+  lines above it that could be cut, and failing that with those already taken, so the earlier of two
+  that clash is kept. One that's refused is tried again once another has been taken, since that may
+  have made room for it.
+- If `flush` lines put every member back as drawn, nothing follows "The frame weighs 2.87 kg." Smaller
+  sizes did pass, so rule 7 forbids saying that none does.
 - A `flush` line may put a member back to just the size that it was drawn, even if that's not in stock.
 - A `flush` line that splits a `slim` line is refused by its own number, even if it comes first. The
   member that's named is the first that it leaves out of the first such `slim` line.

@@ -161,7 +161,8 @@ weight:
 
     Not made flush: stretcher-r front-rail stretcher-l
 
-If several lines can't all be taken together, earlier ones get first choice.
+If several lines can't all be taken together, earlier ones get first choice. Adding a line after the
+others never costs you one that was flush without it.
 
 A file is refused if a `flush` line has fewer than two members, one that's already on that or an
 earlier `flush` line, or only some of a `slim` line's members.
@@ -216,6 +217,7 @@ aren't suggested.
   against cases worked by hand, and a plain version of the rules on crooked chairs.
 - That a `flush` line's members get the greatest of their depths, and that a line is only passed over,
   or said to be, for the reasons above. That's compared with a plain version on generated chairs.
+  That a later line never costs an earlier one is tried on generated stools.
 - Finding frames that can move freely, against exact arithmetic on random pinned frames, and again
   with their nodes rounded to millimeters.
 - The SIMD factoring, against plain elimination.
@@ -257,7 +259,7 @@ src/quick/, spends as little as it can on each:
    fail, or none were found, the search starts over with full solves alone.
 
 `flush` lines that change a size take one more full solve. If they can't all be taken together, they
-take one for each line that's tried.
+take two for each line, and one more each time that a line is tried again.
 
 These are medians of 9 runs of a `stet build`, on one core of a shared AMD EPYC with AVX-512. It uses
 more cores if it has them, but on that machine four were no quicker. The memory is for four.

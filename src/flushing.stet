@@ -31,24 +31,48 @@ pub fn flush(design: Design, frame: Frame, take slimmed: Cut) -> Cut {
   claim is_fit_to_cut(design, frame, result)
   claim only_deepens(design, slimmed.sections, result.sections)
 
-  // Two lines can each fail alone, and pass together.
+  // If they all pass together, that's where `in_order` would end, and this takes only one solve.
   var wanted = copy slimmed.sections
   for line in design.flush_lines {
     if deepened(design, wanted, line) is some(deeper) { wanted = deeper }
   }
 
   if wanted == slimmed.sections { return slimmed }
-  confirm(design, frame, wanted) else one_at_a_time(design, frame, slimmed)
+  confirm(design, frame, wanted) else in_order(design, frame, slimmed)
 }
 
-// Takes each line in turn if it can, until none that's left can be added.
-fn one_at_a_time(design: Design, frame: Frame, take slimmed: Cut) -> Cut {
+// Settles each line as if it were the file's last, so a later one can only add to those taken.
+fn in_order(design: Design, frame: Frame, take slimmed: Cut) -> Cut {
   proved require is_fit_to_cut(design, frame, slimmed)
   claim is_fit_to_cut(design, frame, result)
   claim only_deepens(design, slimmed.sections, result.sections)
 
-  var cut = slimmed, next = 0, settled = 0
-  while settled < design.flush_lines.size {
+  spec before = slimmed.sections
+  var wanted = copy slimmed.sections, cut = slimmed
+  for last, line in design.flush_lines {
+    invariant only_deepens(design, before, wanted)
+    invariant only_deepens(design, before, cut.sections)
+
+    deeper = deepened(design, wanted, line) else continue
+    if deeper == wanted { continue }
+    wanted = deeper
+
+    // Two lines can each fail alone, and pass together.
+    cut = confirm(design, frame, wanted) else one_at_a_time(design, frame, cut, last)
+  }
+
+  cut
+}
+
+// Takes the line `last` if it can. That may make room for earlier ones, so those are then tried in
+// turn, until none that's left can be added.
+fn one_at_a_time(design: Design, frame: Frame, take earlier: Cut, last: Size) -> Cut {
+  proved require is_fit_to_cut(design, frame, earlier)
+  claim is_fit_to_cut(design, frame, result)
+  claim only_deepens(design, earlier.sections, result.sections)
+
+  var cut = earlier, next = last, settled = last
+  while settled <= last {
     invariant is_fit_to_cut(design, frame, cut)
 
     if deepened(design, cut.sections, design.flush_lines[next]) is some(trial)
@@ -59,7 +83,7 @@ fn one_at_a_time(design: Design, frame: Frame, take slimmed: Cut) -> Cut {
     }
 
     settled += 1
-    next = (next + 1) % design.flush_lines.size
+    next = (next + 1) % (last + 1)
   }
 
   cut
