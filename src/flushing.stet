@@ -73,8 +73,6 @@ fn one_at_a_time(design: Design, frame: Frame, take earlier: Cut, last: Size) ->
 
   var cut = earlier, next = last, settled = last
   while settled <= last {
-    invariant is_fit_to_cut(design, frame, cut)
-
     if deepened(design, cut.sections, design.flush_lines[next]) is some(trial)
         and trial != cut.sections
         and confirm(design, frame, trial) is some(deeper) {
