@@ -98,7 +98,8 @@ None.
 - A `flush` line may put a member back to just the size that it was drawn, even if that's not in stock.
 - A `flush` line that splits a `slim` line is refused by its own number, even if it comes first. The
   member that's named is the first that it leaves out of the first such `slim` line.
-- If the floor's forces never settle, the file is refused as one that can't be solved accurately.
+- If the floor's forces never settle, or don't balance once the feet are held, the file is refused as
+  one that can't be solved accurately.
 - A part that's named twice on one load's line takes two shares of it.
 - Two nodes can't be in the same place, every node needs a member, every joint needs a second
   member at its node, and a file needs a case.

@@ -169,16 +169,18 @@ earlier `flush` line, or only some of a `slim` line's members.
 
 ## How far to trust it
 
-The proofs cover what the program does with its findings. Reading your file is only tested, and so
-is finding the stresses, the joints' loads, and whether the chair folds, tips or sways. So each rule
-below goes by what the program found.
+The proofs cover what the program does with its findings. Reading your file is nearly all only
+tested, and so is finding the stresses, the joints' loads, and whether the chair folds, tips or sways.
+So each rule below goes by what the program found.
 
 **Proved:**
 - In a file that's accepted, every node is at z = 0 or at least 1 mm above it.
 - The chair as drawn passes just when its frame is stable, every joint fits, and in no case does it
-  fall, sway or have an overloaded member or joint.
+  fall, sway or have an overloaded member or joint, on either floor.
 - Every member and joint is checked in every case in which the chair stands. If they all hold, the
-  frame is checked for swaying, with your safety factor.
+  frame is checked for swaying, with your safety factor. If it doesn't sway, they're all checked again
+  under the same loads, with the same upward force on each foot. That the feet don't slide in that
+  second check is only tested.
 - Each case is solved with its own loads, each counted once, and the weight of the sizes that are
   being checked.
 - In the cutting list, a member is either as you drew it, or it's on a `slim` line and has a width
@@ -200,18 +202,19 @@ below goes by what the program found.
   An unstable frame gets only the `UNSTABLE` sentence.
 - In the tables of worst cases and in the cutting list's rows, a margin is the worst of the cases in
   which the chair stands, to within a billionth, rounded down. It's negative just when there's an
-  overload, and the tables of worst cases then say `OVERLOADED`.
+  overload on the floor that lets the legs spread, and the tables of worst cases then say `OVERLOADED`.
 - A file gets exit code 0 or 1 only once its whole report is printed: 0 if the chair passes, and 1 if
   it doesn't. It gets 2, and no report, if it's refused or can't be solved.
 
-**Checked on every run,** as drawn and as cut, in each case in which the chair stands: the floor's
-forces balance the loads, no foot pulls, and the forces at each node balance, all to a millionth of
-the loads. It's proved that these checks are never skipped, and that the first two test what they
-say. If they fail for the chair as drawn, there's no report, and if they fail for other sizes, those
-aren't suggested.
+**Checked on every run,** as drawn and as cut, in each case in which the chair stands, and again when
+its feet are held: the floor's forces balance the loads, no foot pulls, and the forces at each node
+balance, all to a millionth of the loads. It's proved that these checks are never skipped, and that
+the first two test what they say. If they fail for the chair as drawn, there's no report, and if they
+fail for other sizes, those aren't suggested.
 
 **Only tested,** which is where those proofs stop:
-- Reading the file and refusing its mistakes, and turning it into beams with their lengths.
+- Reading the file and refusing its other mistakes, and turning it into beams with their lengths. A
+  section's twist is compared with that of a strip that's bent along generated paths.
 - Each tenon's host and which way it goes, that a lone tenon needs no miter, the pieces and sizes in
   the table of joints that don't fit, and the `shoulders` and `blank` lengths. Those are tested
   against cases worked by hand, and a plain version of the rules on crooked chairs.
@@ -247,6 +250,7 @@ aren't suggested.
 
 A report takes one Cholesky factoring, in 8 by 8 tiles, and its cases are solved side by side in
 vector lanes. Swaying takes another for each case (src/sway.stet), and a few more to find a margin.
+Holding the feet uses the first factoring again, and a small one of its own (src/holding.stet).
 A size with which a joint doesn't fit is dropped without a solve. The search among the rest, in
 src/quick/, spends as little as it can on each:
 
@@ -254,7 +258,8 @@ src/quick/, spends as little as it can on each:
 2. A screen tries eight sizes at once. It solves only for the members that change, and looks only at
    the cases and members in which other sizes have failed (screen.stet).
 3. A size that's left gets the whole chair factored again, and is only accepted if it balances and
-   passes in every case (estimate.stet). Swaying is checked last, from the case that last swayed.
+   passes in every case, with its feet sliding and held (estimate.stet). Swaying is checked last, from
+   the case that last swayed.
 4. If rounding could decide that, it gets a report's full solve. So do the final sizes. If those
    fail, or none were found, the search starts over with full solves alone.
 
@@ -262,14 +267,14 @@ src/quick/, spends as little as it can on each:
 take two for each line, and one more each time that a line is tried again.
 
 These are medians of 9 runs of a `stet build`, on one core of a shared AMD EPYC with AVX-512. It uses
-more cores if it has them, but on that machine four were no quicker. The memory is for four.
+more cores if it has them, and on that machine four were up to three times as quick. The memory is for four.
 
 | Input | Time | Memory |
 |-|-|-|
-| The example | 3 ms | 3 MB |
-| The armchair of test/armchair.awk, with 40 cases and about 39,000 sizes to try | 150 ms | 9 MB |
-| The same with no stretchers and its loads on its legs, so that swaying decides the sizes | 390 ms | 7 MB |
-| The armchair drawn at its cut sizes, so that 5,280 smaller ones get a full solve | 1.5 s | 9 MB |
-| A frame of 1,100 nodes and 100 feet, with 17 cases and no slimming | 1 s | 130 MB |
+| The example | 2 ms | 3 MB |
+| The armchair of test/armchair.awk, with 40 cases and about 39,000 sizes to try | 160 ms | 10 MB |
+| The same with no stretchers and its loads on its legs, so that swaying decides the sizes | 780 ms | 9 MB |
+| The armchair drawn at its cut sizes, so that 4,685 smaller ones get a full solve | 1.4 s | 9 MB |
+| A frame of 1,100 nodes and 100 feet, with 17 cases and no slimming | 1 s | 135 MB |
 
 Your machine may take several times as long.
