@@ -586,3 +586,443 @@ test "a file that can't be checked gets no report" with scenarios {
     expect run_command("--help").stdout.contains("usage")
   })
 }
+
+// The rest of these tests compare whole reports, to the last space.
+
+test "--every-case gives each case its own tables, and a foot that has lifted is marked"
+    with scenarios {
+  with_tool(() => {
+    chair = plain_stool + """
+      case sitting
+      weight 70 on front left
+      weight 12 on right
+      case lifting a corner
+      weight 70 on right back
+      weight 9 on right
+      force 0 0 100 on top-a
+      """
+    report = """
+      Case sitting: passes
+        The load lands 99.9 mm inside foot-a and foot-b. Another 184 N at the top would tip it.
+        floor on  x N  y N    z N
+        foot-a    0.0  0.0  350.3
+        foot-b    0.0  0.0  237.5
+        foot-c    0.0  0.0   65.9
+        foot-d    0.0  0.0  178.7
+
+        member  size   moment Nm  stress MPa  bow mm  margin  limit     case
+        leg-a   36x36        0.0         0.3    0.00     95%  buckling  sitting
+        leg-b   36x36        0.0         0.2    0.00     96%  buckling  sitting
+        leg-c   36x36        0.0         0.1    0.00     99%  buckling  sitting
+        leg-d   36x36        0.0         0.1    0.00     97%  buckling  sitting
+        front   22x60       17.1         1.3    0.08     96%  shear     sitting
+        right   22x60        5.2         0.4    0.02     98%  shear     sitting
+        back    22x60        0.4         0.0    0.00     99%  shear     sitting
+        left    22x60       14.6         1.1    0.05     96%  shear     sitting
+
+        joint           pull N  shear N  moment Nm  twist Nm  margin  case
+        front at top-a       0      173        0.2       0.1     93%  sitting
+        front at top-b       0      173        0.2       0.1     93%  sitting
+        right at top-b       0       60        0.1       0.2     97%  sitting
+        right at top-c       0       60        0.1       0.2     97%  sitting
+        back at top-c        0        2        0.2       0.1     99%  sitting
+        back at top-d        0        2        0.2       0.1     99%  sitting
+        left at top-d        0      173        0.1       0.2     93%  sitting
+        left at top-a        0      173        0.1       0.2     93%  sitting
+
+      Case lifting a corner: passes
+        The load lands 48.8 mm inside foot-b and foot-c. Another 76 N at the top would tip it.
+        floor on  x N  y N    z N
+        foot-a    0.0  0.0    0.0  lifted
+        foot-b    0.0  0.0  129.8
+        foot-c    0.0  0.0  487.4
+        foot-d    0.0  0.0   85.7
+
+        member  size   moment Nm  stress MPa  bow mm  margin  limit     case
+        leg-a   36x36        0.0         0.0    0.00     99%  bending   lifting a corner
+        leg-b   36x36        0.0         0.1    0.00     98%  buckling  lifting a corner
+        leg-c   36x36        0.0         0.4    0.00     93%  buckling  lifting a corner
+        leg-d   36x36        0.0         0.1    0.00     98%  buckling  lifting a corner
+        front   22x60        8.7         0.7    0.01     82%  shear     lifting a corner
+        right   22x60       19.3         1.5    0.07     78%  shear     lifting a corner
+        back    22x60       18.2         1.4    0.08     79%  shear     lifting a corner
+        left    22x60        8.7         0.7    0.00     82%  shear     lifting a corner
+
+        joint           pull N  shear N  moment Nm  twist Nm  margin  case
+        front at top-a       0       44        8.3       8.4     69%  lifting a corner
+        front at top-b       0       41        8.7       8.4     69%  lifting a corner
+        right at top-b       0      167        8.4       8.7     64%  lifting a corner
+        right at top-c       0      268        8.7       8.7     61%  lifting a corner
+        back at top-c        0      216        8.7       8.7     63%  lifting a corner
+        back at top-d        0      131        8.3       8.7     66%  lifting a corner
+        left at top-d        0       49        8.7       8.3     69%  lifting a corner
+        left at top-a        0       52        8.4       8.3     69%  lifting a corner
+
+      Cutting list, with lengths from node to node
+        member  wood  length  cut    drawn  margin  limit     joint margin
+        leg-a   ash      450  36x36  same      95%  buckling             -
+        leg-b   ash      450  36x36  same      96%  buckling             -
+        leg-c   ash      450  36x36  same      93%  buckling             -
+        leg-d   ash      450  36x36  same      97%  buckling             -
+        front   ash      400  22x60  same      82%  shear              69%
+        right   ash      340  22x60  same      78%  shear              61%
+        back    ash      400  22x60  same      79%  shear              63%
+        left    ash      340  22x60  same      82%  shear              69%
+
+        The frame weighs 2.87 kg. Add stock and slim lines to try smaller sizes.
+        It's nearest to tipping in the case lifting a corner.
+        The load lands 48.8 mm inside foot-b and foot-c. Another 76 N at the top would tip it.
+
+      PASSES every case, as drawn and as cut.
+
+      """
+    expect run_command("--every-case", input: chair)
+      == CommandResult { exit_code: 0, stdout: report }
+  })
+}
+
+test "a piece that's joined to nothing is named in the one sentence" with scenarios {
+  with_tool(() => {
+    chair = plain_stool + """
+      node tray-l 0 0 600
+      node tray-r 400 0 600
+      member tray ash 60x20 tray-l tray-r
+      case sitting
+      weight 90 on front left right
+      """
+    report = """
+      UNSTABLE: the frame can move freely, as nothing joins foot-a to tray-l.
+
+      """
+    expect run_command("", input: chair) == CommandResult { exit_code: 1, stdout: report }
+  })
+}
+
+test "cases that fall get no forces, and the tables are for the one that stands" with scenarios {
+  with_tool(() => {
+    chair = plain_stool + """
+      case hoisted
+      force 0 0 60 on top-a top-c
+      case tilted
+      lean foot-c foot-d
+      force 0 -60 -900 on foot-a foot-b
+      case sitting
+      weight 80 on front left
+      weight 15 on right
+      """
+    report = """
+      Case hoisted: FALLS, since the loads lift it off the floor
+
+      Case tilted: FALLS, since top-c meets the floor before it balances
+
+      Case sitting: passes
+        The load lands 100.5 mm inside foot-a and foot-b. Another 214 N at the top would tip it.
+        floor on  x N  y N    z N
+        foot-a    0.0  0.0  399.3
+        foot-b    0.0  0.0  276.7
+        foot-c    0.0  0.0   80.6
+        foot-d    0.0  0.0  203.2
+
+      Members and joints as drawn, each in its worst case
+        member  size   moment Nm  stress MPa  bow mm  margin  limit     case
+        leg-a   36x36        0.0         0.3    0.00     94%  buckling  sitting
+        leg-b   36x36        0.0         0.2    0.00     96%  buckling  sitting
+        leg-c   36x36        0.0         0.1    0.00     98%  buckling  sitting
+        leg-d   36x36        0.0         0.2    0.00     97%  buckling  sitting
+        front   22x60       19.6         1.5    0.09     96%  shear     sitting
+        right   22x60        6.5         0.5    0.02     98%  shear     sitting
+        back    22x60        0.4         0.0    0.00     99%  shear     sitting
+        left    22x60       16.7         1.3    0.06     96%  shear     sitting
+
+        joint           pull N  shear N  moment Nm  twist Nm  margin  case
+        front at top-a       0      198        0.2       0.1     92%  sitting
+        front at top-b       0      198        0.2       0.1     92%  sitting
+        right at top-b       0       75        0.1       0.2     96%  sitting
+        right at top-c       0       75        0.1       0.2     96%  sitting
+        back at top-c        0        2        0.2       0.1     99%  sitting
+        back at top-d        0        2        0.2       0.1     99%  sitting
+        left at top-d        0      198        0.1       0.2     92%  sitting
+        left at top-a        0      198        0.1       0.2     92%  sitting
+
+      FAILS 2 of 3 cases as drawn.
+
+      """
+    expect run_command("", input: chair) == CommandResult { exit_code: 1, stdout: report }
+  })
+}
+
+test "the remarks below the weight go flush lines, swaying, held feet and then tipping"
+    with scenarios {
+  with_tool(() => {
+    chair = plain_stool.replace("22x60", "10x16").replace("moment=220", "moment=14") + """
+      flush leg-a front
+      case standing
+      weight 150 on top-a top-b top-c top-d
+      weight 7 on top-a
+      weight 3 on top-b
+      case a child
+      weight 12 on front
+      weight 9 on back
+      """
+    report = """
+      Case standing: passes
+        The load lands 159.5 mm inside foot-a and foot-b. Another 562 N at the top would tip it.
+        floor on  x N  y N    z N
+        foot-a    0.0  0.0  440.6
+        foot-b    0.0  0.0  401.4
+        foot-c    0.0  0.0  372.0
+        foot-d    0.0  0.0  372.0
+
+      Case a child: passes
+        The load lands 147.6 mm inside foot-a and foot-b. Another 73 N at the top would tip it.
+        floor on  x N  y N   z N
+        foot-a    0.0  0.0  63.1
+        foot-b    0.0  0.0  63.1
+        foot-c    0.0  0.0  48.4
+        foot-d    0.0  0.0  48.4
+
+      Members and joints as drawn, each in its worst case
+        member  size   moment Nm  stress MPa  bow mm  margin  limit     case
+        leg-a   36x36        0.0         0.3    0.00     94%  buckling  standing
+        leg-b   36x36        0.0         0.3    0.00     94%  buckling  standing
+        leg-c   36x36        0.0         0.3    0.00     95%  buckling  standing
+        leg-d   36x36        0.0         0.3    0.00     95%  buckling  standing
+        front   10x16        5.9        13.8    2.43     67%  bending   a child
+        right   10x16        0.0         0.0    0.00     98%  shear     a child
+        back    10x16        4.5        10.5    1.86     76%  bending   a child
+        left    10x16        0.0         0.0    0.00     98%  shear     a child
+
+        joint           pull N  shear N  moment Nm  twist Nm  margin  case
+        front at top-a       0       59        0.0       0.0     97%  a child
+        front at top-b       0       59        0.0       0.0     97%  a child
+        right at top-b       0        0        0.0       0.0     99%  a child
+        right at top-c       0        0        0.0       0.0     99%  a child
+        back at top-c        0       44        0.0       0.0     97%  a child
+        back at top-d        0       44        0.0       0.0     97%  a child
+        left at top-d        0        0        0.0       0.0     99%  a child
+        left at top-a        0        0        0.0       0.0     99%  a child
+
+      Cutting list, with lengths from node to node
+        member  wood  length  cut    drawn  margin  limit     joint margin
+        leg-a   ash      450  36x36  same      94%  buckling             -
+        leg-b   ash      450  36x36  same      94%  buckling             -
+        leg-c   ash      450  36x36  same      95%  buckling             -
+        leg-d   ash      450  36x36  same      95%  buckling             -
+        front   ash      400  10x16  same      67%  bending            97%
+        right   ash      340  10x16  same      98%  shear              99%
+        back    ash      400  10x16  same      76%  bending            97%
+        left    ash      340  10x16  same      98%  shear              99%
+
+        The frame weighs 1.72 kg. Add stock and slim lines to try smaller sizes.
+        Not made flush: leg-a front
+        Its margin against swaying is 36%, in the case standing.
+        With its feet held, front at top-a has a margin of 42%, in the case a child.
+        It's nearest to tipping in the case a child.
+        The load lands 147.6 mm inside foot-a and foot-b. Another 73 N at the top would tip it.
+
+      PASSES every case, as drawn and as cut.
+
+      """
+    expect run_command("", input: chair) == CommandResult { exit_code: 0, stdout: report }
+  })
+}
+
+test "a chair that a flush line puts back as drawn is only given its weight" with scenarios {
+  with_tool(() => {
+    chair = plain_stool + """
+      stock 22 32 44
+      slim back
+      flush front back
+      case sitting
+      weight 80 on front left
+      weight 15 on right
+      """
+    report = """
+      Case sitting: passes
+        The load lands 100.5 mm inside foot-a and foot-b. Another 214 N at the top would tip it.
+        floor on  x N  y N    z N
+        foot-a    0.0  0.0  399.3
+        foot-b    0.0  0.0  276.7
+        foot-c    0.0  0.0   80.6
+        foot-d    0.0  0.0  203.2
+
+      Members and joints as drawn, each in its worst case
+        member  size   moment Nm  stress MPa  bow mm  margin  limit     case
+        leg-a   36x36        0.0         0.3    0.00     94%  buckling  sitting
+        leg-b   36x36        0.0         0.2    0.00     96%  buckling  sitting
+        leg-c   36x36        0.0         0.1    0.00     98%  buckling  sitting
+        leg-d   36x36        0.0         0.2    0.00     97%  buckling  sitting
+        front   22x60       19.6         1.5    0.09     96%  shear     sitting
+        right   22x60        6.5         0.5    0.02     98%  shear     sitting
+        back    22x60        0.4         0.0    0.00     99%  shear     sitting
+        left    22x60       16.7         1.3    0.06     96%  shear     sitting
+
+        joint           pull N  shear N  moment Nm  twist Nm  margin  case
+        front at top-a       0      198        0.2       0.1     92%  sitting
+        front at top-b       0      198        0.2       0.1     92%  sitting
+        right at top-b       0       75        0.1       0.2     96%  sitting
+        right at top-c       0       75        0.1       0.2     96%  sitting
+        back at top-c        0        2        0.2       0.1     99%  sitting
+        back at top-d        0        2        0.2       0.1     99%  sitting
+        left at top-d        0      198        0.1       0.2     92%  sitting
+        left at top-a        0      198        0.1       0.2     92%  sitting
+
+      Cutting list, with lengths from node to node
+        member  wood  length  cut    drawn  margin  limit     joint margin
+        leg-a   ash      450  36x36  same      94%  buckling             -
+        leg-b   ash      450  36x36  same      96%  buckling             -
+        leg-c   ash      450  36x36  same      98%  buckling             -
+        leg-d   ash      450  36x36  same      97%  buckling             -
+        front   ash      400  22x60  same      96%  shear              92%
+        right   ash      340  22x60  same      98%  shear              96%
+        back    ash      400  22x60  same      99%  shear              99%
+        left    ash      340  22x60  same      96%  shear              92%
+
+        The frame weighs 2.87 kg.
+        With its feet held, front at top-a has a margin of 89%, in the case sitting.
+        It's nearest to tipping in the case sitting.
+        The load lands 100.5 mm inside foot-a and foot-b. Another 214 N at the top would tip it.
+
+      PASSES every case, as drawn and as cut.
+
+      """
+    expect run_command("", input: chair) == CommandResult { exit_code: 0, stdout: report }
+  })
+}
+
+test "an arm that no deep= can keep from twisting is refused" with scenarios {
+  with_tool(() => {
+    chair = plain_stool + """
+      node elbow 100 -100 450
+      node tip 200 -200 650
+      node end 100 -300 750
+      member arm ash 20x40 top-a:rail elbow tip end
+      case sitting
+      weight 90 on front left right
+      """
+    expect run_command("", input: chair) == complaint(
+      "line 23: the section of arm would twist by more than 30°, and no other deep= helps, so make "
+        + "it of several members"
+    )
+  })
+}
+
+test "a prop that ends 1 mm above the floor carries nothing, in a file with CR LF" with scenarios {
+  with_tool(() => {
+    with_prop = plain_stool.replace(
+      "member front ash 22x60 top-a:rail top-b:rail",
+      """
+        node toe 150 0 1
+        node top-e 150 0 450
+        member front ash 22x60 top-a:rail top-e top-b:rail
+        member prop ash 20x20 toe top-e:rail
+        """,
+    ) + "case sitting\nweight 80 on front left\nweight 15 on right\n"
+    chair = with_prop.replace("\n", "\r\n")
+    report = """
+      Case sitting: passes
+        The load lands 100.4 mm inside foot-a and foot-b. Another 214 N at the top would tip it.
+        floor on  x N  y N    z N
+        foot-a    0.0  0.0  400.0
+        foot-b    0.0  0.0  277.2
+        foot-c    0.0  0.0   80.6
+        foot-d    0.0  0.0  203.2
+
+      Members and joints as drawn, each in its worst case
+        member  size   moment Nm  stress MPa  bow mm  margin  limit     case
+        leg-a   36x36        0.0         0.3    0.00     94%  buckling  sitting
+        leg-b   36x36        0.0         0.2    0.00     96%  buckling  sitting
+        leg-c   36x36        0.0         0.1    0.00     98%  buckling  sitting
+        leg-d   36x36        0.0         0.2    0.00     97%  buckling  sitting
+        front   22x60       19.6         1.5    0.09     96%  shear     sitting
+        prop    20x20        0.0         0.0    0.00     99%  bending   sitting
+        right   22x60        6.5         0.5    0.02     98%  shear     sitting
+        back    22x60        0.4         0.0    0.00     99%  shear     sitting
+        left    22x60       16.7         1.3    0.06     96%  shear     sitting
+
+        joint           pull N  shear N  moment Nm  twist Nm  margin  case
+        front at top-a       0      199        0.2       0.1     92%  sitting
+        front at top-b       0      198        0.2       0.1     92%  sitting
+        prop at top-e        1        0        0.0       0.0     99%  sitting
+        right at top-b       0       75        0.1       0.2     96%  sitting
+        right at top-c       0       75        0.1       0.2     96%  sitting
+        back at top-c        0        2        0.2       0.1     99%  sitting
+        back at top-d        0        2        0.2       0.1     99%  sitting
+        left at top-d        0      198        0.1       0.2     92%  sitting
+        left at top-a        0      198        0.1       0.2     92%  sitting
+
+      Cutting list, with lengths from node to node
+        member  wood  length  cut    drawn  margin  limit     joint margin
+        leg-a   ash      450  36x36  same      94%  buckling             -
+        leg-b   ash      450  36x36  same      96%  buckling             -
+        leg-c   ash      450  36x36  same      98%  buckling             -
+        leg-d   ash      450  36x36  same      97%  buckling             -
+        front   ash      400  22x60  same      96%  shear              92%
+        prop    ash      449  20x20  same      99%  bending            99%
+        right   ash      340  22x60  same      98%  shear              96%
+        back    ash      400  22x60  same      99%  shear              99%
+        left    ash      340  22x60  same      96%  shear              92%
+
+        The frame weighs 2.99 kg. Add stock and slim lines to try smaller sizes.
+        With its feet held, front at top-a has a margin of 89%, in the case sitting.
+        It's nearest to tipping in the case sitting.
+        The load lands 100.4 mm inside foot-a and foot-b. Another 214 N at the top would tip it.
+
+      PASSES every case, as drawn and as cut.
+
+      """
+    expect run_command("", input: chair) == CommandResult { exit_code: 0, stdout: report }
+  })
+}
+
+test "a push overloads a tie's pins, which are flagged in the table" with scenarios {
+  with_tool(() => {
+    chair = plain_stool + """
+      pin bolt size=20x20 twist=30 pull=150 shear=2500
+      member tie ash 20x20 foot-a:bolt foot-b:bolt
+      bow-limit 0.5
+      case squeezed
+      weight 25 on back left
+      weight 4 on tie
+      force 200 0 0 on foot-a
+      force -200 0 0 on foot-b
+      """
+    report = """
+      Case squeezed: OVERLOADS 0 members and 2 joints
+        The load lands 121.8 mm inside foot-d and foot-a. Another 84 N at the top would tip it.
+        floor on  x N  y N    z N
+        foot-a    0.0  0.0   88.5
+        foot-b    0.0  0.0   27.2
+        foot-c    0.0  0.0   68.3
+        foot-d    0.0  0.0  129.6
+
+      Members and joints as drawn, each in its worst case
+        member  size   moment Nm  stress MPa  bow mm  margin  limit     case
+        leg-a   36x36        0.2         0.1    0.00     99%  buckling  squeezed
+        leg-b   36x36        0.2         0.0    0.00     99%  bow       squeezed
+        leg-c   36x36        0.0         0.1    0.00     99%  buckling  squeezed
+        leg-d   36x36        0.0         0.1    0.00     98%  buckling  squeezed
+        front   22x60        0.1         0.0    0.00     99%  shear     squeezed
+        right   22x60        0.2         0.0    0.00     99%  shear     squeezed
+        back    22x60        6.2         0.5    0.03     94%  bow       squeezed
+        left    22x60        5.3         0.4    0.02     96%  bow       squeezed
+        tie     20x20        2.0         2.0    0.22     56%  bow       squeezed
+
+        joint           pull N  shear N  moment Nm  twist Nm  margin  case
+        front at top-a       0        2        0.1       0.0     99%  squeezed
+        front at top-b       0        2        0.1       0.0     99%  squeezed
+        right at top-b       0        1        0.1       0.1     99%  squeezed
+        right at top-c       0        1        0.0       0.1     99%  squeezed
+        back at top-c        0       63        0.1       0.0     97%  squeezed
+        back at top-d        0       63        0.1       0.0     97%  squeezed
+        left at top-d        0       63        0.0       0.1     97%  squeezed
+        left at top-a        0       63        0.1       0.1     97%  squeezed
+        tie at foot-a      200       20        0.0       0.0   -168%  squeezed  OVERLOADED
+        tie at foot-b      200       20        0.0       0.0   -168%  squeezed  OVERLOADED
+
+      FAILS 1 of 1 case as drawn.
+
+      """
+    expect run_command("", input: chair) == CommandResult { exit_code: 1, stdout: report }
+  })
+}
