@@ -6,20 +6,19 @@ import ./loading { PointLoad }
 import ./mechanics { Unsolvable }
 import ./stance { Fall, Stance }
 import ./statics { Response, Solution, Solver }
-import ./strength { JointCheck, MemberCheck }
+import ./strength { Strengths, are_within, checks_each }
 import ./sway { Thrusts }
 import ./timber { Section }
 
-pub data Strengths { members: List<MemberCheck> = [], joints: List<JointCheck> = [] }
-
+// A case in which the chair stands. It's checked with its feet sliding, then for swaying, and then
+// with its feet held, and the first of those that fails is the last.
 pub data Checks {
   stance: Stance,
   supports: List<PointLoad>,
-  members: List<MemberCheck>,
-  joints: List<JointCheck>,
+  sliding: Strengths,
   thrusts: Thrusts,
-  sways: Bool,      // That's only looked for if nothing is overloaded.
-  held: Strengths,  // With its feet held. It's empty if the case has failed without that.
+  sways: Bool,
+  held: Strengths?,  // It's none if the case failed before that check.
 }
 
 pub type CaseResult = stands(Checks) | falls(Fall)
@@ -58,29 +57,8 @@ spec fn is_judged(
   }
 }
 
-// Every member is checked at its own section, and so are the joints.
-spec fn checks_each(
-  design: Design,
-  frame: Frame,
-  sections: [Section],
-  solution: Solution,
-  members: [MemberCheck],
-  joints: [JointCheck],
-) -> Bool {
-  members.size == design.members.size
-    and sections.size >= design.members.size
-    and (every i, check in members {
-      if strength.check_member(design, frame, solution, i, sections[i]) returns own {
-        identical(check, own)
-      }
-    })
-    and (if strength.check_joints(design, frame, solution, sections) returns own {
-      identical(joints, own)
-    })
-}
-
-// If they all hold, the whole frame is checked, under the safety factor times its loads. If that
-// doesn't sway, they're all checked again with its feet held.
+// Each member and joint is checked. If none is overloaded, so is the whole frame, under the safety
+// factor times its loads. If that doesn't sway, they're all checked again with its feet held.
 spec fn checks_all(
   design: Design,
   frame: Frame,
@@ -90,17 +68,18 @@ spec fn checks_all(
 ) -> Bool {
   identical(checks.stance, solution.stance)
     and identical(checks.supports, solution.supports)
-    and checks_each(design, frame, sections, solution, checks.members, checks.joints)
+    and checks_each(design, frame, sections, solution, checks.sliding)
     and (if thrusts_of(design, sections, solution) returns thrusts {
       identical(checks.thrusts, thrusts)
     })
     and (if checks.thrusts.buckle(frame, design.safety) returns buckles {
-      checks.sways == (buckles and holds(checks))
+      checks.sways == (buckles and are_within(checks.sliding))
     })
-    and (if holds(checks) and not checks.sways {
+    and (checks.held is not none) == (are_within(checks.sliding) and not checks.sways)
+    and (if checks.held is some(strengths) {
       any held: Solution {
         statics.keeps_loads(design, frame, sections, solution, held)
-          and checks_each(design, frame, sections, held, checks.held.members, checks.held.joints)
+          and checks_each(design, frame, sections, held, strengths)
       }
     })
 }
@@ -219,47 +198,17 @@ fn checks_of(solver: Solver, solution: Solution) -> Checks {
   }
 
   Solver { design, frame, sections, .. } = solver
-  Strengths { members, joints } = strengths_of(design, frame, sections, solution)
+  sliding = Strengths.of(design, frame, sections, solution)
   thrusts = thrusts_of(design, sections, solution)
-  is_strong = not any_overloaded(members, joints)
+  is_strong = not sliding.are_exceeded()
   sways = is_strong and thrusts.buckle(frame, design.safety)
   held = if is_strong and not sways {
-    strengths_of(design, frame, sections, solver.hold(solution, thrusts.feet))
+    Strengths.of(design, frame, sections, solver.hold(solution, thrusts.feet))
   } else {
-    Strengths {}
+    none
   }
 
-  Checks {
-    stance: solution.stance,
-    supports: solution.supports,
-    members,
-    joints,
-    thrusts,
-    sways,
-    held,
-  }
-}
-
-fn strengths_of(
-  design: Design,
-  frame: Frame,
-  sections: [Section],
-  solution: Solution,
-) -> Strengths {
-  claim if succeeds {
-    checks_each(design, frame, sections, solution, result.members, result.joints)
-  }
-
-  members = List.filled_by(design.members.size, index => {
-    strength.check_member(design, frame, solution, index, sections[index])
-  })
-
-  joints = strength.check_joints(design, frame, solution, sections)
-  if members.any(it => not it.usage.is_finite()) or joints.any(it => not it.usage.is_finite()) {
-    fail Unsolvable {}
-  }
-
-  Strengths { members, joints }
+  Checks { stance: solution.stance, supports: solution.supports, sliding, thrusts, sways, held }
 }
 
 pub fn thrusts_of(design: Design, sections: [Section], solution: Solution) -> Thrusts {
@@ -270,20 +219,10 @@ pub fn thrusts_of(design: Design, sections: [Section], solution: Solution) -> Th
   Thrusts.of(design, sections, solution.forces.map(forces => forces.tension), weights)
 }
 
-pub fn is_overloaded(usage: F64) -> Bool { not usage <= 1.0 }
-
-fn any_overloaded(members: [MemberCheck], joints: [JointCheck]) -> Bool {
-  members.any(member => is_overloaded(member.usage))
-    or joints.any(joint => is_overloaded(joint.usage))
-}
-
-pub fn Strengths.are_exceeded(self) -> Bool { any_overloaded(@members, @joints) }
-
 pub fn CaseResult.passes(self) -> Bool {
   :stands(checks) = self else return false
-  not any_overloaded(checks.members, checks.joints)
-    and not checks.sways
-    and not checks.held.are_exceeded()
+  held = checks.held else return false
+  not checks.sliding.are_exceeded() and not checks.sways and not held.are_exceeded()
 }
 
 pub fn all_pass(results: [CaseResult]) -> Bool {
@@ -296,14 +235,8 @@ pub fn all_pass(results: [CaseResult]) -> Bool {
 
 pub spec fn is_sound(case: CaseResult) -> Bool {
   case is :stands(checks)
-    and holds(checks)
+    and are_within(checks.sliding)
     and not checks.sways
-    and are_within(checks.held.members, checks.held.joints)
-}
-
-pub spec fn holds(checks: Checks) -> Bool { are_within(checks.members, checks.joints) }
-
-spec fn are_within(members: [MemberCheck], joints: [JointCheck]) -> Bool {
-  (every member in members { member.usage <= 1.0 })
-    and (every joint in joints { joint.usage <= 1.0 })
+    and checks.held is some(held)
+    and are_within(held)
 }

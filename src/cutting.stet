@@ -223,7 +223,10 @@ fn nearest_to_swaying(design: Design, frame: Frame, cases: [Checks], above: Int)
 // Gives the worst margin with the feet held, in the first case that has it, if it's less than
 // `above`.
 fn with_feet_held(design: Design, cases: [Checks], above: Int) -> Text {
-  parts = cases.map(case => report.weakest(design, case.held))
+  parts = cases.map(case => {
+    report.weakest(design, case.held else panic("a case that passes has had its feet held"))
+  })
+
   case = parts.find_min_by(part => report.percent_spare(part.usage))
     else panic("there's at least one case")
   Part { name, usage } = parts[case]

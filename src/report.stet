@@ -1,11 +1,11 @@
 // Words the results for the maker, in newtons, newton-meters, MPa and millimeters.
 import unicode { Align }
-import ./assessment { CaseResult, Checks, Strengths, holds, is_overloaded, is_sound }
+import ./assessment { CaseResult, Checks, is_sound }
 import ./design { Design }
 import ./fit { Misfit }
 import ./frame { Frame }
 import ./stance { Fall, Tipping }
-import ./strength { JointCheck, MemberCheck }
+import ./strength { JointCheck, MemberCheck, Strengths, are_within, is_overloaded }
 
 // Adding zero keeps a tiny negative number from printing as -0.
 pub fn fixed(value: F64, places: Int) -> Text { (value.round_to(places) + 0.0).to_fixed(places) }
@@ -40,11 +40,11 @@ pub spec fn covers(worst: F64, usage: F64) -> Bool {
 }
 
 // Nothing in the case is worse than the envelope says.
-spec fn encloses(envelope: Envelope, checks: Checks) -> Bool {
-  (every i, check in checks.members {
+spec fn encloses(envelope: Envelope, strengths: Strengths) -> Bool {
+  (every i, check in strengths.members {
     envelope.members.get(i) is some(worst) and covers(worst.check.usage, check.usage)
   })
-    and (every i, check in checks.joints {
+    and (every i, check in strengths.joints {
       envelope.joints.get(i) is some(worst) and covers(worst.check.usage, check.usage)
     })
 }
@@ -66,23 +66,23 @@ spec fn is_from<T: Any>(worst: Worst<T>, i: Int, checks: [T], case: Str) -> Bool
   checks.get(i) is some(check) and identical(worst.check, check) and worst.case == case
 }
 
-fn Envelope.add(edit self, checks: Checks, case: Str) {
+fn Envelope.add(edit self, strengths: Strengths, case: Str) {
   claim every i, worst in @members {
-    is_from(worst, i, checks.members, case)
+    is_from(worst, i, strengths.members, case)
       or ((old @members).get(i) is some(kept) and identical(worst, kept))
   }
 
   claim every i, worst in @joints {
-    is_from(worst, i, checks.joints, case)
+    is_from(worst, i, strengths.joints, case)
       or ((old @joints).get(i) is some(kept) and identical(worst, kept))
   }
 
-  claim encloses(self, checks)
-  claim every earlier: Checks {
+  claim encloses(self, strengths)
+  claim every earlier: Strengths {
     if encloses(old self, earlier) { encloses(self, earlier) }
   }
 
-  for i, check in checks.members {
+  for i, check in strengths.members {
     if i == @members.size {
       @members.push(Worst { check, case })
     } else if is_worse(check.usage, @members[i].check.usage) {
@@ -90,7 +90,7 @@ fn Envelope.add(edit self, checks: Checks, case: Str) {
     }
   }
 
-  for i, check in checks.joints {
+  for i, check in strengths.joints {
     if i == @joints.size {
       @joints.push(Worst { check, case })
     } else if is_worse(check.usage, @joints[i].check.usage) {
@@ -102,7 +102,7 @@ fn Envelope.add(edit self, checks: Checks, case: Str) {
 // It's empty if the chair stands in no case.
 pub fn Envelope.of(design: Design, results: [CaseResult]) -> Envelope {
   claim every outcome in results {
-    if outcome is :stands(checks) { encloses(result, checks) }
+    if outcome is :stands(checks) { encloses(result, checks.sliding) }
   }
 
   // Each of its checks is that member's or joint's own, in the case that it names.
@@ -110,7 +110,7 @@ pub fn Envelope.of(design: Design, results: [CaseResult]) -> Envelope {
     any k, outcome in results {
       outcome is :stands(checks)
         and design.cases.get(k) is some(case)
-        and is_from(worst, i, checks.members, case.name)
+        and is_from(worst, i, checks.sliding.members, case.name)
     }
   }
 
@@ -118,13 +118,13 @@ pub fn Envelope.of(design: Design, results: [CaseResult]) -> Envelope {
     any k, outcome in results {
       outcome is :stands(checks)
         and design.cases.get(k) is some(case)
-        and is_from(worst, i, checks.joints, case.name)
+        and is_from(worst, i, checks.sliding.joints, case.name)
     }
   }
 
   var envelope = Envelope {}
   for i, outcome in results {
-    if outcome is :stands(checks) { envelope.add(checks, design.cases[i].name) }
+    if outcome is :stands(checks) { envelope.add(checks.sliding, design.cases[i].name) }
   }
 
   envelope
@@ -142,7 +142,7 @@ pub fn analysis(design: Design, frame: Frame, results: [CaseResult], every_case:
 
   claim if succeeds
       and not every_case
-      and results.any(outcome => outcome is :stands(checks) and checks.members.size > 0) {
+      and results.any(outcome => outcome is :stands(checks) and checks.sliding.members.size > 0) {
     result.ends_with(tables(design, Envelope.of(design, results)))
   }
 
@@ -182,7 +182,7 @@ fn case_text(
     text.add("{footing(design, checks)}\n")
     if every_case {
       var alone = Envelope {}
-      alone.add(checks, name)
+      alone.add(checks.sliding, name)
       text.add(tables(design, alone))
     }
   } else {
@@ -197,7 +197,7 @@ fn verdict_on(design: Design, frame: Frame, outcome: CaseResult) -> Text {
     match outcome {
       :stands(checks) => if is_sound(outcome) {
         result == "passes"
-      } else if holds(checks) and checks.sways {
+      } else if are_within(checks.sliding) and checks.sways {
         checks.thrusts.margin(frame, design.safety, above: 0) returns percent
           and result == "SWAYS, with a margin of {percent}%"
       } else {
@@ -215,18 +215,21 @@ fn verdict_on(design: Design, frame: Frame, outcome: CaseResult) -> Text {
 }
 
 fn standing_text(design: Design, frame: Frame, checks: Checks) -> Text {
-  members = checks.members.count(member => is_overloaded(member.usage))
-  joints = checks.joints.count(joint => is_overloaded(joint.usage))
+  members = checks.sliding.members.count(member => is_overloaded(member.usage))
+  joints = checks.sliding.joints.count(joint => is_overloaded(joint.usage))
   if members + joints > 0 {
-    "OVERLOADS {members.with_noun("member", "members")} and {joints.with_noun("joint", "joints")}"
-  } else if checks.sways {
-    "SWAYS, with a margin of {checks.thrusts.margin(frame, design.safety, above: 0)}%"
-  } else if checks.held.are_exceeded() {
-    part = weakest(design, checks.held)
-    "OVERLOADS {part.name} with its feet held, with a margin of {margin(part.usage)}"
-  } else {
-    "passes"
+    return "OVERLOADS {members.with_noun("member", "members")} and "
+      + joints.with_noun("joint", "joints")
   }
+
+  if checks.sways {
+    return "SWAYS, with a margin of {checks.thrusts.margin(frame, design.safety, above: 0)}%"
+  }
+
+  held = checks.held else panic("a case that gets this far is checked with its feet held")
+  if not held.are_exceeded() { return "passes" }
+  part = weakest(design, held)
+  "OVERLOADS {part.name} with its feet held, with a margin of {margin(part.usage)}"
 }
 
 // A member or a joint.

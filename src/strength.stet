@@ -6,8 +6,62 @@ import ./curve { Curve }
 import ./design { Design, Joint }
 import ./frame { Frame }
 import ./lanes { Vecs, by_lane, zeros }
+import ./mechanics { Unsolvable }
 import ./statics { Solution }
 import ./timber { Section }
+
+// How all of the members and joints do, in one case and on one floor.
+pub data Strengths { members: List<MemberCheck>, joints: List<JointCheck> }
+
+// Every member is checked at its own section, and so are the joints.
+pub spec fn checks_each(
+  design: Design,
+  frame: Frame,
+  sections: [Section],
+  solution: Solution,
+  strengths: Strengths,
+) -> Bool {
+  strengths.members.size == design.members.size
+    and sections.size >= design.members.size
+    and (every i, check in strengths.members {
+      if check_member(design, frame, solution, i, sections[i]) returns own { identical(check, own) }
+    })
+    and (if check_joints(design, frame, solution, sections) returns own {
+      identical(strengths.joints, own)
+    })
+}
+
+pub fn Strengths.of(
+  design: Design,
+  frame: Frame,
+  sections: [Section],
+  solution: Solution,
+) -> Strengths {
+  claim if succeeds { checks_each(design, frame, sections, solution, result) }
+
+  members = List.filled_by(design.members.size, index => {
+    check_member(design, frame, solution, index, sections[index])
+  })
+
+  joints = check_joints(design, frame, solution, sections)
+  if members.any(it => not it.usage.is_finite()) or joints.any(it => not it.usage.is_finite()) {
+    fail Unsolvable {}
+  }
+
+  Strengths { members, joints }
+}
+
+pub spec fn are_within(strengths: Strengths) -> Bool {
+  (every member in strengths.members { member.usage <= 1.0 })
+    and (every joint in strengths.joints { joint.usage <= 1.0 })
+}
+
+pub fn Strengths.are_exceeded(self) -> Bool {
+  @members.any(member => is_overloaded(member.usage))
+    or @joints.any(joint => is_overloaded(joint.usage))
+}
+
+pub fn is_overloaded(usage: F64) -> Bool { not usage <= 1.0 }
 
 pub type Limit = bending | buckling | shear | bow
 
@@ -19,7 +73,7 @@ pub data MemberCheck {
   limit: Limit,  // What the usage comes from.
 }
 
-pub fn check_member(
+fn check_member(
   design: Design,
   frame: Frame,
   solution: Solution,
@@ -130,7 +184,7 @@ pub data JointForces { pull: F64, shear: F64, moment: F64, twist: F64 }
 pub data JointCheck { member: Size, node: Size, forces: JointForces, usage: F64 }
 
 // Returns a check for each joint, in the order of the members.
-pub fn check_joints(
+fn check_joints(
   design: Design,
   frame: Frame,
   solution: Solution,

@@ -5,19 +5,11 @@ import ./mechanics { Movement, Vec }
 import ./reader
 import ./samples { stool, stool_with }
 
-data Checks { members: List<MemberCheck>, joints: List<JointCheck> }
-
-fn checks_of(design: Design) -> Checks {
+fn strengths_of(design: Design) -> Strengths {
   (frame, sections) = (Frame.new(design), design.drawn_sections())
   :stands(solution) =
     statics.Solver.new(design, frame, sections).solve(design.cases)[0] else panic("it stands")
-  Checks {
-    members: List.filled_by(
-      sections.size,
-      i => check_member(design, frame, solution, i, sections[i]),
-    ),
-    joints: check_joints(design, frame, solution, sections),
-  }
+  Strengths.of(design, frame, sections, solution)
 }
 
 const all_around = "force 0 0 -4000 on front right back left"
@@ -26,7 +18,7 @@ const all_around = "force 0 0 -4000 on front right back left"
 const rail_sag = 5.0 * 1000.0 * 6.4e7 / (384.0 * 1.28e9) + 50_000.0 / 600_000.0
 
 test "a rail's bending, bow and shear are the handbook's" {
-  rail = checks_of(stool_with(all_around)).members[4]
+  rail = strengths_of(stool_with(all_around)).members[4]
   expect rail.moment.is_near(50_000.0, 1e-3) and rail.stress.is_near(9.375, 1e-6)
   expect rail.bow.is_near(rail_sag, 1e-6)
 
@@ -34,12 +26,12 @@ test "a rail's bending, bow and shear are the handbook's" {
   expect rail.limit == :bending and rail.usage.is_near(0.1875 + (100.0 / 1140.0).powi(2), 1e-4)
 
   brittle =
-    checks_of(reader.read_design(stool.replace("shear=13", "shear=1") + "case a\n{all_around}"))
+    strengths_of(reader.read_design(stool.replace("shear=13", "shear=1") + "case a\n{all_around}"))
   expect brittle.members[4].limit == :shear and brittle.members[4].usage.is_near(1.875, 1e-6)
 }
 
 test "the bow limit isn't scaled by the safety factor" {
-  rail = checks_of(stool_with("{all_around}; bow-limit 0.5")).members[4]
+  rail = strengths_of(stool_with("{all_around}; bow-limit 0.5")).members[4]
   expect rail.limit == :bow and rail.usage.is_near(rail_sag / 0.5, 1e-6)
 }
 
@@ -47,7 +39,7 @@ test "nodes along a rail don't change its bow" {
   split = stool
     .replace("A:glue B:glue", "A:glue E F B:glue")
     .replace("node D", "node E 100 0 500\nnode F 300 0 500\nnode D")
-  expect checks_of(reader.read_design("{split}case a\n{all_around}")).members[4].bow
+  expect strengths_of(reader.read_design("{split}case a\n{all_around}")).members[4].bow
     .is_near(rail_sag, 1e-6)
 }
 
@@ -57,11 +49,11 @@ test "a hoop that sways sideways bows by that much" {
 
   // Even if its four corners couldn't turn, it would sway by PL³/24EI.
   least = 60.0 * 6.4e7 / (24.0 * 12_000.0 * 15.0.powi(4) / 12.0)
-  expect checks_of(reader.read_design("{stool}{hoop}{loads}")).members[8].bow > least
+  expect strengths_of(reader.read_design("{stool}{hoop}{loads}")).members[8].bow > least
 }
 
 test "a rail that's bent from one end bows by ML²/9√3EI" {
-  rail = checks_of(stool_with("force 0 0 -1000 on A B C D; lean c d")).members[5]
+  rail = strengths_of(stool_with("force 0 0 -1000 on A B C D; lean c d")).members[5]
   expect rail.bow.is_near(rail.moment * 1.6e5 / (9.0 * 3.0.sqrt() * 1.28e9), 1e-6)
 }
 
@@ -132,7 +124,7 @@ test "a bow is as far as any point of the member moves from its ends" (seed: u32
     farthest = farthest_node(fine, solution.movements, member)
 
     // The peak may be between two of those nodes.
-    expect 0.99999 * farthest <= checks.members[i].bow <= 1.005 * farthest
+    expect 0.99999 * farthest <= checks.sliding.members[i].bow <= 1.005 * farthest
   }
 }
 
@@ -157,19 +149,19 @@ test "a member that's too stiff to bend or twist has no bow, however it swings o
     text.add("\nweight {1 + rng.below(50)} on {part}")
   }
 
-  expect checks_of(reader.read_design(text)).members[8].bow < 0.001
+  expect strengths_of(reader.read_design(text)).members[8].bow < 0.001
 }
 
 test "a thin leg buckles long before it's crushed" {
   design = reader.read_design(stool.replace("30x30", "10x12") + "case a\n{all_around}")
-  leg = checks_of(design).members[0]
+  leg = strengths_of(design).members[0]
   euler = pi * pi * 12_000.0 * 1000.0 / 1e6
   expect leg.limit == :buckling
     and leg.usage.is_near(2.0 * (1000.0 / euler + 1000.0 / 6000.0), 1e-5)
 }
 
 test "leaning back loads the side rails' back joints" {
-  joints = checks_of(stool_with("force 0 0 -1000 on left right; lean c d")).joints
+  joints = strengths_of(stool_with("force 0 0 -1000 on left right; lean c d")).joints
   (sin, cos) = ((0.4).atan().sin(), (0.4).atan().cos())
   expect joints.size == 8 and joints[3].member == 5 and joints[3].node == 6
   expect joints[3].forces.moment.is_near(250_000.0 * sin, 1e-3)

@@ -4,6 +4,7 @@ import ../design { Design }
 import ../frame { Frame }
 import ../reader
 import ../samples { stool, stool_with }
+import ../strength { Strengths }
 import ../timber { Section }
 
 fn verdict_on(design: Design, sections: [Section]) -> Verdict {
@@ -18,13 +19,8 @@ fn shows(outcome: CaseResult, weakness: Weakness) -> Bool {
   member = weakness.member else return false
 
   // A report doesn't hold the feet in a case that has already failed.
-  if weakness.is_held and checks.held.members.is_empty() { return not outcome.passes() }
-  (members, joints) = if weakness.is_held {
-    (checks.held.members, checks.held.joints)
-  } else {
-    (checks.members, checks.joints)
-  }
-
+  Strengths { members, joints } =
+    (if weakness.is_held { checks.held } else { checks.sliding }) else return not outcome.passes()
   members[member].usage > 1.0 or joints.any(joint => joint.member == member and joint.usage > 1.0)
 }
 

@@ -41,5 +41,5 @@ test "some leg's usage is at least what balance alone says" (seed: u32) {
   }
 
   expect least <= worst
-    and (worst == 0.0 or members.any(member => checks.members[member].usage >= worst))
+    and (worst == 0.0 or members.any(member => checks.sliding.members[member].usage >= worst))
 }

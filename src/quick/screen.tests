@@ -1,8 +1,9 @@
 import random
-import ../assessment { Strengths }
+import ../assessment
 import ../frame { Frame }
 import ../reader
 import ../samples
+import ../strength { Strengths }
 import ../timber { with_section }
 
 test "a member's usage is the one that a report finds, to within the error allowed" (seed: u32) {
@@ -69,23 +70,18 @@ fn expect_usages_of_report(seed: u32, is_awkward: Bool = false) {
     return
   }
 
-  expect_usages(
-    screen,
-    stance,
-    Strengths { members: checks.members, joints: checks.joints },
-    edit batch,
-  )
-  if not checks.held.members.is_empty() and (batch.hold(screen, watch, lane: 1) >> 1) & 1 == 1 {
-    expect_usages(screen, stance, checks.held, edit batch)
+  expect_usages(screen, stance, checks.sliding, edit batch)
+  if checks.held is some(held) and (batch.hold(screen, watch, lane: 1) >> 1) & 1 == 1 {
+    expect_usages(screen, stance, held, edit batch)
   }
 }
 
 // Looks at the second lane.
-fn expect_usages(screen: Screen, stance: Stance, checks: Strengths, edit batch: Batch) {
+fn expect_usages(screen: Screen, stance: Stance, strengths: Strengths, edit batch: Batch) {
   watch = screen.watches[0]
-  for member, check in checks.members {
+  for member, check in strengths.members {
     var at_joints = 0.0
-    for joint in checks.joints {
+    for joint in strengths.joints {
       if joint.member == member { at_joints = max(at_joints, joint.usage) }
     }
 

@@ -27,9 +27,9 @@ fn expect_usages_of_report(edit rng: random.Rng, design: Design) {
     [shift.x, shift.y, shift.z, turn.x, turn.y, turn.z]
   })
 
-  for member, check in checks.members {
+  for member, check in checks.sliding.members {
     var expected = check.usage
-    for joint in checks.joints {
+    for joint in checks.sliding.joints {
       if joint.member == member { expected = max(expected, joint.usage) }
     }
 
