@@ -203,7 +203,7 @@ fn checks_of(solver: Solver, solution: Solution) -> Checks {
   is_strong = not sliding.are_exceeded()
   sways = is_strong and thrusts.buckle(frame, design.safety)
   held = if is_strong and not sways {
-    Strengths.of(design, frame, sections, solver.hold(solution, thrusts.feet))
+    Strengths.of(design, frame, sections, solver.hold(solution))
   } else {
     none
   }
@@ -212,11 +212,7 @@ fn checks_of(solver: Solver, solution: Solution) -> Checks {
 }
 
 pub fn thrusts_of(design: Design, sections: [Section], solution: Solution) -> Thrusts {
-  weights = List.filled_by(solution.supports.size, i => {
-    (solution.stance.feet[i].node, solution.supports[i].force.z)
-  })
-
-  Thrusts.of(design, sections, solution.forces.map(forces => forces.tension), weights)
+  Thrusts.of(design, sections, solution.forces.map(forces => forces.tension), solution.held_feet())
 }
 
 pub fn CaseResult.passes(self) -> Bool {

@@ -1,12 +1,27 @@
-// Works out the sideways forces that keep the feet from sliding, on a floor that grips without
-// limit.
+// Decides which feet are held, and works out the sideways forces that keep those from sliding, on a
+// floor that grips without limit.
 //
-// They're added to the forces of ./supports.stet, which balance the loads already. So they have to
-// balance each other, and they can only undo the feet's movements relative to each other.
+// Those forces are added to the ones of ./supports.stet, which balance the loads already. So they
+// have to balance each other, and they can only undo the feet's movements relative to each other.
 import ./footprint { Foot }
 import ./mechanics { Unsolvable, Vec, up, zero }
 import ./skyline
 import ./supports { Compliance }
+
+// A foot with less than this part of the weight has none, as far as the floor's forces can tell.
+pub const no_weight = 1e-6
+
+// Returns the nodes of the feet that are held, which are those that carry weight. `weights` has the
+// floor's upward force on each foot.
+pub fn held_feet(feet: [Foot], weights: [F64]) -> List<Size> {
+  least = no_weight * weights.sum()
+  var held = List<Size>()
+  for i, foot in feet {
+    if weights[i] > least { held.push(foot.node) }
+  }
+
+  held
+}
 
 // Level forces that balance each other. Each is on a foot, by its position in the footprint.
 pub type Tie = [(Size, Vec); 3]

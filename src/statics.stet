@@ -1,7 +1,10 @@
-// Solves every load case with one factoring of the stiffness matrix.
+// Solves every load case, with its feet sliding and with them held, from one factoring of the
+// stiffness matrix.
 //
-// A first solve finds how the feet give way, under unit forces and under each case's loads. That
-// decides the floor's forces, and a second solve applies them together with the loads.
+// `Solver.solve` lets the feet slide. A first solve finds how they give way, under unit forces and
+// under each case's loads. That decides the floor's forces, and a second solve applies them
+// together with the loads. `Solver.hold` starts from that answer, adds the sideways forces of
+// ./holding.stet, and solves once more.
 import ./balance
 import ./beam { Forces, Stiffness }
 import ./design { Case, Design }
@@ -204,14 +207,18 @@ pub spec fn keeps_loads(
   }
 }
 
-// Solves a case again, with these of its feet kept from sliding.
-pub fn Solver.hold(self, sliding: Solution, nodes: [Size]) -> Solution {
+pub fn Solution.held_feet(self) -> List<Size> {
+  holding.held_feet(@stance.feet, @supports.map(support => support.force.z))
+}
+
+// Solves a case again, with its held feet kept from sliding.
+pub fn Solver.hold(self, sliding: Solution) -> Solution {
   claim if succeeds { keeps_loads(@design, @frame, @sections, sliding, result) }
 
   Solver { design, frame, sections, stiffnesses, elastic, compliance } = self
   (case, footprint) = (sliding.case(), frame.footprint)
   shifts = footprint.feet.map(foot => sliding.movements[foot.node].shift)
-  held = nodes.map(node => footprint.place_of(node))
+  held = sliding.held_feet().map(node => footprint.place_of(node))
   grips = holding.grips(footprint.feet, held, compliance, shifts)
   floor_forces = List.filled_by(case.stance.feet.size, i => {
     force = sliding.supports[i].force

@@ -1,5 +1,4 @@
 import random
-import ./assessment
 import ./reader
 import ./samples { dining, stool, stool_with }
 import ./textbook
@@ -232,8 +231,7 @@ test "under weights alone, the feet that carry load stay level with each other" 
 // Returns the case solved again, with the feet that carry weight held.
 fn held_solution(design: Design, sliding: Solution) -> Solution {
   (frame, sections) = (Frame.new(design), design.drawn_sections())
-  feet = assessment.thrusts_of(design, sections, sliding).feet
-  Solver.new(design, frame, sections).hold(sliding, feet)
+  Solver.new(design, frame, sections).hold(sliding)
 }
 
 test "held feet are pushed inward as a portal frame's are, by hand" {

@@ -14,27 +14,22 @@ import ./timber { Section }
 pub data Thrusts {
   stiffnesses: List<Stiffness>,  // One for each member.
   tensions: List<Diagram>,       // One for each span.
-  feet: List<Size>,              // Those that carry weight. They stay put, and are free to turn.
+  held_feet: List<Size>,         // These nodes stay put, and are free to turn.
 }
 
-// A foot with less than this part of the weight has none, as far as the floor's forces can tell.
-pub const no_weight = 1e-6
-
-// `weights` has each foot's node, and the floor's upward force on it.
 pub fn Thrusts.of(
   design: Design,
   sections: [Section],
   take tensions: List<Diagram>,
-  weights: [(Size, F64)],
+  take held_feet: List<Size>,
 ) -> Thrusts {
-  least = no_weight * weights.sum(((_, weight)) => weight)
   Thrusts {
     stiffnesses: List.filled_by(
       sections.size,
       i => Stiffness.of(design.members[i].wood, sections[i]),
     ),
     tensions,
-    feet: weights.filter(((_, weight)) => weight > least).map(((node, _)) => node),
+    held_feet,
   }
 }
 
@@ -68,12 +63,12 @@ pub fn Thrusts.buckle(self, frame: Frame, multiple: F64) -> Bool {
     }
   }
 
-  for foot in @feet {
+  for foot in @held_feet {
     first = first_rows[foot] else panic("every node has rows")
     for row in first..first + 3 { matrix.add(row, row, unyielding) }
 
     // Nor is it swaying to spin on a lone foot.
-    if @feet.size == 1 { matrix.add(first + 5, first + 5, unyielding) }
+    if @held_feet.size == 1 { matrix.add(first + 5, first + 5, unyielding) }
   }
 
   for k, each in pushes { @hold_tilt(frame, each, edit matrix, per_node, freedoms + k) }
@@ -112,10 +107,10 @@ pub fn Thrusts.margin(self, frame: Frame, safety: F64, above: Int) -> Int {
   low
 }
 
-// Returns the level axes about which the chair could tilt without moving those feet. There's one in
-// a lean, and for a chair that happens to stand just on feet that are in line.
+// Returns the level axes about which the chair could tilt without moving its held feet. There's one
+// in a lean, and for a chair that happens to stand just on feet that are in line.
 fn Thrusts.free_axes(self, frame: Frame) -> List<Vec> {
-  offsets = @feet.map(foot => frame.positions[foot] - frame.positions[@feet[0]])
+  offsets = @held_feet.map(foot => frame.positions[foot] - frame.positions[@held_feet[0]])
   farthest = offsets.max_by(offset => offset.length()) else panic("some foot carries the weight")
   line = farthest.normalize() else return [vec(1.0, 0.0, 0.0), vec(0.0, 1.0, 0.0)]
   if offsets.all(offset => offset.cross(line).length() < negligible_length) { [line] } else { [] }

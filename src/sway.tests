@@ -56,7 +56,7 @@ test "under thin rails, stiff legs sway when the rails can't keep them upright" 
 
 test "a foot that has lifted doesn't hold the frame" {
   design = reader.read_design("{slab}case a\nforce 0 0 -100 on A\nforce 0 0 -900 on C")
-  expect thrusts_in(design, Frame.new(design))?.feet == [1, 2, 3]
+  expect thrusts_in(design, Frame.new(design))?.held_feet == [1, 2, 3]
 }
 
 test "in a lean, turning about the two feet isn't swaying, however light the load" {
@@ -76,7 +76,7 @@ test "nor is rocking on two feet that are opposite, or on one in the middle" {
   )
 
   design = reader.read_design(loads)
-  expect thrusts_in(design, Frame.new(design))?.feet == feet
+  expect thrusts_in(design, Frame.new(design))?.held_feet == feet
   expect 5.0 < multiple_for(loads) < 50.0
 }
 

@@ -3,6 +3,7 @@
 // It rounds differently, so it only gives a verdict that rounding couldn't change.
 import parallel
 import ../beam { Diagram }
+import ../holding
 import ../lanes { Lanes, Vecs, every_lane, lane_count, splat, zeros }
 import ../sway { Thrusts }
 import ./cases { Cases, Stance, Totals }
@@ -122,9 +123,8 @@ fn Judge.buckles(self, model: Model, chair: Chair, case: Size, leniency: F64) ->
     Diagram { start: middle + tilt, end: middle - tilt }
   })
 
-  feet = model.frame.footprint.feet
-  weights = List.filled_by(feet.size, i => (feet[i].node, axial.weights[i].of[lane]))
-  Thrusts.of(model.design, chair.sections, tensions, weights)
+  held = holding.held_feet(model.frame.footprint.feet, axial.weights.map(weight => weight.of[lane]))
+  Thrusts.of(model.design, chair.sections, tensions, held)
     .buckle(model.frame, model.design.safety * (1.0 - leniency * usage.unmeasured))
 }
 

@@ -1,15 +1,15 @@
 // The forces of ../holding.stet, which keep the feet from sliding, in eight lanes.
 import ../footprint { Foot }
-import ../holding
+import ../holding { no_weight }
 import ../lanes { Lanes, Mask, Vecs, every_lane, lane_count, splat }
 import ../mechanics { up }
 import ../supports { Compliance }
-import ../sway { no_weight }
 
 // Rounding could decide whether a foot is held, if its share is within this factor of the limit.
 const doubt = 100.0
 
-// Returns the feet that are held in a lane, or none if that's in doubt.
+// Returns the feet that holding.held_feet would hold in a lane, by their positions in the
+// footprint, or none if that's in doubt.
 pub fn held_in(shares: [Lanes], lane: Size) -> List<Size>? {
   var held = List<Size>()
   for foot, share in shares {
