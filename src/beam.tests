@@ -56,9 +56,9 @@ test "a cantilever's tip moves by PL³/3EI + PL/GA, PL/EA and TL/GJ" {
     turn: vec(7.0 * 400.0 / 1e8, -100.0 * 1.6e5 / (2.0 * 4e9), 50.0 * 1.6e5 / (2.0 * 5e8)),
   }
 
-  (_, held) = rail().end_wrenches(rail().forces(stiffness, still, tip, zero))
-  expect (held.force - vec(30.0, 50.0, 100.0)).length() < 1e-9
-  expect (held.moment - vec(7.0, 0.0, 0.0)).length() < 1e-7
+  (_, at_end) = rail().end_wrenches(rail().forces(stiffness, still, tip, zero))
+  expect (at_end.force - vec(30.0, 50.0, 100.0)).length() < 1e-9
+  expect (at_end.moment - vec(7.0, 0.0, 0.0)).length() < 1e-7
 }
 
 test "the end forces balance the load, however the ends move" (seed: u32) {
@@ -77,8 +77,8 @@ test "moving a whole beam strains nothing" (seed: u32) {
   beam = random_beam(edit rng)
   start = random_movement(edit rng)
   end = Movement { ..start, shift: start.shift + start.turn.cross(beam.along * beam.length) }
-  (held, _) = beam.end_wrenches(beam.forces(stiffness, start, end, zero))
-  expect held.force.length() < 1e-6 and held.moment.length() < 1e-4
+  (at_start, _) = beam.end_wrenches(beam.forces(stiffness, start, end, zero))
+  expect at_start.force.length() < 1e-6 and at_start.moment.length() < 1e-4
 }
 
 test "a diagram's peak is the largest of its values" (start: i8, end: i8, bulge: i8) {

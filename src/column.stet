@@ -10,7 +10,7 @@ type Rates = [[F64; 3]; 3]
 
 pub type Column { beam: Beam, stretch: F64, twist: F64, wide: Rates, deep: Rates }
 
-// Returns none if it buckles between its ends, even with the nodes there held still.
+// Returns none if it buckles between its ends, even with the nodes there fixed.
 pub fn Column.of(beam: Beam, stiffness: Stiffness, tension: Diagram) -> Column? {
   Column {
     beam,

@@ -28,7 +28,7 @@ test "with no push or pull, it's the plain beam" (seed: u32, start_pinned: Bool,
   }
 }
 
-test "between nodes that are held, it buckles at Euler's load, lessened by shear" {
+test "between nodes that are fixed, it buckles at Euler's load, lessened by shear" {
   (start_pinned, end_pinned, euler) = each(
     (true, true, pi * pi),
     (true, false, 20.190729),

@@ -1,7 +1,7 @@
 // A design as beams between nodes, and its stiffness matrix.
 //
 // The matrix doesn't know about the floor, since the feet that touch it differ from case to case.
-// One node, the anchor, is held still instead. Loads that balance leave nothing on the anchor, so
+// One node, the anchor, is fixed instead. Loads that balance leave nothing on the anchor, so
 // one factoring serves every case.
 import ./beam { Beam, Stiffness }
 import ./design { Design, Joint }

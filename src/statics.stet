@@ -237,13 +237,13 @@ fn add_floor(edit wrenches: [Wrench], stance: Stance, floor_forces: [Vec]) {
   }
 }
 
-// A span's load reaches its nodes as the opposite of what would hold its ends still.
+// A span's load reaches its nodes as the opposite of what it would take to fix its ends.
 fn node_wrenches(frame: Frame, stiffnesses: [Stiffness], loading: Loading) -> List<Wrench> {
   var wrenches = loading.at_nodes.map(force => Wrench { force })
   for span in frame.spans {
     load = loading.along_members[span.member]
-    held = span.beam.forces(stiffnesses[span.member], Movement {}, Movement {}, load)
-    (at_start, at_end) = span.beam.end_wrenches(held)
+    fixed_end_forces = span.beam.forces(stiffnesses[span.member], Movement {}, Movement {}, load)
+    (at_start, at_end) = span.beam.end_wrenches(fixed_end_forces)
     wrenches[span.start] -= at_start
     wrenches[span.end] -= at_end
   }

@@ -50,7 +50,7 @@ fn Judgment.and_also(self, other: Judgment) -> Judgment {
 // What the check for swaying needs from a panel of cases.
 data Axial {
   middles: List<Lanes> = [],  // Each span's tension at its middle, and how much more its start has.
-  tilts: List<Lanes> = [],
+  half_drops: List<Lanes> = [],
   weights: List<Lanes> = [],  // Each foot's share of the load.
   error: Lanes = zeros,
 }
@@ -118,9 +118,9 @@ fn Judge.buckles(self, model: Model, chair: Chair, case: Size, leniency: F64) ->
   (panel, lane) = (case / lane_count, case % lane_count)
   axial = @benches[panel % max_benches].axials[panel / max_benches]
   tensions = List.filled_by(axial.middles.size, i => {
-    (middle, tilt) =
-      (axial.middles[i].of[lane] + leniency * axial.error.of[lane], axial.tilts[i].of[lane])
-    Diagram { start: middle + tilt, end: middle - tilt }
+    (middle, half_drop) =
+      (axial.middles[i].of[lane] + leniency * axial.error.of[lane], axial.half_drops[i].of[lane])
+    Diagram { start: middle + half_drop, end: middle - half_drop }
   })
 
   held = holding.held_feet(model.frame.footprint.feet, axial.weights.map(weight => weight.of[lane]))
@@ -192,7 +192,7 @@ simd fn weigh(
     here = usage.of_piece(design, frame, Piece { member, shape, load }, moved, (span, forces) => {
       modes.bear_on_nodes(span, forces.in_modes, load, edit left_over)
       axial.middles.push(forces.tension.mean)
-      axial.tilts.push(forces.tension.tilt)
+      axial.half_drops.push(forces.tension.half_drop)
     })
 
     weakest = here.worst.if_above(used.worst, splat(F64(member)), weakest)

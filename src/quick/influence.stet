@@ -34,7 +34,7 @@ pub fn Influence.new(
   members: [Size],
   take space: List<Effects>,
 ) -> Influence {
-  (spans, coupled) = spans_of(model.frame, members)
+  (spans, coupled) = coupled_spans_first(model.frame, members)
   panels = (freedoms * spans.size + 3 * model.frame.footprint.feet.size).ceil_div(lane_count)
   var effects = take space
   while effects.size < panels { effects.push(Effects { movements: model.new_panel() }) }
@@ -62,27 +62,27 @@ pub inline fn Influence.strains(self, source: Size, span: Size) -> read Block {
   @effects[source / lane_count].strains[span]
 }
 
-// Returns the members' spans, and how many of them have no free end. Those come first. A span with
-// a free end, such as a foot's, strains no other.
-fn spans_of(frame: Frame, members: [Size]) -> (List<Span>, Size) {
+// Returns the members' spans, and how many of them are coupled. A span with a free end, such as a
+// foot's, isn't, since it strains no other.
+fn coupled_spans_first(frame: Frame, members: [Size]) -> (List<Span>, Size) {
   var degrees = List.filled(frame.positions.size, 0)
   for span in frame.spans {
     degrees[span.start] += 1
     degrees[span.end] += 1
   }
 
-  var held = List<Span>(), free = List<Span>()
+  var coupled = List<Span>(), free = List<Span>()
   for member in members {
     for span in frame.spans_of(member) {
       if min(degrees[span.start], degrees[span.end]) == 1 {
         free.push(span)
       } else {
-        held.push(span)
+        coupled.push(span)
       }
     }
   }
 
-  (held + free, held.size)
+  (coupled + free, coupled.size)
 }
 
 // Returns 1 in one lane, if there is such a lane, and 0 in the others.

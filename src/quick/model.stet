@@ -163,7 +163,7 @@ pub simd fn set_point_loads(edit panel: [Block], cases: Cases, tilt: Tilt) {
   }
 }
 
-// The same, with what the spans put on nodes that are held still. `areas` sets their weight.
+// The same, with what the spans put on nodes that are fixed. `areas` sets their weight.
 pub simd fn Model.set_node_loads(
   self,
   edit panel: [Block],
@@ -176,12 +176,12 @@ pub simd fn Model.set_node_loads(
   for member, area in areas {
     load = @load_along(member, area, cases, tilt)
     for span in @frame.spans_of(member) {
-      var held = [splat(modes.held_if_fixed); 2]
-      if span.beam.is_pinned() { held = @springs(span, chair.shapes[member]).held }
+      var uptakes = [splat(modes.unpinned_uptake); 2]
+      if span.beam.is_pinned() { uptakes = @springs(span, chair.shapes[member]).uptakes }
       [wide, deep] = modes.bulges(span.beam, load)
       modes.bear_on_nodes(
         span,
-        [zeros, zeros, -held[0] * wide, -held[1] * deep, zeros, zeros],
+        [zeros, zeros, -uptakes[0] * wide, -uptakes[1] * deep, zeros, zeros],
         load,
         edit panel,
       )

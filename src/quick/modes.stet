@@ -60,8 +60,9 @@ pub simd fn Shape.of_each(sections: [Section]) -> Shape {
 pub inline fn Shape.area(self) -> Lanes { @width * @depth }
 pub inline fn Shape.per_area(self) -> Lanes { @per_width * @per_depth }
 
-// With its ends held still, an arc takes up the fraction `held` of a load's bulge.
-pub data Springs { rates: Block, held: [Lanes; 2] }
+// While its nodes are fixed, each of the two arcs takes up a fraction of a load's bulge, which is
+// its uptake.
+pub data Springs { rates: Block, uptakes: [Lanes; 2] }
 
 pub inline fn Springs.of(beam: Beam, wood: Wood, shape: Shape) -> Springs {
   per_length = 1.0 / beam.length
@@ -72,24 +73,24 @@ pub inline fn Springs.of(beam: Beam, wood: Wood, shape: Shape) -> Springs {
   twist = shape.torsion * (wood.rigidity * per_length)
   Springs {
     rates: [stretch, twist, wide.arc, deep.arc, wide.curve, deep.curve],
-    held: [wide.held, deep.held],
+    uptakes: [wide.uptake, deep.uptake],
   }
 }
 
-// What an arc holds of a load's bulge when neither end is pinned, whatever the section.
-pub const held_if_fixed = 1.0 / 6.0
+// An arc's uptake when neither end is pinned, whatever the section.
+pub const unpinned_uptake = 1.0 / 6.0
 
-data Bending { arc: Lanes, curve: Lanes, held: Lanes }
+data Bending { arc: Lanes, curve: Lanes, uptake: Lanes }
 
 inline fn bending(beam: Beam, stretch: Lanes, thickness: Lanes, in_shear: F64) -> Bending {
   arc = stretch * thickness.squared() * (1.0 / 12.0)
   sheared = thickness.squared() * in_shear  // An S-curve's give in shear, over that in bending.
   if not beam.is_pinned() {
-    return Bending { arc, curve: arc * 3.0 / (1.0 + sheared), held: splat(held_if_fixed) }
+    return Bending { arc, curve: arc * 3.0 / (1.0 + sheared), uptake: splat(unpinned_uptake) }
   }
 
   left = splat(skew(beam).abs() * 3.0) / (4.0 + sheared)
-  Bending { arc: arc * left, curve: zeros, held: left * held_if_fixed }
+  Bending { arc: arc * left, curve: zeros, uptake: left * unpinned_uptake }
 }
 
 // One pin leaves one way to bend, which is the arc with this much of the S-curve.
@@ -131,9 +132,9 @@ pub inline fn bear_on_nodes(span: Span, forces: Block, load: Vecs, edit nodes: [
   add_wrench(edit nodes[span.end], half - pull, both - turn)
 }
 
-// A quantity that's `mean + tilt` at a beam's start and `mean - tilt` at its end, and has a bulge
-// as a beam.Diagram does.
-pub data Diagram { mean: Lanes, tilt: Lanes, bulge: Lanes }
+// A quantity that's `mean + half_drop` at a beam's start and `mean - half_drop` at its end, and has
+// a bulge as a beam.Diagram does.
+pub data Diagram { mean: Lanes, half_drop: Lanes, bulge: Lanes }
 
 pub data Forces { in_modes: Block, tension: Diagram, wide: Diagram, deep: Diagram }
 
@@ -142,22 +143,22 @@ pub inline fn Forces.of(span: Span, springs: Springs, load: Vecs, moved: [Block]
   var in_modes = strains(beam, moved[span.start], moved[span.end])
   for mode in 0..in_modes.size { in_modes[mode] *= springs.rates[mode] }
   [wide, deep] = bulges(beam, load)
-  in_modes[2] = in_modes[2].plus_product(-springs.held[0], wide)
-  in_modes[3] = in_modes[3].plus_product(-springs.held[1], deep)
+  in_modes[2] = in_modes[2].plus_product(-springs.uptakes[0], wide)
+  in_modes[3] = in_modes[3].plus_product(-springs.uptakes[1], deep)
 
   [tension, _, wide_arc, deep_arc, wide_curve, deep_curve] = in_modes
   half_load = load.along(beam.along) * (beam.length * 0.5)
   Forces {
     in_modes,
-    tension: Diagram { mean: tension, tilt: half_load, bulge: zeros },
+    tension: Diagram { mean: tension, half_drop: half_load, bulge: zeros },
     wide: Diagram {
       mean: wide_arc,
-      tilt: wide_curve.plus_scaled(wide_arc, skew(beam)),
+      half_drop: wide_curve.plus_scaled(wide_arc, skew(beam)),
       bulge: wide,
     },
     deep: Diagram {
       mean: deep_arc,
-      tilt: deep_curve.plus_scaled(deep_arc, skew(beam)),
+      half_drop: deep_curve.plus_scaled(deep_arc, skew(beam)),
       bulge: deep,
     },
   }

@@ -35,8 +35,8 @@ test "six springs put a beam's forces on its nodes" (seed: u32, pins: (Bool, Boo
     (forces.wide, expected.wide),
     (forces.deep, expected.deep),
   ] {
-    expect (found.mean + found.tilt).of[2].is_near(wanted.start, 1e-6)
-    expect (found.mean - found.tilt).of[2].is_near(wanted.end, 1e-6)
+    expect (found.mean + found.half_drop).of[2].is_near(wanted.start, 1e-6)
+    expect (found.mean - found.half_drop).of[2].is_near(wanted.end, 1e-6)
     expect found.bulge.of[2].is_near(wanted.bulge, 1e-6)
   }
 }

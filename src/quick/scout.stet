@@ -90,12 +90,19 @@ fn Scout.search(
   found
 }
 
-// A screen's work for each section grows as the cube of the group's spans, and it's seldom sure of
-// anything if the chair that it starts from was solved roughly.
+// A screen's work for each section grows as the cube of the group's spans. An estimate's grows with
+// its matrix's blocks, which it goes through to factor them and again for each panel of cases. One
+// such block is taken to cost as much as this many units of that cube.
+const block_cost = 40.0
+
+// A screen is seldom sure of anything if the forces in the chair that it starts from may be wrong
+// by this part of the loads.
+const too_rough_to_screen = 1e-7
+
 fn is_worth_a_screen(model: Model, members: [Size], rounding: F64) -> Bool {
   spans = F64(members.sum(member => model.frame.spans_of(member).size))
   estimate_work = F64(model.pattern.block_count()) * F64(model.panels.size + 1)
-  spans * spans * spans < 40.0 * estimate_work and rounding < 1e-7
+  spans * spans * spans < block_cost * estimate_work and rounding < too_rough_to_screen
 }
 
 fn search_each(

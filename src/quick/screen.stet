@@ -252,9 +252,9 @@ simd fn Batch.start_extra(edit self, screen: Screen, watch: Watch, stance: Stanc
     store(edit @extra[i], @under_loads(watch.effects.strains[i]))
     if not span.beam.is_pinned() { continue }
 
-    // The part of its load that a pinned span holds depends on its section.
-    before = screen.influence.springs[i].held
-    after = model.springs(span, @shape).held
+    // The part of its load that a pinned span takes up depends on its section.
+    before = screen.influence.springs[i].uptakes
+    after = model.springs(span, @shape).uptakes
     bulges = modes.bulges(
       span.beam,
       model.load_along(span.member, @shape.area(), watch.loads, stance.tilt),

@@ -27,7 +27,7 @@ data Column { from: Size, to: Size }
 
 // Where the blocks are. A node's block on the diagonal has that node's number.
 pub type Pattern {
-  pub readonly anchor: Size,      // It's held still, and has no row or column.
+  pub readonly anchor: Size,      // It's fixed, and has no row or column.
   ranks: List<Size>,              // The order in which the nodes are eliminated.
   rows: List<Size>,               // The node of each block's row. In a column, they're by rank.
   columns: List<Column>,          // One for each node.

@@ -144,41 +144,42 @@ inline fn Peaks.add(edit self, forces: Forces, shape: Shape, rates: Rates, lengt
   Forces { tension, wide, deep, .. } = forces
   on_edge = Diagram {
     mean: shape.width.if_above(shape.depth, wide.mean, deep.mean),
-    tilt: shape.width.if_above(shape.depth, wide.tilt, deep.tilt),
+    half_drop: shape.width.if_above(shape.depth, wide.half_drop, deep.half_drop),
     bulge: shape.width.if_above(shape.depth, wide.bulge, deep.bulge),
   }
 
   @on_edge = @on_edge.max(peak(on_edge, on_edge.bulge.inverse()))
-  @thrust = @thrust.max(tension.tilt.abs() - tension.mean)
+  @thrust = @thrust.max(tension.half_drop.abs() - tension.mean)
   @bent = @bent.max(corners(forces, rates, rates.wide)).max(corners(forces, rates, -rates.wide))
   across = shear_squared(forces, 1.0).max(shear_squared(forces, -1.0)).sqrt() * (1.0 / length)
   @sheared = @sheared.max((across * rates.shear).plus_product(forces.torque().abs(), rates.torque))
 }
 
 inline fn peak(diagram: Diagram, per_bulge: Lanes) -> Lanes {
-  Diagram { mean, tilt, bulge } = diagram
-  at_ends = mean.abs() + tilt.abs()
-  between = mean.plus_scaled(bulge, 0.25).plus_product(tilt.squared(), per_bulge).abs()
-  bulge.abs().if_above(tilt.abs() * 2.0, at_ends.max(between), at_ends)
+  Diagram { mean, half_drop, bulge } = diagram
+  at_ends = mean.abs() + half_drop.abs()
+  between = mean.plus_scaled(bulge, 0.25).plus_product(half_drop.squared(), per_bulge).abs()
+  bulge.abs().if_above(half_drop.abs() * 2.0, at_ends.max(between), at_ends)
 }
 
 // Returns the peak over two opposite corners. The sign of `wide_rate` says which two.
 inline fn corners(forces: Forces, rates: Rates, wide_rate: Lanes) -> Lanes {
   Forces { tension, wide, deep, .. } = forces
   mean = (deep.mean * rates.deep).plus_product(wide.mean, wide_rate)
-  tilt = (deep.tilt * rates.deep).plus_product(wide.tilt, wide_rate)
+  half_drop = (deep.half_drop * rates.deep).plus_product(wide.half_drop, wide_rate)
   bulge = (deep.bulge * rates.deep).plus_product(wide.bulge, wide_rate)
-  (pull, pull_tilt) = (tension.mean * rates.tension, tension.tilt * rates.tension)
+  (pull, pull_half_drop) = (tension.mean * rates.tension, tension.half_drop * rates.tension)
   per_bulge = bulge.inverse()
-  peak(Diagram { mean: mean + pull, tilt: tilt + pull_tilt, bulge }, per_bulge)
-    .max(peak(Diagram { mean: mean - pull, tilt: tilt - pull_tilt, bulge }, per_bulge))
+  peak(Diagram { mean: mean + pull, half_drop: half_drop + pull_half_drop, bulge }, per_bulge).max(
+    peak(Diagram { mean: mean - pull, half_drop: half_drop - pull_half_drop, bulge }, per_bulge)
+  )
 }
 
 // Returns the square of the shear force times the length. `side` is 1 at the start, or -1 at the
 // end.
 inline fn shear_squared(forces: Forces, side: F64) -> Lanes {
-  wide = forces.wide.bulge.plus_scaled(forces.wide.tilt, -2.0 * side)
-  deep = forces.deep.bulge.plus_scaled(forces.deep.tilt, -2.0 * side)
+  wide = forces.wide.bulge.plus_scaled(forces.wide.half_drop, -2.0 * side)
+  deep = forces.deep.bulge.plus_scaled(forces.deep.half_drop, -2.0 * side)
   wide.squared().plus_product(deep, deep)
 }
 
@@ -213,10 +214,10 @@ inline fn of_joint(
   twisted = narrow.max(shallow) * (1.0 / joint.twist)
   (pulled, sheared) = (1.0 / joint.pull, 1.0 / joint.shear)
 
-  tension = forces.tension.mean.plus_scaled(forces.tension.tilt, side)
+  tension = forces.tension.mean.plus_scaled(forces.tension.half_drop, side)
   pull = if joint.moment is none { tension.abs() } else { tension.max(zeros) }
-  moment = forces.deep.mean.plus_scaled(forces.deep.tilt, side).abs()
-  sideways = forces.wide.mean.plus_scaled(forces.wide.tilt, side)
+  moment = forces.deep.mean.plus_scaled(forces.deep.half_drop, side).abs()
+  sideways = forces.wide.mean.plus_scaled(forces.wide.half_drop, side)
   used = (pull * pulled).plus_scaled(shear_squared(forces, side).sqrt(), sheared / beam.length)
     .plus_product(moment, bent)
     .plus_product(forces.torque().squared().plus_product(sideways, sideways).sqrt(), twisted)
@@ -284,7 +285,7 @@ inline fn Sag.of(moment: Diagram, bending: Lanes, shearing: Lanes) -> Sag {
   crown = moment.bulge * bending
   Sag {
     even: crown.plus_product(moment.mean * 6.0, bending).plus_product(moment.bulge, shearing),
-    odd: moment.tilt * 2.0 * bending,
+    odd: moment.half_drop * 2.0 * bending,
     crown,
   }
 }
@@ -307,7 +308,7 @@ inline fn span_bow(
   shearing = shape.per_area() * (1.2 / wood.rigidity)
   wide = Sag.of(forces.wide, bending * shape.per_width.squared(), shearing)
   deep = Sag.of(forces.deep, bending * shape.per_depth.squared(), shearing)
-  stretched = forces.tension.tilt * shape.per_area() * (beam.length / wood.elasticity)
+  stretched = forces.tension.half_drop * shape.per_area() * (beam.length / wood.elasticity)
 
   // The square of a sum is at most twice the sum of the squares.
   squares = start.length_squared().max(end.length_squared())
