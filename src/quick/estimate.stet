@@ -2,21 +2,24 @@
 //
 // It rounds differently, so it only gives a verdict that rounding couldn't change.
 import parallel
-import ../beam { Diagram }
+import ../beam
+import ../design { Design }
 import ../holding
 import ../lanes { Lanes, Vecs, every_lane, lane_count, splat, zeros }
 import ../sway { Thrusts }
-import ./cases { Cases, Stance, Totals }
+import ./cases { Cases, Stance, Tilt, Totals }
 import ./floor { Floor }
 import ./grips
 import ./model { Chair, Model, case_in, set_point_loads }
-import ./modes { angular, linear }
+import ./modes { Diagram, Forces, angular, linear }
 import ./sparse { Block }
 import ./usage { Piece, Usage }
 
-// Why a chair fails: in this case a member or its joint is overloaded, with the feet sliding or
-// held, or with no member the chair falls.
-pub data Weakness { case: Size, member: Size?, is_held: Bool = false }
+pub type Feet = sliding | held
+
+// Why a chair fails: in this case a member or its joint is overloaded, or with no member the chair
+// falls.
+pub data Weakness { case: Size, member: Size?, feet: Feet = :sliding }
 
 pub type Verdict = passes | unsure | has(Weakness) | sways(Size)  // In this case.
 
@@ -49,19 +52,18 @@ fn Judgment.and_also(self, other: Judgment) -> Judgment {
 
 // What the check for swaying needs from a panel of cases.
 data Axial {
-  middles: List<Lanes> = [],  // Each span's tension at its middle, and how much more its start has.
-  half_drops: List<Lanes> = [],
-  weights: List<Lanes> = [],  // Each foot's share of the load.
-  error: Lanes = zeros,
+  tensions: List<Diagram>,  // One for each span.
+  shares: List<Lanes>,      // Each foot's share of the load.
+  error: Lanes,
 }
 
-// One core's space, which is kept from one chair to the next. `axials` has an item for each of its
-// panels.
+// One core's space, which is kept from one chair to the next.
 data Bench {
   floor: Floor,
+  on_feet: List<Vecs>,  // This and the next are the answer for the panel that's being examined.
   moved: List<Block>,
   spare: List<Block>,
-  axials: List<Axial> = [],
+  axials: List<Axial> = [],  // One for each of its panels.
   found: Judgment = flawless,
 }
 
@@ -75,6 +77,7 @@ pub fn Judge.new(model: Model) -> Judge {
     benches: List.filled_by(min(model.panels.size, max_benches), _ => {
       Bench {
         floor: Floor.new(model.frame.footprint),
+        on_feet: List.filled(model.frame.footprint.feet.size, Vecs {}),
         moved: model.new_panel(),
         spare: model.new_panel(),
       }
@@ -117,17 +120,18 @@ fn Judge.swaying(self, model: Model, chair: Chair) -> Verdict {
 fn Judge.buckles(self, model: Model, chair: Chair, case: Size, leniency: F64) -> Bool {
   (panel, lane) = (case / lane_count, case % lane_count)
   axial = @benches[panel % max_benches].axials[panel / max_benches]
-  tensions = List.filled_by(axial.middles.size, i => {
-    (middle, half_drop) =
-      (axial.middles[i].of[lane] + leniency * axial.error.of[lane], axial.half_drops[i].of[lane])
-    Diagram { start: middle + half_drop, end: middle - half_drop }
+  tensions = axial.tensions.map(tension => {
+    middle = tension.mean.of[lane] + leniency * axial.error.of[lane]
+    half_drop = tension.half_drop.of[lane]
+    beam.Diagram { start: middle + half_drop, end: middle - half_drop }
   })
 
-  held = holding.held_feet(model.frame.footprint.feet, axial.weights.map(weight => weight.of[lane]))
+  held = holding.held_feet(model.frame.footprint.feet, axial.shares.map(share => share.of[lane]))
   Thrusts.of(model.design, chair.sections, tensions, held)
     .buckle(model.frame, model.design.safety * (1.0 - leniency * usage.unmeasured))
 }
 
+// Judges one panel of cases on both floors, and keeps what the check for swaying needs.
 simd fn examine(
   model: Model,
   chair: Chair,
@@ -144,55 +148,106 @@ simd fn examine(
     return Judgment { verdict: :has(weakness), severity: F64.infinity(), rounding: F64.nan() }
   }
 
-  edit floor = bench.floor
-  edit moved = bench.moved
-  edit spare = bench.spare
-  model.set_node_loads(edit moved, chair, areas, cases, stance.tilt)
-  solve(model, chair, cases, stance, edit floor, edit moved, edit spare)
+  model.set_node_loads(edit bench.moved, chair, areas, cases, stance.tilt)
+  bench.solve_sliding(model, chair, cases, stance)
+  sliding = bench.weigh(model, chair, cases, stance)
+  judgment = sliding.judgment(design, panel, stance, :sliding)
+  if judgment.verdict is :has(_) { return judgment }
 
-  feet = frame.footprint.feet
-  var on_feet = List.filled_by(feet.size, i => floor.force(i))
-  (sliding, axial) = weigh(model, chair, panel, stance, on_feet, moved, edit spare, is_held: false)
-  if sliding.verdict is :has(_) { return sliding }
-  bench.axials.push(Axial { ..axial, weights: floor.shares })
+  tensions = bench.tensions(model, chair, cases, stance.tilt)
+  bench.axials.push(Axial { tensions, shares: bench.floor.shares, error: sliding.error })
 
-  shifts = feet.map(foot => linear(moved[foot.node]))
-  sparse.clear(edit spare)
-  for i, grip in grips.by_case(feet, floor.shares, chair.compliance, shifts) {
-    on_feet[i] += grip
-    modes.add_force(edit spare[feet[i].node], grip)
-  }
-
-  model.pattern.solve_base(chair.factor, edit spare)
-  model.pattern.backward(chair.factor, model.pattern.rest, edit spare)
-  for node, added in spare {
-    for row in 0..added.size { moved[node][row] += added[row] }
-  }
-
-  sliding.and_also(weigh(model, chair, panel, stance, on_feet, moved, edit spare, is_held: true).0)
+  bench.hold_feet(model, chair)
+  held = bench.weigh(model, chair, cases, stance)
+  judgment.and_also(held.judgment(design, panel, stance, :held))
 }
 
-// Judges the members and joints, once the floor's forces have moved the nodes so.
-simd fn weigh(
+// Begins with the loads on the nodes in place of their movements, and finds the floor's forces too.
+simd fn Bench.solve_sliding(edit self, model: Model, chair: Chair, cases: Cases, stance: Stance) {
+  (pattern, feet) = (model.pattern, model.frame.footprint.feet)
+  pattern.forward(chair.factor, pattern.rest, edit @moved)
+  var is_settled = @floor.start(cases.lean, stance)
+  if not is_settled {
+    for node in pattern.base { sparse.store(edit @spare[node], @moved[node]) }
+    pattern.solve_base(chair.factor, edit @spare)
+    shifts = feet.map(foot => linear(@spare[foot.node]))
+    while not is_settled {
+      @floor.find_energy(chair.compliance, shifts)
+      is_settled = @floor.settle(stance)
+    }
+  }
+
+  for i, foot in feet {
+    @on_feet[i] = @floor.force(i)
+    modes.add_force(edit @moved[foot.node], @on_feet[i])
+  }
+
+  pattern.solve_base(chair.factor, edit @moved)
+  pattern.backward(chair.factor, pattern.rest, edit @moved)
+}
+
+// Adds to that answer the forces that keep the feet from sliding, and the movements that they
+// cause.
+simd fn Bench.hold_feet(edit self, model: Model, chair: Chair) {
+  (pattern, feet) = (model.pattern, model.frame.footprint.feet)
+  shifts = feet.map(foot => linear(@moved[foot.node]))
+  sparse.clear(edit @spare)
+  for i, grip in grips.by_case(feet, @floor.shares, chair.compliance, shifts) {
+    @on_feet[i] += grip
+    modes.add_force(edit @spare[feet[i].node], grip)
+  }
+
+  pattern.solve_base(chair.factor, edit @spare)
+  pattern.backward(chair.factor, pattern.rest, edit @spare)
+  for node, added in @spare {
+    for row in 0..added.size { @moved[node][row] += added[row] }
+  }
+}
+
+simd fn Bench.tensions(
+  self,
   model: Model,
   chair: Chair,
-  panel: Size,
+  cases: Cases,
+  tilt: Tilt,
+) -> List<Diagram> {
+  var tensions = List<Diagram>()
+  tensions.reserve(model.frame.spans.size)
+  for member, shape in chair.shapes {
+    load = model.load_along(member, shape.area(), cases, tilt)
+    for span in model.frame.spans_of(member) {
+      tensions.push(Forces.of(span, model.springs(span, shape), load, @moved).tension)
+    }
+  }
+
+  tensions
+}
+
+// How the members and joints do in one answer, and how far that can be trusted.
+data Weighing {
+  used: Usage,
+  weakest: Lanes,    // The member that has the worst usage.
+  imbalance: Lanes,  // This and the next are in newtons.
+  error: Lanes,      // How far the forces may be from a report's.
+  rounding: F64,     // As a Judgment has it.
+}
+
+simd fn Bench.weigh(
+  edit self,
+  model: Model,
+  chair: Chair,
+  cases: Cases,
   stance: Stance,
-  on_feet: [Vecs],
-  moved: [Block],
-  edit left_over: [Block],
-  is_held: Bool,
-) -> (Judgment, Axial) {
-  (design, frame, cases) = (model.design, model.frame, model.panels[panel])
-  var used = Usage {}, weakest = zeros, axial = Axial {}
+) -> Weighing {
+  (design, frame) = (model.design, model.frame)
+  var used = Usage {}, weakest = zeros
+  edit left_over = @spare
   set_point_loads(edit left_over, cases, stance.tilt)
-  for i, foot in frame.footprint.feet { modes.add_force(edit left_over[foot.node], on_feet[i]) }
+  for i, foot in frame.footprint.feet { modes.add_force(edit left_over[foot.node], @on_feet[i]) }
   for member, shape in chair.shapes {
     load = model.load_along(member, shape.area(), cases, stance.tilt)
-    here = usage.of_piece(design, frame, Piece { member, shape, load }, moved, (span, forces) => {
+    here = usage.of_piece(design, frame, Piece { member, shape, load }, @moved, (span, forces) => {
       modes.bear_on_nodes(span, forces.in_modes, load, edit left_over)
-      axial.middles.push(forces.tension.mean)
-      axial.half_drops.push(forces.tension.half_drop)
     })
 
     weakest = here.worst.if_above(used.worst, splat(F64(member)), weakest)
@@ -203,53 +258,30 @@ simd fn weigh(
   own_error = (stance.heft * least_error).plus_scaled(imbalance, error_factor)
   rounding = (own_error / stance.heft).of.max() else panic("there are eight lanes")
   error = own_error.if_above(stance.heft * rough_error, own_error * report_factor, own_error)
-  axial.error = error
+  Weighing { used, weakest, imbalance, error, rounding }
+}
+
+simd fn Weighing.judgment(
+  self,
+  design: Design,
+  panel: Size,
+  stance: Stance,
+  feet: Feet,
+) -> Judgment {
+  Weighing { used, weakest, imbalance, error, rounding } = self
   if used.surely_over(error) != 0 {
     least = used.at_least(error)
     lane = least.of.find_max_by(value => value) else panic("there are eight lanes")
-    weakness = Weakness {
-      case: case_in(design, panel, lane),
-      member: Int(weakest.of[lane]),
-      is_held,
-    }
-
-    return (Judgment { verdict: :has(weakness), severity: least.of[lane], rounding }, axial)
+    weakness = Weakness { case: case_in(design, panel, lane), member: Int(weakest.of[lane]), feet }
+    return Judgment { verdict: :has(weakness), severity: least.of[lane], rounding }
   }
 
   is_balanced = (stance.force.length_squared().sqrt() * tight_balance).above(imbalance)
   if is_balanced & stance.steadiness.above(splat(1.0)) & used.surely_within(error) == every_lane {
-    (Judgment { verdict: :passes, severity: 0.0, rounding }, axial)
+    Judgment { verdict: :passes, severity: 0.0, rounding }
   } else {
-    (Judgment { verdict: :unsure, severity: 1.0, rounding }, axial)
+    Judgment { verdict: :unsure, severity: 1.0, rounding }
   }
-}
-
-// Replaces the loads on the nodes by their movements, once the floor has taken up its forces.
-simd fn solve(
-  model: Model,
-  chair: Chair,
-  cases: Cases,
-  stance: Stance,
-  edit floor: Floor,
-  edit panel: [Block],
-  edit spare: [Block],
-) {
-  (pattern, feet) = (model.pattern, model.frame.footprint.feet)
-  pattern.forward(chair.factor, pattern.rest, edit panel)
-  var is_settled = floor.start(cases.lean, stance)
-  if not is_settled {
-    for node in pattern.base { sparse.store(edit spare[node], panel[node]) }
-    pattern.solve_base(chair.factor, edit spare)
-    shifts = feet.map(foot => linear(spare[foot.node]))
-    while not is_settled {
-      floor.find_energy(chair.compliance, shifts)
-      is_settled = floor.settle(stance)
-    }
-  }
-
-  for i, foot in feet { modes.add_force(edit panel[foot.node], floor.force(i)) }
-  pattern.solve_base(chair.factor, edit panel)
-  pattern.backward(chair.factor, pattern.rest, edit panel)
 }
 
 // Any force that the floor fails to take up is left on the anchor, so this counts that too. It's a

@@ -19,8 +19,8 @@ fn shows(outcome: CaseResult, weakness: Weakness) -> Bool {
   member = weakness.member else return false
 
   // A report doesn't hold the feet in a case that has already failed.
-  Strengths { members, joints } =
-    (if weakness.is_held { checks.held } else { checks.sliding }) else return not outcome.passes()
+  on_floor = if weakness.feet is :held { checks.held } else { checks.sliding }
+  Strengths { members, joints } = on_floor else return not outcome.passes()
   members[member].usage > 1.0 or joints.any(joint => joint.member == member and joint.usage > 1.0)
 }
 

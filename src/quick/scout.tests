@@ -47,8 +47,8 @@ fn accepts(design: Design, frame: Frame, group: Size, section: Section) -> Bool 
   var scout = Scout.new(design, frame)
   for case in 0..design.cases.size {
     for member in 0..design.members.size {
-      for is_held in [false, true] {
-        scout.weaknesses[group].push(Weakness { case, member, is_held })
+      for feet in estimate.Feet.all {
+        scout.weaknesses[group].push(Weakness { case, member, feet })
       }
     }
   }

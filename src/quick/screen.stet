@@ -58,7 +58,7 @@ pub fn Screen.watch(edit self, weakness: Weakness) {
   }
 
   if weakness.member is some(member) {
-    edit places = if weakness.is_held { watch.held_places } else { watch.places }
+    edit places = if weakness.feet is :held { watch.held_places } else { watch.places }
     places.insert(0, (member, :whole))
 
     // A long member's joints are much quicker to look at, and are often what fails.

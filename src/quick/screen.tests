@@ -109,6 +109,6 @@ test "sizes that only fail with the feet held are ruled out, once that's watched
   options = List.filled_by(6, i => Section { width: 16, depth: 16 + 4 * i })
   screen.watch(Weakness { case: 0, member: 4 })
   expect screen.first_left(options, edit batch) == 0
-  screen.watch(Weakness { case: 0, member: 4, is_held: true })
+  screen.watch(Weakness { case: 0, member: 4, feet: :held })
   expect screen.first_left(options, edit batch) == 4
 }
