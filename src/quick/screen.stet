@@ -18,11 +18,16 @@ import ./modes { Shape }
 import ./sparse { Block, load, store, zero_block }
 import ./usage { Piece, Usage }
 
-// A case, and the members to look at in it, with the feet sliding and with them held.
+// A member to look at, or just its joints.
+data Place { member: Size, extent: Extent }
+
+type Extent = whole | joints
+
+// A case, and where to look in it on each floor.
 data Watch {
   case: Size,
-  places: List<(Size, Extent)> = [],
-  held_places: List<(Size, Extent)> = [],
+  sliding: List<Place> = [],
+  held: List<Place> = [],
   loads: Cases,
   effects: Effects,
 }
@@ -58,13 +63,13 @@ pub fn Screen.watch(edit self, weakness: Weakness) {
   }
 
   if weakness.member is some(member) {
-    edit places = if weakness.feet is :held { watch.held_places } else { watch.places }
-    places.insert(0, (member, :whole))
+    edit places = if weakness.feet is :held { watch.held } else { watch.sliding }
+    places.insert(0, Place { member, extent: :whole })
 
     // A long member's joints are much quicker to look at, and are often what fails.
     drawn = @model.design.members[member]
     if drawn.nodes.size > 4 and drawn.start_joint is not none and drawn.end_joint is not none {
-      places.insert(0, (member, :joints))
+      places.insert(0, Place { member, extent: :joints })
     }
   }
 
@@ -128,20 +133,36 @@ simd fn Batch.failing(edit self, screen: Screen, sections: [Section]) -> Mask {
     if failing == every_lane { return failing }
     @solve(screen, watch, stance)
     error = rounding * stance.heft
-    for (member, extent) in watch.places {
-      failing |= @usage(screen, watch, stance, member, extent).surely_over(error)
-      if failing == every_lane { return failing }
+    failing |= @overloaded(screen, watch, stance, watch.sliding, error, among: ~failing)
+    if failing != every_lane and not watch.held.is_empty() {
+      solved = @hold(screen, watch, lane: (~failing).trailing_zeros())
+      failing |= @overloaded(screen, watch, stance, watch.held, error, among: solved & ~failing)
     }
 
-    if watch.held_places.is_empty() { continue }
-    held = @hold(screen, watch, lane: (~failing).trailing_zeros())
-    for (member, extent) in watch.held_places {
-      failing |= held & @usage(screen, watch, stance, member, extent).surely_over(error)
-      if failing == every_lane { return failing }
-    }
+    if failing == every_lane { return failing }
   }
 
   failing
+}
+
+// Returns those of some lanes in which one of the places is surely overloaded, as the case was last
+// solved.
+inline fn Batch.overloaded(
+  edit self,
+  screen: Screen,
+  watch: Watch,
+  stance: Stance,
+  places: [Place],
+  error: Lanes,
+  among: Mask,
+) -> Mask {
+  var found: Mask = 0
+  for place in places {
+    found |= among & @usage(screen, watch, stance, place.member, place.extent).surely_over(error)
+    if found == among { break }
+  }
+
+  found
 }
 
 // Stands in for a change of zero in a spring's rate, which has no reciprocal.
@@ -353,8 +374,6 @@ inline fn Batch.move(edit self, screen: Screen, watch: Watch, nodes: [Size]) {
     store(edit @moved[node], movement)
   }
 }
-
-type Extent = whole | joints
 
 simd fn Batch.usage(
   edit self,
