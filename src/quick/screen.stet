@@ -16,6 +16,7 @@ import ./influence { Effects, Influence, case_mix, case_sources }
 import ./model { Chair, Model, Weight }
 import ./modes { Shape }
 import ./sparse { Block, load, store, zero_block }
+import ./symmetric
 import ./usage { Piece, Usage }
 
 // A member to look at, or just its joints.
@@ -353,7 +354,7 @@ simd fn Batch.hold(edit self, screen: Screen, watch: Watch, lane: Size) -> Mask 
     }
   }
 
-  grips.solve(edit gives, edit amounts)
+  symmetric.solve(edit gives, edit amounts)
   @extra.fill(zero_block)
   for row, tie in ties {
     add_multiple(edit @extra, by_tie[row], amounts[row])
