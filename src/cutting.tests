@@ -1,7 +1,6 @@
 import random
 import ./check
-import ./reader
-import ./samples { pushed_stool, stool, stool_with }
+import ./samples { pushed_stool, read_chair, stool, stool_with }
 
 const tenoned_dining: Str = embed "../examples/tenoned.chair"
 
@@ -22,7 +21,7 @@ test "the case that's named is the first that takes the least push, whichever wa
 
 // With rails of 8x16, it sways under 3,480 N. A bow limit sets the list's lowest margin.
 fn swaying_line(loads: Str) -> Text? {
-  design = reader.read_design(stool.replace("air 20x40", "air 8x16") + loads.replace(";", "\n"))
+  design = read_chair(stool.replace("air 20x40", "air 8x16") + loads)
   verdict = check.run(design, every_case: false)
   expect verdict.passes
   verdict.text.lines().first_where(line => line.contains("swaying")).map(line => "{line.trim()}")
@@ -46,13 +45,13 @@ test "it's only given if it's lower than every margin in the list, as those are 
 test "a joint's margin counts as one of those" {
   loads = "case a; force 0 0 -1380 on A B C D; case b; force 0 0 -40 on front right back left"
   weak = stool.replace("air 20x40", "air 8x16").replace("shear=5000", "shear={each(70, 90)}")
-  text = check.run(reader.read_design(weak + loads.replace(";", "\n")), every_case: false).text
+  text = check.run(read_chair(weak + loads), every_case: false).text
   expect text.contains("swaying") == weak.contains("shear=90")
 }
 
 // Returns the report's cutting list, and the lines below it but for the last.
 fn cutting_list(chair: Str) -> Text {
-  verdict = check.run(reader.read_design(chair), every_case: false)
+  verdict = check.run(read_chair(chair), every_case: false)
   (_, some(rest)) = verdict.text.cut_text("Cutting list") else panic("the chair passes")
   "Cutting list{rest.cut_text("\n\nPASSES").0}"
 }
@@ -291,7 +290,7 @@ test "if a flush line puts everything back as drawn, it's not said that nothing 
 
 // Returns what's said below the weight, but for tipping.
 fn remarks(chair: Str) -> List<Text> {
-  lines = cutting_list(chair.replace(";", "\n")).cut_text("It's nearest").0.lines()
+  lines = cutting_list(chair).cut_text("It's nearest").0.lines()
   weight = lines.find_where(line => line.contains("weighs")) else panic("the weight is given")
   lines[weight + 1..lines.size - 1].map(line => "{line.trim()}")
 }

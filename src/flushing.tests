@@ -3,8 +3,7 @@ import ./assessment
 import ./cutting
 import ./mechanics { vec }
 import ./plain_joinery
-import ./reader
-import ./samples { pushed_stool, tenoned_stool }
+import ./samples { pushed_stool, read_chair, tenoned_stool }
 import ./textbook
 import ./textbook_floor
 
@@ -14,9 +13,9 @@ fn as_slimmed(design: Design, frame: Frame) -> Cut {
     else Cut { sections: drawn, results: assessment.assess(design, frame, drawn) }
 }
 
-// Returns a stool's sizes to cut. A semicolon starts a new line.
+// Returns a stool's sizes to cut.
 fn cuts(stool: Str) -> List<Text> {
-  design = reader.read_design(stool.replace(";", "\n"))
+  design = read_chair(stool)
   frame = Frame.new(design)
   flush(design, frame, as_slimmed(design, frame)).sections.map(section => "{section}")
 }
@@ -157,14 +156,14 @@ test "so it is on stools whose members are each slimmed separately" (seed: u32) 
   set_time_limit(120s)
   var rng = random.new(seed)
   stool = "{pushed_by(rng.between(20, 300))}slim leg-a; slim leg-b; slim leg-c; slim leg-d"
-  try_any_lines(edit rng, reader.read_design(stool.replace(";", "\n")))
+  try_any_lines(edit rng, read_chair(stool))
 }
 
 test "adding a line after the others never costs one that was flush without it" (seed: u32) {
   set_time_limit(120s)
   var rng = random.new(seed), members = List<Size>.filled_by(8, i => i)
   stool = "{pushed_by(rng.between(50, 150))}slim leg-a; slim leg-b; slim leg-c; slim leg-d"
-  var design = reader.read_design(stool.replace(";", "\n"))
+  var design = read_chair(stool)
   frame = Frame.new(design)
   slimmed = as_slimmed(design, frame)
   for _ in 0..20 {
@@ -189,8 +188,7 @@ fn expect_sound_with_feet_held(edit rng: random.Rng, take design: Design) {
   design.flush_lines = any_lines(edit rng, design)
   slimmed = as_slimmed(design, frame)
   for sections in [drawn, slimmed.sections, flush(design, frame, slimmed).sections] {
-    var chair = copy design
-    for i, section in sections { chair.members[i].section = section }
+    chair = samples.redrawn(design, sections)
     for case in chair.cases {
       floor = (textbook_floor.answer(chair, case) else panic("it stands")).floor
       held = textbook_floor.held_end_forces(chair, case, floor)
@@ -210,7 +208,7 @@ test "nor does a stool with splayed legs, standing or leaning" (seed: u32) {
   set_time_limit(120s)
   var rng = random.new(seed)
   stool = "{pushed_by(rng.below(100))}{if rng.chance(0.3) { "lean foot-c foot-d" } else { "" }}"
-  var design = reader.read_design(stool.replace(";", "\n"))
+  var design = read_chair(stool)
   for edit node in design.nodes {
     if node.is_foot() { node.at += vec(rng.normal(), rng.normal(), 0.0) * 20.0 }
   }

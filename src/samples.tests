@@ -131,9 +131,17 @@ pub fn leaning_bench(middle: F64) -> Text {
     """
 }
 
-// Reads the stool with one case. A semicolon in `loads` starts a new line.
-pub fn stool_with(loads: Str) -> Design {
-  reader.read_design("{stool}case test\n{loads.replace(";", "\n")}")
+// Reads a chair in which a semicolon starts a new line.
+pub fn read_chair(text: Str) -> Design { reader.read_design(text.replace(";", "\n")) }
+
+// Reads the stool with one case.
+pub fn stool_with(loads: Str) -> Design { read_chair("{stool}case test;{loads}") }
+
+// Returns the same chair, drawn at these sections.
+pub fn redrawn(design: Design, sections: [Section]) -> Design {
+  var chair = copy design
+  for i, section in sections { chair.members[i].section = section }
+  chair
 }
 
 fn around(edit rng: random.Rng, middle: F64) -> F64 { middle * (0.5 * rng.normal()).exp() }

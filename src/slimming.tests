@@ -76,12 +76,12 @@ test "the result passes, and no one group could use less wood" (seed: u32) {
 
 test "no chair that the textbook says would sway passes, as drawn or as cut" (seed: u32) {
   set_time_limit(120s)
-  var rng = random.new(seed), design = samples.swaying_chair(edit rng, 2)
-  for i, section in samples.any_sections(edit rng, design) { design.members[i].section = section }
+  var rng = random.new(seed)
+  stout = samples.swaying_chair(edit rng, 2)
+  design = samples.redrawn(stout, samples.any_sections(edit rng, stout))
   if not passes(design, Frame.new(design), design.drawn_sections()) { return }
   for sections in [design.drawn_sections(), cuts_for(design)] {
-    var chair = copy design
-    for i, section in sections { chair.members[i].section = section }
+    chair = samples.redrawn(design, sections)
     expect not chair.cases.any(case => textbook_floor.sways(chair, case, 0.995 * chair.safety))
   }
 }

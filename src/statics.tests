@@ -1,18 +1,9 @@
 import random
 import ./reader
 import ./samples { dining, stool, stool_with }
+import ./solving { responses, solution_if_standing, solution_of }
 import ./textbook
 import ./textbook_floor
-
-fn responses(design: Design) -> List<Response> {
-  (frame, sections) = (Frame.new(design), design.drawn_sections())
-  Solver.new(design, frame, sections).solve(design.cases)
-}
-
-fn solution_of(design: Design) -> Solution {
-  :stands(solution) = responses(design)[0] else panic("it stands")
-  solution
-}
 
 fn is_near(a: Vec, b: Vec) -> Bool { (a - b).length() < 1e-5 }
 
@@ -183,7 +174,7 @@ test "so has one whose shares take many rounds, or swing to and fro" {
 // A hard twist can leave a chair two ways to rest, and then two searches may each find one. So this
 // one starts the textbook's from the program's shares.
 fn expect_at_rest(design: Design) {
-  :stands(solution) = responses(design)[0] else {
+  solution = solution_if_standing(design) else {
     expect textbook_floor.answer(design, design.cases[0]) is none
     return
   }

@@ -1,15 +1,12 @@
 import random
-import ./assessment
 import ./design { Member, Node }
 import ./mechanics { Movement, Vec }
 import ./reader
 import ./samples { stool, stool_with }
+import ./solving { checks_if_standing, solution_of }
 
 fn strengths_of(design: Design) -> Strengths {
-  (frame, sections) = (Frame.new(design), design.drawn_sections())
-  :stands(solution) =
-    statics.Solver.new(design, frame, sections).solve(design.cases)[0] else panic("it stands")
-  Strengths.of(design, frame, sections, solution)
+  Strengths.of(design, Frame.new(design), design.drawn_sections(), solution_of(design))
 }
 
 const all_around = "force 0 0 -4000 on front right back left"
@@ -114,12 +111,9 @@ test "a bow is as far as any point of the member moves from its ends" (seed: u32
   set_time_limit(120s)
   var rng = random.new(seed)
   design = samples.arched_chair(edit rng, most_legs: 3)
-  :stands(checks) =
-    assessment.assess(design, Frame.new(design), design.drawn_sections())[0] else return
+  checks = checks_if_standing(design) else return
   fine = finely_cut(design)
-  :stands(solution) = statics.Solver.new(fine, Frame.new(fine), fine.drawn_sections())
-      .solve(fine.cases)[0]
-    else panic("it's the same chair")
+  solution = solution_of(fine)
   for i, member in fine.members {
     farthest = farthest_node(fine, solution.movements, member)
 

@@ -3,19 +3,17 @@ import random
 import ./assessment
 import ./reader
 import ./samples { stool }
-import ./statics { Solver }
+import ./solving { solution_if_standing }
 import ./textbook_floor
 
-fn thrusts_in(design: Design, frame: Frame) -> Thrusts? {
-  sections = design.drawn_sections()
-  :stands(solution) = Solver.new(design, frame, sections).solve(design.cases)[0] else return none
-  assessment.thrusts_of(design, sections, solution)
+fn thrusts_in(design: Design) -> Thrusts? {
+  assessment.thrusts_of(design, design.drawn_sections(), try solution_if_standing(design))
 }
 
 // Returns the multiple of the first case's loads at which the chair buckles, if it stands.
 fn buckling_multiple(design: Design) -> F64? {
   frame = Frame.new(design)
-  thrusts = try thrusts_in(design, frame)
+  thrusts = try thrusts_in(design)
   var low = 1e-4, high = 1e6
   while high > low * 1.000001 {
     middle = (low * high).sqrt()
@@ -56,7 +54,7 @@ test "under thin rails, stiff legs sway when the rails can't keep them upright" 
 
 test "a foot that has lifted doesn't hold the frame" {
   design = reader.read_design("{slab}case a\nforce 0 0 -100 on A\nforce 0 0 -900 on C")
-  expect thrusts_in(design, Frame.new(design))?.held_feet == [1, 2, 3]
+  expect thrusts_in(design)?.held_feet == [1, 2, 3]
 }
 
 test "in a lean, turning about the two feet isn't swaying, however light the load" {
@@ -76,15 +74,15 @@ test "nor is rocking on two feet that are opposite, or on one in the middle" {
   )
 
   design = reader.read_design(loads)
-  expect thrusts_in(design, Frame.new(design))?.held_feet == feet
+  expect thrusts_in(design)?.held_feet == feet
   expect 5.0 < multiple_for(loads) < 50.0
 }
 
 test "a crooked chair buckles at the textbook's load, standing or leaning" (seed: u32) {
   set_time_limit(120s)
-  var rng = random.new(seed), design = samples.any_chair(edit rng, 1)
-  for i, section in samples.any_sections(edit rng, design) { design.members[i].section = section }
-  expect_textbook_load(design)
+  var rng = random.new(seed)
+  design = samples.any_chair(edit rng, 1)
+  expect_textbook_load(samples.redrawn(design, samples.any_sections(edit rng, design)))
 }
 
 test "a margin is one less the safety factor over that multiple, rounded down" (seed: u32) {
@@ -92,7 +90,7 @@ test "a margin is one less the safety factor over that multiple, rounded down" (
   var rng = random.new(seed)
   design = samples.swaying_chair(edit rng, 1)
   (frame, multiple) = (Frame.new(design), buckling_multiple(design) else return)
-  thrusts = thrusts_in(design, frame) else panic("it stands")
+  thrusts = thrusts_in(design) else panic("it stands")
   percent = [99, 18, 0, -1, -26, -4999][rng.below(6)]
   safety = multiple * (1.0 - (F64(percent) + 0.1 + 0.8 * rng.float()) / 100.0)
   expect thrusts.margin(frame, safety, above: max(percent + 1 + rng.below(100 - percent), 0))

@@ -1,8 +1,7 @@
 import random
-import ../assessment
 import ../frame { Frame }
 import ../samples
-import ../statics { Solver }
+import ../solving { checks_if_standing, solution_of }
 
 test "a stool's legs are ruled out below Euler's load" {
   // Each has 1000 N on it, so with the safety factor it needs a second moment of 16,887 mm⁴.
@@ -27,9 +26,9 @@ test "some leg's usage is at least what balance alone says" (seed: u32) {
   members = design.groups[2].filter(_ => rng.chance(0.8))
   section = Section { width: rng.between(5, 20), depth: rng.between(5, 45) }
   sections = timber.with_section(design.drawn_sections(), members, section)
-  :stands(checks) = assessment.assess(design, frame, sections)[0] else return
-  :stands(solution) =
-    Solver.new(design, frame, sections).solve(design.cases)[0] else panic("it stands")
+  resized = samples.redrawn(design, sections)
+  checks = checks_if_standing(resized) else return
+  solution = solution_of(resized)
 
   cases = model.panels[0]
   stance = cases.stance(frame, model.own_weight(sections.map(each => splat(each.area()))))

@@ -1,8 +1,8 @@
 import random
-import ../assessment
 import ../frame { Frame }
 import ../reader
 import ../samples
+import ../solving
 import ../strength { Strengths }
 import ../timber { with_section }
 
@@ -48,11 +48,8 @@ fn expect_usages_of_report(seed: u32, is_awkward: Bool = false) {
   screen.watch(Weakness { case: 0, member: none })
   any = Section { width: rng.between(3, 45), depth: rng.between(3, 60) }
   option = if rng.chance(0.1) { sections[group[0]] } else { any }
-  :stands(checks) = assessment.assess(
-    design,
-    frame,
-    with_section(sections, group, option),
-  )[0] else {
+  resized = samples.redrawn(design, with_section(sections, group, option))
+  checks = solving.checks_if_standing(resized) else {
     expect screen.first_left([option], edit batch) is none
     return
   }

@@ -1,8 +1,7 @@
 import random
-import ../assessment
 import ../loading { Loading }
 import ../samples
-import ../statics { Solver }
+import ../solving { checks_if_standing, solution_of }
 
 test "a member's usage is the worst that the report has for it and its joints" (seed: u32) {
   var rng = random.new(seed)
@@ -18,9 +17,9 @@ test "so it is when an arch may swing on its pins, and bow is what counts" (seed
 
 fn expect_usages_of_report(edit rng: random.Rng, design: Design) {
   (frame, sections) = (Frame.new(design), samples.any_sections(edit rng, design))
-  :stands(checks) = assessment.assess(design, frame, sections)[0] else return
-  :stands(solution) =
-    Solver.new(design, frame, sections).solve(design.cases)[0] else panic("it stands")
+  resized = samples.redrawn(design, sections)
+  checks = checks_if_standing(resized) else return
+  solution = solution_of(resized)
   loading = Loading.of(design, sections, design.cases[0]).in_chair_axes(solution.stance.tilt)
   moved: List<Block> = solution.movements.map(movement => {
     (shift, turn) = (Vecs.of(movement.shift, splat(1.0)), Vecs.of(movement.turn, splat(1.0)))
