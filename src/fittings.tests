@@ -1,5 +1,5 @@
 import ./reader
-import ./samples { sitting, tenoned_stool }
+import ./samples { sitting, stool_jointed, tenoned_stool }
 import ./timber { Section }
 
 // A rail enters a host at the node `hub`, which is at 0 0 500, from the node `from`.
@@ -89,6 +89,6 @@ test "only another tenon at the same node calls for a miter" {
 
 test "a least size needs no host, and a joint with no figures isn't listed" {
   screw = "joint screw size=9x9 moment=1 twist=1 pull=1 shear=1\n"
-  screwed = tenoned_stool.replace("tenon=18", "least=9x9").replace("c top-c\n", "c top-c:screw\n")
+  screwed = stool_jointed("least=9x9").replace("c top-c\n", "c top-c:screw\n")
   expect reader.read_design(screw + screwed + sitting).fittings.size == 8
 }

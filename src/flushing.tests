@@ -3,7 +3,7 @@ import ./assessment
 import ./cutting
 import ./mechanics { vec }
 import ./plain_joinery
-import ./samples { pushed_stool, read_chair, tenoned_stool }
+import ./samples { plain_stool, pushed_stool, read_chair, stool_jointed }
 import ./textbook
 import ./textbook_floor
 
@@ -24,7 +24,7 @@ fn cuts(stool: Str) -> List<Text> {
 fn rails(stool: Str) -> Text { cuts(stool)[4..].join(" ") }
 
 // This stool has no load, so each rail gets the smallest size in stock.
-const unloaded = tenoned_stool.replace(" tenon=18", "") + "case empty;"
+const unloaded = plain_stool + "case empty;"
 
 test "a line is passed over if it's deeper than one of its members was drawn" {
   (depth, expected) = each((60, "16x60 22x60 22x60 22x60"), (59, "16x16 22x60 22x60 22x60"))
@@ -55,11 +55,10 @@ test "a line is passed over if its deeper rail would overload a joint, and the n
 }
 
 // Its front rail lies flat, so that rail's depth is across the faces of leg-a and leg-b.
-const flat_fronted = unloaded
-    .replace("shear=6000", "shear=6000 tenon=8")
+const flat_fronted = stool_jointed("tenon=8")
     .replace("22x60 top-a:rail top-b:rail", "22x36 top-a:rail top-b:rail deep=y")
     .replace("back ash 22x60", "back ash 22x32")
-  + "stock 22 32; slim front; slim leg-a leg-b;"
+  + "case empty; stock 22 32; slim front; slim leg-a leg-b;"
 
 test "a line is passed over if a deeper rail wouldn't fit in its host" {
   expect cuts("{flat_fronted}flush front back") == cuts(flat_fronted)

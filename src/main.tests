@@ -1,7 +1,8 @@
 // These tests run the real main on a simulated machine.
 import server/scenarios { CommandResult, run_command }
 import ./samples {
-  ash_stool, plain_stool, pushed_stool, sitting, stool, tenoned_stool, tenoned_stool_with_lows,
+  ash_stool, plain_stool, pushed_stool, sitting, stool, stool_jointed, stout_stool, tenoned_stool,
+  tenoned_stool_with_lows,
 }
 
 fn with_tool(scene: fn()) { scenarios.run(main, autostart: false, scene) }
@@ -438,12 +439,7 @@ test "if a case fails too, the last line counts the cases" with scenarios {
 
 test "the cutting list gives the lengths to saw, for the sizes as cut" with scenarios {
   with_tool(() => {
-    chair = tenoned_stool
-        .replace("tenon=18", "tenon=12 least=20x45")
-        .replace("ash 36x36", "ash 40x40")
-        .replace("ash 22x60", "ash 32x70")
-      + "stock 20 24 28 32 40 45 50 70\nslim leg-a leg-b leg-c leg-d\n"
-      + "slim front right back left\n{sitting}"
+    chair = "{stout_stool}slim leg-a leg-b leg-c leg-d\nslim front right back left\n{sitting}"
     ending = """
       Cutting list, with shoulders and tenons
         member  wood  length  shoulders  blank  cut    drawn  margin  limit     joint margin
@@ -471,9 +467,9 @@ test "the cutting list gives the lengths to saw, for the sizes as cut" with scen
 
 test "least sizes alone, or a tenon that no member has, leave the report as it was" with scenarios {
   with_tool(() => {
-    plain = tenoned_stool.replace("tenon=18", "") + sitting
+    plain = plain_stool + sitting
     unused = "pin peg size=9x9 twist=1 pull=1 shear=1 tenon=9\n"
-    outcome = run_command("", input: unused + plain.replace("shear=6000", "shear=6000 least=22x60"))
+    outcome = run_command("", input: unused + stool_jointed("least=22x60") + sitting)
     expect outcome == run_command("", input: plain)
     expect_line(outcome, 0, "Cutting list, with lengths from node to node")
   })

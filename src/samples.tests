@@ -49,11 +49,11 @@ pub const ash_stool = stool
     "25x70 moment=300 twist=90 pull=5000 shear=7000",
   )
 
-// A stool in ash with no case, whose rails have 18 mm tenons that just meet in its legs.
-pub const tenoned_stool = """
+// A stool in ash with no case. Its feet are foot-a to foot-d, below top-a to top-d.
+pub const plain_stool = """
   wood ash elasticity=12000 rigidity=900 bending=100 crushing=50 shear=13 density=670
   safety 2
-  joint rail size=22x60 moment=220 twist=80 pull=4500 shear=6000 tenon=18
+  joint rail size=22x60 moment=220 twist=80 pull=4500 shear=6000
   node foot-a 0 0 0
   node top-a 0 0 450
   node foot-b 400 0 0
@@ -73,7 +73,21 @@ pub const tenoned_stool = """
 
   """
 
-// The same, with a node low on each leg.
+// That stool, with figures such as "tenon=12 wall=6" for its rails' joints.
+pub fn stool_jointed(figures: Str) -> Text {
+  plain_stool.replace("shear=6000", "shear=6000 {figures}")
+}
+
+// Its tenons just meet in its legs.
+pub const tenoned_stool = stool_jointed("tenon=18")
+
+// A tenoned stool with wood to spare, and no slim lines yet.
+pub const stout_stool = stool_jointed("tenon=12 least=20x45")
+    .replace("ash 36x36", "ash 40x40")
+    .replace("ash 22x60", "ash 32x70")
+  + "stock 20 24 28 32 40 45 50 70\n"
+
+// The tenoned stool, with a node low on each leg.
 pub const tenoned_stool_with_lows = tenoned_stool
   .replace(
     "member leg-a",
@@ -87,10 +101,7 @@ pub const tenoned_stool_with_lows = tenoned_stool
 
 pub const sitting = "case sitting\nweight 90 on front left right\nforce 40 0 0 on top-a\n"
 
-// That stool with no tenons.
-pub const plain_stool = tenoned_stool.replace(" tenon=18", "")
-
-// The same with a sideways push. Its front and back rails are slimmed separately.
+// The plain stool with a sideways push. Its front and back rails are slimmed separately.
 pub const pushed_stool = plain_stool + """
   stock 16 20 24 28 32 36 44 52 60
   slim front

@@ -2,7 +2,7 @@ import random
 import ./plain_joinery
 import ./plain_slimming
 import ./reader
-import ./samples { sitting, stool, stool_with, tenoned_stool }
+import ./samples { plain_stool, sitting, stool, stool_with, stout_stool }
 import ./textbook_floor
 
 fn cuts_for(design: Design) -> List<Section> {
@@ -137,11 +137,7 @@ test "so it does on chairs that are kept from being slimmed by swaying" (seed: u
 }
 
 test "a leg keeps room for its rails, and gets smaller again once they have" {
-  stout = tenoned_stool
-      .replace("tenon=18", "tenon=12 least=20x45")
-      .replace("ash 36x36", "ash 40x40")
-      .replace("ash 22x60", "ash 32x70")
-    + "{sitting}stock 20 24 28 32 40 45 50 70\nslim leg-a leg-b leg-c leg-d\n"
+  stout = "{stout_stool}{sitting}slim leg-a leg-b leg-c leg-d\n"
   expect slimmed(reader.read_design(stout))[..4].all(cut => cut == "32x32")
 
   cuts = slimmed(reader.read_design("{stout}slim front right back left"))
@@ -150,8 +146,7 @@ test "a leg keeps room for its rails, and gets smaller again once they have" {
 
 test "a host and its member can be on one slim line" {
   // Those legs' faces would be too small for the rail as it was drawn.
-  lapped =
-    tenoned_stool.replace("tenon=18", "").replace("top-a:rail top-b:rail", "top-a:stub top-b:stub")
+  lapped = plain_stool.replace("top-a:rail top-b:rail", "top-a:stub top-b:stub")
   stub = "joint stub size=22x60 moment=900 twist=900 pull=9000 shear=9000 tenon=10\n"
   design = reader.read_design("{stub}{lapped}case empty\nstock 12\nslim leg-a leg-b front")
   expect [0, 1, 4].all(member => slimmed(design)[member] == "12x12")
