@@ -1,3 +1,4 @@
+import ./named
 import ./reader
 import ./samples { sitting, stool_jointed, tenoned_stool }
 import ./timber { Section }
@@ -80,11 +81,14 @@ test "a tenon can be at 30° to its host's line, but no less, from above or belo
 test "only another tenon at the same node calls for a miter" {
   screw = "pin screw size=9x9 twist=1 pull=1 shear=1 least=9x12\n"
   screwed = tenoned_stool.replace("top-d:rail top-a:rail", "top-d:rail top-a:screw")
-  all = reader.read_design(screw + screwed + sitting).fittings
-  expect all.map(it => (it.member, it.node))
-    == [(4, 1), (4, 3), (5, 3), (5, 5), (6, 5), (6, 7), (7, 7), (7, 1)]
+  design = reader.read_design(screw + screwed + sitting)
+  all = design.fittings
+  expect all.map(it => it.member)
+    == named.members(design, "front front right right back back left left")
+  expect all.map(it => it.node)
+    == named.nodes(design, "top-a top-b top-b top-c top-c top-d top-d top-a")
   expect all.filter_map(it => it.mortise?.is_mitered) == [false, true, true, true, true, true, true]
-  expect all[7].least == Section { width: 9, depth: 12 }
+  expect all.last()?.least == Section { width: 9, depth: 12 }
 }
 
 test "a least size needs no host, and a joint with no figures isn't listed" {

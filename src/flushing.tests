@@ -2,8 +2,9 @@ import random
 import ./assessment
 import ./cutting
 import ./mechanics { vec }
+import ./named
 import ./plain_joinery
-import ./samples { plain_stool, pushed_stool, read_chair, stool_jointed }
+import ./samples { plain_stool, pushed_stool, read_chair, stool_jointed, stool_legs, stool_rails }
 import ./textbook
 import ./textbook_floor
 
@@ -13,15 +14,18 @@ fn as_slimmed(design: Design, frame: Frame) -> Cut {
     else Cut { sections: drawn, results: assessment.assess(design, frame, drawn) }
 }
 
-// Returns a stool's sizes to cut.
-fn cuts(stool: Str) -> List<Text> {
+const every_member = "{stool_legs} {stool_rails}"
+
+// Returns the sizes to cut for these members of a stool.
+fn cuts(stool: Str, names: Str = every_member) -> Text {
   design = read_chair(stool)
   frame = Frame.new(design)
-  flush(design, frame, as_slimmed(design, frame)).sections.map(section => "{section}")
+  sections = flush(design, frame, as_slimmed(design, frame)).sections
+  named.members(design, names).map(member => "{sections[member]}").join(" ")
 }
 
 // They're in the order front, right, back, left.
-fn rails(stool: Str) -> Text { cuts(stool)[4..].join(" ") }
+fn rails(stool: Str) -> Text { cuts(stool, stool_rails) }
 
 // This stool has no load, so each rail gets the smallest size in stock.
 const unloaded = plain_stool + "case empty;"
@@ -62,7 +66,7 @@ const flat_fronted = stool_jointed("tenon=8")
 
 test "a line is passed over if a deeper rail wouldn't fit in its host" {
   expect cuts("{flat_fronted}flush front back") == cuts(flat_fronted)
-  expect cuts("{flat_fronted.replace("slim leg-a leg-b", "")}flush front back")[4] == "22x32"
+  expect cuts("{flat_fronted.replace("slim leg-a leg-b", "")}flush front back", "front") == "22x32"
 }
 
 test "two lines that pass together are both taken, though one would fail alone" {
@@ -85,7 +89,7 @@ test "a line is taken once a later one has made room for it, though a third can'
       .replace("left ash 22x60", "left ash 22x32")
       .replace("leg-d ash 36x36", "leg-d ash 36x32")
     + "slim right; flush front back; flush right left; flush leg-a leg-b leg-d"
-  expect cuts(stool).join(" ") == "22x32 22x32 36x36 36x32 22x32 22x22 22x32 22x32"
+  expect cuts(stool) == "22x32 22x32 36x36 36x32 22x32 22x22 22x32 22x32"
 }
 
 // Deals the slim lines, and the members that are on none, into three flush lines.

@@ -1,5 +1,6 @@
 import random
 import ./mechanics { vec }
+import ./named
 import ./reader
 import ./samples { dining, materials, stool }
 
@@ -210,7 +211,8 @@ test "a bent cantilever's tip moves as the textbook says" {
   lift = Wrench { force: vec(0.0, 0.0, 100.0) }
   hold = -Wrench.of_force(lift.force, vec(300.0, 200.0, 0.0))
   moved = elastic.movements([[hold, Wrench {}, lift, Wrench {}]])[0]
-  rise = moved[2].shift - moved[0].shift - moved[0].turn.cross(vec(300.0, 200.0, 0.0))
+  (root, tip) = (moved[named.node(design, "root")], moved[named.node(design, "tip")])
+  rise = tip.shift - root.shift - root.turn.cross(vec(300.0, 200.0, 0.0))
 
   bending = (2.7e7 + 8e6) / (3.0 * stiffness.deep) + 500.0 / stiffness.shear
   expect rise.z.is_near(100.0 * (bending + 300.0 * 4e4 / stiffness.twist), 1e-9)

@@ -1,4 +1,5 @@
 import random
+import ./named
 import ./samples
 import ./timber { Section }
 
@@ -29,8 +30,9 @@ fn problem_with(line: Str) -> Text {
 test "reads the members, in newtons and millimeters" {
   design = read_design(sample)
   [leg, rail, brace] = design.members else panic("there are three members")
-  expect design.nodes[1] == Node { name: "seat", at: vec(0.0, 0.0, 450.5) }
-  expect leg.nodes == [0, 1, 2] and leg.section == Section { width: 36, depth: 40 }
+  expect design.nodes[named.node(design, "seat")] == Node { name: "seat", at: vec(0.0, 0.0, 450.5) }
+  expect leg.nodes == named.nodes(design, "foot seat top")
+  expect leg.section == Section { width: 36, depth: 40 }
   expect leg.wood.density.is_near(6.7e-7, 1e-20) and leg.wood.crushing == 50.0
   expect design.length_of(rail) == 400.0 and rail.end_joint is none
   expect rail.start_joint is some(tenon) and tenon.moment == 200_000.0 and tenon.twist == 60_000.0
@@ -41,9 +43,12 @@ test "reads the members, in newtons and millimeters" {
 
 test "a load is shared equally among the parts that it's on" {
   half = vec(0.0, 0.0, -490.3325)
-  [case] = read_design(sample).cases else panic("there's one case")
+  design = read_design(sample)
+  [case] = design.cases else panic("there's one case")
   expect case.name == "sitting down"
-    and case.loads.map(load => load.on) == [Part.member(1), :node(1), :node(2)]
+  (rail, seat, top) =
+    (named.member(design, "rail"), named.node(design, "seat"), named.node(design, "top"))
+  expect case.loads.map(load => load.on) == [Part.member(rail), :node(seat), :node(top)]
   expect (case.loads[0].force - half).length() < 1e-9 and case.loads[1].force == case.loads[0].force
   expect case.loads[2].force == vec(1.0, -2.0, 3.0)
 }
@@ -66,7 +71,8 @@ test "there's no default safety factor" {
 }
 
 test "a case leans on two neighboring feet, once" {
-  expect samples.stool_with("lean c d").cases[0].lean == (2, 3)
+  design = samples.stool_with("lean c d")
+  expect design.cases[0].lean == (named.node(design, "c"), named.node(design, "d"))
   (lines, problem) = each(
     ("lean c", "expected: lean FOOT FOOT"),
     ("lean c c", "a chair leans on two different nodes at z = 0"),
@@ -202,7 +208,8 @@ fn stool_and(lines: Str) -> Design { samples.stool_with("stock 10;{lines}") }
 
 test "flush lines keep their order, and may have whole slim lines or members on none" {
   design = stool_and("slim back front; flush leg-b leg-a; flush left front right back; slim left")
-  expect design.flush_lines == [[1, 0], [7, 4, 5, 6]]
+  expect design.flush_lines
+    == [named.members(design, "leg-b leg-a"), named.members(design, "left front right back")]
 }
 
 test "a flush line that splits a slim line is refused, with the first member that it leaves out" {

@@ -4,6 +4,7 @@ import random
 import ./design { Design, Joint, Load, Tenon }
 import ./fittings
 import ./mechanics { up, vec }
+import ./named
 import ./reader
 import ./timber { Section, Wood }
 
@@ -40,7 +41,11 @@ pub const stool = materials + """
 
   """
 
-// The same stool in ash, with stouter members and joints.
+// Every stool here but the crooked ones has these members.
+pub const stool_legs = "leg-a leg-b leg-c leg-d"
+pub const stool_rails = "front right back left"
+
+// The weightless stool in ash, with stouter members and joints.
 pub const ash_stool = stool
   .replace("air 30x30", "ash 36x36")
   .replace("air 20x40", "ash 25x70")
@@ -205,11 +210,13 @@ pub fn any_chair(edit rng: random.Rng, case_count: Size, most_legs: Int = 5) -> 
   reader.read_design("{text}slim tie0 tie1\nslim rail0\nslim{leg_names}\nslim rail1 rail2\n")
 }
 
+fn leg_count(design: Design) -> Size { design.nodes.count(node => node.is_foot()) }
+
 // Makes such a stool's first rail an arch of any height, which may be pinned at either end or both.
 pub fn arched_chair(edit rng: random.Rng, most_legs: Int = 5) -> Design {
   var design = any_chair(edit rng, 1, most_legs)
-  design.nodes[3].at.z += 400.0 * rng.float()
-  edit arch = design.members[1]
+  design.nodes[named.node(design, "rim0")].at.z += 400.0 * rng.float()
+  edit arch = design.members[named.member(design, "rail0")]
   if rng.chance(0.5) {
     arch.start_joint = arch.start_joint.map(joint => Joint { ..joint, moment: none })
   }
@@ -229,18 +236,18 @@ pub fn awkward_chair(edit rng: random.Rng, case_count: Size, twisting: F64 = 0.1
     if node.is_foot() { node.at = node.at * (0.6 + 0.7 * rng.float()) }
   }
 
-  // Each leg has four nodes, of which the first is its foot and the third is its top.
-  legs = design.nodes.size / 4
+  legs = leg_count(design)
   for i in 0..case_count {
     twist = twisting * design.cases[i].loads.sum(load => load.force.length()) * rng.normal()
-    for top in [2, 4 * (legs / 2) + 2] {
+    for top in named.nodes(design, "top0 top{legs / 2}") {
       force = up.cross(design.nodes[top].at) * (twist / 300.0)
       design.cases[i].loads.push(Load { on: :node(top), force })
     }
 
     if rng.chance(0.2) {
       force = vec(rng.normal(), rng.normal(), rng.normal()) * twist
-      design.cases[i].loads.push(Load { on: :node(4 * rng.below(legs)), force })
+      foot = named.node(design, "foot{rng.below(legs)}")
+      design.cases[i].loads.push(Load { on: :node(foot), force })
     }
   }
 
@@ -252,7 +259,9 @@ pub fn awkward_chair(edit rng: random.Rng, case_count: Size, twisting: F64 = 0.1
 pub fn touchy_chair(edit rng: random.Rng, case_count: Size) -> Design {
   var design =
     awkward_chair(edit rng, case_count, twisting: if rng.chance(0.5) { 0.1 } else { 0.0 })
-  (tiny, legs) = (10.0.pow(-6.0 * rng.float()), design.nodes.size / 4)
+  tiny = 10.0.pow(-6.0 * rng.float())
+  [first, second, third, knee] =
+    named.nodes(design, "foot0 foot1 foot2 knee0") else panic("there are four")
   match rng.below(6) {
     0 => for edit member in design.members {
       if rng.chance(0.3) { member.wood.elasticity /= tiny }
@@ -263,10 +272,11 @@ pub fn touchy_chair(edit rng: random.Rng, case_count: Size) -> Design {
     2 => for edit node in design.nodes { node.at += vec(1.0, 2.0, 0.0) / tiny }
 
     // A knee is next to its foot, or a foot is next to another, or to the line between two others.
-    3 => design.nodes[1].at = design.nodes[0].at + up * (100.0 * tiny)
-    4 => design.nodes[4].at = design.nodes[0].at + vec(-1.0, 2.0, 0.0) * (100.0 * tiny)
-    else => if legs > 3 {
-      design.nodes[4].at = (design.nodes[0].at + design.nodes[8].at) * (0.5 + 0.1 * tiny)
+    3 => design.nodes[knee].at = design.nodes[first].at + up * (100.0 * tiny)
+    4 => design.nodes[second].at = design.nodes[first].at + vec(-1.0, 2.0, 0.0) * (100.0 * tiny)
+    else => if leg_count(design) > 3 {
+      design.nodes[second].at =
+        (design.nodes[first].at + design.nodes[third].at) * (0.5 + 0.1 * tiny)
     }
   }
 
@@ -314,7 +324,8 @@ pub fn top_heavy(drawn: Design, edit rng: random.Rng) -> Design {
   var design = Design { ..drawn, bow_limit: none }
   for edit case in design.cases {
     for edit load in case.loads { load.force = load.force * 0.02 }
-    for top in 2..design.nodes.size by 4 {
+    for leg in 0..leg_count(drawn) {
+      top = named.node(drawn, "top{leg}")
       case.loads.push(Load { on: :node(top), force: up * -around(edit rng, 100.0) })
     }
   }

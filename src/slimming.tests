@@ -1,15 +1,26 @@
 import random
+import ./named
 import ./plain_joinery
 import ./plain_slimming
 import ./reader
-import ./samples { plain_stool, sitting, stool, stool_with, stout_stool }
+import ./samples { plain_stool, sitting, stool, stool_legs, stool_rails, stool_with, stout_stool }
 import ./textbook_floor
 
 fn cuts_for(design: Design) -> List<Section> {
   slim(design, Frame.new(design))?.sections else design.drawn_sections()
 }
 
-fn slimmed(design: Design) -> List<Text> { cuts_for(design).map(cut => "{cut}") }
+// Returns the size that these members are cut to, or each of their sizes if they differ.
+fn slimmed(names: Str, design: Design) -> Text {
+  cuts = cuts_for(design)
+  var sizes = named.members(design, names).map(member => "{cuts[member]}")
+  sizes.dedup()
+  sizes.join(" ")
+}
+
+fn drawn_but_for(names: Str, design: Design, section: Section) -> List<Section> {
+  with_section(design.drawn_sections(), named.members(design, names), section)
+}
 
 // Each rail is a simple beam with 50 N·m in the middle.
 const loaded = "force 0 0 -4000 on front right back left; slim front right back left"
@@ -17,33 +28,33 @@ const loaded = "force 0 0 -4000 on front right back left; slim front right back 
 test "rails get the smallest stock section that carries their load" {
   // With the safety factor, 10x20 would be stressed to 150 MPa and 15x20 to all of the 100
   // that's allowed. 10x30 has only 67, but would roll over. 10x40 ties with 20x20, and is deeper.
-  cuts = slimmed(stool_with("{loaded}; stock 30 10 15 20 40 50"))
-  expect cuts[..4].all(cut => cut == "30x30") and cuts[4..].all(cut => cut == "10x40")
+  design = stool_with("{loaded}; stock 30 10 15 20 40 50")
+  expect slimmed(stool_legs, design) == "30x30" and slimmed(stool_rails, design) == "10x40"
 }
 
 test "a size that's not on the list is never suggested, however well it would do" {
-  expect slimmed(stool_with("{loaded}; stock 5 41"))[4] == "20x40"
-  expect slimmed(stool_with("{loaded.replace("4000", "1000")}; stock 19 41"))[4] == "19x19"
+  expect slimmed("front", stool_with("{loaded}; stock 5 41")) == "20x40"
+  expect slimmed("front", stool_with("{loaded.replace("4000", "1000")}; stock 19 41")) == "19x19"
 }
 
 test "a rail is slimmed to the size of a smaller one on its slim line" {
   unlike = stool.replace("front air 20x40", "front air 10x40")
   loads = "case a\nforce 0 0 -4000 on front right back left\n"
-  cuts = slimmed(reader.read_design("{unlike}{loads}stock 10 40\nslim front back"))
-  expect cuts[4] == "10x40" and cuts[6] == "10x40"
+  design = reader.read_design("{unlike}{loads}stock 10 40\nslim front back")
+  expect slimmed("front back", design) == "10x40"
 }
 
 test "a rail isn't slimmed if the last case would then fail" {
   lean = "case leaning; lean c d; force 0 0 -880 on left right"
-  expect slimmed(stool_with("{loaded}; stock 19 20 40; {lean}"))[4] == "20x40"
+  expect slimmed("front", stool_with("{loaded}; stock 19 20 40; {lean}")) == "20x40"
 }
 
 test "a rail isn't slimmed if the lighter chair would tip" {
   // The stool weighs 20.2 N, so it tips at 8.1 N. With 10x10 rails it would tip at 5.3 N.
   heavy = "{stool.replace(" air 2", " ash 2").replace(" air 3", " ash 3")}stock 10\n"
     + "slim front right back left\ncase nudge\n"
-  expect slimmed(reader.read_design("{heavy}force 0 5 0 on left right"))[4] == "10x10"
-  expect slimmed(reader.read_design("{heavy}force 0 6 0 on left right"))[4] == "20x40"
+  expect slimmed("front", reader.read_design("{heavy}force 0 5 0 on left right")) == "10x10"
+  expect slimmed("front", reader.read_design("{heavy}force 0 6 0 on left right")) == "20x40"
 }
 
 test "the result passes, and no one group could use less wood" (seed: u32) {
@@ -94,7 +105,8 @@ test "nor could one whose members were drawn at different sizes" (seed: u32) {
   set_time_limit(120s)
   var rng = random.new(seed), design = stool_with("weight {1 + rng.below(60)} on left right")
   design.stock = [rng.between(8, 20), rng.between(21, 30), rng.between(31, 40)]
-  design.groups = [[4, 6], [5, 7], [0, 1, 2, 3]]
+  design.groups =
+    ["front back", "right left", stool_legs].map(names => named.members(design, names))
   for edit member in design.members {
     member.section = Section {
       width: design.stock[rng.below(3)],
@@ -138,10 +150,10 @@ test "so it does on chairs that are kept from being slimmed by swaying" (seed: u
 
 test "a leg keeps room for its rails, and gets smaller again once they have" {
   stout = "{stout_stool}{sitting}slim leg-a leg-b leg-c leg-d\n"
-  expect slimmed(reader.read_design(stout))[..4].all(cut => cut == "32x32")
+  expect slimmed(stool_legs, reader.read_design(stout)) == "32x32"
 
-  cuts = slimmed(reader.read_design("{stout}slim front right back left"))
-  expect cuts[..4].all(cut => cut == "24x24") and cuts[4..].all(cut => cut == "20x45")
+  design = reader.read_design("{stout}slim front right back left")
+  expect slimmed(stool_legs, design) == "24x24" and slimmed(stool_rails, design) == "20x45"
 }
 
 test "a host and its member can be on one slim line" {
@@ -149,7 +161,7 @@ test "a host and its member can be on one slim line" {
   lapped = plain_stool.replace("top-a:rail top-b:rail", "top-a:stub top-b:stub")
   stub = "joint stub size=22x60 moment=900 twist=900 pull=9000 shear=9000 tenon=10\n"
   design = reader.read_design("{stub}{lapped}case empty\nstock 12\nslim leg-a leg-b front")
-  expect [0, 1, 4].all(member => slimmed(design)[member] == "12x12")
+  expect slimmed("leg-a leg-b front", design) == "12x12"
 }
 
 test "both searches choose what the plain one does, and every joint fits" (seed: u32) {
@@ -185,14 +197,15 @@ test "a size that's within rounding of a limit is decided as the plain search de
   (factor, cut) = each((1.0 + 1e-10, "20x30"), (1.0 - 1e-10, "20x40"))
   design = stool_with("{loaded}; stock 20 30; bow-limit {sag * factor}")
   sections = search(design, Frame.new(design), is_quick: true)
-  expect "{sections[4]}" == cut and sections == plain_slimming.slim(design, Frame.new(design))
+  expect "{sections[named.member(design, "front")]}" == cut
+  expect sections == plain_slimming.slim(design, Frame.new(design))
 }
 
 test "a group that's too large to screen gets the plain search's sizes" {
   set_time_limit(120s)
   var design = reader.read_design(samples.dining)
   design.cases.truncate(1)
-  (design.groups, design.stock) = ([List.filled_by(11, i => i)], [12, 22, 32])
+  (design.groups, design.stock) = ([List.filled_by(design.members.size, i => i)], [12, 22, 32])
   sections = search(design, Frame.new(design), is_quick: true)
   expect sections != design.drawn_sections()
   expect sections == plain_slimming.slim(design, Frame.new(design))
@@ -200,26 +213,25 @@ test "a group that's too large to screen gets the plain search's sizes" {
 
 test "sizes that fail aren't confirmed" {
   design = stool_with("{loaded}; stock 10")
-  thin = with_section(design.drawn_sections(), [4], Section { width: 10, depth: 10 })
+  thin = drawn_but_for("front", design, Section { width: 10, depth: 10 })
   expect confirm(design, Frame.new(design), thin) is none
 }
 
-// The rails need 10x40, as the first test here shows.
-fn settled_from(estimate: Section, stock: Str = "10 15 20 30 40") -> Cut? {
+// Returns the rails' sizes, which need to be 10x40, as the first test here shows.
+fn rails_settled_from(estimate: Section, stock: Str = "10 15 20 30 40") -> Text? {
   design = stool_with("{loaded}; stock {stock}")
-  settle(design, Frame.new(design), with_section(design.drawn_sections(), [4, 5, 6, 7], estimate))
+  cut = try settle(design, Frame.new(design), drawn_but_for(stool_rails, design, estimate))
+  named.members(design, stool_rails).map(rail => "{cut.sections[rail]}").join(" ")
 }
 
 test "the search starts over if the quick one's sizes fail, or if it finds none" {
   estimate = each(Section { width: 10, depth: 10 }, Section { width: 20, depth: 40 })
-  cut = settled_from(estimate) else panic("10x40 passes")
-  expect cut.sections[4..].all(section => "{section}" == "10x40")
-  expect settled_from(estimate, stock: "10") is none
+  expect rails_settled_from(estimate) == "10x40 10x40 10x40 10x40"
+  expect rails_settled_from(estimate, stock: "10") is none
 }
 
 test "sizes from the quick search that pass are kept, with no second search" {
-  expect settled_from(Section { width: 15, depth: 40 })?.sections.get(4)
-    == Section { width: 15, depth: 40 }
+  expect rails_settled_from(Section { width: 15, depth: 40 }) == "15x40 15x40 15x40 15x40"
 }
 
 // These chairs are so near to what can't be solved accurately that the two solvers disagree.
@@ -243,7 +255,7 @@ test "a size is refused for a case in any panel" {
   }
 
   design = stool_with("force 0 0 -1 on A C; {cases}")
-  thin = with_section(design.drawn_sections(), [4], Section { width: 10, depth: 10 })
+  thin = drawn_but_for("front", design, Section { width: 10, depth: 10 })
   expect assessment.refusing_panel(design, Frame.new(design), thin, each(0, 1, 2))
     == (heavy_case + 1) / 4
   expect assessment.refusing_panel(design, Frame.new(design), design.drawn_sections()) is none

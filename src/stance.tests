@@ -2,10 +2,13 @@ import random
 import ./design { Load }
 import ./loading { Loading }
 import ./mechanics { vec }
+import ./named
 import ./reader
 import ./samples { dining, stool_with }
 
 fn outcome_of(loads: Str) -> Outcome { outcome_for(stool_with(loads)) }
+
+fn on_stool(names: Str) -> List<Size> { named.nodes(stool_with(""), names) }
 
 fn outcome_for(design: Design) -> Outcome {
   frame = Frame.new(design)
@@ -15,7 +18,7 @@ fn outcome_for(design: Design) -> Outcome {
 
 test "1000 N on a stool, 200 mm from the edge and 500 mm up, takes 400 N to tip" {
   :stands(stance) = outcome_of("force 0 100 -1000 on left right") else panic("it stands")
-  expect stance.tipping.over == [2, 3] and stance.tipping.inside.is_near(150.0, 1e-6)
+  expect stance.tipping.over == on_stool("c d") and stance.tipping.inside.is_near(150.0, 1e-6)
   expect stance.tipping.push is some(push) and push.is_near(300.0, 1e-6)
   expect outcome_of("force 0 399.9 -1000 on left right") is :stands(_)
   expect outcome_of("force 0 400.1 -1000 on left right") is :falls(:tips(_))
@@ -23,14 +26,14 @@ test "1000 N on a stool, 200 mm from the edge and 500 mm up, takes 400 N to tip"
 
 test "a stool tips over the edge that it's pushed toward" {
   :falls(:tips(tipping)) = outcome_of("force -500 0 -1000 on A B C D") else panic("it tips")
-  expect tipping.over == [3, 0] and tipping.inside.is_near(-50.0, 1e-6)
+  expect tipping.over == on_stool("d a") and tipping.inside.is_near(-50.0, 1e-6)
 }
 
 test "a stool that's pushed past a corner tips on that foot, and takes more to hold" {
   lean = each("", "lean c d")
   :falls(:tips(tipping)) =
     outcome_of("force 700 800 -1000 on A B C D; {lean}") else panic("it tips")
-  expect tipping.inside.is_near(-250.0, 1e-5) and tipping.over == [2]
+  expect tipping.inside.is_near(-250.0, 1e-5) and tipping.over == on_stool("c")
   expect tipping.push is some(push) and push.is_near(-500.0, 1e-5)
 }
 
@@ -63,8 +66,9 @@ test "the force that's said to hold a chair up is the least that does" (seed: u3
   var rng = random.new(seed), design = samples.awkward_chair(edit rng, 1)
   design.cases[0].lean = none
   weight = design.cases[0].loads.sum(load => load.force.length())
+  top = named.node(design, "top0")
   design.cases[0].loads.push(Load {
-    on: :node(2),
+    on: :node(top),
     force: vec(rng.normal(), rng.normal(), 0.0) * weight,
   })
 
@@ -88,15 +92,16 @@ test "a lean tilts the stool until the weight is over the two feet" {
 test "a lean can still tip sideways, or be past its balance from the start" {
   :falls(:tips(sideways)) =
     outcome_of("force 500 0 -1000 on A B C D; lean c d") else panic("it tips")
-  expect sideways.over == [2]
+  expect sideways.over == on_stool("c")
 
   :falls(:tips(backward)) =
     outcome_of("force 0 500 -1000 on A B C D; lean c d") else panic("it tips")
-  expect backward.over == [2, 3] and backward.inside.is_near(-50.0, 1e-6)
+  expect backward.over == on_stool("c d") and backward.inside.is_near(-50.0, 1e-6)
 }
 
 test "a lean fails if the chair would have to go through the floor" {
-  expect outcome_of("force 0 -10 -1000 on a b; lean c d") == :falls(:grounds(6))
+  design = stool_with("force 0 -10 -1000 on a b; lean c d")
+  expect outcome_for(design) == :falls(:grounds(named.node(design, "C")))
 }
 
 test "a chair's own weight is a load" {
@@ -111,6 +116,6 @@ test "a chair's own weight is a load" {
 
 test "loads that overflow aren't reported as tipping" {
   design = stool_with("")
-  huge = PointLoad { at: design.nodes[6].at, force: mechanics.up * -1e307 }
+  huge = PointLoad { at: design.nodes[named.node(design, "C")].at, force: mechanics.up * -1e307 }
   expect on_all_feet(Frame.new(design), [huge]) fails Unsolvable {}
 }

@@ -1,43 +1,54 @@
 import random
+import ./named
 import ./reader
 import ./samples { dining, stool, stool_with }
 import ./solving { responses, solution_if_standing, solution_of }
 import ./textbook
 import ./textbook_floor
 
+// This is for the stool, whose members each have one span.
+fn forces_in(solution: Solution, member: Str) -> Forces {
+  solution.forces[named.member(stool_with(""), member)]
+}
+
+// This is for the stool too, when it isn't leaning.
+fn floor_on(solution: Solution, foot: Str) -> Vec {
+  solution.supports[named.node(stool_with(""), foot)].force
+}
+
 fn is_near(a: Vec, b: Vec) -> Bool { (a - b).length() < 1e-5 }
 
 test "a centered load is shared equally, and the rails act as simple beams" {
   solution = solution_of(stool_with("force 0 0 -1000 on front right back left"))
   expect solution.supports.all(support => is_near(support.force, up * 250.0))
-  expect solution.forces[4].deep.peak().is_near(250.0 * 400.0 / 8.0, 1e-4)
-  expect solution.forces[0].tension.start.is_near(-250.0, 1e-6)
+  expect forces_in(solution, "front").deep.peak().is_near(250.0 * 400.0 / 8.0, 1e-4)
+  expect forces_in(solution, "leg-a").tension.start.is_near(-250.0, 1e-6)
 }
 
 test "a sideways load moves weight to the far feet, which then take more of that load" {
   solution = solution_of(stool_with("force 0 200 -1000 on left right"))
-  for i, weight in [125.0, 125.0, 375.0, 375.0] {
-    expect is_near(solution.supports[i].force, vec(0.0, -0.2, 1.0) * weight)
+  for (foot, weight) in [("a", 125.0), ("b", 125.0), ("c", 375.0), ("d", 375.0)] {
+    expect is_near(floor_on(solution, foot), vec(0.0, -0.2, 1.0) * weight)
   }
 
   // The top of a back leg has its foot's sideways force times its height.
-  expect solution.forces[2].deep.end.abs().is_near(75.0 * 500.0, 1e-3)
+  expect forces_in(solution, "leg-c").deep.end.abs().is_near(75.0 * 500.0, 1e-3)
 }
 
 test "the floor resists a twist with equal forces around the middle" {
   twist = "force 0 0 -1000 on A B C D; force 0 20 0 on right; force -20 0 0 on back;"
     + "force 0 -20 0 on left; force 20 0 0 on front"
   solution = solution_of(stool_with(twist))
-  expect is_near(solution.supports[0].force, vec(-10.0, 10.0, 250.0))
-  expect is_near(solution.supports[2].force, vec(10.0, -10.0, 250.0))
+  expect is_near(floor_on(solution, "a"), vec(-10.0, 10.0, 250.0))
+  expect is_near(floor_on(solution, "c"), vec(10.0, -10.0, 250.0))
 }
 
 test "a foot lifts, and doesn't pull" {
   // Under a top that's nearly rigid, equal springs would have foot a pull with 150 N.
   slab = stool.replace("air 20x40", "air 400x400").replace("30x30", "10x10")
   design = reader.read_design(slab + "case a\nforce 0 0 -100 on A\nforce 0 0 -900 on C")
-  for i, weight in [0.0, 100.0, 800.0, 100.0] {
-    expect is_near(solution_of(design).supports[i].force, up * weight)
+  for (foot, weight) in [("a", 0.0), ("b", 100.0), ("c", 800.0), ("d", 100.0)] {
+    expect is_near(floor_on(solution_of(design), foot), up * weight)
   }
 }
 
@@ -47,16 +58,16 @@ test "on two legs, each leg's top has half the weight times the sine of the tilt
   expect solution.supports.all(support => is_near(support.force, up * 500.0))
 
   moment = 500.0 * (0.4).atan().sin() * 500.0
-  expect solution.forces[2].deep.end.abs().is_near(moment, 1e-3)
-  expect solution.forces[5].deep.end.abs().is_near(moment, 1e-3)
-  expect solution.forces[0].deep.peak() < 1e-3
+  expect forces_in(solution, "leg-c").deep.end.abs().is_near(moment, 1e-3)
+  expect forces_in(solution, "right").deep.end.abs().is_near(moment, 1e-3)
+  expect forces_in(solution, "leg-a").deep.peak() < 1e-3
 }
 
 test "cases that fall keep their places among those that stand" {
   loads = "force 0 0 -4 on A B C D; case b; force 0 0 9 on A; case c; force 0 0 -8 on A B C D"
   [:stands(first), :falls(:lifts_off), :stands(last)] =
     responses(stool_with(loads)) else panic("only the second falls")
-  expect is_near(first.supports[0].force, up) and is_near(last.supports[0].force, up * 2.0)
+  expect is_near(floor_on(first, "a"), up) and is_near(floor_on(last, "a"), up * 2.0)
 }
 
 test "the order of the nodes, which chooses the anchor, changes nothing" (seed: u32) {
@@ -142,7 +153,7 @@ test "the dining chair has the textbook's answers, pushed, shoved and leaning" {
 
 fn crooked(seed: u32) -> Design {
   var rng = random.new(seed), design = samples.any_chair(edit rng, 2, most_legs: 7)
-  design.cases[0].lean = (0, 4)
+  design.cases[0].lean = (named.node(design, "foot0"), named.node(design, "foot1"))
   design.cases[1].loads.retain(load => load.force.x == 0.0)
   design
 }
@@ -212,11 +223,11 @@ test "under weights alone, the feet that carry load stay level with each other" 
     loads.add("weight {1 + rng.below(50)} on {part};")
   }
 
-  solution = solution_of(stool_with(loads))
-  heights = solution.movements.map(movement => movement.shift.z)
-  if solution.supports.all(support => support.force.z > 0.0) {
-    expect (heights[0] + heights[2]).is_near(heights[1] + heights[3], 1e-8)
-  }
+  design = stool_with(loads)
+  solution = solution_of(design)
+  [a, b, c, d] = named.nodes(design, "a b c d").map(foot => solution.movements[foot].shift.z)
+    else panic("there are four feet")
+  if solution.supports.all(support => support.force.z > 0.0) { expect (a + c).is_near(b + d, 1e-8) }
 }
 
 // Returns the case solved again, with the feet that carry weight held.
@@ -234,8 +245,8 @@ test "held feet are pushed inward as a portal frame's are, by hand" {
   (leg, rail) = (12_000.0 * 67_500.0, 1.28e9)
   spread = 2.0 * 500.0 * 1000.0 * 1.6e5 / (24.0 * rail)
   give = 2.0 * (1.25e8 / (3.0 * leg) + 500.0 / 675_000.0) + 2.5e5 * 400.0 / rail + 400.0 / 9.6e6
-  expect is_near(held.supports[0].force, vec(spread / give, 0.0, 500.0))
-  expect is_near(held.supports[2].force, vec(-spread / give, 0.0, 500.0))
+  expect is_near(floor_on(held, "a"), vec(spread / give, 0.0, 500.0))
+  expect is_near(floor_on(held, "c"), vec(-spread / give, 0.0, 500.0))
 }
 
 fn expect_textbook_hold(design: Design) {
@@ -275,10 +286,10 @@ test "so has a stool with a lifted foot, or on two opposite feet, or on one in t
 test "forces that don't balance at a node are refused" {
   design = stool_with("force 0 0 -1000 on left right")
   solution = solution_of(design)
-  var applied = List.filled(8, mechanics.zero), forces = copy solution.forces
-  for foot in 0..4 { applied[foot] = up * 250.0 }
+  var applied = List.filled(design.nodes.size, mechanics.zero), forces = copy solution.forces
+  for foot in named.nodes(design, "a b c d") { applied[foot] = up * 250.0 }
   expect balance.nodes_rest(Frame.new(design), applied, forces, solution.loads)
-  forces[5].torque += 1.0
+  forces[named.member(design, "right")].torque += 1.0
   expect not balance.nodes_rest(Frame.new(design), applied, forces, solution.loads)
 }
 

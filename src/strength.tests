@@ -1,6 +1,7 @@
 import random
 import ./design { Member, Node }
 import ./mechanics { Movement, Vec }
+import ./named
 import ./reader
 import ./samples { stool, stool_with }
 import ./solving { checks_if_standing, solution_of }
@@ -9,26 +10,38 @@ fn strengths_of(design: Design) -> Strengths {
   Strengths.of(design, Frame.new(design), design.drawn_sections(), solution_of(design))
 }
 
+fn check_of(name: Str, design: Design) -> MemberCheck {
+  strengths_of(design).members[named.member(design, name)]
+}
+
+fn joint_check_of(member: Str, node: Str, design: Design) -> JointCheck {
+  wanted = (named.member(design, member), named.node(design, node))
+  strengths_of(design).joints.first_where(joint => (joint.member, joint.node) == wanted)
+    else panic("it has a joint there")
+}
+
 const all_around = "force 0 0 -4000 on front right back left"
 
 // The front rail is then a simple beam, 400 mm long and 20x40, with 1000 N spread along it.
 const rail_sag = 5.0 * 1000.0 * 6.4e7 / (384.0 * 1.28e9) + 50_000.0 / 600_000.0
 
 test "a rail's bending, bow and shear are the handbook's" {
-  rail = strengths_of(stool_with(all_around)).members[4]
+  rail = check_of("front", stool_with(all_around))
   expect rail.moment.is_near(50_000.0, 1e-3) and rail.stress.is_near(9.375, 1e-6)
   expect rail.bow.is_near(rail_sag, 1e-6)
 
   // It would roll over at π/L × √(EI × GJ), which is 1140 N·m.
   expect rail.limit == :bending and rail.usage.is_near(0.1875 + (100.0 / 1140.0).powi(2), 1e-4)
 
-  brittle =
-    strengths_of(reader.read_design(stool.replace("shear=13", "shear=1") + "case a\n{all_around}"))
-  expect brittle.members[4].limit == :shear and brittle.members[4].usage.is_near(1.875, 1e-6)
+  brittle = check_of(
+    "front",
+    reader.read_design(stool.replace("shear=13", "shear=1") + "case a\n{all_around}"),
+  )
+  expect brittle.limit == :shear and brittle.usage.is_near(1.875, 1e-6)
 }
 
 test "the bow limit isn't scaled by the safety factor" {
-  rail = strengths_of(stool_with("{all_around}; bow-limit 0.5")).members[4]
+  rail = check_of("front", stool_with("{all_around}; bow-limit 0.5"))
   expect rail.limit == :bow and rail.usage.is_near(rail_sag / 0.5, 1e-6)
 }
 
@@ -36,7 +49,7 @@ test "nodes along a rail don't change its bow" {
   split = stool
     .replace("A:glue B:glue", "A:glue E F B:glue")
     .replace("node D", "node E 100 0 500\nnode F 300 0 500\nnode D")
-  expect strengths_of(reader.read_design("{split}case a\n{all_around}")).members[4].bow
+  expect check_of("front", reader.read_design("{split}case a\n{all_around}")).bow
     .is_near(rail_sag, 1e-6)
 }
 
@@ -46,11 +59,11 @@ test "a hoop that sways sideways bows by that much" {
 
   // Even if its four corners couldn't turn, it would sway by PL³/24EI.
   least = 60.0 * 6.4e7 / (24.0 * 12_000.0 * 15.0.powi(4) / 12.0)
-  expect strengths_of(reader.read_design("{stool}{hoop}{loads}")).members[8].bow > least
+  expect check_of("hoop", reader.read_design("{stool}{hoop}{loads}")).bow > least
 }
 
 test "a rail that's bent from one end bows by ML²/9√3EI" {
-  rail = strengths_of(stool_with("force 0 0 -1000 on A B C D; lean c d")).members[5]
+  rail = check_of("right", stool_with("force 0 0 -1000 on A B C D; lean c d"))
   expect rail.bow.is_near(rail.moment * 1.6e5 / (9.0 * 3.0.sqrt() * 1.28e9), 1e-6)
 }
 
@@ -143,25 +156,27 @@ test "a member that's too stiff to bend or twist has no bow, however it swings o
     text.add("\nweight {1 + rng.below(50)} on {part}")
   }
 
-  expect strengths_of(reader.read_design(text)).members[8].bow < 0.001
+  expect check_of("hoop", reader.read_design(text)).bow < 0.001
 }
 
 test "a thin leg buckles long before it's crushed" {
   design = reader.read_design(stool.replace("30x30", "10x12") + "case a\n{all_around}")
-  leg = strengths_of(design).members[0]
+  leg = check_of("leg-a", design)
   euler = pi * pi * 12_000.0 * 1000.0 / 1e6
   expect leg.limit == :buckling
     and leg.usage.is_near(2.0 * (1000.0 / euler + 1000.0 / 6000.0), 1e-5)
 }
 
 test "leaning back loads the side rails' back joints" {
-  joints = strengths_of(stool_with("force 0 0 -1000 on left right; lean c d")).joints
+  design = stool_with("force 0 0 -1000 on left right; lean c d")
+  at_back = joint_check_of("right", "C", design)
   (sin, cos) = ((0.4).atan().sin(), (0.4).atan().cos())
-  expect joints.size == 8 and joints[3].member == 5 and joints[3].node == 6
-  expect joints[3].forces.moment.is_near(250_000.0 * sin, 1e-3)
-  expect joints[3].forces.shear.is_near(500.0 * cos, 1e-6) and joints[3].forces.pull == 0.0
-  expect joints[3].usage.is_near(2.0 * (250.0 * sin / 200.0 + 500.0 * cos / 5000.0), 1e-6)
-  expect joints[2].usage < 1e-6
+  expect strengths_of(design).joints.map(joint => joint.node)
+    == named.nodes(design, "A B B C C D D A")
+  expect at_back.forces.moment.is_near(250_000.0 * sin, 1e-3)
+  expect at_back.forces.shear.is_near(500.0 * cos, 1e-6) and at_back.forces.pull == 0.0
+  expect at_back.usage.is_near(2.0 * (250.0 * sin / 200.0 + 500.0 * cos / 5000.0), 1e-6)
+  expect joint_check_of("right", "B", design).usage < 1e-6
 }
 
 const tenon = Joint {

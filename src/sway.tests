@@ -1,6 +1,7 @@
 import math { pi }
 import random
 import ./assessment
+import ./named
 import ./reader
 import ./samples { stool }
 import ./solving { solution_if_standing }
@@ -54,7 +55,7 @@ test "under thin rails, stiff legs sway when the rails can't keep them upright" 
 
 test "a foot that has lifted doesn't hold the frame" {
   design = reader.read_design("{slab}case a\nforce 0 0 -100 on A\nforce 0 0 -900 on C")
-  expect thrusts_in(design)?.held_feet == [1, 2, 3]
+  expect thrusts_in(design)?.held_feet == named.nodes(design, "b c d")
 }
 
 test "in a lean, turning about the two feet isn't swaying, however light the load" {
@@ -69,12 +70,12 @@ test "nor is rocking on two feet that are opposite, or on one in the middle" {
   post = stool.replace("A:glue B:glue", "A:glue B:glue\nnode e 200 200 0\nnode E 200 200 500")
     + "member post air 30x30 e E\nmember across air 20x40 A:glue E:glue\nmember over air 20x40 E:glue C:glue\n"
   (loads, feet) = each(
-    ("{stool}case a\nforce 0 0 -1000 on A C\nforce 0 0 100 on B D", [0, 2].list()),
-    ("{post}case a\nforce 0 0 -1000 on E\nforce 0 0 100 on A B C D", [8].list()),
+    ("{stool}case a\nforce 0 0 -1000 on A C\nforce 0 0 100 on B D", "a c"),
+    ("{post}case a\nforce 0 0 -1000 on E\nforce 0 0 100 on A B C D", "e"),
   )
 
   design = reader.read_design(loads)
-  expect thrusts_in(design)?.held_feet == feet
+  expect thrusts_in(design)?.held_feet == named.nodes(design, feet)
   expect 5.0 < multiple_for(loads) < 50.0
 }
 

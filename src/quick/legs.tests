@@ -1,5 +1,6 @@
 import random
 import ../frame { Frame }
+import ../named
 import ../samples
 import ../solving { checks_if_standing, solution_of }
 
@@ -11,11 +12,13 @@ test "a stool's legs are ruled out below Euler's load" {
   model = Model.new(design, frame)
   chair = model.chair(design.drawn_sections()) else panic("the stool is sound")
   sections = List.filled_by(12, i => Section { width: 20, depth: 18 + i })
-  expect strong_enough(model, chair, [0, 1, 2, 3], sections) == sections[8..]
-  expect strong_enough(model, chair, [0, 1], sections) == sections[8..]
+  expect strong_enough(model, chair, named.members(design, samples.stool_legs), sections)
+    == sections[8..]
+  expect strong_enough(model, chair, named.members(design, "leg-a leg-b"), sections)
+    == sections[8..]
 
   // Balance doesn't say that any one leg has to carry anything.
-  expect strong_enough(model, chair, [0, 4], sections) == sections
+  expect strong_enough(model, chair, named.members(design, "leg-a front"), sections) == sections
 }
 
 test "some leg's usage is at least what balance alone says" (seed: u32) {
@@ -23,7 +26,7 @@ test "some leg's usage is at least what balance alone says" (seed: u32) {
   design = samples.any_chair(edit rng, 1)
   frame = Frame.new(design)
   model = Model.new(design, frame)
-  members = design.groups[2].filter(_ => rng.chance(0.8))
+  members = design.groups[named.slim_line(design, "leg0")].filter(_ => rng.chance(0.8))
   section = Section { width: rng.between(5, 20), depth: rng.between(5, 45) }
   sections = timber.with_section(design.drawn_sections(), members, section)
   resized = samples.redrawn(design, sections)

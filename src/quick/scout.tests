@@ -3,6 +3,7 @@
 import random
 import ../design { Load }
 import ../mechanics { vec }
+import ../named
 import ../reader
 import ../samples
 import ../slimming
@@ -23,7 +24,8 @@ fn under(hazard: Hazard, drawn: Design, amount: F64) -> Design {
     }
     :tipping => {
       (design.safety, design.bow_limit) = (1e-9, none)
-      design.cases[0].loads.push(Load { on: :node(2), force: vec(30.0, 40.0, 0.0) * amount })
+      top = named.node(design, "top0")
+      design.cases[0].loads.push(Load { on: :node(top), force: vec(30.0, 40.0, 0.0) * amount })
     }
   }
 
@@ -58,6 +60,10 @@ fn accepts(design: Design, frame: Frame, group: Size, section: Section) -> Bool 
     is not none
 }
 
+fn group_to_try(hazard: Hazard, drawn: Design, edit rng: random.Rng) -> Size {
+  if hazard == :buckling { named.slim_line(drawn, "leg0") } else { rng.below(drawn.groups.size) }
+}
+
 fn expect_limit_of_report(hazard: Hazard, seed: u32) {
   var rng = random.new(seed)
   drawn = if rng.chance(0.5) {
@@ -66,7 +72,7 @@ fn expect_limit_of_report(hazard: Hazard, seed: u32) {
     samples.any_chair(edit rng, 1)
   }
 
-  group = if hazard == :buckling { 2 } else { rng.below(drawn.groups.size) }
+  group = group_to_try(hazard, drawn, edit rng)
   section = Section { width: rng.between(3, 22), depth: rng.between(3, 22) }
   expect_same_limit(hazard, drawn, group, section)
 }
@@ -107,7 +113,8 @@ test "so it is when three corners of the outline are nearly in line" {
   set_time_limit(120s)
   expect_limit_of_report(:strength, 3339)
   design = samples.five_footed(ahead: each(1.0, 1e-3, 1e-9))
-  expect_same_limit(:strength, design, 0, Section { width: 14, depth: 68 })
+  side_rails = named.slim_line(design, "side-rail-l")
+  expect_same_limit(:strength, design, side_rails, Section { width: 14, depth: 68 })
 }
 
 // On such a chair a report's own solve can be the rougher one, or be refused. A size that's wrongly
@@ -116,7 +123,7 @@ fn expect_kept_on_touchy_chair(hazard: Hazard, seed: u32, is_top_heavy: Bool = f
   var rng = random.new(seed), drawn = samples.touchy_chair(edit rng, 1)
   if is_top_heavy { drawn = samples.top_heavy(drawn, edit rng) }
   frame = Frame.new(drawn) catch _ { return }
-  group = if hazard == :buckling { 2 } else { rng.below(drawn.groups.size) }
+  group = group_to_try(hazard, drawn, edit rng)
   section = Section { width: rng.between(3, 22), depth: rng.between(3, 22) }
   sections = with_section(drawn.drawn_sections(), drawn.groups[group], section)
   (most, _) =
@@ -146,16 +153,17 @@ test "so it is on the chairs for which the allowance used to be too small" {
 test "an ordinary chair needs no full solve, and the screen rules out each size that fails" {
   design = each(reader.read_design(samples.dining), samples.five_footed(ahead: 50.0))
   frame = Frame.new(design)
+  side_rails = named.slim_line(design, "side-rail-l")
   options = List.filled_by(55, i => Section { width: 16, depth: 16 + i })
   var scout = Scout.new(design, frame)
   chair = copy scout.current.chair else panic("the chair is sound")
   (model, rounding) = (Model.new(design, frame), copy scout.current.rounding)
-  found = scout.first_passing(0, options, _ => panic("it needs no full solve"))
+  found = scout.first_passing(side_rails, options, _ => panic("it needs no full solve"))
     else panic("a deep rail passes")
 
-  influence = Influence.new(model, chair, design.groups[0], [])
+  influence = Influence.new(model, chair, design.groups[side_rails], [])
   var screen = Screen.new(model, chair, rounding, influence)
-  for weakness in scout.weaknesses[0] { screen.watch(weakness) }
-  expect found > 40 and scout.weaknesses[0].size < 5
+  for weakness in scout.weaknesses[side_rails] { screen.watch(weakness) }
+  expect found > 40 and scout.weaknesses[side_rails].size < 5
   expect first_left(screen, options, edit scout.space.workers) == found
 }

@@ -1,5 +1,6 @@
 import random
 import ../frame { Frame }
+import ../named
 import ../reader
 import ../samples
 import ../solving
@@ -101,11 +102,12 @@ test "sizes that only fail with the feet held are ruled out, once that's watched
   frame = Frame.new(design)
   model = Model.new(design, frame)
   chair = model.chair(design.drawn_sections()) else panic("the stool is sound")
-  influence = Influence.new(model, chair, [4, 5, 6, 7], [])
+  front = named.member(design, "front")
+  influence = Influence.new(model, chair, named.members(design, samples.stool_rails), [])
   var screen = Screen.new(model, chair, 1e-11, influence), batch = Batch.new(model)
   options = List.filled_by(6, i => Section { width: 16, depth: 16 + 4 * i })
-  screen.watch(Weakness { case: 0, member: 4 })
+  screen.watch(Weakness { case: 0, member: front })
   expect screen.first_left(options, edit batch) == 0
-  screen.watch(Weakness { case: 0, member: 4, feet: :held })
+  screen.watch(Weakness { case: 0, member: front, feet: :held })
   expect screen.first_left(options, edit batch) == 4
 }
