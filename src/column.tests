@@ -15,7 +15,11 @@ fn any_movement(edit rng: random.Rng) -> Movement {
   }
 }
 
-test "with no push or pull, it's the plain beam" (seed: u32, start_pinned: Bool, end_pinned: Bool) {
+test "a column with no push or pull is the plain beam" (
+  seed: u32,
+  start_pinned: Bool,
+  end_pinned: Bool,
+) {
   var rng = random.new(seed)
   (start, end) = (any_movement(edit rng), any_movement(edit rng))
   beam = Beam { ..rod, start_pinned, end_pinned }
@@ -28,7 +32,7 @@ test "with no push or pull, it's the plain beam" (seed: u32, start_pinned: Bool,
   }
 }
 
-test "between nodes that are fixed, it buckles at Euler's load, lessened by shear" {
+test "between fixed nodes, a column buckles at Euler's load, lessened by shear" {
   (start_pinned, end_pinned, euler) = each(
     (true, true, pi * pi),
     (true, false, 20.190729),
@@ -61,7 +65,10 @@ test "a mast buckles under a load at its top, or under Greenhill's load along it
   expect at_top(limit * 0.9999) > 0.0 and at_top(limit * 1.0001) < 0.0
 }
 
-test "tilting it as a whole is like any other movement" (start_pinned: Bool, end_pinned: Bool) {
+test "tilting a column as a whole is like any other movement" (
+  start_pinned: Bool,
+  end_pinned: Bool,
+) {
   beam = Beam { ..rod, start_pinned, end_pinned }
   column = Column.of(beam, slender, Diagram { start: -6.0, end: 1.0 }) else panic("it holds")
   turn = vec(0.6, 0.0, 0.8)

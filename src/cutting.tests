@@ -4,7 +4,7 @@ import ./samples { pushed_stool, read_chair, stool, stool_with }
 
 const tenoned_dining: Str = embed "../examples/tenoned.chair"
 
-test "the case that's named is the first that takes the least push, whichever way" (seed: u32) {
+test "the case nearest to tipping is the first that takes the least push" (seed: u32) {
   // The stool is square, so cases that are pushed in different directions often tie.
   var rng = random.new(seed), loads = "force 0 0 -2000 on A B C D", pushes: List<Int> = [800]
   for case in 1..6 {
@@ -34,7 +34,7 @@ test "the worst margin against swaying is given, with the first case that has it
   expect swaying_line(loads) == "Its margin against swaying is 20%, in the case 3."
 }
 
-test "it's only given if it's lower than every margin in the list, as those are printed" {
+test "the margin against swaying is only given if it's below all the list's, as printed" {
   // That's the sag of a rail with 10 N on it.
   sag = 5.0 * 10.0 * 6.4e7 / (384.0 * 3.2768e7) + 500.0 / 96_000.0
   loads = "case a; force 0 0 -1380 on A B C D; case b; force 0 0 -40 on front right back left"
@@ -42,7 +42,7 @@ test "it's only given if it's lower than every margin in the list, as those are 
   expect (swaying_line("{loads}; bow-limit {sag / (1.0 - spare)}") is not none) == is_given
 }
 
-test "a joint's margin counts as one of those" {
+test "the margin against swaying is compared with the joints' margins too" {
   loads = "case a; force 0 0 -1380 on A B C D; case b; force 0 0 -40 on front right back left"
   weak = stool.replace("air 20x40", "air 8x16").replace("shear=5000", "shear={each(70, 90)}")
   text = check.run(read_chair(weak + loads), every_case: false).text
@@ -231,7 +231,7 @@ test "the margins and the weight are for the flush sizes" {
     """
 }
 
-test "so are the shoulders and blanks, and a member needn't be on a slim line" {
+test "shoulders and blanks are for the flush sizes, even of a member on no slim line" {
   chair = pushed_stool
     .replace("shear=6000", "shear=6000 tenon=12 wall=6")
     .replace("leg-a ash 36x36", "leg-a ash 36x44")
@@ -257,7 +257,7 @@ test "so are the shoulders and blanks, and a member needn't be on a slim line" {
     """
 }
 
-test "a line that's passed over is named, and doesn't hold up the next" {
+test "a flush line that's passed over is named, and doesn't hold up the next" {
   chair = tenoned_dining.replace("ash 22x60", "ash 22x50")
     + "flush stretcher-r front-rail stretcher-l\nflush back-rail crest"
   expect cutting_list(chair) == """
@@ -302,7 +302,7 @@ test "the worst margin with the feet held goes to the first case and joint that 
     == ["With its feet held, front at A has a margin of 8%, in the case 1."]
 }
 
-test "a member comes before a joint that has the same margin as printed" {
+test "with the feet held, a member is named before a joint that has the same printed margin" {
   // By hand, 78.2% of each leg is used, and 78.7% or 79.4% of each loaded joint.
   pine = "wood pine elasticity=12000 rigidity=900 bending=10 crushing=50 shear=13 density=1e-9;"
   (moment, worst) =
@@ -312,7 +312,7 @@ test "a member comes before a joint that has the same margin as printed" {
     == ["With its feet held, {worst}, in the case a."]
 }
 
-test "it comes last, and is only compared with the list's rows" {
+test "the margin with the feet held follows swaying's, and is only compared with the list's rows" {
   loads = "case a; force 0 0 -1380 on A B C D; case b; force 0 0 -100 on front back"
   expect remarks("{stool.replace("air 20x40", "air 8x16")}{loads}; flush leg-a front") == [
     "Not made flush: leg-a front",

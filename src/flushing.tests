@@ -36,12 +36,12 @@ test "a line is passed over if it's deeper than one of its members was drawn" {
   expect rails("{stool}stock 16 60; slim front; flush front back") == expected
 }
 
-test "so is one that would give a member a depth that's not in stock" {
+test "a line is passed over if it would give a member a depth that's not in stock" {
   expect rails("{unloaded}stock 16 59 61; slim front; flush front back")
     == "16x16 22x60 22x60 22x60"
 }
 
-test "but a member can go back to just the size that it was drawn" {
+test "a line can put a member back to its drawn size, though that's not in stock" {
   expect rails("{unloaded}stock 22; slim front left; flush front left back")
     == "22x60 22x60 22x60 22x60"
 }
@@ -155,7 +155,7 @@ test "on crooked chairs, a line is made flush unless that would break a rule" (s
 }
 
 // Their joints have so little to spare that a deeper rail often overloads one.
-test "so it is on stools whose members are each slimmed separately" (seed: u32) {
+test "on closely slimmed stools, a line is made flush unless that would break a rule" (seed: u32) {
   set_time_limit(120s)
   var rng = random.new(seed)
   stool = "{pushed_by(rng.between(20, 300))}slim leg-a; slim leg-b; slim leg-c; slim leg-d"
@@ -207,7 +207,7 @@ test "no crooked chair passes that the textbook overloads with its feet held" (s
   expect_sound_with_feet_held(edit rng, design)
 }
 
-test "nor does a stool with splayed legs, standing or leaning" (seed: u32) {
+test "no splayed stool passes that the textbook overloads with its feet held" (seed: u32) {
   set_time_limit(120s)
   var rng = random.new(seed)
   stool = "{pushed_by(rng.below(100))}{if rng.chance(0.3) { "lean foot-c foot-d" } else { "" }}"

@@ -162,7 +162,7 @@ test "a frame is unstable just when exact arithmetic finds a way for it to move"
   }
 }
 
-test "so is one whose loose pivot is hidden by rounding in a small one before it" {
+test "a frame is unstable even if rounding in a small pivot hides the loose one after it" {
   var rng = random.new(3_091_166_487)
   (design, can_move) = any_frame(edit rng)
   expect can_move
@@ -175,7 +175,7 @@ test "the allowance for rounded nodes leaves ordinary frames stable" {
   expect Frame.new(design) succeeds
 }
 
-test "one that can move is still unstable with its nodes rounded to millimeters" (seed: u32) {
+test "a frame that can move is still unstable with its nodes rounded to millimeters" (seed: u32) {
   var rng = random.new(seed)
   for _ in 0..20 {
     (exact, true) = any_frame(edit rng) else continue

@@ -420,7 +420,7 @@ test "a chair whose joints don't fit has its cases as ever, and no cutting list"
   })
 }
 
-test "if a case fails too, the last line counts the cases" with scenarios {
+test "if a joint doesn't fit and a case fails too, the last line counts the cases" with scenarios {
   with_tool(() => {
     chair = tenoned_stool.replace("36x36 foot-d top-d", "45x32 foot-d top-d deep=x")
       + "{sitting}case shoved\nweight 90 on front left right\nforce 500 0 0 on top-a"
@@ -503,7 +503,8 @@ test "a flush line whose members have different depths is given below the weight
   })
 }
 
-test "such lines are as they were written, and above the margin against swaying" with scenarios {
+test "lines that aren't made flush are given as written, above the margin against swaying"
+    with scenarios {
   with_tool(() => {
     thin = ash_stool.replace("ash 25x70", "ash 8x16") + standing
     expect run_command("", input: thin + "flush left leg-d back\nflush leg-a front").stdout

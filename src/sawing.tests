@@ -39,7 +39,7 @@ test "a member that's drawn with nothing between its shoulders is refused" {
   ) fails reader.Mistake { problem: "front has nothing between its shoulders", .. }
 }
 
-test "so is one whose only tenon leaves all of it inside its host" {
+test "a member is refused if its only tenon leaves all of it inside its host" {
   peg = "node tip -18 0 450\nmember peg ash 9x9 top-a:rail tip\n"
   expect drawn_lengths("peg", tenoned_stool + peg) fails reader.Mistake {
     problem: "peg has nothing between its shoulders",

@@ -72,7 +72,7 @@ test "tiles give the plain version's answers" (seed: u32, size: Unknowns, count:
   expect_plain_answers(seed, size, count)
 }
 
-test "sizes at and around the edges of tiles and panels" {
+test "tiles give the plain answers at sizes around the edges of tiles and panels" {
   expect_plain_answers(1, each(1, 7, 8, 9, 16, 41), each(1, 8, 9, 17))
 }
 

@@ -57,7 +57,7 @@ test "a rail isn't slimmed if the lighter chair would tip" {
   expect slimmed("front", reader.read_design("{heavy}force 0 6 0 on left right")) == "20x40"
 }
 
-test "the result passes, and no one group could use less wood" (seed: u32) {
+test "a slimmed stool passes, and no one group could use less wood" (seed: u32) {
   set_time_limit(120s)
   var rng = random.new(seed)
   stock = List.filled_by(3, _ => rng.between(8, 40))
@@ -101,7 +101,7 @@ fn volume(design: Design, sections: [Section]) -> F64 {
   List.filled_by(sections.size, i => sections[i].area() * design.length_of(design.members[i])).sum()
 }
 
-test "nor could one whose members were drawn at different sizes" (seed: u32) {
+test "no group whose members were drawn at different sizes could use less wood" (seed: u32) {
   set_time_limit(120s)
   var rng = random.new(seed), design = stool_with("weight {1 + rng.below(60)} on left right")
   design.stock = [rng.between(8, 20), rng.between(21, 30), rng.between(31, 40)]
@@ -139,7 +139,7 @@ test "the quick search chooses what the plain one does, on generated chairs" (se
   expect search(design, frame, is_quick: true) == plain_slimming.slim(design, frame)
 }
 
-test "so it does on chairs that are kept from being slimmed by swaying" (seed: u32) {
+test "the quick search chooses what the plain one does, where swaying decides" (seed: u32) {
   set_time_limit(120s)
   var rng = random.new(seed)
   design = samples.swaying_chair(edit rng, 2)

@@ -158,12 +158,12 @@ fn crooked(seed: u32) -> Design {
   design
 }
 
-test "so has a crooked chair that leans, or has up to seven feet under weights" (seed: u32) {
+test "a crooked chair has the textbook's answers, leaning or under weights" (seed: u32) {
   set_time_limit(120s)
   expect_textbook_answers(crooked(seed))
 }
 
-test "so has one that's hard on the textbook's elimination" {
+test "a chair that's hard on the textbook's elimination still has its answers" {
   expect_textbook_answers(crooked(950_144_549))
 }
 
@@ -172,12 +172,12 @@ fn awkward(seed: u32, twisting: F64 = 0.1) -> Design {
   samples.awkward_chair(edit rng, 1, twisting)
 }
 
-test "so has a crooked chair that's pushed and twisted, on three to seven feet" {
+test "a chair on three to seven feet has the textbook's answers, pushed and twisted" {
   set_time_limit(120s)
   expect_textbook_answers(awkward(u32(each(0..40))))
 }
 
-test "so has one whose shares take many rounds, or swing to and fro" {
+test "a chair whose shares take many rounds, or swing to and fro, has the textbook's answers" {
   set_time_limit(120s)
   expect_textbook_answers(each(awkward(1810), awkward(3388), awkward(1286, twisting: 0.3)))
 }
@@ -200,7 +200,7 @@ test "no shift of the load among the feet would leave less energy in the frame" 
   expect_at_rest(awkward(seed))
 }
 
-test "nor would one for a chair that has two ways to rest" {
+test "a chair that has two ways to rest is given one of them" {
   set_time_limit(120s)
   expect_at_rest(awkward(each(31_828, 10_573, 12_047, 17_375, 25_855)))
 }
@@ -269,7 +269,7 @@ test "with its feet held, a crooked chair has the textbook's forces, standing or
   expect_textbook_hold(if seed % 2 == 0 { crooked(seed) } else { awkward(seed) })
 }
 
-test "so has a stool with a lifted foot, or on two opposite feet, or on one in the middle" {
+test "a stool that's held on three feet, two or just one has the textbook's forces" {
   post = "node e 200 200 0; node E 200 200 500; member post air 30x30 e E;"
     + "member across air 20x40 A:glue E:glue; member over air 20x40 E:glue C:glue;"
   (loads, count) = each(

@@ -66,7 +66,7 @@ test "in a lean, turning about the two feet isn't swaying, however light the loa
   expect multiple_for("{stool}case a\nlean c d\n{each("", "weight 1e-9 on A B C D")}") > 9e5
 }
 
-test "nor is rocking on two feet that are opposite, or on one in the middle" {
+test "rocking on two opposite feet, or on one in the middle, isn't swaying" {
   post = stool.replace("A:glue B:glue", "A:glue B:glue\nnode e 200 200 0\nnode E 200 200 500")
     + "member post air 30x30 e E\nmember across air 20x40 A:glue E:glue\nmember over air 20x40 E:glue C:glue\n"
   (loads, feet) = each(
@@ -86,7 +86,7 @@ test "a crooked chair buckles at the textbook's load, standing or leaning" (seed
   expect_textbook_load(samples.redrawn(design, samples.any_sections(edit rng, design)))
 }
 
-test "a margin is one less the safety factor over that multiple, rounded down" (seed: u32) {
+test "a margin is one less the safety factor over the buckling multiple, rounded down" (seed: u32) {
   set_time_limit(120s)
   var rng = random.new(seed)
   design = samples.swaying_chair(edit rng, 1)

@@ -31,7 +31,7 @@ test "the verdict is the report's, and a weakness is one that the report shows" 
   expect_verdict_of_report(design, samples.any_sections(edit rng, design))
 }
 
-test "so it is for a chair that may sway" (seed: u32) {
+test "the verdict on a chair that may sway is the report's" (seed: u32) {
   set_time_limit(120s)
   var rng = random.new(seed)
   design = samples.swaying_chair(edit rng, if seed % 8 == 7 { 9 } else { 2 })
@@ -50,7 +50,7 @@ fn expect_verdict_of_report(design: Design, sections: [Section]) {
 
 fn as_drawn(design: Design) -> Verdict { verdict_on(design, design.drawn_sections()) }
 
-test "it's only unsure very near a limit" {
+test "an estimate is only unsure very near a limit" {
   // That's the sag of a rail with 1000 N on it.
   sag = 5.0 * 1000.0 * 6.4e7 / (384.0 * 1.28e9) + 50_000.0 / 600_000.0
   loads = "force 0 0 -4000 on front right back left"
@@ -60,7 +60,7 @@ test "it's only unsure very near a limit" {
   expect as_drawn(reader.read_design(samples.dining)) == :passes
 }
 
-test "it finds the one case that sways, in whichever panel" {
+test "an estimate finds the one case that sways, in whichever panel" {
   heavy_case = each(0, 7, 8, 70)
   var cases = ""
   for case in 0..72 {

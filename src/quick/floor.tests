@@ -30,7 +30,7 @@ test "an ordinary chair's shares do settle" {
   expect compare_with_report(edit rng, design) == :same
 }
 
-test "so they do when they're far from a circle, and resist a twist" (seed: u32) {
+test "feet that are far from a circle, and resist a twist, get the report's forces" (seed: u32) {
   var rng = random.new(seed)
   design = samples.awkward_chair(edit rng, 1)
   expect compare_with_report(edit rng, design) != :different

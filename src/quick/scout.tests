@@ -91,17 +91,17 @@ test "a section that only just passes is kept, and one that only just fails isn'
   expect_limit_of_report(:strength, seed)
 }
 
-test "so it is for legs that are about to buckle" (seed: u32) {
+test "the scout's limit is the report's, for legs that are about to buckle" (seed: u32) {
   set_time_limit(120s)
   expect_limit_of_report(:buckling, seed)
 }
 
-test "so it is for a chair that's about to tip" (seed: u32) {
+test "the scout's limit is the report's, for a chair that's about to tip" (seed: u32) {
   set_time_limit(120s)
   expect_limit_of_report(:tipping, seed)
 }
 
-test "so it is for a chair that's about to sway" (seed: u32) {
+test "the scout's limit is the report's, for a chair that's about to sway" (seed: u32) {
   set_time_limit(120s)
   var rng = random.new(seed)
   drawn = samples.swaying_chair(edit rng, 1)
@@ -109,7 +109,7 @@ test "so it is for a chair that's about to sway" (seed: u32) {
   expect_same_limit(:strength, drawn, rng.below(drawn.groups.size), section)
 }
 
-test "so it is when three corners of the outline are nearly in line" {
+test "the scout's limit is the report's, when three corners of the outline are nearly in line" {
   set_time_limit(120s)
   expect_limit_of_report(:strength, 3339)
   design = samples.five_footed(ahead: each(1.0, 1e-3, 1e-9))
@@ -139,12 +139,12 @@ test "a section that only just passes is kept on a chair that magnifies rounding
   expect_kept_on_touchy_chair(hazard, seed)
 }
 
-test "so it is when that chair is about to sway" (seed: u32) {
+test "a section that almost sways is kept on a chair that magnifies rounding" (seed: u32) {
   set_time_limit(120s)
   expect_kept_on_touchy_chair(:strength, seed, is_top_heavy: true)
 }
 
-test "so it is on the chairs for which the allowance used to be too small" {
+test "a section that only just passes is kept where the allowance used to be too small" {
   set_time_limit(120s)
   expect_kept_on_touchy_chair(:buckling, each(1279, 2971, 2983, 4651, 21_526, 25_348, 49_222))
 }

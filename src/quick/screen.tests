@@ -12,13 +12,15 @@ test "a member's usage is the one that a report finds, to within the error allow
   expect_usages_of_report(seed)
 }
 
-test "so it is when the floor's forces take many rounds to settle" {
+test "a usage is the report's when the floor's forces take many rounds to settle" {
   expect_usages_of_report(3_657_889_132)
 }
 
-test "so it is when the stiffness changes a millionfold" { expect_usages_of_report(64) }
+test "a usage is the report's when the stiffness changes a millionfold" {
+  expect_usages_of_report(64)
+}
 
-test "so it is when the feet are far from a circle, and resist a twist" (seed: u32) {
+test "a usage is the report's when the feet are far from a circle, and resist a twist" (seed: u32) {
   set_time_limit(120s)
   expect_usages_of_report(seed, is_awkward: true)
 }

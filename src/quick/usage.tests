@@ -9,7 +9,9 @@ test "a member's usage is the worst that the report has for it and its joints" (
   expect_usages_of_report(edit rng, design)
 }
 
-test "so it is when an arch may swing on its pins, and bow is what counts" (seed: u32) {
+test "the usage of an arch that may swing on its pins is the report's, where bow counts" (
+  seed: u32,
+) {
   var rng = random.new(seed)
   design = Design { ..samples.arched_chair(edit rng), bow_limit: 0.01 }
   expect_usages_of_report(edit rng, design)
