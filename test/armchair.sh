@@ -2,7 +2,8 @@
 # Slims the armchair that the program was tuned on, which tries about 39,000 sizes. What's expected
 # here is what the plain search printed, when it solved the whole chair for each of them.
 set -eu
-awk -v cases=40 -f "$(dirname "$0")/armchair.awk" > armchair.chair
+here=$(dirname "$0")
+awk -v cases=40 -f "$here/armchair.awk" > armchair.chair
 "$PROGRAM" armchair.chair > out
 
 sed -n '/^Cutting list/,/^$/p' out | awk '$2 == "ash" { print $1, $4 }' | uniq -f 1 > cuts
@@ -26,9 +27,7 @@ END
 [ "$(cksum < out)" = "2396141597 22082" ] || { echo "the rest of the report has changed"; exit 1; }
 
 # Drawn at those sizes, it can't be slimmed, and each of 4,685 smaller ones gets a full solve.
-sed -n '/^Cutting list/,/^$/p' out > list
-awk 'NR == FNR { cut[$1] = $4; next } $1 == "member" { $4 = cut[$2] } 1' \
-  list armchair.chair > redrawn.chair
+awk -f "$here/redraw.awk" out armchair.chair > redrawn.chair
 "$PROGRAM" redrawn.chair > out
 grep -qF 'The frame weighs 5.81 kg. No smaller stock size passes.' out
 
@@ -38,9 +37,8 @@ sed -e 's/^joint tenon.*/& tenon=16 wall=6 least=16x30/' \
   armchair.chair > tenoned.chair
 "$PROGRAM" tenoned.chair > out
 grep -q 'down from' out
-sed -n '/^Cutting list, with shoulders/,/^$/p' out > list
-awk 'NR == FNR { cut[$1] = $6; next } $1 == "member" { $4 = cut[$2] } 1' \
-  list tenoned.chair > redrawn.chair
+grep -q '^Cutting list, with shoulders' out
+awk -f "$here/redraw.awk" out tenoned.chair > redrawn.chair
 "$PROGRAM" redrawn.chair > out
 grep -qF 'No smaller stock size passes.' out
 
@@ -49,7 +47,6 @@ echo 'flush side-rail-l side-rail-r front-rail back-rail' | cat armchair.chair -
 "$PROGRAM" flush.chair > out
 sed -n '/^Cutting list/,/^$/p' out > list
 [ "$(awk '$5 == "28x80" { printf "%s ", $4 }' list)" = "12x62 12x62 28x62 20x62 11x29 " ]
-awk 'NR == FNR { cut[$1] = $4; next } $1 == "member" { $4 = cut[$2] } $1 != "slim"' \
-  list flush.chair > redrawn.chair
+awk -f "$here/redraw.awk" out flush.chair | grep -v '^slim' > redrawn.chair
 "$PROGRAM" redrawn.chair > out
 grep -q '^PASSES' out

@@ -1,6 +1,7 @@
 #!/bin/sh
 # Runs the built program on frames far larger than a chair, where rounding and time would show.
 set -eu
+here=$(dirname "$0")
 
 # Prints a lattice of posts and rails, $1 by $2 posts and $3 rails high, with $4 uneven load cases
 # and one that's symmetric. Every post stands on the floor.
@@ -66,12 +67,10 @@ if "$PROGRAM" block.chair > out; then exit 1; fi
 grep -q '^UNSTABLE' out
 
 # The dining chair with every size up to 70 mm in stock. Drawn at the suggested sizes, it passes.
-grep -v '^stock' "$(dirname "$0")/../examples/dining.chair" > fine.chair
+grep -v '^stock' "$here/../examples/dining.chair" > fine.chair
 echo stock $(seq 1 70) >> fine.chair
 "$PROGRAM" fine.chair > out
 grep -q 'down from' out
-sed -n '/^Cutting list/,/^$/p' out > cuts
-awk 'NR == FNR { cut[$1] = $4; next } $1 == "member" { $4 = cut[$2] } $1 != "slim"' \
-  cuts fine.chair > redrawn.chair
+awk -f "$here/redraw.awk" out fine.chair | grep -v '^slim' > redrawn.chair
 "$PROGRAM" redrawn.chair > out
 grep -q '^PASSES' out
