@@ -2,9 +2,9 @@
 import ./assessment { CaseResult }
 import ./cutting
 import ./design { Design }
-import ./fit
 import ./flushing
 import ./frame { Frame }
+import ./joint_fit
 import ./report
 import ./slimming { Cut }
 
@@ -13,7 +13,7 @@ pub data Verdict { passes: Bool, text: Text }
 spec fn passes_as_drawn(design: Design) -> Bool {
   frame = Frame.new(design) catch _ { return false }
   slimming.passes(design, frame, design.drawn_sections())
-    and fit.every_joint_fits(design, design.drawn_sections())
+    and joint_fit.every_joint_fits(design, design.drawn_sections())
 }
 
 pub fn run(design: Design, every_case: Bool) -> Verdict {
@@ -39,7 +39,7 @@ pub fn run(design: Design, every_case: Bool) -> Verdict {
     if result.passes {
       result.text.starts_with(analysis)
     } else {
-      misfits = fit.misfits(design, design.drawn_sections())
+      misfits = joint_fit.misfits(design, design.drawn_sections())
       result.text == analysis + report.misfit_table(design, misfits) + failure(results)
     }
   }
@@ -54,7 +54,7 @@ pub fn run(design: Design, every_case: Bool) -> Verdict {
 
   results = assessment.assess(design, frame, design.drawn_sections())
   analysis = report.analysis(design, frame, results, every_case)
-  misfits = fit.misfits(design, design.drawn_sections())
+  misfits = joint_fit.misfits(design, design.drawn_sections())
   if not assessment.all_pass(results) or not misfits.is_empty() {
     text = analysis + report.misfit_table(design, misfits) + failure(results)
     return Verdict { passes: false, text }

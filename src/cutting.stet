@@ -2,8 +2,8 @@
 import parallel
 import ./assessment { Checks }
 import ./design { Design }
-import ./fit
 import ./frame { Frame }
+import ./joint_fit
 import ./mechanics { negligible_length }
 import ./report { Envelope, Part, fixed, margin }
 import ./sawing { Lengths }
@@ -17,7 +17,7 @@ pub fn list(design: Design, frame: Frame, cut: Cut, was_slimmed: Bool) -> Text {
   proved require slimming.keeps_to_stock(design, cut.sections)
 
   // Every joint fits, with all of them together.
-  proved require fit.every_joint_fits(design, cut.sections)
+  proved require joint_fit.every_joint_fits(design, cut.sections)
 
   // Its margins are for those sizes too.
   proved require slimming.has_own_results(design, frame, cut)
@@ -154,11 +154,11 @@ fn kilograms(design: Design, sections: [Section]) -> Text {
 
 fn saving(design: Design, sections: [Section], was_slimmed: Bool) -> Text {
   claim result.ends_with("No smaller stock size passes.")
-    == (design.groups.size > 0 and not was_slimmed)
+    == (design.slim_lines.size > 0 and not was_slimmed)
 
   drawn = design.drawn_sections()
   weight = "The frame weighs {kilograms(design, sections)}"
-  if design.groups.is_empty() {
+  if design.slim_lines.is_empty() {
     return "{weight}. Add stock and slim lines to try smaller sizes."
   }
 

@@ -70,7 +70,8 @@ pub data Design {
   safety: F64 = 1.0,  // Forces are multiplied by this before they're set against a strength.
   bow_limit: F64? = none,
   stock: List<Millimeters> = [],
-  groups: List<List<Size>> = [],  // The members to slim. Those in one group get the same section.
+  // The members to slim, and keep alike.
+  slim_lines: List<List<Size>> = [],
   flush_lines: List<List<Size>> = [],  // The members to bring to one depth, once they're slimmed.
 }
 

@@ -3,15 +3,15 @@
 // More wood isn't always safe. A deeper member draws load onto its joints, moves the chair's weight
 // and can outgrow its host, so the sizes that result are checked just as slimmer ones are.
 import ./design { Design }
-import ./fit
 import ./frame { Frame }
+import ./joint_fit
 import ./slimming { Cut }
 import ./timber { Section }
 
 // The maker has these sizes, the chair passes and fits with them, and the results are their own.
 spec fn is_fit_to_cut(design: Design, frame: Frame, cut: Cut) -> Bool {
   slimming.keeps_to_stock(design, cut.sections)
-    and fit.every_joint_fits(design, cut.sections)
+    and joint_fit.every_joint_fits(design, cut.sections)
     and slimming.is_confirmed(design, frame, cut.sections)
     and slimming.has_own_results(design, frame, cut)
 }
@@ -38,7 +38,7 @@ pub fn flush(design: Design, frame: Frame, take slimmed: Cut) -> Cut {
   }
 
   if wanted == slimmed.sections { return slimmed }
-  confirm(design, frame, wanted) else in_order(design, frame, slimmed)
+  confirm_joints_and_cases(design, frame, wanted) else in_order(design, frame, slimmed)
 }
 
 // Settles each line as if it were the file's last, so a later one can only add to those taken.
@@ -58,7 +58,8 @@ fn in_order(design: Design, frame: Frame, take slimmed: Cut) -> Cut {
     wanted = deeper
 
     // Two lines can each fail alone, and pass together.
-    cut = confirm(design, frame, wanted) else one_at_a_time(design, frame, cut, last)
+    cut = confirm_joints_and_cases(design, frame, wanted)
+      else one_at_a_time(design, frame, cut, last)
   }
 
   cut
@@ -75,7 +76,7 @@ fn one_at_a_time(design: Design, frame: Frame, take earlier: Cut, last: Size) ->
   while settled <= last {
     if deepened(design, cut.sections, design.flush_lines[next]) is some(trial)
         and trial != cut.sections
-        and confirm(design, frame, trial) is some(deeper) {
+        and confirm_joints_and_cases(design, frame, trial) is some(deeper) {
       cut = deeper
       settled = 0
     }
@@ -113,6 +114,10 @@ fn deepened(design: Design, sections: [Section], line: [Size]) -> List<Section>?
   deeper
 }
 
-fn confirm(design: Design, frame: Frame, sections: [Section]) -> Cut? {
-  if fit.all_fit(design, sections) { slimming.confirm(design, frame, sections) } else { none }
+fn confirm_joints_and_cases(design: Design, frame: Frame, sections: [Section]) -> Cut? {
+  if joint_fit.all_fit(design, sections) {
+    slimming.confirm_cases(design, frame, sections)
+  } else {
+    none
+  }
 }

@@ -94,7 +94,7 @@ test "a line is taken once a later one has made room for it, though a third can'
 
 // Deals the slim lines, and the members that are on none, into three flush lines.
 fn any_lines(edit rng: random.Rng, design: Design) -> List<List<Size>> {
-  var parts = copy design.groups, lines = List.filled(3, List<Size>())
+  var parts = copy design.slim_lines, lines = List.filled(3, List<Size>())
   for i in 0..design.members.size {
     if not parts.any(part => part.has(i)) and rng.chance(0.3) { parts.push([i]) }
   }

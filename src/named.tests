@@ -19,5 +19,6 @@ pub fn members(design: Design, names: Str) -> List<Size> {
 
 // Returns the slim line that a member is on.
 pub fn slim_line(design: Design, name: Str) -> Size {
-  design.groups.find_where(line => line.has(member(design, name))) else panic("it's on a slim line")
+  design.slim_lines.find_where(line => line.has(member(design, name)))
+    else panic("it's on a slim line")
 }

@@ -8,14 +8,14 @@ import ./timber { Section }
 // Gives each group in turn the smallest section that passes, until none of them can get smaller.
 pub fn slim(design: Design, frame: Frame) -> List<Section> {
   var sections = design.drawn_sections(), next = 0, settled = 0
-  while settled < design.groups.size {
-    if slim_group(design, frame, sections, design.groups[next]) is some(slimmer) {
+  while settled < design.slim_lines.size {
+    if slim_group(design, frame, sections, design.slim_lines[next]) is some(slimmer) {
       sections = slimmer
       settled = 0
     }
 
     settled += 1
-    next = (next + 1) % design.groups.size
+    next = (next + 1) % design.slim_lines.size
   }
 
   sections

@@ -1,6 +1,6 @@
 // Reads a chair file, which README.md describes. A name has to be declared before it's used.
 import ./design { Case, Design, Joint, Load, Member, Node, Part, Tenon, Wall }
-import ./fittings
+import ./joint_layout
 import ./mechanics { Vec, gravity, negligible_length, runs_along, up, vec }
 import ./sawing
 import ./timber { Wood }
@@ -39,8 +39,8 @@ spec fn stand_or_clear(nodes: [Node]) -> Bool {
 pub fn read_design(text: Str) -> Design {
   claim if succeeds { stand_or_clear(result.nodes) }
   claim if succeeds {
-    fittings.leave_none_out(result.members, result.fittings)
-      and fittings.miter_where_they_meet(result.fittings)
+    joint_layout.leave_none_out(result.members, result.fittings)
+      and joint_layout.miter_where_they_meet(result.fittings)
   }
 
   var reader = Reader {}
@@ -55,7 +55,7 @@ pub fn read_design(text: Str) -> Design {
 
 fn Reader.finish(self) -> Design {
   @check_complete()
-  design = Design { ..@design, fittings: fittings.find(@design) }
+  design = Design { ..@design, fittings: joint_layout.find(@design) }
   check_shoulders(design)
   design
 }
@@ -368,7 +368,7 @@ fn Reader.read_slim(edit self, operands: [Text]) {
     group.push(member)
   }
 
-  @design.groups.push(group)
+  @design.slim_lines.push(group)
 }
 
 fn Reader.read_flush(edit self, operands: [Text], number: Int) {
@@ -389,7 +389,7 @@ fn Reader.read_flush(edit self, operands: [Text], number: Int) {
 fn Reader.check_flush_lines(self) {
   for members in @design.flush_lines {
     line = @flushed.get(members[0])
-    for group in @design.groups {
+    for group in @design.slim_lines {
       if group.any(i => @flushed.get(i) == line)
           and group.first_where(i => @flushed.get(i) != line) is some(left_out) {
         name = @design.members[left_out].name

@@ -2,8 +2,8 @@
 import unicode { Align }
 import ./assessment { CaseResult, Checks, is_sound }
 import ./design { Design }
-import ./fit { Misfit }
 import ./frame { Frame }
+import ./joint_fit { Misfit }
 import ./stance { Fall, Tipping }
 import ./strength { JointCheck, MemberCheck, Strengths, are_within, is_overloaded }
 

@@ -2,7 +2,7 @@
 import math
 import random
 import ./design { Design, Joint, Load, Tenon }
-import ./fittings
+import ./joint_layout
 import ./mechanics { up, vec }
 import ./named
 import ./reader
@@ -300,8 +300,8 @@ pub fn tenoned_chair(edit rng: random.Rng, case_count: Size) -> Design {
   }
 
   for _ in 0..2 { design.stock.push_unique(rng.between(25, 60)) }
-  rng.shuffle(edit design.groups)
-  Design { ..design, fittings: fittings.find(design) }
+  rng.shuffle(edit design.slim_lines)
+  Design { ..design, fittings: joint_layout.find(design) }
 }
 
 fn with_figures(joint: Joint, edit rng: random.Rng) -> Joint {

@@ -1,12 +1,14 @@
 // Looks for smaller stock sizes with which the chair still passes, and its joints still fit.
 //
+// The members on one slim line are a group, and get the same section.
+//
 // Every trial solves the whole chair again. A slimmer rail sheds load onto its neighbors, weakens
 // its own joints and makes the chair easier to tip, so its old forces don't settle anything.
 import parallel
 import ./assessment { CaseResult }
 import ./design { Design }
-import ./fit { every_joint_fits }
 import ./frame { Frame }
+import ./joint_fit { every_joint_fits }
 import ./quick/scout { Scout }
 import ./timber { Millimeters, Section, with_section }
 
@@ -31,7 +33,7 @@ pub spec fn keeps_to_stock(design: Design, sections: [Section]) -> Bool {
         and design.stock.has(sections[i].depth)
         and sections[i].width <= drawn.width
         and sections[i].depth <= drawn.depth
-        and any group in design.groups { group.has(i) })
+        and any group in design.slim_lines { group.has(i) })
   }
 }
 
@@ -66,7 +68,7 @@ spec fn is_refused(design: Design, frame: Frame, sections: [Section]) -> Bool {
 }
 
 pub spec fn nothing_smaller_passes(design: Design, frame: Frame) -> Bool {
-  every group in design.groups { is_least(design, frame, group) }
+  every group in design.slim_lines { is_least(design, frame, group) }
 }
 
 // The sizes to cut, and how the chair does with them in each case.
@@ -87,7 +89,7 @@ pub fn slim(design: Design, frame: Frame) -> Cut? {
     nothing_smaller_passes(design, frame)
   }
 
-  if design.groups.is_empty() { return none }
+  if design.slim_lines.is_empty() { return none }
   settle(design, frame, search(design, frame, is_quick: true))
 }
 
@@ -111,12 +113,13 @@ fn settle(design: Design, frame: Frame, estimated: [Section]) -> Cut? {
   }
 
   drawn = design.drawn_sections()
-  if estimated != drawn and confirm(design, frame, estimated) is some(cut) { return cut }
+  if estimated != drawn and confirm_cases(design, frame, estimated) is some(cut) { return cut }
   solved = search(design, frame, is_quick: false)
-  if solved == drawn { none } else { confirm(design, frame, solved) }
+  if solved == drawn { none } else { confirm_cases(design, frame, solved) }
 }
 
-pub fn confirm(design: Design, frame: Frame, sections: [Section]) -> Cut? {
+// Returns none unless the chair passes every case. It doesn't look at whether the joints fit.
+pub fn confirm_cases(design: Design, frame: Frame, sections: [Section]) -> Cut? {
   results = assessment.assess(design, frame, sections) catch _ { return none }
   if assessment.all_pass(results) { Cut { sections, results } } else { none }
 }
@@ -135,7 +138,7 @@ fn search(design: Design, frame: Frame, is_quick: Bool) -> List<Section> {
   var scout = if is_quick { Scout.new(design, frame) } else { none }
   stock = stock_sections(design)
   var sections = design.drawn_sections(), next = 0, settled = 0
-  while settled < design.groups.size {
+  while settled < design.slim_lines.size {
     // Every size so far is from the stock list, whichever search chose it.
     invariant keeps_to_stock(design, sections)
 
@@ -147,9 +150,9 @@ fn search(design: Design, frame: Frame, is_quick: Bool) -> List<Section> {
           is_confirmed(design, frame, sections)
         } else {
           sections == design.drawn_sections()
-            and 0 <= settled <= design.groups.size
-            and (next == settled or settled == design.groups.size)
-            and every done in 0..settled { is_least(design, frame, design.groups[done]) }
+            and 0 <= settled <= design.slim_lines.size
+            and (next == settled or settled == design.slim_lines.size)
+            and every done in 0..settled { is_least(design, frame, design.slim_lines[done]) }
         }
     }
 
@@ -159,7 +162,7 @@ fn search(design: Design, frame: Frame, is_quick: Bool) -> List<Section> {
     }
 
     settled += 1
-    next = (next + 1) % design.groups.size
+    next = (next + 1) % design.slim_lines.size
   }
 
   sections
@@ -187,11 +190,11 @@ fn slim_group(
       and if result is some(slimmer) {
         is_confirmed(design, frame, slimmer)
       } else {
-        sections != design.drawn_sections() or is_least(design, frame, design.groups[index])
+        sections != design.drawn_sections() or is_least(design, frame, design.slim_lines[index])
       }
   }
 
-  group = design.groups[index]
+  group = design.slim_lines[index]
   options =
     those_that_fit(design, sections, group, smaller_sections(design, stock, sections, group))
   found = if edit scout is some(quick) {
@@ -217,7 +220,7 @@ fn those_that_fit(
   }
 
   if design.fittings.is_empty() { return options }
-  options.filter(option => fit.all_fit(design, with_section(sections, group, option)))
+  options.filter(option => joint_fit.all_fit(design, with_section(sections, group, option)))
 }
 
 fn first_passing_in_full(
@@ -271,7 +274,7 @@ spec fn is_stock(design: Design, options: [Section]) -> Bool {
 }
 
 spec fn has_all_options(design: Design, options: [Section]) -> Bool {
-  every group in design.groups {
+  every group in design.slim_lines {
     every option: Section {
       if design.stock.has(option.width)
           and design.stock.has(option.depth)
@@ -287,7 +290,7 @@ spec fn has_all_options(design: Design, options: [Section]) -> Bool {
 fn stock_sections(design: Design) -> List<Section> {
   claim is_stock(design, result) and has_all_options(design, result)
 
-  rooms = design.groups.map(group => room_in(design, group))
+  rooms = design.slim_lines.map(group => room_in(design, group))
   var all = sections_within(design.stock.sorted(), rooms)
 
   // Positive floats are in the order of their bits.

@@ -70,7 +70,7 @@ test "a slimmed stool passes, and no one group could use less wood" (seed: u32) 
   frame = Frame.new(design)
   cuts = cuts_for(design)
   expect passes(design, frame, cuts)
-  for group in design.groups {
+  for group in design.slim_lines {
     expect group.all(member => cuts[member] == cuts[group[0]])
     (now, drawn) = (cuts[group[0]], design.members[group[0]].section)
     for width in stock.filter(size => size <= drawn.width) {
@@ -105,7 +105,7 @@ test "no group whose members were drawn at different sizes could use less wood" 
   set_time_limit(120s)
   var rng = random.new(seed), design = stool_with("weight {1 + rng.below(60)} on left right")
   design.stock = [rng.between(8, 20), rng.between(21, 30), rng.between(31, 40)]
-  design.groups =
+  design.slim_lines =
     ["front back", "right left", stool_legs].map(names => named.members(design, names))
   for edit member in design.members {
     member.section = Section {
@@ -119,7 +119,7 @@ test "no group whose members were drawn at different sizes could use less wood" 
   cuts = cuts_for(design)
   expect passes(design, frame, cuts)
   options = design.stock.flat_map(width => design.stock.map(depth => Section { width, depth }))
-  for group in design.groups {
+  for group in design.slim_lines {
     for option in options {
       other = with_section(cuts, group, option)
       if group.all(i => option.fits_in(design.members[i].section))
@@ -205,7 +205,7 @@ test "a group that's too large to screen gets the plain search's sizes" {
   set_time_limit(120s)
   var design = reader.read_design(samples.dining)
   design.cases.truncate(1)
-  (design.groups, design.stock) = ([List.filled_by(design.members.size, i => i)], [12, 22, 32])
+  (design.slim_lines, design.stock) = ([List.filled_by(design.members.size, i => i)], [12, 22, 32])
   sections = search(design, Frame.new(design), is_quick: true)
   expect sections != design.drawn_sections()
   expect sections == plain_slimming.slim(design, Frame.new(design))
@@ -214,7 +214,7 @@ test "a group that's too large to screen gets the plain search's sizes" {
 test "sizes that fail aren't confirmed" {
   design = stool_with("{loaded}; stock 10")
   thin = drawn_but_for("front", design, Section { width: 10, depth: 10 })
-  expect confirm(design, Frame.new(design), thin) is none
+  expect confirm_cases(design, Frame.new(design), thin) is none
 }
 
 // Returns the rails' sizes, which need to be 10x40, as the first test here shows.

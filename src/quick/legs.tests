@@ -26,7 +26,7 @@ test "some leg's usage is at least what balance alone says" (seed: u32) {
   design = samples.any_chair(edit rng, 1)
   frame = Frame.new(design)
   model = Model.new(design, frame)
-  members = design.groups[named.slim_line(design, "leg0")].filter(_ => rng.chance(0.8))
+  members = design.slim_lines[named.slim_line(design, "leg0")].filter(_ => rng.chance(0.8))
   section = Section { width: rng.between(5, 20), depth: rng.between(5, 45) }
   sections = timber.with_section(design.drawn_sections(), members, section)
   resized = samples.redrawn(design, sections)

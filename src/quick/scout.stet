@@ -52,7 +52,7 @@ pub fn Scout.new(design: Design, frame: Frame) -> Scout {
     model,
     current,
     space: Space { judge, workers },
-    weaknesses: List.filled(design.groups.size, List<Weakness>()),
+    weaknesses: List.filled(design.slim_lines.size, List<Weakness>()),
   }
 }
 
@@ -75,7 +75,7 @@ fn Scout.search(
   options: [Section],
   passes: pure fn([Section]) -> Bool,
 ) -> (Section, Trial)? {
-  members = @model.design.groups[group]
+  members = @model.design.slim_lines[group]
   sections = @current.sections
   chair = @current.chair else return search_each(@model, sections, members, options, passes)
   left = legs.strong_enough(@model, chair, members, options)

@@ -61,7 +61,11 @@ fn accepts(design: Design, frame: Frame, group: Size, section: Section) -> Bool 
 }
 
 fn group_to_try(hazard: Hazard, drawn: Design, edit rng: random.Rng) -> Size {
-  if hazard == :buckling { named.slim_line(drawn, "leg0") } else { rng.below(drawn.groups.size) }
+  if hazard == :buckling {
+    named.slim_line(drawn, "leg0")
+  } else {
+    rng.below(drawn.slim_lines.size)
+  }
 }
 
 fn expect_limit_of_report(hazard: Hazard, seed: u32) {
@@ -79,7 +83,7 @@ fn expect_limit_of_report(hazard: Hazard, seed: u32) {
 
 fn expect_same_limit(hazard: Hazard, drawn: Design, group: Size, section: Section) {
   frame = Frame.new(drawn)
-  sections = with_section(drawn.drawn_sections(), drawn.groups[group], section)
+  sections = with_section(drawn.drawn_sections(), drawn.slim_lines[group], section)
   (most, too_much) =
     limit_of(amount => slimming.passes(under(hazard, drawn, amount), frame, sections)) else return
   expect accepts(under(hazard, drawn, most), frame, group, section)
@@ -106,7 +110,7 @@ test "the scout's limit is the report's, for a chair that's about to sway" (seed
   var rng = random.new(seed)
   drawn = samples.swaying_chair(edit rng, 1)
   section = Section { width: rng.between(3, 22), depth: rng.between(3, 22) }
-  expect_same_limit(:strength, drawn, rng.below(drawn.groups.size), section)
+  expect_same_limit(:strength, drawn, rng.below(drawn.slim_lines.size), section)
 }
 
 test "the scout's limit is the report's, when three corners of the outline are nearly in line" {
@@ -125,7 +129,7 @@ fn expect_kept_on_touchy_chair(hazard: Hazard, seed: u32, is_top_heavy: Bool = f
   frame = Frame.new(drawn) catch _ { return }
   group = group_to_try(hazard, drawn, edit rng)
   section = Section { width: rng.between(3, 22), depth: rng.between(3, 22) }
-  sections = with_section(drawn.drawn_sections(), drawn.groups[group], section)
+  sections = with_section(drawn.drawn_sections(), drawn.slim_lines[group], section)
   (most, _) =
     limit_of(amount => slimming.passes(under(hazard, drawn, amount), frame, sections)) else return
   expect accepts(under(hazard, drawn, most), frame, group, section)
@@ -161,7 +165,7 @@ test "an ordinary chair needs no full solve, and the screen rules out each size 
   found = scout.first_passing(side_rails, options, _ => panic("it needs no full solve"))
     else panic("a deep rail passes")
 
-  influence = Influence.new(model, chair, design.groups[side_rails], [])
+  influence = Influence.new(model, chair, design.slim_lines[side_rails], [])
   var screen = Screen.new(model, chair, rounding, influence)
   for weakness in scout.weaknesses[side_rails] { screen.watch(weakness) }
   expect found > 40 and scout.weaknesses[side_rails].size < 5

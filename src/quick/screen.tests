@@ -45,7 +45,7 @@ fn expect_usages_of_report(seed: u32, is_awkward: Bool = false) {
   judgment = judge.judge(model, chair)
   if judgment.verdict is :has(Weakness { member: none, .. }) { return }
 
-  group = design.groups[rng.below(design.groups.size)]
+  group = design.slim_lines[rng.below(design.slim_lines.size)]
   influence = Influence.new(model, chair, group, [])
   var screen = Screen.new(model, chair, judgment.rounding, influence), batch = Batch.new(model)
   screen.watch(Weakness { case: 0, member: none })

@@ -1,4 +1,4 @@
-// Whether the pieces at each joint are large enough for it.
+// Whether the pieces at each joint are large enough for it, with some choice of sections.
 import ./design { Design, Fitting, Mortise }
 import ./timber { Section, Side }
 
