@@ -72,16 +72,17 @@ fn one_at_a_time(design: Design, frame: Frame, take earlier: Cut, last: Size) ->
   claim is_fit_to_cut(design, frame, result)
   claim only_deepens(design, earlier.sections, result.sections)
 
-  var cut = earlier, next = last, settled = last
-  while settled <= last {
+  // The earlier lines have all been tried on this cut, so at first only `last` is left to try.
+  var cut = earlier, next = last, untried = 1
+  while untried > 0 {
+    untried -= 1
     if deepened(design, cut.sections, design.flush_lines[next]) is some(trial)
         and trial != cut.sections
         and confirm_joints_and_cases(design, frame, trial) is some(deeper) {
       cut = deeper
-      settled = 0
+      untried = last  // That's every line but this one.
     }
 
-    settled += 1
     next = (next + 1) % (last + 1)
   }
 
