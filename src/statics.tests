@@ -110,7 +110,7 @@ test "a crooked chair has the textbook solver's forces in every span" (seed: u32
 
   solution = solution_of(design)
   expect solution.supports.all(support => support.force.z > 0.0)
-  expect_end_forces(solution, textbook.end_forces(design), within: 1e-5)
+  expect_end_forces(solution, textbook.sliding_end_forces(design), within: 1e-5)
 }
 
 // `within` is in newtons. A moment gets that at the end of a meter.

@@ -5,7 +5,7 @@ import ./mechanics { Vec, vec }
 
 pub type Rows = List<List<F64>>
 
-// A span's matrix, in its own axes. The last column has the forces that hold its ends still.
+// A span's matrix, in its own axes. The last column has the forces that fix its ends.
 data Element { rows: Rows, axes: [Vec; 3], freedoms: List<Int> }
 
 fn add_block(edit rows: Rows, at: [Int], scale: F64, block: [F64]) {
@@ -127,7 +127,7 @@ fn Element.each_part(self, local: Int, visit: fn(Int, F64)) {
 // freedoms are the six from 6 × i.
 pub type Solved { spans: List<Element>, rows: Rows }
 
-pub fn Solved.new(design: Design, case: Case, held: [Int], pushed: [Int]) -> Solved {
+pub fn Solved.new(design: Design, case: Case, fixed: [Int], pushed: [Int]) -> Solved {
   size = 6 * design.nodes.size
   spans = elements(design, case)
   var rows = List.filled(size, List.filled(size + 1 + pushed.size, 0.0))
@@ -148,7 +148,7 @@ pub fn Solved.new(design: Design, case: Case, held: [Int], pushed: [Int]) -> Sol
   }
 
   for i, k in pushed { rows[k][size + 1 + i] = 1.0 }
-  for k in held {
+  for k in fixed {
     rows[k].fill(0.0)
     rows[k][k] = 1.0
   }
@@ -180,16 +180,17 @@ pub fn Solved.end_forces(self, pushes: [F64]) -> Rows {
   }))
 }
 
-// Returns the end forces in the design's first case, with the feet held on the floor directly. The
-// loads have to be vertical and lift no foot, and nodes 0 and 1 have to be feet with different x.
-pub fn end_forces(design: Design) -> Rows {
-  // The feet can slide. Three more holds, which carry nothing, keep the whole chair from drifting.
-  var held: List<Int> = [0, 1, 7]
+// Returns the end forces in the design's first case, on feet that can slide but can't rise or sink.
+// The loads have to be vertical and lift no foot, and nodes 0 and 1 have to be feet with different
+// x.
+pub fn sliding_end_forces(design: Design) -> Rows {
+  // These three freedoms carry nothing, and are only fixed to keep the whole chair from drifting.
+  var fixed: List<Int> = [0, 1, 7]
   for i, node in design.nodes {
-    if node.at.z == 0.0 { held.push(6 * i + 2) }
+    if node.at.z == 0.0 { fixed.push(6 * i + 2) }
   }
 
-  Solved.new(design, design.cases[0], held, []).end_forces([])
+  Solved.new(design, design.cases[0], fixed, []).end_forces([])
 }
 
 // Returns the most that the end forces use of any joint, or of the wood at the end of any span.

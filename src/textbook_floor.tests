@@ -23,7 +23,7 @@ pub fn answer(drawn: Design, case: Case, start: List<F64>? = none) -> Answer? {
   center = vec(-moment.y / force.z, moment.x / force.z, 0.0)
   (_, twist) = total_load(design, case, center)
 
-  // The floor's forces always balance the loads, so the holds on node 0 carry nothing.
+  // The floor's forces always balance the loads, so node 0 can be fixed and carry nothing.
   freedoms = feet.flat_map(foot => [6 * foot, 6 * foot + 1, 6 * foot + 2])
   solved = Solved.new(design, case, [0, 1, 2, 3, 4, 5], freedoms)
   arms = feet.map(foot => design.nodes[foot].at - center)
@@ -220,10 +220,10 @@ pub fn held_end_forces(drawn: Design, case: Case, floor: [Vec]) -> Rows {
   least = 1e-6 * floor.sum(force => force.z)
   nailed = feet.filter(foot => floor[foot].z > least)
 
-  // The holds against sinking, rocking and spinning on a lone foot carry nothing.
-  var held = nailed.flat_map(foot => [6 * foot, 6 * foot + 1]) + [2, 3, 4]
-  if nailed.size == 1 { held.push(5) }
+  // What's fixed against sinking, rocking and spinning on a lone foot carries nothing.
+  var fixed = nailed.flat_map(foot => [6 * foot, 6 * foot + 1]) + [2, 3, 4]
+  if nailed.size == 1 { fixed.push(5) }
   freedoms = feet.flat_map(foot => [6 * foot, 6 * foot + 1, 6 * foot + 2])
   pushes = feet.flat_map(foot => [floor[foot].x, floor[foot].y, floor[foot].z])
-  Solved.new(design, case, held, freedoms).end_forces(pushes)
+  Solved.new(design, case, fixed, freedoms).end_forces(pushes)
 }
