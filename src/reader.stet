@@ -1,10 +1,12 @@
 // Reads a chair file, which README.md describes. A name has to be declared before it's used.
+import ./depth_axis
 import ./design { Case, Design, Joint, Load, Member, Node, Part, Tenon, Wall }
 import ./joint_layout
-import ./mechanics { Vec, gravity, negligible_length, runs_along, up, vec }
+import ./leans
+import ./mechanics { Vec, gravity, negligible_length, vec }
+import ./runs { Runs }
 import ./sawing
 import ./timber { Wood }
-import ./twist
 import ./words { Line, bad }
 
 // The line number is none if the file as a whole lacks something.
@@ -26,8 +28,7 @@ type Reader {
   parts: Map<Text, Part> = Map(),
   places: Map<(u64, u64, u64), Text> = Map(),  // The name of the node at each position.
   hosts: Map<Int, Text> = Map(),               // The member that has no joint at each node.
-  runs: List<Text> = [],                       // The member that each straight run is part of.
-  runs_at: Map<Int, List<Size>> = Map(),       // The runs that go through each node.
+  runs: Runs = Runs.new(),
 }
   claim stand_or_clear(@design.nodes)
 
@@ -204,10 +205,8 @@ fn Reader.read_member(edit self, operands: [Text], edit line: Line) {
   }
 
   points = nodes.map(node => @design.nodes[node].at)
-  run = points[points.size - 1] - points[0]
-  is_upright = run.z.abs() > run.xy().length()
-  direction = depth_direction(name, points, is_upright, line.optional("deep"))
-  for straight in straight_runs(nodes, points) { @add_run(straight, name) }
+  depth_direction = depth_axis.choose(name, points, line.optional("deep"))
+  @runs.add_member(name, nodes, @design.nodes)
   for i, node in nodes {
     if joints[i] is none { @add_host(node, name) }
   }
@@ -219,44 +218,9 @@ fn Reader.read_member(edit self, operands: [Text], edit line: Line) {
     nodes,
     start_joint: joints[0],
     end_joint: joints[joints.size - 1],
-    is_upright,
-    depth_direction: direction,
+    is_upright: depth_axis.is_upright(points),
+    depth_direction,
   })
-}
-
-// Splits a member's nodes at its bends, each of which ends one run and begins the next.
-fn straight_runs(nodes: [Size], points: [Vec]) -> List<List<Size>> {
-  var runs = List<List<Size>>(), first = 0
-  for i in 1..nodes.size - 1 {
-    (before, after) = (points[i] - points[i - 1], points[i + 1] - points[i])
-    off_line = before.cross(after).length() / (before + after).length()
-    if before.dot(after) > 0.0 and off_line < negligible_length { continue }
-    runs.push(nodes[first..=i])
-    first = i
-  }
-
-  runs.push(nodes[first..])
-  runs
-}
-
-// Two runs that share two nodes would be the same piece of wood, counted twice.
-fn Reader.add_run(edit self, nodes: [Size], member: Str) {
-  var met_at = Map<Int, Size>()
-  for node in nodes {
-    edit others = @runs_at.get_or_insert(node, [])
-    for other in others {
-      if met_at.get(other) is some(earlier) {
-        (from, to) = (@design.nodes[earlier].name, @design.nodes[node].name)
-        fail bad("{member} runs straight from {from} to {to}, and so does {@runs[other]}")
-      }
-
-      met_at[other] = node
-    }
-
-    others.push(@runs.size)
-  }
-
-  @runs.push(member)
 }
 
 // If two members could meet with no joint named, that connection would go unchecked.
@@ -266,32 +230,6 @@ fn Reader.add_host(edit self, node: Size, member: Str) {
   }
 
   @hosts[node] = member
-}
-
-const axes: [(Str, Vec); 3] = [("x", vec(1.0, 0.0, 0.0)), ("y", vec(0.0, 1.0, 0.0)), ("z", up)]
-
-// Unless the maker chooses, depth is up and down in a rail, and front to back in an upright.
-fn depth_direction(member: Str, points: [Vec], is_upright: Bool, chosen: Text?) -> Vec {
-  wanted: Text = chosen else if is_upright { "y" } else { "z" }
-  (axis, direction) =
-    axes.first_where(((name, _)) => name == wanted) else fail bad("deep= has to be x, y or z")
-  for i in 1..points.size {
-    run = points[i] - points[i - 1]
-    if run.length() < negligible_length { fail bad("two of its nodes are too close to tell apart") }
-    if runs_along(run, direction) {
-      fail bad("it runs along {axis}, so give its depth another axis, by deep=x, deep=y or deep=z")
-    }
-  }
-
-  if twist.is_slight(points, direction) { return direction }
-  others = axes.filter(((_, other)) => twist.is_slight(points, other))
-  advice = if others.is_empty() {
-    "and no other deep= helps, so make it of several members"
-  } else {
-    "so try {others.map(((name, _)) => "deep={name}").join(" or ")}"
-  }
-
-  fail bad("the section of {member} would twist by more than {twist.most_degrees}°, {advice}")
 }
 
 fn Reader.read_case(edit self, operands: [Text]) {
@@ -409,30 +347,7 @@ fn Reader.check_complete(self) {
   if @design.stock.is_empty() and not @slimmed.is_empty() { fail bad("slim needs a stock line") }
   if not @has_safety { fail bad("there's no safety line, such as: safety 2") }
   for case in @design.cases {
-    if case.lean is some((a, b)) { @check_lean(case.name, a, b) }
-  }
-}
-
-// A foot that's nearer than this to a lean's line would stay on the floor, and take some of the
-// load.
-const lean_clearance = 10.0
-
-fn Reader.check_lean(self, case: Str, a: Size, b: Size) {
-  (first, second) = (@design.nodes[a], @design.nodes[b])
-  line = second.at - first.at
-  for index, node in @design.nodes {
-    if index == a or index == b or not node.is_foot() { continue }
-    if line.cross(node.at - first.at).length() / line.length()
-        < lean_clearance - negligible_length {
-      fail bad(
-        "the case {case} can't lean on {first.name} and {second.name}, since {node.name} is less "
-          + "than {lean_clearance} mm from the line through them"
-      )
-    }
-  }
-
-  if @design.inward_from(a, b) is none {
-    fail bad("the case {case} can't lean on two feet that have others on both sides")
+    if case.lean is some((a, b)) { leans.check(@design, case.name, a, b) }
   }
 }
 

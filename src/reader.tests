@@ -1,4 +1,5 @@
 import random
+import ./mechanics { up }
 import ./named
 import ./samples
 import ./timber { Section }
