@@ -2,7 +2,11 @@
 import ./mechanics { Vec, negligible_length, up }
 import ./timber { Millimeters, Section, Side, Wood }
 
-pub data Node { name: Text, at: Vec }
+pub data Node {
+  name: Text,
+  at: Vec,
+  host: Size? = none,  // The member that has no joint here. There can't be two.
+}
 
 pub fn Node.is_foot(self) -> Bool { @at.z == 0.0 }
 

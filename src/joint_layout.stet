@@ -52,14 +52,13 @@ pub fn find(design: Design) -> List<Fitting> {
   claim if succeeds { miter_where_they_meet(result) }
 
   ends = ends_with_figures(design)
-  hosts = hosts_by_node(design)
   tenons_at = tenons_by_node(design.nodes.size, ends)
   ends.map(end => Fitting {
     member: end.member,
     node: end.node,
     least: end.joint.least,
     mortise: end.joint.tenon.map(tenon => {
-      mortise_for(design, end, tenon, hosts[end.node], is_mitered: tenons_at[end.node] > 1)
+      mortise_for(design, end, tenon, is_mitered: tenons_at[end.node] > 1)
     }),
   })
 }
@@ -124,25 +123,13 @@ fn tenons_by_node(node_count: Size, ends: [End]) -> List<Size> {
   counts
 }
 
-fn hosts_by_node(design: Design) -> List<Size?> {
-  var hosts = List<Size?>.filled(design.nodes.size, none)
-  for index, member in design.members {
-    for i, node in member.nodes {
-      has_joint = (i == 0 and member.start_joint is not none)
-        or (i == member.nodes.size - 1 and member.end_joint is not none)
-      if not has_joint { hosts[node] = index }
-    }
-  }
-
-  hosts
-}
-
-fn mortise_for(design: Design, end: End, tenon: Tenon, found: Size?, is_mitered: Bool) -> Mortise {
+fn mortise_for(design: Design, end: End, tenon: Tenon, is_mitered: Bool) -> Mortise {
   claim if succeeds { result.tenon == tenon and result.is_mitered == is_mitered }
 
   member = design.members[end.member]
   place = "{member.name} has a tenon at {design.nodes[end.node].name}"
-  host = found else fail bad("{place}, but no host, since every member there has a joint")
+  host = design.nodes[end.node].host
+    else fail bad("{place}, but no host, since every member there has a joint")
   host_name = design.members[host].name
   entering = axes_at(design, member, end.node) else panic("the reader checks each span")
   holding = axes_at(design, design.members[host], end.node)

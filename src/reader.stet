@@ -21,13 +21,13 @@ pub Mistake is Shown {
 type Reader {
   design: Design = Design {},
   has_safety: Bool = false,
-  slimmed: Set<Text> = Set(),
-  flushed: Map<Int, Int> = Map(),  // The number of the flush line that each member is on.
+  slimmed: Set<Int> = Set(),  // The members that are on a slim line, and those on a flush line.
+  flushed: Set<Int> = Set(),
+  flush_line_numbers: List<Int> = [],
   woods: Map<Text, Wood> = Map(),
   joints: Map<Text, Joint> = Map(),
   parts: Map<Text, Part> = Map(),
   places: Map<(u64, u64, u64), Text> = Map(),  // The name of the node at each position.
-  hosts: Map<Int, Text> = Map(),               // The member that has no joint at each node.
   runs: Runs = Runs.new(),
 }
   claim stand_or_clear(@design.nodes)
@@ -152,11 +152,6 @@ fn Reader.node_named(self, name: Str) -> Size {
   node
 }
 
-fn Reader.member_named(self, name: Str) -> Size {
-  some(:member(member)) = @parts.get(name) else fail bad("no member named {name} is declared above")
-  member
-}
-
 // A node that's any lower was probably meant to be a foot, but would carry nothing.
 const least_height = 1.0
 
@@ -208,7 +203,7 @@ fn Reader.read_member(edit self, operands: [Text], edit line: Line) {
   depth_direction = depth_axis.choose(name, points, line.optional("deep"))
   @runs.add_member(name, nodes, @design.nodes)
   for i, node in nodes {
-    if joints[i] is none { @add_host(node, name) }
+    if joints[i] is none { @set_host(node, name) }
   }
 
   @design.members.push(Member {
@@ -223,13 +218,15 @@ fn Reader.read_member(edit self, operands: [Text], edit line: Line) {
   })
 }
 
-// If two members could meet with no joint named, that connection would go unchecked.
-fn Reader.add_host(edit self, node: Size, member: Str) {
-  if @hosts.get(node) is some(other) {
+// The host is the member that's being read. If two could meet with no joint named, that connection
+// would go unchecked.
+fn Reader.set_host(edit self, node: Size, member: Str) {
+  if @design.nodes[node].host is some(host) {
+    other = @design.members[host].name
     fail bad("{member} meets {other} at {@design.nodes[node].name}, so one needs a :JOINT there")
   }
 
-  @hosts[node] = member
+  @design.nodes[node].host = @design.members.size
 }
 
 fn Reader.read_case(edit self, operands: [Text]) {
@@ -298,38 +295,42 @@ fn Reader.read_stock(edit self, operands: [Text]) {
 
 fn Reader.read_slim(edit self, operands: [Text]) {
   if operands.is_empty() { fail bad("expected: slim MEMBER...") }
-  var group = List<Size>()
-  for name in operands {
-    member = @member_named(name)
-    if @slimmed.has(name) { fail bad("{name} is already on a slim line") }
-    @slimmed.add(name)
-    group.push(member)
-  }
-
-  @design.slim_lines.push(group)
+  @design.slim_lines.push(unlisted_members(@parts, operands, edit @slimmed, "slim"))
 }
 
 fn Reader.read_flush(edit self, operands: [Text], number: Int) {
   if operands.size < 2 { fail bad("expected: flush MEMBER MEMBER...") }
+  @design.flush_lines.push(unlisted_members(@parts, operands, edit @flushed, "flush"))
+  @flush_line_numbers.push(number)
+}
+
+// Returns the members that are named, and adds them to those that are `listed` on such a line.
+fn unlisted_members(
+  parts: Map<Text, Part>,
+  names: [Text],
+  edit listed: Set<Int>,
+  keyword: Str,
+) -> List<Size> {
   var members = List<Size>()
-  for name in operands {
-    member = @member_named(name)
-    if @flushed.has(member) { fail bad("{name} is already on a flush line") }
-    @flushed[member] = number
+  for name in names {
+    some(:member(member)) =
+      parts.get(name) else fail bad("no member named {name} is declared above")
+    if listed.has(member) { fail bad("{name} is already on a {keyword} line") }
+    listed.add(member)
     members.push(member)
   }
 
-  @design.flush_lines.push(members)
+  members
 }
 
 // A slim line's members are kept alike, so a flush line needs all of them or none. Either line may
 // come first, so this waits until they've all been read.
 fn Reader.check_flush_lines(self) {
-  for members in @design.flush_lines {
-    line = @flushed.get(members[0])
+  for index, members in @design.flush_lines {
+    (line, flushed) = (@flush_line_numbers[index], Set.of(members))
     for group in @design.slim_lines {
-      if group.any(i => @flushed.get(i) == line)
-          and group.first_where(i => @flushed.get(i) != line) is some(left_out) {
+      if group.any(i => flushed.has(i))
+          and group.first_where(i => not flushed.has(i)) is some(left_out) {
         name = @design.members[left_out].name
         fail Mistake {
           line,
@@ -359,7 +360,7 @@ fn Reader.check_meetings(self) {
 
   for index, node in @design.nodes {
     if members_at[index].is_empty() { fail bad("no member goes through the node {node.name}") }
-    if members_at[index] is [only] and not @hosts.has(index) {
+    if members_at[index] is [only] and node.host is none {
       fail bad("{only} has a joint at {node.name}, but no other member goes through that node")
     }
   }

@@ -31,7 +31,8 @@ fn problem_with(line: Str) -> Text {
 test "reads the members, in newtons and millimeters" {
   design = read_design(sample)
   [leg, rail, brace] = design.members else panic("there are three members")
-  expect design.nodes[named.node(design, "seat")] == Node { name: "seat", at: vec(0.0, 0.0, 450.5) }
+  expect design.nodes[named.node(design, "seat")]
+    == Node { name: "seat", at: vec(0.0, 0.0, 450.5), host: named.member(design, "leg") }
   expect leg.nodes == named.nodes(design, "foot seat top")
   expect leg.section == Section { width: 36, depth: 40 }
   expect leg.wood.density.is_near(6.7e-7, 1e-20) and leg.wood.crushing == 50.0
