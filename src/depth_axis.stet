@@ -1,7 +1,7 @@
 // Which way a member's depth points.
 import ./mechanics { Vec, negligible_length, runs_along, up, vec }
+import ./mistakes { bad }
 import ./twist
-import ./words { bad }
 
 pub fn is_upright(points: [Vec]) -> Bool {
   run = points[points.size - 1] - points[0]

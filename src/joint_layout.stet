@@ -3,8 +3,8 @@
 import ./beam { Beam }
 import ./design { Design, Fitting, Joint, Member, Mortise, Tenon }
 import ./mechanics { Vec, negligible_length, runs_along }
+import ./mistakes { bad }
 import ./timber { Side }
-import ./words { bad }
 
 // Sines or cosines that are this close differ only by rounding.
 const rounding = 1e-9

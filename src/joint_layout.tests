@@ -1,3 +1,4 @@
+import ./mistakes { Mistake }
 import ./named
 import ./reader
 import ./samples { sitting, stool_jointed, tenoned_stool }
@@ -63,7 +64,7 @@ test "a host that doubles back onto itself has no line" {
     "400 0 500",
     "below hub back deep=x",
     nodes: "node back 0 1e-200 0",
-  ) fails reader.Mistake {
+  ) fails Mistake {
     problem: "rail has a tenon at hub, where host doubles back and has no direction",
     ..,
   }
@@ -72,7 +73,7 @@ test "a host that doubles back onto itself has no line" {
 test "a tenon can be at 30° to its host's line, but no less, from above or below" {
   rise = each(1.0, -1.0) * 100.0 * F64(3).sqrt()
   expect entering("100 0 {500.0 + rise}").cosine.is_near(0.5, 1e-12)
-  expect entering("99.999 0 {500.0 + rise}") fails reader.Mistake {
+  expect entering("99.999 0 {500.0 + rise}") fails Mistake {
     problem: "rail has a tenon at hub, at less than 30° to host",
     ..,
   }

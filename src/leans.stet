@@ -1,7 +1,7 @@
 // Which two feet a chair can lean on.
 import ./design { Design }
 import ./mechanics { negligible_length }
-import ./words { bad }
+import ./mistakes { bad }
 
 // A foot that's nearer than this to a lean's line would stay on the floor, and take some of the
 // load.

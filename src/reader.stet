@@ -1,22 +1,14 @@
-// Reads a chair file, which README.md describes. A name has to be declared before it's used.
+// Reads a chair file, which README.md describes, a line at a time. A name has to be declared before
+// it's used. What can't be checked until the end is in ./whole_file.stet.
 import ./depth_axis
 import ./design { Case, Design, Joint, Load, Member, Node, Part, Tenon, Wall }
 import ./joint_layout
-import ./leans
-import ./mechanics { Vec, gravity, negligible_length, vec }
+import ./mechanics { Vec, gravity, vec }
+import ./mistakes { Mistake, bad }
 import ./runs { Runs }
-import ./sawing
 import ./timber { Wood }
-import ./words { Line, bad }
-
-// The line number is none if the file as a whole lacks something.
-pub data Mistake { line: Int?, problem: Text }
-
-pub Mistake is Shown {
-  fn text(self) -> Text {
-    if @line is some(line) { "line {line}: {@problem}" } else { @problem }
-  }
-}
+import ./whole_file
+import ./words { Line }
 
 type Reader {
   design: Design = Design {},
@@ -47,27 +39,10 @@ pub fn read_design(text: Str) -> Design {
   var reader = Reader {}
   for index, line in text.trim_prefix("\u{feff}").lines() {
     number = index + 1
-    reader.read_line(line, number) catch e { fail Mistake { line: number, problem: e.problem } }
+    reader.read_line(line, number) catch e { fail Mistake { ..e, line: number } }
   }
 
-  reader.check_flush_lines()
-  reader.finish() catch e { fail Mistake { line: none, problem: e.problem } }
-}
-
-fn Reader.finish(self) -> Design {
-  @check_complete()
-  design = Design { ..@design, fittings: joint_layout.find(@design) }
-  check_shoulders(design)
-  design
-}
-
-// A host never grows when it's slimmed, so there's at least as much between the shoulders as cut.
-fn check_shoulders(design: Design) {
-  for i, lengths in sawing.lengths(design, design.drawn_sections()) {
-    if lengths.shoulders is some(between) and between < negligible_length {
-      fail bad("{design.members[i].name} has nothing between its shoulders")
-    }
-  }
+  whole_file.complete(reader.design, reader.has_safety, reader.flush_line_numbers)
 }
 
 fn Reader.read_line(edit self, text: Str, number: Int) {
@@ -239,7 +214,7 @@ fn Reader.read_case(edit self, operands: [Text]) {
   @design.cases.push(Case { name })
 }
 
-fn Reader.current_case(self) -> edit Case fails words.BadLine {
+fn Reader.current_case(self) -> edit Case fails Mistake {
   @design.cases.last() else fail bad("this needs a case line above it")
 }
 
@@ -321,47 +296,4 @@ fn unlisted_members(
   }
 
   members
-}
-
-// A slim line's members are kept alike, so a flush line needs all of them or none. Either line may
-// come first, so this waits until they've all been read.
-fn Reader.check_flush_lines(self) {
-  for index, members in @design.flush_lines {
-    (line, flushed) = (@flush_line_numbers[index], Set.of(members))
-    for group in @design.slim_lines {
-      if group.any(i => flushed.has(i))
-          and group.first_where(i => not flushed.has(i)) is some(left_out) {
-        name = @design.members[left_out].name
-        fail Mistake {
-          line,
-          problem: "it has only some of a slim line's members, and leaves out {name}",
-        }
-      }
-    }
-  }
-}
-
-fn Reader.check_complete(self) {
-  if @design.members.is_empty() { fail bad("there are no members") }
-  @check_meetings()
-  if @design.cases.is_empty() { fail bad("there are no load cases") }
-  if @design.stock.is_empty() and not @slimmed.is_empty() { fail bad("slim needs a stock line") }
-  if not @has_safety { fail bad("there's no safety line, such as: safety 2") }
-  for case in @design.cases {
-    if case.lean is some((a, b)) { leans.check(@design, case.name, a, b) }
-  }
-}
-
-fn Reader.check_meetings(self) {
-  var members_at = List.filled(@design.nodes.size, List<Text>())
-  for member in @design.members {
-    for node in member.nodes { members_at[node].push(member.name) }
-  }
-
-  for index, node in @design.nodes {
-    if members_at[index].is_empty() { fail bad("no member goes through the node {node.name}") }
-    if members_at[index] is [only] and node.host is none {
-      fail bad("{only} has a joint at {node.name}, but no other member goes through that node")
-    }
-  }
 }

@@ -2,7 +2,7 @@
 // counted twice.
 import ./design { Node }
 import ./mechanics { negligible_length }
-import ./words { bad }
+import ./mistakes { bad }
 
 pub type Runs {
   members: List<Text> = [],                // The member that each run is part of.

@@ -1,4 +1,5 @@
 import random
+import ./mistakes { Mistake }
 import ./named
 import ./plain_joinery
 import ./reader
@@ -36,12 +37,12 @@ test "a member that's drawn with nothing between its shoulders is refused" {
   expect drawn_lengths(
     "front",
     tenoned_stool.replace("leg-a ash 36x36", "leg-a ash {width}x36"),
-  ) fails reader.Mistake { problem: "front has nothing between its shoulders", .. }
+  ) fails Mistake { problem: "front has nothing between its shoulders", .. }
 }
 
 test "a member is refused if its only tenon leaves all of it inside its host" {
   peg = "node tip -18 0 450\nmember peg ash 9x9 top-a:rail tip\n"
-  expect drawn_lengths("peg", tenoned_stool + peg) fails reader.Mistake {
+  expect drawn_lengths("peg", tenoned_stool + peg) fails Mistake {
     problem: "peg has nothing between its shoulders",
     ..,
   }

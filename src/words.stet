@@ -1,9 +1,6 @@
 // The words of a chair file: names, numbers, sizes and `key=value` fields.
+import ./mistakes { bad }
 import ./timber { Millimeters, Section }
-
-pub data BadLine { problem: Text }
-
-pub fn bad(take problem: Text) -> BadLine { BadLine { problem } }
 
 pub fn number(word: Str) -> F64 {
   word.to_float() else fail bad("expected a number, not {word}")
