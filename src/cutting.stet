@@ -2,10 +2,10 @@
 import parallel
 import ./assessment { Checks }
 import ./design { Design }
+import ./figures { columns, fixed, margin, percent_spare, rounded_up }
 import ./frame { Frame }
 import ./joint_fit
-import ./mechanics { negligible_length }
-import ./report { Envelope, Part, fixed, margin }
+import ./report { Envelope, Part }
 import ./sawing { Lengths }
 import ./slimming { Cut }
 import ./timber { Section }
@@ -34,10 +34,7 @@ pub fn list(design: Design, frame: Frame, cut: Cut, was_slimmed: Bool) -> Text {
 
   claim if succeeds {
     result.contains(
-      report.columns(
-        pieces(design, cut.sections, Envelope.of(design, cut.results)),
-        alignments(design),
-      )
+      columns(pieces(design, cut.sections, Envelope.of(design, cut.results)), alignments(design))
     ) and result.contains(saving(design, cut.sections, was_slimmed))
   }
 
@@ -49,7 +46,7 @@ pub fn list(design: Design, frame: Frame, cut: Cut, was_slimmed: Bool) -> Text {
   })
 
   var text = "Cutting list, with {kind_of_lengths(design)}\n"
-  text.add(report.columns(pieces(design, sections, worst), alignments(design)))
+  text.add(columns(pieces(design, sections, worst), alignments(design)))
   text.add("\n  {saving(design, sections, was_slimmed)}\n")
   text.add(not_made_flush(design, sections))
   if nearest_to_swaying(design, frame, cases, least_margin(worst)) is some((case, percent)) {
@@ -136,8 +133,6 @@ fn pieces(design: Design, sections: [Section], worst: Envelope) -> List<List<Tex
   rows
 }
 
-fn rounded_up(length: F64) -> Text { fixed((length - negligible_length).ceil(), 0) }
-
 fn saw_cells(lengths: Lengths) -> List<Text> {
   shoulders = if lengths.shoulders is some(between) { fixed(between, 1) } else { "-" }
   [shoulders, rounded_up(lengths.blank)]
@@ -198,7 +193,7 @@ fn least_margin(worst: Envelope) -> Int {
   usages =
     worst.members.map(member => member.check.usage) + worst.joints.map(joint => joint.check.usage)
   highest = usages.max() else panic("there are members")
-  report.percent_spare(highest).to_int() else panic("a chair that passes has 0 to 100% to spare")
+  percent_spare(highest).to_int() else panic("a chair that passes has 0 to 100% to spare")
 }
 
 // Returns the first of the cases that have the worst margin against swaying, and that margin, if
@@ -227,10 +222,10 @@ fn with_feet_held(design: Design, cases: [Checks], above: Int) -> Text {
     report.weakest(design, case.held else panic("a case that passes has had its feet held"))
   })
 
-  case = parts.find_min_by(part => report.percent_spare(part.usage))
-    else panic("there's at least one case")
+  case =
+    parts.find_min_by(part => percent_spare(part.usage)) else panic("there's at least one case")
   Part { name, usage } = parts[case]
-  if report.percent_spare(usage) >= F64(above) { return "" }
+  if percent_spare(usage) >= F64(above) { return "" }
   "  With its feet held, {name} has a margin of {margin(usage)}, in the case {design.cases[case].name}.\n"
 }
 
