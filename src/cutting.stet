@@ -1,14 +1,14 @@
 // The cutting list, with the margins that are left at its sizes.
-import parallel
-import ./assessment { Checks }
+import ./assessment { CaseResult }
 import ./design { Design }
 import ./figures { columns, fixed, margin, percent_spare, rounded_up }
 import ./frame { Frame }
 import ./joint_fit
-import ./report { Envelope, Part }
+import ./report
 import ./sawing { Lengths }
 import ./slimming { Cut }
 import ./timber { Section }
+import ./worst_cases { Envelope }
 
 // A chair that was slimmed can still be cut as drawn, if its flush lines have put it all back.
 pub fn list(design: Design, frame: Frame, cut: Cut, was_slimmed: Bool) -> Text {
@@ -40,21 +40,11 @@ pub fn list(design: Design, frame: Frame, cut: Cut, was_slimmed: Bool) -> Text {
 
   Cut { sections, results } = cut
   worst = Envelope.of(design, results)
-  cases = results.map(outcome => {
-    :stands(checks) = outcome else panic("a chair that passes stands in every case")
-    checks
-  })
-
   var text = "Cutting list, with {kind_of_lengths(design)}\n"
   text.add(columns(pieces(design, sections, worst), alignments(design)))
   text.add("\n  {saving(design, sections, was_slimmed)}\n")
   text.add(not_made_flush(design, sections))
-  if nearest_to_swaying(design, frame, cases, least_margin(worst)) is some((case, percent)) {
-    text.add("  Its margin against swaying is {percent}%, in the case {design.cases[case].name}.\n")
-  }
-
-  text.add(with_feet_held(design, cases, least_margin(worst)))
-  text.add("  {nearest_to_tipping(design, cases)}\n\n")
+  text.add("{worst_case_lines(design, frame, results, worst)}\n")
   text
 }
 
@@ -64,32 +54,6 @@ fn kind_of_lengths(design: Design) -> Str {
 
 fn alignments(design: Design) -> Str {
   if design.has_tenons() { "llrrrllrlr" } else { "llrllrlr" }
-}
-
-// Returns the highest usage of each member's joints, if it has any.
-fn joint_usages(count: Size, worst: Envelope) -> List<F64?> {
-  claim result.size == count
-  claim every joint in worst.joints {
-    result[joint.check.member] is some(usage) and not joint.check.usage > usage
-  }
-
-  claim every i, highest in result {
-    if highest is some(usage) {
-      any joint in worst.joints {
-        joint.check.member == i and identical(joint.check.usage, usage)
-      }
-    }
-  }
-
-  var usages = List<F64?>.filled(count, none)
-  for joint in worst.joints {
-    check = joint.check
-    if usages[check.member] is not some(usage) or check.usage > usage {
-      usages[check.member] = check.usage
-    }
-  }
-
-  usages
 }
 
 fn pieces(design: Design, sections: [Section], worst: Envelope) -> List<List<Text>> {
@@ -104,14 +68,14 @@ fn pieces(design: Design, sections: [Section], worst: Envelope) -> List<List<Tex
       and name == member.name
       and size == "{sections[i].width}x{sections[i].depth}"
       and spare == margin(worst.members[i].check.usage)
-      and if joint_usages(sections.size, worst)[i] is some(usage) {
+      and if worst.joint_usages(sections.size)[i] is some(usage) {
         at_joints == margin(usage)
       } else {
         at_joints == "-"
       }
   }
 
-  at_joints = joint_usages(sections.size, worst)
+  at_joints = worst.joint_usages(sections.size)
   to_saw = if design.has_tenons() { sawing.lengths(design, sections) } else { none }
   var rows: List<List<Text>> = [["member", "wood", "length"]]
   if to_saw is not none { rows[0].append(["shoulders", "blank"]) }
@@ -188,54 +152,28 @@ fn passed_over(design: Design, line: [Size]) -> Text {
   "  Not made flush: {line.map(i => design.members[i].name).join(" ")}\n"
 }
 
-// Returns the lowest of the margins in the list, in percent.
-fn least_margin(worst: Envelope) -> Int {
-  usages =
-    worst.members.map(member => member.check.usage) + worst.joints.map(joint => joint.check.usage)
-  highest = usages.max() else panic("there are members")
-  percent_spare(highest).to_int() else panic("a chair that passes has 0 to 100% to spare")
-}
-
-// Returns the first of the cases that have the worst margin against swaying, and that margin, if
-// it's less than `above`.
-fn nearest_to_swaying(design: Design, frame: Frame, cases: [Checks], above: Int) -> (Size, Int)? {
-  // None of them sways, so none has less than 0%.
-  var worst: (Size, Int)? = none, least = above, from = 0
-  while least > 0 {
-    percent = least
-    skipped = parallel.find_where(
-      cases[from..],
-      case => case.thrusts.have_less_than(frame, design.safety, percent),
-    ) else break
-    case = from + skipped
-    least = cases[case].thrusts.margin(frame, design.safety, above: least)
-    (worst, from) = ((case, least), case + 1)
-  }
-
-  worst
-}
-
-// Gives the worst margin with the feet held, in the first case that has it, if it's less than
-// `above`.
-fn with_feet_held(design: Design, cases: [Checks], above: Int) -> Text {
-  parts = cases.map(case => {
-    report.weakest(design, case.held else panic("a case that passes has had its feet held"))
+// Gives the margins against swaying and with the feet held, if they're lower than all of the
+// list's, and then the case that's nearest to tipping.
+fn worst_case_lines(design: Design, frame: Frame, results: [CaseResult], worst: Envelope) -> Text {
+  cases = results.map(outcome => {
+    :stands(checks) = outcome else panic("a chair that passes stands in every case")
+    checks
   })
 
-  case =
-    parts.find_min_by(part => percent_spare(part.usage)) else panic("there's at least one case")
-  Part { name, usage } = parts[case]
-  if percent_spare(usage) >= F64(above) { return "" }
-  "  With its feet held, {name} has a margin of {margin(usage)}, in the case {design.cases[case].name}.\n"
-}
+  least = percent_spare(worst.weakest().usage).to_int()
+    else panic("a chair that passes has 0 to 100% to spare")
+  var text = ""
+  if worst_cases.nearest_to_swaying(design, frame, cases, above: least) is some((case, percent)) {
+    text.add("  Its margin against swaying is {percent}%, in the case {design.cases[case].name}.\n")
+  }
 
-fn nearest_to_tipping(design: Design, cases: [Checks]) -> Text {
-  tippings = cases.map(case => case.stance.tipping)
+  if worst_cases.weakest_with_feet_held(cases, above: least) is some((case, weakest)) {
+    text.add("  With its feet held, {report.name_of(design, weakest)} has a margin of ")
+    text.add("{margin(weakest.usage)}, in the case {design.cases[case].name}.\n")
+  }
 
-  // Of pushes that differ only by rounding, the first is taken. A flat frame has none.
-  pushes = tippings.map(tipping => tipping.push else F64.infinity())
-  least = pushes.min() else panic("there's at least one case")
-  nearest = pushes.find_where(push => push <= least * (1.0 + 1e-9)) else panic("one is the least")
-  "It's nearest to tipping in the case {design.cases[nearest].name}.\n"
-    + "  {report.tipping_margin(design, tippings[nearest])}"
+  nearest = worst_cases.nearest_to_tipping(cases)
+  text.add("  It's nearest to tipping in the case {design.cases[nearest].name}.\n")
+  text.add("  {report.tipping_margin(design, cases[nearest].stance.tipping)}\n")
+  text
 }

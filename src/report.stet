@@ -1,112 +1,12 @@
 // Words the results for the maker, in newtons, newton-meters, MPa and millimeters.
 import ./assessment { CaseResult, Checks, is_sound }
 import ./design { Design }
-import ./figures { columns, fixed, margin, percent_spare }
+import ./figures { columns, fixed, margin }
 import ./frame { Frame }
 import ./joint_fit { Misfit }
 import ./stance { Fall, Tipping }
-import ./strength { JointCheck, MemberCheck, Strengths, are_within, is_overloaded }
-
-// The check that a member or a joint comes out worst in, and the name of that case.
-pub data Worst<T> { check: T, case: Text }
-
-pub data Envelope { members: List<Worst<MemberCheck>> = [], joints: List<Worst<JointCheck>> = [] }
-
-// A worst usage is within rounding of this one or above it, and is an overload if this one is.
-pub spec fn covers(worst: F64, usage: F64) -> Bool {
-  not usage > worst + 1e-9 and (usage <= 1.0 or not worst <= 1.0)
-}
-
-// Nothing in the case is worse than the envelope says.
-spec fn encloses(envelope: Envelope, strengths: Strengths) -> Bool {
-  (every i, check in strengths.members {
-    envelope.members.get(i) is some(worst) and covers(worst.check.usage, check.usage)
-  })
-    and (every i, check in strengths.joints {
-      envelope.joints.get(i) is some(worst) and covers(worst.check.usage, check.usage)
-    })
-}
-
-// Of cases that differ only by rounding, this keeps the first, unless that would hide an overload.
-fn is_worse(usage: F64, than: F64) -> Bool {
-  claim result == not covers(than, usage)
-  claim covers(usage, usage)
-  claim if result {
-    every other: F64 {
-      if covers(than, other) { covers(usage, other) }
-    }
-  }
-
-  usage > than + 1e-9 or (is_overloaded(usage) and not is_overloaded(than))
-}
-
-spec fn is_from<T: Any>(worst: Worst<T>, i: Int, checks: [T], case: Str) -> Bool {
-  checks.get(i) is some(check) and identical(worst.check, check) and worst.case == case
-}
-
-fn Envelope.add(edit self, strengths: Strengths, case: Str) {
-  claim every i, worst in @members {
-    is_from(worst, i, strengths.members, case)
-      or ((old @members).get(i) is some(kept) and identical(worst, kept))
-  }
-
-  claim every i, worst in @joints {
-    is_from(worst, i, strengths.joints, case)
-      or ((old @joints).get(i) is some(kept) and identical(worst, kept))
-  }
-
-  claim encloses(self, strengths)
-  claim every earlier: Strengths {
-    if encloses(old self, earlier) { encloses(self, earlier) }
-  }
-
-  for i, check in strengths.members {
-    if i == @members.size {
-      @members.push(Worst { check, case })
-    } else if is_worse(check.usage, @members[i].check.usage) {
-      @members[i] = Worst { check, case }
-    }
-  }
-
-  for i, check in strengths.joints {
-    if i == @joints.size {
-      @joints.push(Worst { check, case })
-    } else if is_worse(check.usage, @joints[i].check.usage) {
-      @joints[i] = Worst { check, case }
-    }
-  }
-}
-
-// It's empty if the chair stands in no case.
-pub fn Envelope.of(design: Design, results: [CaseResult]) -> Envelope {
-  claim every outcome in results {
-    if outcome is :stands(checks) { encloses(result, checks.sliding) }
-  }
-
-  // Each of its checks is that member's or joint's own, in the case that it names.
-  claim every i, worst in result.members {
-    any k, outcome in results {
-      outcome is :stands(checks)
-        and design.cases.get(k) is some(case)
-        and is_from(worst, i, checks.sliding.members, case.name)
-    }
-  }
-
-  claim every i, worst in result.joints {
-    any k, outcome in results {
-      outcome is :stands(checks)
-        and design.cases.get(k) is some(case)
-        and is_from(worst, i, checks.sliding.joints, case.name)
-    }
-  }
-
-  var envelope = Envelope {}
-  for i, outcome in results {
-    if outcome is :stands(checks) { envelope.add(checks.sliding, design.cases[i].name) }
-  }
-
-  envelope
-}
+import ./strength { are_within, is_overloaded }
+import ./worst_cases { Envelope, Weakest }
 
 // Describes each case, and then each member and joint: in its worst case, or else in all of them.
 pub fn analysis(design: Design, frame: Frame, results: [CaseResult], every_case: Bool) -> Text {
@@ -159,9 +59,7 @@ fn case_text(
   if outcome is :stands(checks) {
     text.add("{footing(design, checks)}\n")
     if every_case {
-      var alone = Envelope {}
-      alone.add(checks.sliding, name)
-      text.add(tables(design, alone))
+      text.add(tables(design, Envelope.of_one(checks.sliding, name)))
     }
   } else {
     text.add("\n")
@@ -206,24 +104,13 @@ fn standing_text(design: Design, frame: Frame, checks: Checks) -> Text {
 
   held = checks.held else panic("a case that gets this far is checked with its feet held")
   if not held.are_exceeded() { return "passes" }
-  part = weakest(design, held)
-  "OVERLOADS {part.name} with its feet held, with a margin of {margin(part.usage)}"
+  weakest = Weakest.of(held)
+  "OVERLOADS {name_of(design, weakest)} with its feet held, with a margin of {margin(weakest.usage)}"
 }
 
-// A member or a joint.
-pub data Part { name: Text, usage: F64 }
-
-// Returns the first of those whose margin is lowest as it's printed, with members before joints.
-pub fn weakest(design: Design, strengths: Strengths) -> Part {
-  Strengths { members, joints } = strengths
-  usages = members.map(member => member.usage) + joints.map(joint => joint.usage)
-  at = usages.find_min_by(usage => percent_spare(usage)) else panic("there are members")
-  if at < members.size {
-    return Part { name: design.members[at].name, usage: usages[at] }
-  }
-
-  joint = joints[at - members.size]
-  Part { name: joint_name(design, joint.member, joint.node), usage: usages[at] }
+pub fn name_of(design: Design, weakest: Weakest) -> Text {
+  node = weakest.joint_at else return design.members[weakest.member].name
+  joint_name(design, weakest.member, node)
 }
 
 fn names(design: Design, nodes: [Size]) -> Text {
@@ -378,5 +265,3 @@ pub fn misfit_table(design: Design, misfits: [Misfit]) -> Text {
 
   "Joints that don't fit as drawn\n{columns(rows, "llll")}\n"
 }
-
-expect is_worse(1.0 + 1e-12, 1.0) and not is_worse(0.5 + 1e-12, 0.5)
