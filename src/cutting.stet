@@ -5,7 +5,7 @@ import ./figures { columns, fixed, margin, percent_spare, rounded_up }
 import ./frame { Frame }
 import ./joint_fit
 import ./report
-import ./sawing { Lengths }
+import ./sawing
 import ./slimming { Cut }
 import ./timber { Section }
 import ./worst_cases { Envelope }
@@ -33,38 +33,55 @@ pub fn list(design: Design, frame: Frame, cut: Cut, was_slimmed: Bool) -> Text {
   }
 
   claim if succeeds {
-    result.contains(
-      columns(pieces(design, cut.sections, Envelope.of(design, cut.results)), alignments(design))
-    ) and result.contains(saving(design, cut.sections, was_slimmed))
+    listed = pieces(design, cut.sections, Envelope.of(design, cut.results))
+    result.contains(columns(listed.rows, listed.alignments))
+      and result.contains(saving(design, cut.sections, was_slimmed))
   }
 
   Cut { sections, results } = cut
   worst = Envelope.of(design, results)
-  var text = "Cutting list, with {kind_of_lengths(design)}\n"
-  text.add(columns(pieces(design, sections, worst), alignments(design)))
+  Table { subtitle, rows, alignments } = pieces(design, sections, worst)
+  var text = "Cutting list, with {subtitle}\n"
+  text.add(columns(rows, alignments))
   text.add("\n  {saving(design, sections, was_slimmed)}\n")
   text.add(not_made_flush(design, sections))
   text.add("{worst_case_lines(design, frame, results, worst)}\n")
   text
 }
 
-fn kind_of_lengths(design: Design) -> Str {
-  if design.has_tenons() { "shoulders and tenons" } else { "lengths from node to node" }
+data Table { subtitle: Text, rows: List<List<Text>>, alignments: Text }
+
+// Returns the columns of lengths, with their headings first. Only these differ from chair to chair.
+fn length_columns(design: Design, sections: [Section]) -> Table {
+  claim result.rows.size == design.members.size + 1
+  claim every row in result.rows {
+    row.size == if design.has_tenons() { 3 } else { 1 }
+  }
+
+  var rows: List<List<Text>> = [["length"]]
+  for member in design.members { rows.push([rounded_up(design.length_of(member))]) }
+  if not design.has_tenons() {
+    return Table { subtitle: "lengths from node to node", rows, alignments: "r" }
+  }
+
+  rows[0].append(["shoulders", "blank"])
+  for i, lengths in sawing.lengths(design, sections) {
+    shoulders = if lengths.shoulders is some(between) { fixed(between, 1) } else { "-" }
+    rows[i + 1].append([shoulders, rounded_up(lengths.blank)])
+  }
+
+  Table { subtitle: "shoulders and tenons", rows, alignments: "rrr" }
 }
 
-fn alignments(design: Design) -> Str {
-  if design.has_tenons() { "llrrrllrlr" } else { "llrllrlr" }
-}
-
-fn pieces(design: Design, sections: [Section], worst: Envelope) -> List<List<Text>> {
+fn pieces(design: Design, sections: [Section], worst: Envelope) -> Table {
   // Below the headings, each member has a row with its size to cut, and the margins at that size.
-  claim result.size == design.members.size + 1
-  claim every row in result {
+  claim result.rows.size == design.members.size + 1
+  claim every row in result.rows {
     row.size == if design.has_tenons() { 10 } else { 8 }
   }
 
   claim every i, member in design.members {
-    result[i + 1] is [name, .., size, _, spare, _, at_joints]
+    result.rows[i + 1] is [name, .., size, _, spare, _, at_joints]
       and name == member.name
       and size == "{sections[i].width}x{sections[i].depth}"
       and spare == margin(worst.members[i].check.usage)
@@ -76,14 +93,14 @@ fn pieces(design: Design, sections: [Section], worst: Envelope) -> List<List<Tex
   }
 
   at_joints = worst.joint_usages(sections.size)
-  to_saw = if design.has_tenons() { sawing.lengths(design, sections) } else { none }
-  var rows: List<List<Text>> = [["member", "wood", "length"]]
-  if to_saw is not none { rows[0].append(["shoulders", "blank"]) }
+  lengths = length_columns(design, sections)
+  var rows: List<List<Text>> = [["member", "wood"]]
+  rows[0].extend(lengths.rows[0])
   rows[0].append(["cut", "drawn", "margin", "limit", "joint margin"])
 
   for i, member in design.members {
-    var row: List<Text> = [member.name, member.wood.name, rounded_up(design.length_of(member))]
-    if to_saw is some(lengths) { row.append(saw_cells(lengths[i])) }
+    var row: List<Text> = [member.name, member.wood.name]
+    row.extend(lengths.rows[i + 1])
     row.append([
       "{sections[i]}",
       if sections[i] == member.section { "same" } else { "{member.section}" },
@@ -94,12 +111,7 @@ fn pieces(design: Design, sections: [Section], worst: Envelope) -> List<List<Tex
     rows.push(row)
   }
 
-  rows
-}
-
-fn saw_cells(lengths: Lengths) -> List<Text> {
-  shoulders = if lengths.shoulders is some(between) { fixed(between, 1) } else { "-" }
-  [shoulders, rounded_up(lengths.blank)]
+  Table { subtitle: lengths.subtitle, rows, alignments: "ll{lengths.alignments}llrlr" }
 }
 
 fn kilograms(design: Design, sections: [Section]) -> Text {
