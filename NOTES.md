@@ -44,14 +44,13 @@ These are the ones that neither SPEC.md nor README.md gives.
 - The floor that lets the legs spread grips just enough. It never holds a foot down, and each foot
   takes sideways load in proportion to the weight on it. Four or more feet share the weight so as to
   leave the least energy in the frame.
-- Held feet can still turn, and rise or sink. A floor that holds only some of them isn't tried.
+- Held feet can still turn, and rise or sink.
 - If the floor's forces never settle, the file is refused as one that can't be solved accurately.
 - In a lean, the sitter holds the tilt by balance alone. So turning about the two feet is neither
   unstable nor swaying, but nothing else is stiffened, and the frame can still twist on its two legs.
   A lean fails if the load is already beyond the two feet, lands outside them sideways, or would only
-  balance with part of the chair in the floor. Its two feet can't have others on both sides.
-- A foot that's 10 mm or more inside a lean's line is taken to stay off the floor, however slight the
-  tilt, since the chair counts as rigid when it's tilted. There's no warning that it could sag back.
+  balance with part of the chair in the floor. Its two feet can't have others on both sides, and the
+  chair counts as rigid as it's tilted.
 - The check for swaying takes its pushes and pulls from the floor that lets the legs spread. As the
   frame buckles, the feet with more than a millionth of the weight stay put, and if those happen to be
   in one line, rocking on them isn't swaying. A member that would buckle between two nodes counts as
