@@ -72,7 +72,7 @@ fn one_at_a_time(design: Design, frame: Frame, take earlier: Cut, last: Size) ->
   claim is_fit_to_cut(design, frame, result)
   claim only_deepens(design, earlier.sections, result.sections)
 
-  // The earlier lines have all been tried on this cut, so at first only `last` is left to try.
+  // No earlier line can be added to the cut as it is now, so at first only `last` is left to try.
   var cut = earlier, next = last, untried = 1
   while untried > 0 {
     untried -= 1
