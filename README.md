@@ -152,7 +152,7 @@ case, and not just in their worst. The exit code tells you the result:
 - A chair that stands on three feet that are nearly in line can be said to sway. That can happen to a
   bench that's pushed until its front feet lift.
 - A long frame on pins can be called unstable if only very short knee braces keep it from folding.
-- A sled with many nodes on the floor is slow to slim. With 40 of them it can take a minute or more,
+- A sled with many nodes on the floor is slow to slim. With 40 of them it can take about a minute,
   so give each runner only the nodes that it needs.
 
 ## Describing a chair
